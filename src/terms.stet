@@ -1,0 +1,33 @@
+// The archive's approved terms, and which of them are broader than others.
+
+pub type Kind = rating | warning | fandom | romance | friendship | character | theme
+
+// `level` puts the ratings in order, with the mildest lowest. It's 0 for every other kind.
+pub data Term { name: Text, kind: Kind, level: Int = 0 }
+
+// Each term has at most one broader term, and following them never leads in a circle.
+pub type Hierarchy { broader: Map<Term, Term> }
+  claim every narrow, broad in @broader { narrow.kind == broad.kind }
+
+pub type LinkError = different_kinds | circle
+
+pub fn Hierarchy.new() -> Hierarchy { Hierarchy { broader: Map() } }
+
+pub fn Hierarchy.link(edit self, narrow: Term, broad: Term) {
+  if narrow.kind != broad.kind { fail LinkError.different_kinds }
+  if narrow == broad or @above(broad).has(narrow) { fail LinkError.circle }
+  @broader[narrow] = broad
+}
+
+// Returns every term that's broader than this one, the nearest first.
+pub fn Hierarchy.above(self, term: Term) -> List<Term> {
+  claim every broad in result { broad.kind == term.kind }
+
+  var chain = List<Term>(), current = term
+  while @broader.get(current) is some(broad) {
+    chain.push(broad)
+    current = broad
+  }
+
+  chain
+}

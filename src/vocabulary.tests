@@ -1,0 +1,36 @@
+fn from_rows(rows: Str) -> Vocabulary { Vocabulary.from_terms("term,kind,broader,level\n{rows}") }
+
+// Returns the message with which these rows of terms are refused.
+fn refusal_of_terms(rows: Str) -> Text {
+  _ = from_rows(rows) catch e { return "{e}" }
+  "accepted"
+}
+
+test "broader terms are found nearest first, whatever the order of the rows" {
+  vocabulary = from_rows("Cafe AU,theme,modern au,\n,,,\nAU,theme,,\nModern AU, theme, AU,\n")
+  above = vocabulary.hierarchy.above(Term { name: "Cafe AU", kind: :theme })
+  expect above.map(term => term.name) == ["Modern AU", "AU"]
+}
+
+test "a broader term has to be approved, of the same kind and not in a circle" {
+  expect refusal_of_terms("A,theme,B,\n") == `line 2: "B" isn't an approved term`
+  expect refusal_of_terms("Pals,friendship,Love,\nLove,romance,,\n")
+    == `line 2: "Pals" is a friendship, but "Love" is a romance`
+  expect refusal_of_terms("A,theme,A,\n") == `line 2: "A" would be broader than itself`
+  expect refusal_of_terms("A,theme,B,\nB,theme,C,\nC,theme,A,\n")
+    == `line 4: "C" would be broader than itself`
+}
+
+test "a term is listed once, and has a name and a kind" {
+  expect refusal_of_terms("Gore,warning,,\ngore,theme,,\n")
+    == `line 3: "gore" is already listed, as "Gore"`
+  expect refusal_of_terms("-,theme,,\n") == "line 2: the term is blank"
+  expect from_rows("Gore,warnign,,\n") fails csv.RecordError { line: 2, column: "kind", .. }
+}
+
+test "each rating has a level of its own" {
+  expect refusal_of_terms("Teen,rating,,\n") == "line 2: a rating needs a level"
+  expect refusal_of_terms("Teen,rating,,1\nMature,rating,,1\n")
+    == "line 3: another rating has the level 1"
+  expect refusal_of_terms("Teen,theme,,1\n") == "line 2: only a rating has a level"
+}
