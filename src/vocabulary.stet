@@ -85,3 +85,5 @@ fn Vocabulary.listed_term(self, line: Int, name: Str) -> Term {
   @approved.get(spelling.key(name))
     else fail Mistake { line, message: "\"{name}\" isn't an approved term" }
 }
+
+pub fn Vocabulary.find(self, key: Str) -> Term? { @approved.get(key) }

@@ -1,0 +1,33 @@
+// Decides whether a story is exported, and with which rating and tags.
+import ./readings { Reading }
+import ./stories { Story }
+import ./terms { Term }
+import ./vocabulary { Vocabulary }
+
+pub type Limit = Int where it >= 1
+
+pub data Conversion { story: Story, readings: List<Reading>, tags: List<Term>, outcome: Outcome }
+
+pub type Outcome = exported(rating: Term) | held(List<Obstacle>)
+
+pub type Obstacle = unclear_tag | no_rating | too_many_tags
+
+pub fn convert(vocabulary: Vocabulary, story: Story, limit: Limit) -> Conversion {
+  readings = readings.read_story(vocabulary, story)
+  terms = readings.flat_map(reading => reading.terms())
+  highest_rating = terms.filter(term => term.kind is :rating).max_by(term => term.level)
+  tags = Set.of(terms.filter(term => term.kind is not :rating)).into_list()
+
+  var obstacles = List<Obstacle>()
+  if readings.any(reading => reading.is_unclear()) { obstacles.push(:unclear_tag) }
+  if highest_rating is none { obstacles.push(:no_rating) }
+  if tags.size > limit { obstacles.push(:too_many_tags) }
+
+  outcome: Outcome = if highest_rating is some(rating) and obstacles.is_empty() {
+    :exported(rating)
+  } else {
+    :held(obstacles)
+  }
+
+  Conversion { story, readings, tags, outcome }
+}
