@@ -1,9 +1,12 @@
 // The archive's approved terms, and which of them are broader than others.
+import json { Json }
 
 pub type Kind = rating | warning | fandom | romance | friendship | character | theme
 
 // `level` puts the ratings in order, with the mildest lowest. It's 0 for every other kind.
 pub data Term { name: Text, kind: Kind, level: Int = 0 }
+
+pub Term is Json { skip level }
 
 // Each term has at most one broader term, and following them never leads in a circle.
 pub type Hierarchy { broader: Map<Term, Term> }
