@@ -11,9 +11,10 @@ import ./vocabulary { Vocabulary }
 // Maps the tags of the stories in a JSON file onto an archive's approved terms.
 data Options {
   stories: cli.File,
-  terms: cli.File,  // CSV of the approved terms and their broader terms
-  limit: Limit,     // the most tags that a story may have
-  out: cli.File,    // the folder to create
+  terms: cli.File,     // CSV of the approved terms and their broader terms
+  synonyms: cli.File,  // CSV of other names for the terms
+  limit: Limit,        // the most tags that a story may have
+  out: cli.File,       // the folder to create
 }
 
 Options is cli.Cli {
@@ -47,7 +48,8 @@ fn save(folder: cli.File, files: [output.File]) {
 
 // Returns the number of stories that were held.
 fn run(options: Options) -> Int {
-  vocabulary = load(options.terms, text => Vocabulary.from_terms(text))
+  var vocabulary = load(options.terms, text => Vocabulary.from_terms(text))
+  load(options.synonyms, text => vocabulary.add_synonyms(text))
   conversions = load(options.stories, text => stories.parse(text))
     .map(story => conversion.convert(vocabulary, story, options.limit))
   save(options.out, output.files(conversions))

@@ -5,7 +5,7 @@ import server/scenarios {
 }
 import ./samples
 
-const command = "stories.json --terms terms.csv --limit 2 --out out"
+const command = "stories.json --terms terms.csv --synonyms synonyms.csv --limit 2 --out out"
 
 const two_stories = """
   [\{"id": "1", "title": "Fits", "author": "Ann", "rating": "mature", "tags": ["gore", "yay"],
@@ -17,6 +17,7 @@ const two_stories = """
 fn with_tool(scene: fn()) {
   scenarios.run(main, autostart: false, () => {
     write_file("terms.csv", samples.terms_csv)
+    write_file("synonyms.csv", samples.synonyms_csv)
     write_file("stories.json", two_stories)
     scene()
   })
@@ -51,6 +52,8 @@ test "a mistake in the input is named, and nothing is written" with scenarios {
       == refused(2, "lost.json: no such file or folder")
     write_file("stories.json", `[{"id": "1", "title": "T"}]`)
     expect run_command(command) == refused(2, `stories.json: "[0].author": is needed`)
+    write_file("synonyms.csv", "tag,term,fandom\nx,Y,\n")
+    expect run_command(command) == refused(2, `synonyms.csv: line 2: "Y" isn't an approved term`)
     write_file("terms.csv", "term,kind,broader,level\nA,theme,B,\n")
     expect run_command(command) == refused(2, `terms.csv: line 2: "B" isn't an approved term`)
     expect read_file("out/import.json") is none

@@ -1,4 +1,5 @@
 // Works out which approved terms a story's tags stand for.
+import ./senses { Setting }
 import ./spelling
 import ./stories { Story }
 import ./terms { Kind, Term }
@@ -10,6 +11,7 @@ pub type Field = rating | fandoms | warnings | tags
 pub type Meaning =
   | approved(List<Term>)
   | unknown
+  | ambiguous(List<Term>)
   | unclear_warning  // It is or may be a warning, but no approved one can be chosen.
   | unclear_rating
 
@@ -22,25 +24,55 @@ pub fn Reading.terms(self) -> List<Term> {
 pub fn Reading.has_kind(self, kind: Kind) -> Bool { @terms().any(term => term.kind == kind) }
 
 // Whether removing the tag could lose a warning or lower the rating.
-pub fn Reading.is_unclear(self) -> Bool { @meaning is :unclear_warning | :unclear_rating }
+pub fn Reading.is_unclear(self) -> Bool {
+  match @meaning {
+    :unclear_warning | :unclear_rating => true
+    :ambiguous(candidates) => candidates.any(term => term.kind.protects_readers())
+    :approved(_) | :unknown => false
+  }
+}
+
+// What a story's tags are read with.
+type Reader { vocabulary: read Vocabulary, setting: Setting }
 
 // Returns a reading of the rating and of each tag, apart from blank ones.
 pub fn read_story(vocabulary: Vocabulary, story: Story) -> List<Reading> {
-  read_field(vocabulary, :rating, [story.rating])
-    + read_field(vocabulary, :fandoms, story.fandoms)
-    + read_field(vocabulary, :warnings, story.warnings)
-    + read_field(vocabulary, :tags, story.tags)
+  fandoms = story.fandoms.filter_map(written => vocabulary.fandom(spelling.key(written)))
+  reader = Reader { vocabulary, setting: Setting.new(vocabulary.hierarchy, fandoms) }
+  reader.read_field(:rating, [story.rating])
+    + reader.read_field(:fandoms, story.fandoms)
+    + reader.read_field(:warnings, story.warnings)
+    + reader.read_field(:tags, story.tags)
 }
 
-fn read_field(vocabulary: Vocabulary, field: Field, tags: [Text]) -> List<Reading> {
+fn Reader.read_field(self, field: Field, tags: [Text]) -> List<Reading> {
   tags
     .filter(tag => not spelling.is_blank(tag))
-    .map(written => Reading { field, written, meaning: meaning_of(vocabulary, field, written) })
+    .map(written => Reading { field, written, meaning: @meaning(field, spelling.key(written)) })
 }
 
-fn meaning_of(vocabulary: Vocabulary, field: Field, written: Str) -> Meaning {
-  found = vocabulary.find(spelling.key(written))
-  if field is :rating and found?.kind != Kind.rating { return :unclear_rating }
-  if field is :warnings and found?.kind != Kind.warning { return :unclear_warning }
-  if found is some(term) { :approved([term]) } else { :unknown }
+fn Reader.meaning(self, field: Field, key: Str) -> Meaning {
+  match field {
+    :rating => @settled(key, :rating).map(terms => Meaning.approved(terms)) else :unclear_rating
+    :warnings => @settled(key, :warning).map(terms => Meaning.approved(terms)) else :unclear_warning
+    :fandoms => @as_fandom(key) else @as_name(key) else :unknown
+    :tags => @as_name(key) else @as_fandom(key) else :unknown
+  }
+}
+
+// Returns a name's terms, if it has exactly one meaning with a term of this kind.
+fn Reader.settled(self, key: Str, kind: Kind) -> List<Term>? {
+  [terms] = @vocabulary.candidates(key, @setting, kind) else return none
+  terms
+}
+
+fn Reader.as_fandom(self, key: Str) -> Meaning? { :approved([try @vocabulary.fandom(key)]) }
+
+fn Reader.as_name(self, key: Str) -> Meaning? {
+  candidates = @vocabulary.candidates(key, @setting, none)
+  match candidates {
+    [] => none
+    [terms] => :approved(terms)
+    else => :ambiguous(Set.of(candidates.flat_map(terms => terms)).into_list())
+  }
 }

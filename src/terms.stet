@@ -3,6 +3,10 @@ import json { Json }
 
 pub type Kind = rating | warning | fandom | romance | friendship | character | theme
 
+pub fn Kind.protects_readers(self) -> Bool { self is :warning | :rating }
+
+pub fn Kind.names_people(self) -> Bool { self is :character | :romance | :friendship }
+
 // `level` puts the ratings in order, with the mildest lowest. It's 0 for every other kind.
 pub data Term { name: Text, kind: Kind, level: Int = 0 }
 

@@ -1,11 +1,18 @@
 // The controlled vocabulary, which is read from CSV.
 import csv
+import ./senses { Senses, Setting }
 import ./spelling
 import ./terms { Hierarchy, Kind, Term }
 
 pub type Vocabulary {
   pub readonly hierarchy: Hierarchy,
-  approved: Map<Text, Term>,  // by the key of its name
+
+  // These are all looked up by a name's key.
+  approved: Map<Text, Term> = Map(),
+  senses: Map<Text, Senses> = Map(),
+
+  // Fandoms' names are kept apart, since a fandom is often called after one of its characters.
+  fandoms: Map<Text, Term> = Map(),
 }
 
 pub data Mistake { line: Int, message: Text }
@@ -17,6 +24,10 @@ Mistake is Shown {
 data TermRow { term: Text, kind: Kind, broader: Text?, level: Int? }
 
 TermRow is csv.Csv
+
+data SynonymRow { tag: Text, term: Text, fandom: Text? }
+
+SynonymRow is csv.Csv
 
 // Returns each row with the number of its line.
 fn read_rows<Row: csv.Csv + Owned>(text: Str) -> List<(Int, Row)> {
@@ -31,7 +42,7 @@ fn read_rows<Row: csv.Csv + Owned>(text: Str) -> List<(Int, Row)> {
 
 pub fn Vocabulary.from_terms(text: Str) -> Vocabulary {
   rows = read_rows<TermRow>(text)
-  var vocabulary = Vocabulary { hierarchy: Hierarchy.new(), approved: Map() }
+  var vocabulary = Vocabulary { hierarchy: Hierarchy.new() }
   for (line, row) in rows { vocabulary.add_term(line, row) }
 
   // A row may name a broader term that's in a later row.
@@ -44,12 +55,13 @@ pub fn Vocabulary.from_terms(text: Str) -> Vocabulary {
 
 fn Vocabulary.add_term(edit self, line: Int, row: TermRow) {
   key = spelling.key(row.term)
-  if key.is_empty() { fail Mistake { line, message: "the term is blank" } }
   if @approved.get(key) is some(earlier) {
     fail Mistake { line, message: "\"{row.term}\" is already listed, as \"{earlier.name}\"" }
   }
 
-  @approved[key] = Term { name: row.term, kind: row.kind, level: @level_of(line, row) }
+  term = Term { name: row.term, kind: row.kind, level: @level_of(line, row) }
+  @approved[key] = term
+  @add_name(line, row.term, term, none)
 }
 
 fn Vocabulary.level_of(self, line: Int, row: TermRow) -> Int {
@@ -80,10 +92,57 @@ fn Vocabulary.add_link(edit self, line: Int, narrow_name: Str, broad_name: Str) 
   }
 }
 
+pub fn Vocabulary.add_synonyms(edit self, text: Str) {
+  for (line, row) in read_rows<SynonymRow>(text) {
+    term = @listed_term(line, row.term)
+    fandom = row.fandom.map(name => @listed_term(line, name))
+    if fandom is some(scope) and scope.kind is not :fandom {
+      fail Mistake { line, message: "\"{scope.name}\" isn't a fandom" }
+    }
+
+    @add_name(line, row.tag, term, fandom)
+  }
+}
+
+// Makes a name stand for a term, along with any that it already stands for in that fandom.
+fn Vocabulary.add_name(edit self, line: Int, name: Str, term: Term, fandom: Term?) {
+  key = spelling.key(name)
+  if key.is_empty() { fail Mistake { line, message: "the name is blank" } }
+  if term.kind is :fandom {
+    if fandom is not none {
+      fail Mistake { line, message: "a fandom's name can't depend on the fandom" }
+    }
+
+    earlier = @fandoms.get_or_insert(key, term)
+    if earlier != term { fail conflict(line, name, earlier) }
+    return
+  }
+
+  edit sense = @senses.get_or_insert(key, Map()).get_or_insert(fandom, [])
+  if sense.has(term) { return }
+
+  // "smut" can be both a rating and a warning, but "Sam" isn't two people at once.
+  if term.kind.names_people() and sense.first_where(t => t.kind.names_people()) is some(earlier) {
+    fail conflict(line, name, earlier)
+  }
+
+  sense.push(term)
+  sense.sort_by(each => each.name[..])  // So that senses with the same terms are equal.
+}
+
+fn conflict(line: Int, name: Str, earlier: Term) -> Mistake {
+  Mistake { line, message: "\"{name}\" already means \"{earlier.name}\"" }
+}
+
 // Finds a term that a row refers to.
 fn Vocabulary.listed_term(self, line: Int, name: Str) -> Term {
   @approved.get(spelling.key(name))
     else fail Mistake { line, message: "\"{name}\" isn't an approved term" }
 }
 
-pub fn Vocabulary.find(self, key: Str) -> Term? { @approved.get(key) }
+pub fn Vocabulary.fandom(self, key: Str) -> Term? { @fandoms.get(key) }
+
+// Returns each different thing that a name could mean in a story, apart from a fandom.
+pub fn Vocabulary.candidates(self, key: Str, setting: Setting, wanted: Kind?) -> List<List<Term>> {
+  setting.candidates(@senses.get(key) else return [], wanted)
+}

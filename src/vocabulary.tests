@@ -24,7 +24,7 @@ test "a broader term has to be approved, of the same kind and not in a circle" {
 test "a term is listed once, and has a name and a kind" {
   expect refusal_of_terms("Gore,warning,,\ngore,theme,,\n")
     == `line 3: "gore" is already listed, as "Gore"`
-  expect refusal_of_terms("-,theme,,\n") == "line 2: the term is blank"
+  expect refusal_of_terms("-,theme,,\n") == "line 2: the name is blank"
   expect from_rows("Gore,warnign,,\n") fails csv.RecordError { line: 2, column: "kind", .. }
 }
 
@@ -33,4 +33,30 @@ test "each rating has a level of its own" {
   expect refusal_of_terms("Teen,rating,,1\nMature,rating,,1\n")
     == "line 3: another rating has the level 1"
   expect refusal_of_terms("Teen,theme,,1\n") == "line 2: only a rating has a level"
+}
+
+fn refusal_of_synonyms(rows: Str) -> Text {
+  var vocabulary = from_rows(
+    "Trek,fandom,,\nWars,fandom,,\nKirk,character,,\nLuke,character,,\n"
+      + "Kirk/Luke,romance,,\nKirk & Luke,friendship,,\n"
+  )
+
+  vocabulary.add_synonyms("tag,term,fandom\n{rows}") catch e { return "{e}" }
+  "accepted"
+}
+
+test "a nickname has one meaning in each fandom" {
+  expect refusal_of_synonyms("Cap,Kirk,Trek\nCap,Luke,Wars\ncap,Kirk,Trek\n") == "accepted"
+  expect refusal_of_synonyms("Cap,Kirk,Trek\ncap,Luke,Trek\n")
+    == `line 3: "cap" already means "Kirk"`
+  expect refusal_of_synonyms("Kuke,Kirk & Luke,\nKuke,Kirk/Luke,\n")
+    == `line 3: "Kuke" already means "Kirk & Luke"`
+  expect refusal_of_synonyms("Star,Trek,\nStar,Wars,\n") == `line 3: "Star" already means "Trek"`
+}
+
+test "a synonym's fandom has to be one" {
+  expect refusal_of_synonyms("Cap,Kirk,Luke\n") == `line 2: "Luke" isn't a fandom`
+  expect refusal_of_synonyms("Cap,Kirk,Gate\n") == `line 2: "Gate" isn't an approved term`
+  expect refusal_of_synonyms("ST,Trek,Wars\n")
+    == "line 2: a fandom's name can't depend on the fandom"
 }

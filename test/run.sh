@@ -3,6 +3,7 @@
 set -eu
 
 printf 'term,kind,broader,level\nTeen,rating,,1\nGore,warning,,\n' > terms.csv
-echo '[{"id": "1", "title": "T", "author": "Ann", "rating": "teen", "tags": ["gore"]}]' > stories.json
-"$PROGRAM" stories.json --terms terms.csv --limit 1 --out out
+printf 'tag,term,fandom\nblood,Gore,\n' > synonyms.csv
+echo '[{"id": "1", "title": "T", "author": "Ann", "rating": "teen", "tags": ["blood"]}]' > stories.json
+"$PROGRAM" stories.json --terms terms.csv --synonyms synonyms.csv --limit 1 --out out
 grep -q '"name": "Gore"' out/import.json

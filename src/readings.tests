@@ -1,0 +1,68 @@
+import ./samples
+
+fn names(terms: [Term]) -> Text { terms.map(term => term.name).join(" + ") }
+
+// Describes how a tag is read in a story of these fandoms.
+fn reading_of(tag: Str, fandoms: List<Text> = [], field: Field = :tags, more: Str = "") -> Text {
+  var story = Story { id: "1", title: "Title", author: "Ann", fandoms }
+  match field {
+    :rating => story.rating = tag
+    :fandoms => story.fandoms.push(tag)
+    :warnings => story.warnings.push(tag)
+    :tags => story.tags.push(tag)
+  }
+
+  readings = read_story(samples.example_vocabulary(more), story)
+  reading = readings.last_where(each => each.field == field) else panic("the tag was read")
+  match reading.meaning {
+    :approved(terms) => names(terms)
+    :unknown => "unknown"
+    :ambiguous(terms) => "{if reading.is_unclear() { "unclear" } else { "one" }} of {names(terms)}"
+    :unclear_warning => "unclear warning"
+    :unclear_rating => "unclear rating"
+  }
+}
+
+test "a nickname is read by the story's fandom, or a broader one" {
+  expect reading_of("sam", ["SPN"]) == "Sam Winchester"
+  expect reading_of("sam", ["Discworld"]) == "Sam Vimes"
+  expect reading_of("sam", ["Iron Man"]) == "Sam Wilson"
+  expect reading_of("Cas", ["Iron Man"]) == "unknown"
+  expect reading_of("sam") == "unknown"
+  expect reading_of("sam", ["Middle-earth"]) == "unknown"
+}
+
+test "in a crossover, a nickname is settled only if the fandoms agree" {
+  expect reading_of("Sam", ["SPN", "MCU"]) == "one of Sam Winchester + Sam Wilson"
+  expect reading_of("Dean", ["SPN", "MCU"]) == "Dean Winchester"
+  expect reading_of("Sam", ["Iron Man", "Captain America"]) == "Sam Wilson"
+}
+
+test "the narrowest fandom decides" {
+  more = "Boss,Tony Stark,Iron Man\nBoss,Steve Rogers,Marvel Cinematic Universe\n"
+  expect reading_of("Boss", ["MCU", "Iron Man"], more: more) == "Tony Stark"
+  expect reading_of("Boss", ["MCU"], more: more) == "Steve Rogers"
+  expect reading_of("Boss", ["Iron Man", "Cap"], more: more) == "one of Tony Stark + Steve Rogers"
+}
+
+test "a name can be both a fandom's and a character's" {
+  expect reading_of("Cap", ["MCU"], :fandoms) == "Captain America"
+  expect reading_of("Cap", ["MCU"]) == "Steve Rogers"
+  expect reading_of("Cap") == "Captain America"
+}
+
+test "a tag can stand for several terms" {
+  expect reading_of("smut", field: each(Field.all)) == "Explicit + Sexual Content"
+  expect reading_of("Fluff and Angst") == "Angst + Fluff"
+}
+
+test "a fandom's nickname doesn't hide a warning or a rating" {
+  expect reading_of("death", ["Discworld"])
+    == "unclear of Death (Discworld) + Major Character Death"
+  expect reading_of("death", ["Discworld"], :warnings) == "Major Character Death"
+
+  more = "M,Castiel,Supernatural\n"
+  expect reading_of("M", ["SPN"], more: more) == "unclear of Castiel + Mature"
+  expect reading_of("M", ["SPN"], :rating, more) == "Mature"
+  expect reading_of("M", ["SPN"], :rating, "M,Teen And Up,Supernatural\n") == "unclear rating"
+}
