@@ -52,12 +52,35 @@ fn Reader.read_field(self, field: Field, tags: [Text]) -> List<Reading> {
 }
 
 fn Reader.meaning(self, field: Field, key: Str) -> Meaning {
-  match field {
-    :rating => @settled(key, :rating).map(terms => Meaning.approved(terms)) else :unclear_rating
-    :warnings => @settled(key, :warning).map(terms => Meaning.approved(terms)) else :unclear_warning
-    :fandoms => @as_fandom(key) else @as_name(key) else :unknown
-    :tags => @as_name(key) else @as_fandom(key) else :unknown
+  if field is :rating { return @as_rating(key) }
+  if field is :warnings or spelling.is_labeled_warning(key) { return @as_warning(key) }
+  if field is :fandoms and @as_fandom(key) is some(meaning) { return meaning }
+  @as_name(key) else @as_fandom(key) else @as_invented(key)
+}
+
+// Reads a tag that the vocabulary doesn't have as it's written.
+fn Reader.as_invented(self, key: Str) -> Meaning {
+  if spelling.has_warning_word(key) or @vocabulary.mentions_warning(key) { return @as_warning(key) }
+  if spelling.stated_rating(key) is not none { return @as_rating(key) }
+  :unknown
+}
+
+fn Reader.as_warning(self, key: Str) -> Meaning {
+  if @settled(key, :warning) is some(terms) { return :approved(terms) }
+  for subject in spelling.warning_subjects(key) {
+    if @settled(subject, :warning) is some(terms) { return :approved(terms) }
   }
+
+  :unclear_warning
+}
+
+fn Reader.as_rating(self, key: Str) -> Meaning {
+  if @settled(key, :rating) is some(terms) { return :approved(terms) }
+
+  // Reading "rated M for torture" as only a rating would lose its warning.
+  if @vocabulary.mentions_warning(key) { return :unclear_warning }
+  name = spelling.stated_rating(key) else return :unclear_rating
+  :approved(@settled(name, :rating) else return :unclear_rating)
 }
 
 // Returns a name's terms, if it has exactly one meaning with a term of this kind.

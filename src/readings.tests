@@ -66,3 +66,31 @@ test "a fandom's nickname doesn't hide a warning or a rating" {
   expect reading_of("M", ["SPN"], :rating, more) == "Mature"
   expect reading_of("M", ["SPN"], :rating, "M,Teen And Up,Supernatural\n") == "unclear rating"
 }
+
+test "a warning is found under its label" {
+  tag = each("TW: blood", "cw blood", "blood tw", "blood (cw)", "Trigger warning for blood")
+  expect reading_of(tag, field: each(Field.tags, Field.warnings, Field.fandoms)) == "Gore"
+}
+
+test "a label that overlaps a warning's name doesn't hide it" {
+  expect reading_of("sexual content warning") == "Sexual Content"
+}
+
+test "a labeled warning can't become an ordinary tag" {
+  expect reading_of(each("tw: spiders", "tw: angst", "spiders cw", "tw:")) == "unclear warning"
+  expect reading_of("CW: sad", more: "CW: sad,Angst,\n") == "unclear warning"
+  expect reading_of("post-CW", more: "post CW,Captain America,\n") == "Captain America"
+}
+
+test "an invented tag that mentions a warning isn't just removed" {
+  expect reading_of(each("so much blood!!", "Sexual content later", "gore/torture"))
+    == "unclear warning"
+  expect reading_of(each("bloodhounds", "sexual tension")) == "unknown"
+}
+
+test "a rating is found under its label" {
+  field = each(Field.tags, Field.rating)
+  expect reading_of(each("Rated M", "rating:M", "rated M for language"), field: field) == "Mature"
+  expect reading_of("rated XXX", field: field) == "unclear rating"
+  expect reading_of("rated M for torture", field: field) == "unclear warning"
+}

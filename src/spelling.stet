@@ -18,3 +18,51 @@ pub fn key(tag: Str) -> Text {
 }
 
 pub fn is_blank(text: Str) -> Bool { unicode.trim(text).is_empty() }
+
+// Returns a key's runs of letters and digits.
+pub fn words(key: Str) -> List<Str> {
+  unicode
+    .split_where(key, each => not unicode.is_letter(each) and not unicode.is_digit(each))
+    .filter(word => not word.is_empty())
+}
+
+// Returns what's left of a key for each way of taking one of these labels off either end.
+fn without_label(key: Str, labels: [Text]) -> List<Text> {
+  var rests = List<Text>()
+  for label in labels {
+    for prefix in ["{label} : ", "{label} for ", "( {label} ) ", "{label} "] {
+      if key.strip_prefix(prefix) is some(rest) { rests.push(rest) }
+    }
+
+    for suffix in [" ( {label} )", " {label}"] {
+      if key.strip_suffix(suffix) is some(rest) { rests.push(rest) }
+    }
+  }
+
+  rests
+}
+
+const warning_words: List<Text> = [
+  "tw", "cw", "warning", "warnings", "trigger", "triggers", "triggering",
+]
+
+const warning_labels: List<Text> = warning_words
+  + ["trigger warning", "trigger warnings", "content warning", "content warnings", "content note"]
+
+// Whether the author says outright that this is a warning, as in "tw: blood". Without the colon,
+// it could be "post-CW" or "Storm Warning".
+pub fn is_labeled_warning(key: Str) -> Bool {
+  (label, some(_)) = key.cut_text(" :") else return false
+  warning_labels.has(label)
+}
+
+pub fn has_warning_word(key: Str) -> Bool { words(key).any(word => warning_words.has(word)) }
+
+// Returns what a tag such as "tw: blood" or "blood cw" may be warning of.
+pub fn warning_subjects(key: Str) -> List<Text> { without_label(key, warning_labels) }
+
+// Returns the rating's name from a tag such as "rating: M" or "rated M for language".
+pub fn stated_rating(key: Str) -> Str? {
+  rest = try (key.strip_prefix("rating : ") else key.strip_prefix("rated "))
+  rest.trim_prefix(": ").cut_text(" for ").0
+}

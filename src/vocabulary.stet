@@ -13,6 +13,9 @@ pub type Vocabulary {
 
   // Fandoms' names are kept apart, since a fandom is often called after one of its characters.
   fandoms: Map<Text, Term> = Map(),
+
+  // The words of each name that a warning has in any fandom, by the first of them.
+  warning_phrases: Map<Text, List<List<Text>>> = Map(),
 }
 
 pub data Mistake { line: Int, message: Text }
@@ -118,6 +121,7 @@ fn Vocabulary.add_name(edit self, line: Int, name: Str, term: Term, fandom: Term
     return
   }
 
+  if term.kind is :warning { @add_warning_phrase(key) }
   edit sense = @senses.get_or_insert(key, Map()).get_or_insert(fandom, [])
   if sense.has(term) { return }
 
@@ -128,6 +132,13 @@ fn Vocabulary.add_name(edit self, line: Int, name: Str, term: Term, fandom: Term
 
   sense.push(term)
   sense.sort_by(each => each.name[..])  // So that senses with the same terms are equal.
+}
+
+fn Vocabulary.add_warning_phrase(edit self, key: Str) {
+  phrase: List<Text> = spelling.words(key).map(word => copy word)
+  if phrase.first() is some(first) {
+    @warning_phrases.get_or_insert(first, []).push_unique(phrase)
+  }
 }
 
 fn conflict(line: Int, name: Str, earlier: Term) -> Mistake {
@@ -145,4 +156,15 @@ pub fn Vocabulary.fandom(self, key: Str) -> Term? { @fandoms.get(key) }
 // Returns each different thing that a name could mean in a story, apart from a fandom.
 pub fn Vocabulary.candidates(self, key: Str, setting: Setting, wanted: Kind?) -> List<List<Term>> {
   setting.candidates(@senses.get(key) else return [], wanted)
+}
+
+// Whether a warning's name is among a tag's words, as in "lots of torture, sorry".
+pub fn Vocabulary.mentions_warning(self, key: Str) -> Bool {
+  words: List<Text> = spelling.words(key).map(word => copy word)
+  for at, word in words {
+    phrases = @warning_phrases.get(word) else continue
+    if phrases.any(phrase => words[at..].first_items(phrase.size) == phrase) { return true }
+  }
+
+  false
 }
