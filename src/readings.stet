@@ -1,6 +1,6 @@
 // Works out which approved terms a story's tags stand for.
 import ./senses { Setting }
-import ./spelling
+import ./spelling { Separator }
 import ./stories { Story }
 import ./terms { Kind, Term }
 import ./vocabulary { Vocabulary }
@@ -12,6 +12,7 @@ pub type Meaning =
   | approved(List<Term>)
   | unknown
   | ambiguous(List<Term>)
+  | unapproved_relationship(kind: Kind, members: List<Term>)
   | unclear_warning  // It is or may be a warning, but no approved one can be chosen.
   | unclear_rating
 
@@ -28,7 +29,7 @@ pub fn Reading.is_unclear(self) -> Bool {
   match @meaning {
     :unclear_warning | :unclear_rating => true
     :ambiguous(candidates) => candidates.any(term => term.kind.protects_readers())
-    :approved(_) | :unknown => false
+    :approved(_) | :unknown | :unapproved_relationship(_, _) => false
   }
 }
 
@@ -62,7 +63,50 @@ fn Reader.meaning(self, field: Field, key: Str) -> Meaning {
 fn Reader.as_invented(self, key: Str) -> Meaning {
   if spelling.has_warning_word(key) or @vocabulary.mentions_warning(key) { return @as_warning(key) }
   if spelling.stated_rating(key) is not none { return @as_rating(key) }
-  :unknown
+  @as_relationship(key) else :unknown
+}
+
+fn Reader.as_relationship(self, key: Str) -> Meaning? {
+  is_friendship = spelling.is_friendship(key)
+  if @as_joined_names(key, is_friendship) is some(meaning) { return meaning }
+  for subject in spelling.friendship_subjects(key) {
+    if (@as_platonic(subject) else @as_joined_names(subject, true)) is some(meaning) {
+      return meaning
+    }
+  }
+
+  none
+}
+
+// Reads the name in a tag such as "platonic Stucky" as the friendship of that pair.
+fn Reader.as_platonic(self, name: Str) -> Meaning? {
+  if @settled(name, :friendship) is some(terms) { return :approved(terms) }
+  romance = try (try @settled(name, :romance)).first_where(term => term.kind is :romance)
+  @relationship_of(:friendship, try @vocabulary.relationships.members_of(romance))
+}
+
+// Reads a tag such as "Steve/Bucky", if each of its parts is a character's name.
+fn Reader.as_joined_names(self, key: Str, is_friendship: Bool) -> Meaning? {
+  for separator in Separator.all {
+    parts = key.split_text(separator.text).map(name => @characters_called(name))
+    if parts.size < 2 or parts.any(part => part.is_empty()) { continue }
+    if parts.first_where(part => part.size > 1) is some(namesakes) { return :ambiguous(namesakes) }
+    kind: Kind = if separator.is_romantic and not is_friendship { :romance } else { :friendship }
+    return @relationship_of(kind, parts.flat_map(part => part))
+  }
+
+  none
+}
+
+fn Reader.characters_called(self, name: Str) -> List<Term> {
+  terms = @vocabulary.candidates(name, @setting, :character).flat_map(sense => sense)
+  Set.of(terms.filter(term => term.kind is :character)).into_list()
+}
+
+fn Reader.relationship_of(self, kind: Kind, members: [Term]) -> Meaning {
+  term = @vocabulary.relationships.find(kind, members)
+    else return :unapproved_relationship(kind, members)
+  :approved([term])
 }
 
 fn Reader.as_warning(self, key: Str) -> Meaning {

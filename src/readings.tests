@@ -18,6 +18,7 @@ fn reading_of(tag: Str, fandoms: List<Text> = [], field: Field = :tags, more: St
     :approved(terms) => names(terms)
     :unknown => "unknown"
     :ambiguous(terms) => "{if reading.is_unclear() { "unclear" } else { "one" }} of {names(terms)}"
+    :unapproved_relationship(kind, members) => "no {kind.name} of {names(members)}"
     :unclear_warning => "unclear warning"
     :unclear_rating => "unclear rating"
   }
@@ -93,4 +94,48 @@ test "a rating is found under its label" {
   expect reading_of(each("Rated M", "rating:M", "rated M for language"), field: field) == "Mature"
   expect reading_of("rated XXX", field: field) == "unclear rating"
   expect reading_of("rated M for torture", field: field) == "unclear warning"
+}
+
+test "a romance is found by its members' nicknames, in any order" {
+  tag = each("Steve/Bucky", "bucky / cap", "Steve x Bucky", "Bucky×Steve Rogers", "stucky")
+  expect reading_of(tag, ["MCU"]) == "Bucky Barnes/Steve Rogers"
+  expect reading_of("Steve/Bucky", ["SPN"]) == "unknown"
+}
+
+test "a friendship stays one, however it's written" {
+  tag = each(
+    "Steve & Bucky",
+    "steve+bucky",
+    "Steve and Bucky",
+    "platonic Steve/Bucky",
+    "Steve/Bucky (platonic)",
+    "Steve x Bucky friendship",
+    "BroTP: Stucky",
+    "stucky - platonic",
+  )
+
+  expect reading_of(tag, ["MCU"]) == "Bucky Barnes & Steve Rogers"
+}
+
+test "a relationship isn't swapped for the other kind when only that one is approved" {
+  expect reading_of(each("Cas & Dean", "platonic Destiel", "Cas/Dean friendship"), ["SPN"])
+    == "no friendship of Castiel + Dean Winchester"
+  expect reading_of("Sam/Steve", ["MCU"]) == "no romance of Sam Wilson + Steve Rogers"
+}
+
+test "a relationship is never guessed from a part of the tag" {
+  expect reading_of("Sam & Dean", ["SPN", "MCU"]) == "one of Sam Winchester + Sam Wilson"
+  expect reading_of("Steve/Bucky/Tony", ["MCU"])
+    == "no romance of Steve Rogers + Bucky Barnes + Tony Stark"
+  tag = each(
+    "Steve/Bucky & Sam",
+    "Steve/Bucky/Reader",
+    "Steve/Bucky but platonic i swear",
+    "Steve/",
+  )
+  expect reading_of(tag, ["MCU"]) == "unknown"
+}
+
+test "a slash doesn't make a tag a romance" {
+  expect reading_of(each("hurt/comfort", "H/C")) == "Hurt/Comfort"
 }

@@ -9,7 +9,7 @@ pub fn key(tag: Str) -> Text {
     match character {
       '-' | '_' | '–' | '—' => spaced.push(' ')
       '’' | '‘' => spaced.push('\'')
-      '/' | '&' | ':' | '(' | ')' => spaced.add(" {character} ")
+      '/' | '&' | '+' | '×' | ':' | '(' | ')' => spaced.add(" {character} ")
       else => if not unicode.is_default_ignorable(character) { spaced.push_char(character) }
     }
   }
@@ -65,4 +65,26 @@ pub fn warning_subjects(key: Str) -> List<Text> { without_label(key, warning_lab
 pub fn stated_rating(key: Str) -> Str? {
   rest = try (key.strip_prefix("rating : ") else key.strip_prefix("rated "))
   rest.trim_prefix(": ").cut_text(" for ").0
+}
+
+const friendship_words: List<Text> = [
+  "platonic", "platonically", "queerplatonic", "friendship", "bromance", "brotp",
+]
+
+// Whether a tag can't be a romance, whatever else is in it: "Sam & Dean", or "platonic Sam/Dean".
+pub fn is_friendship(key: Str) -> Bool {
+  key.has('&') or words(key).any(word => friendship_words.has(word))
+}
+
+// Returns who a tag such as "platonic Stucky" may be about.
+pub fn friendship_subjects(key: Str) -> List<Text> { without_label(key, friendship_words) }
+
+// What stands between the names in a relationship's key.
+pub table Separator | text: Str | is_romantic: Bool {
+  ampersand         | " & "     | false
+  slash             | " / "     | true
+  plus              | " + "     | false
+  word_and          | " and "   | false
+  times             | " × "     | true
+  letter_x          | " x "     | true
 }

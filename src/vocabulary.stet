@@ -1,11 +1,13 @@
 // The controlled vocabulary, which is read from CSV.
 import csv
+import ./relationships { Relationships }
 import ./senses { Senses, Setting }
 import ./spelling
 import ./terms { Hierarchy, Kind, Term }
 
 pub type Vocabulary {
   pub readonly hierarchy: Hierarchy,
+  pub readonly relationships: Relationships,
 
   // These are all looked up by a name's key.
   approved: Map<Text, Term> = Map(),
@@ -45,7 +47,11 @@ fn read_rows<Row: csv.Csv + Owned>(text: Str) -> List<(Int, Row)> {
 
 pub fn Vocabulary.from_terms(text: Str) -> Vocabulary {
   rows = read_rows<TermRow>(text)
-  var vocabulary = Vocabulary { hierarchy: Hierarchy.new() }
+  var vocabulary = Vocabulary {
+    hierarchy: Hierarchy.new(),
+    relationships: Relationships.new(Map()),
+  }
+
   for (line, row) in rows { vocabulary.add_term(line, row) }
 
   // A row may name a broader term that's in a later row.
@@ -53,6 +59,7 @@ pub fn Vocabulary.from_terms(text: Str) -> Vocabulary {
     if row.broader is some(broader) { vocabulary.add_link(line, row.term, broader) }
   }
 
+  vocabulary.relationships = Relationships.new(vocabulary.approved)
   vocabulary
 }
 
@@ -60,6 +67,11 @@ fn Vocabulary.add_term(edit self, line: Int, row: TermRow) {
   key = spelling.key(row.term)
   if @approved.get(key) is some(earlier) {
     fail Mistake { line, message: "\"{row.term}\" is already listed, as \"{earlier.name}\"" }
+  }
+
+  // Readers of the archive would take it for a romance.
+  if row.kind is :friendship and key.has('/') and not spelling.is_friendship(key) {
+    fail Mistake { line, message: "\"{row.term}\" is a friendship, so it needs & and not /" }
   }
 
   term = Term { name: row.term, kind: row.kind, level: @level_of(line, row) }
@@ -111,6 +123,13 @@ pub fn Vocabulary.add_synonyms(edit self, text: Str) {
 fn Vocabulary.add_name(edit self, line: Int, name: Str, term: Term, fandom: Term?) {
   key = spelling.key(name)
   if key.is_empty() { fail Mistake { line, message: "the name is blank" } }
+  if term.kind is :romance and spelling.is_friendship(key) {
+    fail Mistake {
+      line,
+      message: "\"{name}\" is written as a friendship, so it can't be a romance",
+    }
+  }
+
   if term.kind is :fandom {
     if fandom is not none {
       fail Mistake { line, message: "a fandom's name can't depend on the fandom" }

@@ -60,3 +60,13 @@ test "a synonym's fandom has to be one" {
   expect refusal_of_synonyms("ST,Trek,Wars\n")
     == "line 2: a fandom's name can't depend on the fandom"
 }
+
+test "the vocabulary can't turn a friendship into a romance" {
+  name = each("Kirk&Luke", "platonic kuke")
+  expect refusal_of_synonyms("{name},Kirk/Luke,\n")
+    == "line 2: \"{name}\" is written as a friendship, so it can't be a romance"
+  expect refusal_of_terms("A & B,romance,,\n")
+    == `line 2: "A & B" is written as a friendship, so it can't be a romance`
+  expect refusal_of_terms("A/B,friendship,,\n")
+    == `line 2: "A/B" is a friendship, so it needs & and not /`
+}
