@@ -1,4 +1,5 @@
 // Decides whether a story is exported, and with which rating and tags.
+import ./broadening { Broadening }
 import ./readings { Reading }
 import ./stories { Story }
 import ./terms { Term }
@@ -6,7 +7,13 @@ import ./vocabulary { Vocabulary }
 
 pub type Limit = Int where it >= 1
 
-pub data Conversion { story: Story, readings: List<Reading>, tags: List<Term>, outcome: Outcome }
+pub data Conversion {
+  story: Story,
+  readings: List<Reading>,
+  broadening: Broadening,
+  tags: List<Term>,
+  outcome: Outcome,
+}
 
 pub type Outcome = exported(rating: Term) | held(List<Obstacle>)
 
@@ -16,7 +23,9 @@ pub fn convert(vocabulary: Vocabulary, story: Story, limit: Limit) -> Conversion
   readings = readings.read_story(vocabulary, story)
   terms = readings.flat_map(reading => reading.terms())
   highest_rating = terms.filter(term => term.kind is :rating).max_by(term => term.level)
-  tags = Set.of(terms.filter(term => term.kind is not :rating)).into_list()
+  narrow_tags = Set.of(terms.filter(term => term.kind is not :rating)).into_list()
+  broadening = Broadening.to_fit(vocabulary.hierarchy, narrow_tags, limit)
+  tags = Set.of(narrow_tags.map(tag => broadening.apply(tag))).into_list()
 
   var obstacles = List<Obstacle>()
   if readings.any(reading => reading.is_unclear()) { obstacles.push(:unclear_tag) }
@@ -29,5 +38,5 @@ pub fn convert(vocabulary: Vocabulary, story: Story, limit: Limit) -> Conversion
     :held(obstacles)
   }
 
-  Conversion { story, readings, tags, outcome }
+  Conversion { story, readings, broadening, tags, outcome }
 }

@@ -42,3 +42,35 @@ test "a story is held if its rating is missing or isn't an approved one" {
 test "a story is held if one of its warnings isn't an approved warning" {
   expect outcome_of([], warnings: ["Gore", each("spiders", "Angst", "-")]) == "held: unclear_tag"
 }
+
+test "the narrowest cluster is replaced first, and only as far as the limit needs" {
+  tags: List<Text> = ["Royalty AU", "coffeeshop", "Angst", "College AU"]
+  expect outcome_of(tags, 4) == "Teen And Up: Royalty AU, Coffee Shop AU, Angst, College AU"
+  expect outcome_of(tags, 3) == "Teen And Up: Royalty AU, Modern Setting, Angst"
+  expect outcome_of(tags, 2) == "Teen And Up: Alternate Universe, Angst"
+  expect outcome_of(tags, 1) == "held: too_many_tags"
+}
+
+test "of two equal clusters, the one that the author listed first is kept" {
+  expect outcome_of(["Baking", "Cuddling", "Steve Rogers", "Tony Stark"], 3)
+    == "Teen And Up: Baking, Cuddling, The Avengers"
+}
+
+test "a small cluster is kept if a larger one has to go anyway" {
+  expect outcome_of(["Baking", "Cuddling", "Holidays", "Steve Rogers", "Tony Stark"], 3)
+    == "Teen And Up: Fluff, Steve Rogers, Tony Stark"
+}
+
+test "warnings are never merged to make room" {
+  warnings: List<Text> = ["Gore", "Torture", "Violence"]
+  expect outcome_of(["Baking", "Fluff"], 4, warnings: warnings)
+    == "Teen And Up: Gore, Torture, Violence, Fluff"
+  expect outcome_of(warnings, 2) == "held: too_many_tags"
+}
+
+test "friendships are never merged with romances" {
+  tags: List<Text> = ["Steve & Bucky", "Steve/Bucky", "Steve/Tony", "Sam & Steve"]
+  expect outcome_of(tags, 3, fandoms: ["MCU"])
+    == "Teen And Up: Marvel Cinematic Universe, Friendship, Romance"
+  expect outcome_of(tags, 2, fandoms: ["MCU"]) == "held: too_many_tags"
+}

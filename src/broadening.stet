@@ -1,0 +1,71 @@
+// Makes room by replacing clusters of narrow tags with a broader one.
+import ./terms { Hierarchy, Term }
+
+// The broader term that takes the place of each tag that's replaced.
+pub type Broadening { replacements: Map<Term, Term> }
+
+pub fn Broadening.apply(self, tag: Term) -> Term { @replacements.get(tag) else tag }
+
+// All of a story's tags that are at or below one term.
+type Cluster {
+  broad: Term,
+  members: List<Term>,
+  steps: Int,  // How far the members are from `broad`, in all. It measures the detail that's lost.
+}
+
+// A cluster to replace, and how many places that frees once the narrower ones have been replaced.
+data Merge { cluster: read Cluster, places: Int }
+
+// Chooses replacements that bring these distinct tags within the limit. If none can, it returns
+// those that come closest.
+pub fn Broadening.to_fit(hierarchy: Hierarchy, tags: [Term], limit: Int) -> Broadening {
+  var broadening = Broadening { replacements: Map() }
+  if tags.size <= limit { return broadening }
+  clusters = clusters_of(hierarchy, tags)
+  merges = plan_merges(clusters, tags.size - limit)
+
+  // A large cluster can free more than was needed, so an earlier one may not have to go after all.
+  var spare = limit - tags.size + merges.sum(merge => merge.places)
+  for merge in reverse merges {
+    is_within_a_broader_one = broadening.replacements.has(merge.cluster.members[0])
+    if is_within_a_broader_one { continue }
+    if merge.places <= spare { spare -= merge.places } else { broadening.replace(merge.cluster) }
+  }
+
+  broadening
+}
+
+fn Broadening.replace(edit self, cluster: Cluster) {
+  for member in cluster.members { @replacements[member] = cluster.broad }
+}
+
+// Returns the clusters, with those that lose the least detail first. So each comes after any that
+// are within it. Of two that tie, the one that the author listed later comes first.
+fn clusters_of(hierarchy: Hierarchy, tags: [Term]) -> List<Cluster> {
+  var clusters = Map<Term, Cluster>()
+  for tag in tags {
+    if tag.kind.protects_readers() { continue }
+    for steps, broad in [tag] + hierarchy.above(tag) {
+      edit cluster = clusters.get_or_insert(broad, Cluster { broad, members: [], steps: 0 })
+      cluster.members.push(tag)
+      cluster.steps += steps
+    }
+  }
+
+  clusters.values().reversed().sorted_by(cluster => cluster.steps)
+}
+
+// Takes clusters in order until they free enough places, and skips any that would free none.
+fn plan_merges(clusters: [Cluster], places_needed: Int) -> List<Merge> {
+  var merges = List<Merge>(), so_far = Broadening { replacements: Map() }, freed = 0
+  for cluster in clusters {
+    if freed >= places_needed { break }
+    places = Set.of(cluster.members.map(member => so_far.apply(member))).size - 1
+    if places == 0 { continue }
+    so_far.replace(cluster)
+    merges.push(Merge { cluster, places })
+    freed += places
+  }
+
+  merges
+}

@@ -1,0 +1,76 @@
+// These tests compare a broadening with a search of every way to broaden the same tags.
+
+const term_count = 8
+
+type Position = Int where 0 <= it < term_count
+
+// A term's parent is an earlier term, or itself if it has none. One of another kind doesn't count.
+data Node { parent: Position, is_warning: Bool }
+
+data World { nodes: [Node; term_count] }
+
+fn World.term(self, at: Int) -> Term {
+  Term { name: "{at}", kind: if @nodes[at].is_warning and at >= 5 { :warning } else { :theme } }
+}
+
+fn World.parent(self, at: Int) -> Int? {
+  parent = @nodes[at].parent % (at + 1)
+  if parent < at and @term(parent).kind == @term(at).kind { parent } else { none }
+}
+
+// Returns everything that a tag may become, starting with itself.
+fn World.choices(self, at: Int) -> List<Int> {
+  if @term(at).kind is :warning { return [at] }
+  [at] + @choices(@parent(at) else return [at])
+}
+
+fn World.hierarchy(self) -> Hierarchy {
+  var hierarchy = Hierarchy.new()
+  for at in 0..term_count {
+    if @parent(at) is some(parent) { hierarchy.link(@term(at), @term(parent)) }
+  }
+
+  hierarchy
+}
+
+// Returns the fewest tags that these could become, together with those already chosen.
+fn World.fewest(self, tags: [Int], chosen: Set<Int>) -> Int {
+  first = tags.first() else return chosen.size
+  sizes = @choices(first).map(choice => @fewest(tags[1..], chosen.union(Set.of([choice]))))
+  sizes.min() else panic("a tag can always stay as it is")
+}
+
+fn check_broadening(world: World, tags: [Int], limit: Int) {
+  broadening = Broadening.to_fit(world.hierarchy(), tags.map(at => world.term(at)), limit)
+  results = tags.map(at => broadening.apply(world.term(at)).name.to_int() else panic("a number"))
+  size = Set.of(results).size
+  fewest = world.fewest(tags, Set())
+  expect if fewest <= limit { size <= limit } else { size == fewest }
+
+  for at, tag in tags {
+    expect world.choices(tag).has(results[at])
+    if results[at] == tag { continue }
+
+    // No tag is replaced alone, and no cluster is replaced if the story fits without that.
+    expect results.count(other => other == results[at]) >= 2
+    var undone = List<Int>()
+    for other_at, other in tags {
+      undone.push(if results[other_at] == results[at] { other } else { results[other_at] })
+    }
+
+    expect Set.of(undone).size > limit
+  }
+}
+
+test "tags are made to fit whenever they can be, and never without need" (
+  world: World,
+  is_tagged: [Bool; term_count],
+  start: Position,
+) {
+  var tags = List<Int>()
+  for offset in 0..term_count {
+    if is_tagged[offset] { tags.push((start + offset) % term_count) }
+  }
+
+  for limit in 1..=tags.size { check_broadening(world, tags, limit) }
+}
