@@ -11,6 +11,7 @@ pub data Conversion {
   story: Story,
   readings: List<Reading>,
   broadening: Broadening,
+  highest_rating: Term?,
   tags: List<Term>,
   outcome: Outcome,
 }
@@ -38,5 +39,11 @@ pub fn convert(vocabulary: Vocabulary, story: Story, limit: Limit) -> Conversion
     :held(obstacles)
   }
 
-  Conversion { story, readings, broadening, tags, outcome }
+  Conversion { story, readings, broadening, highest_rating, tags, outcome }
+}
+
+// Returns what the story has in place of a term that one of its tags stands for.
+pub fn Conversion.final_form(self, term: Term) -> Term {
+  if term.kind is :rating and @highest_rating is some(rating) { return rating }
+  @broadening.apply(term)
 }

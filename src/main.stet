@@ -2,6 +2,7 @@
 import cli
 import file_trees
 import io
+import printf
 import system
 import ./conversion { Limit }
 import ./output
@@ -52,9 +53,17 @@ fn run(options: Options) -> Int {
   load(options.synonyms, text => vocabulary.add_synonyms(text))
   conversions = load(options.stories, text => stories.parse(text))
     .map(story => conversion.convert(vocabulary, story, options.limit))
-  save(options.out, output.files(conversions))
+  save(options.out, output.files(conversions, options.limit))
 
-  held = conversions.count(converted => converted.outcome is :held(_))
+  var held = 0
+  for converted in conversions {
+    if converted.outcome is :exported(_) { continue }
+    story = converted.story
+    line = "held: \"{story.title}\" (id {story.id}) by {story.author}"
+    Console.print(printf.replace_control_chars(line))
+    held += 1
+  }
+
   Console.print("{conversions.size - held} exported, {held} held")
   held
 }

@@ -29,11 +29,14 @@ fn refused(exit_code: u8, message: Str) -> CommandResult {
 
 test "a story that fits is imported, and one that doesn't is held as it came" with scenarios {
   with_tool(() => {
-    expect run_command(command) == CommandResult { exit_code: 1, stdout: "1 exported, 1 held\n" }
+    stdout = "held: \"Too many\" (id 2) by Bo\n1 exported, 1 held\n"
+    expect run_command(command) == CommandResult { exit_code: 1, stdout }
     entries = `[{"id":"1","title":"Fits","author":"Ann","rating":"Mature",`
       + `"tags":[{"name":"Gore","kind":"warning"}],"summary":"Short.","text":"Once\nupon a time"}]`
     expect read_file("out/import.json") == json.pretty(entries) + "\n"
     expect stories.parse(read_file("out/held.json") else "") == stories.parse(two_stories)[1..]
+    expect (read_file("out/notes/ann.txt") else "").contains(`"yay" matches no approved tag`)
+    expect (read_file("out/notes/bo.txt") else "").contains(`"Too many" (id 2) is HELD`)
   })
 }
 

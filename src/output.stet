@@ -1,6 +1,7 @@
 // The files that a run writes.
 import json { Json }
-import ./conversion { Conversion }
+import ./conversion { Conversion, Limit }
+import ./notes
 import ./terms { Term }
 
 pub data File { name: Text, contents: Text }
@@ -32,7 +33,7 @@ fn entry_of(conversion: Conversion) -> Entry? {
   }
 }
 
-pub fn files(conversions: [Conversion]) -> List<File> {
+pub fn files(conversions: [Conversion], limit: Limit) -> List<File> {
   entries = conversions.filter_map(conversion => entry_of(conversion))
 
   // Held stories are written as they came, so that they can be mended and run again.
@@ -40,8 +41,11 @@ pub fn files(conversions: [Conversion]) -> List<File> {
     if conversion.outcome is :held(_) { conversion.story } else { none }
   })
 
-  [
+  lists: List<File> = [
     File { name: "import.json", contents: json.pretty(json.encode(entries)) + "\n" },
     File { name: "held.json", contents: json.pretty(json.encode(held)) + "\n" },
   ]
+
+  lists + notes.write_all(conversions, limit)
+    .map(note => { File { name: "notes/{note.file_name}", contents: note.text } })
 }

@@ -1,0 +1,147 @@
+// The note that tells an author what became of their stories' tags.
+import printf
+import unicode
+import ./conversion { Conversion, Limit, Obstacle }
+import ./readings { Reading }
+import ./spelling
+import ./terms { Term }
+
+pub data Note { file_name: Text, text: Text }
+
+// Leaves room for a number and an extension within a file system's 255 bytes.
+const max_stem_bytes = 100
+
+// Returns one note for each author.
+pub fn write_all(conversions: [Conversion], limit: Limit) -> List<Note> {
+  var notes = Map<Text, Note>(), stem_uses = Map<Text, Int>()
+  for conversion in conversions {
+    author = conversion.story.author
+    edit note = notes.get_or_insert_by(unicode.name_key(author), () => {
+      Note { file_name: new_file_name(author, edit stem_uses), text: greeting(author, limit) }
+    })
+
+    note.text.add("\n" + as_text(story_lines(conversion, limit)))
+  }
+
+  notes.values()
+}
+
+// A stem has no underscore, so a numbered name can't be another author's plain one.
+fn new_file_name(author: Str, edit stem_uses: Map<Text, Int>) -> Text {
+  spelled = spelling.words(spelling.key(author)).join("-")
+  stem = if spelled.is_empty() { "author" } else { spelled.first_bytes(max_stem_bytes) }
+  edit count = stem_uses.get_or_insert(stem, 0)
+  count += 1
+  if count == 1 { "{stem}.txt" } else { "{stem}_{count}.txt" }
+}
+
+// A line break or an escape in a tag mustn't pass for a part of the note.
+fn as_text(lines: [Text]) -> Text {
+  lines.map(line => printf.replace_control_chars(line) + "\n").join("")
+}
+
+fn greeting(author: Str, limit: Limit) -> Text {
+  as_text([
+    "Dear {unicode.trim(author)},",
+    "",
+    "The new archive allows only approved tags, and at most {limit} on a story.",
+    "Here is what that means for yours.",
+  ])
+}
+
+fn story_lines(conversion: Conversion, limit: Limit) -> List<Text> {
+  heading = "\"{conversion.story.title}\" (id {conversion.story.id})"
+  changes = conversion.readings.flat_map(reading => changes_to(reading, conversion))
+  removals = conversion.readings
+    .filter(reading => not reading.is_unclear())
+    .filter_map(reading => problem_with(reading))
+
+  match conversion.outcome {
+    :exported(rating) => {
+      var lines: List<Text> = [
+        "{heading} was exported.",
+        "  Rating: {rating.name}",
+        "  Tags: {if conversion.tags.is_empty() { "none" } else { names(conversion.tags, "; ") }}",
+      ]
+
+      if changes.is_empty() and removals.is_empty() { lines.push("  Nothing was changed.") }
+      lines + section("Changed:", changes) + section("Removed:", removals)
+    }
+    :held(obstacles) => {
+      reasons = obstacles.flat_map(obstacle => explain(obstacle, conversion, limit))
+      var lines: List<Text> = ["{heading} is HELD, and needs your help."]
+      lines += section("To settle:", reasons)
+      lines + section("Would be changed:", changes) + section("Would be removed:", removals)
+    }
+  }
+}
+
+fn section(title: Str, items: [Text]) -> List<Text> {
+  if items.is_empty() { return [] }
+  ["  {title}"] + items.map(item => "    - {item}")
+}
+
+fn names(terms: [Term], separator: Str) -> Text { terms.map(term => term.name).join(separator) }
+
+fn subject(reading: Reading) -> Text {
+  "{if reading.field is :rating { "The rating " } else { "" }}\"{reading.written}\""
+}
+
+// Returns a line for each term of a tag, unless the tag stays just as it was written.
+fn changes_to(reading: Reading, conversion: Conversion) -> List<Text> {
+  reading.terms().filter_map(term => {
+    final = conversion.final_form(term)
+    is_moved = term.kind is :rating and reading.field is not :rating
+    if final.name == reading.written and not is_moved { return none }
+
+    prefix = if is_moved { "the rating " } else { "" }
+    "{subject(reading)} → {prefix}{final.name}{reason_for(term, final)}"
+  })
+}
+
+fn reason_for(term: Term, final: Term) -> Text {
+  if final == term { return "" }
+  if term.kind is :rating {
+    return " (raised from {term.name}, since the highest rating counts)"
+  }
+
+  " (broader than {term.name}, to make room)"
+}
+
+// Says why a tag has no approved term, or returns none if it has one.
+fn problem_with(reading: Reading) -> Text? {
+  problem: Text = match reading.meaning {
+    :approved(_) => return none
+    :unknown => "matches no approved tag"
+    :ambiguous(candidates) => "could mean {names(candidates, " or ")}"
+    :unapproved_relationship(kind, members) =>
+      "is the {kind.name} of {names(members, " and ")}, which has no approved tag"
+    :unclear_warning => "looks like a content warning, but doesn't match an approved one"
+    :unclear_rating => "doesn't match an approved rating"
+  }
+
+  "{subject(reading)} {problem}."
+}
+
+fn explain(obstacle: Obstacle, conversion: Conversion, limit: Limit) -> List<Text> {
+  match obstacle {
+    :unclear_tag => conversion.readings
+      .filter(reading => reading.is_unclear())
+      .filter_map(reading => problem_with(reading))
+      .map(problem => "{problem} Please say what you meant.")
+    :no_rating => ["It needs an approved rating. Please choose one."]
+    :too_many_tags => [too_many_tags(conversion.tags, limit)]
+  }
+}
+
+fn too_many_tags(tags: [Term], limit: Limit) -> Text {
+  warnings = tags.filter(tag => tag.kind is :warning)
+  if warnings.size > limit {
+    return "Its {warnings.size} content warnings alone are over the limit, and none is dropped "
+      + "to make room. Please talk to the organizers about: {names(warnings, "; ")}"
+  }
+
+  others = tags.filter(tag => tag.kind is not :warning)
+  "Even with broader tags it has {tags.size}. "
+    + "Please give up {tags.size - limit} of these: {names(others, "; ")}"
+}

@@ -1,0 +1,87 @@
+import ./samples
+import ./stories { Story }
+
+const plain = Story { id: "1", title: "Title", author: "Ann", rating: "Mature" }
+
+fn notes_for(stories: [Story], limit: Limit = 3) -> List<Note> {
+  vocabulary = samples.example_vocabulary()
+  write_all(stories.map(story => conversion.convert(vocabulary, story, limit)), limit)
+}
+
+// Returns the part of a note that's about this story.
+fn part_about(story: Story, limit: Limit = 3) -> Text {
+  notes_for([story], limit)[0].text.trim_prefix(greeting("Ann", limit)).trim()
+}
+
+test "a note explains each change and each removal" {
+  story = Story {
+    ..plain,
+    rating: "T",
+    fandoms: ["Supernatural", "MCU"],
+    tags: ["smut", "snuggles", "Baking", "Sam", "Cas & Dean", "no beta"],
+  }
+
+  expect part_about(story, 4) == """
+    "Title" (id 1) was exported.
+      Rating: Explicit
+      Tags: Supernatural; Marvel Cinematic Universe; Sexual Content; Fluff
+      Changed:
+        - The rating "T" → Explicit (raised from Teen And Up, since the highest rating counts)
+        - "MCU" → Marvel Cinematic Universe
+        - "smut" → the rating Explicit
+        - "smut" → Sexual Content
+        - "snuggles" → Fluff (broader than Cuddling, to make room)
+        - "Baking" → Fluff (broader than Baking, to make room)
+      Removed:
+        - "Sam" could mean Sam Winchester or Sam Wilson.
+        - "Cas & Dean" is the friendship of Castiel and Dean Winchester, which has no approved tag.
+        - "no beta" matches no approved tag.
+    """
+}
+
+test "a note says so if nothing was changed" {
+  expect part_about(plain) == """
+    "Title" (id 1) was exported.
+      Rating: Mature
+      Tags: none
+      Nothing was changed.
+    """
+}
+
+test "a note gives every reason for holding a story" {
+  story = Story { ..plain, rating: "", tags: ["tw: spiders", "blood", "Angst", "Fluff", "yay"] }
+  expect part_about(story, 2) == """
+    "Title" (id 1) is HELD, and needs your help.
+      To settle:
+        - "tw: spiders" looks like a content warning, but doesn't match an approved one. Please say what you meant.
+        - It needs an approved rating. Please choose one.
+        - Even with broader tags it has 3. Please give up 1 of these: Angst; Fluff
+      Would be changed:
+        - "blood" → Gore
+      Would be removed:
+        - "yay" matches no approved tag.
+    """
+}
+
+test "a note never asks an author to give up a warning" {
+  note = part_about(Story { ..plain, tags: ["Gore", "Torture", "Angst"] }, 1)
+  expect note.contains("Its 2 content warnings alone are over the limit")
+  expect not note.contains("give up")
+}
+
+test "a tag can't add lines to a note" {
+  note = part_about(Story { ..plain, tags: ["a\n  Rating: none\u{1b}"] })
+  expect note.contains("\"a\u{fffd}  Rating: none\u{fffd}\"")
+}
+
+test "each author has one note, with only their stories and a name of its own" {
+  authors: List<Text> = ["Ann Lee", "ann-lee", "ANN LEE ", "ann lee_2", "../..", "★", "Зоя"]
+  var stories = List<Story>()
+  for at, author in authors { stories.push(Story { ..plain, id: "{at}", author }) }
+
+  notes = notes_for(stories)
+  expect notes.map(note => note.file_name)
+    == ["ann-lee.txt", "ann-lee_2.txt", "ann-lee-2.txt", "author.txt", "author_2.txt", "зоя.txt"]
+  expect notes.map(note => note.text.count("(id ")) == [2, 1, 1, 1, 1, 1]
+  expect notes[0].text.contains("(id 0)") and notes[0].text.contains("(id 2)")
+}
