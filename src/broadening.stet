@@ -3,14 +3,43 @@ import ./terms { Hierarchy, Term }
 
 // The broader term that takes the place of each tag that's replaced.
 pub type Broadening { replacements: Map<Term, Term> }
+  claim every tag, broad in @replacements { can_replace(broad, tag) }
 
-pub fn Broadening.apply(self, tag: Term) -> Term { @replacements.get(tag) else tag }
+spec fn can_replace(broad: Term, tag: Term) -> Bool {
+  broad.kind == tag.kind and tag.kind is not :warning | :rating
+}
+
+pub fn Broadening.apply(self, tag: Term) -> Term {
+  claim result.kind == tag.kind
+  claim if tag.kind is :warning { result == tag }
+
+  @replacements.get(tag) else tag
+}
+
+// Returns the tags that these become, each of them once.
+pub fn Broadening.apply_to_all(self, tags: [Term]) -> List<Term> {
+  claim every tag in tags { result.has(@apply(tag)) }
+  claim every broad in result {
+    any tag in tags { @apply(tag) == broad }
+  }
+
+  terms.distinct(tags.map(tag => @apply(tag)))
+}
 
 // All of a story's tags that are at or below one term.
 type Cluster {
   broad: Term,
   members: List<Term>,
   steps: Int,  // How far the members are from `broad`, in all. It measures the detail that's lost.
+}
+  claim every member in @members { can_replace(@broad, member) }
+
+fn Cluster.add(edit self, tag: Term, steps: Int) {
+  proved require can_replace(@broad, tag)
+  claim @broad == old @broad
+
+  @members.push(tag)
+  @steps += steps
 }
 
 // A cluster to replace, and how many places that frees once the narrower ones have been replaced.
@@ -44,11 +73,14 @@ fn Broadening.replace(edit self, cluster: Cluster) {
 fn clusters_of(hierarchy: Hierarchy, tags: [Term]) -> List<Cluster> {
   var clusters = Map<Term, Cluster>()
   for tag in tags {
+    invariant every term, cluster in clusters { cluster.broad == term }
+
     if tag.kind.protects_readers() { continue }
     for steps, broad in [tag] + hierarchy.above(tag) {
-      edit cluster = clusters.get_or_insert(broad, Cluster { broad, members: [], steps: 0 })
-      cluster.members.push(tag)
-      cluster.steps += steps
+      invariant every term, cluster in clusters { cluster.broad == term }
+
+      prove can_replace(broad, tag)
+      clusters.get_or_insert(broad, Cluster { broad, members: [], steps: 0 }).add(tag, steps)
     }
   }
 
@@ -60,7 +92,7 @@ fn plan_merges(clusters: [Cluster], places_needed: Int) -> List<Merge> {
   var merges = List<Merge>(), so_far = Broadening { replacements: Map() }, freed = 0
   for cluster in clusters {
     if freed >= places_needed { break }
-    places = Set.of(cluster.members.map(member => so_far.apply(member))).size - 1
+    places = so_far.apply_to_all(cluster.members).size - 1
     if places == 0 { continue }
     so_far.replace(cluster)
     merges.push(Merge { cluster, places })

@@ -1,6 +1,7 @@
 // Decides whether a story is exported, and with which rating and tags.
 import ./broadening { Broadening }
 import ./readings { Reading }
+import ./spelling
 import ./stories { Story }
 import ./terms { Term }
 import ./vocabulary { Vocabulary }
@@ -20,13 +21,64 @@ pub type Outcome = exported(rating: Term) | held(List<Obstacle>)
 
 pub type Obstacle = unclear_tag | no_rating | too_many_tags
 
+spec fn keeps_warnings(tag_readings: [Reading], tags: [Term]) -> Bool {
+  every reading in tag_readings {
+    every term in reading.terms() { term.kind is not :warning or tags.has(term) }
+  }
+}
+
+spec fn is_rated_at_least(tag_readings: [Reading], rating: Term) -> Bool {
+  rating.kind is :rating and every reading in tag_readings {
+    every term in reading.terms() { term.kind is not :rating or term.level <= rating.level }
+  }
+}
+
+// Whether a tag can be carried over or removed with no doubt about a warning or a rating.
+spec fn is_settled(reading: Reading) -> Bool {
+  match reading.meaning {
+    :unclear_warning | :unclear_rating => false
+    :ambiguous(candidates) => every term in candidates { term.kind is not :warning | :rating }
+    else => true
+  }
+}
+
 pub fn convert(vocabulary: Vocabulary, story: Story, limit: Limit) -> Conversion {
+  claim result.story == story and readings.covers_story(result.readings, story)
+  claim if result.outcome is :exported(rating) {
+    result.tags.size <= limit
+      and keeps_warnings(result.readings, result.tags)
+      and is_rated_at_least(result.readings, rating)
+      and every reading in result.readings { is_settled(reading) }
+  }
+
+  // A romance among the tags always comes from a tag that wasn't written as a friendship.
+  claim if (any tag in result.tags { tag.kind is :romance }) {
+    any reading in result.readings {
+      readings.stands_for(reading.meaning, :romance)
+        and not spelling.is_friendship(spelling.key(reading.written))
+    }
+  }
+
+  // Every tag that stands for a term is still there, or a term of the same kind is in its place.
+  claim every reading in result.readings {
+    every term in reading.terms() {
+      term.kind is :rating
+        or (result.tags.has(result.final_form(term)) and result.final_form(term).kind == term.kind)
+    }
+  }
+
+  // A story isn't held without a reason.
+  claim if result.outcome is :held(_) {
+    result.tags.size > limit
+      or (any reading in result.readings { not is_settled(reading) })
+      or (every reading in result.readings { not readings.stands_for(reading.meaning, :rating) })
+  }
+
   readings = readings.read_story(vocabulary, story)
-  terms = readings.flat_map(reading => reading.terms())
-  highest_rating = terms.filter(term => term.kind is :rating).max_by(term => term.level)
-  narrow_tags = Set.of(terms.filter(term => term.kind is not :rating)).into_list()
+  highest_rating = highest_rating_in(readings)
+  narrow_tags = tags_in(readings)
   broadening = Broadening.to_fit(vocabulary.hierarchy, narrow_tags, limit)
-  tags = Set.of(narrow_tags.map(tag => broadening.apply(tag))).into_list()
+  tags = broadening.apply_to_all(narrow_tags)
 
   var obstacles = List<Obstacle>()
   if readings.any(reading => reading.is_unclear()) { obstacles.push(:unclear_tag) }
@@ -40,6 +92,40 @@ pub fn convert(vocabulary: Vocabulary, story: Story, limit: Limit) -> Conversion
   }
 
   Conversion { story, readings, broadening, highest_rating, tags, outcome }
+}
+
+fn highest_rating_in(tag_readings: [Reading]) -> Term? {
+  claim if result is some(rating) { is_rated_at_least(tag_readings, rating) }
+  claim if result is none {
+    every reading in tag_readings { not readings.stands_for(reading.meaning, :rating) }
+  }
+
+  terms_in(tag_readings).filter(term => term.kind is :rating).max_by(term => term.level)
+}
+
+// Returns each term that isn't a rating once, in the author's order.
+fn tags_in(tag_readings: [Reading]) -> List<Term> {
+  claim every reading in tag_readings {
+    every term in reading.terms() { term.kind is :rating or result.has(term) }
+  }
+
+  claim every tag in result {
+    any reading in tag_readings { reading.terms().has(tag) }
+  }
+
+  terms.distinct(terms_in(tag_readings).filter(term => term.kind is not :rating))
+}
+
+fn terms_in(tag_readings: [Reading]) -> List<Term> {
+  claim every reading in tag_readings {
+    every term in reading.terms() { result.has(term) }
+  }
+
+  claim every term in result {
+    any reading in tag_readings { reading.terms().has(term) }
+  }
+
+  tag_readings.flat_map(reading => reading.terms())
 }
 
 // Returns what the story has in place of a term that one of its tags stands for.

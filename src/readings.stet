@@ -2,7 +2,7 @@
 import ./senses { Setting }
 import ./spelling { Separator }
 import ./stories { Story }
-import ./terms { Kind, Term }
+import ./terms { Kind, Term, distinct }
 import ./vocabulary { Vocabulary }
 
 // The part of a story in which a tag was written.
@@ -16,13 +16,47 @@ pub type Meaning =
   | unclear_warning  // It is or may be a warning, but no approved one can be chosen.
   | unclear_rating
 
-pub data Reading { field: Field, written: Text, meaning: Meaning }
+pub type Reading {
+  pub readonly field: Field,
+  pub readonly written: Text,
+  pub readonly meaning: Meaning,
+}
+  // What an author gave as a warning or as the rating is read as one, or else as unclear.
+  claim if @field is :warnings { is_kept_as(@meaning, :warning) }
+  claim if @field is not :rating and spelling.is_labeled_warning(spelling.key(@written)) {
+    is_kept_as(@meaning, :warning)
+  }
+  claim if @field is :rating { is_kept_as(@meaning, :rating) }
+
+  // What's written as a friendship is never read as a romance.
+  claim if spelling.is_friendship(spelling.key(@written)) { not stands_for(@meaning, :romance) }
+
+pub spec fn stands_for(meaning: Meaning, kind: Kind) -> Bool {
+  meaning is :approved(terms) and any term in terms { term.kind == kind }
+}
+
+spec fn is_kept_as(meaning: Meaning, kind: Kind) -> Bool {
+  stands_for(meaning, kind) or meaning is :unclear_warning | :unclear_rating
+}
+
+// Whether each of a field's tags has a reading, unless it's blank.
+pub spec fn covers(readings: [Reading], field: Field, tags: [Text]) -> Bool {
+  every tag in tags {
+    spelling.is_blank(tag)
+      or any reading in readings { reading.field == field and reading.written == tag }
+  }
+}
+
+pub spec fn covers_story(readings: [Reading], story: Story) -> Bool {
+  covers(readings, :rating, [story.rating])
+    and covers(readings, :fandoms, story.fandoms)
+    and covers(readings, :warnings, story.warnings)
+    and covers(readings, :tags, story.tags)
+}
 
 pub fn Reading.terms(self) -> List<Term> {
   if @meaning is :approved(terms) { terms } else { [] }
 }
-
-pub fn Reading.has_kind(self, kind: Kind) -> Bool { @terms().any(term => term.kind == kind) }
 
 // Whether removing the tag could lose a warning or lower the rating.
 pub fn Reading.is_unclear(self) -> Bool {
@@ -38,6 +72,8 @@ type Reader { vocabulary: read Vocabulary, setting: Setting }
 
 // Returns a reading of the rating and of each tag, apart from blank ones.
 pub fn read_story(vocabulary: Vocabulary, story: Story) -> List<Reading> {
+  claim covers_story(result, story)
+
   fandoms = story.fandoms.filter_map(written => vocabulary.fandom(spelling.key(written)))
   reader = Reader { vocabulary, setting: Setting.new(vocabulary.hierarchy, fandoms) }
   reader.read_field(:rating, [story.rating])
@@ -47,12 +83,31 @@ pub fn read_story(vocabulary: Vocabulary, story: Story) -> List<Reading> {
 }
 
 fn Reader.read_field(self, field: Field, tags: [Text]) -> List<Reading> {
-  tags
-    .filter(tag => not spelling.is_blank(tag))
-    .map(written => Reading { field, written, meaning: @meaning(field, spelling.key(written)) })
+  claim covers(result, field, tags)
+
+  tags.filter(tag => not spelling.is_blank(tag)).map(written => @read_tag(field, written))
+}
+
+fn Reader.read_tag(self, field: Field, written: Str) -> Reading {
+  claim result.field == field and result.written == written
+
+  key = spelling.key(written)
+  var meaning = @meaning(field, key)
+
+  // The vocabulary refuses such a name for a romance, but a part of the tag may still be one.
+  if spelling.is_friendship(key) and meaning is :approved(terms) {
+    meaning = :approved(terms.filter(term => term.kind is not :romance))
+  }
+
+  Reading { field, written, meaning }
 }
 
 fn Reader.meaning(self, field: Field, key: Str) -> Meaning {
+  claim if field is :rating { is_kept_as(result, :rating) }
+  claim if field is :warnings or (field is not :rating and spelling.is_labeled_warning(key)) {
+    is_kept_as(result, :warning)
+  }
+
   if field is :rating { return @as_rating(key) }
   if field is :warnings or spelling.is_labeled_warning(key) { return @as_warning(key) }
   if field is :fandoms and @as_fandom(key) is some(meaning) { return meaning }
@@ -100,7 +155,7 @@ fn Reader.as_joined_names(self, key: Str, is_friendship: Bool) -> Meaning? {
 
 fn Reader.characters_called(self, name: Str) -> List<Term> {
   terms = @vocabulary.candidates(name, @setting, :character).flat_map(sense => sense)
-  Set.of(terms.filter(term => term.kind is :character)).into_list()
+  distinct(terms.filter(term => term.kind is :character))
 }
 
 fn Reader.relationship_of(self, kind: Kind, members: [Term]) -> Meaning {
@@ -129,6 +184,10 @@ fn Reader.as_rating(self, key: Str) -> Meaning {
 
 // Returns a name's terms, if it has exactly one meaning with a term of this kind.
 fn Reader.settled(self, key: Str, kind: Kind) -> List<Term>? {
+  claim if result is some(terms) {
+    any term in terms { term.kind == kind }
+  }
+
   [terms] = @vocabulary.candidates(key, @setting, kind) else return none
   terms
 }
@@ -140,6 +199,6 @@ fn Reader.as_name(self, key: Str) -> Meaning? {
   match candidates {
     [] => none
     [terms] => :approved(terms)
-    else => :ambiguous(Set.of(candidates.flat_map(terms => terms)).into_list())
+    else => :ambiguous(distinct(candidates.flat_map(terms => terms)))
   }
 }

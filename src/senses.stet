@@ -27,6 +27,12 @@ pub fn Setting.new(hierarchy: Hierarchy, fandoms: [Term]) -> Setting {
 // Returns each different thing that a name could mean here, so it's ambiguous if there are several.
 // If a kind is wanted, only the senses that have a term of that kind count.
 pub fn Setting.candidates(self, senses: Senses, wanted: Kind?) -> List<List<Term>> {
+  claim if wanted is some(kind) {
+    every sense in result {
+      any term in sense { term.kind == kind }
+    }
+  }
+
   var candidates = List<List<Term>>()
   for path in @paths {
     along_path = path.filter_map(fandom => copy senses.get(fandom))

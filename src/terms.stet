@@ -12,6 +12,14 @@ pub data Term { name: Text, kind: Kind, level: Int = 0 }
 
 pub Term is Json { skip level }
 
+// Keeps the first of each term, in order.
+pub fn distinct(terms: [Term]) -> List<Term> {
+  claim every term in terms { result.has(term) }
+  claim every term in result { terms.has(term) }
+
+  Set.of(terms).into_list()
+}
+
 // Each term has at most one broader term, and following them never leads in a circle.
 pub type Hierarchy { broader: Map<Term, Term> }
   claim every narrow, broad in @broader { narrow.kind == broad.kind }
