@@ -1,0 +1,31 @@
+#!/bin/sh
+# Converts far more than a circle would have: 20,000 stories of 30 tags by 1,000 authors, and one
+# more with every one of 20,000 terms.
+set -eu
+
+awk 'BEGIN {
+  print "term,kind,broader,level\nTeen,rating,,1\nGore,warning,,\nTheme 0,theme,,"
+  for (i = 1; i < 20000; i++) print "Theme " i ",theme,Theme " int((i - 1) / 4) ","
+}' > terms.csv
+awk 'BEGIN {
+  print "tag,term,fandom"
+  for (i = 0; i < 20000; i++) print "nick " i ",Theme " i ","
+}' > synonyms.csv
+awk 'function story(id, count, stride,   t) {
+  printf "{\"id\":\"%d\",\"title\":\"T\",\"author\":\"A%d\",\"rating\":\"teen\",", id, id % 1000
+  printf "\"tags\":[\"tw: gore\",\"no beta\""
+  for (t = 0; t < count; t++) printf ",\"nick %d\"", (id + t * stride) % 20000
+  printf "]}"
+}
+BEGIN {
+  printf "["
+  for (i = 0; i < 20000; i++) { story(i, 28, 613); print "," }
+  story(20000, 20000, 1)
+  print "]"
+}' > stories.json
+
+"$PROGRAM" stories.json --terms terms.csv --synonyms synonyms.csv --limit 10 --out out > printed
+[ "$(cat printed)" = '20001 exported, 0 held' ]
+[ "$(grep -c '"name": "Gore"' out/import.json)" = 20001 ]
+[ "$(ls out/notes | wc -l)" -eq 1000 ]
+awk '/"id":/ { tags = 0 } /"name":/ { if (++tags > 10) exit 1 }' out/import.json
