@@ -116,9 +116,13 @@ fn Reader.meaning(self, field: Field, key: Str) -> Meaning {
 
 // Reads a tag that the vocabulary doesn't have as it's written.
 fn Reader.as_invented(self, key: Str) -> Meaning {
-  if spelling.has_warning_word(key) or @vocabulary.mentions_warning(key) { return @as_warning(key) }
+  if @hints_at_warning(key) { return @as_warning(key) }
   if spelling.stated_rating(key) is not none { return @as_rating(key) }
   @as_relationship(key) else :unknown
+}
+
+fn Reader.hints_at_warning(self, key: Str) -> Bool {
+  spelling.has_warning_word(key) or @vocabulary.mentions_warning(key)
 }
 
 fn Reader.as_relationship(self, key: Str) -> Meaning? {
@@ -177,7 +181,7 @@ fn Reader.as_rating(self, key: Str) -> Meaning {
   if @settled(key, :rating) is some(terms) { return :approved(terms) }
 
   // Reading "rated M for torture" as only a rating would lose its warning.
-  if @vocabulary.mentions_warning(key) { return :unclear_warning }
+  if @hints_at_warning(key) { return :unclear_warning }
   name = spelling.stated_rating(key) else return :unclear_rating
   :approved(@settled(name, :rating) else return :unclear_rating)
 }

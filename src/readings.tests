@@ -139,3 +139,9 @@ test "a relationship is never guessed from a part of the tag" {
 test "a slash doesn't make a tag a romance" {
   expect reading_of(each("hurt/comfort", "H/C")) == "Hurt/Comfort"
 }
+
+test "the less common ways to flag a warning count too" {
+  expect reading_of(each("⚠️ blood", "TWs: blood", "content note blood")) == "Gore"
+  expect reading_of(each("⚠️spiders", "CWs spiders", "content note spiders")) == "unclear warning"
+  expect reading_of("rated M for spiders (tw)", field: :rating) == "unclear warning"
+}

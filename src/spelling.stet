@@ -43,11 +43,12 @@ fn without_label(key: Str, labels: [Text]) -> List<Text> {
 }
 
 const warning_words: List<Text> = [
-  "tw", "cw", "warning", "warnings", "trigger", "triggers", "triggering",
+  "tw", "tws", "cw", "cws", "warning", "warnings", "trigger", "triggers", "triggering",
 ]
 
-const warning_labels: List<Text> = warning_words
-  + ["trigger warning", "trigger warnings", "content warning", "content warnings", "content note"]
+const warning_labels: List<Text> = warning_words + [
+  "trigger warning", "trigger warnings", "content warning", "content warnings", "content note", "⚠",
+]
 
 // Whether the author says outright that this is a warning, as in "tw: blood". Without the colon,
 // it could be "post-CW" or "Storm Warning".
@@ -56,7 +57,11 @@ pub fn is_labeled_warning(key: Str) -> Bool {
   warning_labels.has(label)
 }
 
-pub fn has_warning_word(key: Str) -> Bool { words(key).any(word => warning_words.has(word)) }
+pub fn has_warning_word(key: Str) -> Bool {
+  key.contains("⚠")
+    or key.contains("content note")
+    or words(key).any(word => warning_words.has(word))
+}
 
 // Returns what a tag such as "tw: blood" or "blood cw" may be warning of.
 pub fn warning_subjects(key: Str) -> List<Text> { without_label(key, warning_labels) }
