@@ -14,3 +14,19 @@
 5. My story is never lost: it's exported or held, and it's held for its size only if no broader terms could fit it.
 6. A nickname is read by my story's fandom, and is never guessed.
 7. My note tells me of every tag that was changed or removed, and of nobody else's stories.
+
+## Other rules
+- Tags are compared without regard to case, spacing, hyphens, underscores or a leading #. Blank tags are ignored, and repeated ones count once.
+- A tag that matches nothing is removed. So is a fandom that isn't approved.
+- Only a story's `fandoms` settle its nicknames. The narrowest fandom that has the nickname decides.
+- If a crossover's fandoms disagree on a nickname, the tag is removed, and the note lists what it could mean.
+- If a tag could mean a warning or a rating as well as something else, as "death" could in Discworld, the story is held.
+- A tag that starts with a label and a colon, such as "tw:" or "content warning:", is treated as if it were in `warnings`.
+- An unknown tag holds the story if it has a word such as "tw" or "trigger" and isn't a label on an approved warning, or if it mentions a warning by any of its names. That includes "no character death", until a synonym says what it means.
+- A story gets the highest of its ratings, counting tags such as "rated M for language". One with no rating is held, and so is one with an unknown "rated …" tag.
+- "A/B" and "A x B" are romances. "A & B", "A + B" and "A and B" are friendships, though a synonym can say otherwise of the last two.
+- A tag with &, or a word such as "platonic", "friendship" or "BroTP", is never a romance, and a vocabulary that says it is gets refused.
+- A relationship that has no approved term of its own kind is removed.
+- A cluster is all of a story's tags at or below one term, and is replaced whole. The one whose tags are the fewest steps from that term, in all, goes first. In a tie, the one that the author listed later does.
+- A synonym can't stand for two characters or relationships in one fandom.
+- Authors whose names differ only in case, or in spaces at the ends, are one author. If two authors' notes would have the same file name, the later one gets a number.
