@@ -44,18 +44,18 @@ NOTES.md has the finer rules, and the questions that the spec leaves open.
 ## What's proved, and what's tested
 Proved, for any story and vocabulary:
 - An exported story has no more tags than the limit.
-- Everything in a story's `warnings` is read as an approved warning, or else the story is held. Every
-  warning that any tag is read as is exported unchanged.
+- Each of a story's `warnings` that isn't blank is read as an approved warning, or else the story is
+  held. An exported story has every warning that any of its tags is read as, unchanged.
 - An exported story's rating is at least as high as what its `rating`, and each tag, is read as. A
-  `rating` that isn't read as an approved one holds the story.
+  `rating` that's filled in, but isn't read as an approved one, holds the story.
 - A tag that's recognized as a friendship is never read as a romance, and making room never changes
   a tag's kind.
 - Every story is among those to import or those held.
 
 Only tested:
 - Which term a tag is read as. That includes settling nicknames, and recognizing friendships, warnings
-  and ratings by their wording. A warning among the ordinary tags, with no label and no warning's name in it, is
-  removed like any other unknown tag, and the author's note says so.
+  and ratings by their wording. A warning among the ordinary tags, with no label and no warning's
+  name in it, is removed like any other unknown tag, and the author's note says so.
 - That a story fits whenever broader terms could make it, and that no cluster is replaced without
   need. This is compared with a search of every choice.
 - That only approved tags are exported, what the notes say, and reading and writing the files, even

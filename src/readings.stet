@@ -55,6 +55,8 @@ pub spec fn covers_story(readings: [Reading], story: Story) -> Bool {
 }
 
 pub fn Reading.terms(self) -> List<Term> {
+  claim if @meaning is :approved(terms) { result == terms } else { result.is_empty() }
+
   if @meaning is :approved(terms) { terms } else { [] }
 }
 
@@ -92,14 +94,23 @@ fn Reader.read_tag(self, field: Field, written: Str) -> Reading {
   claim result.field == field and result.written == written
 
   key = spelling.key(written)
-  var meaning = @meaning(field, key)
+  meaning = @meaning(field, key)
 
   // The vocabulary refuses such a name for a romance, but a part of the tag may still be one.
-  if spelling.is_friendship(key) and meaning is :approved(terms) {
-    meaning = :approved(terms.filter(term => term.kind is not :romance))
+  if spelling.is_friendship(key) {
+    return Reading { field, written, meaning: without_romance(meaning) }
   }
 
   Reading { field, written, meaning }
+}
+
+fn without_romance(meaning: Meaning) -> Meaning {
+  claim not stands_for(result, :romance)
+  claim if is_kept_as(meaning, :warning) { is_kept_as(result, :warning) }
+  claim if is_kept_as(meaning, :rating) { is_kept_as(result, :rating) }
+
+  :approved(terms) = meaning else return meaning
+  :approved(terms.filter(term => term.kind is not :romance))
 }
 
 fn Reader.meaning(self, field: Field, key: Str) -> Meaning {
