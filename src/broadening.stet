@@ -9,6 +9,11 @@ spec fn can_replace(broad: Term, tag: Term) -> Bool {
   broad.kind == tag.kind and tag.kind is not :warning | :rating
 }
 
+// Whether each tag stays as it is, or becomes one of its own broader terms.
+spec fn Broadening.follows(self, hierarchy: Hierarchy) -> Bool {
+  every tag, broad in @replacements { hierarchy.is_within(tag, broad) }
+}
+
 pub fn Broadening.apply(self, tag: Term) -> Term {
   claim result.kind == tag.kind
   claim if tag.kind is :warning { result == tag }
@@ -34,9 +39,13 @@ type Cluster {
 }
   claim every member in @members { can_replace(@broad, member) }
 
+spec fn Cluster.follows(self, hierarchy: Hierarchy) -> Bool {
+  every member in @members { hierarchy.is_within(member, @broad) }
+}
+
 fn Cluster.add(edit self, tag: Term, steps: Int) {
   proved require can_replace(@broad, tag)
-  claim @broad == old @broad
+  claim @broad == old @broad and @members == old @members + [tag]
 
   @members.push(tag)
   @steps += steps
@@ -48,6 +57,11 @@ data Merge { cluster: read Cluster, places: Int }
 // Chooses replacements that bring these distinct tags within the limit. If none can, it returns
 // those that come closest.
 pub fn Broadening.to_fit(hierarchy: Hierarchy, tags: [Term], limit: Int) -> Broadening {
+  claim every tag: Term { hierarchy.is_within(tag, result.apply(tag)) }
+  claim if tags.size <= limit {
+    every tag: Term { result.apply(tag) == tag }
+  }
+
   var broadening = Broadening { replacements: Map() }
   if tags.size <= limit { return broadening }
   clusters = clusters_of(hierarchy, tags)
@@ -56,6 +70,8 @@ pub fn Broadening.to_fit(hierarchy: Hierarchy, tags: [Term], limit: Int) -> Broa
   // A large cluster can free more than was needed, so an earlier one may not have to go after all.
   var spare = limit - tags.size + merges.sum(merge => merge.places)
   for merge in reverse merges {
+    invariant broadening.follows(hierarchy)
+
     is_within_a_broader_one = broadening.replacements.has(merge.cluster.members[0])
     if is_within_a_broader_one { continue }
     if merge.places <= spare { spare -= merge.places } else { broadening.replace(merge.cluster) }
@@ -65,19 +81,29 @@ pub fn Broadening.to_fit(hierarchy: Hierarchy, tags: [Term], limit: Int) -> Broa
 }
 
 fn Broadening.replace(edit self, cluster: Cluster) {
+  claim every tag, broad in @replacements {
+    (old @replacements).get(tag) == broad or (broad == cluster.broad and cluster.members.has(tag))
+  }
+
   for member in cluster.members { @replacements[member] = cluster.broad }
 }
 
 // Returns the clusters, with those that lose the least detail first. So each comes after any that
 // are within it. Of two that tie, the one that the author listed later comes first.
 fn clusters_of(hierarchy: Hierarchy, tags: [Term]) -> List<Cluster> {
+  claim every cluster in result { cluster.follows(hierarchy) }
+
   var clusters = Map<Term, Cluster>()
   for tag in tags {
-    invariant every term, cluster in clusters { cluster.broad == term }
+    invariant every term, cluster in clusters {
+      cluster.broad == term and cluster.follows(hierarchy)
+    }
 
     if tag.kind.protects_readers() { continue }
     for steps, broad in [tag] + hierarchy.above(tag) {
-      invariant every term, cluster in clusters { cluster.broad == term }
+      invariant every term, cluster in clusters {
+        cluster.broad == term and cluster.follows(hierarchy)
+      }
 
       prove can_replace(broad, tag)
       clusters.get_or_insert(broad, Cluster { broad, members: [], steps: 0 }).add(tag, steps)
@@ -89,6 +115,8 @@ fn clusters_of(hierarchy: Hierarchy, tags: [Term]) -> List<Cluster> {
 
 // Takes clusters in order until they free enough places, and skips any that would free none.
 fn plan_merges(clusters: [Cluster], places_needed: Int) -> List<Merge> {
+  claim every merge in result { clusters.has(merge.cluster) }
+
   var merges = List<Merge>(), so_far = Broadening { replacements: Map() }, freed = 0
   for cluster in clusters {
     if freed >= places_needed { break }

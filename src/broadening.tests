@@ -1,16 +1,19 @@
 // These tests compare a broadening with a search of every way to broaden the same tags.
+import ./terms { Kind }
 
 const term_count = 8
 
 type Position = Int where 0 <= it < term_count
 
 // A term's parent is an earlier term, or itself if it has none. One of another kind doesn't count.
-data Node { parent: Position, is_warning: Bool }
+data Node { parent: Position, is_other_kind: Bool }
 
-data World { nodes: [Node; term_count] }
+// Most terms are of one kind, so that their trees are deep.
+data World { nodes: [Node; term_count], main_kind: Kind, other_kind: Kind }
 
 fn World.term(self, at: Int) -> Term {
-  Term { name: "{at}", kind: if @nodes[at].is_warning and at >= 5 { :warning } else { :theme } }
+  kind = if @nodes[at].is_other_kind and at >= 5 { @other_kind } else { @main_kind }
+  Term { name: "{at}", kind }
 }
 
 fn World.parent(self, at: Int) -> Int? {
@@ -20,7 +23,7 @@ fn World.parent(self, at: Int) -> Int? {
 
 // Returns everything that a tag may become, starting with itself.
 fn World.choices(self, at: Int) -> List<Int> {
-  if @term(at).kind is :warning { return [at] }
+  if @term(at).kind is :warning | :rating { return [at] }
   [at] + @choices(@parent(at) else return [at])
 }
 
@@ -51,6 +54,11 @@ fn check_broadening(world: World, tags: [Int], limit: Int) {
     expect world.choices(tag).has(results[at])
     if results[at] == tag { continue }
 
+    // A cluster is replaced whole.
+    for other_at, other in tags {
+      if world.choices(other).has(results[at]) { expect results[other_at] == results[at] }
+    }
+
     // No tag is replaced alone, and no cluster is replaced if the story fits without that.
     expect results.count(other => other == results[at]) >= 2
     var undone = List<Int>()
@@ -63,7 +71,8 @@ fn check_broadening(world: World, tags: [Int], limit: Int) {
 }
 
 test "tags are made to fit whenever they can be, and never without need" (
-  world: World,
+  nodes: [Node; term_count],
+  other_kind: Kind,
   is_tagged: [Bool; term_count],
   start: Position,
 ) {
@@ -72,5 +81,8 @@ test "tags are made to fit whenever they can be, and never without need" (
     if is_tagged[offset] { tags.push((start + offset) % term_count) }
   }
 
-  for limit in 1..=tags.size { check_broadening(world, tags, limit) }
+  for main_kind in Kind.all {
+    world = World { nodes, main_kind, other_kind }
+    for limit in 1..=tags.size { check_broadening(world, tags, limit) }
+  }
 }

@@ -42,6 +42,10 @@ spec fn is_settled(reading: Reading) -> Bool {
   }
 }
 
+spec fn can_become(vocabulary: Vocabulary, term: Term, tag: Term) -> Bool {
+  tag.kind == term.kind and vocabulary.hierarchy.is_within(term, tag)
+}
+
 pub fn convert(vocabulary: Vocabulary, story: Story, limit: Limit) -> Conversion {
   claim result.story == story and readings.covers_story(result.readings, story)
   claim if result.outcome is :exported(rating) {
@@ -59,11 +63,12 @@ pub fn convert(vocabulary: Vocabulary, story: Story, limit: Limit) -> Conversion
     }
   }
 
-  // Every tag that stands for a term is still there, or a term of the same kind is in its place.
+  // Every tag that stands for a term is still there, or one of its broader terms is in its place.
   claim every reading in result.readings {
     every term in reading.terms() {
       term.kind is :rating
-        or (result.tags.has(result.final_form(term)) and result.final_form(term).kind == term.kind)
+        or (result.tags.has(result.final_form(term))
+          and can_become(vocabulary, term, result.final_form(term)))
     }
   }
 

@@ -34,12 +34,27 @@ pub fn Hierarchy.link(edit self, narrow: Term, broad: Term) {
   @broader[narrow] = broad
 }
 
+// The term that's this many links above another, if they go that far.
+pub spec fn Hierarchy.ancestor(self, term: Term, links: Int) -> Term? {
+  if links <= 0 { term } else { @broader.get(try @ancestor(term, links - 1)) }
+}
+
+// Whether `broad` is the term itself, or one of its broader terms.
+pub spec fn Hierarchy.is_within(self, term: Term, broad: Term) -> Bool {
+  term == broad or any links: Size { @ancestor(term, links) == broad }
+}
+
 // Returns every term that's broader than this one, the nearest first.
 pub fn Hierarchy.above(self, term: Term) -> List<Term> {
-  claim every broad in result { broad.kind == term.kind }
+  claim every broad in result { broad.kind == term.kind and @is_within(term, broad) }
+  claim every at, broad in result { @ancestor(term, at + 1) == broad }
+  claim @ancestor(term, result.size + 1) is none
 
   var chain = List<Term>(), current = term
   while @broader.get(current) is some(broad) {
+    invariant @ancestor(term, chain.size) == current
+    invariant every at, each in chain { @ancestor(term, at + 1) == each }
+
     chain.push(broad)
     current = broad
   }
