@@ -46,6 +46,10 @@ spec fn can_become(vocabulary: Vocabulary, term: Term, tag: Term) -> Bool {
   tag.kind == term.kind and vocabulary.hierarchy.is_within(term, tag)
 }
 
+spec fn is_source(vocabulary: Vocabulary, reading: Reading, tag: Term) -> Bool {
+  any term in reading.terms() { can_become(vocabulary, term, tag) }
+}
+
 pub fn convert(vocabulary: Vocabulary, story: Story, limit: Limit) -> Conversion {
   claim result.story == story and readings.covers_story(result.readings, story)
   claim if result.outcome is :exported(rating) {
@@ -53,6 +57,21 @@ pub fn convert(vocabulary: Vocabulary, story: Story, limit: Limit) -> Conversion
       and keeps_warnings(result.readings, result.tags)
       and is_rated_at_least(result.readings, rating)
       and every reading in result.readings { is_settled(reading) }
+  }
+
+  // Nothing is made up. Each tag is approved, and comes from something that the author wrote.
+  claim every reading in result.readings {
+    readings.written_in(story, reading.field).has(reading.written)
+  }
+
+  claim every tag in result.tags {
+    vocabulary.approves(tag)
+      and tag.kind is not :rating
+      and any reading in result.readings { is_source(vocabulary, reading, tag) }
+  }
+
+  claim if result.outcome is :exported(rating) {
+    vocabulary.approves(rating) and any reading in result.readings { reading.terms().has(rating) }
   }
 
   // A romance among the tags always comes from a tag that wasn't written as a friendship.
@@ -100,7 +119,11 @@ pub fn convert(vocabulary: Vocabulary, story: Story, limit: Limit) -> Conversion
 }
 
 fn highest_rating_in(tag_readings: [Reading]) -> Term? {
-  claim if result is some(rating) { is_rated_at_least(tag_readings, rating) }
+  claim if result is some(rating) {
+    is_rated_at_least(tag_readings, rating)
+      and any reading in tag_readings { reading.terms().has(rating) }
+  }
+
   claim if result is none {
     every reading in tag_readings { not readings.stands_for(reading.meaning, :rating) }
   }
@@ -115,7 +138,7 @@ fn tags_in(tag_readings: [Reading]) -> List<Term> {
   }
 
   claim every tag in result {
-    any reading in tag_readings { reading.terms().has(tag) }
+    tag.kind is not :rating and any reading in tag_readings { reading.terms().has(tag) }
   }
 
   terms.distinct(terms_in(tag_readings).filter(term => term.kind is not :rating))

@@ -39,6 +39,23 @@ spec fn is_kept_as(meaning: Meaning, kind: Kind) -> Bool {
   stands_for(meaning, kind) or meaning is :unclear_warning | :unclear_rating
 }
 
+pub spec fn is_approved(meaning: Meaning, vocabulary: Vocabulary) -> Bool {
+  if meaning is :approved(terms) {
+    every term in terms { vocabulary.approves(term) }
+  } else {
+    true
+  }
+}
+
+pub spec fn written_in(story: Story, field: Field) -> [Text] {
+  match field {
+    :rating => [story.rating]
+    :fandoms => story.fandoms
+    :warnings => story.warnings
+    :tags => story.tags
+  }
+}
+
 // Whether each of a field's tags has a reading, unless it's blank.
 pub spec fn covers(readings: [Reading], field: Field, tags: [Text]) -> Bool {
   every tag in tags {
@@ -75,6 +92,10 @@ type Reader { vocabulary: read Vocabulary, setting: Setting }
 // Returns a reading of the rating and of each tag, apart from blank ones.
 pub fn read_story(vocabulary: Vocabulary, story: Story) -> List<Reading> {
   claim covers_story(result, story)
+  claim every reading in result {
+    written_in(story, reading.field).has(reading.written)
+      and is_approved(reading.meaning, vocabulary)
+  }
 
   fandoms = story.fandoms.filter_map(written => vocabulary.fandom(spelling.key(written)))
   reader = Reader { vocabulary, setting: Setting.new(vocabulary.hierarchy, fandoms) }
@@ -86,12 +107,18 @@ pub fn read_story(vocabulary: Vocabulary, story: Story) -> List<Reading> {
 
 fn Reader.read_field(self, field: Field, tags: [Text]) -> List<Reading> {
   claim covers(result, field, tags)
+  claim every reading in result {
+    reading.field == field
+      and tags.has(reading.written)
+      and is_approved(reading.meaning, @vocabulary)
+  }
 
   tags.filter(tag => not spelling.is_blank(tag)).map(written => @read_tag(field, written))
 }
 
 fn Reader.read_tag(self, field: Field, written: Str) -> Reading {
   claim result.field == field and result.written == written
+  claim is_approved(result.meaning, @vocabulary)
 
   key = spelling.key(written)
   meaning = @meaning(field, key)
@@ -114,6 +141,7 @@ fn without_romance(meaning: Meaning) -> Meaning {
 }
 
 fn Reader.meaning(self, field: Field, key: Str) -> Meaning {
+  claim is_approved(result, @vocabulary)
   claim if field is :rating { is_kept_as(result, :rating) }
   claim if field is :warnings or (field is not :rating and spelling.is_labeled_warning(key)) {
     is_kept_as(result, :warning)
@@ -137,6 +165,8 @@ fn Reader.hints_at_warning(self, key: Str) -> Bool {
 }
 
 fn Reader.as_relationship(self, key: Str) -> Meaning? {
+  claim if result is some(meaning) { is_approved(meaning, @vocabulary) }
+
   is_friendship = spelling.is_friendship(key)
   if @as_joined_names(key, is_friendship) is some(meaning) { return meaning }
   for subject in spelling.friendship_subjects(key) {
@@ -157,6 +187,8 @@ fn Reader.as_platonic(self, name: Str) -> Meaning? {
 
 // Reads a tag such as "Steve/Bucky", if each of its parts is a character's name.
 fn Reader.as_joined_names(self, key: Str, is_friendship: Bool) -> Meaning? {
+  claim if result is some(meaning) { is_approved(meaning, @vocabulary) }
+
   for separator in Separator.all {
     parts = key.split_text(separator.text).map(name => @characters_called(name))
     if parts.size < 2 or parts.any(part => part.is_empty()) { continue }
@@ -180,6 +212,8 @@ fn Reader.relationship_of(self, kind: Kind, members: [Term]) -> Meaning {
 }
 
 fn Reader.as_warning(self, key: Str) -> Meaning {
+  claim is_approved(result, @vocabulary)
+
   if @settled(key, :warning) is some(terms) { return :approved(terms) }
   for subject in spelling.warning_subjects(key) {
     if @settled(subject, :warning) is some(terms) { return :approved(terms) }
@@ -189,6 +223,8 @@ fn Reader.as_warning(self, key: Str) -> Meaning {
 }
 
 fn Reader.as_rating(self, key: Str) -> Meaning {
+  claim is_approved(result, @vocabulary)
+
   if @settled(key, :rating) is some(terms) { return :approved(terms) }
 
   // Reading "rated M for torture" as only a rating would lose its warning.

@@ -5,10 +5,22 @@ pub type Relationships {
   by_members: Map<(Kind, List<Text>), Term> = Map(),
   members: Map<Term, List<Term>> = Map(),
 }
+  // A friendship's members never lead to a romance, or the other way around.
+  claim every key, term in @by_members { term.kind == key.0 }
+
+pub spec fn Relationships.has(self, relationship: Term) -> Bool {
+  any _, term in @by_members { term == relationship }
+}
 
 // Indexes each relationship whose name is made of approved characters' names. `approved` has the
 // terms by their keys.
 pub fn Relationships.new(approved: Map<Text, Term>) -> Relationships {
+  claim every term: Term {
+    if result.has(term) {
+      any _, each in approved { each == term }
+    }
+  }
+
   var relationships = Relationships {}
   for key, term in approved {
     if term.kind is not :romance | :friendship { continue }
@@ -27,6 +39,8 @@ fn sorted_names(members: [Term]) -> List<Text> { members.map(member => copy memb
 
 // The order of the members doesn't matter.
 pub fn Relationships.find(self, kind: Kind, members: [Term]) -> Term? {
+  claim if result is some(term) { term.kind == kind and @has(term) }
+
   @by_members.get((kind, sorted_names(members)))
 }
 

@@ -27,6 +27,10 @@ pub fn Setting.new(hierarchy: Hierarchy, fandoms: [Term]) -> Setting {
 // Returns each different thing that a name could mean here, so it's ambiguous if there are several.
 // If a kind is wanted, only the senses that have a term of that kind count.
 pub fn Setting.candidates(self, senses: Senses, wanted: Kind?) -> List<List<Term>> {
+  claim every sense in result {
+    any _, each in senses { each == sense }
+  }
+
   claim if wanted is some(kind) {
     every sense in result {
       any term in sense { term.kind == kind }

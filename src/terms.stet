@@ -28,6 +28,11 @@ pub type LinkError = different_kinds | circle
 
 pub fn Hierarchy.new() -> Hierarchy { Hierarchy { broader: Map() } }
 
+// Whether a term is the broader term of some other.
+pub spec fn Hierarchy.leads_to(self, term: Term) -> Bool {
+  any _, broad in @broader { broad == term }
+}
+
 pub fn Hierarchy.link(edit self, narrow: Term, broad: Term) {
   if narrow.kind != broad.kind { fail LinkError.different_kinds }
   if narrow == broad or @above(broad).has(narrow) { fail LinkError.circle }
@@ -36,6 +41,8 @@ pub fn Hierarchy.link(edit self, narrow: Term, broad: Term) {
 
 // The term that's this many links above another, if they go that far.
 pub spec fn Hierarchy.ancestor(self, term: Term, links: Int) -> Term? {
+  claim if result is some(broad) { broad == term or @leads_to(broad) }
+
   if links <= 0 { term } else { @broader.get(try @ancestor(term, links - 1)) }
 }
 

@@ -19,6 +19,25 @@ pub type Vocabulary {
   // The words of each name that a warning has in any fandom, by the first of them.
   warning_phrases: Map<Text, List<List<Text>>> = Map(),
 }
+  // Whatever a name, a pair of characters or a narrower term leads to is approved.
+  claim every _, by_fandom in @senses {
+    every _, sense in by_fandom {
+      every term in sense { is_among(@approved, term) }
+    }
+  }
+  claim every _, fandom in @fandoms { is_among(@approved, fandom) and fandom.kind is :fandom }
+  claim every term: Term {
+    if @relationships.has(term) { is_among(@approved, term) }
+  }
+  claim every term: Term {
+    if @hierarchy.leads_to(term) { is_among(@approved, term) }
+  }
+
+spec fn is_among(approved: Map<Text, Term>, term: Term) -> Bool {
+  any _, each in approved { each == term }
+}
+
+pub spec fn Vocabulary.approves(self, term: Term) -> Bool { is_among(@approved, term) }
 
 pub data Mistake { line: Int, message: Text }
 
@@ -29,6 +48,10 @@ Mistake is Shown {
 data TermRow { term: Text, kind: Kind, broader: Text?, level: Int? }
 
 TermRow is csv.Csv
+
+spec fn TermRow.describes(self, term: Term) -> Bool {
+  term.name == @term and term.kind == @kind and term.level == (@level else 0)
+}
 
 data SynonymRow { tag: Text, term: Text, fandom: Text? }
 
@@ -46,7 +69,17 @@ fn read_rows<Row: csv.Csv + Owned>(text: Str) -> List<(Int, Row)> {
 }
 
 pub fn Vocabulary.from_terms(text: Str) -> Vocabulary {
-  rows = read_rows<TermRow>(text)
+  Vocabulary.from_rows(read_rows<TermRow>(text))
+}
+
+fn Vocabulary.from_rows(rows: [(Int, TermRow)]) -> Vocabulary {
+  // Only a row of the terms file approves a term.
+  claim if succeeds {
+    every _, term in result.approved {
+      any row in rows { row.1.describes(term) }
+    }
+  }
+
   var vocabulary = Vocabulary {
     hierarchy: Hierarchy.new(),
     relationships: Relationships.new(Map()),
@@ -64,6 +97,8 @@ pub fn Vocabulary.from_terms(text: Str) -> Vocabulary {
 }
 
 fn Vocabulary.add_term(edit self, line: Int, row: TermRow) {
+  claim every key, term in @approved { (old @approved).get(key) == term or row.describes(term) }
+
   key = spelling.key(row.term)
   if @approved.get(key) is some(earlier) {
     fail Mistake { line, message: "\"{row.term}\" is already listed, as \"{earlier.name}\"" }
@@ -94,6 +129,8 @@ fn Vocabulary.level_of(self, line: Int, row: TermRow) -> Int {
 }
 
 fn Vocabulary.add_link(edit self, line: Int, narrow_name: Str, broad_name: Str) {
+  claim identical(@approved, old @approved)
+
   narrow = @listed_term(line, narrow_name)
   broad = @listed_term(line, broad_name)
   @hierarchy.link(narrow, broad) catch problem {
@@ -108,6 +145,9 @@ fn Vocabulary.add_link(edit self, line: Int, narrow_name: Str, broad_name: Str) 
 }
 
 pub fn Vocabulary.add_synonyms(edit self, text: Str) {
+  // A synonym can't approve a term.
+  claim identical(@approved, old @approved)
+
   for (line, row) in read_rows<SynonymRow>(text) {
     term = @listed_term(line, row.term)
     fandom = row.fandom.map(name => @listed_term(line, name))
@@ -121,6 +161,9 @@ pub fn Vocabulary.add_synonyms(edit self, text: Str) {
 
 // Makes a name stand for a term, along with any that it already stands for in that fandom.
 fn Vocabulary.add_name(edit self, line: Int, name: Str, term: Term, fandom: Term?) {
+  proved require @approves(term)
+  claim identical(@approved, old @approved)
+
   key = spelling.key(name)
   if key.is_empty() { fail Mistake { line, message: "the name is blank" } }
   if term.kind is :romance and spelling.is_friendship(key) {
@@ -170,10 +213,18 @@ fn Vocabulary.listed_term(self, line: Int, name: Str) -> Term {
     else fail Mistake { line, message: "\"{name}\" isn't an approved term" }
 }
 
-pub fn Vocabulary.fandom(self, key: Str) -> Term? { @fandoms.get(key) }
+pub fn Vocabulary.fandom(self, key: Str) -> Term? {
+  claim if result is some(fandom) { @approves(fandom) and fandom.kind is :fandom }
+
+  @fandoms.get(key)
+}
 
 // Returns each different thing that a name could mean in a story, apart from a fandom.
 pub fn Vocabulary.candidates(self, key: Str, setting: Setting, wanted: Kind?) -> List<List<Term>> {
+  claim every sense in result {
+    every term in sense { @approves(term) }
+  }
+
   setting.candidates(@senses.get(key) else return [], wanted)
 }
 
