@@ -180,9 +180,11 @@ fn Reader.as_relationship(self, key: Str) -> Meaning? {
 
 // Reads the name in a tag such as "platonic Stucky" as the friendship of that pair.
 fn Reader.as_platonic(self, name: Str) -> Meaning? {
-  if @settled(name, :friendship) is some(terms) { return :approved(terms) }
-  romance = try (try @settled(name, :romance)).first_where(term => term.kind is :romance)
-  @relationship_of(:friendship, try @vocabulary.relationships.members_of(romance))
+  meaning = try @as_name(name)
+  (:approved(terms) | :ambiguous(terms)) = meaning else return none
+  pair = try terms.first_where(term => term.kind is :romance | :friendship)
+  if meaning is :ambiguous(_) or pair.kind is :friendship { return meaning }
+  @relationship_of(:friendship, try @vocabulary.relationships.members_of(pair))
 }
 
 // Reads a tag such as "Steve/Bucky", if each of its parts is a character's name.

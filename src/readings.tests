@@ -117,6 +117,16 @@ test "a friendship stays one, however it's written" {
   expect reading_of(tag, ["MCU"]) == "Bucky Barnes & Steve Rogers"
 }
 
+test "a platonic nickname is settled as it is without the label" {
+  more = "Duo,Castiel/Dean Winchester,Supernatural\n"
+    + "Duo,Sam Wilson & Steve Rogers,Marvel Cinematic Universe\n"
+    + "Duo,Bucky Barnes/Steve Rogers,Captain America\n"
+  expect reading_of("platonic Duo", ["MCU"], more: more) == "Sam Wilson & Steve Rogers"
+  expect reading_of("platonic Duo", ["Cap"], more: more) == "Bucky Barnes & Steve Rogers"
+  expect reading_of("platonic Duo", ["SPN", "MCU"], more: more)
+    == "one of Castiel/Dean Winchester + Sam Wilson & Steve Rogers"
+}
+
 test "a relationship isn't swapped for the other kind when only that one is approved" {
   expect reading_of(each("Cas & Dean", "platonic Destiel", "Cas/Dean friendship"), ["SPN"])
     == "no friendship of Castiel + Dean Winchester"
