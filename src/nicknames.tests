@@ -125,16 +125,18 @@ fn World.is_warning_anywhere(self) -> Bool { @rows.any(row => row.target.kind is
 
 type Fandoms = List<Fandom> where it.size <= 3
 
-fn read(vocabulary: Vocabulary, fandoms: [Fandom], tag: Str) -> Reading {
-  story = Story {
-    id: "1",
-    title: "Title",
-    author: "Author",
-    fandoms: fandoms.map(fandom => fandom_name(fandom)),
-    tags: [tag],
+fn read(vocabulary: Vocabulary, fandoms: [Fandom], tag: Str, field: Field = :tags) -> Reading {
+  var story = Story { id: "1", title: "Title", author: "Author" }
+  story.fandoms = fandoms.map(fandom => fandom_name(fandom))
+  match field {
+    :rating => story.rating = tag
+    :fandoms => story.fandoms.push(tag)
+    :warnings => story.warnings.push(tag)
+    :tags => story.tags.push(tag)
   }
 
-  readings.read_story(vocabulary, story).last() else panic("the tag was read")
+  readings.read_story(vocabulary, story).last_where(reading => reading.field == field)
+    else panic("the tag was read")
 }
 
 fn names(found: [Term]) -> List<Text> { found.map(term => copy term.name) }
@@ -210,5 +212,48 @@ test "a platonic nickname is the friendship of the pair that the story's fandoms
   } else {
     expect reading.terms().is_empty()
     if could_be_pair { expect reading.meaning is :ambiguous(_) }
+  }
+}
+
+// A tag, and the synonym that it's looked up by. Without their labels, the last two name other
+// terms.
+table Labeled  | tag: Str     | name: Str {
+  plain        | "Nick"       | "nick"
+  warning      | "tw: Nick"   | "nick"
+  rating       | "rated Nick" | "nick"
+  whole_tw     | "tw: gore"   | "tw: gore"
+  whole_rating | "rated teen" | "rated teen"
+}
+
+test "no warning or rating that a name is listed for is lost, wherever it's written" (
+  world: World,
+  fandoms: Fandoms,
+) {
+  protective = world.in_reach(fandoms).filter(target => target.is_protective())
+  for labeled in Labeled.all {
+    vocabulary = world.vocabulary(labeled.name)
+    for field in Field.all {
+      reading = read(vocabulary, fandoms, labeled.tag, field)
+      if not reading.is_unclear() {
+        expect names_of(protective).all(name => names(reading.terms()).has(name))
+      }
+    }
+  }
+}
+
+test "a warning or a rating that the fandoms agree on doesn't hold the story" (
+  world: World,
+  fandoms: Fandoms,
+) {
+  vocabulary = world.vocabulary("nick")
+  protective = world.in_reach(fandoms).filter(target => target.is_protective())
+  for (field, kind) in [(Field.warnings, Kind.warning), (Field.rating, Kind.rating)] {
+    reading = read(vocabulary, fandoms, "Nick", field)
+    senses = world.senses(fandoms, target => target.kind == kind)
+    if senses is [sense] and protective.all(target => sense.has(target)) {
+      expect names(reading.terms()) == names_of(sense)
+    } else {
+      expect reading.is_unclear()
+    }
   }
 }

@@ -216,9 +216,9 @@ fn Reader.relationship_of(self, kind: Kind, members: [Term]) -> Meaning {
 fn Reader.as_warning(self, key: Str) -> Meaning {
   claim is_approved(result, @vocabulary)
 
-  if @settled(key, :warning) is some(terms) { return :approved(terms) }
+  if @as_listed(key, :warning) is some(meaning) { return meaning }
   for subject in spelling.warning_subjects(key) {
-    if @settled(subject, :warning) is some(terms) { return :approved(terms) }
+    if @as_listed(subject, :warning) is some(meaning) { return meaning }
   }
 
   :unclear_warning
@@ -227,22 +227,24 @@ fn Reader.as_warning(self, key: Str) -> Meaning {
 fn Reader.as_rating(self, key: Str) -> Meaning {
   claim is_approved(result, @vocabulary)
 
-  if @settled(key, :rating) is some(terms) { return :approved(terms) }
+  if @as_listed(key, :rating) is some(meaning) { return meaning }
 
   // Reading "rated M for torture" as only a rating would lose its warning.
   if @hints_at_warning(key) { return :unclear_warning }
   name = spelling.stated_rating(key) else return :unclear_rating
-  :approved(@settled(name, :rating) else return :unclear_rating)
+  @as_listed(name, :rating) else :unclear_rating
 }
 
-// Returns a name's terms, if it has exactly one meaning with a term of this kind.
-fn Reader.settled(self, key: Str, kind: Kind) -> List<Term>? {
-  claim if result is some(terms) {
-    any term in terms { term.kind == kind }
-  }
+// Reads a name as a warning or as a rating. It returns none only if the name is neither, since one
+// that the fandoms disagree on mustn't be settled by trying a part of it.
+fn Reader.as_listed(self, name: Str, kind: Kind) -> Meaning? {
+  claim if result is some(meaning) { is_kept_as(meaning, kind) }
 
-  [terms] = @vocabulary.candidates(key, @setting, kind) else return none
-  terms
+  match @vocabulary.candidates(name, @setting, kind) {
+    [] => none
+    [terms] if terms.any(term => term.kind == kind) => :approved(terms)
+    else => if kind is :warning { :unclear_warning } else { :unclear_rating }
+  }
 }
 
 fn Reader.as_fandom(self, key: Str) -> Meaning? { :approved([try @vocabulary.fandom(key)]) }

@@ -68,6 +68,21 @@ test "a fandom's nickname doesn't hide a warning or a rating" {
   expect reading_of("M", ["SPN"], :rating, "M,Teen And Up,Supernatural\n") == "unclear rating"
 }
 
+test "a warning's name doesn't lose the rating that it has in another fandom, or the reverse" {
+  more = "lemon,Explicit,\nlemon,Sexual Content,Supernatural\n"
+  expect reading_of("lemon", ["SPN"], :warnings, more) == "unclear warning"
+  expect reading_of("tw: lemon", ["SPN"], :tags, more) == "unclear warning"
+  expect reading_of("lemon", ["SPN"], :rating, more) == "unclear rating"
+  expect reading_of("lemon", ["MCU"], :rating, more) == "Explicit"
+}
+
+test "a labeled name that the fandoms disagree on isn't settled by taking its label off" {
+  more = "rated M,Mature,\nrated M,Explicit,Supernatural\n"
+  expect reading_of("rated M", ["SPN"], :rating, more) == "unclear rating"
+  expect reading_of("tw: blood", ["SPN"], more: "tw: blood,Gore,\ntw: blood,Torture,Supernatural\n")
+    == "unclear warning"
+}
+
 test "a warning is found under its label" {
   tag = each("TW: blood", "cw blood", "blood tw", "blood (cw)", "Trigger warning for blood")
   expect reading_of(tag, field: each(Field.tags, Field.warnings, Field.fandoms)) == "Gore"

@@ -5,52 +5,57 @@ import ./terms { Hierarchy, Kind, Term }
 pub type Senses = Map<Term?, List<Term>>
 
 // Where to look a name up for one story. Each path has one of its fandoms, then the broader
-// fandoms, and then none.
-pub type Setting { paths: List<List<Term?>> }
+// fandoms, and then none. `scopes` has all of those once.
+pub type Setting { paths: List<List<Term?>>, scopes: List<Term?> }
 
 pub fn Setting.new(hierarchy: Hierarchy, fandoms: [Term]) -> Setting {
-  if fandoms.is_empty() { return Setting { paths: [[none]] } }
+  if fandoms.is_empty() { return Setting { paths: [[none]], scopes: [none] } }
 
   // Listing a fandom beside a narrower one doesn't make the story a crossover.
   implied = Set.of(fandoms.flat_map(fandom => hierarchy.above(fandom)))
-  var paths = List<List<Term?>>()
-  for fandom in Set.of(fandoms).difference(implied) {
-    var path: List<Term?> = [fandom]
-    for broader in hierarchy.above(fandom) { path.push(broader) }
-    path.push(none)
-    paths.push(path)
+  narrowest = Set.of(fandoms).difference(implied).into_list()
+  Setting {
+    paths: narrowest.map(fandom => then_everywhere([fandom] + hierarchy.above(fandom))),
+    scopes: then_everywhere(narrowest + implied.into_list()),
   }
+}
 
-  Setting { paths }
+fn then_everywhere(fandoms: [Term]) -> List<Term?> {
+  var scopes: List<Term?> = fandoms.map(fandom => some(fandom))
+  scopes.push(none)
+  scopes
 }
 
 // Returns each different thing that a name could mean here, so it's ambiguous if there are several.
-// If a kind is wanted, only the senses that have a term of that kind count.
+// If a kind is wanted, a fandom's meaning is the nearest sense that has a term of that kind.
 pub fn Setting.candidates(self, senses: Senses, wanted: Kind?) -> List<List<Term>> {
   claim every sense in result {
     any _, each in senses { each == sense }
   }
 
-  claim if wanted is some(kind) {
-    every sense in result {
-      any term in sense { term.kind == kind }
-    }
-  }
-
   var candidates = List<List<Term>>()
   for path in @paths {
-    along_path = path.filter_map(fandom => copy senses.get(fandom))
-    fitting = along_path.filter(sense => wanted is none or sense.any(term => term.kind == wanted))
-    nearest = fitting.first() else continue
-    candidates.push_unique(nearest)
+    if nearest_sense(path, senses, wanted) is some(sense) { candidates.push_unique(sense) }
+  }
 
-    // A fandom's own meaning hides the broader ones, unless that would hide a warning or a rating.
-    for sense in fitting[1..] {
-      if sense.any(term => term.kind.protects_readers() and not nearest.has(term)) {
-        candidates.push_unique(sense)
-      }
-    }
+  // A fandom's own meaning hides the others, unless that would hide a warning or a rating.
+  for scope in @scopes {
+    sense = senses.get(scope) else continue
+    is_hidden = sense.any(term => {
+      term.kind.protects_readers() and not candidates.any(candidate => candidate.has(term))
+    })
+
+    if is_hidden { candidates.push(sense) }
   }
 
   candidates
+}
+
+fn nearest_sense(path: [Term?], senses: Senses, wanted: Kind?) -> List<Term>? {
+  for scope in path {
+    sense = senses.get(scope) else continue
+    if wanted is none or sense.any(term => term.kind == wanted) { return sense }
+  }
+
+  none
 }
