@@ -59,6 +59,24 @@ pub fn convert(vocabulary: Vocabulary, story: Story, limit: Limit) -> Conversion
       and every reading in result.readings { is_settled(reading) }
   }
 
+  // However a tag is read, an exported story has each warning that the vocabulary lists for it
+  // in the story's fandoms, and a rating that's as high as any that it lists.
+  claim if result.outcome is :exported(rating) {
+    every reading in result.readings {
+      readings.is_fandom(vocabulary, reading.field, spelling.key(reading.written))
+        or every term: Term {
+          if vocabulary.lists(
+            spelling.key(reading.written),
+            readings.setting_of(vocabulary, story),
+            term,
+          ) {
+            (term.kind is not :warning or result.tags.has(term))
+              and (term.kind is not :rating or term.level <= rating.level)
+          }
+        }
+    }
+  }
+
   // Nothing is made up. Each tag is approved, and comes from something that the author wrote.
   claim every reading in result.readings {
     readings.written_in(story, reading.field).has(reading.written)

@@ -89,16 +89,79 @@ pub fn Reading.is_unclear(self) -> Bool {
 // What a story's tags are read with.
 type Reader { vocabulary: read Vocabulary, setting: Setting }
 
+// Whether a meaning has a warning or a rating, or else holds the story.
+spec fn protects(meaning: Meaning, term: Term) -> Bool {
+  match meaning {
+    :approved(terms) | :ambiguous(terms) => terms.has(term)
+    :unclear_warning | :unclear_rating => true
+    :unknown | :unapproved_relationship(_, _) => false
+  }
+}
+
+// Whether a meaning loses none of the warnings and ratings that the vocabulary lists for a name.
+spec fn loses_nothing(
+  vocabulary: Vocabulary,
+  setting: Setting,
+  name: Str,
+  meaning: Meaning,
+) -> Bool {
+  every term: Term {
+    if term.kind is :warning | :rating and vocabulary.lists(name, setting, term) {
+      protects(meaning, term)
+    }
+  }
+}
+
+// Whether a tag is one of a story's `fandoms`, and is an approved one.
+pub spec fn is_fandom(vocabulary: Vocabulary, field: Field, key: Str) -> Bool {
+  field is :fandoms and vocabulary.fandom(key) is not none
+}
+
+spec fn is_faithful(
+  vocabulary: Vocabulary,
+  setting: Setting,
+  field: Field,
+  key: Str,
+  meaning: Meaning,
+) -> Bool {
+  is_approved(meaning, vocabulary)
+    and (is_fandom(vocabulary, field, key) or loses_nothing(vocabulary, setting, key, meaning))
+}
+
+// Returns the approved fandoms among a story's `fandoms`.
+pub fn fandoms_of(vocabulary: Vocabulary, story: Story) -> List<Term> {
+  claim every fandom in result {
+    any written in story.fandoms { vocabulary.fandom(spelling.key(written)) == fandom }
+  }
+
+  claim every written in story.fandoms {
+    if vocabulary.fandom(spelling.key(written)) is some(fandom) { result.has(fandom) }
+  }
+
+  story.fandoms.filter_map(written => vocabulary.fandom(spelling.key(written)))
+}
+
+pub fn setting_of(vocabulary: Vocabulary, story: Story) -> Setting {
+  claim result.is_for(vocabulary.hierarchy, fandoms_of(vocabulary, story))
+
+  Setting.new(vocabulary.hierarchy, fandoms_of(vocabulary, story))
+}
+
 // Returns a reading of the rating and of each tag, apart from blank ones.
 pub fn read_story(vocabulary: Vocabulary, story: Story) -> List<Reading> {
   claim covers_story(result, story)
   claim every reading in result {
     written_in(story, reading.field).has(reading.written)
-      and is_approved(reading.meaning, vocabulary)
+      and is_faithful(
+        vocabulary,
+        setting_of(vocabulary, story),
+        reading.field,
+        spelling.key(reading.written),
+        reading.meaning,
+      )
   }
 
-  fandoms = story.fandoms.filter_map(written => vocabulary.fandom(spelling.key(written)))
-  reader = Reader { vocabulary, setting: Setting.new(vocabulary.hierarchy, fandoms) }
+  reader = Reader { vocabulary, setting: setting_of(vocabulary, story) }
   reader.read_field(:rating, [story.rating])
     + reader.read_field(:fandoms, story.fandoms)
     + reader.read_field(:warnings, story.warnings)
@@ -110,7 +173,7 @@ fn Reader.read_field(self, field: Field, tags: [Text]) -> List<Reading> {
   claim every reading in result {
     reading.field == field
       and tags.has(reading.written)
-      and is_approved(reading.meaning, @vocabulary)
+      and is_faithful(@vocabulary, @setting, field, spelling.key(reading.written), reading.meaning)
   }
 
   tags.filter(tag => not spelling.is_blank(tag)).map(written => @read_tag(field, written))
@@ -118,7 +181,7 @@ fn Reader.read_field(self, field: Field, tags: [Text]) -> List<Reading> {
 
 fn Reader.read_tag(self, field: Field, written: Str) -> Reading {
   claim result.field == field and result.written == written
-  claim is_approved(result.meaning, @vocabulary)
+  claim is_faithful(@vocabulary, @setting, field, spelling.key(written), result.meaning)
 
   key = spelling.key(written)
   meaning = @meaning(field, key)
@@ -141,7 +204,7 @@ fn without_romance(meaning: Meaning) -> Meaning {
 }
 
 fn Reader.meaning(self, field: Field, key: Str) -> Meaning {
-  claim is_approved(result, @vocabulary)
+  claim is_faithful(@vocabulary, @setting, field, key, result)
   claim if field is :rating { is_kept_as(result, :rating) }
   claim if field is :warnings or (field is not :rating and spelling.is_labeled_warning(key)) {
     is_kept_as(result, :warning)
@@ -214,7 +277,7 @@ fn Reader.relationship_of(self, kind: Kind, members: [Term]) -> Meaning {
 }
 
 fn Reader.as_warning(self, key: Str) -> Meaning {
-  claim is_approved(result, @vocabulary)
+  claim is_approved(result, @vocabulary) and loses_nothing(@vocabulary, @setting, key, result)
 
   if @as_listed(key, :warning) is some(meaning) { return meaning }
   for subject in spelling.warning_subjects(key) {
@@ -225,7 +288,7 @@ fn Reader.as_warning(self, key: Str) -> Meaning {
 }
 
 fn Reader.as_rating(self, key: Str) -> Meaning {
-  claim is_approved(result, @vocabulary)
+  claim is_approved(result, @vocabulary) and loses_nothing(@vocabulary, @setting, key, result)
 
   if @as_listed(key, :rating) is some(meaning) { return meaning }
 
@@ -239,6 +302,7 @@ fn Reader.as_rating(self, key: Str) -> Meaning {
 // that the fandoms disagree on mustn't be settled by trying a part of it.
 fn Reader.as_listed(self, name: Str, kind: Kind) -> Meaning? {
   claim if result is some(meaning) { is_kept_as(meaning, kind) }
+  claim loses_nothing(@vocabulary, @setting, name, result else :unknown)
 
   match @vocabulary.candidates(name, @setting, kind) {
     [] => none
@@ -250,6 +314,8 @@ fn Reader.as_listed(self, name: Str, kind: Kind) -> Meaning? {
 fn Reader.as_fandom(self, key: Str) -> Meaning? { :approved([try @vocabulary.fandom(key)]) }
 
 fn Reader.as_name(self, key: Str) -> Meaning? {
+  claim loses_nothing(@vocabulary, @setting, key, result else :unknown)
+
   candidates = @vocabulary.candidates(key, @setting, none)
   match candidates {
     [] => none

@@ -4,23 +4,77 @@ import ./terms { Hierarchy, Kind, Term }
 // The terms that one name stands for in each fandom. Under none is what it means anywhere else.
 pub type Senses = Map<Term?, List<Term>>
 
+// Whether a story of these fandoms can use the synonyms of `scope`.
+spec fn applies_to(hierarchy: Hierarchy, fandoms: [Term], scope: Term?) -> Bool {
+  broad = scope else return true
+  any fandom in fandoms { hierarchy.is_within(fandom, broad) }
+}
+
 // Where to look a name up for one story. Each path has one of its fandoms, then the broader
 // fandoms, and then none. `scopes` has all of those once.
 pub type Setting { paths: List<List<Term?>>, scopes: List<Term?> }
+  claim every path in @paths {
+    every scope in path { @scopes.has(scope) }
+  }
+
+pub spec fn Setting.is_for(self, hierarchy: Hierarchy, fandoms: [Term]) -> Bool {
+  every scope: Term? { @scopes.has(scope) == applies_to(hierarchy, fandoms, scope) }
+}
+
+pub spec fn Setting.lists(self, senses: Senses, term: Term) -> Bool {
+  any scope, sense in senses { @scopes.has(scope) and sense.has(term) }
+}
 
 pub fn Setting.new(hierarchy: Hierarchy, fandoms: [Term]) -> Setting {
+  claim result.is_for(hierarchy, fandoms)
+
   if fandoms.is_empty() { return Setting { paths: [[none]], scopes: [none] } }
 
   // Listing a fandom beside a narrower one doesn't make the story a crossover.
-  implied = Set.of(fandoms.flat_map(fandom => hierarchy.above(fandom)))
-  narrowest = Set.of(fandoms).difference(implied).into_list()
+  implied = implied_by(hierarchy, fandoms)
+  narrowest = terms.distinct(fandoms.filter(fandom => not implied.has(fandom)))
+  in_reach = narrowest + implied.keys()
+  prove every fandom in fandoms { in_reach.has(fandom) }
+  prove every broad: Term {
+    if implied.has(broad) { in_reach.has(broad) }
+  }
+
   Setting {
-    paths: narrowest.map(fandom => then_everywhere([fandom] + hierarchy.above(fandom))),
-    scopes: then_everywhere(narrowest + implied.into_list()),
+    paths: narrowest.map(fandom => path_from(hierarchy, fandom)),
+    scopes: then_everywhere(in_reach),
   }
 }
 
+// Returns each fandom that's broader than one of these.
+fn implied_by(hierarchy: Hierarchy, fandoms: [Term]) -> Set<Term> {
+  claim every broad in result {
+    any fandom in fandoms { hierarchy.is_broader(broad, fandom) }
+  }
+
+  claim every fandom in fandoms {
+    every broad: Term {
+      if hierarchy.is_broader(broad, fandom) { result.has(broad) }
+    }
+  }
+
+  Set.of(fandoms.flat_map(fandom => hierarchy.above(fandom)))
+}
+
+fn path_from(hierarchy: Hierarchy, fandom: Term) -> List<Term?> {
+  claim every scope in result {
+    if scope is some(broad) { hierarchy.is_within(fandom, broad) }
+  }
+
+  then_everywhere([fandom] + hierarchy.above(fandom))
+}
+
 fn then_everywhere(fandoms: [Term]) -> List<Term?> {
+  claim result.size == fandoms.size + 1 and result[fandoms.size] is none
+  claim every at, fandom in fandoms { result[at] == fandom }
+  claim every scope: Term? {
+    result.has(scope) == if scope is some(fandom) { fandoms.has(fandom) } else { true }
+  }
+
   var scopes: List<Term?> = fandoms.map(fandom => some(fandom))
   scopes.push(none)
   scopes
@@ -30,7 +84,13 @@ fn then_everywhere(fandoms: [Term]) -> List<Term?> {
 // If a kind is wanted, a fandom's meaning is the nearest sense that has a term of that kind.
 pub fn Setting.candidates(self, senses: Senses, wanted: Kind?) -> List<List<Term>> {
   claim every sense in result {
-    any _, each in senses { each == sense }
+    any scope, each in senses { @scopes.has(scope) and each == sense }
+  }
+
+  claim every term: Term {
+    if term.kind is :warning | :rating and @lists(senses, term) {
+      any sense in result { sense.has(term) }
+    }
   }
 
   var candidates = List<List<Term>>()
@@ -52,6 +112,10 @@ pub fn Setting.candidates(self, senses: Senses, wanted: Kind?) -> List<List<Term
 }
 
 fn nearest_sense(path: [Term?], senses: Senses, wanted: Kind?) -> List<Term>? {
+  claim if result is some(sense) {
+    any scope in path { senses.get(scope) == sense }
+  }
+
   for scope in path {
     sense = senses.get(scope) else continue
     if wanted is none or sense.any(term => term.kind == wanted) { return sense }

@@ -46,16 +46,25 @@ pub spec fn Hierarchy.ancestor(self, term: Term, links: Int) -> Term? {
   if links <= 0 { term } else { @broader.get(try @ancestor(term, links - 1)) }
 }
 
-// Whether `broad` is the term itself, or one of its broader terms.
+pub spec fn Hierarchy.is_broader(self, broad: Term, term: Term) -> Bool {
+  any links: Size { links > 0 and @ancestor(term, links) == broad }
+}
+
 pub spec fn Hierarchy.is_within(self, term: Term, broad: Term) -> Bool {
-  term == broad or any links: Size { @ancestor(term, links) == broad }
+  term == broad or @is_broader(broad, term)
 }
 
 // Returns every term that's broader than this one, the nearest first.
 pub fn Hierarchy.above(self, term: Term) -> List<Term> {
-  claim every broad in result { broad.kind == term.kind and @is_within(term, broad) }
+  claim every broad in result { broad.kind == term.kind and @is_broader(broad, term) }
+  claim every broad: Term {
+    if @is_broader(broad, term) { result.has(broad) }
+  }
+
   claim every at, broad in result { @ancestor(term, at + 1) == broad }
-  claim @ancestor(term, result.size + 1) is none
+  claim every links: Size {
+    if links > result.size { @ancestor(term, links) is none }
+  }
 
   var chain = List<Term>(), current = term
   while @broader.get(current) is some(broad) {
@@ -64,6 +73,14 @@ pub fn Hierarchy.above(self, term: Term) -> List<Term> {
 
     chain.push(broad)
     current = broad
+  }
+
+  prove every links: Size {
+    if links > chain.size { @ancestor(term, links) is none }
+  }
+
+  prove every links: Size {
+    if 0 < links <= chain.size { @ancestor(term, links) == chain[links - 1] }
   }
 
   chain

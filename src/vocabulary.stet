@@ -39,6 +39,11 @@ spec fn is_among(approved: Map<Text, Term>, term: Term) -> Bool {
 
 pub spec fn Vocabulary.approves(self, term: Term) -> Bool { is_among(@approved, term) }
 
+// Whether a name stands for a term in one of a story's fandoms, in a broader one, or everywhere.
+pub spec fn Vocabulary.lists(self, name: Str, setting: Setting, term: Term) -> Bool {
+  @senses.get(name) is some(by_fandom) and setting.lists(by_fandom, term)
+}
+
 pub data Mistake { line: Int, message: Text }
 
 Mistake is Shown {
@@ -222,7 +227,13 @@ pub fn Vocabulary.fandom(self, key: Str) -> Term? {
 // Returns each different thing that a name could mean in a story, apart from a fandom.
 pub fn Vocabulary.candidates(self, key: Str, setting: Setting, wanted: Kind?) -> List<List<Term>> {
   claim every sense in result {
-    every term in sense { @approves(term) }
+    every term in sense { @approves(term) and @lists(key, setting, term) }
+  }
+
+  claim every term: Term {
+    if term.kind is :warning | :rating and @lists(key, setting, term) {
+      any sense in result { sense.has(term) }
+    }
   }
 
   setting.candidates(@senses.get(key) else return [], wanted)
