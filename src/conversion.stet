@@ -1,5 +1,6 @@
 // Decides whether a story is exported, and with which rating and tags.
 import ./broadening { Broadening }
+import ./fidelity
 import ./readings { Reading }
 import ./spelling
 import ./stories { Story }
@@ -52,6 +53,16 @@ spec fn is_source(vocabulary: Vocabulary, reading: Reading, tag: Term) -> Bool {
 
 pub fn convert(vocabulary: Vocabulary, story: Story, limit: Limit) -> Conversion {
   claim result.story == story and readings.covers_story(result.readings, story)
+  claim every reading in result.readings {
+    fidelity.is_faithful(
+      vocabulary,
+      readings.setting_of(vocabulary, story),
+      reading.field,
+      spelling.key(reading.written),
+      reading.meaning,
+    )
+  }
+
   claim if result.outcome is :exported(rating) {
     result.tags.size <= limit
       and keeps_warnings(result.readings, result.tags)
@@ -63,7 +74,7 @@ pub fn convert(vocabulary: Vocabulary, story: Story, limit: Limit) -> Conversion
   // in the story's fandoms, and a rating that's as high as any that it lists.
   claim if result.outcome is :exported(rating) {
     every reading in result.readings {
-      readings.is_fandom(vocabulary, reading.field, spelling.key(reading.written))
+      fidelity.is_fandom(vocabulary, reading.field, spelling.key(reading.written))
         or every term: Term {
           if vocabulary.lists(
             spelling.key(reading.written),

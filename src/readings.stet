@@ -1,4 +1,5 @@
 // Works out which approved terms a story's tags stand for.
+import ./fidelity { is_faithful, is_grounded, is_unguessed, loses_nothing }
 import ./senses { Setting }
 import ./spelling { Separator }
 import ./stories { Story }
@@ -37,14 +38,6 @@ pub spec fn stands_for(meaning: Meaning, kind: Kind) -> Bool {
 
 spec fn is_kept_as(meaning: Meaning, kind: Kind) -> Bool {
   stands_for(meaning, kind) or meaning is :unclear_warning | :unclear_rating
-}
-
-pub spec fn is_approved(meaning: Meaning, vocabulary: Vocabulary) -> Bool {
-  if meaning is :approved(terms) {
-    every term in terms { vocabulary.approves(term) }
-  } else {
-    true
-  }
 }
 
 pub spec fn written_in(story: Story, field: Field) -> [Text] {
@@ -88,45 +81,6 @@ pub fn Reading.is_unclear(self) -> Bool {
 
 // What a story's tags are read with.
 type Reader { vocabulary: read Vocabulary, setting: Setting }
-
-// Whether a meaning has a warning or a rating, or else holds the story.
-spec fn protects(meaning: Meaning, term: Term) -> Bool {
-  match meaning {
-    :approved(terms) | :ambiguous(terms) => terms.has(term)
-    :unclear_warning | :unclear_rating => true
-    :unknown | :unapproved_relationship(_, _) => false
-  }
-}
-
-// Whether a meaning loses none of the warnings and ratings that the vocabulary lists for a name.
-spec fn loses_nothing(
-  vocabulary: Vocabulary,
-  setting: Setting,
-  name: Str,
-  meaning: Meaning,
-) -> Bool {
-  every term: Term {
-    if term.kind is :warning | :rating and vocabulary.lists(name, setting, term) {
-      protects(meaning, term)
-    }
-  }
-}
-
-// Whether a tag is one of a story's `fandoms`, and is an approved one.
-pub spec fn is_fandom(vocabulary: Vocabulary, field: Field, key: Str) -> Bool {
-  field is :fandoms and vocabulary.fandom(key) is not none
-}
-
-spec fn is_faithful(
-  vocabulary: Vocabulary,
-  setting: Setting,
-  field: Field,
-  key: Str,
-  meaning: Meaning,
-) -> Bool {
-  is_approved(meaning, vocabulary)
-    and (is_fandom(vocabulary, field, key) or loses_nothing(vocabulary, setting, key, meaning))
-}
 
 // Returns the approved fandoms among a story's `fandoms`.
 pub fn fandoms_of(vocabulary: Vocabulary, story: Story) -> List<Term> {
@@ -228,7 +182,7 @@ fn Reader.hints_at_warning(self, key: Str) -> Bool {
 }
 
 fn Reader.as_relationship(self, key: Str) -> Meaning? {
-  claim if result is some(meaning) { is_approved(meaning, @vocabulary) }
+  claim if result is some(meaning) { is_grounded(@vocabulary, @setting, key, meaning) }
 
   is_friendship = spelling.is_friendship(key)
   if @as_joined_names(key, is_friendship) is some(meaning) { return meaning }
@@ -243,6 +197,13 @@ fn Reader.as_relationship(self, key: Str) -> Meaning? {
 
 // Reads the name in a tag such as "platonic Stucky" as the friendship of that pair.
 fn Reader.as_platonic(self, name: Str) -> Meaning? {
+  claim if result is some(:approved(terms)) {
+    every term in terms {
+      @vocabulary.approves(term)
+        and (term.kind is :friendship or @vocabulary.lists(name, @setting, term))
+    }
+  }
+
   meaning = try @as_name(name)
   (:approved(terms) | :ambiguous(terms)) = meaning else return none
   pair = try terms.first_where(term => term.kind is :romance | :friendship)
@@ -252,7 +213,11 @@ fn Reader.as_platonic(self, name: Str) -> Meaning? {
 
 // Reads a tag such as "Steve/Bucky", if each of its parts is a character's name.
 fn Reader.as_joined_names(self, key: Str, is_friendship: Bool) -> Meaning? {
-  claim if result is some(meaning) { is_approved(meaning, @vocabulary) }
+  claim if result is some(:approved(terms)) {
+    every term in terms {
+      @vocabulary.approves(term) and term.kind is :romance | :friendship
+    }
+  }
 
   for separator in Separator.all {
     parts = key.split_text(separator.text).map(name => @characters_called(name))
@@ -277,7 +242,8 @@ fn Reader.relationship_of(self, kind: Kind, members: [Term]) -> Meaning {
 }
 
 fn Reader.as_warning(self, key: Str) -> Meaning {
-  claim is_approved(result, @vocabulary) and loses_nothing(@vocabulary, @setting, key, result)
+  claim is_grounded(@vocabulary, @setting, key, result)
+    and loses_nothing(@vocabulary, @setting, key, result)
 
   if @as_listed(key, :warning) is some(meaning) { return meaning }
   for subject in spelling.warning_subjects(key) {
@@ -288,7 +254,8 @@ fn Reader.as_warning(self, key: Str) -> Meaning {
 }
 
 fn Reader.as_rating(self, key: Str) -> Meaning {
-  claim is_approved(result, @vocabulary) and loses_nothing(@vocabulary, @setting, key, result)
+  claim is_grounded(@vocabulary, @setting, key, result)
+    and loses_nothing(@vocabulary, @setting, key, result)
 
   if @as_listed(key, :rating) is some(meaning) { return meaning }
 
@@ -315,6 +282,11 @@ fn Reader.as_fandom(self, key: Str) -> Meaning? { :approved([try @vocabulary.fan
 
 fn Reader.as_name(self, key: Str) -> Meaning? {
   claim loses_nothing(@vocabulary, @setting, key, result else :unknown)
+  claim if result is some(meaning) {
+    is_unguessed(@vocabulary, @setting, key, meaning)
+  } else {
+    every sense: List<Term> { not @vocabulary.gives(key, @setting, none, sense) }
+  }
 
   candidates = @vocabulary.candidates(key, @setting, none)
   match candidates {

@@ -17,8 +17,43 @@ pub type Setting { paths: List<List<Term?>>, scopes: List<Term?> }
     every scope in path { @scopes.has(scope) }
   }
 
+spec fn is_path_from(hierarchy: Hierarchy, fandom: Term, path: [Term?]) -> Bool {
+  path.has(none) and every links, scope in path { hierarchy.ancestor(fandom, links) == scope }
+}
+
+spec fn is_narrowest(hierarchy: Hierarchy, fandoms: [Term], fandom: Term) -> Bool {
+  every other in fandoms { not hierarchy.is_broader(fandom, other) }
+}
+
+// Whether this has just the scopes of a story of these fandoms, and a path from each narrowest one.
 pub spec fn Setting.is_for(self, hierarchy: Hierarchy, fandoms: [Term]) -> Bool {
-  every scope: Term? { @scopes.has(scope) == applies_to(hierarchy, fandoms, scope) }
+  (every scope: Term? { @scopes.has(scope) == applies_to(hierarchy, fandoms, scope) })
+    and (not fandoms.is_empty() or @paths == [[none]])
+    and every fandom in fandoms {
+      if is_narrowest(hierarchy, fandoms, fandom) {
+        any path in @paths { is_path_from(hierarchy, fandom, path) }
+      }
+    }
+}
+
+spec fn has_sense(senses: Senses, scope: Term?, wanted: Kind?) -> Bool {
+  senses.get(scope) is some(sense) and (wanted is none or any term in sense { term.kind == wanted })
+}
+
+// Whether the scope at this position is the first along a path that has the name.
+spec fn decides(path: [Term?], at: Int, senses: Senses, wanted: Kind?) -> Bool {
+  0 <= at < path.size
+    and has_sense(senses, path[at], wanted)
+    and every nearer in 0..at { not has_sense(senses, path[nearer], wanted) }
+}
+
+// Whether one of a story's narrowest fandoms takes a name to have this sense.
+pub spec fn Setting.gives(self, senses: Senses, wanted: Kind?, sense: List<Term>) -> Bool {
+  any path in @paths {
+    any at, scope in path {
+      decides(path, at, senses, wanted) and senses.get(scope) == sense
+    }
+  }
 }
 
 pub spec fn Setting.lists(self, senses: Senses, term: Term) -> Bool {
@@ -61,6 +96,7 @@ fn implied_by(hierarchy: Hierarchy, fandoms: [Term]) -> Set<Term> {
 }
 
 fn path_from(hierarchy: Hierarchy, fandom: Term) -> List<Term?> {
+  claim is_path_from(hierarchy, fandom, result)
   claim every scope in result {
     if scope is some(broad) { hierarchy.is_within(fandom, broad) }
   }
@@ -93,6 +129,10 @@ pub fn Setting.candidates(self, senses: Senses, wanted: Kind?) -> List<List<Term
     }
   }
 
+  claim every sense: List<Term> {
+    if @gives(senses, wanted, sense) { result.has(sense) }
+  }
+
   var candidates = List<List<Term>>()
   for path in @paths {
     if nearest_sense(path, senses, wanted) is some(sense) { candidates.push_unique(sense) }
@@ -114,6 +154,10 @@ pub fn Setting.candidates(self, senses: Senses, wanted: Kind?) -> List<List<Term
 fn nearest_sense(path: [Term?], senses: Senses, wanted: Kind?) -> List<Term>? {
   claim if result is some(sense) {
     any scope in path { senses.get(scope) == sense }
+  }
+
+  claim every at, scope in path {
+    if decides(path, at, senses, wanted) { result == senses.get(scope) }
   }
 
   for scope in path {

@@ -44,6 +44,17 @@ pub spec fn Vocabulary.lists(self, name: Str, setting: Setting, term: Term) -> B
   @senses.get(name) is some(by_fandom) and setting.lists(by_fandom, term)
 }
 
+// Whether one of a story's narrowest fandoms takes a name to have this sense.
+pub spec fn Vocabulary.gives(
+  self,
+  name: Str,
+  setting: Setting,
+  wanted: Kind?,
+  sense: List<Term>,
+) -> Bool {
+  @senses.get(name) is some(by_fandom) and setting.gives(by_fandom, wanted, sense)
+}
+
 pub data Mistake { line: Int, message: Text }
 
 Mistake is Shown {
@@ -234,6 +245,10 @@ pub fn Vocabulary.candidates(self, key: Str, setting: Setting, wanted: Kind?) ->
     if term.kind is :warning | :rating and @lists(key, setting, term) {
       any sense in result { sense.has(term) }
     }
+  }
+
+  claim every sense: List<Term> {
+    if @gives(key, setting, wanted, sense) { result.has(sense) }
   }
 
   setting.candidates(@senses.get(key) else return [], wanted)

@@ -1,0 +1,97 @@
+// Says, for the claims, when a tag's meaning is faithful to the vocabulary.
+import ./readings { Field, Meaning }
+import ./senses { Setting }
+import ./spelling
+import ./terms { Kind, Term }
+import ./vocabulary { Vocabulary }
+
+// Whether a meaning has a warning or a rating, or else holds the story.
+spec fn protects(meaning: Meaning, term: Term) -> Bool {
+  match meaning {
+    :approved(terms) | :ambiguous(terms) => terms.has(term)
+    :unclear_warning | :unclear_rating => true
+    :unknown | :unapproved_relationship(_, _) => false
+  }
+}
+
+// Whether a meaning loses none of the warnings and ratings that the vocabulary lists for a name.
+pub spec fn loses_nothing(
+  vocabulary: Vocabulary,
+  setting: Setting,
+  name: Str,
+  meaning: Meaning,
+) -> Bool {
+  every term: Term {
+    if term.kind is :warning | :rating and vocabulary.lists(name, setting, term) {
+      protects(meaning, term)
+    }
+  }
+}
+
+// Whether none of a story's narrowest fandoms takes a name for something other than this term.
+spec fn is_agreed(
+  vocabulary: Vocabulary,
+  setting: Setting,
+  name: Str,
+  wanted: Kind?,
+  term: Term,
+) -> Bool {
+  every sense: List<Term> {
+    if vocabulary.gives(name, setting, wanted, sense) { sense.has(term) }
+  }
+}
+
+// Whether a name is read only as what the story's fandoms agree on.
+pub spec fn is_unguessed(
+  vocabulary: Vocabulary,
+  setting: Setting,
+  name: Str,
+  meaning: Meaning,
+) -> Bool {
+  :approved(terms) = meaning else return true
+  every term in terms { is_agreed(vocabulary, setting, name, none, term) }
+}
+
+// Whether the vocabulary lists a term for a tag here, as it's written or without a label.
+pub spec fn is_named(vocabulary: Vocabulary, setting: Setting, key: Str, term: Term) -> Bool {
+  vocabulary.lists(key, setting, term)
+    or (any name in spelling.warning_subjects(key) { vocabulary.lists(name, setting, term) })
+    or (any name in spelling.friendship_subjects(key) { vocabulary.lists(name, setting, term) })
+    or (spelling.stated_rating(key) is some(name) and vocabulary.lists(name, setting, term))
+}
+
+// Whether each term is approved, and isn't taken from the synonyms of some other fandom.
+pub spec fn is_grounded(
+  vocabulary: Vocabulary,
+  setting: Setting,
+  key: Str,
+  meaning: Meaning,
+) -> Bool {
+  :approved(terms) = meaning else return true
+  every term in terms {
+    vocabulary.approves(term)
+      and (is_named(vocabulary, setting, key, term)
+        or vocabulary.fandom(key) == term
+        or term.kind is :romance | :friendship)
+  }
+}
+
+// Whether a tag is one of a story's `fandoms`, and is an approved one.
+pub spec fn is_fandom(vocabulary: Vocabulary, field: Field, key: Str) -> Bool {
+  field is :fandoms and vocabulary.fandom(key) is not none
+}
+
+// What holds of every tag's meaning.
+pub spec fn is_faithful(
+  vocabulary: Vocabulary,
+  setting: Setting,
+  field: Field,
+  key: Str,
+  meaning: Meaning,
+) -> Bool {
+  is_grounded(vocabulary, setting, key, meaning)
+    and (is_fandom(vocabulary, field, key) or loses_nothing(vocabulary, setting, key, meaning))
+    and (field is not :tags
+      or spelling.is_labeled_warning(key)
+      or is_unguessed(vocabulary, setting, key, meaning))
+}
