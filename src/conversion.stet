@@ -1,7 +1,7 @@
 // Decides whether a story is exported, and with which rating and tags.
 import ./broadening { Broadening }
 import ./fidelity
-import ./readings { Reading }
+import ./readings { Reading, setting_of }
 import ./spelling
 import ./stories { Story }
 import ./terms { Term }
@@ -56,7 +56,7 @@ pub fn convert(vocabulary: Vocabulary, story: Story, limit: Limit) -> Conversion
   claim every reading in result.readings {
     fidelity.is_faithful(
       vocabulary,
-      readings.setting_of(vocabulary, story),
+      setting_of(vocabulary, story),
       reading.field,
       spelling.key(reading.written),
       reading.meaning,
@@ -76,11 +76,7 @@ pub fn convert(vocabulary: Vocabulary, story: Story, limit: Limit) -> Conversion
     every reading in result.readings {
       fidelity.is_fandom(vocabulary, reading.field, spelling.key(reading.written))
         or every term: Term {
-          if vocabulary.lists(
-            spelling.key(reading.written),
-            readings.setting_of(vocabulary, story),
-            term,
-          ) {
+          if vocabulary.lists(spelling.key(reading.written), setting_of(vocabulary, story), term) {
             (term.kind is not :warning or result.tags.has(term))
               and (term.kind is not :rating or term.level <= rating.level)
           }
@@ -103,11 +99,21 @@ pub fn convert(vocabulary: Vocabulary, story: Story, limit: Limit) -> Conversion
     vocabulary.approves(rating) and any reading in result.readings { reading.terms().has(rating) }
   }
 
-  // A romance among the tags always comes from a tag that wasn't written as a friendship.
-  claim if (any tag in result.tags { tag.kind is :romance }) {
-    any reading in result.readings {
-      readings.stands_for(reading.meaning, :romance)
-        and not spelling.is_friendship(spelling.key(reading.written))
+  // Each romance comes from a tag that asks for it, or for a narrower one. So no friendship can
+  // become a romance, even in a story that has both.
+  claim every tag in result.tags {
+    if tag.kind is :romance {
+      any reading in result.readings {
+        any term in reading.terms() {
+          can_become(vocabulary, term, tag)
+            and fidelity.asks_for_romance(
+              vocabulary,
+              setting_of(vocabulary, story),
+              spelling.key(reading.written),
+              term,
+            )
+        }
+      }
     }
   }
 
@@ -128,6 +134,19 @@ pub fn convert(vocabulary: Vocabulary, story: Story, limit: Limit) -> Conversion
   }
 
   readings = readings.read_story(vocabulary, story)
+  prove every reading in readings {
+    every term in reading.terms() {
+      if term.kind is :romance {
+        fidelity.asks_for_romance(
+          vocabulary,
+          setting_of(vocabulary, story),
+          spelling.key(reading.written),
+          term,
+        )
+      }
+    }
+  }
+
   highest_rating = highest_rating_in(readings)
   narrow_tags = tags_in(readings)
   broadening = Broadening.to_fit(vocabulary.hierarchy, narrow_tags, limit)

@@ -60,6 +60,40 @@ pub spec fn is_named(vocabulary: Vocabulary, setting: Setting, key: Str, term: T
     or (spelling.stated_rating(key) is some(name) and vocabulary.lists(name, setting, term))
 }
 
+// Whether a name is listed for a character that the story's fandoms agree on.
+pub spec fn is_character(vocabulary: Vocabulary, setting: Setting, name: Str, term: Term) -> Bool {
+  term.kind is :character
+    and vocabulary.lists(name, setting, term)
+    and is_agreed(vocabulary, setting, name, :character, term)
+}
+
+// Whether a tag is two or more characters' names, with nothing but this between them.
+pub spec fn joins(vocabulary: Vocabulary, setting: Setting, key: Str, separator: Str) -> Bool {
+  names = key.split_text(separator)
+  names.size >= 2 and every name in names {
+    any term: Term { is_character(vocabulary, setting, name, term) }
+  }
+}
+
+// "A + B" and "A and B" aren't among these. They're spelled out, and not taken from the table of
+// separators, so that a slip there can't change the claims too.
+pub spec fn joins_lovers(vocabulary: Vocabulary, setting: Setting, key: Str) -> Bool {
+  joins(vocabulary, setting, key, " / ")
+    or joins(vocabulary, setting, key, " × ")
+    or joins(vocabulary, setting, key, " x ")
+}
+
+// Whether a tag gives reason to export this romance.
+pub spec fn asks_for_romance(
+  vocabulary: Vocabulary,
+  setting: Setting,
+  key: Str,
+  romance: Term,
+) -> Bool {
+  not spelling.is_friendship(key)
+    and (is_named(vocabulary, setting, key, romance) or joins_lovers(vocabulary, setting, key))
+}
+
 // Whether each term is approved, and isn't taken from the synonyms of some other fandom.
 pub spec fn is_grounded(
   vocabulary: Vocabulary,
@@ -72,7 +106,8 @@ pub spec fn is_grounded(
     vocabulary.approves(term)
       and (is_named(vocabulary, setting, key, term)
         or vocabulary.fandom(key) == term
-        or term.kind is :romance | :friendship)
+        or term.kind is :friendship
+        or (term.kind is :romance and joins_lovers(vocabulary, setting, key)))
   }
 }
 
@@ -89,6 +124,7 @@ pub spec fn is_faithful(
   key: Str,
   meaning: Meaning,
 ) -> Bool {
+  opaque
   is_grounded(vocabulary, setting, key, meaning)
     and (is_fandom(vocabulary, field, key) or loses_nothing(vocabulary, setting, key, meaning))
     and (field is not :tags

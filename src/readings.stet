@@ -215,7 +215,11 @@ fn Reader.as_platonic(self, name: Str) -> Meaning? {
 fn Reader.as_joined_names(self, key: Str, is_friendship: Bool) -> Meaning? {
   claim if result is some(:approved(terms)) {
     every term in terms {
-      @vocabulary.approves(term) and term.kind is :romance | :friendship
+      @vocabulary.approves(term)
+        and (term.kind is :friendship
+          or (term.kind is :romance
+            and not is_friendship
+            and fidelity.joins_lovers(@vocabulary, @setting, key)))
     }
   }
 
@@ -223,6 +227,7 @@ fn Reader.as_joined_names(self, key: Str, is_friendship: Bool) -> Meaning? {
     parts = key.split_text(separator.text).map(name => @characters_called(name))
     if parts.size < 2 or parts.any(part => part.is_empty()) { continue }
     if parts.first_where(part => part.size > 1) is some(namesakes) { return :ambiguous(namesakes) }
+    prove fidelity.joins(@vocabulary, @setting, key, separator.text)
     kind: Kind = if separator.is_romantic and not is_friendship { :romance } else { :friendship }
     return @relationship_of(kind, parts.flat_map(part => part))
   }
@@ -231,6 +236,16 @@ fn Reader.as_joined_names(self, key: Str, is_friendship: Bool) -> Meaning? {
 }
 
 fn Reader.characters_called(self, name: Str) -> List<Term> {
+  claim every term in result {
+    term.kind is :character and @vocabulary.lists(name, @setting, term)
+  }
+
+  claim every sense: List<Term> {
+    if @vocabulary.gives(name, @setting, :character, sense) {
+      any term in sense { result.has(term) }
+    }
+  }
+
   terms = @vocabulary.candidates(name, @setting, :character).flat_map(sense => sense)
   distinct(terms.filter(term => term.kind is :character))
 }
