@@ -1,25 +1,24 @@
 // These tests check the rules against the files themselves, for stories with generated tags.
 import ./samples
-import ./terms { Kind }
 
 // What each tag means in a Captain America story, worked out by hand. `root` is the broadest tag
 // that it may become, and `level` is the rating that it asks for.
-table Tag  | text: Str              | root: Str        | is_warning: Bool | level: Int {
-  blood    | "tw: blood"            | "Gore"           | true             | 0
-  torture  | "TORTURE"              | "Torture"        | true             | 0
-  violence | "violence cw"          | "Violence"       | true             | 0
-  smut     | "smut"                 | "Sexual Content" | true             | 4
-  rated_m  | "rated M for language" | ""               | false            | 3
-  general  | "G"                    | ""               | false            | 1
-  stucky   | "stucky"               | "Romance"        | false            | 0
-  stony    | "Tony x Steve"         | "Romance"        | false            | 0
-  platonic | "platonic Steve/Bucky" | "Friendship"     | false            | 0
-  pals     | "Sam & Cap"            | "Friendship"     | false            | 0
-  rivals   | "Steve & Tony"         | ""               | false            | 0
-  coffee   | "coffeeshop"           | "AU"             | false            | 0
-  college  | "college au"           | "AU"             | false            | 0
-  royalty  | "royalty-au"           | "AU"             | false            | 0
-  chatter  | "no beta"              | ""               | false            | 0
+table Sample | text: Str              | root: Str        | is_warning: Bool | level: Int {
+  blood      | "tw: blood"            | "Gore"           | true             | 0
+  torture    | "TORTURE"              | "Torture"        | true             | 0
+  violence   | "violence cw"          | "Violence"       | true             | 0
+  smut       | "smut"                 | "Sexual Content" | true             | 4
+  rated_m    | "rated M for language" | ""               | false            | 3
+  general    | "G"                    | ""               | false            | 1
+  stucky     | "stucky"               | "Romance"        | false            | 0
+  stony      | "Tony x Steve"         | "Romance"        | false            | 0
+  platonic   | "platonic Steve/Bucky" | "Friendship"     | false            | 0
+  pals       | "Sam & Cap"            | "Friendship"     | false            | 0
+  rivals     | "Steve & Tony"         | ""               | false            | 0
+  coffee     | "coffeeshop"           | "AU"             | false            | 0
+  college    | "college au"           | "AU"             | false            | 0
+  royalty    | "royalty-au"           | "AU"             | false            | 0
+  chatter    | "no beta"              | ""               | false            | 0
 }
 
 const ratings: List<Text> = ["General Audiences", "Teen And Up", "Mature", "Explicit"]
@@ -32,7 +31,7 @@ fn files_for(story: Story, limit: Limit) -> List<File> {
 
 fn has_kind(entry: Entry, kind: Kind) -> Bool { entry.tags.any(term => term.kind == kind) }
 
-test "the written files keep every rule" (tags: List<Tag>, limit: SmallLimit) {
+test "the written files keep every rule" (tags: List<Sample>, limit: SmallLimit) {
   story = Story {
     id: "1",
     title: "Title",
@@ -58,7 +57,7 @@ test "the written files keep every rule" (tags: List<Tag>, limit: SmallLimit) {
   expect has_kind(entry, :friendship) == roots.has("Friendship")
   for tag in tags {
     if tag.is_warning {
-      expect entry.tags.has(Term { name: tag.root, kind: :warning })
+      expect entry.tags.has(Tag { name: tag.root, kind: :warning })
     }
   }
 

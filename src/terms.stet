@@ -1,5 +1,4 @@
 // The archive's approved terms, and which of them are broader than others.
-import json { Json }
 
 pub type Kind = rating | warning | fandom | romance | friendship | character | theme
 
@@ -9,8 +8,6 @@ pub fn Kind.names_people(self) -> Bool { self is :character | :romance | :friend
 
 // `level` puts the ratings in order, with the mildest lowest. It's 0 for every other kind.
 pub data Term { name: Text, kind: Kind, level: Int = 0 }
-
-pub Term is Json { skip level }
 
 // Keeps the first of each term, in order.
 pub fn distinct(terms: [Term]) -> List<Term> {
