@@ -166,6 +166,13 @@ pub fn convert(vocabulary: Vocabulary, story: Story, limit: Limit) -> Conversion
   Conversion { story, readings, broadening, highest_rating, tags, outcome }
 }
 
+pub fn convert_all(vocabulary: Vocabulary, stories: [Story], limit: Limit) -> List<Conversion> {
+  claim result.size == stories.size
+  claim every at, story in stories { identical(result[at], convert(vocabulary, story, limit)) }
+
+  stories.map(story => convert(vocabulary, story, limit))
+}
+
 fn highest_rating_in(tag_readings: [Reading]) -> Term? {
   claim if result is some(rating) {
     is_rated_at_least(tag_readings, rating)

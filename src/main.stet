@@ -49,10 +49,21 @@ fn save(folder: cli.File, files: [output.File]) {
 
 // Returns the number of stories that were held.
 fn run(options: Options) -> Int {
+  // What's saved lists each story that was read, as it was converted under the user's limit.
+  claim before save(_, files) {
+    any stories.parse(_) returned parsed {
+      any conversion.convert_all(_, given, limit) returned conversions {
+        given == parsed and limit == options.limit and output.lists_stories(files, conversions)
+      }
+    }
+  }
+
+  claim if succeeds { save returned _ }
+
   var vocabulary = load(options.terms, text => Vocabulary.from_terms(text))
   load(options.synonyms, text => vocabulary.add_synonyms(text))
-  conversions = load(options.stories, text => stories.parse(text))
-    .map(story => conversion.convert(vocabulary, story, options.limit))
+  all_stories = load(options.stories, text => stories.parse(text))
+  conversions = conversion.convert_all(vocabulary, all_stories, options.limit)
   save(options.out, output.files(conversions, options.limit))
 
   var held = 0
