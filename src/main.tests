@@ -1,9 +1,13 @@
 // These tests run the real main on a simulated machine.
 import json
+import printf
 import server/scenarios {
   CommandResult, check_all_or_nothing, check_concurrent, read_file, run_command, write_file,
 }
+import ./drafts { Draft }
+import ./imports { Imported }
 import ./samples
+import ./stories { Story }
 
 const command = "stories.json --terms terms.csv --synonyms synonyms.csv --limit 2 --out out"
 
@@ -77,4 +81,36 @@ test "whatever fails, the output is whole or isn't there" with scenarios {
 
 test "two runs at once don't mix their output" with scenarios {
   with_tool(() => check_concurrent(command, command.replace("2", "3"), busy: ["couldn't create"]))
+}
+
+type Drafts = List<Draft> where it.size <= 6
+type SmallLimit = Int where 1 <= it <= 9
+
+fn output_file(name: Str) -> Text { read_file("out/{name}") else panic("the file was written") }
+
+test "several stories go through to the files" (all_drafts: Drafts, limit: SmallLimit)
+    with scenarios {
+  var all_stories = List<Story>(), held = List<Story>(), exported = List<Int>(), stdout = ""
+  for id, draft in all_drafts {
+    story = draft.story(id)
+    all_stories.push(story)
+    if draft.is_held(limit) {
+      held.push(story)
+      stdout += "held: \"{printf.replace_control_chars(story.title)}\" (id {id}) by {story.author}\n"
+    } else {
+      exported.push(id)
+    }
+  }
+
+  stdout += "{exported.size} exported, {held.size} held\n"
+  with_tool(() => {
+    write_file("stories.json", json.encode(all_stories))
+    expect run_command(command.replace("2", "{limit}"))
+      == CommandResult { exit_code: if held.is_empty() { 0 } else { 1 }, stdout }
+    expect stories.parse(output_file("held.json")) == held
+
+    entries = json.decode_strict<List<Imported>>(output_file("import.json"))
+    expect entries.map(entry => entry.id) == exported.map(id => "{id}")
+    for at, entry in entries { entry.check(all_drafts[exported[at]], limit) }
+  })
 }
