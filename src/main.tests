@@ -6,6 +6,7 @@ import server/scenarios {
 }
 import ./drafts { Draft }
 import ./imports { Imported }
+import ./note_parts
 import ./samples
 import ./stories { Story }
 
@@ -88,6 +89,33 @@ type SmallLimit = Int where 1 <= it <= 9
 
 fn output_file(name: Str) -> Text { read_file("out/{name}") else panic("the file was written") }
 
+// Expects a note for each person, which tells of just their stories, as import.json has them.
+fn check_notes(all_drafts: [Draft], entries: [Imported], limit: Int) {
+  var ids_by_person = Map<Int, List<Int>>(), stem_uses = Map<Text, Int>()
+  for id, draft in all_drafts {
+    ids_by_person.get_or_insert(draft.author.person, []).push(id)
+  }
+
+  for _, ids in ids_by_person {
+    author = all_drafts[ids[0]].author
+    stem_uses.increment(author.stem)
+    suffix = if stem_uses[author.stem] == 1 { "" } else { "_{stem_uses[author.stem]}" }
+    note = output_file("notes/{author.stem}{suffix}.txt")
+    expect note.starts_with("Dear {author.name_written.trim()},\n")
+    expect note.contains("at most {limit} on a story")
+
+    parts = note_parts.parse(note)
+    expect parts.size == ids.size
+    for at, id in ids {
+      if entries.first_where(entry => entry.id == "{id}") is some(entry) {
+        parts[at].check_exported(all_drafts[id], id, entry)
+      } else {
+        parts[at].check_held(all_drafts[id], id, limit)
+      }
+    }
+  }
+}
+
 test "several stories go through to the files" (all_drafts: Drafts, limit: SmallLimit)
     with scenarios {
   var all_stories = List<Story>(), held = List<Story>(), exported = List<Int>(), stdout = ""
@@ -112,5 +140,6 @@ test "several stories go through to the files" (all_drafts: Drafts, limit: Small
     entries = json.decode_strict<List<Imported>>(output_file("import.json"))
     expect entries.map(entry => entry.id) == exported.map(id => "{id}")
     for at, entry in entries { entry.check(all_drafts[exported[at]], limit) }
+    check_notes(all_drafts, entries, limit)
   })
 }

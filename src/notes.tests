@@ -85,3 +85,26 @@ test "each author has one note, with only their stories and a name of its own" {
   expect notes.map(note => note.text.count("(id ")) == [2, 1, 1, 1, 1, 1]
   expect notes[0].text.contains("(id 0)") and notes[0].text.contains("(id 2)")
 }
+
+test "no two authors' notes have the same file name" (
+  names: [Text; 2],
+  picks: List<(Bool, Ending)>,
+) {
+  var stories = List<Story>()
+  for id, (is_first, ending) in picks {
+    author = "a{names[if is_first { 0 } else { 1 }]}{ending.text}"
+    stories.push(Story { ..plain, id: "{id}", author })
+  }
+
+  notes = notes_for(stories)
+  expect Set.of(notes.map(note => copy note.file_name)).size == notes.size
+}
+
+// Endings that a file name leaves out, or that look like the number that it's given.
+table Ending | text: Str {
+  nothing    | ""
+  mark       | "!"
+  dot        | "."
+  numbered   | "_2"
+  spaced     | " 2"
+}
