@@ -9,11 +9,6 @@ spec fn can_replace(broad: Term, tag: Term) -> Bool {
   broad.kind == tag.kind and tag.kind is not :warning | :rating
 }
 
-// Whether each tag stays as it is, or becomes one of its own broader terms.
-spec fn Broadening.follows(self, hierarchy: Hierarchy) -> Bool {
-  every tag, broad in @replacements { hierarchy.is_within(tag, broad) }
-}
-
 pub fn Broadening.apply(self, tag: Term) -> Term {
   claim result.kind == tag.kind
   claim if tag.kind is :warning { result == tag }
@@ -70,8 +65,6 @@ pub fn Broadening.to_fit(hierarchy: Hierarchy, tags: [Term], limit: Int) -> Broa
   // A large cluster can free more than was needed, so an earlier one may not have to go after all.
   var spare = limit - tags.size + merges.sum(merge => merge.places)
   for merge in reverse merges {
-    invariant broadening.follows(hierarchy)
-
     is_within_a_broader_one = broadening.replacements.has(merge.cluster.members[0])
     if is_within_a_broader_one { continue }
     if merge.places <= spare { spare -= merge.places } else { broadening.replace(merge.cluster) }

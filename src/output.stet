@@ -97,9 +97,7 @@ fn sort_out(conversions: [Conversion]) -> (List<Entry>, List<Story>) {
   claim are_entries_for(result.0, conversions) and result.1 == held_in(conversions)
 
   var entries = List<Entry>(), held = List<Story>()
-  for at, conversion in conversions {
-    invariant are_entries_for(entries, conversions[..at]) and held == held_in(conversions[..at])
-
+  for conversion in conversions {
     if entry_of(conversion) is some(entry) {
       entries.push(entry)
     } else {

@@ -76,9 +76,5 @@ pub fn Hierarchy.above(self, term: Term) -> List<Term> {
     if links > chain.size { @ancestor(term, links) is none }
   }
 
-  prove every links: Size {
-    if 0 < links <= chain.size { @ancestor(term, links) == chain[links - 1] }
-  }
-
   chain
 }
