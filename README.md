@@ -43,22 +43,49 @@ NOTES.md has the finer rules, and the questions that the spec leaves open.
 
 ## What's proved, and what's tested
 Proved, for any story and vocabulary:
-- An exported story has no more tags than the limit.
-- Each of a story's `warnings` that isn't blank is read as an approved warning, or else the story is
-  held. An exported story has every warning that any of its tags is read as, unchanged.
-- An exported story's rating is at least as high as what its `rating`, and each tag, is read as. A
+- **The limit.** An exported story has no more tags than the limit.
+- **Warnings.** Each of a story's `warnings` that isn't blank is read as an approved warning, or else
+  the story is held. An exported story has every warning that any of its tags is read as, unchanged.
+- **Ratings.** An exported story's rating is the highest that its `rating` or any tag is read as. A
   `rating` that's filled in, but isn't read as an approved one, holds the story.
-- A tag that's recognized as a friendship is never read as a romance, and making room never changes
-  a tag's kind.
-- Every story is among those to import or those held.
+- **Neither is lost in the reading.** If the vocabulary lists a tag, as it's written, for a warning or
+  a rating in one of the story's fandoms, in a broader one or everywhere, then the story has that
+  warning and at least that rating, or is held. The exception is an approved fandom in `fandoms`.
+- **Romances.** Each exported romance comes from a tag that isn't recognized as a friendship. That tag
+  is a name that the vocabulary lists for the romance or a narrower one, with or without a label, or
+  it's characters' names joined by /, x or ×. So "A + B" and "A and B" need a synonym to become one.
+- **Approved tags.** Each exported tag, and the rating, is in a row of the terms file. Each is what
+  something that the author wrote is read as, or a broader term of that. Every term that's read,
+  apart from a rating, is kept or replaced by one of its own broader terms, of the same kind.
+- **Nicknames.** A name among a story's `tags`, unless it's labeled as a warning, is never read as a
+  term that one of the story's narrowest fandoms disagrees with. Nor is a name in a romance such as
+  "Sam/Dean". A character is never taken from the synonyms of an unrelated fandom.
+- **The lists.** The text that's saved as import.json is JSON with an entry for each exported story,
+  with its id, title, author, summary and text unchanged. That of held.json has each other story as it
+  came. They keep the input's order, and have nothing else.
+
+The proofs start from the parsed stories and the loaded vocabulary, and stop at the text that's handed
+over to be saved. They take a tag's spelling as given: which spellings are the same, what a label is,
+and which words mark a friendship. Most say that a wrong term is never chosen, and not that the right
+one is found.
 
 Only tested:
-- Which term a tag is read as. That includes settling nicknames, and recognizing friendships, warnings
-  and ratings by their wording. A warning among the ordinary tags, with no label and no warning's
-  name in it, is removed like any other unknown tag, and the author's note says so.
-- That a story fits whenever broader terms could make it, and that no cluster is replaced without
-  need. This is compared with a search of every choice.
-- That only approved tags are exported, what the notes say, and reading and writing the files, even
-  through a crash or a full disk.
+- That a nickname is found when the fandoms agree on it, how it's settled in a friendship or under a
+  label, and which relationship a pair of characters leads to. These are compared with a model of the
+  rules, on generated vocabularies.
+- Spellings, labels and the words for a friendship, by examples. A warning among the ordinary tags,
+  with no label and no warning's name in it, is removed like any other unknown tag, and the author's
+  note says so.
+- That a story fits whenever broader terms could make it, and that clusters are replaced whole and
+  never without need. This is compared with a search of every choice, for terms of every kind. Which
+  cluster goes first is tested by examples.
+- The notes, what's printed and the exit code. Generated stories by several authors go through the
+  command, and each note has to tell of just its author's stories, and agree with import.json on each
+  tag.
+- Reading the input, including that each synonym and broader term is loaded as its row gives it, and
+  saving the folder, even through a crash, a full disk or a second run.
+
+Checked as the vocabulary is loaded: that broader terms never go in a circle, and that no name is
+given to two people in one fandom.
 
 20,000 stories of 30 tags, with a vocabulary of 20,000 terms, take about 5 seconds and 400 MB.
