@@ -4,6 +4,7 @@
 - **May an ordinary tag be dropped to make room?** The spec forbids that only for warnings, but the one way of making room that it gives is broader terms. So no approved tag is ever dropped, and a story that broader terms can't fit is held.
 - **May a warning be replaced by a broader warning?** No: "Violence" doesn't tell a reader what "Torture" did.
 - **What if a warning or a rating has no approved term?** Removing it could harm a reader, so the story is held, even if it fits.
+- **Is a story a crossover if one of its fandoms isn't approved?** The vocabulary knows no nicknames for that fandom, so the approved ones decide. "Sam" in a story of Supernatural and an unapproved Middle-earth is Sam Winchester, and the note tells the author so.
 - **What counts toward the limit?** Every tag, including fandoms and warnings. The rating doesn't.
 
 ## Rules that must always hold

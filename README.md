@@ -53,13 +53,15 @@ Proved, for any story and vocabulary:
   warning and at least that rating, or is held. The exception is an approved fandom in `fandoms`.
 - **Romances.** Each exported romance comes from a tag that isn't recognized as a friendship. That tag
   is a name that the vocabulary lists for the romance or a narrower one, with or without a label, or
-  it's characters' names joined by /, x or ×. So "A + B" and "A and B" need a synonym to become one.
+  it's characters' names joined by /, x or ×. So "A + B" and "A and B" aren't romances unless the
+  vocabulary says so.
 - **Approved tags.** Each exported tag, and the rating, is in a row of the terms file. Each is what
   something that the author wrote is read as, or a broader term of that. Every term that's read,
   apart from a rating, is kept or replaced by one of its own broader terms, of the same kind.
 - **Nicknames.** A name among a story's `tags`, unless it's labeled as a warning, is never read as a
-  term that one of the story's narrowest fandoms disagrees with. Nor is a name in a romance such as
-  "Sam/Dean". A character is never taken from the synonyms of an unrelated fandom.
+  term that one of the story's narrowest fandoms disagrees with. Two names make a romance, as in
+  "Sam/Dean", only if none of them disagrees on either. A character is never taken from the synonyms
+  of an unrelated fandom.
 - **The lists.** The text that's saved as import.json is JSON with an entry for each exported story,
   with its id, title, author, summary and text unchanged. That of held.json has each other story as it
   came. They keep the input's order, and have nothing else.

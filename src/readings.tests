@@ -36,6 +36,7 @@ test "a nickname is read by the story's fandom, or a broader one" {
 test "in a crossover, a nickname is settled only if the fandoms agree" {
   expect reading_of("Sam", ["SPN", "MCU"]) == "one of Sam Winchester + Sam Wilson"
   expect reading_of("Dean", ["SPN", "MCU"]) == "Dean Winchester"
+  expect reading_of("Sam", ["SPN", "Middle-earth"]) == "Sam Winchester"
   expect reading_of("Sam", ["Iron Man", "Captain America"]) == "Sam Wilson"
 }
 
