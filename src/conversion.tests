@@ -74,3 +74,8 @@ test "friendships are never merged with romances" {
     == "Teen And Up: Marvel Cinematic Universe, Friendship, Romance"
   expect outcome_of(tags, 2, fandoms: ["MCU"]) == "held: too_many_tags"
 }
+
+test "a tag is the same with any kind of hyphen" {
+  hyphen = each("\u{2010}", "\u{2011}", "\u{2012}", "\u{2015}", "\u{2212}")
+  expect outcome_of(["NC{hyphen}17", "slow{hyphen}burn"]) == "Explicit: Slow Burn"
+}
