@@ -7,7 +7,8 @@ pub fn key(tag: Str) -> Text {
   var spaced = ""
   for character in unicode.name_key(unicode.nfkc(tag)).trim_prefix("#").chars {
     match character {
-      '-' | '_' | '–' | '—' => spaced.push(' ')
+      '_' | '−' => spaced.push(' ')  // The minus sign passes for a hyphen.
+      _ if unicode.category(character) is :dash_punctuation => spaced.push(' ')
       '’' | '‘' => spaced.push('\'')
       '/' | '&' | '+' | '×' | ':' | '(' | ')' => spaced.add(" {character} ")
       else => if not unicode.is_default_ignorable(character) { spaced.push_char(character) }
