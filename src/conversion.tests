@@ -79,3 +79,8 @@ test "a tag is the same with any kind of hyphen" {
   hyphen = each("\u{2010}", "\u{2011}", "\u{2012}", "\u{2015}", "\u{2212}")
   expect outcome_of(["NC{hyphen}17", "slow{hyphen}burn"]) == "Explicit: Slow Burn"
 }
+
+test "a warning that's written without its spaces isn't removed" {
+  tag = each("#SexualContent", "#TWblood", "#TriggerWarningSpiders", "T/W: spiders")
+  expect outcome_of([tag]) == "held: unclear_tag"
+}
