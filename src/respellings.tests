@@ -1,0 +1,76 @@
+// These tests write a name one way in the vocabulary and another way in a story. However it's
+// written, a reader must get the warning, or else the story must be held.
+import ./conversion { Conversion }
+import ./stories { Story }
+import ./vocabulary { Vocabulary }
+
+table Piece | text: Str {
+  non       | "Non"
+  con       | "con"
+  harm      | "HARM"
+  number    | "17"
+  accented  | "Viölence"
+  cyrillic  | "Кровь"
+  chinese   | "流血"
+  thai      | "เลือด"
+}
+
+table Joint | text: Str {
+  nothing   | ""
+  space     | " "
+  hyphen    | "-"
+  unbroken  | "\u{2011}"
+  low_line  | "_"
+  dot       | "."
+  slash     | "/"
+  star      | "*"
+}
+
+// A piece of a name, with what the vocabulary and the author each put before it.
+data Link { piece: Piece, listed: Joint, written: Joint }
+
+type Links = List<Link> where it.size <= 3
+
+data Name { first: Piece, links: Links }
+
+fn Name.listed(self) -> Text {
+  "{@first.text}{@links.map(link => "{link.listed.text}{link.piece.text}").join("")}"
+}
+
+fn Name.written(self) -> Text {
+  "{@first.text}{@links.map(link => "{link.written.text}{link.piece.text}").join("")}"
+}
+
+const terms_csv = """
+  term,kind,broader,level
+  Mild,rating,,1
+  Strong,rating,,2
+  Gore,warning,,
+  """
+
+// Converts a story in a vocabulary that has this name for a term.
+fn convert(name: Name, term: Str, tags: List<Text>, rating: Str = "Mild") -> Conversion {
+  var vocabulary = Vocabulary.from_terms(terms_csv)
+  vocabulary.add_synonyms("tag,term,fandom\n{name.listed()},{term},\n")
+  story = Story { id: "1", title: "Title", author: "Ann", rating, tags }
+  conversion.convert(vocabulary, story, 9)
+}
+
+table WarningForm | before: Str       | after: Str {
+  plain           | ""                | ""
+  hashtag         | "#"               | ""
+  bracketed       | "["               | "]!"
+  labeled         | "tw: "            | ""
+  label_first     | "#TW"             | ""
+  label_last      | "#"               | "CW"
+  long_label      | "#ContentWarning" | "Ahead"
+  sentence        | "there's some "   | ", sorry"
+  chinese         | "有"              | "场面"
+}
+
+test "a warning is never lost to its spelling" (name: Name) {
+  for form in WarningForm.all {
+    converted = convert(name, "Gore", ["{form.before}{name.written()}{form.after}"])
+    expect converted.outcome is :held(_) or converted.tags.map(tag => tag.name) == ["Gore"]
+  }
+}
