@@ -17,7 +17,7 @@
 7. My note tells me of every tag that was changed or removed, and of nobody else's stories.
 
 ## Other rules
-- Tags are compared without regard to case, spacing, hyphens, underscores or a leading #. Blank tags are ignored, and repeated ones count once.
+- Tags are compared without regard to case or a leading #, and any run of spaces, hyphens or underscores is one space. So "slow_burn" is Slow Burn, but "slowburn" needs a synonym. Blank tags are ignored, and repeated ones count once.
 - A tag that matches nothing is removed. So is a fandom that isn't approved.
 - Only a story's `fandoms` settle its nicknames. The narrowest fandom that has the nickname decides.
 - In a pair such as "Sam/Dean", only a nickname's meanings as a character count. "platonic X" is settled just as X is, and is then that pair's friendship.
@@ -25,7 +25,7 @@
 - If a tag could mean a warning or a rating as well as something else, as "death" could in Discworld, the story is held.
 - In `warnings`, or under a warning's label, a name is read as the warning that it stands for, and in `rating` as the rating. The story is held if the fandoms disagree on it, or if that would leave out another warning or rating that the name has in those fandoms, in broader ones or everywhere.
 - A tag that starts with a label and a colon, such as "tw:" or "content warning:", is treated as if it were in `warnings`.
-- An unknown tag holds the story if it has a word such as "tw" or "trigger" and isn't a label on an approved warning, or if it mentions a warning by any of its names. That includes "no character death", until a synonym says what it means.
+- An unknown tag holds the story if it has a word such as "tw" or "trigger" and isn't a label on an approved warning, or if it mentions a warning by any of its names, however those are spaced or punctuated. That includes "noncon" for Non-Con, "#TWblood" and "no character death", until a synonym says what it means.
 - A story gets the highest of its ratings, counting tags such as "rated M for language". One with no rating is held, and so is one with an unknown "rated …" tag.
 - "A/B" and "A x B" are romances. "A & B", "A + B" and "A and B" are friendships, though a synonym can say otherwise of the last two.
 - A tag with &, or a word such as "platonic", "friendship" or "BroTP", is never a romance, and a vocabulary that says it is gets refused.

@@ -102,7 +102,7 @@ test "a labeled warning can't become an ordinary tag" {
 test "an invented tag that mentions a warning isn't just removed" {
   expect reading_of(each("so much blood!!", "Sexual content later", "gore/torture"))
     == "unclear warning"
-  expect reading_of(each("bloodhounds", "sexual tension")) == "unknown"
+  expect reading_of(each("bloodhounds", "sexual tension", "twins", "Gregore")) == "unknown"
 }
 
 test "a rating is found under its label" {

@@ -27,6 +27,37 @@ pub fn words(key: Str) -> List<Str> {
     .filter(word => not word.is_empty())
 }
 
+// Returns just a key's letters and digits, so that "non-con" and "noncon" come out the same.
+pub fn letters(key: Str) -> Text { words(key).join("") }
+
+// Whether a character's script puts no spaces around a word, so that one could begin anywhere.
+fn is_unspaced(character: Char) -> Bool {
+  Int(character) > 0x7f
+    and unicode.script(character) is :han | :hiragana | :katakana | :hangul | :thai | :lao | :khmer
+      | :myanmar
+}
+
+// Returns the letters of each run of a key's words, apart from those longer than `max_bytes`.
+pub fn phrases(key: Str, max_bytes: Int) -> List<Text> {
+  var spaced = ""
+  for character in key.chars {
+    if is_unspaced(character) { spaced.add(" {character} ") } else { spaced.push_char(character) }
+  }
+
+  all_words = words(spaced)
+  var found = List<Text>()
+  for start in 0..all_words.size {
+    var phrase = ""
+    for word in all_words[start..] {
+      if phrase.size + word.size > max_bytes { break }
+      phrase.add(word)
+      found.push(phrase)
+    }
+  }
+
+  found
+}
+
 // Returns what's left of a key for each way of taking one of these labels off either end.
 fn without_label(key: Str, labels: [Text]) -> List<Text> {
   var rests = List<Text>()
@@ -58,10 +89,22 @@ pub fn is_labeled_warning(key: Str) -> Bool {
   warning_labels.has(label)
 }
 
+// These are too long to turn up by chance in another word, so they count anywhere in a hashtag.
+const long_warning_labels: List<Text> = ["triggerwarning", "contentwarning", "contentnote"]
+
+const longest_warning_word = warning_words.map(word => word.size).max() else 0
+
 pub fn has_warning_word(key: Str) -> Bool {
+  joined = letters(key)
   key.contains("⚠")
-    or key.contains("content note")
-    or words(key).any(word => warning_words.has(word))
+    or long_warning_labels.any(label => joined.contains(label))
+    or phrases(key, longest_warning_word).any(phrase => warning_words.has(phrase))
+}
+
+// Returns the letters of what a hashtag such as "#TWblood" or "#BloodCW" may be warning of.
+pub fn hashtag_subjects(key: Str) -> List<Text> {
+  joined = letters(key)
+  warning_words.filter_map(word => copy (joined.strip_prefix(word) else joined.strip_suffix(word)))
 }
 
 // Returns what a tag such as "tw: blood" or "blood cw" may be warning of.

@@ -16,8 +16,9 @@ pub type Vocabulary {
   // Fandoms' names are kept apart, since a fandom is often called after one of its characters.
   fandoms: Map<Text, Term> = Map(),
 
-  // The words of each name that a warning has in any fandom, by the first of them.
-  warning_phrases: Map<Text, List<List<Text>>> = Map(),
+  // The letters of each name that a warning has in any fandom, and the size of the longest.
+  warning_letters: Set<Text> = Set(),
+  longest_letters: Int = 0,
 }
   // Whatever a name, a pair of characters or a narrower term leads to is approved.
   claim every _, by_fandom in @senses {
@@ -199,7 +200,7 @@ fn Vocabulary.add_name(edit self, line: Int, name: Str, term: Term, fandom: Term
     return
   }
 
-  if term.kind is :warning { @add_warning_phrase(key) }
+  if term.kind is :warning { @add_warning_letters(key) }
   edit sense = @senses.get_or_insert(key, Map()).get_or_insert(fandom, [])
   if sense.has(term) { return }
 
@@ -212,11 +213,11 @@ fn Vocabulary.add_name(edit self, line: Int, name: Str, term: Term, fandom: Term
   sense.sort_by(each => each.name[..])  // So that senses with the same terms are equal.
 }
 
-fn Vocabulary.add_warning_phrase(edit self, key: Str) {
-  phrase: List<Text> = spelling.words(key).map(word => copy word)
-  if phrase.first() is some(first) {
-    @warning_phrases.get_or_insert(first, []).push_unique(phrase)
-  }
+fn Vocabulary.add_warning_letters(edit self, key: Str) {
+  letters = spelling.letters(key)
+  if letters.is_empty() { return }
+  @longest_letters = max(@longest_letters, letters.size)
+  _ = @warning_letters.add(letters)
 }
 
 fn conflict(line: Int, name: Str, earlier: Term) -> Mistake {
@@ -254,13 +255,8 @@ pub fn Vocabulary.candidates(self, key: Str, setting: Setting, wanted: Kind?) ->
   setting.candidates(@senses.get(key) else return [], wanted)
 }
 
-// Whether a warning's name is among a tag's words, as in "lots of torture, sorry".
+// Whether a warning's name is in a tag, however it's spaced: "lots of torture, sorry", "#SelfHarm".
 pub fn Vocabulary.mentions_warning(self, key: Str) -> Bool {
-  words: List<Text> = spelling.words(key).map(word => copy word)
-  for at, word in words {
-    phrases = @warning_phrases.get(word) else continue
-    if phrases.any(phrase => words[at..].first_items(phrase.size) == phrase) { return true }
-  }
-
-  false
+  subjects = spelling.phrases(key, @longest_letters) + spelling.hashtag_subjects(key)
+  subjects.any(letters => @warning_letters.has(letters))
 }
