@@ -84,3 +84,8 @@ test "a warning that's written without its spaces isn't removed" {
   tag = each("#SexualContent", "#TWblood", "#TriggerWarningSpiders", "T/W: spiders")
   expect outcome_of([tag]) == "held: unclear_tag"
 }
+
+test "a rating that's written another way isn't removed" {
+  tag = each("Rating - Explicit", "E-rated", "(rated E)", "#RatedE", "[Explicit]", "NC17")
+  expect outcome_of([tag]) == "held: unclear_tag"
+}
