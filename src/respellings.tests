@@ -1,5 +1,5 @@
 // These tests write a name one way in the vocabulary and another way in a story. However it's
-// written, a reader must get the warning, or else the story must be held.
+// written, a reader must get the warning or the rating, or else the story must be held.
 import ./conversion { Conversion }
 import ./stories { Story }
 import ./vocabulary { Vocabulary }
@@ -72,5 +72,25 @@ test "a warning is never lost to its spelling" (name: Name) {
   for form in WarningForm.all {
     converted = convert(name, "Gore", ["{form.before}{name.written()}{form.after}"])
     expect converted.outcome is :held(_) or converted.tags.map(tag => tag.name) == ["Gore"]
+  }
+}
+
+table RatingForm | before: Str          | after: Str {
+  plain          | ""                   | ""
+  hashtag        | "#"                  | ""
+  bracketed      | "["                  | "]!"
+  labeled        | "Rating: "           | ""
+  dashed         | "Rating - "          | ""
+  aside          | "(rated "            | ")"
+  label_first    | "#Rated"             | ""
+  label_last     | ""                   | "-rated"
+  sentence       | "it's rated '"       | "', sorry"
+  promised       | "rating goes up to " | " later"
+}
+
+test "a rating is never lowered by its spelling" (name: Name) {
+  for form in RatingForm.all {
+    converted = convert(name, "Strong", ["{form.before}{name.written()}{form.after}"])
+    if converted.outcome is :exported(rating) { expect rating.name == "Strong" }
   }
 }
