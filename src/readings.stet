@@ -174,6 +174,7 @@ fn Reader.meaning(self, field: Field, key: Str) -> Meaning {
 fn Reader.as_invented(self, key: Str) -> Meaning {
   if @hints_at_warning(key) { return @as_warning(key) }
   if spelling.stated_rating(key) is not none { return @as_rating(key) }
+  if @vocabulary.hints_at_rating(key, @setting) { return :unclear_rating }
   @as_relationship(key) else :unknown
 }
 

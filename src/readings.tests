@@ -112,6 +112,12 @@ test "a rating is found under its label" {
   expect reading_of("rated M for torture", field: field) == "unclear warning"
 }
 
+test "a tag that only resembles a rating doesn't hold the story" {
+  tag = each("M/M", "explicit language", "rating won't change", "I'm rating cakes", "grated")
+  expect reading_of(tag) == "unknown"
+  expect reading_of("[lemon]", ["MCU"], more: "lemon,Explicit,Supernatural\n") == "unknown"
+}
+
 test "a romance is found by its members' nicknames, in any order" {
   tag = each("Steve/Bucky", "bucky / cap", "Steve x Bucky", "Bucky×Steve Rogers", "stucky")
   expect reading_of(tag, ["MCU"]) == "Bucky Barnes/Steve Rogers"

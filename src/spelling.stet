@@ -116,6 +116,16 @@ pub fn stated_rating(key: Str) -> Str? {
   rest.trim_prefix(": ").cut_text(" for ").0
 }
 
+const rating_words: List<Text> = ["rated", "rating"]
+
+pub fn has_rating_word(key: Str) -> Bool { words(key).any(word => rating_words.has(word)) }
+
+// Returns the letters of the rating that a tag such as "[NC17]" or "#RatedE" may be.
+pub fn rating_subjects(key: Str) -> List<Text> {
+  joined = letters(key)
+  [joined] + rating_words.filter_map(word => copy joined.strip_prefix(word))
+}
+
 const friendship_words: List<Text> = [
   "platonic", "platonically", "queerplatonic", "friendship", "bromance", "brotp",
 ]

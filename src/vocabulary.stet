@@ -16,8 +16,10 @@ pub type Vocabulary {
   // Fandoms' names are kept apart, since a fandom is often called after one of its characters.
   fandoms: Map<Text, Term> = Map(),
 
-  // The letters of each name that a warning has in any fandom, and the size of the longest.
+  // The letters of each name that a warning or a rating has in any fandom, and the size of the
+  // longest. A rating's lead to the keys that are spelled with them.
   warning_letters: Set<Text> = Set(),
+  rating_letters: Map<Text, List<Text>> = Map(),
   longest_letters: Int = 0,
 }
   // Whatever a name, a pair of characters or a narrower term leads to is approved.
@@ -200,7 +202,7 @@ fn Vocabulary.add_name(edit self, line: Int, name: Str, term: Term, fandom: Term
     return
   }
 
-  if term.kind is :warning { @add_warning_letters(key) }
+  if term.kind.protects_readers() { @add_letters(key, term.kind) }
   edit sense = @senses.get_or_insert(key, Map()).get_or_insert(fandom, [])
   if sense.has(term) { return }
 
@@ -213,11 +215,15 @@ fn Vocabulary.add_name(edit self, line: Int, name: Str, term: Term, fandom: Term
   sense.sort_by(each => each.name[..])  // So that senses with the same terms are equal.
 }
 
-fn Vocabulary.add_warning_letters(edit self, key: Str) {
+fn Vocabulary.add_letters(edit self, key: Str, kind: Kind) {
   letters = spelling.letters(key)
   if letters.is_empty() { return }
   @longest_letters = max(@longest_letters, letters.size)
-  _ = @warning_letters.add(letters)
+  if kind is :warning {
+    _ = @warning_letters.add(letters)
+  } else {
+    @rating_letters.get_or_insert(letters, []).push_unique(key)
+  }
 }
 
 fn conflict(line: Int, name: Str, earlier: Term) -> Mistake {
@@ -259,4 +265,23 @@ pub fn Vocabulary.candidates(self, key: Str, setting: Setting, wanted: Kind?) ->
 pub fn Vocabulary.mentions_warning(self, key: Str) -> Bool {
   subjects = spelling.phrases(key, @longest_letters) + spelling.hashtag_subjects(key)
   subjects.any(letters => @warning_letters.has(letters))
+}
+
+// Returns the ratings that have a name with any of these letters in a story.
+fn Vocabulary.ratings_spelled(self, spellings: [Text], setting: Setting) -> List<Term> {
+  spellings
+    .flat_map(letters => @rating_letters.get(letters) else [])
+    .flat_map(key => @candidates(key, setting, :rating))
+    .flat_map(sense => sense.filter(term => term.kind is :rating))
+}
+
+// Returns the ratings whose names are in a tag. "I'm" and "won't" don't name M and T.
+fn Vocabulary.ratings_in(self, key: Str, setting: Setting) -> List<Term> {
+  @ratings_spelled(spelling.phrases(key.replace("'", ""), @longest_letters), setting)
+}
+
+// Whether a tag may give a story's rating. It isn't enough to mention one, as "M/M" does.
+pub fn Vocabulary.hints_at_rating(self, key: Str, setting: Setting) -> Bool {
+  not @ratings_spelled(spelling.rating_subjects(key), setting).is_empty()
+    or (spelling.has_rating_word(key) and not @ratings_in(key, setting).is_empty())
 }
