@@ -89,3 +89,9 @@ test "a rating that's written another way isn't removed" {
   tag = each("Rating - Explicit", "E-rated", "(rated E)", "#RatedE", "[Explicit]", "NC17")
   expect outcome_of([tag]) == "held: unclear_tag"
 }
+
+test "a rating that goes up in later chapters isn't taken for the milder one" {
+  written = "Rated T for now, E for chapter 5"
+  expect outcome_of([written]) == "held: unclear_tag"
+  expect outcome_of([], rating: written) == "held: unclear_tag, no_rating"
+}
