@@ -94,3 +94,21 @@ test "a rating is never lowered by its spelling" (name: Name) {
     if converted.outcome is :exported(rating) { expect rating.name == "Strong" }
   }
 }
+
+table TwoRatings | before: Str | between: Str     | after: Str {
+  for_now        | "rated "    | " for now, "     | " for chapter 5"
+  aside          | "Rating: "  | " for now ("     | " later)"
+  reason         | "rated "    | " for the most " | " parts"
+  either         | "rated "    | "/"              | ""
+  rising         | "rating "   | " to "           | ""
+}
+
+test "a tag with two ratings never gives the milder one" (name: Name, is_mild_first: Bool) {
+  for form in TwoRatings.all {
+    names = if is_mild_first { ["Mild", name.written()] } else { [name.written(), "Mild"] }
+    written = "{form.before}{names[0]}{form.between}{names[1]}{form.after}"
+    for converted in [convert(name, "Strong", [written]), convert(name, "Strong", [], written)] {
+      if converted.outcome is :exported(rating) { expect rating.name == "Strong" }
+    }
+  }
+}
