@@ -26,7 +26,7 @@
 - In `warnings`, or under a warning's label, a name is read as the warning that it stands for, and in `rating` as the rating. The story is held if the fandoms disagree on it, or if that would leave out another warning or rating that the name has in those fandoms, in broader ones or everywhere.
 - A tag that starts with a label and a colon, such as "tw:" or "content warning:", is treated as if it were in `warnings`.
 - An unknown tag holds the story if it has a word such as "tw" or "trigger" and isn't a label on an approved warning, or if it mentions a warning by any of its names, however those are spaced or punctuated. That includes "noncon" for Non-Con, "#TWblood" and "no character death", until a synonym says what it means.
-- A story gets the highest of its ratings, counting tags such as "rated M for language". One with no rating is held, and so is one with an unknown "rated …" tag.
+- A story gets the highest of its ratings, counting tags such as "rated M for language". One with no rating is held, and so is one with an unknown "rated …" tag, or one whose reason names a higher rating, as in "rated T for now, E later" or "rated T for mature themes".
 - An unknown tag also holds the story if it's a rating's name with other spacing or punctuation, as "[NC17]" is, or if it names a rating and says "rated" or "rating", as "E-rated" does.
 - "A/B" and "A x B" are romances. "A & B", "A + B" and "A and B" are friendships, though a synonym can say otherwise of the last two.
 - A tag with &, or a word such as "platonic", "friendship" or "BroTP", is never a romance, and a vocabulary that says it is gets refused.

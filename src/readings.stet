@@ -278,7 +278,17 @@ fn Reader.as_rating(self, key: Str) -> Meaning {
   // Reading "rated M for torture" as only a rating would lose its warning.
   if @hints_at_warning(key) { return :unclear_warning }
   name = spelling.stated_rating(key) else return :unclear_rating
-  @as_listed(name, :rating) else :unclear_rating
+  meaning = @as_listed(name, :rating) else return :unclear_rating
+  if meaning is :approved(terms) and @goes_above(key, terms) { return :unclear_rating }
+  meaning
+}
+
+// Whether a tag goes on to name a higher rating than these terms have: "rated T for now, E later".
+fn Reader.goes_above(self, key: Str, terms: [Term]) -> Bool {
+  reason = spelling.rating_reason(key) else return false
+  @vocabulary.ratings_in(reason, @setting).any(later => {
+    not terms.any(term => term.kind is :rating and term.level >= later.level)
+  })
 }
 
 // Reads a name as a warning or as a rating. It returns none only if the name is neither, since one

@@ -112,6 +112,11 @@ test "a rating is found under its label" {
   expect reading_of("rated M for torture", field: field) == "unclear warning"
 }
 
+test "a rating's reason may name it again, or a milder one" {
+  expect reading_of(each("rated M for mature themes", "rated M for now, T later")) == "Mature"
+  expect reading_of("rated T for swearing, I'm sorry") == "Teen And Up"
+}
+
 test "a tag that only resembles a rating doesn't hold the story" {
   tag = each("M/M", "explicit language", "rating won't change", "I'm rating cakes", "grated")
   expect reading_of(tag) == "unknown"

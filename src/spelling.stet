@@ -116,6 +116,9 @@ pub fn stated_rating(key: Str) -> Str? {
   rest.trim_prefix(": ").cut_text(" for ").0
 }
 
+// Returns what follows the name in a tag such as "rated M for language".
+pub fn rating_reason(key: Str) -> Str? { key.cut_text(" for ").1 }
+
 const rating_words: List<Text> = ["rated", "rating"]
 
 pub fn has_rating_word(key: Str) -> Bool { words(key).any(word => rating_words.has(word)) }

@@ -276,7 +276,7 @@ fn Vocabulary.ratings_spelled(self, spellings: [Text], setting: Setting) -> List
 }
 
 // Returns the ratings whose names are in a tag. "I'm" and "won't" don't name M and T.
-fn Vocabulary.ratings_in(self, key: Str, setting: Setting) -> List<Term> {
+pub fn Vocabulary.ratings_in(self, key: Str, setting: Setting) -> List<Term> {
   @ratings_spelled(spelling.phrases(key.replace("'", ""), @longest_letters), setting)
 }
 
