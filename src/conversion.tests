@@ -95,3 +95,8 @@ test "a rating that goes up in later chapters isn't taken for the milder one" {
   expect outcome_of([written]) == "held: unclear_tag"
   expect outcome_of([], rating: written) == "held: unclear_tag, no_rating"
 }
+
+test "a fandom that isn't approved doesn't become some other tag" {
+  expect outcome_of([], fandoms: ["SPN", each("The Avengers", "Road Trip", "Cas", "Destiel")])
+    == "Teen And Up: Supernatural"
+}
