@@ -29,6 +29,11 @@ pub type Reading {
   }
   claim if @field is :rating { is_kept_as(@meaning, :rating) }
 
+  // What an author gave as a fandom never becomes a character, a relationship or a theme.
+  claim if @field is :fandoms and @meaning is :approved(terms) {
+    every term in terms { term.kind is :fandom | :warning | :rating }
+  }
+
   // What's written as a friendship is never read as a romance.
   claim if spelling.is_friendship(spelling.key(@written)) { not stands_for(@meaning, :romance) }
 
