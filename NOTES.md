@@ -18,7 +18,7 @@
 
 ## Other rules
 - Tags are compared without regard to case or a leading #, and any run of spaces, hyphens or underscores is one space. So "slow_burn" is Slow Burn, but "slowburn" needs a synonym. Blank tags are ignored, and repeated ones count once.
-- A tag that matches nothing is removed. So is a fandom that isn't approved.
+- A tag that matches nothing is removed. So is a fandom that isn't approved, even if a character or a theme has its name. But what is or may be a warning or a rating counts in `fandoms` too, so an unapproved "True Blood" holds the story if "blood" is a warning.
 - Only a story's `fandoms` settle its nicknames. The narrowest fandom that has the nickname decides.
 - In a pair such as "Sam/Dean", only a nickname's meanings as a character count. "platonic X" is settled just as X is, and is then that pair's friendship.
 - If a crossover's fandoms disagree on a nickname, the tag is removed, and the note lists what it could mean.

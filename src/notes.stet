@@ -112,6 +112,7 @@ fn reason_for(term: Term, final: Term) -> Text {
 fn problem_with(reading: Reading) -> Text? {
   problem: Text = match reading.meaning {
     :approved(_) => return none
+    :unknown if reading.field is :fandoms => "isn't an approved fandom"
     :unknown => "matches no approved tag"
     :ambiguous(candidates) => "could mean {names(candidates, " or ")}"
     :unapproved_relationship(kind, members) =>

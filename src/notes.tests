@@ -39,6 +39,11 @@ test "a note explains each change and each removal" {
     """
 }
 
+test "a note says that a fandom isn't approved, even if another kind of tag has its name" {
+  note = part_about(Story { ..plain, fandoms: ["The Avengers"] })
+  expect note.ends_with("Removed:\n    - \"The Avengers\" isn't an approved fandom.")
+}
+
 test "a note says so if nothing was changed" {
   expect part_about(plain) == """
     "Title" (id 1) was exported.

@@ -30,9 +30,7 @@ pub type Reading {
   claim if @field is :rating { is_kept_as(@meaning, :rating) }
 
   // What an author gave as a fandom never becomes a character, a relationship or a theme.
-  claim if @field is :fandoms and @meaning is :approved(terms) {
-    every term in terms { term.kind is :fandom | :warning | :rating }
-  }
+  claim if @field is :fandoms { suits_fandoms(@meaning) }
 
   // What's written as a friendship is never read as a romance.
   claim if spelling.is_friendship(spelling.key(@written)) { not stands_for(@meaning, :romance) }
@@ -43,6 +41,11 @@ pub spec fn stands_for(meaning: Meaning, kind: Kind) -> Bool {
 
 spec fn is_kept_as(meaning: Meaning, kind: Kind) -> Bool {
   stands_for(meaning, kind) or meaning is :unclear_warning | :unclear_rating
+}
+
+spec fn suits_fandoms(meaning: Meaning) -> Bool {
+  :approved(terms) = meaning else return true
+  every term in terms { term.kind is :fandom | :warning | :rating }
 }
 
 pub spec fn written_in(story: Story, field: Field) -> [Text] {
@@ -144,6 +147,7 @@ fn Reader.read_tag(self, field: Field, written: Str) -> Reading {
 
   key = spelling.key(written)
   meaning = @meaning(field, key)
+  prove if field is :warnings { is_kept_as(meaning, :warning) }
 
   // The vocabulary refuses such a name for a romance, but a part of the tag may still be one.
   if spelling.is_friendship(key) {
@@ -157,6 +161,7 @@ fn without_romance(meaning: Meaning) -> Meaning {
   claim not stands_for(result, :romance)
   claim if is_kept_as(meaning, :warning) { is_kept_as(result, :warning) }
   claim if is_kept_as(meaning, :rating) { is_kept_as(result, :rating) }
+  claim if suits_fandoms(meaning) { suits_fandoms(result) }
 
   :approved(terms) = meaning else return meaning
   :approved(terms.filter(term => term.kind is not :romance))
@@ -169,10 +174,30 @@ fn Reader.meaning(self, field: Field, key: Str) -> Meaning {
     is_kept_as(result, :warning)
   }
 
+  claim if field is :fandoms { suits_fandoms(result) }
+
   if field is :rating { return @as_rating(key) }
-  if field is :warnings or spelling.is_labeled_warning(key) { return @as_warning(key) }
-  if field is :fandoms and @as_fandom(key) is some(meaning) { return meaning }
+  is_warning = field is :warnings or spelling.is_labeled_warning(key)
+  if field is :fandoms and not is_warning and @as_fandom(key) is some(fandom) { return fandom }
+  meaning = if is_warning { @as_warning(key) } else { @as_tag(key) }
+  if field is :fandoms { only_protective(meaning) } else { meaning }
+}
+
+fn Reader.as_tag(self, key: Str) -> Meaning {
+  claim is_faithful(@vocabulary, @setting, :tags, key, result)
+
   @as_name(key) else @as_fandom(key) else @as_invented(key)
+}
+
+// Keeps just what has to do with a warning or a rating, which count wherever they're written.
+fn only_protective(meaning: Meaning) -> Meaning {
+  match meaning {
+    :approved(terms) if terms.any(term => term.kind.protects_readers()) =>
+      :approved(terms.filter(term => term.kind.protects_readers()))
+    :ambiguous(terms) if terms.any(term => term.kind.protects_readers()) => meaning
+    :unclear_warning | :unclear_rating => meaning
+    else => :unknown
+  }
 }
 
 // Reads a tag that the vocabulary doesn't have as it's written.
