@@ -68,6 +68,11 @@ test "a note gives every reason for holding a story" {
     """
 }
 
+test "a note tells of a repeated tag once" {
+  tags: List<Text> = ["blood", "yay", "tw: spiders"]
+  expect part_about(Story { ..plain, tags: tags + tags }) == part_about(Story { ..plain, tags })
+}
+
 test "a note never asks an author to give up a warning" {
   note = part_about(Story { ..plain, tags: ["Gore", "Torture", "Angst"] }, 1)
   expect note.contains("Its 2 content warnings alone are over the limit")
