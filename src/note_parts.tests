@@ -14,7 +14,7 @@ pub fn parse(note: Str) -> List<Part> {
     var part = Part { heading: lines[0] }, title = ""
     for line in lines[1..] {
       if line.strip_prefix("    - ") is some(item) {
-        part.sections.get_or_insert(title, []).push_unique(item)
+        part.sections.get_or_insert(title, []).push(item)
       } else if line.ends_with(":") {
         title = line.trim()
       } else {
