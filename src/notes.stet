@@ -76,9 +76,10 @@ fn story_lines(conversion: Conversion, limit: Limit) -> List<Text> {
   }
 }
 
+// A tag that the author repeated is told of once.
 fn section(title: Str, items: [Text]) -> List<Text> {
   if items.is_empty() { return [] }
-  ["  {title}"] + items.map(item => "    - {item}")
+  ["  {title}"] + Set.of(items).keys().map(item => "    - {item}")
 }
 
 fn names(terms: [Term], separator: Str) -> Text { terms.map(term => term.name).join(separator) }
