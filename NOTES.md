@@ -4,7 +4,11 @@
 - **May an ordinary tag be dropped to make room?** The spec forbids that only for warnings, but the one way of making room that it gives is broader terms. So no approved tag is ever dropped, and a story that broader terms can't fit is held.
 - **May a warning be replaced by a broader warning?** No: "Violence" doesn't tell a reader what "Torture" did.
 - **What if a warning or a rating has no approved term?** Removing it could harm a reader, so the story is held, even if it fits.
-- **Is a story a crossover if one of its fandoms isn't approved?** The vocabulary knows no nicknames for that fandom, so the approved ones decide. "Sam" in a story of Supernatural and an unapproved Middle-earth is Sam Winchester, and the note tells the author so.
+- **Is a story a crossover if one of its fandoms isn't approved?** The vocabulary knows no nicknames for that fandom, so the approved ones decide. "Sam" in a story of Supernatural and an unapproved Middle-earth is Sam Winchester, and the note tells the author so. The safer alternative is to remove every nickname from such a story.
+- **Should a tag that only mentions a rating hold the story?** It doesn't, so a Teen story tagged "NC-17 in later chapters" is exported as Teen, and the note says that the tag was removed. Holding it would also hold "explicit language" and "M/M".
+- **Should every unknown tag hold the story?** It doesn't, so "tortured" or "spiders" among the ordinary tags is removed unless a synonym makes it a warning. Holding it would also hold "no beta", and most stories.
+- **Does a warning that's listed for a fandom's name apply to its stories?** No. With a synonym from "Saw" to Gore, a story with Saw in `fandoms` gets no warning, since a fandom may just share its name with one.
+- **Does a separate "platonic" tag make "A/B" a friendship?** No. Each tag is read alone, so the romance is exported.
 - **What counts toward the limit?** Every tag, including fandoms and warnings. The rating doesn't.
 
 ## Rules that must always hold

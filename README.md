@@ -58,6 +58,7 @@ Proved, for any story and vocabulary:
 - **Approved tags.** Each exported tag, and the rating, is in a row of the terms file. Each is what
   something that the author wrote is read as, or a broader term of that. Every term that's read,
   apart from a rating, is kept or replaced by one of its own broader terms, of the same kind.
+- **Fandoms.** Nothing in a story's `fandoms` is read as a character, a relationship or a theme.
 - **Nicknames.** A name among a story's `tags`, unless it's labeled as a warning, is never read as a
   term that one of the story's narrowest fandoms disagrees with. Two names make a romance, as in
   "Sam/Dean", only if none of them disagrees on either. A character is never taken from the synonyms
@@ -69,15 +70,18 @@ Proved, for any story and vocabulary:
 The proofs start from the parsed stories and the loaded vocabulary, and stop at the text that's handed
 over to be saved. They take a tag's spelling as given: which spellings are the same, what a label is,
 and which words mark a friendship. Most say that a wrong term is never chosen, and not that the right
-one is found.
+one is found. So it's only tested that a warning or a rating is noticed in a tag that the vocabulary
+doesn't list.
 
 Only tested:
 - That a nickname is found when the fandoms agree on it, how it's settled in a friendship or under a
   label, and which relationship a pair of characters leads to. These are compared with a model of the
   rules, on generated vocabularies.
-- Spellings, labels and the words for a friendship, by examples. A warning among the ordinary tags,
-  with no label and no warning's name in it, is removed like any other unknown tag, and the author's
-  note says so.
+- That a warning or a rating isn't lost to its spacing, punctuation or label, and that a tag with two
+  ratings never gives the milder one, on generated names. Other spellings, and the words for a
+  friendship, are tested by examples. A warning among the ordinary tags, with no label and no warning's
+  name in it, is removed like any other unknown tag, and the author's note says so. So is a tag that
+  only mentions a rating, such as "NC-17 in later chapters".
 - That a story fits whenever broader terms could make it, and that clusters are replaced whole and
   never without need. This is compared with a search of every choice, for terms of every kind. Which
   cluster goes first is tested by examples.
