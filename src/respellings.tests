@@ -8,6 +8,7 @@ table Piece | text: Str {
   non       | "Non"
   con       | "con"
   harm      | "HARM"
+  twins     | "Twins"  // It begins as a label does.
   number    | "17"
   accented  | "Viölence"
   cyrillic  | "Кровь"
@@ -63,6 +64,7 @@ table WarningForm | before: Str       | after: Str {
   labeled         | "tw: "            | ""
   label_first     | "#TW"             | ""
   label_last      | "#"               | "CW"
+  tw_last         | "#"               | "TW"
   long_label      | "#ContentWarning" | "Ahead"
   sentence        | "there's some "   | ", sorry"
   chinese         | "有"              | "场面"

@@ -30,12 +30,19 @@ pub fn words(key: Str) -> List<Str> {
 // Returns just a key's letters and digits, so that "non-con" and "noncon" come out the same.
 pub fn letters(key: Str) -> Text { words(key).join("") }
 
-// Whether a character's script puts no spaces around a word, so that one could begin anywhere.
-fn is_unspaced(character: Char) -> Bool {
-  Int(character) > 0x7f
-    and unicode.script(character) is :han | :hiragana | :katakana | :hangul | :thai | :lao | :khmer
-      | :myanmar
-}
+// These don't set every word off with spaces, so one could begin at any character.
+const unspaced_scripts: List<unicode.Script> = [
+  :han,
+  :hiragana,
+  :katakana,
+  :hangul,
+  :thai,
+  :lao,
+  :khmer,
+  :myanmar,
+]
+
+fn is_unspaced(character: Char) -> Bool { unspaced_scripts.has(unicode.script(character)) }
 
 // Returns the letters of each run of a key's words, apart from those longer than `max_bytes`.
 pub fn phrases(key: Str, max_bytes: Int) -> List<Text> {
@@ -104,7 +111,8 @@ pub fn has_warning_word(key: Str) -> Bool {
 // Returns the letters of what a hashtag such as "#TWblood" or "#BloodCW" may be warning of.
 pub fn hashtag_subjects(key: Str) -> List<Text> {
   joined = letters(key)
-  warning_words.filter_map(word => copy (joined.strip_prefix(word) else joined.strip_suffix(word)))
+  warning_words.filter_map(word => copy joined.strip_prefix(word))
+    + warning_words.filter_map(word => copy joined.strip_suffix(word))
 }
 
 // Returns what a tag such as "tw: blood" or "blood cw" may be warning of.

@@ -17,7 +17,7 @@ pub type Vocabulary {
   fandoms: Map<Text, Term> = Map(),
 
   // The letters of each name that a warning or a rating has in any fandom, and the size of the
-  // longest. A rating's lead to the keys that are spelled with them.
+  // longest. For a rating, the names' keys are kept too, to look up in a story's fandoms.
   warning_letters: Set<Text> = Set(),
   rating_letters: Map<Text, List<Text>> = Map(),
   longest_letters: Int = 0,
