@@ -1,15 +1,7 @@
 # Notes
 
 ## Open questions about the spec
-- **May an ordinary tag be dropped to make room?** The spec forbids that only for warnings, but the one way of making room that it gives is broader terms. So no approved tag is ever dropped, and a story that broader terms can't fit is held.
-- **May a warning be replaced by a broader warning?** No: "Violence" doesn't tell a reader what "Torture" did.
-- **What if a warning or a rating has no approved term?** Removing it could harm a reader, so the story is held, even if it fits.
-- **Is a story a crossover if one of its fandoms isn't approved?** The vocabulary knows no nicknames for that fandom, so the approved ones decide. "Sam" in a story of Supernatural and an unapproved Middle-earth is Sam Winchester, and the note tells the author so. The safer alternative is to remove every nickname from such a story.
 - **Should a tag that only mentions a rating hold the story?** It doesn't, so a Teen story tagged "NC-17 in later chapters" is exported as Teen, and the note says that the tag was removed. Holding it would also hold "explicit language" and "M/M".
-- **Should every unknown tag hold the story?** It doesn't, so "tortured" or "spiders" among the ordinary tags is removed unless a synonym makes it a warning. Holding it would also hold "no beta", and most stories.
-- **Does a warning that's listed for a fandom's name apply to its stories?** No. With a synonym from "Saw" to Gore, a story with Saw in `fandoms` gets no warning, since a fandom may just share its name with one.
-- **Does a separate "platonic" tag make "A/B" a friendship?** No. Each tag is read alone, so the romance is exported.
-- **What counts toward the limit?** Every tag, including fandoms and warnings. The rating doesn't.
 
 ## Rules that must always hold
 1. My content warnings are never dropped or made vaguer. If one can't be carried over, my story is held.
@@ -22,8 +14,11 @@
 
 ## Other rules
 - Tags are compared without regard to case or a leading #, and any run of spaces, hyphens or underscores is one space. So "slow_burn" is Slow Burn, but "slowburn" needs a synonym. Blank tags are ignored, and repeated ones count once.
-- A tag that matches nothing is removed. So is a fandom that isn't approved, even if a character or a theme has its name. But what is or may be a warning or a rating counts in `fandoms` too, so an unapproved "True Blood" holds the story if "blood" is a warning.
+- A tag that matches nothing, and has no sign of a warning or a rating, is removed, as "tortured" or "spiders" is unless a synonym makes it a warning. So is a fandom that isn't approved, even if a character or a theme has its name. But what is or may be a warning or a rating counts in `fandoms` too, so an unapproved "True Blood" holds the story if "blood" is a warning.
+- A warning or a rating that has no approved term holds the story, even if it fits.
+- A warning that's listed for an approved fandom's name isn't applied to that name in `fandoms`. With a synonym from "Saw" to Gore, a story with Saw in `fandoms` gets no warning.
 - Only a story's `fandoms` settle its nicknames. The narrowest fandom that has the nickname decides.
+- An unapproved fandom doesn't make a crossover, so "Sam" in a story of Supernatural and an unapproved Middle-earth is Sam Winchester.
 - In a pair such as "Sam/Dean", only a nickname's meanings as a character count. "platonic X" is settled just as X is, and is then that pair's friendship.
 - If a crossover's fandoms disagree on a nickname, the tag is removed, and the note lists what it could mean.
 - If a tag could mean a warning or a rating as well as something else, as "death" could in Discworld, the story is held.
@@ -34,7 +29,11 @@
 - An unknown tag also holds the story if it's a rating's name with other spacing or punctuation, as "[NC17]" is, or if it names a rating and says "rated" or "rating", as "E-rated" does.
 - "A/B" and "A x B" are romances. "A & B", "A + B" and "A and B" are friendships, though a synonym can say otherwise of the last two.
 - A tag with &, or a word such as "platonic", "friendship" or "BroTP", is never a romance, and a vocabulary that says it is gets refused.
+- Each tag is read alone, so a separate "platonic" tag doesn't change "A/B".
 - A relationship that has no approved term of its own kind is removed.
+- Every tag counts toward the limit, including fandoms and warnings. The rating doesn't.
+- No approved tag is dropped to make room, so a story that broader terms can't fit is held.
+- A warning is never replaced by a broader one.
 - A cluster is all of a story's tags at or below one term, and is replaced whole. The one whose tags are the fewest steps from that term, in all, goes first. In a tie, the one that the author listed later does.
 - A synonym can't stand for two characters or relationships in one fandom.
 - Authors whose names differ only in case, or in spaces at the ends, are one author. If two authors' notes would have the same file name, the later one gets a number.
