@@ -68,6 +68,18 @@ test "a note gives every reason for holding a story" {
     """
 }
 
+test "a note asks about a tag that mentions a higher rating, and doesn't list it as removed" {
+  tags: List<Text> = ["NC-17 in later chapters", "PG-13 at first", "mature now, explicit later"]
+  expect part_about(Story { ..plain, rating: "Teen And Up", tags }) == """
+    "Title" (id 1) is HELD, and needs your help.
+      To settle:
+        - "NC-17 in later chapters" mentions the rating Explicit, which is higher than the story's. Please say what you meant.
+        - "mature now, explicit later" mentions the rating Explicit, which is higher than the story's. Please say what you meant.
+      Would be removed:
+        - "PG-13 at first" matches no approved tag.
+    """
+}
+
 test "a note tells of a repeated tag once" {
   tags: List<Text> = ["blood", "yay", "tw: spiders"]
   expect part_about(Story { ..plain, tags: tags + tags }) == part_about(Story { ..plain, tags })
