@@ -43,6 +43,14 @@ spec fn is_settled(reading: Reading) -> Bool {
   }
 }
 
+// Whether a tag matches nothing, and mentions a rating that's higher than this one.
+spec fn hides_rating(vocabulary: Vocabulary, story: Story, reading: Reading, rating: Term) -> Bool {
+  reading.meaning is :unknown and any higher: Term {
+    fidelity.mentions(vocabulary, setting_of(vocabulary, story), reading.written, higher)
+      and higher.level > rating.level
+  }
+}
+
 spec fn can_become(vocabulary: Vocabulary, term: Term, tag: Term) -> Bool {
   tag.kind == term.kind and vocabulary.hierarchy.is_within(term, tag)
 }
@@ -82,6 +90,11 @@ pub fn convert(vocabulary: Vocabulary, story: Story, limit: Limit) -> Conversion
           }
         }
     }
+  }
+
+  // No tag that matches nothing is removed from a story that's milder than a rating it mentions.
+  claim if result.outcome is :exported(rating) {
+    every reading in result.readings { not hides_rating(vocabulary, story, reading, rating) }
   }
 
   // Nothing is made up. Each tag is approved, and comes from something that the author wrote.

@@ -11,6 +11,7 @@ pub table Written | text: Str              | meaning: Str                  | in_
   smut            | "smut"                 | "Explicit; Sexual Content"    | none
   spiders         | "tw: spiders"          | ""                            | none
   rated_m         | "rated M for language" | "Mature"                      | none
+  later           | "NC-17 later on"       | ""                            | none
   general         | "General Audiences"    | "General Audiences"           | none
   stucky          | "stucky"               | "Bucky Barnes/Steve Rogers"   | none
   stony           | "Tony x Steve"         | "Steve Rogers/Tony Stark"     | none
@@ -130,6 +131,18 @@ pub fn Draft.fewest_tags(self) -> Int {
   Set.of(@terms().filter_map(name => copy forms_of(name).last())).size
 }
 
+// Returns what the note has to ask about a tag, if that tag holds the story.
+pub fn Draft.question(self, tag: Str) -> Text? {
+  if tag == Written.spiders.text { return "looks like a content warning" }
+  if tag == Written.later.text and @highest_rating() is some(rating) and rating != "Explicit" {
+    return "mentions the rating Explicit"
+  }
+
+  none
+}
+
 pub fn Draft.is_held(self, limit: Int) -> Bool {
-  @tags.has(:spiders) or @highest_rating() is none or @fewest_tags() > limit
+  @tags.any(tag => @question(tag.text) is not none)
+    or @highest_rating() is none
+    or @fewest_tags() > limit
 }

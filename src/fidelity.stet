@@ -111,6 +111,17 @@ pub spec fn is_grounded(
   }
 }
 
+// Whether a tag has, as whole words, a name of more than one letter or digit that a rating has in
+// the story's fandoms.
+pub spec fn mentions(vocabulary: Vocabulary, setting: Setting, tag: Str, rating: Term) -> Bool {
+  opaque
+  rating.kind is :rating and any letters: Text {
+    vocabulary.spells(letters, setting, rating)
+      and letters.char_count() > 1
+      and spelling.has_phrase(spelling.key_with_signs_apart(tag), letters)
+  }
+}
+
 // Whether a tag is one of a story's `fandoms`, and is an approved one.
 pub spec fn is_fandom(vocabulary: Vocabulary, field: Field, key: Str) -> Bool {
   field is :fandoms and vocabulary.fandom(key) is not none

@@ -1,5 +1,6 @@
 // A tag that matches nothing holds its story if it mentions a rating higher than the story's.
 import ./conversion
+import ./notes
 import ./stories { Story }
 import ./vocabulary { Vocabulary }
 
@@ -77,4 +78,119 @@ test "a synonym or an approved name for the whole tag settles a mention" {
 test "a fandom that isn't approved can mention a rating too" {
   expect fate("T", [], ["SPN", "NC-17 fic"]) == "held"
   expect fate("T", [], ["SPN", "Narnia"]) == "Teen And Up"
+}
+
+// The rest compares generated stories with the rule, worked out by hand.
+const more_names = """
+  lemon,Explicit,Supernatural
+  lime,Mature,
+  lime,Explicit,Supernatural
+  zest,Explicit,
+  zest,Teen And Up,Supernatural
+  M+,Mature,
+  Э,Explicit,
+  限制,Mature,
+  """
+
+// The level that some words mention in Supernatural, and anywhere else. 0 is no rating.
+table Words  | text: Str           | in_supernatural: Int | elsewhere: Int {
+  general    | "general audiences" | 1                    | 1
+  teen       | "TeenAndUp"         | 2                    | 2
+  thirteen   | "pg.13"             | 2                    | 2
+  mature     | "MATURE"            | 3                    | 3
+  explicit   | "explicit"          | 4                    | 4
+  seventeen  | "N C 17"            | 4                    | 4
+  lemon      | "lemon"             | 4                    | 0
+  lime       | "lime"              | 4                    | 3
+  zest       | "zest"              | 4                    | 4
+  chinese    | "有限制内容"        | 3                    | 3
+  letter     | "E"                 | 0                    | 0
+  signed     | "M+"                | 0                    | 0
+  cyrillic   | "Э"                 | 0                    | 0
+  premature  | "premature"         | 0                    | 0
+  explicitly | "explicitly"        | 0                    | 0
+  longer     | "NC-170"            | 0                    | 0
+  partial    | "teen"              | 0                    | 0
+}
+
+table Gap    | text: Str {
+  space      | " "
+  comma      | ", "
+  hyphen     | "-"
+  slash      | "/"
+  possessive | "'s "
+  trademark  | "™ "
+  footnote   | "¹ "
+  emoji      | "🔥"
+}
+
+table Given | name_written: Str   | level: Int {
+  general   | "General Audiences" | 1
+  teen      | "Teen And Up"       | 2
+  mature    | "Mature"            | 3
+  explicit  | "Explicit"          | 4
+}
+
+table Fandom | text: Str            | is_supernatural: Bool {
+  broad      | "SPN"                | true
+  narrow     | "Supernatural Anime" | true
+  other      | "Discworld"          | false
+  unapproved | "Narnia"             | false
+}
+
+type Parts = List<(Words, Gap)> where it.size <= 3
+
+// A tag that matches nothing, since it ends in "later".
+data Remark { parts: Parts, is_in_fandoms: Bool }
+
+fn Remark.text(self) -> Text {
+  "{@parts.map(((words, gap)) => "{words.text}{gap.text}").join("")}later"
+}
+
+fn Remark.level(self, fandom: Fandom) -> Int {
+  levels = @parts.map(((words, _)) => {
+    if fandom.is_supernatural { words.in_supernatural } else { words.elsewhere }
+  })
+
+  levels.max() else 0
+}
+
+type Remarks = List<Remark> where it.size <= 3
+
+test "a story is held for just the tags that mention a higher rating" (
+  given: Given,
+  tagged: Given?,
+  is_tagged_first: Bool,
+  fandom: Fandom,
+  remarks: Remarks,
+) {
+  var story = Story { id: "1", title: "Title", author: "Ann", rating: given.name_written }
+  story.fandoms.push(fandom.text)
+  for remark in remarks {
+    edit field = if remark.is_in_fandoms { story.fandoms } else { story.tags }
+    field.push(remark.text())
+  }
+
+  var rating = given
+  if tagged is some(other) {
+    story.tags.insert(if is_tagged_first { 0 } else { story.tags.size }, other.name_written)
+    if other.level > given.level { rating = other }
+  }
+
+  is_held = remarks.any(remark => remark.level(fandom) > rating.level)
+  expect fate(story.rating, story.tags, story.fandoms, more_names)
+    == if is_held { "held" } else { rating.name_written }
+
+  note = notes.write_all([conversion.convert(vocabulary_with(more_names), story, 5)], 5)[0].text
+  for remark in remarks {
+    item = "- \"{remark.text()}\" "
+    level = remark.level(fandom)
+    is_higher = level > rating.level
+    expect note.contains("{item}mentions") == is_higher
+    removal = if remark.is_in_fandoms { "isn't an approved fandom" } else { "matches no approved" }
+    expect note.contains("{item}{removal}") == not is_higher
+    if is_higher {
+      expect note.contains("{item}mentions the rating {Given.all[level - 1].name_written},")
+    }
+  }
 }

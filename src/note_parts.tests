@@ -51,7 +51,8 @@ fn change(mention: Mention, term: Str, final: Str) -> Text? {
 
 // Expects an item for each tag that stands for no term and doesn't hold the story, and no others.
 fn check_removals(items: [Text], draft: Draft) {
-  removed = draft.mentions().filter(each => each.terms.is_empty() and each.text != "tw: spiders")
+  removed =
+    draft.mentions().filter(each => each.terms.is_empty() and draft.question(each.text) is none)
   subjects = Set.of(removed.map(each => subject(each))).keys()
   expect items.size == subjects.size
   for at, item in items { expect item.starts_with(subjects[at] + " ") }
@@ -81,7 +82,12 @@ pub fn Part.check_held(self, draft: Draft, id: Int, limit: Int) {
   check_removals(@items("Would be removed:"), draft)
 
   var reasons = List<Text>()
-  if draft.tags.has(:spiders) { reasons.push("\"tw: spiders\" looks like a content warning") }
+  for tag in draft.tags {
+    if draft.question(tag.text) is some(question) {
+      reasons.push_unique("\"{tag.text}\" {question}")
+    }
+  }
+
   if draft.highest_rating() is none { reasons.push("It needs an approved rating") }
   warnings = draft.terms().count(term => listed(term).kind == "warning")
   fewest = draft.fewest_tags()

@@ -88,6 +88,8 @@ table RatingForm | before: Str          | after: Str {
   label_last     | ""                   | "-rated"
   sentence       | "it's rated '"       | "', sorry"
   promised       | "rating goes up to " | " later"
+  mentioned      | "gets "              | " in later chapters"
+  chinese        | "有"                 | "场面"
 }
 
 test "a rating is never lowered by its spelling" (name: Name) {

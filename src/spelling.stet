@@ -30,6 +30,11 @@ pub fn words(key: Str) -> List<Str> {
 // Returns just a key's letters and digits, so that "non-con" and "noncon" come out the same.
 pub fn letters(key: Str) -> Text { words(key).join("") }
 
+pub spec fn has_letters(key: Str, expected: Str) -> Bool {
+  opaque
+  letters(key) returns _ and letters(key) == expected
+}
+
 // These don't set every word off with spaces, so one could begin at any character.
 const unspaced_scripts: List<unicode.Script> = [
   :han,
@@ -44,13 +49,46 @@ const unspaced_scripts: List<unicode.Script> = [
 
 fn is_unspaced(character: Char) -> Bool { unspaced_scripts.has(unicode.script(character)) }
 
-// Returns the letters of each run of a key's words, apart from those longer than `max_bytes`.
-pub fn phrases(key: Str, max_bytes: Int) -> List<Text> {
+// Returns a key with spaces wherever one of its words could begin or end.
+fn fully_spaced(key: Str) -> Text {
   var spaced = ""
   for character in key.chars {
     if is_unspaced(character) { spaced.add(" {character} ") } else { spaced.push_char(character) }
   }
 
+  spaced
+}
+
+// Returns a key in which to look for whole words. A plain one spells "™" and "²" out, which makes
+// them part of the word before.
+pub fn key_with_signs_apart(tag: Str) -> Text {
+  var spaced = ""
+  for character in tag.chars {
+    is_sign = unicode.category(character) is :other_symbol | :other_number
+    if is_sign { spaced.add(" {character} ") } else { spaced.push_char(character) }
+  }
+
+  key(spaced)
+}
+
+spec fn run_of(all_words: [Str], start: Int, count: Int) -> [u8] {
+  if count <= 0 or start < 0 or start + count > all_words.size { return [] }
+  run_of(all_words, start, count - 1) + all_words[start + count - 1].bytes
+}
+
+spec fn is_run_from(all_words: [Str], start: Int, phrase: Str) -> Bool {
+  any count in 1..=all_words.size - start { run_of(all_words, start, count) == phrase.bytes }
+}
+
+// Whether these letters are one or more of a key's words, whole and in a row.
+pub spec fn has_phrase(key: Str, phrase: Str) -> Bool {
+  all_words = words(fully_spaced(key))
+  any start in 0..all_words.size { is_run_from(all_words, start, phrase) }
+}
+
+// Returns the letters of each run of a key's words, apart from those longer than `max_bytes`.
+pub fn phrases(key: Str, max_bytes: Int) -> List<Text> {
+  spaced = fully_spaced(key)
   all_words = words(spaced)
   var found = List<Text>()
   for start in 0..all_words.size {

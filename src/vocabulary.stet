@@ -47,6 +47,13 @@ pub spec fn Vocabulary.lists(self, name: Str, setting: Setting, term: Term) -> B
   @senses.get(name) is some(by_fandom) and setting.lists(by_fandom, term)
 }
 
+// Whether the vocabulary lists a term here under some name with these letters.
+pub spec fn Vocabulary.spells(self, letters: Str, setting: Setting, term: Term) -> Bool {
+  any name: Text {
+    spelling.has_letters(name, letters) and @lists(name, setting, term)
+  }
+}
+
 // Whether one of a story's narrowest fandoms takes a name to have this sense.
 pub spec fn Vocabulary.gives(
   self,
