@@ -1,7 +1,8 @@
 # Notes
 
 ## Open questions about the spec
-- **Should a tag that only mentions a rating hold the story?** It doesn't, so a Teen story tagged "NC-17 in later chapters" is exported as Teen, and the note says that the tag was removed. Holding it would also hold "explicit language" and "M/M".
+- **Should the note of a story with no rating ask about a tag that mentions one?** It doesn't, since the story has no rating to compare with. It's held for having none, and the tag is under "Would be removed:". If the author then chooses a milder rating, the next run holds it for the tag.
+- **Should a rating's reason be searched as a mention is?** Today it ignores apostrophes, so that "I'm" isn't M, and takes "™" for part of a word. So "rated T for now, NC-17's coming" is exported as Teen. In the same way, "Gore™" is removed and isn't taken for a warning. Mending those would hold stories that the rule on mentions says to leave alone.
 
 ## Rules that must always hold
 1. My content warnings are never dropped or made vaguer. If one can't be carried over, my story is held.
@@ -11,6 +12,7 @@
 5. My story is never lost: it's exported or held, and it's held for its size only if no broader terms could fit it.
 6. A nickname is read by my story's fandom, and is never guessed.
 7. My note tells me of every tag that was changed or removed, and of nobody else's stories.
+8. My story is never exported if a tag of mine that matches nothing mentions a higher rating, by a name of more than one letter or digit.
 
 ## Other rules
 - Tags are compared without regard to case or a leading #, and any run of spaces, hyphens or underscores is one space. So "slow_burn" is Slow Burn, but "slowburn" needs a synonym. Blank tags are ignored, and repeated ones count once.
@@ -27,6 +29,9 @@
 - An unknown tag holds the story if it has a word such as "tw" or "trigger" and isn't a label on an approved warning, or if it mentions a warning by any of its names, however those are spaced or punctuated. That includes "noncon" for Non-Con, "#TWblood" and "no character death", until a synonym says what it means.
 - A story gets the highest of its ratings, counting tags such as "rated M for language". One with no rating is held, and so is one with an unknown "rated …" tag, or one whose reason names a higher rating, as in "rated T for now, E later" or "rated T for mature themes".
 - An unknown tag also holds the story if it's a rating's name with other spacing or punctuation, as "[NC17]" is, or if it names a rating and says "rated" or "rating", as "E-rated" does.
+- A tag in `tags` that matches nothing, or one in `fandoms` that isn't an approved fandom, holds the story if it mentions a rating higher than the one that the story would be exported with. The note lists it under "To settle:", with the highest rating that it mentions. If it mentions only that rating or a milder one, it's removed. A mention never raises a rating.
+- To mention a rating is to have its approved name, or any synonym that applies in the story's fandoms, as one or more whole words, whatever the case, spacing or punctuation. So "nc17 later!" and "NC-17's coming" mention Explicit, and "explicitly" doesn't. A name with just one letter or digit doesn't count, even with punctuation, so "M/M" and "plan E" are removed.
+- A mention is settled by raising the rating, changing the tag, or a synonym for the whole tag. In `fandoms`, that synonym has to be for a fandom, a warning or a rating.
 - "A/B" and "A x B" are romances. "A & B", "A + B" and "A and B" are friendships, though a synonym can say otherwise of the last two.
 - A tag with &, or a word such as "platonic", "friendship" or "BroTP", is never a romance, and a vocabulary that says it is gets refused.
 - Each tag is read alone, so a separate "platonic" tag doesn't change "A/B".

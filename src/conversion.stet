@@ -143,6 +143,9 @@ pub fn convert(vocabulary: Vocabulary, story: Story, limit: Limit) -> Conversion
   claim if result.outcome is :held(_) {
     result.tags.size > limit
       or (any reading in result.readings { not is_settled(reading) })
+      or (result.highest_rating is some(rating)
+        and is_rated_at_least(result.readings, rating)
+        and any reading in result.readings { hides_rating(vocabulary, story, reading, rating) })
       or (every reading in result.readings { not readings.stands_for(reading.meaning, :rating) })
   }
 
@@ -166,7 +169,7 @@ pub fn convert(vocabulary: Vocabulary, story: Story, limit: Limit) -> Conversion
   tags = broadening.apply_to_all(narrow_tags)
 
   var obstacles = List<Obstacle>()
-  if readings.any(reading => reading.is_unclear()) { obstacles.push(:unclear_tag) }
+  if readings.any(reading => reading.holds_story(highest_rating)) { obstacles.push(:unclear_tag) }
   if highest_rating is none { obstacles.push(:no_rating) }
   if tags.size > limit { obstacles.push(:too_many_tags) }
 

@@ -122,6 +122,21 @@ pub spec fn mentions(vocabulary: Vocabulary, setting: Setting, tag: Str, rating:
   }
 }
 
+// Whether this is the highest rating that a tag mentions, or is none and it mentions none.
+pub spec fn is_highest_mentioned(
+  vocabulary: Vocabulary,
+  setting: Setting,
+  tag: Str,
+  highest: Term?,
+) -> Bool {
+  (if highest is some(rating) { mentions(vocabulary, setting, tag, rating) } else { true })
+    and every other: Term {
+      if mentions(vocabulary, setting, tag, other) {
+        highest is some(rating) and other.level <= rating.level
+      }
+    }
+}
+
 // Whether a tag is one of a story's `fandoms`, and is an approved one.
 pub spec fn is_fandom(vocabulary: Vocabulary, field: Field, key: Str) -> Bool {
   field is :fandoms and vocabulary.fandom(key) is not none

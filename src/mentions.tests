@@ -78,6 +78,12 @@ test "a synonym or an approved name for the whole tag settles a mention" {
 test "a fandom that isn't approved can mention a rating too" {
   expect fate("T", [], ["SPN", "NC-17 fic"]) == "held"
   expect fate("T", [], ["SPN", "Narnia"]) == "Teen And Up"
+  expect fate("T", [], ["SPN", "Mature Students"]) == "held"
+}
+
+test "a tag that's removed for another reason isn't searched for a mention" {
+  more = "mature one,Fluff,Supernatural\nmature one,Mature Students,Discworld\n"
+  expect fate("G", ["mature one"], ["SPN", "Discworld"], more) == "General Audiences"
 }
 
 // The rest compares generated stories with the rule, worked out by hand.

@@ -53,8 +53,8 @@ fn story_lines(conversion: Conversion, limit: Limit) -> List<Text> {
   heading = "\"{conversion.story.title}\" (id {conversion.story.id})"
   changes = conversion.readings.flat_map(reading => changes_to(reading, conversion))
   removals = conversion.readings
-    .filter(reading => not reading.is_unclear())
-    .filter_map(reading => problem_with(reading))
+    .filter(reading => not reading.holds_story(conversion.highest_rating))
+    .filter_map(reading => problem_with(reading, conversion))
 
   match conversion.outcome {
     :exported(rating) => {
@@ -110,9 +110,11 @@ fn reason_for(term: Term, final: Term) -> Text {
 }
 
 // Says why a tag has no approved term, or returns none if it has one.
-fn problem_with(reading: Reading) -> Text? {
+fn problem_with(reading: Reading, conversion: Conversion) -> Text? {
   problem: Text = match reading.meaning {
     :approved(_) => return none
+    :unknown if reading.higher_rating(conversion.highest_rating) is some(rating) =>
+      "mentions the rating {rating.name}, which is higher than the story's"
     :unknown if reading.field is :fandoms => "isn't an approved fandom"
     :unknown => "matches no approved tag"
     :ambiguous(candidates) => "could mean {names(candidates, " or ")}"
@@ -128,8 +130,8 @@ fn problem_with(reading: Reading) -> Text? {
 fn explain(obstacle: Obstacle, conversion: Conversion, limit: Limit) -> List<Text> {
   match obstacle {
     :unclear_tag => conversion.readings
-      .filter(reading => reading.is_unclear())
-      .filter_map(reading => problem_with(reading))
+      .filter(reading => reading.holds_story(conversion.highest_rating))
+      .filter_map(reading => problem_with(reading, conversion))
       .map(problem => "{problem} Please say what you meant.")
     :no_rating => ["It needs an approved rating. Please choose one."]
     :too_many_tags => [too_many_tags(conversion.tags, limit)]

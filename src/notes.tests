@@ -80,6 +80,16 @@ test "a note asks about a tag that mentions a higher rating, and doesn't list it
     """
 }
 
+test "a story with no rating is asked for one, and not about a tag that mentions one" {
+  expect part_about(Story { ..plain, rating: "", tags: ["NC-17 in later chapters"] }) == """
+    "Title" (id 1) is HELD, and needs your help.
+      To settle:
+        - It needs an approved rating. Please choose one.
+      Would be removed:
+        - "NC-17 in later chapters" matches no approved tag.
+    """
+}
+
 test "a note tells of a repeated tag once" {
   tags: List<Text> = ["blood", "yay", "tw: spiders"]
   expect part_about(Story { ..plain, tags: tags + tags }) == part_about(Story { ..plain, tags })

@@ -21,6 +21,9 @@ pub type Reading {
   pub readonly field: Field,
   pub readonly written: Text,
   pub readonly meaning: Meaning,
+
+  // The highest rating that the tag mentions, if it matches nothing.
+  pub readonly mentioned_rating: Term?,
 }
   // What an author gave as a warning or as the rating is read as one, or else as unclear.
   claim if @field is :warnings { is_kept_as(@meaning, :warning) }
@@ -57,6 +60,12 @@ pub spec fn written_in(story: Story, field: Field) -> [Text] {
   }
 }
 
+// Whether a reading's `mentioned_rating` is right.
+pub spec fn has_right_mention(vocabulary: Vocabulary, setting: Setting, reading: Reading) -> Bool {
+  if reading.meaning is not :unknown { return reading.mentioned_rating is none }
+  fidelity.is_highest_mentioned(vocabulary, setting, reading.written, reading.mentioned_rating)
+}
+
 // Whether each of a field's tags has a reading, unless it's blank.
 pub spec fn covers(readings: [Reading], field: Field, tags: [Text]) -> Bool {
   every tag in tags {
@@ -85,6 +94,17 @@ pub fn Reading.is_unclear(self) -> Bool {
     :ambiguous(candidates) => candidates.any(term => term.kind.protects_readers())
     :approved(_) | :unknown | :unapproved_relationship(_, _) => false
   }
+}
+
+// Returns the rating that the tag mentions, if the story has a rating and that one is milder.
+pub fn Reading.higher_rating(self, story_rating: Term?) -> Term? {
+  mentioned = try @mentioned_rating
+  rating = try story_rating
+  if mentioned.level > rating.level { mentioned } else { none }
+}
+
+pub fn Reading.holds_story(self, story_rating: Term?) -> Bool {
+  @is_unclear() or @higher_rating(story_rating) is not none
 }
 
 // What a story's tags are read with.
@@ -123,6 +143,10 @@ pub fn read_story(vocabulary: Vocabulary, story: Story) -> List<Reading> {
       )
   }
 
+  claim every reading in result {
+    has_right_mention(vocabulary, setting_of(vocabulary, story), reading)
+  }
+
   reader = Reader { vocabulary, setting: setting_of(vocabulary, story) }
   reader.read_field(:rating, [story.rating])
     + reader.read_field(:fandoms, story.fandoms)
@@ -138,23 +162,32 @@ fn Reader.read_field(self, field: Field, tags: [Text]) -> List<Reading> {
       and is_faithful(@vocabulary, @setting, field, spelling.key(reading.written), reading.meaning)
   }
 
+  claim every reading in result { has_right_mention(@vocabulary, @setting, reading) }
+
   tags.filter(tag => not spelling.is_blank(tag)).map(written => @read_tag(field, written))
 }
 
 fn Reader.read_tag(self, field: Field, written: Str) -> Reading {
   claim result.field == field and result.written == written
   claim is_faithful(@vocabulary, @setting, field, spelling.key(written), result.meaning)
+  claim has_right_mention(@vocabulary, @setting, result)
 
   key = spelling.key(written)
   meaning = @meaning(field, key)
   prove if field is :warnings { is_kept_as(meaning, :warning) }
 
-  // The vocabulary refuses such a name for a romance, but a part of the tag may still be one.
-  if spelling.is_friendship(key) {
-    return Reading { field, written, meaning: without_romance(meaning) }
+  mentioned_rating = if meaning is :unknown {
+    @vocabulary.rating_mentioned(written, @setting)
+  } else {
+    none
   }
 
-  Reading { field, written, meaning }
+  // The vocabulary refuses such a name for a romance, but a part of the tag may still be one.
+  if spelling.is_friendship(key) {
+    return Reading { field, written, meaning: without_romance(meaning), mentioned_rating }
+  }
+
+  Reading { field, written, meaning, mentioned_rating }
 }
 
 fn without_romance(meaning: Meaning) -> Meaning {

@@ -117,7 +117,7 @@ test "a rating's reason may name it again, or a milder one" {
   expect reading_of("rated T for swearing, I'm sorry") == "Teen And Up"
 }
 
-test "a tag that only resembles a rating doesn't hold the story" {
+test "a tag that only resembles a rating isn't read as one" {
   tag = each("M/M", "explicit language", "rating won't change", "I'm rating cakes", "grated")
   expect reading_of(tag) == "unknown"
   expect reading_of("[lemon]", ["MCU"], more: "lemon,Explicit,Supernatural\n") == "unknown"

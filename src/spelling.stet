@@ -30,6 +30,7 @@ pub fn words(key: Str) -> List<Str> {
 // Returns just a key's letters and digits, so that "non-con" and "noncon" come out the same.
 pub fn letters(key: Str) -> Text { words(key).join("") }
 
+// This is false if `letters` doesn't return, so that a type's claim can use it.
 pub spec fn has_letters(key: Str, expected: Str) -> Bool {
   opaque
   letters(key) returns _ and letters(key) == expected
@@ -71,6 +72,7 @@ pub fn key_with_signs_apart(tag: Str) -> Text {
   key(spaced)
 }
 
+// The letters of `count` words in a row.
 spec fn run_of(all_words: [Str], start: Int, count: Int) -> [u8] {
   if count <= 0 or start < 0 or start + count > all_words.size { return [] }
   run_of(all_words, start, count - 1) + all_words[start + count - 1].bytes
@@ -88,19 +90,52 @@ pub spec fn has_phrase(key: Str, phrase: Str) -> Bool {
 
 // Returns the letters of each run of a key's words, apart from those longer than `max_bytes`.
 pub fn phrases(key: Str, max_bytes: Int) -> List<Text> {
+  claim every phrase in result { has_phrase(key, phrase) }
+  claim every phrase: Text {
+    if has_phrase(key, phrase) and phrase.size <= max_bytes { result.has(phrase) }
+  }
+
   spaced = fully_spaced(key)
   all_words = words(spaced)
   var found = List<Text>()
-  for start in 0..all_words.size {
-    var phrase = ""
-    for word in all_words[start..] {
-      if phrase.size + word.size > max_bytes { break }
-      phrase.add(word)
-      found.push(phrase)
+  for start in 0..all_words.size { found += runs_from(all_words, start, max_bytes) }
+  found
+}
+
+fn runs_from(all_words: [Str], start: Size, max_bytes: Int) -> List<Text> {
+  require start <= all_words.size
+  claim every phrase in result { is_run_from(all_words, start, phrase) }
+  claim every phrase: Text {
+    if is_run_from(all_words, start, phrase) and phrase.size <= max_bytes { result.has(phrase) }
+  }
+
+  var found = List<Text>(), phrase = ""
+  for count, word in all_words[start..] {
+    invariant found.size == count and phrase.bytes == run_of(all_words, start, count)
+    invariant every at, each in found { each.bytes == run_of(all_words, start, at + 1) }
+
+    if phrase.size + word.size > max_bytes {
+      prove every more in count + 1..=all_words.size - start {
+        run_of(all_words, start, more).size > max_bytes
+      } by {
+        runs_grow(all_words, start, count + 1, more)
+      }
+
+      break
     }
+
+    phrase.add(word)
+    found.push(phrase)
   }
 
   found
+}
+
+proof fn runs_grow(all_words: [Str], start: Size, count: Int, more: Int) {
+  require 0 <= count <= more <= all_words.size - start
+  claim run_of(all_words, start, count).size <= run_of(all_words, start, more).size
+
+  if count < more { runs_grow(all_words, start, count, more - 1) }
 }
 
 // Returns what's left of a key for each way of taking one of these labels off either end.

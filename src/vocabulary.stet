@@ -1,5 +1,6 @@
 // The controlled vocabulary, which is read from CSV.
 import csv
+import ./fidelity
 import ./relationships { Relationships }
 import ./senses { Senses, Setting }
 import ./spelling
@@ -35,6 +36,27 @@ pub type Vocabulary {
   claim every term: Term {
     if @hierarchy.leads_to(term) { is_among(@approved, term) }
   }
+
+  // Each name of a rating can be found by its letters, and by no others.
+  claim every key, by_fandom in @senses {
+    every _, sense in by_fandom {
+      every term in sense {
+        if term.kind is :rating { is_indexed(@rating_letters, @longest_letters, key) }
+      }
+    }
+  }
+  claim every letters, keys in @rating_letters {
+    every key in keys { spelling.has_letters(key, letters) }
+  }
+
+spec fn is_indexed(rating_letters: Map<Text, List<Text>>, longest: Int, key: Str) -> Bool {
+  opaque
+  every letters: Text {
+    if spelling.has_letters(key, letters) and not letters.is_empty() {
+      letters.size <= longest and rating_letters.get(letters) is some(keys) and keys.has(key)
+    }
+  }
+}
 
 spec fn is_among(approved: Map<Text, Term>, term: Term) -> Bool {
   any _, each in approved { each == term }
@@ -223,6 +245,13 @@ fn Vocabulary.add_name(edit self, line: Int, name: Str, term: Term, fandom: Term
 }
 
 fn Vocabulary.add_letters(edit self, key: Str, kind: Kind) {
+  claim kind is :warning or is_indexed(@rating_letters, @longest_letters, key)
+  claim every other: Text {
+    if is_indexed(old @rating_letters, old @longest_letters, other) {
+      is_indexed(@rating_letters, @longest_letters, other)
+    }
+  }
+
   letters = spelling.letters(key)
   if letters.is_empty() { return }
   @longest_letters = max(@longest_letters, letters.size)
@@ -276,15 +305,68 @@ pub fn Vocabulary.mentions_warning(self, key: Str) -> Bool {
 
 // Returns the ratings that have a name with any of these letters in a story.
 fn Vocabulary.ratings_spelled(self, spellings: [Text], setting: Setting) -> List<Term> {
-  spellings
-    .flat_map(letters => @rating_letters.get(letters) else [])
-    .flat_map(key => @candidates(key, setting, :rating))
-    .flat_map(sense => sense.filter(term => term.kind is :rating))
+  claim every rating in result {
+    rating.kind is :rating and any letters in spellings { @spells(letters, setting, rating) }
+  }
+
+  claim every letters in spellings {
+    every rating: Term {
+      if rating.kind is :rating and not letters.is_empty() and @spells(letters, setting, rating) {
+        result.has(rating)
+      }
+    }
+  }
+
+  keys = spellings.flat_map(letters => @rating_letters.get(letters) else [])
+  prove every letters in spellings {
+    if @rating_letters.get(letters) is some(listed) {
+      every key in listed { keys.has(key) }
+    }
+  }
+
+  prove every letters in spellings {
+    every name: Text {
+      every rating: Term {
+        if rating.kind is :rating
+            and not letters.is_empty()
+            and spelling.has_letters(name, letters)
+            and @lists(name, setting, rating) {
+          keys.has(name)
+        }
+      }
+    }
+  }
+
+  keys.flat_map(key => @ratings_called(key, setting))
+}
+
+fn Vocabulary.ratings_called(self, key: Str, setting: Setting) -> List<Term> {
+  claim every term: Term {
+    result.has(term) == (term.kind is :rating and @lists(key, setting, term))
+  }
+
+  @candidates(key, setting, :rating).flat_map(sense => sense.filter(term => term.kind is :rating))
 }
 
 // Returns the ratings whose names are in a tag. "I'm" and "won't" don't name M and T.
 pub fn Vocabulary.ratings_in(self, key: Str, setting: Setting) -> List<Term> {
   @ratings_spelled(spelling.phrases(key.replace("'", ""), @longest_letters), setting)
+}
+
+// Returns the highest rating that a tag mentions. A name of one letter or digit doesn't count,
+// since "M/M" and "plan E" have those.
+pub fn Vocabulary.rating_mentioned(self, tag: Str, setting: Setting) -> Term? {
+  claim fidelity.is_highest_mentioned(self, setting, tag, result)
+
+  phrases = spelling.phrases(spelling.key_with_signs_apart(tag), @longest_letters)
+  names = phrases.filter(phrase => phrase.char_count() > 1)
+  ratings = @ratings_spelled(names, setting)
+  prove every rating in ratings { fidelity.mentions(self, setting, tag, rating) }
+  prove every rating: Term {
+    if fidelity.mentions(self, setting, tag, rating) { ratings.has(rating) }
+  }
+
+  ratings.max_by(rating => rating.level)
 }
 
 // Whether a tag may give a story's rating. It isn't enough to mention one, as "M/M" does.
