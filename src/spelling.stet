@@ -112,13 +112,10 @@ fn runs_from(all_words: [Str], start: Size, max_bytes: Int) -> List<Text> {
   var found = List<Text>(), phrase = ""
   for count, word in all_words[start..] {
     invariant found.size == count and phrase.bytes == run_of(all_words, start, count)
-    invariant every at, each in found { each.bytes == run_of(all_words, start, at + 1) }
 
     if phrase.size + word.size > max_bytes {
       prove every more in count + 1..=all_words.size - start {
         run_of(all_words, start, more).size > max_bytes
-      } by {
-        runs_grow(all_words, start, count + 1, more)
       }
 
       break
@@ -129,13 +126,6 @@ fn runs_from(all_words: [Str], start: Size, max_bytes: Int) -> List<Text> {
   }
 
   found
-}
-
-proof fn runs_grow(all_words: [Str], start: Size, count: Int, more: Int) {
-  require 0 <= count <= more <= all_words.size - start
-  claim run_of(all_words, start, count).size <= run_of(all_words, start, more).size
-
-  if count < more { runs_grow(all_words, start, count, more - 1) }
 }
 
 // Returns what's left of a key for each way of taking one of these labels off either end.

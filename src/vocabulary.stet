@@ -362,6 +362,16 @@ pub fn Vocabulary.rating_mentioned(self, tag: Str, setting: Setting) -> Term? {
   names = phrases.filter(phrase => phrase.char_count() > 1)
   ratings = @ratings_spelled(names, setting)
   prove every rating in ratings { fidelity.mentions(self, setting, tag, rating) }
+
+  // No rating's name is too long to be among the phrases.
+  prove every letters: Text {
+    every rating: Term {
+      if rating.kind is :rating and not letters.is_empty() and @spells(letters, setting, rating) {
+        letters.size <= @longest_letters
+      }
+    }
+  }
+
   prove every rating: Term {
     if fidelity.mentions(self, setting, tag, rating) { ratings.has(rating) }
   }
