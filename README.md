@@ -39,6 +39,16 @@ are. Any other field is refused, so that a misspelled one can't lose a warning.
 there and in its narrower fandoms, and one without applies everywhere. Repeat a tag to make it stand
 for several terms, as "smut" does for a rating and a warning.
 
+## A tag that mentions a higher rating
+A tag that matches nothing is usually removed. But it holds the story if it has, as whole words, the
+name or a synonym of a rating that's higher than the story's. So "NC-17 in later chapters" holds a
+Teen story, and so does "explicit language". The author can raise the rating or change the tag, or
+the organizer can add a synonym for the whole tag.
+
+The rule knows only the vocabulary's names, and not those of one letter or digit. So "R in later
+chapters", "nsfw" and the like are still removed, unless a synonym says what they mean. So is
+"#ExplicitSex", which is one word.
+
 NOTES.md has the finer rules, and the questions that the spec leaves open.
 
 ## What's proved, and what's tested
@@ -51,6 +61,9 @@ Proved, for any story and vocabulary:
 - **Neither is lost in the reading.** If the vocabulary lists a tag, as it's written, for a warning or
   a rating in one of the story's fandoms, in a broader one or everywhere, then the story has that
   warning and at least that rating, or is held. The exception is an approved fandom in `fandoms`.
+- **Mentions.** A story is never exported if a tag that matches nothing mentions a higher rating, by a
+  name of more than one letter or digit that applies in its fandoms. A story is held only if it has
+  such a tag, an unclear warning or rating, no rating or too many tags.
 - **Romances.** Each exported romance comes from a tag that isn't recognized as a friendship. That tag
   is a name that the vocabulary lists for the romance or a narrower one, with or without a label, or
   it's characters' names joined by /, x or ×. So "A + B" and "A and B" aren't romances unless the
@@ -68,10 +81,10 @@ Proved, for any story and vocabulary:
   came. They keep the input's order, and have nothing else.
 
 The proofs start from the parsed stories and the loaded vocabulary, and stop at the text that's handed
-over to be saved. They take a tag's spelling as given: which spellings are the same, what a label is,
-and which words mark a friendship. Most say that a wrong term is never chosen, and not that the right
-one is found. So it's only tested that a warning or a rating is noticed in a tag that the vocabulary
-doesn't list.
+over to be saved. They take a tag's spelling as given: which spellings are the same, where its words
+begin and end, what a label is, and which words mark a friendship. Most say that a wrong term is never
+chosen, and not that the right one is found. So, apart from a mention of a rating, it's only tested
+that a warning or a rating is noticed in a tag that the vocabulary doesn't list.
 
 Only tested:
 - That a nickname is found when the fandoms agree on it, how it's settled in a friendship or under a
@@ -80,8 +93,9 @@ Only tested:
 - That a warning or a rating isn't lost to its spacing, punctuation or label, and that a tag with two
   ratings never gives the milder one, on generated names. Other spellings, and the words for a
   friendship, are tested by examples. A warning among the ordinary tags, with no label and no warning's
-  name in it, is removed like any other unknown tag, and the author's note says so. So is a tag that
-  only mentions a rating, such as "NC-17 in later chapters".
+  name in it, is removed like any other unknown tag, and the author's note says so.
+- That a mention is found whatever its case, spacing or punctuation, and that the note gives the
+  highest rating mentioned. These are compared with a model of the rule, on generated stories.
 - That a story fits whenever broader terms could make it, and that clusters are replaced whole and
   never without need. This is compared with a search of every choice, for terms of every kind. Which
   cluster goes first is tested by examples.
@@ -94,4 +108,4 @@ Only tested:
 Checked as the vocabulary is loaded: that broader terms never go in a circle, and that no name is
 given to two people in one fandom.
 
-20,000 stories of 30 tags, with a vocabulary of 20,000 terms, take about 5 seconds and 400 MB.
+20,000 stories of 30 tags, with a vocabulary of 20,000 terms, take about 5 seconds and 420 MB.
