@@ -1,20 +1,24 @@
 # Notes
 
 ## Open questions about the spec
-- **Should the note of a story with no rating ask about a tag that mentions one?** It doesn't, since the story has no rating to compare with. It's held for having none, and the tag is under "Would be removed:". If the author then chooses a milder rating, the next run holds it for the tag.
-- **Should a rating's reason be searched as a mention is?** Today it ignores apostrophes, so that "I'm" isn't M, and takes "™" for part of a word. So "rated T for now, NC-17's coming" is exported as Teen. In the same way, "Gore™" is removed and isn't taken for a warning. Mending those would hold stories that the rule on mentions says to leave alone.
+- **May `means` put a higher rating in the place of a tag's own?** "T" means Mature is refused, since it takes Teen from the tag, though it lowers nothing. The author can `add` Mature.
+- **Is a tag read as a friendship if it's only unclear whose it is?** It's taken to be, so "Sam + Steve" in a crossover with two Sams can't mean a romance, and nor can a nickname that's a different friendship in each fandom. One that's a romance in either fandom can.
 
 ## Rules that must always hold
-1. My content warnings are never dropped or made vaguer. If one can't be carried over, my story is held.
+1. My content warnings are never dropped or made vaguer. If one can't be carried over, my story is held until I say what it means or drop it.
 2. My story's rating is never lowered.
 3. A friendship that I tagged never becomes a romance.
 4. Every exported story fits the tag limit, and has only approved tags.
-5. My story is never lost: it's exported or held, and it's held for its size only if no broader terms could fit it.
+5. My story is never lost: it's exported or held, and it's held for its size only if no broadening that spares my kept terms could fit it.
 6. A nickname is read by my story's fandom, and is never guessed.
 7. My note tells me of every tag that was changed or removed, and of nobody else's stories.
-8. My story is never exported if a tag of mine that matches nothing mentions a higher rating, by a name of more than one letter or digit.
+8. My story is never exported if a tag of mine that matches nothing mentions a higher rating, by a name of more than one letter or digit, unless I've said what that tag means or dropped it.
+9. No answer takes away an approved warning, or lowers a rating, that my story is read as having, or makes a friendship tag mean a romance.
+10. A term that I keep is in my exported story unchanged.
+11. An answer changes no other story, and no other tag's reading.
 
 ## Other rules
+These say how a tag is read if its author hasn't answered for it.
 - Tags are compared without regard to case or a leading #, and any run of spaces, hyphens or underscores is one space. So "slow_burn" is Slow Burn, but "slowburn" needs a synonym. Blank tags are ignored, and repeated ones count once.
 - A tag that matches nothing, and has no sign of a warning or a rating, is removed, as "tortured" or "spiders" is unless a synonym makes it a warning. So is a fandom that isn't approved, even if a character or a theme has its name. But what is or may be a warning or a rating counts in `fandoms` too, so an unapproved "True Blood" holds the story if "blood" is a warning.
 - A warning or a rating that has no approved term holds the story, even if it fits.
@@ -31,7 +35,9 @@
 - An unknown tag also holds the story if it's a rating's name with other spacing or punctuation, as "[NC17]" is, or if it names a rating and says "rated" or "rating", as "E-rated" does.
 - A tag in `tags` that matches nothing, or one in `fandoms` that isn't an approved fandom, holds the story if it mentions a rating higher than the one that the story would be exported with. The note lists it under "To settle:", with the highest rating that it mentions. If it mentions only that rating or a milder one, it's removed. A mention never raises a rating.
 - To mention a rating is to have its approved name, or any synonym that applies in the story's fandoms, as one or more whole words, whatever the case, spacing or punctuation. So "nc17 later!" and "NC-17's coming" mention Explicit, and "explicitly" doesn't. A name with just one letter or digit doesn't count, even with punctuation, so "M/M" and "plan E" are removed.
-- A mention is settled by raising the rating, changing the tag, or a synonym for the whole tag. In `fandoms`, that synonym has to be for a fandom, a warning or a rating.
+- A story with no rating isn't asked about mentions. It's held for having none, and the tag is under "Would be removed:".
+- "rated T for now, NC-17's coming" is read as Teen, and "Gore™" is removed. The owner wants both to hold a story, in a later ticket.
+- A mention is settled by an answer, raising the rating, changing the tag, or a synonym for the whole tag. In `fandoms`, that synonym has to be for a fandom, a warning or a rating.
 - "A/B" and "A x B" are romances. "A & B", "A + B" and "A and B" are friendships, though a synonym can say otherwise of the last two.
 - A tag with &, or a word such as "platonic", "friendship" or "BroTP", is never a romance, and a vocabulary that says it is gets refused.
 - Each tag is read alone, so a separate "platonic" tag doesn't change "A/B".
@@ -39,6 +45,16 @@
 - Every tag counts toward the limit, including fandoms and warnings. The rating doesn't.
 - No approved tag is dropped to make room, so a story that broader terms can't fit is held.
 - A warning is never replaced by a broader one.
-- A cluster is all of a story's tags at or below one term, and is replaced whole. The one whose tags are the fewest steps from that term, in all, goes first. In a tie, the one that the author listed later does.
+- A cluster is all of a story's tags at or below one term, apart from kept terms below it, and is replaced whole. The one whose tags are the fewest steps from that term, in all, goes first. In a tie, the one that the author listed later does.
 - A synonym can't stand for two characters or relationships in one fandom.
 - Authors whose names differ only in case, or in spaces at the ends, are one author. If two authors' notes would have the same file name, the later one gets a number.
+
+### Answers
+- An answer's `id` is compared exactly, even the spaces at its ends. A cell of only spaces is empty.
+- `means` and `drop` apply to every place where the tag is written, and are refused if they're a mistake in any of them.
+- A tag's several meanings, and a story's added terms, are in the order of their rows.
+- Each `give up` is judged by what the story had before any of them, so Fluff and Baking can both be given up.
+- A warning can be kept, and so can the story's highest rating, which changes nothing. A milder rating can't, since the story doesn't have it.
+- A tag that's narrower than a kept term is still in the clusters above that term, and goes with the rest if one of those is replaced.
+- The note lists meanings and added terms as changed, and what's dropped or given up as removed. It doesn't tell of adding a term that the story had, and names kept terms only if the story is held for its size.
+- Only one mistake is reported in a run. For both `means` and `drop`, its line is the later row's. For meanings that leave out a warning or a rating, it's the first of them.
