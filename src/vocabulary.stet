@@ -1,5 +1,6 @@
 // The controlled vocabulary, which is read from CSV.
 import csv
+import ./csv_rows { Mistake, read_rows }
 import ./fidelity
 import ./relationships { Relationships }
 import ./senses { Senses, Setting }
@@ -87,12 +88,6 @@ pub spec fn Vocabulary.gives(
   @senses.get(name) is some(by_fandom) and setting.gives(by_fandom, wanted, sense)
 }
 
-pub data Mistake { line: Int, message: Text }
-
-Mistake is Shown {
-  fn text(self) -> Text { "line {@line}: {@message}" }
-}
-
 data TermRow { term: Text, kind: Kind, broader: Text?, level: Int? }
 
 TermRow is csv.Csv
@@ -104,17 +99,6 @@ spec fn TermRow.describes(self, term: Term) -> Bool {
 data SynonymRow { tag: Text, term: Text, fandom: Text? }
 
 SynonymRow is csv.Csv
-
-// Returns each row with the number of its line.
-fn read_rows<Row: csv.Csv + Owned>(text: Str) -> List<(Int, Row)> {
-  var reader = csv.named_reader(text, ','), rows = List<(Int, Row)>()
-  while reader.next() {
-    if reader.row.all(cell => spelling.is_blank(cell)) { continue }
-    rows.push((reader.line, reader.decode<Row>(csv.RecordOptions { trim_cells: true })))
-  }
-
-  rows
-}
 
 pub fn Vocabulary.from_terms(text: Str) -> Vocabulary {
   Vocabulary.from_rows(read_rows<TermRow>(text))
