@@ -1,4 +1,5 @@
 // Decides whether a story is exported, and with which rating and tags.
+import ./answers { Answers }
 import ./broadening { Broadening }
 import ./fidelity
 import ./readings { Reading, setting_of }
@@ -59,19 +60,30 @@ spec fn is_source(vocabulary: Vocabulary, reading: Reading, tag: Term) -> Bool {
   any term in reading.terms() { can_become(vocabulary, term, tag) }
 }
 
-pub fn convert(vocabulary: Vocabulary, story: Story, limit: Limit) -> Conversion {
-  claim result.story == story and readings.covers_story(result.readings, story)
-  claim every reading in result.readings {
-    fidelity.is_faithful(
-      vocabulary,
-      setting_of(vocabulary, story),
-      reading.field,
-      spelling.key(reading.written),
-      reading.meaning,
-    )
+// Fails if one of the answers is a mistake.
+pub fn convert(
+  vocabulary: Vocabulary,
+  story: Story,
+  limit: Limit,
+  answers: Answers = Answers {},
+) -> Conversion {
+  claim if succeeds {
+    result.story == story and readings.covers_story(result.readings, story)
   }
 
-  claim if result.outcome is :exported(rating) {
+  claim if succeeds {
+    every reading in result.readings {
+      fidelity.is_faithful(
+        vocabulary,
+        setting_of(vocabulary, story),
+        reading.field,
+        spelling.key(reading.written),
+        reading.meaning,
+      )
+    }
+  }
+
+  claim if succeeds and result.outcome is :exported(rating) {
     result.tags.size <= limit
       and keeps_warnings(result.readings, result.tags)
       and is_rated_at_least(result.readings, rating)
@@ -80,7 +92,7 @@ pub fn convert(vocabulary: Vocabulary, story: Story, limit: Limit) -> Conversion
 
   // However a tag is read, an exported story has each warning that the vocabulary lists for it
   // in the story's fandoms, and a rating that's as high as any that it lists.
-  claim if result.outcome is :exported(rating) {
+  claim if succeeds and result.outcome is :exported(rating) {
     every reading in result.readings {
       fidelity.is_fandom(vocabulary, reading.field, spelling.key(reading.written))
         or every term: Term {
@@ -93,54 +105,62 @@ pub fn convert(vocabulary: Vocabulary, story: Story, limit: Limit) -> Conversion
   }
 
   // No tag that matches nothing is removed from a story that's milder than a rating it mentions.
-  claim if result.outcome is :exported(rating) {
+  claim if succeeds and result.outcome is :exported(rating) {
     every reading in result.readings { not hides_rating(vocabulary, story, reading, rating) }
   }
 
   // Nothing is made up. Each tag is approved, and comes from something that the author wrote.
-  claim every reading in result.readings {
-    readings.written_in(story, reading.field).has(reading.written)
+  claim if succeeds {
+    every reading in result.readings {
+      readings.written_in(story, reading.field).has(reading.written)
+    }
   }
 
-  claim every tag in result.tags {
-    vocabulary.approves(tag)
-      and tag.kind is not :rating
-      and any reading in result.readings { is_source(vocabulary, reading, tag) }
+  claim if succeeds {
+    every tag in result.tags {
+      vocabulary.approves(tag)
+        and tag.kind is not :rating
+        and any reading in result.readings { is_source(vocabulary, reading, tag) }
+    }
   }
 
-  claim if result.outcome is :exported(rating) {
+  claim if succeeds and result.outcome is :exported(rating) {
     vocabulary.approves(rating) and any reading in result.readings { reading.terms().has(rating) }
   }
 
   // Each romance comes from a tag that asks for it, or for a narrower one. So no friendship can
   // become a romance, even in a story that has both.
-  claim every tag in result.tags {
-    if tag.kind is :romance {
-      any reading in result.readings {
-        any term in reading.terms() {
-          can_become(vocabulary, term, tag)
-            and fidelity.asks_for_romance(
-              vocabulary,
-              setting_of(vocabulary, story),
-              spelling.key(reading.written),
-              term,
-            )
+  claim if succeeds {
+    every tag in result.tags {
+      if tag.kind is :romance {
+        any reading in result.readings {
+          any term in reading.terms() {
+            can_become(vocabulary, term, tag)
+              and fidelity.asks_for_romance(
+                vocabulary,
+                setting_of(vocabulary, story),
+                spelling.key(reading.written),
+                term,
+              )
+          }
         }
       }
     }
   }
 
   // Every tag that stands for a term is still there, or one of its broader terms is in its place.
-  claim every reading in result.readings {
-    every term in reading.terms() {
-      term.kind is :rating
-        or (result.tags.has(result.final_form(term))
-          and can_become(vocabulary, term, result.final_form(term)))
+  claim if succeeds {
+    every reading in result.readings {
+      every term in reading.terms() {
+        term.kind is :rating
+          or (result.tags.has(result.final_form(term))
+            and can_become(vocabulary, term, result.final_form(term)))
+      }
     }
   }
 
   // A story isn't held without a reason.
-  claim if result.outcome is :held(_) {
+  claim if succeeds and result.outcome is :held(_) {
     result.tags.size > limit
       or (any reading in result.readings { not is_settled(reading) })
       or (result.highest_rating is some(rating)
@@ -149,7 +169,7 @@ pub fn convert(vocabulary: Vocabulary, story: Story, limit: Limit) -> Conversion
       or (every reading in result.readings { not readings.stands_for(reading.meaning, :rating) })
   }
 
-  readings = readings.read_story(vocabulary, story)
+  readings = answers.apply_to(readings.read_story(vocabulary, story))
   prove every reading in readings {
     every term in reading.terms() {
       if term.kind is :romance {
@@ -182,11 +202,22 @@ pub fn convert(vocabulary: Vocabulary, story: Story, limit: Limit) -> Conversion
   Conversion { story, readings, broadening, highest_rating, tags, outcome }
 }
 
-pub fn convert_all(vocabulary: Vocabulary, stories: [Story], limit: Limit) -> List<Conversion> {
-  claim result.size == stories.size
-  claim every at, story in stories { identical(result[at], convert(vocabulary, story, limit)) }
+pub fn convert_all(
+  vocabulary: Vocabulary,
+  stories: [Story],
+  limit: Limit,
+  answers_by_id: Map<Text, Answers>,
+) -> List<Conversion> {
+  claim if succeeds {
+    result.size == stories.size and every at, story in stories {
+      answers = answers_by_id.get(story.id) else Answers {}
+      identical(result[at], convert(vocabulary, story, limit, answers))
+    }
+  }
 
-  stories.map(story => convert(vocabulary, story, limit))
+  stories.map(story => {
+    convert(vocabulary, story, limit, answers_by_id.get(story.id) else Answers {})
+  })
 }
 
 fn highest_rating_in(tag_readings: [Reading]) -> Term? {

@@ -4,6 +4,7 @@ import file_trees
 import io
 import printf
 import system
+import ./answers { Answers }
 import ./conversion { Limit }
 import ./output
 import ./stories
@@ -14,6 +15,7 @@ data Options {
   stories: cli.File,
   terms: cli.File,     // CSV of the approved terms and their broader terms
   synonyms: cli.File,  // CSV of other names for the terms
+  answers: cli.File?,  // CSV of the authors' answers to their notes
   limit: Limit,        // the most tags that a story may have
   out: cli.File,       // the folder to create
 }
@@ -52,7 +54,7 @@ fn run(options: Options) -> Int {
   // What's saved lists each story that was read, as it was converted under the user's limit.
   claim before save(_, files) {
     any stories.parse(_) returned parsed {
-      any conversion.convert_all(_, given, limit) returned conversions {
+      any conversion.convert_all(_, given, limit, _) returned conversions {
         given == parsed and limit == options.limit and output.lists_stories(files, conversions)
       }
     }
@@ -63,7 +65,19 @@ fn run(options: Options) -> Int {
   var vocabulary = load(options.terms, text => Vocabulary.from_terms(text))
   load(options.synonyms, text => vocabulary.add_synonyms(text))
   all_stories = load(options.stories, text => stories.parse(text))
-  conversions = conversion.convert_all(vocabulary, all_stories, options.limit)
+  answers_by_id = if options.answers is some(file) {
+    load(file, text => answers.parse(text, vocabulary, all_stories))
+  } else {
+    Map<Text, Answers>()
+  }
+
+  conversions = conversion.convert_all(
+    vocabulary, all_stories, options.limit, answers_by_id,
+  ) catch mistake {
+    file = options.answers else panic("only an answer can be a mistake")
+    fail Failure.bad_input("{file}: {mistake}")
+  }
+
   save(options.out, output.files(conversions, options.limit))
 
   var held = 0

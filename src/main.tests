@@ -68,6 +68,35 @@ test "a mistake in the input is named, and nothing is written" with scenarios {
   })
 }
 
+const with_answers = "{command} --answers answers.csv"
+
+test "the answers give one import, and a held story is still saved as it came" with scenarios {
+  with_tool(() => {
+    write_file("answers.csv", "id,answer,tag,term\n2,drop,angst,\n")
+    expect run_command(with_answers) == CommandResult { stdout: "2 exported, 0 held\n" }
+    expect output_file("notes/bo.txt").contains(`"angst" was dropped (your answer)`)
+
+    write_file("answers.csv", "id,answer,tag,term\n2,means,angst,Slow Burn\n")
+    expect run_command(with_answers.replace("--out out", "--out again")).exit_code == 1
+    expect stories.parse(read_file("again/held.json") else "") == stories.parse(two_stories)[1..]
+  })
+}
+
+test "a mistaken answer is named by its file and line, and nothing is written" with scenarios {
+  (row, message) = each(
+    ("3,drop,yay,", `line 4: no story has the id "3"`),
+    (" 1,drop,yay,", `line 4: no story has the id " 1"`),
+    ("2,drop,yay,", `line 4: the story has no tag "yay"`),
+    ("1,drop,yay", "a row has a different number of cells than the header, on line 4"),
+  )
+
+  with_tool(() => {
+    write_file("answers.csv", "id,answer,tag,term\n1,drop,yay,\n\n{row}\n")
+    expect run_command(with_answers) == refused(2, "answers.csv: {message}")
+    expect read_file("out/import.json") is none
+  })
+}
+
 test "a folder that has files in it is left alone" with scenarios {
   with_tool(() => {
     write_file("out/import.json", "mine")

@@ -11,6 +11,9 @@ pub data Note { file_name: Text, text: Text }
 // Leaves room for a number and an extension within a file system's 255 bytes.
 const max_stem_bytes = 100
 
+// Ends each line that tells of what an answer did.
+const your_answer = "(your answer)"
+
 // Returns one note for each author.
 pub fn write_all(conversions: [Conversion], limit: Limit) -> List<Note> {
   var notes = Map<Text, Note>(), stem_uses = Map<Text, Int>()
@@ -88,15 +91,15 @@ fn subject(reading: Reading) -> Text {
   "{if reading.field is :rating { "The rating " } else { "" }}\"{reading.written}\""
 }
 
-// Returns a line for each term of a tag, unless the tag stays just as it was written.
+// Returns a line for each term of a tag, unless it has no answer and stays as it was written.
 fn changes_to(reading: Reading, conversion: Conversion) -> List<Text> {
   reading.terms().filter_map(term => {
     final = conversion.final_form(term)
     is_moved = term.kind is :rating and reading.field is not :rating
-    if final.name == reading.written and not is_moved { return none }
-
     prefix = if is_moved { "the rating " } else { "" }
-    "{subject(reading)} → {prefix}{final.name}{reason_for(term, final)}"
+    line = "{subject(reading)} → {prefix}{final.name}{reason_for(term, final)}"
+    if reading.answer is not none { return "{line} {your_answer}" }
+    if final.name == reading.written and not is_moved { none } else { line }
   })
 }
 
@@ -111,6 +114,10 @@ fn reason_for(term: Term, final: Term) -> Text {
 
 // Says why a tag has no approved term, or returns none if it has one.
 fn problem_with(reading: Reading, conversion: Conversion) -> Text? {
+  if reading.answer is some(meanings) {
+    return if meanings.is_empty() { "{subject(reading)} was dropped {your_answer}" } else { none }
+  }
+
   problem: Text = match reading.meaning {
     :approved(_) => return none
     :unknown if reading.higher_rating(conversion.highest_rating) is some(rating) =>

@@ -20,10 +20,13 @@ pub type Meaning =
 pub type Reading {
   pub readonly field: Field,
   pub readonly written: Text,
-  pub readonly meaning: Meaning,
+  pub readonly meaning: Meaning,  // How it's read without answers.
 
   // The highest rating that the tag mentions, if it matches nothing.
   pub readonly mentioned_rating: Term?,
+
+  // What the author says that the tag means instead. It's empty if they dropped the tag.
+  pub readonly answer: List<Term>? = none,
 }
   // What an author gave as a warning or as the rating is read as one, or else as unclear.
   claim if @field is :warnings { is_kept_as(@meaning, :warning) }
@@ -82,9 +85,43 @@ pub spec fn covers_story(readings: [Reading], story: Story) -> Bool {
 }
 
 pub fn Reading.terms(self) -> List<Term> {
+  claim result == (@answer else @own_terms())
+
+  @answer else @own_terms()
+}
+
+// Returns the terms that the tag stands for without answers.
+pub fn Reading.own_terms(self) -> List<Term> {
   claim if @meaning is :approved(terms) { result == terms } else { result.is_empty() }
 
   if @meaning is :approved(terms) { terms } else { [] }
+}
+
+// Why a tag can't mean what its author says.
+pub type Refusal = loses(Term) | friendship_to(romance: Term)
+
+pub fn Reading.answered(self, answer: [Term]) -> Reading {
+  for term in @own_terms() {
+    if term.kind.protects_readers() and not answer.has(term) { fail Refusal.loses(term) }
+  }
+
+  if answer.first_where(term => term.kind is :romance) is some(romance) and @is_friendship() {
+    fail Refusal.friendship_to(romance)
+  }
+
+  Reading { ..self, answer }
+}
+
+// Whether the tag is written or read as a friendship, even if it's unclear whose.
+fn Reading.is_friendship(self) -> Bool {
+  key = spelling.key(@written)
+  spelling.is_friendship(key) or match @meaning {
+    :approved(terms) => terms.any(term => term.kind is :friendship)
+    :unapproved_relationship(kind, _) => kind is :friendship
+    :ambiguous(candidates) => candidates.all(term => term.kind is :friendship)
+      or (candidates.all(term => term.kind is :character) and spelling.joins_friends(key))
+    :unknown | :unclear_warning | :unclear_rating => false
+  }
 }
 
 // Whether removing the tag could lose a warning or lower the rating.
@@ -104,7 +141,7 @@ pub fn Reading.higher_rating(self, story_rating: Term?) -> Term? {
 }
 
 pub fn Reading.holds_story(self, story_rating: Term?) -> Bool {
-  @is_unclear() or @higher_rating(story_rating) is not none
+  @answer is none and (@is_unclear() or @higher_rating(story_rating) is not none)
 }
 
 // What a story's tags are read with.

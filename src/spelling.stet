@@ -221,3 +221,8 @@ pub table Separator | text: Str | is_romantic: Bool {
   times             | " × "     | true
   letter_x          | " x "     | true
 }
+
+// Whether a key is joined as a friendship's names are, as "Sam + Dean" is.
+pub fn joins_friends(key: Str) -> Bool {
+  Separator.all.any(separator => not separator.is_romantic and key.contains(separator.text))
+}

@@ -251,7 +251,7 @@ fn conflict(line: Int, name: Str, earlier: Term) -> Mistake {
 }
 
 // Finds a term that a row refers to.
-fn Vocabulary.listed_term(self, line: Int, name: Str) -> Term {
+pub fn Vocabulary.listed_term(self, line: Int, name: Str) -> Term {
   @approved.get(spelling.key(name))
     else fail Mistake { line, message: "\"{name}\" isn't an approved term" }
 }

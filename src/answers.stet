@@ -1,0 +1,109 @@
+// The authors' answers to their notes, which are read from CSV.
+import csv
+import ./csv_rows { Mistake, read_rows }
+import ./readings { Reading }
+import ./spelling
+import ./stories { Story }
+import ./terms { Term }
+import ./vocabulary { Vocabulary }
+
+// The first line that gives an answer, for the message if it turns out to be a mistake.
+pub type Line = Int
+
+// What an author says of one tag. It has no meanings if they dropped it.
+pub data TagAnswer { tag: Text, line: Line, meanings: Map<Term, Line> = Map() }
+
+// The answers about one story. `about_tags` is looked up by a tag's key.
+pub data Answers { about_tags: Map<Text, TagAnswer> = Map() }
+
+table Verb | word: Str | takes_tag: Bool | takes_term: Bool | needs: Str {
+  means    | "means"   | true            | true             | "a tag and a term"
+  drop     | "drop"    | true            | false            | "a tag, and no term"
+}
+
+data Row { id: Text, answer: Text, tag: Text, term: Text }
+
+Row is csv.Csv
+
+// Returns the answers by their story's id. A mistake that depends on the story's tags isn't found
+// until the answers are applied.
+pub fn parse(text: Str, vocabulary: Vocabulary, stories: [Story]) -> Map<Text, Answers> {
+  ids = Set.of(stories.map(story => copy story.id))
+  var by_id = Map<Text, Answers>()
+
+  // "1" and "1 " may be different stories.
+  for (line, row) in read_rows<Row>(text, trim_cells: false) {
+    if not ids.has(row.id) {
+      fail Mistake { line, message: "no story has the id \"{row.id}\"" }
+    }
+
+    edit answers = by_id.get_or_insert(row.id, Answers {})
+    match verb_of(line, row) {
+      :means => answers.record_for_tag(line, row.tag, vocabulary.listed_term(line, row.term))
+      :drop => answers.record_for_tag(line, row.tag, none)
+    }
+  }
+
+  by_id
+}
+
+// Returns the kind of answer that a row gives, if it has just the cells for that.
+fn verb_of(line: Line, row: Row) -> Verb {
+  word = spelling.key(row.answer)
+  verb = Verb.all.first_where(each => each.word == word) else {
+    words = Verb.all.map(each => each.word).join(", ")
+    fail Mistake { line, message: "\"{row.answer}\" isn't one of the answers: {words}" }
+  }
+
+  has_tag = not spelling.is_blank(row.tag)
+  has_term = not spelling.is_blank(row.term)
+  if has_tag != verb.takes_tag or has_term != verb.takes_term {
+    fail Mistake { line, message: "\"{verb.word}\" needs {verb.needs}" }
+  }
+
+  verb
+}
+
+// Records a meaning of a tag or, if there's none, that it's dropped.
+fn Answers.record_for_tag(edit self, line: Line, tag: Str, meaning: Term?) {
+  edit answer = @about_tags.get_or_insert(spelling.key(tag), TagAnswer { tag, line })
+  if answer.line != line and answer.meanings.is_empty() != (meaning is none) {
+    fail Mistake {
+      line,
+      message: "\"{tag}\" can't have both \"means\" and \"drop\" (see line {answer.line})",
+    }
+  }
+
+  if meaning is some(term) { _ = answer.meanings.get_or_insert(term, line) }
+}
+
+// Returns a story's readings with what `means` and `drop` say of them.
+pub fn Answers.apply_to(self, take tag_readings: List<Reading>) -> List<Reading> {
+  if @about_tags.is_empty() { return tag_readings }
+  keys = Set.of(tag_readings.map(reading => spelling.key(reading.written)))
+  for key, answer in @about_tags {
+    if not keys.has(key) {
+      fail Mistake { line: answer.line, message: "the story has no tag \"{answer.tag}\"" }
+    }
+  }
+
+  tag_readings.map(reading => @applied_to(reading))
+}
+
+fn Answers.applied_to(self, reading: Reading) -> Reading {
+  answer = @about_tags.get(spelling.key(reading.written)) else return reading
+  reading.answered(answer.meanings.keys()) catch refusal {
+    fail match refusal {
+      :loses(term) => Mistake {
+        line: answer.line,
+        message: "\"{answer.tag}\" is read as the {term.kind.name} \"{term.name}\", "
+          + "which an answer can't take away",
+      }
+      :friendship_to(romance) => Mistake {
+        line: answer.meanings[romance],
+        message: "\"{answer.tag}\" is a friendship, so it can't mean the romance "
+          + "\"{romance.name}\". Drop the tag and add the romance instead",
+      }
+    }
+  }
+}

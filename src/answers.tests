@@ -1,0 +1,164 @@
+import ./conversion { Limit }
+import ./notes
+import ./samples
+
+const plain = Story { id: "1", title: "Title", author: "Ann", rating: "Mature", fandoms: ["SPN"] }
+
+fn tagged(tags: List<Text>, rating: Str = "Mature", fandoms: List<Text> = ["SPN"]) -> Story {
+  Story { ..plain, rating, fandoms, tags }
+}
+
+// Each row is written without its id, and the first is on line 2.
+fn converted(story: Story, rows: [Str], limit: Limit, more_synonyms: Str) -> conversion.Conversion {
+  vocabulary = samples.example_vocabulary(more_synonyms)
+  text = "id,answer,tag,term\n" + rows.map(row => "1,{row}\n").join("")
+  conversion.convert_all(vocabulary, [story], limit, parse(text, vocabulary, [story]))[0]
+}
+
+// Describes what becomes of a story with these answers, or the mistake in them.
+fn fate(story: Story, rows: [Str], limit: Limit = 9, more: Str = "") -> Text {
+  done = converted(story, rows, limit, more) catch mistake { return "{mistake}" }
+  match done.outcome {
+    :exported(rating) => "{rating.name}: {done.tags.map(tag => tag.name).join(", ")}"
+    :held(obstacles) => "held: {obstacles.map(obstacle => obstacle.name).join(", ")}"
+  }
+}
+
+// Returns the part of the note that's about the story.
+fn note_on(story: Story, rows: [Str], limit: Limit = 9) -> Text {
+  note = notes.write_all([converted(story, rows, limit, "")], limit)[0].text
+  note.split_text("\n\n")[2].trim()
+}
+
+test "means settles an unclear tag, in just the story that it's about" {
+  mort = tagged(["Death"], "G", ["Discworld"])
+  expect fate(mort, ["means,death,Death (Discworld)"], 3)
+    == "General Audiences: Discworld, Death (Discworld)"
+
+  vocabulary = samples.example_vocabulary()
+  both = [mort, Story { ..mort, id: "1 " }]
+  by_id = parse("id,answer,tag,term\n1 ,means,death,Death (Discworld)", vocabulary, both)
+  expect conversion.convert_all(vocabulary, both, 3, by_id).map(each => each.outcome.name)
+    == ["held", "exported"]
+}
+
+test "a tag can mean several terms, which count toward the limit, and repeated rows count once" {
+  rows = ["means,blood,Torture", "means,blood,gore", "means,blood,Torture"]
+  expect fate(tagged(["blood"]), rows, 3) == "Mature: Supernatural, Torture, Gore"
+  expect fate(tagged(["blood", "Angst"]), rows, 3) == "held: too_many_tags"
+}
+
+test "a tag can mean a term of any kind, wherever it's written" {
+  expect fate(tagged([], "R"), ["means,R,Mature"]) == "Mature: Supernatural"
+  expect fate(tagged([], "R"), ["means,R,Angst"]) == "held: no_rating"
+  expect fate(tagged([], "M", ["The Avengers"]), ["means,the avengers,The Avengers"])
+    == "Mature: The Avengers"
+  expect fate(Story { ..tagged(["#Sad"]), warnings: ["sad"] }, ["means,SAD,Angst"])
+    == "Mature: Supernatural, Angst"
+}
+
+test "a dropped tag no longer holds the story, but another still does" {
+  harmless = Story { ..tagged(["Fluff"], "G"), warnings: ["No Archive Warnings Apply"] }
+  expect fate(harmless, ["drop,no archive warnings apply,"], 3)
+    == "General Audiences: Supernatural, Fluff"
+  expect fate(tagged(["explicit language"], "T"), ["Drop,#Explicit-Language,"], 3)
+    == "Teen And Up: Supernatural"
+  expect fate(tagged(["tw: spiders", "no character death"], "T"), ["drop,tw: spiders,"], 3)
+    == "held: unclear_tag"
+  expect fate(Story { ..plain, warnings: ["-"] }, ["drop,-,", "drop, - , "])
+    == "Mature: Supernatural"
+}
+
+test "nicknames are settled by the fandoms as they're written" {
+  expect fate(tagged(["Sam"]), ["drop,SPN,"]) == "Mature: Sam Winchester"
+  expect fate(tagged(["Sam"]), ["means,SPN,Discworld"]) == "Mature: Discworld, Sam Winchester"
+  expect fate(tagged(["Sam", "Sam & Dean"], "M", ["SPN", "MCU"]), ["means,Sam,Sam Winchester"])
+    == "Mature: Supernatural, Marvel Cinematic Universe, Sam Winchester"
+}
+
+test "an answer can't take a warning or a rating from a tag" {
+  expect fate(tagged(["no beta", "blood"]), ["drop,no beta,", "means,blood,Torture"])
+    == `line 3: "blood" is read as the warning "Gore", which an answer can't take away`
+  expect fate(tagged(["smut", "Angst"], "T"), ["means,smut,Sexual Content"])
+    == `line 2: "smut" is read as the rating "Explicit", which an answer can't take away`
+  row = each("drop,T,", "means,T,General Audiences", "means,T,Explicit")
+  expect fate(tagged([], "T"), [row]).starts_with(`line 2: "T" is read as the rating`)
+
+  // It's unclear among the tags, but not among the warnings.
+  story = Story { ..tagged(["death"], "G", ["Discworld"]), warnings: ["Death"] }
+  expect fate(story, ["means,death,Death (Discworld)"]).starts_with(`line 2: "death" is read as`)
+}
+
+test "a friendship can't mean a romance, whether or not it's approved or clear" {
+  more = "Pals,Friendship,\nDuo,Friendship,Supernatural\nDuo,Sam Wilson & Steve Rogers,Iron Man\n"
+  tag = each(
+    "Cas & Dean",
+    "Cas + Dean",
+    "Steve and Bucky",
+    "Sam + Steve",
+    "x & y",
+    "so platonic",
+    "Pals",
+    "Duo",
+  )
+
+  rows = ["means,{tag},Angst", "means,{tag},Castiel/Dean Winchester"]
+  expect fate(tagged([tag], "M", ["SPN", "Iron Man"]), rows, more: more)
+    == "line 3: \"{tag}\" is a friendship, so it can't mean the romance "
+      + `"Castiel/Dean Winchester". Drop the tag and add the romance instead`
+}
+
+test "any other tag can mean a romance, and a romance can mean a friendship" {
+  more = "Duo,Friendship,Supernatural\nDuo,Steve Rogers/Tony Stark,Iron Man\n"
+  tag = each("Sam/Steve", "Sam", "Duo", "love and war", "Stucky")
+  (term, story) = (each("Romance", "Friendship"), tagged([tag], "M", ["SPN", "Iron Man"]))
+  expect fate(story, ["means,{tag},{term}"], more: more) == "Mature: Supernatural, Iron Man, {term}"
+}
+
+test "a row has to name an answer, one of the story's tags and an approved term's own name" {
+  story = tagged(["yay", " "], "")
+  expect fate(story, ["erase,yay,"]).starts_with(`line 2: "erase" isn't one of the answers: means,`)
+  expect fate(story, ["drop,nay,"]) == `line 2: the story has no tag "nay"`
+  expect fate(story, ["drop,-,"]) == `line 2: the story has no tag "-"`
+  expect fate(story, ["drop,Supernatural,"]) == `line 2: the story has no tag "Supernatural"`
+  expect fate(story, ["means,yay,snuggles"]) == `line 2: "snuggles" isn't an approved term`
+  expect fate(story, [each("means,yay, ", "means,,Fluff")])
+    == `line 2: "means" needs a tag and a term`
+  expect fate(story, [each("drop,yay,Fluff", "drop,,")])
+    == `line 2: "drop" needs a tag, and no term`
+}
+
+test "a tag can't be both dropped and given a meaning" {
+  rows = each(["drop,Yay,", "means,yay,Fluff"], ["means,Yay,Fluff", "drop,yay,"])
+  expect fate(tagged(["yay"]), rows)
+    == `line 3: "yay" can't have both "means" and "drop" (see line 2)`
+}
+
+test "a note tells of each meaning and each dropped tag" {
+  story = tagged(["cookies", "snuggles", "Gore", "tw: spiders", "Angst", "yay"], "R")
+  rows = [
+    "means,R,Mature",
+    "means,cookies,Baking",
+    "means,gore,Gore",
+    "means,gore,Torture",
+    "drop,tw: spiders,",
+    "drop,angst,",
+  ]
+
+  expect note_on(story, rows, 4) == """
+    "Title" (id 1) was exported.
+      Rating: Mature
+      Tags: Supernatural; Fluff; Gore; Torture
+      Changed:
+        - The rating "R" → Mature (your answer)
+        - "SPN" → Supernatural
+        - "cookies" → Fluff (broader than Baking, to make room) (your answer)
+        - "snuggles" → Fluff (broader than Cuddling, to make room)
+        - "Gore" → Gore (your answer)
+        - "Gore" → Torture (your answer)
+      Removed:
+        - "tw: spiders" was dropped (your answer)
+        - "Angst" was dropped (your answer)
+        - "yay" matches no approved tag.
+    """
+}
