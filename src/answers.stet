@@ -13,12 +13,16 @@ pub type Line = Int
 // What an author says of one tag. It has no meanings if they dropped it.
 pub data TagAnswer { tag: Text, line: Line, meanings: Map<Term, Line> = Map() }
 
-// The answers about one story. `about_tags` is looked up by a tag's key.
-pub data Answers { about_tags: Map<Text, TagAnswer> = Map() }
+// The answers about one story.
+pub data Answers {
+  about_tags: Map<Text, TagAnswer> = Map(),  // This is looked up by a tag's key.
+  added: Set<Term> = Set(),
+}
 
 table Verb | word: Str | takes_tag: Bool | takes_term: Bool | needs: Str {
   means    | "means"   | true            | true             | "a tag and a term"
   drop     | "drop"    | true            | false            | "a tag, and no term"
+  add      | "add"     | false           | true             | "a term, and no tag"
 }
 
 data Row { id: Text, answer: Text, tag: Text, term: Text }
@@ -41,6 +45,7 @@ pub fn parse(text: Str, vocabulary: Vocabulary, stories: [Story]) -> Map<Text, A
     match verb_of(line, row) {
       :means => answers.record_for_tag(line, row.tag, vocabulary.listed_term(line, row.term))
       :drop => answers.record_for_tag(line, row.tag, none)
+      :add => answers.added.add(vocabulary.listed_term(line, row.term))
     }
   }
 

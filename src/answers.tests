@@ -162,3 +162,49 @@ test "a note tells of each meaning and each dropped tag" {
         - "yay" matches no approved tag.
     """
 }
+
+test "an added rating counts if it's the highest, and a mention is compared with it" {
+  expect fate(tagged(["Fluff"], ""), ["add,,Teen And Up"], 2) == "Teen And Up: Supernatural, Fluff"
+  later: List<Text> = ["NC-17 in later chapters"]
+  expect fate(tagged(later, "T"), ["add,,Explicit"], 2) == "Explicit: Supernatural"
+  expect fate(tagged(later, each("T", "")), ["add,,Mature"], 2) == "held: unclear_tag"
+  expect fate(tagged(later, "E"), ["add,,General Audiences"], 2) == "Explicit: Supernatural"
+}
+
+test "an added rating doesn't settle an unclear one" {
+  expect fate(tagged([], "R"), ["add,,Mature"], 2) == "held: unclear_tag"
+  expect fate(tagged([], "R"), ["add,,Mature", "drop,R,"], 2) == "Mature: Supernatural"
+}
+
+test "an added term comes after the story's own, and counts once toward the limit" {
+  expect fate(tagged(["Angst"]), ["add,,Road Trip", "add,,gore"])
+    == "Mature: Supernatural, Angst, Road Trip, Gore"
+  expect fate(tagged(["Angst"]), ["add,,Road Trip"], 2) == "held: too_many_tags"
+  expect fate(tagged(["Angst"]), ["add,,Angst", "ADD,,angst"], 2) == "Mature: Supernatural, Angst"
+  expect fate(plain, [each("add,SPN,Angst", "add,,")]) == `line 2: "add" needs a term, and no tag`
+}
+
+test "an added fandom settles no nickname" {
+  expect fate(tagged(["Sam"], "M", []), ["add,,Supernatural"]) == "Mature: Supernatural"
+}
+
+test "an author can drop a friendship and add the romance" {
+  expect fate(tagged(["Cas & Dean"]), ["add,,Castiel/Dean Winchester", "drop,cas&dean,"])
+    == "Mature: Supernatural, Castiel/Dean Winchester"
+}
+
+test "a note tells of each added term that the story didn't have" {
+  rows = ["add,,Angst", "add,,Baking", "add,,Gore", "add,,Explicit", "add,,General Audiences"]
+  expect note_on(tagged(["Angst", "Cuddling"], "Mature", []), rows, 3) == """
+    "Title" (id 1) was exported.
+      Rating: Explicit
+      Tags: Angst; Fluff; Gore
+      Changed:
+        - The rating "Mature" → Explicit (raised from Mature, since the highest rating counts)
+        - "Cuddling" → Fluff (broader than Cuddling, to make room)
+        - Added Baking → Fluff (broader than Baking, to make room) (your answer)
+        - Added Gore (your answer)
+        - Added the rating Explicit (your answer)
+        - Added the rating General Audiences → Explicit (raised from General Audiences, since the highest rating counts) (your answer)
+    """
+}

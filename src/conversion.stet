@@ -13,6 +13,7 @@ pub type Limit = Int where it >= 1
 pub data Conversion {
   story: Story,
   readings: List<Reading>,
+  added: List<Term>,
   broadening: Broadening,
   highest_rating: Term?,
   tags: List<Term>,
@@ -183,8 +184,10 @@ pub fn convert(
     }
   }
 
-  highest_rating = highest_rating_in(readings)
-  narrow_tags = tags_in(readings)
+  added = answers.added.keys()
+  all_terms = terms_in(readings) + added
+  highest_rating = highest_rating_in(all_terms)
+  narrow_tags = tags_in(all_terms)
   broadening = Broadening.to_fit(vocabulary.hierarchy, narrow_tags, limit)
   tags = broadening.apply_to_all(narrow_tags)
 
@@ -199,7 +202,7 @@ pub fn convert(
     :held(obstacles)
   }
 
-  Conversion { story, readings, broadening, highest_rating, tags, outcome }
+  Conversion { story, readings, added, broadening, highest_rating, tags, outcome }
 }
 
 pub fn convert_all(
@@ -220,30 +223,21 @@ pub fn convert_all(
   })
 }
 
-fn highest_rating_in(tag_readings: [Reading]) -> Term? {
-  claim if result is some(rating) {
-    is_rated_at_least(tag_readings, rating)
-      and any reading in tag_readings { reading.terms().has(rating) }
+fn highest_rating_in(all_terms: [Term]) -> Term? {
+  claim if result is some(rating) { rating.kind is :rating and all_terms.has(rating) }
+  claim every term in all_terms {
+    term.kind is not :rating or (result is some(rating) and term.level <= rating.level)
   }
 
-  claim if result is none {
-    every reading in tag_readings { not readings.stands_for(reading.meaning, :rating) }
-  }
-
-  terms_in(tag_readings).filter(term => term.kind is :rating).max_by(term => term.level)
+  all_terms.filter(term => term.kind is :rating).max_by(term => term.level)
 }
 
 // Returns each term that isn't a rating once, in the author's order.
-fn tags_in(tag_readings: [Reading]) -> List<Term> {
-  claim every reading in tag_readings {
-    every term in reading.terms() { term.kind is :rating or result.has(term) }
-  }
+fn tags_in(all_terms: [Term]) -> List<Term> {
+  claim every term in all_terms { term.kind is :rating or result.has(term) }
+  claim every tag in result { tag.kind is not :rating and all_terms.has(tag) }
 
-  claim every tag in result {
-    tag.kind is not :rating and any reading in tag_readings { reading.terms().has(tag) }
-  }
-
-  terms.distinct(terms_in(tag_readings).filter(term => term.kind is not :rating))
+  terms.distinct(all_terms.filter(term => term.kind is not :rating))
 }
 
 fn terms_in(tag_readings: [Reading]) -> List<Term> {
@@ -258,7 +252,7 @@ fn terms_in(tag_readings: [Reading]) -> List<Term> {
   tag_readings.flat_map(reading => reading.terms())
 }
 
-// Returns what the story has in place of a term that one of its tags stands for.
+// Returns what the story has in place of a term that one of its tags stands for, or that was added.
 pub fn Conversion.final_form(self, term: Term) -> Term {
   if term.kind is :rating and @highest_rating is some(rating) { return rating }
   @broadening.apply(term)

@@ -55,6 +55,7 @@ fn greeting(author: Str, limit: Limit) -> Text {
 fn story_lines(conversion: Conversion, limit: Limit) -> List<Text> {
   heading = "\"{conversion.story.title}\" (id {conversion.story.id})"
   changes = conversion.readings.flat_map(reading => changes_to(reading, conversion))
+    + new_terms(conversion).map(term => addition(term, conversion))
   removals = conversion.readings
     .filter(reading => not reading.holds_story(conversion.highest_rating))
     .filter_map(reading => problem_with(reading, conversion))
@@ -101,6 +102,20 @@ fn changes_to(reading: Reading, conversion: Conversion) -> List<Text> {
     if reading.answer is not none { return "{line} {your_answer}" }
     if final.name == reading.written and not is_moved { none } else { line }
   })
+}
+
+// Returns the added terms that the story's own tags don't stand for.
+fn new_terms(conversion: Conversion) -> List<Term> {
+  if conversion.added.is_empty() { return [] }
+  had = Set.of(conversion.readings.flat_map(reading => reading.terms()))
+  conversion.added.filter(term => not had.has(term))
+}
+
+fn addition(term: Term, conversion: Conversion) -> Text {
+  final = conversion.final_form(term)
+  prefix = if term.kind is :rating { "the rating " } else { "" }
+  change = if final == term { "" } else { " → {final.name}{reason_for(term, final)}" }
+  "Added {prefix}{term.name}{change} {your_answer}"
 }
 
 fn reason_for(term: Term, final: Term) -> Text {
