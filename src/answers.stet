@@ -4,7 +4,7 @@ import ./csv_rows { Mistake, read_rows }
 import ./readings { Reading }
 import ./spelling
 import ./stories { Story }
-import ./terms { Term }
+import ./terms { Hierarchy, Term }
 import ./vocabulary { Vocabulary }
 
 // The first line that gives an answer, for the message if it turns out to be a mistake.
@@ -17,12 +17,14 @@ pub data TagAnswer { tag: Text, line: Line, meanings: Map<Term, Line> = Map() }
 pub data Answers {
   about_tags: Map<Text, TagAnswer> = Map(),  // This is looked up by a tag's key.
   added: Set<Term> = Set(),
+  given_up: Map<Term, Line> = Map(),
 }
 
 table Verb | word: Str | takes_tag: Bool | takes_term: Bool | needs: Str {
   means    | "means"   | true            | true             | "a tag and a term"
   drop     | "drop"    | true            | false            | "a tag, and no term"
   add      | "add"     | false           | true             | "a term, and no tag"
+  give_up  | "give up" | false           | true             | "a term, and no tag"
 }
 
 data Row { id: Text, answer: Text, tag: Text, term: Text }
@@ -46,6 +48,7 @@ pub fn parse(text: Str, vocabulary: Vocabulary, stories: [Story]) -> Map<Text, A
       :means => answers.record_for_tag(line, row.tag, vocabulary.listed_term(line, row.term))
       :drop => answers.record_for_tag(line, row.tag, none)
       :add => answers.added.add(vocabulary.listed_term(line, row.term))
+      :give_up => _ = answers.given_up.get_or_insert(vocabulary.listed_term(line, row.term), line)
     }
   }
 
@@ -111,4 +114,24 @@ fn Answers.applied_to(self, reading: Reading) -> Reading {
       }
     }
   }
+}
+
+// Returns those of a story's terms that are at or below one that's given up.
+pub fn Answers.given_up_among(self, hierarchy: Hierarchy, all_terms: [Term]) -> Set<Term> {
+  if @given_up.is_empty() { return Set() }
+  in_reach = Set.of(all_terms.flat_map(term => hierarchy.at_or_above(term)))
+  for term, line in @given_up {
+    if term.kind.protects_readers() {
+      fail Mistake {
+        line,
+        message: "\"{term.name}\" is a {term.kind.name}, so it can't be given up",
+      }
+    }
+
+    if not in_reach.has(term) {
+      fail Mistake { line, message: "giving up \"{term.name}\" removes nothing from the story" }
+    }
+  }
+
+  Set.of(all_terms.filter(term => hierarchy.at_or_above(term).any(broad => @given_up.has(broad))))
 }

@@ -208,3 +208,49 @@ test "a note tells of each added term that the story didn't have" {
         - Added the rating General Audiences → Explicit (raised from General Audiences, since the highest rating counts) (your answer)
     """
 }
+
+test "giving up a term removes all that's at or below it, and nothing else" {
+  story = tagged(["Baking", "snuggles", "Angst"])
+  expect fate(story, ["give up,,Fluff"], 2) == "Mature: Supernatural, Angst"
+  expect fate(story, ["give up,,Baking"], 2) == "held: too_many_tags"
+  expect fate(tagged(["fluff and angst"]), ["Give_Up,,Fluff"]) == "Mature: Supernatural, Angst"
+}
+
+test "terms are given up after the meanings and additions, whatever the rows' order" {
+  rows = ["give up,,Fluff", "give up,,Baking", "give up,,Fluff", "means,cookies,Baking"]
+  expect fate(tagged(["cookies", "Angst"]), rows, 2) == "Mature: Supernatural, Angst"
+  expect fate(plain, ["give up,,Fluff", "add,,Baking"]) == "Mature: Supernatural"
+}
+
+test "a fandom that's given up still settles nicknames" {
+  rows = ["give up,,Supernatural"]
+  expect fate(tagged(["Sam", "Angst"]), rows, 2) == "Mature: Sam Winchester, Angst"
+  expect fate(tagged(["Sam", "Angst", "Road Trip"]), rows, 2) == "held: too_many_tags"
+}
+
+test "giving up has to remove something, and not a warning or a rating" {
+  story = Story { ..tagged(["Fluff", "Angst"]), warnings: ["Torture"] }
+  expect fate(story, ["give up,,Baking"])
+    == `line 2: giving up "Baking" removes nothing from the story`
+  expect fate(story, ["give up,,Angst", "drop,Angst,"])
+    == `line 2: giving up "Angst" removes nothing from the story`
+  (term, kind) = each(("Violence", "warning"), ("Torture", "warning"), ("Mature", "rating"))
+  expect fate(story, ["give up,,{term}"], 2)
+    == "line 2: \"{term}\" is a {kind}, so it can't be given up"
+}
+
+test "a note lists what's given up as removed, and not as changed" {
+  story = tagged(["Baking", "fluff and angst", "cookies"], "", [])
+  expect note_on(story, ["give up,,Fluff", "add,,Holidays", "means,cookies,Baking"]) == """
+    "Title" (id 1) is HELD, and needs your help.
+      To settle:
+        - It needs an approved rating. Please choose one.
+      Would be changed:
+        - "fluff and angst" → Angst
+      Would be removed:
+        - "Baking" was given up (your answer)
+        - "fluff and angst", read as Fluff, was given up (your answer)
+        - "cookies", read as Baking, was given up (your answer)
+        - Holidays was added, and then given up (your answer)
+    """
+}

@@ -14,6 +14,7 @@ pub data Conversion {
   story: Story,
   readings: List<Reading>,
   added: List<Term>,
+  given_up: Set<Term>,  // The terms that `give up` removed.
   broadening: Broadening,
   highest_rating: Term?,
   tags: List<Term>,
@@ -187,7 +188,8 @@ pub fn convert(
   added = answers.added.keys()
   all_terms = terms_in(readings) + added
   highest_rating = highest_rating_in(all_terms)
-  narrow_tags = tags_in(all_terms)
+  given_up = answers.given_up_among(vocabulary.hierarchy, all_terms)
+  narrow_tags = tags_in(all_terms, given_up)
   broadening = Broadening.to_fit(vocabulary.hierarchy, narrow_tags, limit)
   tags = broadening.apply_to_all(narrow_tags)
 
@@ -202,7 +204,7 @@ pub fn convert(
     :held(obstacles)
   }
 
-  Conversion { story, readings, added, broadening, highest_rating, tags, outcome }
+  Conversion { story, readings, added, given_up, broadening, highest_rating, tags, outcome }
 }
 
 pub fn convert_all(
@@ -232,12 +234,17 @@ fn highest_rating_in(all_terms: [Term]) -> Term? {
   all_terms.filter(term => term.kind is :rating).max_by(term => term.level)
 }
 
-// Returns each term that isn't a rating once, in the author's order.
-fn tags_in(all_terms: [Term]) -> List<Term> {
-  claim every term in all_terms { term.kind is :rating or result.has(term) }
-  claim every tag in result { tag.kind is not :rating and all_terms.has(tag) }
+// Returns each term that isn't a rating or given up, once and in the author's order.
+fn tags_in(all_terms: [Term], given_up: Set<Term>) -> List<Term> {
+  claim every term in all_terms {
+    term.kind is :rating or given_up.has(term) or result.has(term)
+  }
 
-  terms.distinct(all_terms.filter(term => term.kind is not :rating))
+  claim every tag in result {
+    tag.kind is not :rating and not given_up.has(tag) and all_terms.has(tag)
+  }
+
+  terms.distinct(all_terms.filter(term => term.kind is not :rating and not given_up.has(term)))
 }
 
 fn terms_in(tag_readings: [Reading]) -> List<Term> {

@@ -54,11 +54,13 @@ fn greeting(author: Str, limit: Limit) -> Text {
 
 fn story_lines(conversion: Conversion, limit: Limit) -> List<Text> {
   heading = "\"{conversion.story.title}\" (id {conversion.story.id})"
+  added = new_terms(conversion)
   changes = conversion.readings.flat_map(reading => changes_to(reading, conversion))
-    + new_terms(conversion).map(term => addition(term, conversion))
+    + added.filter_map(term => addition(term, conversion))
   removals = conversion.readings
-    .filter(reading => not reading.holds_story(conversion.highest_rating))
-    .filter_map(reading => problem_with(reading, conversion))
+      .filter(reading => not reading.holds_story(conversion.highest_rating))
+      .filter_map(reading => problem_with(reading, conversion))
+    + given_up(added, conversion)
 
   match conversion.outcome {
     :exported(rating) => {
@@ -95,6 +97,7 @@ fn subject(reading: Reading) -> Text {
 // Returns a line for each term of a tag, unless it has no answer and stays as it was written.
 fn changes_to(reading: Reading, conversion: Conversion) -> List<Text> {
   reading.terms().filter_map(term => {
+    if conversion.given_up.has(term) { return none }
     final = conversion.final_form(term)
     is_moved = term.kind is :rating and reading.field is not :rating
     prefix = if is_moved { "the rating " } else { "" }
@@ -111,11 +114,30 @@ fn new_terms(conversion: Conversion) -> List<Term> {
   conversion.added.filter(term => not had.has(term))
 }
 
-fn addition(term: Term, conversion: Conversion) -> Text {
+fn addition(term: Term, conversion: Conversion) -> Text? {
+  if conversion.given_up.has(term) { return none }
   final = conversion.final_form(term)
   prefix = if term.kind is :rating { "the rating " } else { "" }
   change = if final == term { "" } else { " → {final.name}{reason_for(term, final)}" }
   "Added {prefix}{term.name}{change} {your_answer}"
+}
+
+// Returns a line for each term that was given up, which says where it came from.
+fn given_up(added: [Term], conversion: Conversion) -> List<Text> {
+  if conversion.given_up.is_empty() { return [] }
+  var lines = List<Text>()
+  for reading in conversion.readings {
+    for term in reading.terms().filter(term => conversion.given_up.has(term)) {
+      read_as = if term.name == reading.written { "" } else { ", read as {term.name}," }
+      lines.push("{subject(reading)}{read_as} was given up {your_answer}")
+    }
+  }
+
+  for term in added.filter(term => conversion.given_up.has(term)) {
+    lines.push("{term.name} was added, and then given up {your_answer}")
+  }
+
+  lines
 }
 
 fn reason_for(term: Term, final: Term) -> Text {

@@ -78,3 +78,5 @@ pub fn Hierarchy.above(self, term: Term) -> List<Term> {
 
   chain
 }
+
+pub fn Hierarchy.at_or_above(self, term: Term) -> List<Term> { [term] + @above(term) }
