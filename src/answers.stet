@@ -18,6 +18,7 @@ pub data Answers {
   about_tags: Map<Text, TagAnswer> = Map(),  // This is looked up by a tag's key.
   added: Set<Term> = Set(),
   given_up: Map<Term, Line> = Map(),
+  kept: Map<Term, Line> = Map(),
 }
 
 table Verb | word: Str | takes_tag: Bool | takes_term: Bool | needs: Str {
@@ -25,6 +26,7 @@ table Verb | word: Str | takes_tag: Bool | takes_term: Bool | needs: Str {
   drop     | "drop"    | true            | false            | "a tag, and no term"
   add      | "add"     | false           | true             | "a term, and no tag"
   give_up  | "give up" | false           | true             | "a term, and no tag"
+  keep     | "keep"    | false           | true             | "a term, and no tag"
 }
 
 data Row { id: Text, answer: Text, tag: Text, term: Text }
@@ -49,6 +51,7 @@ pub fn parse(text: Str, vocabulary: Vocabulary, stories: [Story]) -> Map<Text, A
       :drop => answers.record_for_tag(line, row.tag, none)
       :add => answers.added.add(vocabulary.listed_term(line, row.term))
       :give_up => _ = answers.given_up.get_or_insert(vocabulary.listed_term(line, row.term), line)
+      :keep => _ = answers.kept.get_or_insert(vocabulary.listed_term(line, row.term), line)
     }
   }
 
@@ -134,4 +137,17 @@ pub fn Answers.given_up_among(self, hierarchy: Hierarchy, all_terms: [Term]) -> 
   }
 
   Set.of(all_terms.filter(term => hierarchy.at_or_above(term).any(broad => @given_up.has(broad))))
+}
+
+// Returns the kept terms, each of which has to be one of a story's tags or its rating.
+pub fn Answers.kept_among(self, tags: [Term], rating: Term?) -> Set<Term> {
+  if @kept.is_empty() { return Set() }
+  had = Set.of(tags)
+  for term, line in @kept {
+    if not had.has(term) and rating != term {
+      fail Mistake { line, message: "the story has no \"{term.name}\" to keep" }
+    }
+  }
+
+  Set.of(@kept.keys())
 }

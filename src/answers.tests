@@ -254,3 +254,55 @@ test "a note lists what's given up as removed, and not as changed" {
         - Holidays was added, and then given up (your answer)
     """
 }
+
+test "a kept term isn't replaced, so room is made elsewhere or the story is held" {
+  keep = ["keep,,Bucky Barnes/Steve Rogers"]
+  expect fate(tagged(["Stucky", "Baking", "Cuddling"], "M", ["MCU"]), keep, 3)
+    == "Mature: Marvel Cinematic Universe, Bucky Barnes/Steve Rogers, Fluff"
+  crowded = tagged(["Stucky", "Steve/Tony", "Angst"], "M", ["MCU"])
+  expect fate(crowded, keep, 3) == "held: too_many_tags"
+  expect fate(crowded, [], 3) == "Mature: Marvel Cinematic Universe, Romance, Angst"
+}
+
+test "a kept term can stand beside its broader term" {
+  story = tagged(["Baking", "Cuddling", "Christmas"])
+  expect fate(story, ["keep,,Baking"], 3) == "Mature: Supernatural, Baking, Fluff"
+  expect fate(story, ["keep,,Baking", "keep,,Cuddling"], 3) == "held: too_many_tags"
+}
+
+test "narrower tags can merge into a kept term, and then free no more room above it" {
+  keep = ["keep,,Modern Setting"]
+  expect fate(tagged(["Modern Setting", "coffeeshop", "College AU", "Angst"]), keep, 3)
+    == "Mature: Supernatural, Modern Setting, Angst"
+  story = tagged(["Baking", "Cuddling", "Holidays", "Modern Setting", "coffeeshop", "Royalty AU"])
+  expect fate(story, keep, 5)
+    == "Mature: Supernatural, Fluff, Modern Setting, Coffee Shop AU, Royalty AU"
+  expect fate(story, keep, 4) == "Mature: Supernatural, Fluff, Modern Setting, Royalty AU"
+}
+
+test "a term can be kept only if the story has it after the other answers" {
+  story = tagged(["Baking", "Cuddling", "Gore", "cookies"], "T")
+  rows = ["keep,,Angst", "keep,,Holidays", "keep,,Gore", "keep,,Mature", "keep,,Gore"]
+  expect fate(story, rows + ["add,,Angst", "means,cookies,Holidays", "add,,Mature"], 5)
+    == "Mature: Supernatural, Fluff, Gore, Holidays, Angst"
+
+  (term, other) = each(
+    ("Fluff", "add,,Angst"),
+    ("Baking", "give up,,Fluff"),
+    ("Baking", "drop,baking,"),
+    ("Baking", "means,baking,Fluff"),
+    ("Teen And Up", "add,,Mature"),
+  )
+
+  expect fate(story, ["keep,,{term}", other], 3) == "line 2: the story has no \"{term}\" to keep"
+}
+
+test "a note names the kept terms of a story that doesn't fit" {
+  story = tagged(["Baking", "Cuddling", "Holidays"], "Mature", [])
+  expect note_on(story, ["keep,,Baking", "keep,,Cuddling"], 2) == """
+    "Title" (id 1) is HELD, and needs your help.
+      To settle:
+        - Even with broader tags it has 3. Please give up 1 of these: Baking; Cuddling; Holidays
+        - You asked to keep these as they are: Baking; Cuddling (your answer)
+    """
+}

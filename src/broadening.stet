@@ -26,7 +26,7 @@ pub fn Broadening.apply_to_all(self, tags: [Term]) -> List<Term> {
   terms.distinct(tags.map(tag => @apply(tag)))
 }
 
-// All of a story's tags that are at or below one term.
+// All of a story's tags that are at or below one term, apart from kept ones that are below it.
 type Cluster {
   broad: Term,
   members: List<Term>,
@@ -50,8 +50,13 @@ fn Cluster.add(edit self, tag: Term, steps: Int) {
 data Merge { cluster: read Cluster, places: Int }
 
 // Chooses replacements that bring these distinct tags within the limit. If none can, it returns
-// those that come closest.
-pub fn Broadening.to_fit(hierarchy: Hierarchy, tags: [Term], limit: Int) -> Broadening {
+// those that come closest. A tag that's kept isn't replaced.
+pub fn Broadening.to_fit(
+  hierarchy: Hierarchy,
+  tags: [Term],
+  kept: Set<Term>,
+  limit: Int,
+) -> Broadening {
   claim every tag: Term { hierarchy.is_within(tag, result.apply(tag)) }
   claim if tags.size <= limit {
     every tag: Term { result.apply(tag) == tag }
@@ -59,13 +64,13 @@ pub fn Broadening.to_fit(hierarchy: Hierarchy, tags: [Term], limit: Int) -> Broa
 
   var broadening = Broadening { replacements: Map() }
   if tags.size <= limit { return broadening }
-  clusters = clusters_of(hierarchy, tags)
-  merges = plan_merges(clusters, tags.size - limit)
+  clusters = clusters_of(hierarchy, tags, kept)
+  merges = plan_merges(clusters, kept, tags.size - limit)
 
   // A large cluster can free more than was needed, so an earlier one may not have to go after all.
   var spare = limit - tags.size + merges.sum(merge => merge.places)
   for merge in reverse merges {
-    is_within_a_broader_one = broadening.replacements.has(merge.cluster.members[0])
+    is_within_a_broader_one = merge.cluster.members.any(tag => broadening.replacements.has(tag))
     if is_within_a_broader_one { continue }
     if merge.places <= spare { spare -= merge.places } else { broadening.replace(merge.cluster) }
   }
@@ -83,7 +88,7 @@ fn Broadening.replace(edit self, cluster: Cluster) {
 
 // Returns the clusters, with those that lose the least detail first. So each comes after any that
 // are within it. Of two that tie, the one that the author listed later comes first.
-fn clusters_of(hierarchy: Hierarchy, tags: [Term]) -> List<Cluster> {
+fn clusters_of(hierarchy: Hierarchy, tags: [Term], kept: Set<Term>) -> List<Cluster> {
   claim every cluster in result { cluster.follows(hierarchy) }
 
   var clusters = Map<Term, Cluster>()
@@ -100,6 +105,7 @@ fn clusters_of(hierarchy: Hierarchy, tags: [Term]) -> List<Cluster> {
 
       prove can_replace(broad, tag)
       clusters.get_or_insert(broad, Cluster { broad, members: [], steps: 0 }).add(tag, steps)
+      if kept.has(tag) { break }
     }
   }
 
@@ -107,14 +113,17 @@ fn clusters_of(hierarchy: Hierarchy, tags: [Term]) -> List<Cluster> {
 }
 
 // Takes clusters in order until they free enough places, and skips any that would free none.
-fn plan_merges(clusters: [Cluster], places_needed: Int) -> List<Merge> {
+fn plan_merges(clusters: [Cluster], kept: Set<Term>, places_needed: Int) -> List<Merge> {
   claim every merge in result { clusters.has(merge.cluster) }
 
   var merges = List<Merge>(), so_far = Broadening { replacements: Map() }, freed = 0
   for cluster in clusters {
     if freed >= places_needed { break }
-    places = so_far.apply_to_all(cluster.members).size - 1
-    if places == 0 { continue }
+
+    // Members that have merged into a narrower kept term have already freed their places.
+    forms = so_far.apply_to_all(cluster.members)
+    places = forms.count(form => form == cluster.broad or not kept.has(form)) - 1
+    if places <= 0 { continue }
     so_far.replace(cluster)
     merges.push(Merge { cluster, places })
     freed += places

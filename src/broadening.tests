@@ -1,4 +1,5 @@
 // These tests compare a broadening with a search of every way to broaden the same tags.
+import arrays
 import ./terms { Kind }
 
 const term_count = 8
@@ -9,7 +10,7 @@ type Position = Int where 0 <= it < term_count
 data Node { parent: Position, is_other_kind: Bool }
 
 // Most terms are of one kind, so that their trees are deep.
-data World { nodes: [Node; term_count], main_kind: Kind, other_kind: Kind }
+data World { nodes: [Node; term_count], main_kind: Kind, other_kind: Kind, kept: List<Int> }
 
 fn World.term(self, at: Int) -> Term {
   kind = if @nodes[at].is_other_kind and at >= 5 { @other_kind } else { @main_kind }
@@ -23,8 +24,12 @@ fn World.parent(self, at: Int) -> Int? {
 
 // Returns everything that a tag may become, starting with itself.
 fn World.choices(self, at: Int) -> List<Int> {
-  if @term(at).kind is :warning | :rating { return [at] }
-  [at] + @choices(@parent(at) else return [at])
+  if @term(at).kind is :warning | :rating or @kept.has(at) { return [at] }
+  @at_or_above(at)
+}
+
+fn World.at_or_above(self, at: Int) -> List<Int> {
+  [at] + @at_or_above(@parent(at) else return [at])
 }
 
 fn World.hierarchy(self) -> Hierarchy {
@@ -44,7 +49,8 @@ fn World.fewest(self, tags: [Int], chosen: Set<Int>) -> Int {
 }
 
 fn check_broadening(world: World, tags: [Int], limit: Int) {
-  broadening = Broadening.to_fit(world.hierarchy(), tags.map(at => world.term(at)), limit)
+  kept = Set.of(world.kept.map(at => world.term(at)))
+  broadening = Broadening.to_fit(world.hierarchy(), tags.map(at => world.term(at)), kept, limit)
   results = tags.map(at => broadening.apply(world.term(at)).name.to_int() else panic("a number"))
   size = Set.of(results).size
   fewest = world.fewest(tags, Set())
@@ -74,6 +80,7 @@ test "tags are made to fit whenever they can be, and never without need" (
   nodes: [Node; term_count],
   other_kind: Kind,
   is_tagged: [Bool; term_count],
+  is_kept: [Bool; term_count],
   start: Position,
 ) {
   var tags = List<Int>()
@@ -82,7 +89,24 @@ test "tags are made to fit whenever they can be, and never without need" (
   }
 
   for main_kind in Kind.all {
-    world = World { nodes, main_kind, other_kind }
-    for limit in 1..=tags.size { check_broadening(world, tags, limit) }
+    for kept in [[], tags.filter(at => is_kept[at])] {
+      world = World { nodes, main_kind, other_kind, kept }
+      for limit in 1..=tags.size { check_broadening(world, tags, limit) }
+    }
+  }
+}
+
+// Random worlds seldom have a kept term with tags both below it and beside it.
+test "every choice of tags to have and to keep, in a tree of four levels" {
+  nodes = arrays.map([0, 0, 1, 2, 2, 1, 0, 0], parent => { Node { parent, is_other_kind: false } })
+
+  positions = List.filled_by(term_count, at => at)
+  for choice in 0..Int(3).pow(term_count) {
+    digits = positions.map(at => choice / Int(3).pow(at) % 3)
+    tags = positions.filter(at => digits[at] > 0)
+    kept = tags.filter(at => digits[at] == 2)
+    if kept.size > 2 { continue }
+    world = World { nodes, main_kind: :theme, other_kind: :theme, kept }
+    for limit in 1..tags.size { check_broadening(world, tags, limit) }
   }
 }

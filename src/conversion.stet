@@ -15,6 +15,7 @@ pub data Conversion {
   readings: List<Reading>,
   added: List<Term>,
   given_up: Set<Term>,  // The terms that `give up` removed.
+  kept: Set<Term>,
   broadening: Broadening,
   highest_rating: Term?,
   tags: List<Term>,
@@ -190,7 +191,8 @@ pub fn convert(
   highest_rating = highest_rating_in(all_terms)
   given_up = answers.given_up_among(vocabulary.hierarchy, all_terms)
   narrow_tags = tags_in(all_terms, given_up)
-  broadening = Broadening.to_fit(vocabulary.hierarchy, narrow_tags, limit)
+  kept = answers.kept_among(narrow_tags, highest_rating)
+  broadening = Broadening.to_fit(vocabulary.hierarchy, narrow_tags, kept, limit)
   tags = broadening.apply_to_all(narrow_tags)
 
   var obstacles = List<Obstacle>()
@@ -204,7 +206,7 @@ pub fn convert(
     :held(obstacles)
   }
 
-  Conversion { story, readings, added, given_up, broadening, highest_rating, tags, outcome }
+  Conversion { story, readings, added, given_up, kept, broadening, highest_rating, tags, outcome }
 }
 
 pub fn convert_all(

@@ -178,8 +178,13 @@ fn explain(obstacle: Obstacle, conversion: Conversion, limit: Limit) -> List<Tex
       .filter_map(reading => problem_with(reading, conversion))
       .map(problem => "{problem} Please say what you meant.")
     :no_rating => ["It needs an approved rating. Please choose one."]
-    :too_many_tags => [too_many_tags(conversion.tags, limit)]
+    :too_many_tags => [too_many_tags(conversion.tags, limit)] + kept_terms(conversion.kept)
   }
+}
+
+fn kept_terms(kept: Set<Term>) -> List<Text> {
+  if kept.is_empty() { return [] }
+  ["You asked to keep these as they are: {names(kept.keys(), "; ")} {your_answer}"]
 }
 
 fn too_many_tags(tags: [Term], limit: Limit) -> Text {
