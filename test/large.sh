@@ -29,3 +29,23 @@ BEGIN {
 [ "$(grep -c '"name": "Gore"' out/import.json)" = 20001 ]
 [ "$(ls out/notes | wc -l)" -eq 1000 ]
 awk '/"id":/ { tags = 0 } /"name":/ { if (++tags > 10) exit 1 }' out/import.json
+
+# Then with every kind of answer for each story, and with 30,000 for the last.
+awk 'BEGIN {
+  print "id,answer,tag,term"
+  for (i = 0; i < 20000; i++) {
+    print i ",means,nick " i ",Theme 19999\n" i ",drop,no beta,\n" i ",keep,,Theme 19999"
+    print i ",add,,Theme 19998\n" i ",give up,,Theme 19998"
+    print "20000,means,nick " i ",Theme " (19999 - i)
+    if (i >= 10000) print "20000,give up,,Theme " i
+  }
+  print "20000,keep,,Theme 9999"
+}' > answers.csv
+
+"$PROGRAM" stories.json --terms terms.csv --synonyms synonyms.csv --answers answers.csv \
+  --limit 10 --out answered > printed
+[ "$(cat printed)" = '20001 exported, 0 held' ]
+[ "$(grep -c '"name": "Gore"' answered/import.json)" = 20001 ]
+[ "$(grep -c '"name": "Theme 19999"' answered/import.json)" = 20000 ]
+[ "$(grep -c '"name": "Theme 19998"' answered/import.json)" = 0 ]
+awk '/"id":/ { tags = 0 } /"name":/ { if (++tags > 10) exit 1 }' answered/import.json
