@@ -36,6 +36,7 @@ Row is csv.Csv
 // Returns the answers by their story's id. A mistake that depends on the story's tags isn't found
 // until the answers are applied.
 pub fn parse(text: Str, vocabulary: Vocabulary, stories: [Story]) -> Map<Text, Answers> {
+  check_header(text)
   ids = Set.of(stories.map(story => copy story.id))
   var by_id = Map<Text, Answers>()
 
@@ -56,6 +57,14 @@ pub fn parse(text: Str, vocabulary: Vocabulary, stories: [Story]) -> Map<Text, A
   }
 
   by_id
+}
+
+// A lone answer with no header would otherwise be taken for one, and be ignored.
+fn check_header(text: Str) {
+  names = csv.named_reader(text, ',').names
+  if not names.is_empty() and not ["id", "answer", "tag", "term"].all(name => names.has(name)) {
+    fail Mistake { line: 1, message: "the header needs the columns id, answer, tag and term" }
+  }
 }
 
 // Returns the kind of answer that a row gives, if it has just the cells for that.

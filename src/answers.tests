@@ -128,6 +128,14 @@ test "a row has to name an answer, one of the story's tags and an approved term'
     == `line 2: "drop" needs a tag, and no term`
 }
 
+test "a file may have no answers, but an answer needs a header" {
+  vocabulary = samples.example_vocabulary()
+  expect parse(each("", "id,answer,tag,term\n,,,\n"), vocabulary, [plain]).is_empty()
+  expect parse(each("1,keep,,Supernatural\n", "id,answer,tag\n1,drop,SPN\n"), vocabulary, [
+    plain,
+  ]) fails Mistake { line: 1, .. }
+}
+
 test "a tag can't be both dropped and given a meaning" {
   rows = each(["drop,Yay,", "means,yay,Fluff"], ["means,Yay,Fluff", "drop,yay,"])
   expect fate(tagged(["yay"]), rows)
