@@ -5,6 +5,7 @@ import ./csv_rows
 import ./drafts { Draft, Written, forms_of, listed }
 import ./notes
 import ./samples
+import ./vocabulary { Vocabulary }
 
 table Verb | word: Str {
   means    | "means"
@@ -143,34 +144,36 @@ fn Model.check_note(self, note: Str, limit: Int) {
   }
 }
 
-type Replies = List<Reply> where it.size <= 8
-type SmallLimit = Int where 1 <= it <= 9
+fn Model.run(self, vocabulary: Vocabulary, limit: conversion.Limit) -> List<Conversion> {
+  all_stories = [@draft.story(1)]
+  text =
+    "id,answer,tag,term\n" + @rows.map(row => "1,{row.verb.word},{row.tag},{row.term}\n").join("")
+  by_id = answers.parse(text, vocabulary, all_stories)
+  conversion.convert_all(vocabulary, all_stories, limit, by_id)
+}
 
-test "answers are refused or applied as the model says" (
-  draft: Draft,
-  replies: Replies,
-  limit: SmallLimit,
-) {
+type Replies = List<Reply> where it.size <= 8
+
+test "answers are refused or applied as the model says" (draft: Draft, replies: Replies) {
   vocabulary = samples.example_vocabulary()
-  story = draft.story(1)
 
   // Each reply goes before the earlier ones. It's left out again if it was refused, since a long
   // list would otherwise seldom be free of mistakes.
-  var accepted = List<Row>()
+  var accepted = Model { draft, rows: [] }
   for reply in replies {
-    model = Model { draft, rows: [reply.row(draft)] + accepted }
-    text = "id,answer,tag,term\n"
-      + model.rows.map(row => "1,{row.verb.word},{row.tag},{row.term}\n").join("")
-    all_done = {
-      conversion.convert_all(vocabulary, [story], limit, answers.parse(text, vocabulary, [story]))
-    } catch csv_rows.Mistake(mistake) {
+    model = Model { draft, rows: [reply.row(draft)] + accepted.rows }
+    _ = model.run(vocabulary, 1) catch csv_rows.Mistake(mistake) {
       expect model.is_mistake(model.rows[mistake.line - 2])
       continue
     }
 
     expect not model.rows.any(row => model.is_mistake(row))
-    model.check_export(all_done[0], limit)
-    model.check_note(notes.write_all(all_done, limit)[0].text, limit)
-    accepted = model.rows
+    accepted = model
+  }
+
+  for limit in 1..=accepted.tags().size + 1 {
+    conversions = accepted.run(vocabulary, limit)
+    accepted.check_export(conversions[0], limit)
+    accepted.check_note(notes.write_all(conversions, limit)[0].text, limit)
   }
 }
