@@ -21,6 +21,27 @@ pub data Answers {
   kept: Map<Term, Line> = Map(),
 }
 
+pub spec fn Answers.is_empty(self) -> Bool {
+  @about_tags.is_empty() and @added.is_empty() and @given_up.is_empty() and @kept.is_empty()
+}
+
+// Whether each term that these answers can give a story is approved.
+pub spec fn Answers.are_approved(self, vocabulary: Vocabulary) -> Bool {
+  (every term in @added { vocabulary.approves(term) }) and every _, answer in @about_tags {
+    every term, _ in answer.meanings { vocabulary.approves(term) }
+  }
+}
+
+// Whether a reading has just the answer that was given for its tag, or none if none was.
+pub spec fn Answers.agree_with(self, reading: Reading) -> Bool {
+  answer = @about_tags.get(spelling.key(reading.written)) else return reading.answer is none
+  reading.answer is some(terms) and terms == answer.meanings.keys()
+}
+
+pub spec fn Answers.give_up(self, hierarchy: Hierarchy, term: Term) -> Bool {
+  any broad, _ in @given_up { hierarchy.is_within(term, broad) }
+}
+
 table Verb | word: Str | takes_tag: Bool | takes_term: Bool | needs: Str {
   means    | "means"   | true            | true             | "a tag and a term"
   drop     | "drop"    | true            | false            | "a tag, and no term"
@@ -36,6 +57,10 @@ Row is csv.Csv
 // Returns the answers by their story's id. A mistake that depends on the story's tags isn't found
 // until the answers are applied.
 pub fn parse(text: Str, vocabulary: Vocabulary, stories: [Story]) -> Map<Text, Answers> {
+  claim if succeeds {
+    every _, answers in result { answers.are_approved(vocabulary) }
+  }
+
   check_header(text)
   ids = Set.of(stories.map(story => copy story.id))
   var by_id = Map<Text, Answers>()
@@ -99,6 +124,14 @@ fn Answers.record_for_tag(edit self, line: Line, tag: Str, meaning: Term?) {
 
 // Returns a story's readings with what `means` and `drop` say of them.
 pub fn Answers.apply_to(self, take tag_readings: List<Reading>) -> List<Reading> {
+  proved require every reading in tag_readings { reading.answer is none }
+  claim if @about_tags.is_empty() { succeeds }
+  claim if succeeds {
+    result.size == tag_readings.size and every at, reading in result {
+      reading.is_read_like(tag_readings[at]) and @agree_with(reading)
+    }
+  }
+
   if @about_tags.is_empty() { return tag_readings }
   keys = Set.of(tag_readings.map(reading => spelling.key(reading.written)))
   for key, answer in @about_tags {
@@ -111,6 +144,9 @@ pub fn Answers.apply_to(self, take tag_readings: List<Reading>) -> List<Reading>
 }
 
 fn Answers.applied_to(self, reading: Reading) -> Reading {
+  proved require reading.answer is none
+  claim if succeeds { result.is_read_like(reading) and @agree_with(result) }
+
   answer = @about_tags.get(spelling.key(reading.written)) else return reading
   reading.answered(answer.meanings.keys()) catch refusal {
     fail match refusal {
@@ -130,6 +166,15 @@ fn Answers.applied_to(self, reading: Reading) -> Reading {
 
 // Returns those of a story's terms that are at or below one that's given up.
 pub fn Answers.given_up_among(self, hierarchy: Hierarchy, all_terms: [Term]) -> Set<Term> {
+  claim if @given_up.is_empty() { succeeds }
+  claim if succeeds {
+    every term in all_terms { result.has(term) == @give_up(hierarchy, term) }
+  }
+
+  claim if succeeds {
+    every term in result { term.kind is not :warning | :rating }
+  }
+
   if @given_up.is_empty() { return Set() }
   in_reach = Set.of(all_terms.flat_map(term => hierarchy.at_or_above(term)))
   for term, line in @given_up {
@@ -150,6 +195,11 @@ pub fn Answers.given_up_among(self, hierarchy: Hierarchy, all_terms: [Term]) -> 
 
 // Returns the kept terms, each of which has to be one of a story's tags or its rating.
 pub fn Answers.kept_among(self, tags: [Term], rating: Term?) -> Set<Term> {
+  claim succeeds == every term, _ in @kept { tags.has(term) or rating == term }
+  claim if succeeds {
+    every term: Term { result.has(term) == @kept.has(term) }
+  }
+
   if @kept.is_empty() { return Set() }
   had = Set.of(tags)
   for term, line in @kept {

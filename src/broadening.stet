@@ -34,8 +34,10 @@ type Cluster {
 }
   claim every member in @members { can_replace(@broad, member) }
 
-spec fn Cluster.follows(self, hierarchy: Hierarchy) -> Bool {
-  every member in @members { hierarchy.is_within(member, @broad) }
+spec fn Cluster.follows(self, hierarchy: Hierarchy, kept: Set<Term>) -> Bool {
+  every member in @members {
+    hierarchy.is_within(member, @broad) and (member == @broad or not kept.has(member))
+  }
 }
 
 fn Cluster.add(edit self, tag: Term, steps: Int) {
@@ -58,6 +60,7 @@ pub fn Broadening.to_fit(
   limit: Int,
 ) -> Broadening {
   claim every tag: Term { hierarchy.is_within(tag, result.apply(tag)) }
+  claim every tag in kept { result.apply(tag) == tag }
   claim if tags.size <= limit {
     every tag: Term { result.apply(tag) == tag }
   }
@@ -89,19 +92,21 @@ fn Broadening.replace(edit self, cluster: Cluster) {
 // Returns the clusters, with those that lose the least detail first. So each comes after any that
 // are within it. Of two that tie, the one that the author listed later comes first.
 fn clusters_of(hierarchy: Hierarchy, tags: [Term], kept: Set<Term>) -> List<Cluster> {
-  claim every cluster in result { cluster.follows(hierarchy) }
+  claim every cluster in result { cluster.follows(hierarchy, kept) }
 
   var clusters = Map<Term, Cluster>()
   for tag in tags {
     invariant every term, cluster in clusters {
-      cluster.broad == term and cluster.follows(hierarchy)
+      cluster.broad == term and cluster.follows(hierarchy, kept)
     }
 
     if tag.kind.protects_readers() { continue }
     for steps, broad in [tag] + hierarchy.above(tag) {
       invariant every term, cluster in clusters {
-        cluster.broad == term and cluster.follows(hierarchy)
+        cluster.broad == term and cluster.follows(hierarchy, kept)
       }
+
+      invariant steps == 0 or not kept.has(tag)
 
       prove can_replace(broad, tag)
       clusters.get_or_insert(broad, Cluster { broad, members: [], steps: 0 }).add(tag, steps)

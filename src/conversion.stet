@@ -26,20 +26,25 @@ pub type Outcome = exported(rating: Term) | held(List<Obstacle>)
 
 pub type Obstacle = unclear_tag | no_rating | too_many_tags
 
-spec fn keeps_warnings(tag_readings: [Reading], tags: [Term]) -> Bool {
-  every reading in tag_readings {
-    every term in reading.terms() { term.kind is not :warning or tags.has(term) }
+// Whether one of the story's tags stands for a term, after any answer about it, or it was added.
+spec fn Conversion.asks_for(self, term: Term) -> Bool {
+  @added.has(term) or any reading in @readings { reading.terms().has(term) }
+}
+
+// Whether these tags and this rating give readers what a term does, if it's a warning or a rating.
+spec fn protects(tags: [Term], rating: Term, term: Term) -> Bool {
+  (term.kind is not :warning or tags.has(term))
+    and (term.kind is not :rating or term.level <= rating.level)
+}
+
+spec fn Conversion.is_rated_at_least(self, rating: Term) -> Bool {
+  rating.kind is :rating and every term: Term {
+    if @asks_for(term) and term.kind is :rating { term.level <= rating.level }
   }
 }
 
-spec fn is_rated_at_least(tag_readings: [Reading], rating: Term) -> Bool {
-  rating.kind is :rating and every reading in tag_readings {
-    every term in reading.terms() { term.kind is not :rating or term.level <= rating.level }
-  }
-}
-
-// Whether a tag can be carried over or removed with no doubt about a warning or a rating.
-spec fn is_settled(reading: Reading) -> Bool {
+// Whether a tag, as it's written, leaves no doubt about a warning or a rating.
+spec fn is_clear(reading: Reading) -> Bool {
   match reading.meaning {
     :unclear_warning | :unclear_rating => false
     :ambiguous(candidates) => every term in candidates { term.kind is not :warning | :rating }
@@ -47,9 +52,11 @@ spec fn is_settled(reading: Reading) -> Bool {
   }
 }
 
-// Whether a tag matches nothing, and mentions a rating that's higher than this one.
+spec fn is_settled(reading: Reading) -> Bool { is_clear(reading) or reading.answer is not none }
+
+// Whether a tag matches nothing, has no answer, and mentions a rating that's higher than this one.
 spec fn hides_rating(vocabulary: Vocabulary, story: Story, reading: Reading, rating: Term) -> Bool {
-  reading.meaning is :unknown and any higher: Term {
+  reading.meaning is :unknown and reading.answer is none and any higher: Term {
     fidelity.mentions(vocabulary, setting_of(vocabulary, story), reading.written, higher)
       and higher.level > rating.level
   }
@@ -59,8 +66,14 @@ spec fn can_become(vocabulary: Vocabulary, term: Term, tag: Term) -> Bool {
   tag.kind == term.kind and vocabulary.hierarchy.is_within(term, tag)
 }
 
-spec fn is_source(vocabulary: Vocabulary, reading: Reading, tag: Term) -> Bool {
-  any term in reading.terms() { can_become(vocabulary, term, tag) }
+// Whether a tag gives reason to export this romance, by its answer or else as it's written.
+spec fn is_romantic(vocabulary: Vocabulary, story: Story, reading: Reading, romance: Term) -> Bool {
+  if reading.answer is not none {
+    return not readings.is_friendship_tag(reading.written, reading.meaning)
+  }
+
+  key = spelling.key(reading.written)
+  fidelity.asks_for_romance(vocabulary, setting_of(vocabulary, story), key, romance)
 }
 
 // Fails if one of the answers is a mistake.
@@ -70,6 +83,8 @@ pub fn convert(
   limit: Limit,
   answers: Answers = Answers {},
 ) -> Conversion {
+  proved require answers.are_approved(vocabulary)
+  claim if answers.is_empty() { succeeds }
   claim if succeeds {
     result.story == story and readings.covers_story(result.readings, story)
   }
@@ -86,22 +101,37 @@ pub fn convert(
     }
   }
 
+  // Tags are answered for, and terms are added, just as the author said.
+  claim if succeeds {
+    (every reading in result.readings { answers.agree_with(reading) })
+      and every term: Term { result.added.has(term) == answers.added.has(term) }
+  }
+
   claim if succeeds and result.outcome is :exported(rating) {
     result.tags.size <= limit
-      and keeps_warnings(result.readings, result.tags)
-      and is_rated_at_least(result.readings, rating)
+      and (every term: Term {
+        if result.asks_for(term) { protects(result.tags, rating, term) }
+      })
       and every reading in result.readings { is_settled(reading) }
   }
 
+  // No answer takes away a warning or lowers a rating that the story has without answers.
+  claim if succeeds and result.outcome is :exported(rating) {
+    every reading in result.readings {
+      every term in reading.own_terms() { protects(result.tags, rating, term) }
+    }
+  }
+
   // However a tag is read, an exported story has each warning that the vocabulary lists for it
-  // in the story's fandoms, and a rating that's as high as any that it lists.
+  // in the story's fandoms, and a rating that's as high as any that it lists. Only if the tag is
+  // unclear can its author say otherwise.
   claim if succeeds and result.outcome is :exported(rating) {
     every reading in result.readings {
       fidelity.is_fandom(vocabulary, reading.field, spelling.key(reading.written))
+        or (reading.answer is not none and not is_clear(reading))
         or every term: Term {
           if vocabulary.lists(spelling.key(reading.written), setting_of(vocabulary, story), term) {
-            (term.kind is not :warning or result.tags.has(term))
-              and (term.kind is not :rating or term.level <= rating.level)
+            protects(result.tags, rating, term)
           }
         }
     }
@@ -112,7 +142,8 @@ pub fn convert(
     every reading in result.readings { not hides_rating(vocabulary, story, reading, rating) }
   }
 
-  // Nothing is made up. Each tag is approved, and comes from something that the author wrote.
+  // Nothing is made up. Each tag is approved, and comes from something that the author wrote or
+  // added, and didn't give up.
   claim if succeeds {
     every reading in result.readings {
       readings.written_in(story, reading.field).has(reading.written)
@@ -121,40 +152,37 @@ pub fn convert(
 
   claim if succeeds {
     every tag in result.tags {
-      vocabulary.approves(tag)
-        and tag.kind is not :rating
-        and any reading in result.readings { is_source(vocabulary, reading, tag) }
-    }
-  }
-
-  claim if succeeds and result.outcome is :exported(rating) {
-    vocabulary.approves(rating) and any reading in result.readings { reading.terms().has(rating) }
-  }
-
-  // Each romance comes from a tag that asks for it, or for a narrower one. So no friendship can
-  // become a romance, even in a story that has both.
-  claim if succeeds {
-    every tag in result.tags {
-      if tag.kind is :romance {
-        any reading in result.readings {
-          any term in reading.terms() {
-            can_become(vocabulary, term, tag)
-              and fidelity.asks_for_romance(
-                vocabulary,
-                setting_of(vocabulary, story),
-                spelling.key(reading.written),
-                term,
-              )
-          }
-        }
+      vocabulary.approves(tag) and tag.kind is not :rating and any term: Term {
+        result.asks_for(term)
+          and not answers.give_up(vocabulary.hierarchy, term)
+          and can_become(vocabulary, term, tag)
       }
     }
   }
 
-  // Every tag that stands for a term is still there, or one of its broader terms is in its place.
+  claim if succeeds and result.outcome is :exported(rating) {
+    vocabulary.approves(rating) and rating.kind is :rating and result.asks_for(rating)
+  }
+
+  // Each romance was added, or comes from a tag that asks for it, or for a narrower one. So no
+  // friendship can become a romance, even in a story that has both.
   claim if succeeds {
-    every reading in result.readings {
-      every term in reading.terms() {
+    every tag in result.tags {
+      if tag.kind is :romance {
+        (any term in result.added { can_become(vocabulary, term, tag) })
+          or any reading in result.readings {
+            any term in reading.terms() {
+              can_become(vocabulary, term, tag) and is_romantic(vocabulary, story, reading, term)
+            }
+          }
+      }
+    }
+  }
+
+  // Every term that isn't given up is still there, or one of its broader terms is in its place.
+  claim if succeeds {
+    every term: Term {
+      if result.asks_for(term) and not answers.give_up(vocabulary.hierarchy, term) {
         term.kind is :rating
           or (result.tags.has(result.final_form(term))
             and can_become(vocabulary, term, result.final_form(term)))
@@ -162,30 +190,22 @@ pub fn convert(
     }
   }
 
+  // A term that's kept is exported unchanged.
+  claim if succeeds and result.outcome is :exported(rating) {
+    every term, _ in answers.kept { result.tags.has(term) or term == rating }
+  }
+
   // A story isn't held without a reason.
   claim if succeeds and result.outcome is :held(_) {
     result.tags.size > limit
       or (any reading in result.readings { not is_settled(reading) })
       or (result.highest_rating is some(rating)
-        and is_rated_at_least(result.readings, rating)
+        and result.is_rated_at_least(rating)
         and any reading in result.readings { hides_rating(vocabulary, story, reading, rating) })
-      or (every reading in result.readings { not readings.stands_for(reading.meaning, :rating) })
+      or (every term: Term { term.kind is not :rating or not result.asks_for(term) })
   }
 
-  readings = answers.apply_to(readings.read_story(vocabulary, story))
-  prove every reading in readings {
-    every term in reading.terms() {
-      if term.kind is :romance {
-        fidelity.asks_for_romance(
-          vocabulary,
-          setting_of(vocabulary, story),
-          spelling.key(reading.written),
-          term,
-        )
-      }
-    }
-  }
-
+  readings = read_with_answers(vocabulary, story, answers)
   added = answers.added.keys()
   all_terms = terms_in(readings) + added
   highest_rating = highest_rating_in(all_terms)
@@ -215,6 +235,8 @@ pub fn convert_all(
   limit: Limit,
   answers_by_id: Map<Text, Answers>,
 ) -> List<Conversion> {
+  proved require every _, answers in answers_by_id { answers.are_approved(vocabulary) }
+  claim if answers_by_id.is_empty() { succeeds }
   claim if succeeds {
     result.size == stories.size and every at, story in stories {
       answers = answers_by_id.get(story.id) else Answers {}
@@ -225,6 +247,40 @@ pub fn convert_all(
   stories.map(story => {
     convert(vocabulary, story, limit, answers_by_id.get(story.id) else Answers {})
   })
+}
+
+fn read_with_answers(vocabulary: Vocabulary, story: Story, answers: Answers) -> List<Reading> {
+  proved require answers.are_approved(vocabulary)
+  claim if answers.is_empty() { succeeds }
+  claim if succeeds { readings.covers_story(result, story) }
+  claim if succeeds {
+    every reading in result {
+      setting = setting_of(vocabulary, story)
+      key = spelling.key(reading.written)
+      readings.written_in(story, reading.field).has(reading.written)
+        and fidelity.is_faithful(vocabulary, setting, reading.field, key, reading.meaning)
+        and readings.has_right_mention(vocabulary, setting, reading)
+        and answers.agree_with(reading)
+    }
+  }
+
+  claim if succeeds {
+    every reading in result {
+      every term in reading.terms() {
+        vocabulary.approves(term)
+          and (term.kind is not :romance or is_romantic(vocabulary, story, reading, term))
+      }
+    }
+  }
+
+  unanswered = readings.read_story(vocabulary, story)
+  prove every reading in unanswered {
+    every term in reading.terms() {
+      if term.kind is :romance { is_romantic(vocabulary, story, reading, term) }
+    }
+  }
+
+  answers.apply_to(unanswered)
 }
 
 fn highest_rating_in(all_terms: [Term]) -> Term? {

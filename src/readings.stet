@@ -41,6 +41,28 @@ pub type Reading {
   // What's written as a friendship is never read as a romance.
   claim if spelling.is_friendship(spelling.key(@written)) { not stands_for(@meaning, :romance) }
 
+  // No answer takes a warning or a rating from a tag, or makes a friendship a romance.
+  claim if @answer is some(answer) and @meaning is :approved(terms) {
+    every term in terms { term.kind is not :warning | :rating or answer.has(term) }
+  }
+  claim if @answer is some(answer) and is_friendship_tag(@written, @meaning) {
+    every term in answer { term.kind is not :romance }
+  }
+
+pub spec fn is_friendship_tag(written: Str, meaning: Meaning) -> Bool {
+  spelling.is_friendship(spelling.key(written))
+    or stands_for(meaning, :friendship)
+    or meaning is :unapproved_relationship(:friendship, _)
+}
+
+// Whether two readings differ at most in their answers.
+pub spec fn Reading.is_read_like(self, other: Reading) -> Bool {
+  @field == other.field
+    and @written == other.written
+    and @meaning == other.meaning
+    and @mentioned_rating == other.mentioned_rating
+}
+
 pub spec fn stands_for(meaning: Meaning, kind: Kind) -> Bool {
   meaning is :approved(terms) and any term in terms { term.kind == kind }
 }
@@ -85,7 +107,7 @@ pub spec fn covers_story(readings: [Reading], story: Story) -> Bool {
 }
 
 pub fn Reading.terms(self) -> List<Term> {
-  claim result == (@answer else @own_terms())
+  claim if @answer is some(terms) { result == terms } else { result == @own_terms() }
 
   @answer else @own_terms()
 }
@@ -101,6 +123,10 @@ pub fn Reading.own_terms(self) -> List<Term> {
 pub type Refusal = loses(Term) | friendship_to(romance: Term)
 
 pub fn Reading.answered(self, answer: [Term]) -> Reading {
+  claim if succeeds {
+    result.is_read_like(self) and result.answer is some(terms) and terms == answer
+  }
+
   for term in @own_terms() {
     if term.kind.protects_readers() and not answer.has(term) { fail Refusal.loses(term) }
   }
@@ -181,7 +207,7 @@ pub fn read_story(vocabulary: Vocabulary, story: Story) -> List<Reading> {
   }
 
   claim every reading in result {
-    has_right_mention(vocabulary, setting_of(vocabulary, story), reading)
+    has_right_mention(vocabulary, setting_of(vocabulary, story), reading) and reading.answer is none
   }
 
   reader = Reader { vocabulary, setting: setting_of(vocabulary, story) }
@@ -199,7 +225,9 @@ fn Reader.read_field(self, field: Field, tags: [Text]) -> List<Reading> {
       and is_faithful(@vocabulary, @setting, field, spelling.key(reading.written), reading.meaning)
   }
 
-  claim every reading in result { has_right_mention(@vocabulary, @setting, reading) }
+  claim every reading in result {
+    has_right_mention(@vocabulary, @setting, reading) and reading.answer is none
+  }
 
   tags.filter(tag => not spelling.is_blank(tag)).map(written => @read_tag(field, written))
 }
@@ -207,7 +235,7 @@ fn Reader.read_field(self, field: Field, tags: [Text]) -> List<Reading> {
 fn Reader.read_tag(self, field: Field, written: Str) -> Reading {
   claim result.field == field and result.written == written
   claim is_faithful(@vocabulary, @setting, field, spelling.key(written), result.meaning)
-  claim has_right_mention(@vocabulary, @setting, result)
+  claim has_right_mention(@vocabulary, @setting, result) and result.answer is none
 
   key = spelling.key(written)
   meaning = @meaning(field, key)

@@ -79,4 +79,9 @@ pub fn Hierarchy.above(self, term: Term) -> List<Term> {
   chain
 }
 
-pub fn Hierarchy.at_or_above(self, term: Term) -> List<Term> { [term] + @above(term) }
+pub fn Hierarchy.at_or_above(self, term: Term) -> List<Term> {
+  claim every broad: Term { result.has(broad) == @is_within(term, broad) }
+  claim every broad in result { broad.kind == term.kind }
+
+  [term] + @above(term)
+}

@@ -252,6 +252,8 @@ fn conflict(line: Int, name: Str, earlier: Term) -> Mistake {
 
 // Finds a term that a row refers to.
 pub fn Vocabulary.listed_term(self, line: Int, name: Str) -> Term {
+  claim if succeeds { @approves(result) }
+
   @approved.get(spelling.key(name))
     else fail Mistake { line, message: "\"{name}\" isn't an approved term" }
 }
