@@ -96,10 +96,6 @@ fn clusters_of(hierarchy: Hierarchy, tags: [Term], kept: Set<Term>) -> List<Clus
 
   var clusters = Map<Term, Cluster>()
   for tag in tags {
-    invariant every term, cluster in clusters {
-      cluster.broad == term and cluster.follows(hierarchy, kept)
-    }
-
     if tag.kind.protects_readers() { continue }
     for steps, broad in [tag] + hierarchy.above(tag) {
       invariant every term, cluster in clusters {
