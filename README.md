@@ -15,7 +15,7 @@ That creates the folder tmp/moved, which must be new or empty. It appears whole 
 | File | What's in it |
 |-|-|
 | import.json | The exported stories, each with its rating and its tags' names and kinds. |
-| held.json | The held stories, in the input's format. Mend them or add synonyms, and run it on this file. |
+| held.json | The held stories, in the input's format. Mend them or add synonyms and run it on this file, or run the original stories again with answers. |
 | notes/AUTHOR.txt | What was changed or removed in that author's stories, and why any is held. |
 
 The exit code is 0 if every story was exported, 1 if some were held, 2 for a mistake in the input,
@@ -39,11 +39,56 @@ are. Any other field is refused, so that a misspelled one can't lose a warning.
 there and in its narrower fandoms, and one without applies everywhere. Repeat a tag to make it stand
 for several terms, as "smut" does for a rating and a warning.
 
+## The authors' answers
+When authors reply to their notes, put the replies in a CSV like example/answers.csv:
+
+    id,answer,tag,term
+    101,keep,,Coffee Shop AU
+    101,give up,,College AU
+    102,means,Sam,Sam Winchester
+    103,drop,spiders,
+    103,add,,Teen And Up
+    104,give up,,Road Trip
+
+Then run the original stories again with `--answers`, to get one complete import:
+
+    tmp/main example/stories.json --terms example/terms.csv --synonyms example/synonyms.csv \
+      --answers example/answers.csv --limit 5 --out tmp/answered
+
+Each row is about the story with exactly that `id`. `tag` is one that the author wrote, wherever it
+is in `rating`, `fandoms`, `warnings` or `tags`. `term` is an approved term's own name, and not a
+synonym. Both, and `answer`, are compared as tags are, and repeated rows count once. The answers
+apply in this order, whatever the order of the rows:
+
+| Answer | Cells | What it does |
+|-|-|-|
+| `means` | tag and term | The tag is read as that term instead, of any kind. Several rows give it several terms. |
+| `drop` | tag | The tag is removed, and no longer holds the story. |
+| `add` | term | The story gets the term, after its own tags. Of its ratings, the highest wins. |
+| `give up` | term | Every term at or below it is removed. Giving up Fluff removes Baking and Cuddling. |
+| `keep` | term | The term is never replaced by a broader one, though narrower tags may merge into it. If the story then can't fit, it's held, and the note names the kept terms. |
+
+Then the usual rules hold the story, or broaden and export it. An answer changes no other tag's
+reading, so nicknames are still settled by `fandoms` as written. The note tells of what the answers
+did, on lines such as `"Sam" → Sam Winchester (your answer)`.
+
+For these mistakes the exit code is 2, nothing is written, and the message names the file and line:
+- An unknown id or answer, a tag that the story lacks, an unapproved term, the wrong cells filled in,
+  or a header that lacks a column.
+- Both `means` and `drop` for one tag.
+- `give up` that removes nothing, or `keep` of a term that the story doesn't have by then.
+- `give up` of a warning or a rating.
+- `means` or `drop` that takes from a tag an approved warning or rating that it's read as without
+  answers. "blood" may mean both Gore and Torture, but not Torture alone. An unclear tag, such as
+  "death" in Discworld, may mean anything.
+- `means` a romance, for a tag that's read as a friendship, approved or not, or has & or a word such
+  as "platonic". The author can `drop` it and `add` the romance.
+
 ## A tag that mentions a higher rating
 A tag that matches nothing is usually removed. But it holds the story if it has, as whole words, the
 name or a synonym of a rating that's higher than the story's. So "NC-17 in later chapters" holds a
-Teen story, and so does "explicit language". The author can raise the rating or change the tag, or
-the organizer can add a synonym for the whole tag.
+Teen story, and so does "explicit language". The author can raise the rating, change the tag or
+answer for it, or the organizer can add a synonym for the whole tag.
 
 The rule knows only the vocabulary's names, and not those of one letter or digit. So "R in later
 chapters", "nsfw" and the like are still removed, unless a synonym says what they mean. So is
@@ -52,39 +97,47 @@ chapters", "nsfw" and the like are still removed, unless a synonym says what the
 NOTES.md has the finer rules, and the questions that the spec leaves open.
 
 ## What's proved, and what's tested
-Proved, for any story and vocabulary:
+Proved, for any story, vocabulary and answers. A tag is *answered* if it has a `means` or a `drop`.
 - **The limit.** An exported story has no more tags than the limit.
-- **Warnings.** Each of a story's `warnings` that isn't blank is read as an approved warning, or else
-  the story is held. An exported story has every warning that any of its tags is read as, unchanged.
-- **Ratings.** An exported story's rating is the highest that its `rating` or any tag is read as. A
-  `rating` that's filled in, but isn't read as an approved one, holds the story.
+- **Warnings.** Each of a story's `warnings` that isn't blank is read as an approved warning, is
+  answered, or holds the story. An exported story has every warning that was added, or that any of
+  its tags is read as, with or without answers, unchanged.
+- **Ratings.** An exported story's rating is the highest that was added, or that its `rating` or any
+  tag is read as, with or without answers. A `rating` that's filled in, but isn't read as an approved
+  one, holds the story unless it's answered.
 - **Neither is lost in the reading.** If the vocabulary lists a tag, as it's written, for a warning or
   a rating in one of the story's fandoms, in a broader one or everywhere, then the story has that
-  warning and at least that rating, or is held. The exception is an approved fandom in `fandoms`.
-- **Mentions.** A story is never exported if a tag that matches nothing mentions a higher rating, by a
-  name of more than one letter or digit that applies in its fandoms. A story is held only if it has
-  such a tag, an unclear warning or rating, no rating or too many tags.
-- **Romances.** Each exported romance comes from a tag that isn't recognized as a friendship. That tag
-  is a name that the vocabulary lists for the romance or a narrower one, with or without a label, or
-  it's characters' names joined by /, x or ×. So "A + B" and "A and B" aren't romances unless the
-  vocabulary says so.
-- **Approved tags.** Each exported tag, and the rating, is in a row of the terms file. Each is what
-  something that the author wrote is read as, or a broader term of that. Every term that's read,
-  apart from a rating, is kept or replaced by one of its own broader terms, of the same kind.
-- **Fandoms.** Nothing in a story's `fandoms` is read as a character, a relationship or a theme.
-- **Nicknames.** A name among a story's `tags`, unless it's labeled as a warning, is never read as a
-  term that one of the story's narrowest fandoms disagrees with. Two names make a romance, as in
-  "Sam/Dean", only if none of them disagrees on either. A character is never taken from the synonyms
-  of an unrelated fandom.
+  warning and at least that rating, or is held. The exceptions are an approved fandom in `fandoms`,
+  and an unclear tag that's answered.
+- **Mentions.** A story is never exported if an unanswered tag that matches nothing mentions a higher
+  rating, by a name of more than one letter or digit that applies in its fandoms. A story is held only
+  if it has such a tag, an unclear warning or rating that's unanswered, no rating or too many tags.
+- **Romances.** Each exported romance was added, or comes from a tag that isn't recognized as a
+  friendship. That tag is answered with the romance or a narrower one, or is a name that the
+  vocabulary lists for one of those, with or without a label, or it's characters' names joined by /, x
+  or ×. No answer makes a romance of a tag that's read as a friendship, approved or not. So "A + B" and
+  "A and B", where it's clear who they are, aren't romances unless the vocabulary says so.
+- **Approved tags.** Each exported tag, and the rating, is in a row of the terms file. Each is a term
+  that the author added, or that something they wrote is read as or answered with, or is a broader
+  term of that. It never comes only from terms that were given up. Every other term, apart from a
+  rating, stays or is replaced by one of its own broader terms, of the same kind.
+- **Kept terms.** An exported story has each term that its author keeps, unchanged.
+- **No answers.** A story that has no answers is never refused as a mistake in them.
+- **Fandoms.** Nothing in a story's `fandoms` is read as a character, a relationship or a theme, unless
+  it's answered.
+- **Nicknames.** A name among a story's `tags`, unless it's answered or labeled as a warning, is never
+  read as a term that one of the story's narrowest fandoms disagrees with. Without an answer, two names
+  make a romance, as in "Sam/Dean", only if none of them disagrees on either. A character is never
+  taken from the synonyms of an unrelated fandom.
 - **The lists.** The text that's saved as import.json is JSON with an entry for each exported story,
   with its id, title, author, summary and text unchanged. That of held.json has each other story as it
   came. They keep the input's order, and have nothing else.
 
-The proofs start from the parsed stories and the loaded vocabulary, and stop at the text that's handed
-over to be saved. They take a tag's spelling as given: which spellings are the same, where its words
-begin and end, what a label is, and which words mark a friendship. Most say that a wrong term is never
-chosen, and not that the right one is found. So, apart from a mention of a rating, it's only tested
-that a warning or a rating is noticed in a tag that the vocabulary doesn't list.
+The proofs start from the parsed stories and answers and the loaded vocabulary, and stop at the text
+that's handed over to be saved. They take a tag's spelling as given: which spellings are the same,
+where its words begin and end, what a label is, and which words mark a friendship. Most say that a
+wrong term is never chosen, and not that the right one is found. So, apart from a mention of a rating,
+it's only tested that a warning or a rating is noticed in a tag that the vocabulary doesn't list.
 
 Only tested:
 - That a nickname is found when the fandoms agree on it, how it's settled in a friendship or under a
@@ -96,9 +149,12 @@ Only tested:
   name in it, is removed like any other unknown tag, and the author's note says so.
 - That a mention is found whatever its case, spacing or punctuation, and that the note gives the
   highest rating mentioned. These are compared with a model of the rule, on generated stories.
-- That a story fits whenever broader terms could make it, and that clusters are replaced whole and
-  never without need. This is compared with a search of every choice, for terms of every kind. Which
-  cluster goes first is tested by examples.
+- That a story fits whenever broader terms that spare its kept ones could make it, and that clusters
+  are replaced whole and never without need. This is compared with a search of every choice, for terms
+  of every kind. Which cluster goes first is tested by examples.
+- That only mistaken answers are refused, with the line of one, that an answer changes no other tag's
+  reading, and that the note tells of each. These are compared with a model of the rules, on generated
+  stories and answers. That model also checks that a friendship of unclear people can't mean a romance.
 - The notes, what's printed and the exit code. Generated stories by several authors go through the
   command, and each note has to tell of just its author's stories, and agree with import.json on each
   tag.
@@ -108,4 +164,5 @@ Only tested:
 Checked as the vocabulary is loaded: that broader terms never go in a circle, and that no name is
 given to two people in one fandom.
 
-20,000 stories of 30 tags, with a vocabulary of 20,000 terms, take about 5 seconds and 420 MB.
+20,000 stories of 30 tags, with a vocabulary of 20,000 terms, take about 5 seconds and 440 MB. With
+130,000 answers, they take about 40% longer and 500 MB.

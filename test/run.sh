@@ -4,11 +4,11 @@ set -eu
 
 example=$(dirname "$0")/../example
 
-# Takes the expected exit code, the stories, the limit and the output folder.
+# Takes the expected exit code, the stories, the limit, the output folder and any answers.
 run() {
   code=0
   "$PROGRAM" "$2" --terms "$example/terms.csv" --synonyms "$example/synonyms.csv" \
-    --limit "$3" --out "$4" > printed 2>&1 || code=$?
+    --limit "$3" --out "$4" ${5:+--answers "$5"} > printed 2>&1 || code=$?
   [ "$code" = "$1" ] || { echo "expected exit code $1, but got $code: $(cat printed)"; exit 1; }
 }
 
@@ -29,3 +29,10 @@ expect_text printed 'already exists'
 sed 's/"spiders"/"gore"/; s/"road trip"/"h\/c"/' first/held.json > mended.json
 run 0 mended.json 5 second
 expect_text printed '2 exported, 0 held'
+
+# Or the original stories go through together, with their authors' answers.
+run 0 "$example/stories.json" 5 answered "$example/answers.csv"
+expect_text printed '4 exported, 0 held'
+expect_text answered/import.json '"name": "Coffee Shop AU"'
+expect_text answered/notes/ann-lee.txt '"Sam" → Sam Winchester (your answer)'
+expect_text answered/notes/moth-writes.txt '"spiders" was dropped (your answer)'
