@@ -1,5 +1,4 @@
 // These tests compare a broadening with a search of every way to broaden the same tags.
-import arrays
 import ./terms { Kind }
 
 const term_count = 8
@@ -98,7 +97,9 @@ test "tags are made to fit whenever they can be, and never without need" (
 
 // Random worlds seldom have a kept term with tags both below it and beside it.
 test "every choice of tags to have and to keep, in a tree of four levels" {
-  nodes = arrays.map([0, 0, 1, 2, 2, 1, 0, 0], parent => { Node { parent, is_other_kind: false } })
+  var nodes = [Node { parent: 0, is_other_kind: false }; term_count]
+  parents: List<Position> = [0, 0, 1, 2, 2, 1, 0, 0]
+  for at, parent in parents { nodes[at].parent = parent }
 
   positions = List.filled_by(term_count, at => at)
   for choice in 0..Int(3).pow(term_count) {
