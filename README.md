@@ -152,9 +152,10 @@ Only tested:
 - That a story fits whenever broader terms that spare its kept ones could make it, and that clusters
   are replaced whole and never without need. This is compared with a search of every choice, for terms
   of every kind. Which cluster goes first is tested by examples.
-- That only mistaken answers are refused, with the line of one, that an answer changes no other tag's
-  reading, and that the note tells of each. These are compared with a model of the rules, on generated
-  stories and answers. That model also checks that a friendship of unclear people can't mean a romance.
+- That answers are refused only for a mistake, and by the right line, that an answer changes no other
+  tag's reading, and that the note tells of what they did. These are compared with a model of the
+  rules, on generated stories and answers. So is the rule that "Sam and Cap" can't mean a romance in a
+  crossover with two Sams. Mistakes in a row's own cells are tested by examples.
 - The notes, what's printed and the exit code. Generated stories by several authors go through the
   command, and each note has to tell of just its author's stories, and agree with import.json on each
   tag.
