@@ -1,24 +1,24 @@
 # Notes
 
 ## Open questions about the spec
-- **May `means` put a higher rating in the place of a tag's own?** "T" means Mature is refused, since it takes Teen from the tag, though it lowers nothing. The author can `add` Mature.
-- **Is a tag read as a friendship if it's only unclear whose it is?** It's taken to be, so "Sam + Steve" in a crossover with two Sams can't mean a romance, and nor can a nickname that's a different friendship in each fandom. One that's a romance in either fandom can.
+- **May a `(nothing)` row take an approved warning from a story, or lower its rating?** It's meant to remove a tag "whatever else the vocabulary says of it", but rules 1 and 2 are taken to come first. So with a row for "blood" or "smut", a story still gets Gore or Explicit from that tag, and with one for "death", a Discworld story is still held. To retire such a name, take out its other synonym too.
 
 ## Rules that must always hold
-1. My content warnings are never dropped or made vaguer. If one can't be carried over, my story is held until I say what it means or drop it.
+1. My content warnings are never dropped or made vaguer. If one can't be carried over, my story is held until I say what it means or drop it. A `(nothing)` row can say that a tag isn't a warning, but not if the vocabulary has it as one.
 2. My story's rating is never lowered.
 3. A friendship that I tagged never becomes a romance.
 4. Every exported story fits the tag limit, and has only approved tags.
 5. My story is never lost: it's exported or held, and it's held for its size only if no broadening that spares my kept terms could fit it.
 6. A nickname is read by my story's fandom, and is never guessed.
-7. My note tells me of every tag that was changed or removed, and of nobody else's stories.
-8. My story is never exported if a tag of mine that matches nothing mentions a higher rating, by a name of more than one letter or digit, unless I've said what that tag means or dropped it.
+7. My note tells me of every tag that was changed or removed, even by a `(nothing)` row, and of nobody else's stories.
+8. My story is never exported if a tag of mine that matches nothing mentions a higher rating, by a name of more than one letter or digit, unless I've said what that tag means or dropped it, or a `(nothing)` row applies to it.
 9. No answer takes away an approved warning, or lowers a rating, that my story is read as having, or makes a friendship tag mean a romance.
 10. A term that I keep is in my exported story unchanged.
 11. An answer changes no other story, and no other tag's reading.
+12. If no `(nothing)` row applies to a tag of my story, it comes out as it would without those rows, with the same note.
 
 ## Other rules
-These say how a tag is read if its author hasn't answered for it.
+These say how a tag is read if its author hasn't answered for it, and no `(nothing)` row removes it.
 - Tags are compared without regard to case or a leading #, and any run of spaces, hyphens or underscores is one space. So "slow_burn" is Slow Burn, but "slowburn" needs a synonym. Blank tags are ignored, and repeated ones count once.
 - A tag that matches nothing, and has no sign of a warning or a rating, is removed, as "tortured" or "spiders" is unless a synonym makes it a warning. So is a fandom that isn't approved, even if a character or a theme has its name. But what is or may be a warning or a rating counts in `fandoms` too, so an unapproved "True Blood" holds the story if "blood" is a warning.
 - A warning or a rating that has no approved term holds the story, even if it fits.
@@ -49,9 +49,19 @@ These say how a tag is read if its author hasn't answered for it.
 - A synonym can't stand for two characters or relationships in one fandom.
 - Authors whose names differ only in case, or in spaces at the ends, are one author. If two authors' notes would have the same file name, the later one gets a number.
 
+### Rows that say `(nothing)`
+- The rows give way in a story if, after its answers, they'd leave it without a warning that one of their tags stands for, or with a milder rating. Then each of their tags that stands for a warning or a rating is read as if it had no row, with all its terms. Their other tags are still removed.
+- For that, an unclear tag stands for each warning and rating that the vocabulary lists for it in the story's fandoms, as it's written or without a label such as "tw:" or "rated". A mere mention, as in "Death Eaters", doesn't count.
+- A story whose only ratings are removed isn't lowered, but held for having none. If its author adds a milder one, it gets its own back.
+- A fandom that a row removes still settles nicknames, and still decides which rows apply.
+- For the `rating` field, the note says `The rating "n/a" isn't used on the new archive.`
+- `means` and `drop` are judged as if there were no row. But `keep` or `give up` of a term that the story no longer has is a mistake.
+
 ### Answers
 - An answer's `id` is compared exactly, even the spaces at its ends. A cell of only spaces is empty.
 - `means` and `drop` apply to every place where the tag is written, and are refused if they're a mistake in any of them.
+- `means` can't put a higher rating in the place of a tag's own, so "T" means Mature is refused. The author can `add` Mature.
+- A tag is read as a friendship even if it's unclear whose. So "Sam + Steve" in a crossover with two Sams can't mean a romance, and nor can a nickname that's a different friendship in each fandom. One that's a romance in either fandom can.
 - A tag's several meanings, and a story's added terms, are in the order of their rows.
 - Each `give up` is judged by what the story had before any of them, so Fluff and Baking can both be given up.
 - A warning can be kept, and so can the story's highest rating, which changes nothing. A milder rating can't, since the story doesn't have it.
