@@ -116,6 +116,11 @@ fn then_everywhere(fandoms: [Term]) -> List<Term?> {
   scopes
 }
 
+// Whether a synonym for any of these scopes applies here.
+pub fn Setting.is_in_any(self, scopes: Set<Term?>) -> Bool {
+  @scopes.any(scope => scopes.has(scope))
+}
+
 // Returns each different thing that a name could mean here, so it's ambiguous if there are several.
 // If a kind is wanted, a fandom's meaning is the nearest sense that has a term of that kind.
 pub fn Setting.candidates(self, senses: Senses, wanted: Kind?) -> List<List<Term>> {

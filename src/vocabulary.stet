@@ -7,6 +7,9 @@ import ./senses { Senses, Setting }
 import ./spelling
 import ./terms { Hierarchy, Kind, Term }
 
+// What a synonym has in place of a term, to say that its tag isn't used.
+const nothing_key = spelling.key("(nothing)")
+
 pub type Vocabulary {
   pub readonly hierarchy: Hierarchy,
   pub readonly relationships: Relationships,
@@ -14,6 +17,7 @@ pub type Vocabulary {
   // These are all looked up by a name's key.
   approved: Map<Text, Term> = Map(),
   senses: Map<Text, Senses> = Map(),
+  unused_in: Map<Text, Set<Term?>> = Map(),  // The fandoms of `(nothing)` rows, or none for all.
 
   // Fandoms' names are kept apart, since a fandom is often called after one of its characters.
   fandoms: Map<Text, Term> = Map(),
@@ -132,6 +136,10 @@ fn Vocabulary.add_term(edit self, line: Int, row: TermRow) {
   claim every key, term in @approved { (old @approved).get(key) == term or row.describes(term) }
 
   key = spelling.key(row.term)
+  if key == nothing_key {
+    fail Mistake { line, message: "\"{row.term}\" is for synonyms, so it can't be a term" }
+  }
+
   if @approved.get(key) is some(earlier) {
     fail Mistake { line, message: "\"{row.term}\" is already listed, as \"{earlier.name}\"" }
   }
@@ -181,14 +189,24 @@ pub fn Vocabulary.add_synonyms(edit self, text: Str) {
   claim identical(@approved, old @approved)
 
   for (line, row) in read_rows<SynonymRow>(text) {
-    term = @listed_term(line, row.term)
+    term = if spelling.key(row.term) == nothing_key { none } else { @listed_term(line, row.term) }
     fandom = row.fandom.map(name => @listed_term(line, name))
     if fandom is some(scope) and scope.kind is not :fandom {
       fail Mistake { line, message: "\"{scope.name}\" isn't a fandom" }
     }
 
-    @add_name(line, row.tag, term, fandom)
+    if term is some(meant) {
+      @add_name(line, row.tag, meant, fandom)
+    } else {
+      @unused_in.get_or_insert(key_of_name(line, row.tag), Set()).add(fandom)
+    }
   }
+}
+
+fn key_of_name(line: Int, name: Str) -> Text {
+  key = spelling.key(name)
+  if key.is_empty() { fail Mistake { line, message: "the name is blank" } }
+  key
 }
 
 // Makes a name stand for a term, along with any that it already stands for in that fandom.
@@ -196,8 +214,7 @@ fn Vocabulary.add_name(edit self, line: Int, name: Str, term: Term, fandom: Term
   proved require @approves(term)
   claim identical(@approved, old @approved)
 
-  key = spelling.key(name)
-  if key.is_empty() { fail Mistake { line, message: "the name is blank" } }
+  key = key_of_name(line, name)
   if term.kind is :romance and spelling.is_friendship(key) {
     fail Mistake {
       line,
@@ -262,6 +279,11 @@ pub fn Vocabulary.fandom(self, key: Str) -> Term? {
   claim if result is some(fandom) { @approves(fandom) and fandom.kind is :fandom }
 
   @fandoms.get(key)
+}
+
+// Whether a `(nothing)` row applies to a whole tag in a story.
+pub fn Vocabulary.means_nothing(self, key: Str, setting: Setting) -> Bool {
+  @unused_in.get(key) is some(scopes) and setting.is_in_any(scopes)
 }
 
 // Returns each different thing that a name could mean in a story, apart from a fandom.

@@ -70,3 +70,31 @@ test "the vocabulary can't turn a friendship into a romance" {
   expect refusal_of_terms("A/B,friendship,,\n")
     == `line 2: "A/B" is a friendship, so it needs & and not /`
 }
+
+test "(nothing) is compared as tags are, and can't be an approved term" {
+  name = each("(nothing)", "(Nothing)", "#( NOTHING )")
+  expect refusal_of_synonyms("none,{name},\nnone,{name},\nKirk,{name},Trek\n") == "accepted"
+  expect refusal_of_terms("{name},theme,,\n")
+    == "line 2: \"{name}\" is for synonyms, so it can't be a term"
+  expect refusal_of_terms("Nothing,theme,,\n") == "accepted"
+  expect refusal_of_synonyms("none,nothing,\n") == `line 2: "nothing" isn't an approved term`
+}
+
+test "an empty term isn't (nothing), and such a row needs a tag and an approved fandom" {
+  expect refusal_of_synonyms("none,(nothing),\nspiders,,\n").contains("line 3")
+  expect refusal_of_synonyms("{each("", " ", "-")},(nothing),\n") == "line 2: the name is blank"
+  expect refusal_of_synonyms("road trip,(nothing),Narnia\n")
+    == `line 2: "Narnia" isn't an approved term`
+  expect refusal_of_synonyms("none,(nothing),Luke\n") == `line 2: "Luke" isn't a fandom`
+}
+
+test "a (nothing) row applies in its fandom and narrower ones, even in a crossover" {
+  var vocabulary = from_rows("Space,fandom,,\nTrek,fandom,Space,\nDS9,fandom,Trek,\nOz,fandom,,\n")
+  vocabulary.add_synonyms("tag,term,fandom\nWarp,(nothing),Trek\nnone,(nothing),\n")
+  (names, applies) =
+    each(("Trek", true), ("DS9", true), ("Oz DS9", true), ("Space Oz", false), ("", false))
+  fandoms = names.words().map(name => vocabulary.listed_term(1, name))
+  setting = Setting.new(vocabulary.hierarchy, fandoms)
+  expect vocabulary.means_nothing("warp", setting) == applies
+  expect vocabulary.means_nothing("none", setting)
+}
