@@ -50,9 +50,9 @@ These say how a tag is read if its author hasn't answered for it, and no `(nothi
 - Authors whose names differ only in case, or in spaces at the ends, are one author. If two authors' notes would have the same file name, the later one gets a number.
 
 ### Rows that say `(nothing)`
-- The rows give way in a story if, after its answers, they'd leave it without a warning that one of their tags stands for, or with a milder rating. Then each of their tags that stands for a warning or a rating is read as if it had no row, with all its terms. Their other tags are still removed.
+- A row gives way if its tag stands for a warning, or a higher rating, that the story would lack after its rows and answers. The tag is then read as if it had no row, with all its terms. So "blood" is removed only from a story that has Gore anyway.
 - For that, an unclear tag stands for each warning and rating that the vocabulary lists for it in the story's fandoms, as it's written or without a label such as "tw:" or "rated". A mere mention, as in "Death Eaters", doesn't count.
-- A story whose only ratings are removed isn't lowered, but held for having none. If its author adds a milder one, it gets its own back.
+- A story whose only ratings are removed isn't lowered, but held for having none. It gets them back if its author adds a milder one, or if a row gives way for a warning.
 - A fandom that a row removes still settles nicknames, and still decides which rows apply.
 - For the `rating` field, the note says `The rating "n/a" isn't used on the new archive.`
 - `means` and `drop` are judged as if there were no row. But `keep` or `give up` of a term that the story no longer has is a mistake.

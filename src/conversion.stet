@@ -205,8 +205,9 @@ pub fn convert(
       or (every term: Term { term.kind is not :rating or not result.asks_for(term) })
   }
 
-  readings = read_with_answers(vocabulary, story, answers)
   added = answers.added.keys()
+  answered = read_with_answers(vocabulary, story, answers)
+  readings = with_protection_restored(vocabulary, story, answered, added)
   all_terms = terms_in(readings) + added
   highest_rating = highest_rating_in(all_terms)
   given_up = answers.given_up_among(vocabulary.hierarchy, all_terms)
@@ -281,6 +282,41 @@ fn read_with_answers(vocabulary: Vocabulary, story: Story, answers: Answers) -> 
   }
 
   answers.apply_to(unanswered)
+}
+
+// If `(nothing)` rows would cost a story a warning or lower its rating, this takes back the tags
+// that stand for those.
+fn with_protection_restored(
+  vocabulary: Vocabulary,
+  story: Story,
+  take tag_readings: List<Reading>,
+  added: [Term],
+) -> List<Reading> {
+  unused = tag_readings.filter(reading => reading.is_unused)
+  if unused.is_empty() { return tag_readings }
+
+  setting = setting_of(vocabulary, story)
+  at_stake = unused.flat_map(reading => reading.at_stake(vocabulary, setting))
+  if at_stake.is_empty() { return tag_readings }
+
+  lost = lost_among(at_stake, terms_in(tag_readings) + added)
+  tag_readings.map(reading => {
+    is_needed = reading.at_stake(vocabulary, setting).any(term => lost.has(term))
+    if is_needed { reading.restored() } else { reading }
+  })
+}
+
+// Returns the removed warnings and ratings that the terms that are `left` don't make up for.
+fn lost_among(removed: [Term], left: [Term]) -> Set<Term> {
+  had = Set.of(left)
+  missing = removed.filter(term => not had.has(term))
+  if highest_rating_in(left) is some(rating) {
+    return Set.of(missing.filter(term => term.kind is :warning or term.level > rating.level))
+  }
+
+  // A story with no rating is held, and so isn't lowered. But a tag that's taken back for its
+  // warning may bring a rating too.
+  if missing.any(term => term.kind is :warning) { Set.of(missing) } else { Set() }
 }
 
 fn highest_rating_in(all_terms: [Term]) -> Term? {

@@ -155,6 +155,8 @@ fn problem_with(reading: Reading, conversion: Conversion) -> Text? {
     return if meanings.is_empty() { "{subject(reading)} was dropped {your_answer}" } else { none }
   }
 
+  if reading.is_unused { return "{subject(reading)} isn't used on the new archive." }
+
   problem: Text = match reading.meaning {
     :approved(_) => return none
     :unknown if reading.higher_rating(conversion.highest_rating) is some(rating) =>

@@ -20,13 +20,16 @@ pub type Meaning =
 pub type Reading {
   pub readonly field: Field,
   pub readonly written: Text,
-  pub readonly meaning: Meaning,  // How it's read without answers.
+  pub readonly meaning: Meaning,  // How it's read without answers or `(nothing)` rows.
 
   // The highest rating that the tag mentions, if it matches nothing.
   pub readonly mentioned_rating: Term?,
 
   // What the author says that the tag means instead. It's empty if they dropped the tag.
   pub readonly answer: List<Term>? = none,
+
+  // Whether a `(nothing)` row removes the tag.
+  pub readonly is_unused: Bool,
 }
   // What an author gave as a warning or as the rating is read as one, or else as unclear.
   claim if @field is :warnings { is_kept_as(@meaning, :warning) }
@@ -40,6 +43,9 @@ pub type Reading {
 
   // What's written as a friendship is never read as a romance.
   claim if spelling.is_friendship(spelling.key(@written)) { not stands_for(@meaning, :romance) }
+
+  // An author's answer comes before a `(nothing)` row.
+  claim @answer is none or not @is_unused
 
   // No answer takes a warning or a rating from a tag, or makes a friendship a romance.
   claim if @answer is some(answer) and @meaning is :approved(terms) {
@@ -107,17 +113,36 @@ pub spec fn covers_story(readings: [Reading], story: Story) -> Bool {
 }
 
 pub fn Reading.terms(self) -> List<Term> {
-  claim if @answer is some(terms) { result == terms } else { result == @own_terms() }
+  claim if @answer is some(terms) { result == terms }
+  claim if @answer is none {
+    if @is_unused { result.is_empty() } else { result == @own_terms() }
+  }
 
-  @answer else @own_terms()
+  if @is_unused { [] } else { @answer else @own_terms() }
 }
 
-// Returns the terms that the tag stands for without answers.
+// Returns the terms that the tag stands for without answers or `(nothing)` rows.
 pub fn Reading.own_terms(self) -> List<Term> {
   claim if @meaning is :approved(terms) { result == terms } else { result.is_empty() }
 
   if @meaning is :approved(terms) { terms } else { [] }
 }
+
+// Returns the approved warnings and ratings that the tag stands for or, if it's unclear, may.
+pub fn Reading.at_stake(self, vocabulary: Vocabulary, setting: Setting) -> List<Term> {
+  possible = if @is_unclear() {
+    spelling.names_in(spelling.key(@written)).flat_map(name => {
+      vocabulary.candidates(name, setting, none).flat_map(sense => sense)
+    })
+  } else {
+    @own_terms()
+  }
+
+  possible.filter(term => term.kind.protects_readers())
+}
+
+// Returns the reading that the tag would have with no `(nothing)` row.
+pub fn Reading.restored(self) -> Reading { Reading { ..self, is_unused: false } }
 
 // Why a tag can't mean what its author says.
 pub type Refusal = loses(Term) | friendship_to(romance: Term)
@@ -135,7 +160,7 @@ pub fn Reading.answered(self, answer: [Term]) -> Reading {
     fail Refusal.friendship_to(romance)
   }
 
-  Reading { ..self, answer }
+  Reading { ..self, answer, is_unused: false }
 }
 
 // Whether the tag is written or read as a friendship, even if it's unclear whose.
@@ -167,7 +192,7 @@ pub fn Reading.higher_rating(self, story_rating: Term?) -> Term? {
 }
 
 pub fn Reading.holds_story(self, story_rating: Term?) -> Bool {
-  @answer is none and (@is_unclear() or @higher_rating(story_rating) is not none)
+  @answer is none and not @is_unused and (@is_unclear() or @higher_rating(story_rating) is not none)
 }
 
 // What a story's tags are read with.
@@ -247,12 +272,20 @@ fn Reader.read_tag(self, field: Field, written: Str) -> Reading {
     none
   }
 
+  is_unused = @vocabulary.means_nothing(key, @setting)
+
   // The vocabulary refuses such a name for a romance, but a part of the tag may still be one.
   if spelling.is_friendship(key) {
-    return Reading { field, written, meaning: without_romance(meaning), mentioned_rating }
+    return Reading {
+      field,
+      written,
+      meaning: without_romance(meaning),
+      mentioned_rating,
+      is_unused,
+    }
   }
 
-  Reading { field, written, meaning, mentioned_rating }
+  Reading { field, written, meaning, mentioned_rating, is_unused }
 }
 
 fn without_romance(meaning: Meaning) -> Meaning {

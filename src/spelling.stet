@@ -187,6 +187,13 @@ pub fn stated_rating(key: Str) -> Str? {
   rest.trim_prefix(": ").cut_text(" for ").0
 }
 
+// Returns a key, and what's left of it without a warning's or a rating's label.
+pub fn names_in(key: Str) -> List<Text> {
+  var names: List<Text> = [key]
+  if stated_rating(key) is some(name) { names.push(name) }
+  names + warning_subjects(key)
+}
+
 // Returns what follows the name in a tag such as "rated M for language".
 pub fn rating_reason(key: Str) -> Str? { key.cut_text(" for ").1 }
 

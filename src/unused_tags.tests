@@ -1,0 +1,161 @@
+// Tests the synonyms whose term is `(nothing)`.
+import ./answers
+import ./conversion { Conversion, Limit }
+import ./notes
+import ./samples
+import ./stories { Story }
+
+fn tagged(
+  tags: List<Text>,
+  rating: Str = "T",
+  fandoms: List<Text> = ["SPN"],
+  warnings: List<Text> = [],
+) -> Story {
+  Story { id: "1", title: "Title", author: "Ann", rating, fandoms, warnings, tags }
+}
+
+fn rows_for(tags: [Str], fandom: Str = "") -> Text {
+  tags.map(tag => "{tag},(nothing),{fandom}\n").join("")
+}
+
+// Each reply is a row of the answers, without its id.
+fn converted(story: Story, synonyms: Str, replies: [Str], limit: Limit) -> Conversion {
+  vocabulary = samples.example_vocabulary(synonyms)
+  text = "id,answer,tag,term\n" + replies.map(reply => "1,{reply}\n").join("")
+  conversion.convert_all(vocabulary, [story], limit, answers.parse(text, vocabulary, [story]))[0]
+}
+
+// Describes what becomes of a story with these further synonyms, or the mistake in its answers.
+fn fate(story: Story, synonyms: Str, replies: [Str] = [], limit: Limit = 2) -> Text {
+  done = converted(story, synonyms, replies, limit) catch mistake { return "{mistake}" }
+  match done.outcome {
+    :exported(rating) => "{rating.name}: {done.tags.map(tag => tag.name).join(", ")}"
+    :held(obstacles) => "held: {obstacles.map(obstacle => obstacle.name).join(", ")}"
+  }
+}
+
+test "a tag that means nothing takes no place and doesn't hold the story, though another does" {
+  rows = rows_for(["No Archive Warnings Apply", "none"])
+  story = each(
+    tagged(["Angst"], "G", warnings: ["No Archive Warnings Apply"]),
+    tagged(["#no-archive-warnings-apply", "Angst"], "G", warnings: ["NONE"]),
+  )
+
+  expect fate(story, rows) == "General Audiences: Supernatural, Angst"
+  expect fate(tagged([], "G", warnings: ["none", "spiders"]), rows) == "held: unclear_tag"
+}
+
+test "a row settles a mention of a warning or a rating, in just that whole tag and that fandom" {
+  rows = rows_for(["Death Eaters"], "Marvel Cinematic Universe") + rows_for(["explicit language"])
+  expect fate(tagged(["death eaters", "Explicit Language"], "T", ["Iron Man"]), rows)
+    == "Teen And Up: Iron Man"
+  expect fate(tagged(["Death Eaters"], "T", ["Discworld", "MCU"]), rows)
+    == "Teen And Up: Discworld, Marvel Cinematic Universe"
+  expect fate(tagged(["Death Eaters"], "T", ["Discworld"]), rows) == "held: unclear_tag"
+  expect fate(tagged(["explicit language and more"]), rows) == "held: unclear_tag"
+}
+
+test "a row removes an approved term, even in a crossover or where a narrower fandom has it" {
+  rows = rows_for(["road trip"], "Supernatural") + rows_for(["Sam"])
+  expect fate(tagged(["Road Trip", "Sam", "Angst"]), rows) == "Teen And Up: Supernatural, Angst"
+  expect fate(tagged(["Road Trip", "Angst"], "T", ["Discworld"]), rows) == "held: too_many_tags"
+  expect fate(tagged(["road_trip"], "T", ["Discworld", "SPN"]), rows)
+    == "Teen And Up: Discworld, Supernatural"
+}
+
+test "a row changes no other tag's reading" {
+  expect fate(tagged(["Cas", "Dean/Cas"]), rows_for(["Cas"]), ["keep,,Castiel/Dean Winchester"])
+    == "Teen And Up: Supernatural, Castiel/Dean Winchester"
+  expect fate(tagged(["Sam", "Angst"]), rows_for(["SPN", "Angst"], "Supernatural"))
+    == "Teen And Up: Sam Winchester"
+
+  rows = rows_for(["blood", "NC-17", "none"])
+  expect fate(tagged(["tw: blood", "rated NC-17"]), rows) == "Explicit: Supernatural, Gore"
+  expect fate(tagged([each("lots of blood", "NC-17 later", "tw: none")]), rows)
+    == "held: unclear_tag"
+}
+
+test "a story that's left with no rating is held" {
+  rows = rows_for(["n/a", "PG-13"])
+  expect fate(tagged([], each("n/a", "PG-13")), rows) == "held: no_rating"
+  expect fate(tagged(["rated T"], "N/A", warnings: ["n/a"]), rows) == "Teen And Up: Supernatural"
+  expect fate(tagged([], "n/a"), rows, ["add,,Teen And Up"]) == "Teen And Up: Supernatural"
+}
+
+test "an author's answer comes before a row" {
+  rows = rows_for(["road trip"], "Supernatural") + rows_for(["none"])
+  means = "means,road trip,Road Trip"
+  expect fate(tagged(["road trip"]), rows, [means, "keep,,Road Trip"])
+    == "Teen And Up: Supernatural, Road Trip"
+  expect fate(tagged(["road trip", "Angst"]), rows, [means]) == "held: too_many_tags"
+  expect fate(tagged(["Angst"], warnings: ["none"]), rows, ["drop,none,"])
+    == "Teen And Up: Supernatural, Angst"
+}
+
+test "a term that a row removed can't be kept or given up" {
+  (story, rows) = (tagged(["road trip"]), rows_for(["road trip"]))
+  expect fate(story, rows, ["keep,,Road Trip"]) == `line 2: the story has no "Road Trip" to keep`
+  expect fate(story, rows, ["give up,,Road Trip"])
+    == `line 2: giving up "Road Trip" removes nothing from the story`
+}
+
+test "a row doesn't let an answer drop a warning, or make a friendship a romance" {
+  (story, rows) = (tagged(["blood", "Cas + Dean"]), rows_for(["blood", "Cas + Dean"]))
+  expect fate(story, rows, ["drop,blood,"]).starts_with(`line 2: "blood" is read as the warning`)
+  expect fate(story, rows, ["means,Cas + Dean,Castiel/Dean Winchester"])
+    .starts_with(`line 2: "Cas + Dean" is a friendship`)
+}
+
+test "a row never costs a story a warning" {
+  tag = each("Gore", "blood", "tw: blood", "blood cw")
+  story = each(
+    tagged([tag, "Angst"]),
+    tagged(["Angst"], warnings: [tag]),
+    tagged(["Angst"], "T", ["SPN", tag]),
+  )
+
+  expect fate(story, rows_for([tag, "Angst"])) == "Teen And Up: Supernatural, Gore"
+}
+
+test "a row never lowers a rating" {
+  rows = rows_for(["E", "rated E", "lime"]) + "lime,Mature,\nlime,Sexual Content,\n"
+  expect fate(each(tagged(["rated E"]), tagged(["rated T"], "E")), rows) == "Explicit: Supernatural"
+  expect fate(tagged([], "E"), rows, ["add,,Mature"]) == "Explicit: Supernatural"
+
+  // "lime" is taken back for its warning, and its rating mustn't then be the only one.
+  expect fate(tagged(["lime"], "E"), rows) == "Explicit: Supernatural, Sexual Content"
+}
+
+test "a tag that may be an approved warning or a higher rating still holds the story" {
+  disputed = "the fall,Gore,Supernatural\nthe fall,Torture,Discworld\n"
+  tag = each("death", "the fall", "tw: the fall", "rated M for torture")
+  expect fate(tagged([tag], "T", ["SPN", "Discworld"]), disputed + rows_for([tag], "Discworld"))
+    == "held: unclear_tag"
+}
+
+test "a row gives way for just the tags that are needed" {
+  tags = ["blood", "rated T for mature themes"]
+  expect fate(tagged(tags.map(tag => copy tag)), rows_for(tags))
+    == "Teen And Up: Supernatural, Gore"
+}
+
+test "a note tells of each tag that a row removed, even a warning or a rating that's had anyway" {
+  tags: List<Text> = ["PG-13", "rated T for mature themes", "blood", "Gore", "none"]
+  story = tagged(tags, "G", warnings: ["none", "n/a"])
+  rows = rows_for(["G", "SPN", "none", "n/a", "rated T for mature themes", "blood"])
+  note = notes.write_all([converted(story, rows, ["drop,n/a,"], 2)], 2)[0].text
+  expect note.split_text("\n\n")[2].trim() == """
+    "Title" (id 1) was exported.
+      Rating: Teen And Up
+      Tags: Gore
+      Changed:
+        - "PG-13" → the rating Teen And Up
+      Removed:
+        - The rating "G" isn't used on the new archive.
+        - "SPN" isn't used on the new archive.
+        - "none" isn't used on the new archive.
+        - "n/a" was dropped (your answer)
+        - "rated T for mature themes" isn't used on the new archive.
+        - "blood" isn't used on the new archive.
+    """
+}
