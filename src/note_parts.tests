@@ -30,7 +30,7 @@ pub fn parse(note: Str) -> List<Part> {
 
 fn Part.items(self, title: Str) -> List<Text> { @sections.get(title) else [] }
 
-fn subject(mention: Mention) -> Text {
+pub fn subject(mention: Mention) -> Text {
   if mention.is_rating_field { "The rating \"{mention.text}\"" } else { "\"{mention.text}\"" }
 }
 

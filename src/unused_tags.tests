@@ -1,6 +1,8 @@
 // Tests the synonyms whose term is `(nothing)`.
 import ./answers
 import ./conversion { Conversion, Limit }
+import ./drafts { Draft, Mention, listed }
+import ./note_parts
 import ./notes
 import ./samples
 import ./stories { Story }
@@ -143,7 +145,7 @@ test "a note tells of each tag that a row removed, even a warning or a rating th
   tags: List<Text> = ["PG-13", "rated T for mature themes", "blood", "Gore", "none"]
   story = tagged(tags, "G", warnings: ["none", "n/a"])
   rows = rows_for(["G", "SPN", "none", "n/a", "rated T for mature themes", "blood"])
-  note = notes.write_all([converted(story, rows, ["drop,n/a,"], 2)], 2)[0].text
+  note = note_on(converted(story, rows, ["drop,n/a,"], 2), 2)
   expect note.split_text("\n\n")[2].trim() == """
     "Title" (id 1) was exported.
       Rating: Teen And Up
@@ -158,4 +160,92 @@ test "a note tells of each tag that a row removed, even a warning or a rating th
         - "rated T for mature themes" isn't used on the new archive.
         - "blood" isn't used on the new archive.
     """
+}
+
+// A row's fandom, and whether it applies to a Captain America story and to its crossover.
+table Scope  | fandom: Str                 | alone: Bool | in_crossover: Bool {
+  everywhere | ""                          | true        | true
+  same       | "Captain America"           | true        | true
+  broader    | "Marvel Cinematic Universe" | true        | true
+  crossed    | "Supernatural"              | false       | true
+  sibling    | "Iron Man"                  | false       | false
+}
+
+// The number chooses one of a story's tags.
+data Row { tag: u8, scope: Scope }
+
+fn Row.tag_in(self, draft: Draft) -> Text {
+  tags = draft.mentions()
+  tags[@tag % tags.size].text
+}
+
+fn Row.applies_to(self, draft: Draft) -> Bool {
+  if draft.is_crossover { @scope.in_crossover } else { @scope.alone }
+}
+
+fn as_synonyms(rows: [Row], draft: Draft) -> Text {
+  rows.map(row => "{row.tag_in(draft).upper_ascii()},(nothing),{row.scope.fandom}\n").join("")
+}
+
+fn note_on(done: Conversion, limit: Limit) -> Text { notes.write_all([done], limit)[0].text }
+
+// Returns the level of the highest rating that these tags stand for, or 0 if there's none.
+fn level_of(tags: [Mention]) -> Int {
+  tags.flat_map(tag => tag.terms).map(term => listed(term).level).max() else 0
+}
+
+fn adds_warning(tag: Mention, others: [Mention]) -> Bool {
+  tag.terms.any(term => {
+    listed(term).kind == "warning" and not others.any(other => other.terms.has(term))
+  })
+}
+
+// A model of which tags the rows remove, which uses none of the program's code.
+fn removed_by(rows: [Row], draft: Draft) -> List<Mention> {
+  named = rows.filter(row => row.applies_to(draft)).map(row => row.tag_in(draft))
+  with_row = draft.mentions().filter(tag => named.has(tag.text))
+  others = draft.mentions().filter(tag => not named.has(tag.text))
+  if level_of(others) == 0 and not with_row.any(tag => adds_warning(tag, others)) {
+    return with_row
+  }
+
+  with_row.filter(tag => not adds_warning(tag, others) and level_of([tag]) <= level_of(others))
+}
+
+test "rows remove what the model says, and the note tells of each" (draft: Draft, rows: List<Row>) {
+  done = converted(draft.story(1), as_synonyms(rows, draft), [], 99)
+  removed = removed_by(rows, draft)
+  left = draft.mentions().filter(tag => not removed.has(tag))
+  names = done.tags.map(tag => copy tag.name)
+  terms = Set.of(left.flat_map(tag => tag.terms)).keys()
+  expect names == terms.filter(term => listed(term).kind != "rating")
+
+  is_held = level_of(left) == 0 or left.any(tag => draft.question(tag.text) is not none)
+  expect (done.outcome is :held(_)) == is_held
+
+  // Whatever the rows, the story has the warnings and the rating that it had without them.
+  expect draft.terms().all(term => listed(term).kind != "warning" or names.has(term))
+  if done.outcome is :exported(rating) { expect rating.name == draft.highest_rating() }
+
+  sections = note_parts.parse(note_on(done, 99))[0].sections
+  items = sections.get(if is_held { "Would be removed:" } else { "Removed:" }) else []
+  lines = removed.map(tag => "{note_parts.subject(tag)} isn't used on the new archive.")
+  expect items.filter(item => item.contains("isn't used")) == Set.of(lines).keys()
+}
+
+type SmallLimit = Int where 1 <= it <= 9
+
+test "rows for other tags or other fandoms change neither a story nor its note" (
+  draft: Draft,
+  other: Draft,
+  rows: List<Row>,
+  limit: SmallLimit,
+) {
+  written = draft.mentions().map(tag => copy tag.text)
+  synonyms = as_synonyms(rows.filter(row => not row.applies_to(draft)), draft)
+    + as_synonyms(rows.filter(row => not written.has(row.tag_in(other))), other)
+    + rows_for(["blood", "spiders", "M", "NC-17", "Steve", "Supernatural", "Fluff"])
+  before = converted(draft.story(1), "", [], limit)
+  after = converted(draft.story(1), synonyms, [], limit)
+  expect after == before and note_on(after, limit) == note_on(before, limit)
 }
