@@ -49,3 +49,14 @@ awk 'BEGIN {
 [ "$(grep -c '"name": "Theme 19999"' answered/import.json)" = 20000 ]
 [ "$(grep -c '"name": "Theme 19998"' answered/import.json)" = 0 ]
 awk '/"id":/ { tags = 0 } /"name":/ { if (++tags > 10) exit 1 }' answered/import.json
+
+# Then with a (nothing) row for every other nickname, and one for the warning, which has to give way.
+awk 'BEGIN {
+  print "tw: gore,(nothing),"
+  for (i = 0; i < 20000; i += 2) print "nick " i ",(nothing),"
+}' >> synonyms.csv
+
+"$PROGRAM" stories.json --terms terms.csv --synonyms synonyms.csv --limit 10 --out fewer > printed
+[ "$(cat printed)" = '20001 exported, 0 held' ]
+[ "$(grep -c '"name": "Gore"' fewer/import.json)" = 20001 ]
+[ "$(cat fewer/notes/* | grep -c "isn't used on the new archive")" = 290000 ]
