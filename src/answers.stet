@@ -128,7 +128,9 @@ pub fn Answers.apply_to(self, take tag_readings: List<Reading>) -> List<Reading>
   claim if @about_tags.is_empty() { succeeds }
   claim if succeeds {
     result.size == tag_readings.size and every at, reading in result {
-      reading.is_read_like(tag_readings[at]) and @agree_with(reading)
+      reading.is_read_like(tag_readings[at])
+        and @agree_with(reading)
+        and reading.is_unused == (tag_readings[at].is_unused and reading.answer is none)
     }
   }
 
@@ -146,6 +148,9 @@ pub fn Answers.apply_to(self, take tag_readings: List<Reading>) -> List<Reading>
 fn Answers.applied_to(self, reading: Reading) -> Reading {
   proved require reading.answer is none
   claim if succeeds { result.is_read_like(reading) and @agree_with(result) }
+  claim if succeeds {
+    result.is_unused == (reading.is_unused and result.answer is none)
+  }
 
   answer = @about_tags.get(spelling.key(reading.written)) else return reading
   reading.answered(answer.meanings.keys()) catch refusal {

@@ -3,6 +3,7 @@ import ./answers { Answers }
 import ./broadening { Broadening }
 import ./fidelity
 import ./readings { Reading, setting_of }
+import ./senses { Setting }
 import ./spelling
 import ./stories { Story }
 import ./terms { Term }
@@ -26,7 +27,8 @@ pub type Outcome = exported(rating: Term) | held(List<Obstacle>)
 
 pub type Obstacle = unclear_tag | no_rating | too_many_tags
 
-// Whether one of the story's tags stands for a term, after any answer about it, or it was added.
+// Whether one of the story's tags stands for a term, after any answer or row about it, or it was
+// added.
 spec fn Conversion.asks_for(self, term: Term) -> Bool {
   @added.has(term) or any reading in @readings { reading.terms().has(term) }
 }
@@ -52,14 +54,58 @@ spec fn is_clear(reading: Reading) -> Bool {
   }
 }
 
-spec fn is_settled(reading: Reading) -> Bool { is_clear(reading) or reading.answer is not none }
+spec fn is_settled(reading: Reading) -> Bool {
+  is_clear(reading) or reading.answer is not none or reading.is_unused
+}
 
-// Whether a tag matches nothing, has no answer, and mentions a rating that's higher than this one.
+// Whether a tag matches nothing, has no answer or row, and mentions a higher rating than this one.
 spec fn hides_rating(vocabulary: Vocabulary, story: Story, reading: Reading, rating: Term) -> Bool {
-  reading.meaning is :unknown and reading.answer is none and any higher: Term {
-    fidelity.mentions(vocabulary, setting_of(vocabulary, story), reading.written, higher)
-      and higher.level > rating.level
+  reading.meaning is :unknown
+    and reading.answer is none
+    and not reading.is_unused
+    and any higher: Term {
+      fidelity.mentions(vocabulary, setting_of(vocabulary, story), reading.written, higher)
+        and higher.level > rating.level
+    }
+}
+
+// Whether a tag is unused only if it has a row, and always then, unless it's a name of a warning or
+// a rating.
+spec fn follows_rows(vocabulary: Vocabulary, setting: Setting, key: Str, reading: Reading) -> Bool {
+  opaque
+  if reading.answer is not none or not vocabulary.lists_as_unused(key, setting) {
+    return not reading.is_unused
   }
+
+  reading.is_unused
+    or (reading.at_stake.first() is some(term)
+      and fidelity.is_named(vocabulary, setting, key, term))
+}
+
+// Whether a term is the same warning as one that's removed, or is a rating that's at least as high.
+spec fn makes_up_for(term: Term, removed: Term) -> Bool {
+  term == removed
+    or (term.kind is :rating and removed.kind is :rating and term.level >= removed.level)
+}
+
+spec fn is_left(tag_readings: [Reading], added: [Term], term: Term) -> Bool {
+  added.has(term)
+    or any reading in tag_readings { not reading.is_unused and reading.may_give(term) }
+}
+
+// Whether the terms that a story is left with make up for each unused tag, unless it has no rating.
+spec fn spares_readers(tag_readings: [Reading], added: [Term]) -> Bool {
+  opaque
+  (every term: Term {
+    term.kind is not :rating or not is_left(tag_readings, added, term)
+  })
+    or every reading in tag_readings {
+      not reading.is_unused or every term in reading.at_stake {
+        any other: Term {
+          is_left(tag_readings, added, other) and makes_up_for(other, term)
+        }
+      }
+    }
 }
 
 spec fn can_become(vocabulary: Vocabulary, term: Term, tag: Term) -> Bool {
@@ -68,6 +114,7 @@ spec fn can_become(vocabulary: Vocabulary, term: Term, tag: Term) -> Bool {
 
 // Whether a tag gives reason to export this romance, by its answer or else as it's written.
 spec fn is_romantic(vocabulary: Vocabulary, story: Story, reading: Reading, romance: Term) -> Bool {
+  opaque
   if reading.answer is not none {
     return not readings.is_friendship_tag(reading.written, reading.meaning)
   }
@@ -107,6 +154,18 @@ pub fn convert(
       and every term: Term { result.added.has(term) == answers.added.has(term) }
   }
 
+  // Tags are removed as unused just as the `(nothing)` rows say.
+  claim if succeeds {
+    every reading in result.readings {
+      follows_rows(
+        vocabulary,
+        setting_of(vocabulary, story),
+        spelling.key(reading.written),
+        reading,
+      )
+    }
+  }
+
   claim if succeeds and result.outcome is :exported(rating) {
     result.tags.size <= limit
       and (every term: Term {
@@ -115,7 +174,7 @@ pub fn convert(
       and every reading in result.readings { is_settled(reading) }
   }
 
-  // No answer takes away a warning or lowers a rating that the story has without answers.
+  // No answer or row takes away a warning or lowers a rating that the story has without them.
   claim if succeeds and result.outcome is :exported(rating) {
     every reading in result.readings {
       every term in reading.own_terms() { protects(result.tags, rating, term) }
@@ -206,8 +265,7 @@ pub fn convert(
   }
 
   added = answers.added.keys()
-  answered = read_with_answers(vocabulary, story, answers)
-  readings = with_protection_restored(vocabulary, story, answered, added)
+  readings = final_readings(vocabulary, story, answers, added)
   all_terms = terms_in(readings) + added
   highest_rating = highest_rating_in(all_terms)
   given_up = answers.given_up_among(vocabulary.hierarchy, all_terms)
@@ -225,6 +283,15 @@ pub fn convert(
     :exported(rating)
   } else {
     :held(obstacles)
+  }
+
+  if outcome is :exported(rating) {
+    prove every term in all_terms { protects(tags, rating, term) }
+    prove every term: Term { is_left(readings, added, term) == all_terms.has(term) }
+    prove is_left(readings, added, rating)
+    prove every reading in readings {
+      not reading.is_unused or every term in reading.at_stake { protects(tags, rating, term) }
+    }
   }
 
   Conversion { story, readings, added, given_up, kept, broadening, highest_rating, tags, outcome }
@@ -250,19 +317,29 @@ pub fn convert_all(
   })
 }
 
-fn read_with_answers(vocabulary: Vocabulary, story: Story, answers: Answers) -> List<Reading> {
+// Whether a reading is of one of a story's tags, and agrees with the vocabulary and the answers.
+spec fn is_sound(vocabulary: Vocabulary, story: Story, answers: Answers, reading: Reading) -> Bool {
+  setting = setting_of(vocabulary, story)
+  key = spelling.key(reading.written)
+  readings.written_in(story, reading.field).has(reading.written)
+    and fidelity.is_faithful(vocabulary, setting, reading.field, key, reading.meaning)
+    and readings.has_right_mention(vocabulary, setting, reading)
+    and readings.has_right_stakes(vocabulary, setting, reading)
+    and answers.agree_with(reading)
+}
+
+// Returns a story's readings after its answers and the `(nothing)` rows.
+fn final_readings(
+  vocabulary: Vocabulary,
+  story: Story,
+  answers: Answers,
+  added: [Term],
+) -> List<Reading> {
   proved require answers.are_approved(vocabulary)
   claim if answers.is_empty() { succeeds }
   claim if succeeds { readings.covers_story(result, story) }
   claim if succeeds {
-    every reading in result {
-      setting = setting_of(vocabulary, story)
-      key = spelling.key(reading.written)
-      readings.written_in(story, reading.field).has(reading.written)
-        and fidelity.is_faithful(vocabulary, setting, reading.field, key, reading.meaning)
-        and readings.has_right_mention(vocabulary, setting, reading)
-        and answers.agree_with(reading)
-    }
+    every reading in result { is_sound(vocabulary, story, answers, reading) }
   }
 
   claim if succeeds {
@@ -274,40 +351,144 @@ fn read_with_answers(vocabulary: Vocabulary, story: Story, answers: Answers) -> 
     }
   }
 
-  unanswered = readings.read_story(vocabulary, story)
-  prove every reading in unanswered {
-    every term in reading.terms() {
-      if term.kind is :romance { is_romantic(vocabulary, story, reading, term) }
+  claim if succeeds {
+    every reading in result {
+      follows_rows(
+        vocabulary,
+        setting_of(vocabulary, story),
+        spelling.key(reading.written),
+        reading,
+      )
     }
   }
 
-  answers.apply_to(unanswered)
+  claim if succeeds { spares_readers(result, added) }
+
+  answered = read_with_answers(vocabulary, story, answers)
+  spec before = answered
+  final = with_protection_restored(answered, added)
+  prove every reading in final { is_sound(vocabulary, story, answers, reading) }
+  prove every at, reading in final {
+    every term in reading.terms() { before[at].may_give(term) }
+  }
+
+  prove every at, reading in final {
+    every term in reading.terms() {
+      vocabulary.approves(term)
+        and (term.kind is not :romance or is_romantic(vocabulary, story, before[at], term))
+    }
+  }
+
+  prove every reading in final {
+    if readings.has_row(vocabulary, setting_of(vocabulary, story), reading) {
+      reading.is_unused or not reading.at_stake.is_empty()
+    } else {
+      not reading.is_unused
+    }
+  }
+
+  final
+}
+
+fn read_with_answers(vocabulary: Vocabulary, story: Story, answers: Answers) -> List<Reading> {
+  proved require answers.are_approved(vocabulary)
+  claim if answers.is_empty() { succeeds }
+  claim if succeeds { readings.covers_story(result, story) }
+  claim if succeeds {
+    every reading in result {
+      is_sound(vocabulary, story, answers, reading)
+        and reading.is_unused
+          == readings.has_row(vocabulary, setting_of(vocabulary, story), reading)
+    }
+  }
+
+  claim if succeeds {
+    every reading in result {
+      every term: Term {
+        if reading.may_give(term) {
+          vocabulary.approves(term)
+            and (term.kind is not :romance or is_romantic(vocabulary, story, reading, term))
+        }
+      }
+    }
+  }
+
+  answered = answers.apply_to(readings.read_story(vocabulary, story))
+  prove every reading in answered { is_sound(vocabulary, story, answers, reading) }
+  proof terms_are_exportable(vocabulary, story, answers, answered)
+  answered
+}
+
+proof fn terms_are_exportable(
+  vocabulary: Vocabulary,
+  story: Story,
+  answers: Answers,
+  tag_readings: [Reading],
+) {
+  require answers.are_approved(vocabulary)
+  require every reading in tag_readings { is_sound(vocabulary, story, answers, reading) }
+  claim every reading in tag_readings {
+    every term: Term {
+      if reading.may_give(term) {
+        vocabulary.approves(term)
+          and (term.kind is not :romance or is_romantic(vocabulary, story, reading, term))
+      }
+    }
+  }
+
+  prove every reading in tag_readings {
+    key = spelling.key(reading.written)
+    fidelity.is_grounded(vocabulary, setting_of(vocabulary, story), key, reading.meaning)
+  }
 }
 
 // If `(nothing)` rows would cost a story a warning or lower its rating, this takes back the tags
 // that stand for those.
-fn with_protection_restored(
-  vocabulary: Vocabulary,
-  story: Story,
-  take tag_readings: List<Reading>,
-  added: [Term],
-) -> List<Reading> {
-  unused = tag_readings.filter(reading => reading.is_unused)
-  if unused.is_empty() { return tag_readings }
+fn with_protection_restored(take tag_readings: List<Reading>, added: [Term]) -> List<Reading> {
+  claim result.size == tag_readings.size and every at, reading in result {
+    before = tag_readings[at]
+    reading.is_read_like(before)
+      and reading.answer == before.answer
+      and (reading.is_unused == before.is_unused
+        or (before.is_unused and not before.at_stake.is_empty()))
+  }
 
-  setting = setting_of(vocabulary, story)
-  at_stake = unused.flat_map(reading => reading.at_stake(vocabulary, setting))
-  if at_stake.is_empty() { return tag_readings }
+  claim spares_readers(result, added)
 
-  lost = lost_among(at_stake, terms_in(tag_readings) + added)
-  tag_readings.map(reading => {
-    is_needed = reading.at_stake(vocabulary, setting).any(term => lost.has(term))
-    if is_needed { reading.restored() } else { reading }
+  if tag_readings.all(reading => reading.at_stake.is_empty()) { return tag_readings }
+  removed = tag_readings.filter(reading => reading.is_unused).flat_map(reading => reading.at_stake)
+  prove every reading in tag_readings {
+    not reading.is_unused or every term in reading.at_stake { removed.has(term) }
+  }
+
+  left = terms_in(tag_readings) + added
+  prove every term: Term { is_left(tag_readings, added, term) == left.has(term) }
+  lost = lost_among(removed, left)
+  if lost.is_empty() { return tag_readings }
+
+  restored = tag_readings.map(reading => {
+    if reading.at_stake.any(term => lost.has(term)) { reading.restored() } else { reading }
   })
+
+  prove every at, reading in tag_readings { reading.is_unused or restored[at] == reading }
+  prove every term in left { is_left(restored, added, term) }
+  prove every reading in restored {
+    not reading.is_unused or every term in reading.at_stake {
+      any other in left { makes_up_for(other, term) }
+    }
+  }
+
+  restored
 }
 
 // Returns the removed warnings and ratings that the terms that are `left` don't make up for.
 fn lost_among(removed: [Term], left: [Term]) -> Set<Term> {
+  proved require every term in removed { term.kind is :warning | :rating }
+  claim (result.is_empty() and every term in left { term.kind is not :rating })
+    or every term in removed {
+      result.has(term) or any other in left { makes_up_for(other, term) }
+    }
+
   had = Set.of(left)
   missing = removed.filter(term => not had.has(term))
   if highest_rating_in(left) is some(rating) {

@@ -60,6 +60,26 @@ pub spec fn is_named(vocabulary: Vocabulary, setting: Setting, key: Str, term: T
     or (spelling.stated_rating(key) is some(name) and vocabulary.lists(name, setting, term))
 }
 
+// Whether these are the warnings and ratings to look out for when a tag is removed as unused.
+pub spec fn are_stakes(
+  vocabulary: Vocabulary,
+  setting: Setting,
+  key: Str,
+  meaning: Meaning,
+  stakes: [Term],
+) -> Bool {
+  opaque
+  (every term in stakes { is_named(vocabulary, setting, key, term) }) and every term: Term {
+    if term.kind is :warning | :rating and not stakes.has(term) {
+      if meaning is :approved(terms) {
+        not terms.has(term)
+      } else {
+        not vocabulary.lists(key, setting, term)
+      }
+    }
+  }
+}
+
 // Whether a name is listed for a character that the story's fandoms agree on.
 pub spec fn is_character(vocabulary: Vocabulary, setting: Setting, name: Str, term: Term) -> Bool {
   term.kind is :character

@@ -30,6 +30,9 @@ pub type Reading {
 
   // Whether a `(nothing)` row removes the tag.
   pub readonly is_unused: Bool,
+
+  // The approved warnings and ratings that the tag does or may stand for, if it has such a row.
+  pub readonly at_stake: List<Term>,
 }
   // What an author gave as a warning or as the rating is read as one, or else as unclear.
   claim if @field is :warnings { is_kept_as(@meaning, :warning) }
@@ -47,6 +50,12 @@ pub type Reading {
   // An author's answer comes before a `(nothing)` row.
   claim @answer is none or not @is_unused
 
+  // If a row removes a tag, each warning and rating that it's read as is at stake.
+  claim every term in @at_stake { term.kind is :warning | :rating }
+  claim if @is_unused and @meaning is :approved(terms) {
+    every term in terms { term.kind is not :warning | :rating or @at_stake.has(term) }
+  }
+
   // No answer takes a warning or a rating from a tag, or makes a friendship a romance.
   claim if @answer is some(answer) and @meaning is :approved(terms) {
     every term in terms { term.kind is not :warning | :rating or answer.has(term) }
@@ -61,12 +70,19 @@ pub spec fn is_friendship_tag(written: Str, meaning: Meaning) -> Bool {
     or meaning is :unapproved_relationship(:friendship, _)
 }
 
-// Whether two readings differ at most in their answers.
+// Whether two readings differ at most in their answers, and in whether a row removes them.
 pub spec fn Reading.is_read_like(self, other: Reading) -> Bool {
   @field == other.field
     and @written == other.written
     and @meaning == other.meaning
     and @mentioned_rating == other.mentioned_rating
+    and @at_stake == other.at_stake
+}
+
+// Whether a tag stands for a term after any answer, so long as no `(nothing)` row removes it.
+pub spec fn Reading.may_give(self, term: Term) -> Bool {
+  if @answer is some(answer) { return answer.has(term) }
+  @meaning is :approved(terms) and terms.has(term)
 }
 
 pub spec fn stands_for(meaning: Meaning, kind: Kind) -> Bool {
@@ -97,6 +113,17 @@ pub spec fn has_right_mention(vocabulary: Vocabulary, setting: Setting, reading:
   fidelity.is_highest_mentioned(vocabulary, setting, reading.written, reading.mentioned_rating)
 }
 
+// Whether a `(nothing)` row applies to a tag, and its author hasn't answered for it.
+pub spec fn has_row(vocabulary: Vocabulary, setting: Setting, reading: Reading) -> Bool {
+  reading.answer is none and vocabulary.lists_as_unused(spelling.key(reading.written), setting)
+}
+
+pub spec fn has_right_stakes(vocabulary: Vocabulary, setting: Setting, reading: Reading) -> Bool {
+  key = spelling.key(reading.written)
+  not vocabulary.lists_as_unused(key, setting)
+    or fidelity.are_stakes(vocabulary, setting, key, reading.meaning, reading.at_stake)
+}
+
 // Whether each of a field's tags has a reading, unless it's blank.
 pub spec fn covers(readings: [Reading], field: Field, tags: [Text]) -> Bool {
   every tag in tags {
@@ -118,6 +145,8 @@ pub fn Reading.terms(self) -> List<Term> {
     if @is_unused { result.is_empty() } else { result == @own_terms() }
   }
 
+  claim every term: Term { result.has(term) == (not @is_unused and @may_give(term)) }
+
   if @is_unused { [] } else { @answer else @own_terms() }
 }
 
@@ -126,19 +155,6 @@ pub fn Reading.own_terms(self) -> List<Term> {
   claim if @meaning is :approved(terms) { result == terms } else { result.is_empty() }
 
   if @meaning is :approved(terms) { terms } else { [] }
-}
-
-// Returns the approved warnings and ratings that the tag stands for or, if it's unclear, may.
-pub fn Reading.at_stake(self, vocabulary: Vocabulary, setting: Setting) -> List<Term> {
-  possible = if @is_unclear() {
-    spelling.names_in(spelling.key(@written)).flat_map(name => {
-      vocabulary.candidates(name, setting, none).flat_map(sense => sense)
-    })
-  } else {
-    @own_terms()
-  }
-
-  possible.filter(term => term.kind.protects_readers())
 }
 
 // Returns the reading that the tag would have with no `(nothing)` row.
@@ -235,6 +251,11 @@ pub fn read_story(vocabulary: Vocabulary, story: Story) -> List<Reading> {
     has_right_mention(vocabulary, setting_of(vocabulary, story), reading) and reading.answer is none
   }
 
+  claim every reading in result {
+    reading.is_unused == has_row(vocabulary, setting_of(vocabulary, story), reading)
+      and has_right_stakes(vocabulary, setting_of(vocabulary, story), reading)
+  }
+
   reader = Reader { vocabulary, setting: setting_of(vocabulary, story) }
   reader.read_field(:rating, [story.rating])
     + reader.read_field(:fandoms, story.fandoms)
@@ -254,13 +275,23 @@ fn Reader.read_field(self, field: Field, tags: [Text]) -> List<Reading> {
     has_right_mention(@vocabulary, @setting, reading) and reading.answer is none
   }
 
-  tags.filter(tag => not spelling.is_blank(tag)).map(written => @read_tag(field, written))
+  claim every reading in result { reading.is_unused == has_row(@vocabulary, @setting, reading) }
+  claim every reading in result { has_right_stakes(@vocabulary, @setting, reading) }
+
+  var found = List<Reading>()
+  for written in tags {
+    if not spelling.is_blank(written) { found.push(@read_tag(field, written)) }
+  }
+
+  found
 }
 
 fn Reader.read_tag(self, field: Field, written: Str) -> Reading {
   claim result.field == field and result.written == written
   claim is_faithful(@vocabulary, @setting, field, spelling.key(written), result.meaning)
   claim has_right_mention(@vocabulary, @setting, result) and result.answer is none
+  claim result.is_unused == has_row(@vocabulary, @setting, result)
+  claim has_right_stakes(@vocabulary, @setting, result)
 
   key = spelling.key(written)
   meaning = @meaning(field, key)
@@ -272,20 +303,23 @@ fn Reader.read_tag(self, field: Field, written: Str) -> Reading {
     none
   }
 
-  is_unused = @vocabulary.means_nothing(key, @setting)
-
   // The vocabulary refuses such a name for a romance, but a part of the tag may still be one.
-  if spelling.is_friendship(key) {
-    return Reading {
-      field,
-      written,
-      meaning: without_romance(meaning),
-      mentioned_rating,
-      is_unused,
-    }
-  }
+  final = if spelling.is_friendship(key) { without_romance(meaning) } else { meaning }
+  prove is_faithful(@vocabulary, @setting, field, key, final)
 
-  Reading { field, written, meaning, mentioned_rating, is_unused }
+  is_unused = @vocabulary.means_nothing(key, @setting)
+  at_stake = if is_unused { @at_stake(key, final) } else { [] }
+  Reading { field, written, meaning: final, mentioned_rating, is_unused, at_stake }
+}
+
+// Returns the warnings and ratings that a tag is read as or, if it's unclear, is a name of.
+fn Reader.at_stake(self, key: Str, meaning: Meaning) -> List<Term> {
+  proved require is_grounded(@vocabulary, @setting, key, meaning)
+  claim fidelity.are_stakes(@vocabulary, @setting, key, meaning, result)
+  claim every term in result { term.kind is :warning | :rating }
+
+  if meaning is :approved(terms) { return terms.filter(term => term.kind.protects_readers()) }
+  spelling.names_in(key).flat_map(name => @vocabulary.protective_terms(name, @setting))
 }
 
 fn without_romance(meaning: Meaning) -> Meaning {

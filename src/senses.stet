@@ -60,6 +60,9 @@ pub spec fn Setting.lists(self, senses: Senses, term: Term) -> Bool {
   any scope, sense in senses { @scopes.has(scope) and sense.has(term) }
 }
 
+// Whether a synonym for this scope applies here.
+pub spec fn Setting.is_in(self, scope: Term?) -> Bool { @scopes.has(scope) }
+
 pub fn Setting.new(hierarchy: Hierarchy, fandoms: [Term]) -> Setting {
   claim result.is_for(hierarchy, fandoms)
 
@@ -116,8 +119,9 @@ fn then_everywhere(fandoms: [Term]) -> List<Term?> {
   scopes
 }
 
-// Whether a synonym for any of these scopes applies here.
 pub fn Setting.is_in_any(self, scopes: Set<Term?>) -> Bool {
+  claim result == any scope in scopes { @is_in(scope) }
+
   @scopes.any(scope => scopes.has(scope))
 }
 

@@ -189,6 +189,11 @@ pub fn stated_rating(key: Str) -> Str? {
 
 // Returns a key, and what's left of it without a warning's or a rating's label.
 pub fn names_in(key: Str) -> List<Text> {
+  claim result.has(key)
+  claim every name in result {
+    name == key or stated_rating(key) == name or warning_subjects(key).has(name)
+  }
+
   var names: List<Text> = [key]
   if stated_rating(key) is some(name) { names.push(name) }
   names + warning_subjects(key)

@@ -74,6 +74,11 @@ pub spec fn Vocabulary.lists(self, name: Str, setting: Setting, term: Term) -> B
   @senses.get(name) is some(by_fandom) and setting.lists(by_fandom, term)
 }
 
+// Whether a tag has a `(nothing)` row in one of a story's fandoms, in a broader one, or everywhere.
+pub spec fn Vocabulary.lists_as_unused(self, key: Str, setting: Setting) -> Bool {
+  @unused_in.get(key) is some(scopes) and any scope in scopes { setting.is_in(scope) }
+}
+
 // Whether the vocabulary lists a term here under some name with these letters.
 pub spec fn Vocabulary.spells(self, letters: Str, setting: Setting, term: Term) -> Bool {
   any name: Text {
@@ -283,6 +288,8 @@ pub fn Vocabulary.fandom(self, key: Str) -> Term? {
 
 // Whether a `(nothing)` row applies to a whole tag in a story.
 pub fn Vocabulary.means_nothing(self, key: Str, setting: Setting) -> Bool {
+  claim result == @lists_as_unused(key, setting)
+
   @unused_in.get(key) is some(scopes) and setting.is_in_any(scopes)
 }
 
@@ -303,6 +310,16 @@ pub fn Vocabulary.candidates(self, key: Str, setting: Setting, wanted: Kind?) ->
   }
 
   setting.candidates(@senses.get(key) else return [], wanted)
+}
+
+// Returns the warnings and ratings that a name could mean in a story.
+pub fn Vocabulary.protective_terms(self, key: Str, setting: Setting) -> List<Term> {
+  claim every term: Term {
+    result.has(term) == (term.kind is :warning | :rating and @lists(key, setting, term))
+  }
+
+  @candidates(key, setting, none)
+    .flat_map(sense => { sense.filter(term => term.kind.protects_readers()) })
 }
 
 // Whether a warning's name is in a tag, however it's spaced: "lots of torture, sorry", "#SelfHarm".
