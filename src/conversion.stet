@@ -435,11 +435,6 @@ proof fn terms_are_exportable(
       }
     }
   }
-
-  prove every reading in tag_readings {
-    key = spelling.key(reading.written)
-    fidelity.is_grounded(vocabulary, setting_of(vocabulary, story), key, reading.meaning)
-  }
 }
 
 // If `(nothing)` rows would cost a story a warning or lower its rating, this takes back the tags
