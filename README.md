@@ -39,6 +39,25 @@ are. Any other field is refused, so that a misspelled one can't lose a warning.
 there and in its narrower fandoms, and one without applies everywhere. Repeat a tag to make it stand
 for several terms, as "smut" does for a rating and a warning.
 
+## A tag that means nothing
+To settle a tag once for every story, give it a synonym whose `term` is `(nothing)`:
+
+    tag,term,fandom
+    none,(nothing),
+    road trip,(nothing),Supernatural
+
+A row with no fandom applies everywhere. One with a fandom applies to any story that has it, or a
+narrower one, in `fandoms`, even a crossover. The tag is removed from whichever field it's in, even if
+it's an approved term or has another synonym. It takes no place and doesn't hold the story, and the
+note says `"none" isn't used on the new archive.` A story that's left with no rating is held.
+
+- The row is about the whole tag. With one for "Cas", "Dean/Cas" is still the romance.
+- An author's `means` or `drop` for the tag comes first.
+- **A row never costs a story an approved warning, or lowers its rating.** Where it would, the tag is
+  read as if it had no row. So a row for "blood" doesn't take Gore from a story, while one for "Death
+  Eaters" or "explicit language", which only mention a warning or a rating, always works.
+- `(nothing)` is compared as tags are, and can't be an approved term. An empty `term` is a mistake.
+
 ## The authors' answers
 When authors reply to their notes, put the replies in a CSV like example/answers.csv:
 
@@ -88,7 +107,7 @@ For these mistakes the exit code is 2, nothing is written, and the message names
 A tag that matches nothing is usually removed. But it holds the story if it has, as whole words, the
 name or a synonym of a rating that's higher than the story's. So "NC-17 in later chapters" holds a
 Teen story, and so does "explicit language". The author can raise the rating, change the tag or
-answer for it, or the organizer can add a synonym for the whole tag.
+answer for it, or the organizer can add a synonym for the whole tag, which may be `(nothing)`.
 
 The rule knows only the vocabulary's names, and not those of one letter or digit. So "R in later
 chapters", "nsfw" and the like are still removed, unless a synonym says what they mean. So is
@@ -97,21 +116,26 @@ chapters", "nsfw" and the like are still removed, unless a synonym says what the
 NOTES.md has the finer rules, and the questions that the spec leaves open.
 
 ## What's proved, and what's tested
-Proved, for any story, vocabulary and answers. A tag is *answered* if it has a `means` or a `drop`.
+Proved, for any story, vocabulary and answers. A tag is *answered* if it has a `means` or a `drop`, and
+*unused* if a `(nothing)` row removes it.
 - **The limit.** An exported story has no more tags than the limit.
 - **Warnings.** Each of a story's `warnings` that isn't blank is read as an approved warning, is
-  answered, or holds the story. An exported story has every warning that was added, or that any of
-  its tags is read as, with or without answers, unchanged.
+  answered or unused, or holds the story. An exported story has every warning that was added, or that
+  any of its tags is read as, with or without answers and `(nothing)` rows, unchanged.
 - **Ratings.** An exported story's rating is the highest that was added, or that its `rating` or any
-  tag is read as, with or without answers. A `rating` that's filled in, but isn't read as an approved
-  one, holds the story unless it's answered.
+  tag is read as, with or without answers and `(nothing)` rows. A `rating` that's filled in, but isn't
+  read as an approved one, holds the story unless it's answered or unused.
 - **Neither is lost in the reading.** If the vocabulary lists a tag, as it's written, for a warning or
   a rating in one of the story's fandoms, in a broader one or everywhere, then the story has that
   warning and at least that rating, or is held. The exceptions are an approved fandom in `fandoms`,
   and an unclear tag that's answered.
-- **Mentions.** A story is never exported if an unanswered tag that matches nothing mentions a higher
-  rating, by a name of more than one letter or digit that applies in its fandoms. A story is held only
-  if it has such a tag, an unclear warning or rating that's unanswered, no rating or too many tags.
+- **Mentions.** A story is never exported if a tag that matches nothing mentions a higher rating, by a
+  name of more than one letter or digit that applies in its fandoms. A story is held only if it has
+  such a tag, an unclear warning or rating, no rating or too many tags. Answered and unused tags don't
+  count for either.
+- **Unused tags.** A tag is unused only if it's unanswered, and a `(nothing)` row for the whole tag
+  applies in the story's fandoms. Then it always is, unless the vocabulary lists it there, with or
+  without a label, for a warning or a rating. An unused tag gives the story no term.
 - **Romances.** Each exported romance was added, or comes from a tag that isn't recognized as a
   friendship. That tag is answered with the romance or a narrower one, or is a name that the
   vocabulary lists for one of those, with or without a label, or it's characters' names joined by /, x
@@ -120,7 +144,7 @@ Proved, for any story, vocabulary and answers. A tag is *answered* if it has a `
 - **Approved tags.** Each exported tag, and the rating, is in a row of the terms file. Each is a term
   that the author added, or that something they wrote is read as or answered with, or is a broader
   term of that. It never comes only from terms that were given up. Every other term, apart from a
-  rating, stays or is replaced by one of its own broader terms, of the same kind.
+  rating or an unused tag's, stays or is replaced by one of its own broader terms, of the same kind.
 - **Kept terms.** An exported story has each term that its author keeps, unchanged.
 - **No answers.** A story that has no answers is never refused as a mistake in them.
 - **Fandoms.** Nothing in a story's `fandoms` is read as a character, a relationship or a theme, unless
@@ -156,6 +180,10 @@ Only tested:
   tag's reading, and that the note tells of what they did. These are compared with a model of the
   rules, on generated stories and answers. So is the rule that "Sam and Cap" can't mean a romance in a
   crossover with two Sams. Mistakes in a row's own cells are tested by examples.
+- That a `(nothing)` row for a warning's or a rating's name gives way only where it has to, and that
+  the note tells of each unused tag. These are compared with a model of the rules, on generated stories
+  and rows. That rows which don't apply change neither a story nor its note is compared with a run
+  that has none.
 - The notes, what's printed and the exit code. Generated stories by several authors go through the
   command, and each note has to tell of just its author's stories, and agree with import.json on each
   tag.
@@ -165,5 +193,5 @@ Only tested:
 Checked as the vocabulary is loaded: that broader terms never go in a circle, and that no name is
 given to two people in one fandom.
 
-20,000 stories of 30 tags, with a vocabulary of 20,000 terms, take about 5 seconds and 440 MB. With
-130,000 answers, they take about 40% longer and 500 MB.
+20,000 stories of 30 tags, with a vocabulary of 20,000 terms, take about 5 seconds and 470 MB. With
+130,000 answers, they take about 40% longer and 440 MB.

@@ -15,6 +15,7 @@
     "author": "Ann Lee",
     "rating": "Mature",
     "fandoms": ["SPN", "MCU"],
+    "warnings": ["None"],
     "tags": ["Sam", "Dean x Cas", "smut"]
   },
   {

@@ -32,3 +32,4 @@ Christmas,Holidays,
 h/c,Hurt/Comfort,
 fluff and angst,Fluff,
 fluff and angst,Angst,
+none,(nothing),

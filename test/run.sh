@@ -20,6 +20,7 @@ run 1 "$example/stories.json" 5 first
 expect_text printed '2 exported, 2 held'
 expect_text first/import.json '"name": "Gore"'
 expect_text first/notes/ann-lee.txt '"platonic Sam/Steve" → Sam Wilson & Steve Rogers'
+expect_text first/notes/ann-lee.txt "\"None\" isn't used on the new archive."
 expect_text first/notes/moth-writes.txt '"spiders" looks like a content warning'
 
 run 3 "$example/stories.json" 5 first
