@@ -116,52 +116,63 @@ chapters", "nsfw" and the like are still removed, unless a synonym says what the
 NOTES.md has the finer rules, and the questions that the spec leaves open.
 
 ## What's proved, and what's tested
-Proved, for any story, vocabulary and answers. A tag is *answered* if it has a `means` or a `drop`, and
-*unused* if a `(nothing)` row removes it.
+A tag is *answered* if it has a `means` or a `drop`, and *unused* if a `(nothing)` row removes it. It's
+*unclear* if the program takes it for a possible warning or rating, but can't settle it.
+
+Proved, for any story, vocabulary and answers:
 - **The limit.** An exported story has no more tags than the limit.
-- **Warnings.** Each of a story's `warnings` that isn't blank is read as an approved warning, is
-  answered or unused, or holds the story. An exported story has every warning that was added, or that
-  any of its tags is read as, with or without answers and `(nothing)` rows, unchanged.
-- **Ratings.** An exported story's rating is the highest that was added, or that its `rating` or any
-  tag is read as, with or without answers and `(nothing)` rows. A `rating` that's filled in, but isn't
-  read as an approved one, holds the story unless it's answered or unused.
-- **Neither is lost in the reading.** If the vocabulary lists a tag, as it's written, for a warning or
-  a rating in one of the story's fandoms, in a broader one or everywhere, then the story has that
-  warning and at least that rating, or is held. The exceptions are an approved fandom in `fandoms`,
-  and an unclear tag that's answered.
+- **Warnings.** An exported story has every warning that any of its tags is read as, and every one
+  that an answer gives it. No answer or `(nothing)` row takes one away. A tag in `warnings` that isn't
+  read as an approved warning holds the story, unless it's blank, answered or unused.
+- **Ratings.** An exported story has the highest rating that its `rating` or any tag is read as, or
+  that an answer gives it. No answer or `(nothing)` row lowers that. A `rating` that isn't read as an
+  approved one holds the story, unless it's blank, answered or unused.
+- **Neither is lost in the reading.** If the vocabulary lists a whole tag for a warning or a rating, in
+  a row that applies to the story, then the story has that warning and at least that rating, or is
+  held. The exceptions are an approved fandom in `fandoms`, and an unclear tag that's answered. An
+  author can drop an unclear tag, even if it names a warning or a rating.
 - **Mentions.** A story is never exported if a tag that matches nothing mentions a higher rating, by a
-  name of more than one letter or digit that applies in its fandoms. A story is held only if it has
-  such a tag, an unclear warning or rating, no rating or too many tags. Answered and unused tags don't
-  count for either.
-- **Unused tags.** A tag is unused only if it's unanswered, and a `(nothing)` row for the whole tag
-  applies in the story's fandoms. Then it always is, unless the vocabulary lists it there, with or
-  without a label, for a warning or a rating. An unused tag gives the story no term.
-- **Romances.** Each exported romance was added, or comes from a tag that isn't recognized as a
-  friendship. That tag is answered with the romance or a narrower one, or is a name that the
-  vocabulary lists for one of those, with or without a label, or it's characters' names joined by /, x
-  or ×. No answer makes a romance of a tag that's read as a friendship, approved or not. So "A + B" and
-  "A and B", where it's clear who they are, aren't romances unless the vocabulary says so.
-- **Approved tags.** Each exported tag, and the rating, is in a row of the terms file. Each is a term
-  that the author added, or that something they wrote is read as or answered with, or is a broader
-  term of that. It never comes only from terms that were given up. Every other term, apart from a
-  rating or an unused tag's, stays or is replaced by one of its own broader terms, of the same kind.
+  name of more than one letter or digit that applies in its fandoms. That leaves out answered and
+  unused tags, and those that are removed as an unsettled nickname or an unapproved relationship.
+- **Held stories.** A story is held only for such a mention, for an unclear tag that's neither answered
+  nor unused, for having no rating, or for having too many tags.
+- **Unused tags.** A `(nothing)` row removes a tag only if it's for that whole tag, it applies in the
+  story's fandoms, and the tag isn't answered. It always removes such a tag, unless the vocabulary also
+  lists that for a warning or a rating, with or without a label such as "tw:". An unused tag gives the
+  story no term.
+- **Romances.** Each exported romance, or a narrower one that it replaced, comes from an answer, from a
+  name that the vocabulary lists for it, or from characters' names joined by /, x or ×. So without an
+  answer, "A + B" and "A and B" aren't romances unless the vocabulary says so. A tag with & or a
+  word such as "platonic" never gives a romance, even by an answer. Nor can an answer make a romance of
+  a tag that's read as one particular friendship, approved or not.
+- **Approved tags.** Each exported tag, and the rating, is in a row of the terms file. Each comes from
+  one of the story's terms: those that its tags are read as or that answers give it, apart from any
+  that are given up or come only from unused tags. Each of those terms, other than a rating, stays or
+  is replaced by one of its own broader terms, of the same kind.
 - **Kept terms.** An exported story has each term that its author keeps, unchanged.
 - **No answers.** A story that has no answers is never refused as a mistake in them.
 - **Fandoms.** Nothing in a story's `fandoms` is read as a character, a relationship or a theme, unless
   it's answered.
-- **Nicknames.** A name among a story's `tags`, unless it's answered or labeled as a warning, is never
-  read as a term that one of the story's narrowest fandoms disagrees with. Without an answer, two names
-  make a romance, as in "Sam/Dean", only if none of them disagrees on either. A character is never
-  taken from the synonyms of an unrelated fandom.
-- **The lists.** The text that's saved as import.json is JSON with an entry for each exported story,
-  with its id, title, author, summary and text unchanged. That of held.json has each other story as it
-  came. They keep the input's order, and have nothing else.
+- **Nicknames.** A name among a story's `tags` is never read as a term that one of the story's narrowest
+  fandoms disagrees with, unless it's answered or labeled as a warning. If they disagree on who Sam or
+  Dean is, "Sam/Dean" isn't a romance, unless it's answered or the vocabulary lists that whole tag. A
+  character is never taken from the synonyms of an unrelated fandom.
+- **The lists.** import.json has each exported story, with its new rating and tags, and with its id,
+  title, author, summary and text unchanged. held.json has each other story as it came. Both keep the
+  input's order, and have no other story.
 
-The proofs start from the parsed stories and answers and the loaded vocabulary, and stop at the text
-that's handed over to be saved. They take a tag's spelling as given: which spellings are the same,
-where its words begin and end, what a label is, and which words mark a friendship. Most say that a
-wrong term is never chosen, and not that the right one is found. So, apart from a mention of a rating,
-it's only tested that a warning or a rating is noticed in a tag that the vocabulary doesn't list.
+What these proofs leave out:
+- **That a tag is read rightly.** The rules above would still hold if every tag were called unclear, or
+  if "Dean/Cas" gave some other pair's romance. It's only tested which tags are unclear, which match
+  nothing, and that "A + B" is read as a friendship. The same goes for noticing a warning or a rating
+  in a tag that the vocabulary doesn't list, such as "graphic torture" or "rated E".
+- **Spelling.** They take as given which spellings are the same, where a tag's words begin and end,
+  what a label is, and which words mark a friendship.
+- **The files.** They start from the stories, answers and vocabulary that the command hands over once
+  it has read them, and stop at the text that's handed over to be saved.
+
+REVIEWS.md has cases in these gaps where a warning or a rating is lost, or a friendship becomes a
+romance.
 
 Only tested:
 - That a nickname is found when the fandoms agree on it, how it's settled in a friendship or under a
