@@ -97,6 +97,29 @@ test "a mistaken answer is named by its file and line, and nothing is written" w
   })
 }
 
+test "a second answers file doesn't take the place of the first" with scenarios {
+  with_tool(() => {
+    write_file("ann.csv", "id,answer,tag,term\n1,add,,Torture\n")
+    write_file("bo.csv", "id,answer,tag,term\n2,add,,Fluff\n")
+    ended = run_command("{command} --answers ann.csv --answers bo.csv")
+    expect ended.exit_code == 2 and ended.stderr.contains("--answers was given twice")
+    expect ended.stdout == "" and read_file("out/import.json") is none
+  })
+}
+
+test "a lone synonym isn't taken for a header, and a header alone is fine" with scenarios {
+  with_tool(() => {
+    write_file("synonyms.csv", "smut,Explicit,\n")
+    expect run_command(command)
+      == refused(2, "synonyms.csv: line 1: the header needs the columns tag, term and fandom")
+    expect read_file("out/import.json") is none
+
+    write_file("synonyms.csv", "tag,term,fandom\n")
+    expect run_command(command.replace("2", "3"))
+      == CommandResult { stdout: "2 exported, 0 held\n" }
+  })
+}
+
 test "a folder that has files in it is left alone" with scenarios {
   with_tool(() => {
     write_file("out/import.json", "mine")
