@@ -120,6 +120,59 @@ test "a lone synonym isn't taken for a header, and a header alone is fine" with 
   })
 }
 
+test "no option can be given twice" with scenarios {
+  (option, value) = each(
+    ("--terms", "terms.csv"),
+    ("--synonyms", "synonyms.csv"),
+    ("--answers", "answers.csv"),
+    ("--limit", "3"),
+    ("--out", "other"),
+  )
+
+  with_tool(() => {
+    write_file("answers.csv", "id,answer,tag,term\n")
+    for again in ["{option} {value}", "{option}={value}"] {
+      ended = run_command("{again} {with_answers}")
+      expect ended.exit_code == 2 and ended.stderr.contains("{option} was given twice")
+      expect read_file("out/import.json") is none and read_file("other/import.json") is none
+    }
+  })
+}
+
+// Each CSV file, with a row that gives Ann's story a warning.
+table Input | file: Str      | header: Str               | row: Str {
+  terms     | "terms.csv"    | "term,kind,broader,level" | "Gore,warning,,"
+  synonyms  | "synonyms.csv" | "tag,term,fandom"         | "yay,Torture,"
+  answers   | "answers.csv"  | "id,answer,tag,term"      | "1,add,,Torture"
+}
+
+type Line = header | row | blank | empty_cells
+
+type Lines = List<Line> where it.size <= 3
+
+test "a file's row is used, or else the file is refused" (input: Input, lines: Lines)
+    with scenarios {
+  texts = lines.map(line => match line {
+    :header => "{input.header}\n"
+    :row => "{input.row}\n"
+    :blank => "\n"
+    :empty_cells => "{",".repeat(input.header.count(","))}\n"
+  })
+
+  with_tool(() => {
+    write_file("synonyms.csv", "")
+    write_file("answers.csv", "")
+    write_file(input.file, texts.join(""))
+    ended = run_command(with_answers)
+    if ended.exit_code == 2 {
+      expect ended.stderr.contains(input.file) and read_file("out/import.json") is none
+      expect lines != [:header] and lines != [:header, :row]
+    } else if lines.has(:row) {
+      expect output_file("notes/ann.txt").contains(if input is :terms { "Gore" } else { "Torture" })
+    }
+  })
+}
+
 test "a folder that has files in it is left alone" with scenarios {
   with_tool(() => {
     write_file("out/import.json", "mine")
