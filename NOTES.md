@@ -16,6 +16,7 @@
 10. A term that I keep is in my exported story unchanged.
 11. An answer changes no other story, and no other tag's reading.
 12. If no `(nothing)` row applies to a tag of my story, it comes out as it would without those rows, with the same note.
+13. Every file that I name is used, or the run is refused.
 
 ## Other rules
 These say how a tag is read if its author hasn't answered for it, and no `(nothing)` row removes it.
@@ -47,6 +48,7 @@ These say how a tag is read if its author hasn't answered for it, and no `(nothi
 - A warning is never replaced by a broader one.
 - A cluster is all of a story's tags at or below one term, apart from kept terms below it, and is replaced whole. The one whose tags are the fewest steps from that term, in all, goes first. In a tie, the one that the author listed later does.
 - A synonym can't stand for two characters or relationships in one fandom.
+- A CSV file that's empty has no rows, and needs no header.
 - Authors whose names differ only in case, or in spaces at the ends, are one author. If two authors' notes would have the same file name, the later one gets a number.
 
 ### Rows that say `(nothing)`

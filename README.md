@@ -22,7 +22,9 @@ The exit code is 0 if every story was exported, 1 if some were held, 2 for a mis
 and 3 if the folder couldn't be written.
 
 ## The input
-The files are UTF-8, and example/ has one of each.
+The files are UTF-8, and example/ has one of each. Every file that you name is used, or the run is
+refused: no option can be given twice, and a CSV's first row has to be its header. A header alone is
+fine.
 
 **The stories** are a JSON list. Each has an `id`, a `title` and an `author`. It may have a `rating`,
 lists of `fandoms`, `warnings` and `tags`, and a `summary` and a `text`, which are passed on as they

@@ -61,7 +61,6 @@ pub fn parse(text: Str, vocabulary: Vocabulary, stories: [Story]) -> Map<Text, A
     every _, answers in result { answers.are_approved(vocabulary) }
   }
 
-  check_header(text)
   ids = Set.of(stories.map(story => copy story.id))
   var by_id = Map<Text, Answers>()
 
@@ -82,14 +81,6 @@ pub fn parse(text: Str, vocabulary: Vocabulary, stories: [Story]) -> Map<Text, A
   }
 
   by_id
-}
-
-// A lone answer with no header would otherwise be taken for one, and be ignored.
-fn check_header(text: Str) {
-  names = csv.named_reader(text, ',').names
-  if not names.is_empty() and not ["id", "answer", "tag", "term"].all(name => names.has(name)) {
-    fail Mistake { line: 1, message: "the header needs the columns id, answer, tag and term" }
-  }
 }
 
 // Returns the kind of answer that a row gives, if it has just the cells for that.

@@ -98,7 +98,7 @@ fn report(exit_code: u8, message: Str) -> u8 {
 }
 
 fn main() -> u8 {
-  options = cli.read<Options>("story-tags") catch e { return cli.report(e) }
+  options = cli.read<Options>("story-tags", reject_repeats: true) catch e { return cli.report(e) }
   held = run(options) catch failure {
     return match failure {
       :bad_input(message) => report(2, message)

@@ -54,6 +54,13 @@ test "a nickname has one meaning in each fandom" {
   expect refusal_of_synonyms("Star,Trek,\nStar,Wars,\n") == `line 3: "Star" already means "Trek"`
 }
 
+test "a header may have spaces, other columns and any order, but has to have each column" {
+  var vocabulary = from_rows("Gore,warning,,\n")
+  vocabulary.add_synonyms("\nfandom, term ,\ttag,why\n,Gore,blood,\n")
+  expect vocabulary.mentions_warning("blood")
+  expect vocabulary.add_synonyms("\ntag,term\n") fails Mistake { line: 2, .. }
+}
+
 test "a synonym's fandom has to be one" {
   expect refusal_of_synonyms("Cap,Kirk,Luke\n") == `line 2: "Luke" isn't a fandom`
   expect refusal_of_synonyms("Cap,Kirk,Gate\n") == `line 2: "Gate" isn't an approved term`
