@@ -1,7 +1,7 @@
 # Notes
 
 ## Open questions about the spec
-- **May a `(nothing)` row take an approved warning from a story, or lower its rating?** It's meant to remove a tag "whatever else the vocabulary says of it", but rules 1 and 2 are taken to come first. So with a row for "blood" or "smut", a story still gets Gore or Explicit from that tag, and with one for "death", a Discworld story is still held. To retire such a name, take out its other synonym too.
+None.
 
 ## Rules that must always hold
 1. My content warnings are never dropped or made vaguer. If one can't be carried over, my story is held until I say what it means or drop it. A `(nothing)` row can say that a tag isn't a warning, but not if the vocabulary has it as one.
@@ -52,7 +52,7 @@ These say how a tag is read if its author hasn't answered for it, and no `(nothi
 - Authors whose names differ only in case, or in spaces at the ends, are one author. If two authors' notes would have the same file name, the later one gets a number.
 
 ### Rows that say `(nothing)`
-- A row gives way if its tag stands for a warning, or a higher rating, that the story would lack after its rows and answers. The tag is then read as if it had no row, with all its terms. So "blood" is removed only from a story that has Gore anyway.
+- A row gives way if its tag stands for a warning, or a higher rating, that the story would lack after its rows and answers. The tag is then read as if it had no row, with all its terms. So "blood" is removed only from a story that has Gore anyway. To retire such a name, take out its other synonym too.
 - For that, an unclear tag stands for each warning and rating that the vocabulary lists for it in the story's fandoms, as it's written or without a label such as "tw:" or "rated". A mere mention, as in "Death Eaters", doesn't count.
 - A story whose only ratings are removed isn't lowered, but held for having none. It gets them back if its author adds a milder one, or if a row gives way for a warning.
 - A fandom that a row removes still settles nicknames, and still decides which rows apply.
