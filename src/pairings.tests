@@ -1,0 +1,126 @@
+// A relationship comes with the warnings and ratings that are listed for its approved name.
+import ./answers
+import ./conversion { Conversion, Limit }
+import ./notes
+import ./stories { Story }
+import ./vocabulary { Vocabulary }
+
+const terms_csv = """
+  term,kind,broader,level
+  Teen And Up,rating,,2
+  Mature,rating,,3
+  Explicit,rating,,4
+  Gore,warning,,
+  Incest,warning,,
+  Television,fandom,,
+  Supernatural,fandom,Television,
+  Discworld,fandom,,
+  Narnia,fandom,,
+  Sam Winchester,character,,
+  Dean Winchester,character,,
+  Castiel,character,,
+  Dean Winchester/Sam Winchester,romance,,
+  Castiel/Dean Winchester,romance,,
+  Dean Winchester & Sam Winchester,friendship,,
+  Fluff,theme,,
+  """
+
+const synonyms_csv = """
+  tag,term,fandom
+  T,Teen And Up,
+  SPN,Supernatural,
+  Sam,Sam Winchester,Supernatural
+  Dean,Dean Winchester,Supernatural
+  Cas,Castiel,Supernatural
+  Wincest,Dean Winchester/Sam Winchester,
+  the brothers,Dean Winchester & Sam Winchester,
+  """
+
+const lovers = "Dean Winchester/Sam Winchester"
+const friends = "Dean Winchester & Sam Winchester"
+
+fn tagged(tags: List<Text>, fandoms: List<Text> = ["SPN"]) -> Story {
+  Story { id: "1", title: "Title", author: "Ann", rating: "T", fandoms, tags }
+}
+
+// Each reply is a row of the answers, without its id.
+fn converted(story: Story, rows: Str, replies: [Str], limit: Limit) -> Conversion {
+  var vocabulary = Vocabulary.from_terms(terms_csv)
+  vocabulary.add_synonyms("{synonyms_csv}\n{rows}")
+  text = "id,answer,tag,term\n" + replies.map(reply => "1,{reply}\n").join("")
+  conversion.convert_all(vocabulary, [story], limit, answers.parse(text, vocabulary, [story]))[0]
+}
+
+// Describes what becomes of a story with these further synonyms, or the mistake in its answers.
+fn fate(story: Story, rows: Str, replies: [Str] = [], limit: Limit = 9) -> Text {
+  done = converted(story, rows, replies, limit) catch mistake { return "{mistake}" }
+  match done.outcome {
+    :exported(rating) => "{rating.name}: {done.tags.map(tag => tag.name).join(", ")}"
+    :held(obstacles) => "held: {obstacles.map(obstacle => obstacle.name).join(", ")}"
+  }
+}
+
+const incest = "{lovers},Incest,\n"
+
+test "a pairing gives its warning however it's spelled, and that takes a place" {
+  story = tagged([each("Sam/Dean", "Dean x Sam", "Wincest", lovers)])
+  rows = each(incest, "{lovers},Incest,Supernatural\n")
+  expect fate(story, rows) == "Teen And Up: Supernatural, {lovers}, Incest"
+  expect fate(story, rows, limit: 2) == "held: too_many_tags"
+}
+
+test "a friendship gets nothing from the romance's rows, and nor does another fandom's story" {
+  rows = "{lovers},Incest,Supernatural\n"
+  expect fate(tagged([each("platonic Sam/Dean", "platonic {lovers}")]), rows)
+    == "Teen And Up: Supernatural, {friends}"
+  expect fate(tagged(["Wincest"], ["Discworld"]), rows) == "Teen And Up: Discworld, {lovers}"
+}
+
+test "a pairing gives its approved name's rating, but not another name's" {
+  rows = "Castiel/Dean Winchester,Mature,\n"
+    + "Destiel smut,Castiel/Dean Winchester,\nDestiel smut,Explicit,\n"
+  expect fate(tagged(["Dean/Cas", "mature themes"]), rows)
+    == "Mature: Supernatural, Castiel/Dean Winchester"
+  expect fate(tagged(["Dean/Cas", "explicit language"]), rows) == "held: unclear_tag"
+  expect fate(tagged(["Destiel smut", "explicit language"]), rows)
+    == "Explicit: Supernatural, Castiel/Dean Winchester"
+}
+
+test "a pairing that's meant or added gives its warning, which stays if it's given up" {
+  both = "Teen And Up: Supernatural, {lovers}, Incest"
+  expect fate(tagged(["the boys"]), incest, ["means,the boys,{lovers}"]) == both
+  expect fate(tagged([]), incest, ["add,,{lovers}"]) == both
+  expect fate(tagged(["Sam/Dean", "Fluff"]), incest, ["give up,,{lovers}"], 2)
+    == "held: too_many_tags"
+  expect fate(tagged(["Sam/Dean"]), incest, ["give up,,{lovers}"], 2)
+    == "Teen And Up: Supernatural, Incest"
+  expect fate(tagged(["the boys"]), incest, ["means,the boys,{friends}"], 2)
+    == "Teen And Up: Supernatural, {friends}"
+}
+
+test "no answer or (nothing) row takes a pairing's warning away" {
+  story = tagged(["Sam/Dean"])
+  expect fate(story, incest, [each("drop,Sam/Dean,", "means,Sam/Dean,{friends}")])
+    == `line 2: "Sam/Dean" is read as the warning "Incest", which an answer can't take away`
+
+  both = "Teen And Up: Supernatural, {lovers}, Incest"
+  expect fate(story, incest, ["means,Sam/Dean,{lovers}"]) == both
+  expect fate(story, "{incest}Sam/Dean,(nothing),\n") == both
+}
+
+test "a note tells of a pairing's warning and rating" {
+  rows = "{incest}Castiel/Dean Winchester,Mature,\n"
+  done = converted(tagged(["Sam/Dean"]), rows, ["add,,Castiel/Dean Winchester"], 9)
+  expect notes.write_all([done], 9)[0].text.split_text("\n\n")[2].trim() == """
+    "Title" (id 1) was exported.
+      Rating: Mature
+      Tags: Supernatural; Dean Winchester/Sam Winchester; Incest; Castiel/Dean Winchester
+      Changed:
+        - The rating "T" → Mature (raised from Teen And Up, since the highest rating counts)
+        - "SPN" → Supernatural
+        - "Sam/Dean" → Dean Winchester/Sam Winchester
+        - "Sam/Dean" → Incest
+        - Added Castiel/Dean Winchester (your answer)
+        - Added the rating Mature (your answer)
+    """
+}
