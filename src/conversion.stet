@@ -33,6 +33,11 @@ spec fn Conversion.asks_for(self, term: Term) -> Bool {
   @added.has(term) or any reading in @readings { reading.terms().has(term) }
 }
 
+// Whether the story has a term before or after its answers and the `(nothing)` rows.
+spec fn Conversion.is_tagged_with(self, term: Term) -> Bool {
+  @asks_for(term) or any reading in @readings { reading.own_terms().has(term) }
+}
+
 // Whether these tags and this rating give readers what a term does, if it's a warning or a rating.
 spec fn protects(tags: [Term], rating: Term, term: Term) -> Bool {
   (term.kind is not :warning or tags.has(term))
@@ -193,6 +198,19 @@ pub fn convert(
             protects(result.tags, rating, term)
           }
         }
+    }
+  }
+
+  // However a relationship is spelled, and even if an answer or a row then removes it, an exported
+  // story has each warning and rating that's listed for its approved name.
+  claim if succeeds and result.outcome is :exported(rating) {
+    every relationship: Term {
+      every term: Term {
+        if result.is_tagged_with(relationship)
+            and vocabulary.attaches(relationship, setting_of(vocabulary, story), term) {
+          protects(result.tags, rating, term)
+        }
+      }
     }
   }
 

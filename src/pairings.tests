@@ -124,3 +124,85 @@ test "a note tells of a pairing's warning and rating" {
         - Added the rating Mature (your answer)
     """
 }
+
+// The rest compares generated rows with the rule, worked out by hand.
+table Spelling | text: Str                                 | is_romance: Bool {
+  approved     | "Dean Winchester/Sam Winchester"          | true
+  reversed     | "Sam Winchester/Dean Winchester"          | true
+  times        | "Dean Winchester × Sam Winchester"        | true
+  nicknames    | "Sam x Dean"                              | true
+  ship         | "#Wincest"                                | true
+  ampersand    | "Dean Winchester & Sam Winchester"        | false
+  plus         | "Dean Winchester + Sam Winchester"        | false
+  word_and     | "Sam and Dean"                            | false
+  brothers     | "the brothers"                            | false
+  platonic     | "platonic Dean Winchester/Sam Winchester" | false
+  bromance     | "Wincest (bromance)"                      | false
+}
+
+table Listed | term: Str     | level: Int {
+  gore       | "Gore"        | 0
+  incest     | "Incest"      | 0
+  teen       | "Teen And Up" | 2
+  mature     | "Mature"      | 3
+  explicit   | "Explicit"    | 4
+}
+
+// A row's fandom, and whether it applies to a Supernatural story and to its Discworld crossover.
+table Scope  | fandom: Str    | alone: Bool | in_crossover: Bool {
+  everywhere | ""             | true        | true
+  same       | "Supernatural" | true        | true
+  broader    | "Television"   | true        | true
+  crossed    | "Discworld"    | false       | true
+  other      | "Narnia"       | false       | false
+}
+
+data Row { is_romance: Bool, listed: Listed, scope: Scope }
+
+fn approved_name(is_romance: Bool) -> Str {
+  if is_romance { lovers } else { friends }
+}
+
+fn Row.text(self) -> Text {
+  "{approved_name(@is_romance)},{@listed.term},{@scope.fandom}\n"
+}
+
+// How a story comes by the relationship.
+type Way = tagged | in_fandoms | meant | added | given_up
+
+type Rows = List<Row> where it.size <= 5
+
+test "a relationship gives just what's listed for its approved name in the story's fandoms" (
+  rows: Rows,
+  spelling: Spelling,
+  way: Way,
+  is_crossover: Bool,
+) {
+  name = approved_name(spelling.is_romance)
+  var story = tagged([], if is_crossover { ["SPN", "Discworld"] } else { ["SPN"] })
+  var replies = List<Text>()
+  match way {
+    :tagged | :given_up => story.tags.push(spelling.text)
+    :in_fandoms => story.fandoms.push(spelling.text)
+    :meant => {
+      story.tags.push("the boys")
+      replies.push("means,the boys,{name}")
+    }
+    :added => replies.push("add,,{name}")
+  }
+
+  if way is :given_up { replies.push("give up,,{name}") }
+  listed = rows
+    .filter(row => row.is_romance == spelling.is_romance)
+    .filter(row => if is_crossover { row.scope.in_crossover } else { row.scope.alone })
+    .map(row => row.listed)
+
+  var expected = Set.of(listed.filter(each => each.level == 0).map(each => each.term))
+  if way is not :in_fandoms | :given_up { expected.add(name) }
+  highest = (listed + [Listed.teen]).max_by(each => each.level) else panic("it isn't empty")
+
+  done = converted(story, rows.map(row => row.text()).join(""), replies.map(reply => reply[..]), 9)
+  expect done.outcome is :exported(rating) and rating.name == highest.term
+  expect Set.of(done.tags.filter(tag => tag.kind is not :fandom).map(tag => tag.name[..]))
+    == expected
+}

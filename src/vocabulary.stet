@@ -74,6 +74,13 @@ pub spec fn Vocabulary.lists(self, name: Str, setting: Setting, term: Term) -> B
   @senses.get(name) is some(by_fandom) and setting.lists(by_fandom, term)
 }
 
+// Whether a term is a warning or a rating that's listed here for a relationship's approved name.
+pub spec fn Vocabulary.attaches(self, relationship: Term, setting: Setting, term: Term) -> Bool {
+  relationship.kind is :romance | :friendship
+    and term.kind is :warning | :rating
+    and @lists(spelling.key(relationship.name), setting, term)
+}
+
 // Whether a tag has a `(nothing)` row in one of a story's fandoms, in a broader one, or everywhere.
 pub spec fn Vocabulary.lists_as_unused(self, key: Str, setting: Setting) -> Bool {
   @unused_in.get(key) is some(scopes) and any scope in scopes { setting.is_in(scope) }
