@@ -1,7 +1,8 @@
 # Notes
 
 ## Open questions about the spec
-None.
+- **Should a pairing's warning hold a story if the pairing can't be settled?** In a crossover with two Sams, "Sam/Dean" isn't read as a relationship. So it's removed, the note says what it could mean, and the story goes out without the warning that one of those pairs has.
+- **Should a broader relationship's rows reach the narrower ones?** With `Romance,Mature,`, a story that's tagged "Romance" is Mature. One that's tagged "Dean/Cas" isn't, even if that's replaced by Romance to make room. Rule 14 is taken to be about the author's own tags and answers.
 
 ## Rules that must always hold
 1. My content warnings are never dropped or made vaguer. If one can't be carried over, my story is held until I say what it means or drop it. A `(nothing)` row can say that a tag isn't a warning, but not if the vocabulary has it as one.
@@ -17,6 +18,7 @@ None.
 11. An answer changes no other story, and no other tag's reading.
 12. If no `(nothing)` row applies to a tag of my story, it comes out as it would without those rows, with the same note.
 13. Every file that I name is used, or the run is refused.
+14. My exported story has each warning, and at least each rating, that's listed in its fandoms for the approved name of a relationship that I tagged, meant or added, however I spelled it.
 
 ## Other rules
 These say how a tag is read if its author hasn't answered for it, and no `(nothing)` row removes it.
@@ -42,6 +44,9 @@ These say how a tag is read if its author hasn't answered for it, and no `(nothi
 - "A/B" and "A x B" are romances. "A & B", "A + B" and "A and B" are friendships, though a synonym can say otherwise of the last two.
 - A tag with &, or a word such as "platonic", "friendship" or "BroTP", is never a romance, and a vocabulary that says it is gets refused.
 - Each tag is read alone, so a separate "platonic" tag doesn't change "A/B".
+- A relationship's approved name gives it even in a crossover, with any theme that the fandoms agree on for that name. Only a row that gives the name to another relationship, or to a character, hides it.
+- In `fandoms`, a relationship gives just the warnings and ratings that are listed for its approved name.
+- A tag that's read as a pair doesn't hold the story for having that pair's approved names in it, as "platonic Dean Winchester/Sam Winchester" does. An unknown tag that has one of them mentions its warnings and ratings.
 - A relationship that has no approved term of its own kind is removed.
 - Every tag counts toward the limit, including fandoms and warnings. The rating doesn't.
 - No approved tag is dropped to make room, so a story that broader terms can't fit is held.
@@ -64,7 +69,7 @@ These say how a tag is read if its author hasn't answered for it, and no `(nothi
 - `means` and `drop` apply to every place where the tag is written, and are refused if they're a mistake in any of them.
 - `means` can't put a higher rating in the place of a tag's own, so "T" means Mature is refused. The author can `add` Mature.
 - A tag is read as a friendship even if it's unclear whose. So "Sam + Steve" in a crossover with two Sams can't mean a romance, and nor can a nickname that's a different friendship in each fandom. One that's a romance in either fandom can.
-- A tag's several meanings, and a story's added terms, are in the order of their rows.
+- A tag's several meanings, and a story's added terms, are in the order of their rows. The warnings of their relationships follow, and the note tells of those as it does of the answer.
 - Each `give up` is judged by what the story had before any of them, so Fluff and Baking can both be given up.
 - A warning can be kept, and so can the story's highest rating, which changes nothing. A milder rating can't, since the story doesn't have it.
 - A tag that's narrower than a kept term is still in the clusters above that term, and goes with the rest if one of those is replaced.

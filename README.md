@@ -41,6 +41,24 @@ are. Any other field is refused, so that a misspelled one can't lose a warning.
 there and in its narrower fandoms, and one without applies everywhere. Repeat a tag to make it stand
 for several terms, as "smut" does for a rating and a warning.
 
+## A pairing's warnings and rating
+To give every story of a relationship a warning or a rating, list it for that relationship's approved
+name:
+
+    tag,term,fandom
+    Dean Winchester/Sam Winchester,Incest,
+
+Any tag that's read as that romance, such as "Sam/Dean" or "Dean x Sam", then gives Incest too, and so
+does a `means` or an `add` of it. A row with a fandom counts if it applies in any of the story's
+fandoms, and the approved name still gives the relationship.
+
+- These count like any others. A warning takes a place, no answer takes one away, and the note tells
+  of it. It stays even if the author gives up the relationship.
+- "platonic Sam/Dean" is the friendship, and gets nothing from the romance's rows.
+- **A row for any other name is about that tag alone.** So listing "Destiel smut" for a romance and for
+  Explicit doesn't raise a story that's tagged "Dean/Cas", and a warning for "Wincest" doesn't reach
+  "Sam/Dean".
+
 ## A tag that means nothing
 To settle a tag once for every story, give it a synonym whose `term` is `(nothing)`:
 
@@ -133,6 +151,9 @@ Proved, for any story, vocabulary and answers:
   a row that applies to the story, then the story has that warning and at least that rating, or is
   held. The exceptions are an approved fandom in `fandoms`, and an unclear tag that's answered. An
   author can drop an unclear tag, even if it names a warning or a rating.
+- **Pairings.** If a tag is read as a relationship, or an answer gives one, an exported story has each
+  warning, and at least each rating, that's listed in its fandoms for that relationship's approved
+  name. That holds even if an answer or a `(nothing)` row then removes the relationship.
 - **Mentions.** A story is never exported if a tag that matches nothing mentions a higher rating, by a
   name of more than one letter or digit that applies in its fandoms. That leaves out answered and
   unused tags, and those that are removed as an unsettled nickname or an unapproved relationship.
@@ -140,8 +161,8 @@ Proved, for any story, vocabulary and answers:
   nor unused, for having no rating, or for having too many tags.
 - **Unused tags.** A `(nothing)` row removes a tag only if it's for that whole tag, it applies in the
   story's fandoms, and the tag isn't answered. It always removes such a tag, unless the vocabulary also
-  lists that for a warning or a rating, with or without a label such as "tw:". An unused tag gives the
-  story no term.
+  lists that for a warning or a rating, with or without a label such as "tw:", or the tag is written as
+  a relationship and one of that kind is listed so. An unused tag gives the story no term.
 - **Romances.** Each exported romance, or a narrower one that it replaced, comes from an answer, from a
   name that the vocabulary lists for it, or from characters' names joined by /, x or ×. So without an
   answer, "A + B" and "A and B" aren't romances unless the vocabulary says so. A tag with & or a
@@ -158,7 +179,8 @@ Proved, for any story, vocabulary and answers:
 - **Nicknames.** A name among a story's `tags` is never read as a term that one of the story's narrowest
   fandoms disagrees with, unless it's answered or labeled as a warning. If they disagree on who Sam or
   Dean is, "Sam/Dean" isn't a romance, unless it's answered or the vocabulary lists that whole tag. A
-  character is never taken from the synonyms of an unrelated fandom.
+  character is never taken from the synonyms of an unrelated fandom. The fandoms needn't agree on a
+  relationship's approved name, or on the warnings and ratings that are listed for that.
 - **The lists.** import.json has each exported story, with its new rating and tags, and with its id,
   title, author, summary and text unchanged. held.json has each other story as it came. Both keep the
   input's order, and have no other story.
@@ -184,6 +206,9 @@ Only tested:
   ratings never gives the milder one, on generated names. Other spellings, and the words for a
   friendship, are tested by examples. A warning among the ordinary tags, with no label and no warning's
   name in it, is removed like any other unknown tag, and the author's note says so.
+- That a pairing gives no other warning or rating than its own, that it gives those from `fandoms`
+  too, and that its approved name gives the relationship. These are compared with a model of the rule,
+  on generated rows, spellings and answers.
 - That a mention is found whatever its case, spacing or punctuation, and that the note gives the
   highest rating mentioned. These are compared with a model of the rule, on generated stories.
 - That a story fits whenever broader terms that spare its kept ones could make it, and that clusters

@@ -2,6 +2,7 @@
 import csv
 import ./csv_rows { Mistake, read_rows }
 import ./readings { Reading }
+import ./senses { Setting }
 import ./spelling
 import ./stories { Story }
 import ./terms { Hierarchy, Term }
@@ -32,10 +33,16 @@ pub spec fn Answers.are_approved(self, vocabulary: Vocabulary) -> Bool {
   }
 }
 
-// Whether a reading has just the answer that was given for its tag, or none if none was.
-pub spec fn Answers.agree_with(self, reading: Reading) -> Bool {
+// Whether a reading has just the answer that was given for its tag and what that comes with, or
+// none if none was.
+pub spec fn Answers.agree_with(
+  self,
+  vocabulary: Vocabulary,
+  setting: Setting,
+  reading: Reading,
+) -> Bool {
   answer = @about_tags.get(spelling.key(reading.written)) else return reading.answer is none
-  reading.answer is some(terms) and terms == answer.meanings.keys()
+  reading.answer is some(terms) and vocabulary.completes(answer.meanings.keys(), setting, terms)
 }
 
 pub spec fn Answers.give_up(self, hierarchy: Hierarchy, term: Term) -> Bool {
@@ -114,13 +121,18 @@ fn Answers.record_for_tag(edit self, line: Line, tag: Str, meaning: Term?) {
 }
 
 // Returns a story's readings with what `means` and `drop` say of them.
-pub fn Answers.apply_to(self, take tag_readings: List<Reading>) -> List<Reading> {
+pub fn Answers.apply_to(
+  self,
+  vocabulary: Vocabulary,
+  setting: Setting,
+  take tag_readings: List<Reading>,
+) -> List<Reading> {
   proved require every reading in tag_readings { reading.answer is none }
   claim if @about_tags.is_empty() { succeeds }
   claim if succeeds {
     result.size == tag_readings.size and every at, reading in result {
       reading.is_read_like(tag_readings[at])
-        and @agree_with(reading)
+        and @agree_with(vocabulary, setting, reading)
         and reading.is_unused == (tag_readings[at].is_unused and reading.answer is none)
     }
   }
@@ -133,18 +145,21 @@ pub fn Answers.apply_to(self, take tag_readings: List<Reading>) -> List<Reading>
     }
   }
 
-  tag_readings.map(reading => @applied_to(reading))
+  tag_readings.map(reading => @applied_to(vocabulary, setting, reading))
 }
 
-fn Answers.applied_to(self, reading: Reading) -> Reading {
+fn Answers.applied_to(self, vocabulary: Vocabulary, setting: Setting, reading: Reading) -> Reading {
   proved require reading.answer is none
-  claim if succeeds { result.is_read_like(reading) and @agree_with(result) }
+  claim if succeeds {
+    result.is_read_like(reading) and @agree_with(vocabulary, setting, result)
+  }
+
   claim if succeeds {
     result.is_unused == (reading.is_unused and result.answer is none)
   }
 
   answer = @about_tags.get(spelling.key(reading.written)) else return reading
-  reading.answered(answer.meanings.keys()) catch refusal {
+  reading.answered(vocabulary.with_attached(answer.meanings.keys(), setting)) catch refusal {
     fail match refusal {
       :loses(term) => Mistake {
         line: answer.line,

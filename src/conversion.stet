@@ -75,7 +75,7 @@ spec fn hides_rating(vocabulary: Vocabulary, story: Story, reading: Reading, rat
 }
 
 // Whether a tag is unused only if it has a row, and always then, unless it's a name of a warning or
-// a rating.
+// a rating, or of a relationship that comes with one.
 spec fn follows_rows(vocabulary: Vocabulary, setting: Setting, key: Str, reading: Reading) -> Bool {
   opaque
   if reading.answer is not none or not vocabulary.lists_as_unused(key, setting) {
@@ -84,7 +84,7 @@ spec fn follows_rows(vocabulary: Vocabulary, setting: Setting, key: Str, reading
 
   reading.is_unused
     or (reading.at_stake.first() is some(term)
-      and fidelity.is_named(vocabulary, setting, key, term))
+      and fidelity.is_listed_for(vocabulary, setting, key, term))
 }
 
 // Whether a term is the same warning as one that's removed, or is a rating that's at least as high.
@@ -153,10 +153,12 @@ pub fn convert(
     }
   }
 
-  // Tags are answered for, and terms are added, just as the author said.
+  // Tags are answered for, and terms are added, just as the author said, with what their
+  // relationships come with.
   claim if succeeds {
-    (every reading in result.readings { answers.agree_with(reading) })
-      and every term: Term { result.added.has(term) == answers.added.has(term) }
+    (every reading in result.readings {
+      answers.agree_with(vocabulary, setting_of(vocabulary, story), reading)
+    }) and vocabulary.completes(answers.added.keys(), setting_of(vocabulary, story), result.added)
   }
 
   // Tags are removed as unused just as the `(nothing)` rows say.
@@ -282,7 +284,7 @@ pub fn convert(
       or (every term: Term { term.kind is not :rating or not result.asks_for(term) })
   }
 
-  added = answers.added.keys()
+  added = added_terms(vocabulary, story, answers)
   readings = final_readings(vocabulary, story, answers, added)
   all_terms = terms_in(readings) + added
   highest_rating = highest_rating_in(all_terms)
@@ -310,6 +312,12 @@ pub fn convert(
     prove every reading in readings {
       not reading.is_unused or every term in reading.at_stake { protects(tags, rating, term) }
     }
+
+    prove every reading in readings {
+      every term in reading.own_terms() { protects(tags, rating, term) }
+    }
+
+    prove fidelity.has_attached(vocabulary, setting_of(vocabulary, story), all_terms)
   }
 
   Conversion { story, readings, added, given_up, kept, broadening, highest_rating, tags, outcome }
@@ -335,6 +343,16 @@ pub fn convert_all(
   })
 }
 
+// Returns the terms that a story's answers add, and the warnings and ratings that those come with.
+fn added_terms(vocabulary: Vocabulary, story: Story, answers: Answers) -> List<Term> {
+  proved require answers.are_approved(vocabulary)
+  claim vocabulary.completes(answers.added.keys(), setting_of(vocabulary, story), result)
+  claim every term in result { vocabulary.approves(term) }
+  claim fidelity.has_attached(vocabulary, setting_of(vocabulary, story), result)
+
+  vocabulary.with_attached(answers.added.keys(), setting_of(vocabulary, story))
+}
+
 // Whether a reading is of one of a story's tags, and agrees with the vocabulary and the answers.
 spec fn is_sound(vocabulary: Vocabulary, story: Story, answers: Answers, reading: Reading) -> Bool {
   setting = setting_of(vocabulary, story)
@@ -343,7 +361,7 @@ spec fn is_sound(vocabulary: Vocabulary, story: Story, answers: Answers, reading
     and fidelity.is_faithful(vocabulary, setting, reading.field, key, reading.meaning)
     and readings.has_right_mention(vocabulary, setting, reading)
     and readings.has_right_stakes(vocabulary, setting, reading)
-    and answers.agree_with(reading)
+    and answers.agree_with(vocabulary, setting, reading)
 }
 
 // Returns a story's readings after its answers and the `(nothing)` rows.
@@ -381,11 +399,24 @@ fn final_readings(
   }
 
   claim if succeeds { spares_readers(result, added) }
+  claim if succeeds {
+    every reading in result {
+      fidelity.has_attached(vocabulary, setting_of(vocabulary, story), reading.terms())
+        and fidelity.has_attached(vocabulary, setting_of(vocabulary, story), reading.own_terms())
+    }
+  }
 
   answered = read_with_answers(vocabulary, story, answers)
   spec before = answered
   final = with_protection_restored(answered, added)
   prove every reading in final { is_sound(vocabulary, story, answers, reading) }
+  prove every reading in final {
+    fidelity.has_attached(vocabulary, setting_of(vocabulary, story), reading.terms())
+      and fidelity.has_attached(vocabulary, setting_of(vocabulary, story), reading.own_terms())
+  } by {
+    terms_are_complete(vocabulary, story, answers, reading)
+  }
+
   prove every at, reading in final {
     every term in reading.terms() { before[at].may_give(term) }
   }
@@ -431,7 +462,11 @@ fn read_with_answers(vocabulary: Vocabulary, story: Story, answers: Answers) -> 
     }
   }
 
-  answered = answers.apply_to(readings.read_story(vocabulary, story))
+  answered = answers.apply_to(
+    vocabulary,
+    setting_of(vocabulary, story),
+    readings.read_story(vocabulary, story),
+  )
   prove every reading in answered { is_sound(vocabulary, story, answers, reading) }
   proof terms_are_exportable(vocabulary, story, answers, answered)
   answered
@@ -453,6 +488,17 @@ proof fn terms_are_exportable(
       }
     }
   }
+}
+
+proof fn terms_are_complete(
+  vocabulary: Vocabulary,
+  story: Story,
+  answers: Answers,
+  reading: Reading,
+) {
+  require is_sound(vocabulary, story, answers, reading)
+  claim fidelity.has_attached(vocabulary, setting_of(vocabulary, story), reading.terms())
+  claim fidelity.has_attached(vocabulary, setting_of(vocabulary, story), reading.own_terms())
 }
 
 // If `(nothing)` rows would cost a story a warning or lower its rating, this takes back the tags

@@ -41,7 +41,25 @@ spec fn is_agreed(
   }
 }
 
-// Whether a name is read only as what the story's fandoms agree on.
+// Whether the story's fandoms agree that a name has a term. They needn't agree on a relationship
+// whose approved name it is, or on that name's warnings and ratings.
+spec fn is_settled(vocabulary: Vocabulary, setting: Setting, name: Str, term: Term) -> Bool {
+  is_agreed(vocabulary, setting, name, none, term)
+    or (vocabulary.relationship(name) is some(own)
+      and (term == own or term.kind is :warning | :rating))
+}
+
+pub spec fn is_all_settled(
+  vocabulary: Vocabulary,
+  setting: Setting,
+  name: Str,
+  meaning: Meaning,
+) -> Bool {
+  :approved(terms) = meaning else return true
+  every term in terms { is_settled(vocabulary, setting, name, term) }
+}
+
+// Whether a name is read only as what the story's fandoms settle, and what that comes with.
 pub spec fn is_unguessed(
   vocabulary: Vocabulary,
   setting: Setting,
@@ -49,7 +67,10 @@ pub spec fn is_unguessed(
   meaning: Meaning,
 ) -> Bool {
   :approved(terms) = meaning else return true
-  every term in terms { is_agreed(vocabulary, setting, name, none, term) }
+  every term in terms {
+    is_settled(vocabulary, setting, name, term)
+      or any other in terms { vocabulary.attaches(other, setting, term) }
+  }
 }
 
 // Whether the vocabulary lists a term for a tag here, as it's written or without a label.
@@ -58,6 +79,38 @@ pub spec fn is_named(vocabulary: Vocabulary, setting: Setting, key: Str, term: T
     or (any name in spelling.warning_subjects(key) { vocabulary.lists(name, setting, term) })
     or (any name in spelling.friendship_subjects(key) { vocabulary.lists(name, setting, term) })
     or (spelling.stated_rating(key) is some(name) and vocabulary.lists(name, setting, term))
+}
+
+// Whether a tag is listed for a relationship, or is written as one of its kind.
+pub spec fn may_name(vocabulary: Vocabulary, setting: Setting, key: Str, term: Term) -> Bool {
+  is_named(vocabulary, setting, key, term)
+    or (term.kind is :romance and joins_lovers(vocabulary, setting, key))
+    or (term.kind is :friendship
+      and (spelling.is_friendship(key)
+        or not spelling.friendship_subjects(key).is_empty()
+        or joins_friends(vocabulary, setting, key)))
+}
+
+// Whether the vocabulary lists a term for a tag here, or for a relationship that the tag may name.
+pub spec fn is_listed_for(vocabulary: Vocabulary, setting: Setting, key: Str, term: Term) -> Bool {
+  is_named(vocabulary, setting, key, term) or any relationship: Term {
+    vocabulary.attaches(relationship, setting, term)
+      and may_name(vocabulary, setting, key, relationship)
+  }
+}
+
+// Whether these terms have each warning and rating that their relationships come with.
+pub spec fn has_attached(vocabulary: Vocabulary, setting: Setting, terms: [Term]) -> Bool {
+  every relationship in terms {
+    every term: Term {
+      if vocabulary.attaches(relationship, setting, term) { terms.has(term) }
+    }
+  }
+}
+
+pub spec fn is_complete(vocabulary: Vocabulary, setting: Setting, meaning: Meaning) -> Bool {
+  :approved(terms) = meaning else return true
+  has_attached(vocabulary, setting, terms)
 }
 
 // Whether these are the warnings and ratings to look out for when a tag is removed as unused.
@@ -69,7 +122,7 @@ pub spec fn are_stakes(
   stakes: [Term],
 ) -> Bool {
   opaque
-  (every term in stakes { is_named(vocabulary, setting, key, term) }) and every term: Term {
+  (every term in stakes { is_listed_for(vocabulary, setting, key, term) }) and every term: Term {
     if term.kind is :warning | :rating and not stakes.has(term) {
       if meaning is :approved(terms) {
         not terms.has(term)
@@ -103,6 +156,12 @@ pub spec fn joins_lovers(vocabulary: Vocabulary, setting: Setting, key: Str) -> 
     or joins(vocabulary, setting, key, " x ")
 }
 
+pub spec fn joins_friends(vocabulary: Vocabulary, setting: Setting, key: Str) -> Bool {
+  joins(vocabulary, setting, key, " & ")
+    or joins(vocabulary, setting, key, " + ")
+    or joins(vocabulary, setting, key, " and ")
+}
+
 // Whether a tag gives reason to export this romance.
 pub spec fn asks_for_romance(
   vocabulary: Vocabulary,
@@ -124,10 +183,9 @@ pub spec fn is_grounded(
   :approved(terms) = meaning else return true
   every term in terms {
     vocabulary.approves(term)
-      and (is_named(vocabulary, setting, key, term)
+      and (is_listed_for(vocabulary, setting, key, term)
         or vocabulary.fandom(key) == term
-        or term.kind is :friendship
-        or (term.kind is :romance and joins_lovers(vocabulary, setting, key)))
+        or may_name(vocabulary, setting, key, term))
   }
 }
 
@@ -172,6 +230,7 @@ pub spec fn is_faithful(
 ) -> Bool {
   opaque
   is_grounded(vocabulary, setting, key, meaning)
+    and is_complete(vocabulary, setting, meaning)
     and (is_fandom(vocabulary, field, key) or loses_nothing(vocabulary, setting, key, meaning))
     and (field is not :tags
       or spelling.is_labeled_warning(key)

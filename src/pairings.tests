@@ -76,6 +76,23 @@ test "a friendship gets nothing from the romance's rows, and nor does another fa
   expect fate(tagged(["Wincest"], ["Discworld"]), rows) == "Teen And Up: Discworld, {lovers}"
 }
 
+test "a pairing's approved name gives it wherever it's written, unless it's given to others" {
+  rows = "{lovers},Incest,Supernatural\n"
+  story = each(Story { ..tagged([]), warnings: [lovers] }, tagged(["tw: {lovers}"]))
+  expect fate(story, rows) == "Teen And Up: Supernatural, {lovers}, Incest"
+  expect fate(tagged([lovers]), "{incest}{lovers},Fluff,Supernatural\n")
+    == "Teen And Up: Supernatural, {lovers}, Fluff, Incest"
+  expect fate(tagged([lovers], ["SPN", "Narnia"]), "{lovers},Fluff,Supernatural\n")
+    == "Teen And Up: Supernatural, Narnia, {lovers}"
+  expect fate(tagged([lovers]), "{lovers},{friends},Supernatural\n")
+    == "Teen And Up: Supernatural, {friends}"
+}
+
+test "a tag that says more than a pairing's approved name still mentions its warning" {
+  expect fate(tagged([each("{lovers} if you squint", "{lovers}/Castiel")]), incest)
+    == "held: unclear_tag"
+}
+
 test "a pairing gives its approved name's rating, but not another name's" {
   rows = "Castiel/Dean Winchester,Mature,\n"
     + "Destiel smut,Castiel/Dean Winchester,\nDestiel smut,Explicit,\n"
@@ -192,16 +209,24 @@ test "a relationship gives just what's listed for its approved name in the story
   }
 
   if way is :given_up { replies.push("give up,,{name}") }
-  listed = rows
-    .filter(row => row.is_romance == spelling.is_romance)
-    .filter(row => if is_crossover { row.scope.in_crossover } else { row.scope.alone })
-    .map(row => row.listed)
-
+  in_reach = rows.filter(row => if is_crossover { row.scope.in_crossover } else { row.scope.alone })
+  listed = in_reach.filter(row => row.is_romance == spelling.is_romance).map(row => row.listed)
   var expected = Set.of(listed.filter(each => each.level == 0).map(each => each.term))
   if way is not :in_fandoms | :given_up { expected.add(name) }
   highest = (listed + [Listed.teen]).max_by(each => each.level) else panic("it isn't empty")
 
   done = converted(story, rows.map(row => row.text()).join(""), replies.map(reply => reply[..]), 9)
+
+  // A pair that gives nothing is just an unapproved fandom there, which can mention a rating.
+  is_mention = way is :in_fandoms
+    and spelling is :approved | :times | :ampersand | :plus | :platonic
+    and listed.is_empty()
+    and in_reach.any(row => row.listed.level > Listed.teen.level)
+  if is_mention {
+    expect done.outcome == :held([:unclear_tag])
+    return
+  }
+
   expect done.outcome is :exported(rating) and rating.name == highest.term
   expect Set.of(done.tags.filter(tag => tag.kind is not :fandom).map(tag => tag.name[..]))
     == expected

@@ -1,5 +1,5 @@
 // Works out which approved terms a story's tags stand for.
-import ./fidelity { is_faithful, is_grounded, is_unguessed, loses_nothing }
+import ./fidelity { is_all_settled, is_faithful, is_grounded, is_unguessed, loses_nothing }
 import ./senses { Setting }
 import ./spelling { Separator }
 import ./stories { Story }
@@ -303,13 +303,9 @@ fn Reader.read_tag(self, field: Field, written: Str) -> Reading {
     none
   }
 
-  // The vocabulary refuses such a name for a romance, but a part of the tag may still be one.
-  final = if spelling.is_friendship(key) { without_romance(meaning) } else { meaning }
-  prove is_faithful(@vocabulary, @setting, field, key, final)
-
   is_unused = @vocabulary.means_nothing(key, @setting)
-  at_stake = if is_unused { @at_stake(key, final) } else { [] }
-  Reading { field, written, meaning: final, mentioned_rating, is_unused, at_stake }
+  at_stake = if is_unused { @at_stake(key, meaning) } else { [] }
+  Reading { field, written, meaning, mentioned_rating, is_unused, at_stake }
 }
 
 // Returns the warnings and ratings that a tag is read as or, if it's unclear, is a name of.
@@ -322,16 +318,6 @@ fn Reader.at_stake(self, key: Str, meaning: Meaning) -> List<Term> {
   spelling.names_in(key).flat_map(name => @vocabulary.protective_terms(name, @setting))
 }
 
-fn without_romance(meaning: Meaning) -> Meaning {
-  claim not stands_for(result, :romance)
-  claim if is_kept_as(meaning, :warning) { is_kept_as(result, :warning) }
-  claim if is_kept_as(meaning, :rating) { is_kept_as(result, :rating) }
-  claim if suits_fandoms(meaning) { suits_fandoms(result) }
-
-  :approved(terms) = meaning else return meaning
-  :approved(terms.filter(term => term.kind is not :romance))
-}
-
 fn Reader.meaning(self, field: Field, key: Str) -> Meaning {
   claim is_faithful(@vocabulary, @setting, field, key, result)
   claim if field is :rating { is_kept_as(result, :rating) }
@@ -340,22 +326,66 @@ fn Reader.meaning(self, field: Field, key: Str) -> Meaning {
   }
 
   claim if field is :fandoms { suits_fandoms(result) }
+  claim if spelling.is_friendship(key) { not stands_for(result, :romance) }
 
-  if field is :rating { return @as_rating(key) }
+  if field is :rating { return @completed(key, @as_rating(key)) }
   is_warning = field is :warnings or spelling.is_labeled_warning(key)
   if field is :fandoms and not is_warning and @as_fandom(key) is some(fandom) { return fandom }
-  meaning = if is_warning { @as_warning(key) } else { @as_tag(key) }
-  if field is :fandoms { only_protective(meaning) } else { meaning }
+  meaning = @completed(key, if is_warning { @as_warning(key) } else { @as_tag(key) })
+  if field is not :fandoms { return meaning }
+  protective = only_protective(meaning)
+  prove is_grounded(@vocabulary, @setting, key, protective)
+  prove loses_nothing(@vocabulary, @setting, key, protective)
+  protective
+}
+
+// Gives a meaning the warnings and ratings that its relationships come with.
+fn Reader.completed(self, key: Str, meaning: Meaning) -> Meaning {
+  proved require is_grounded(@vocabulary, @setting, key, meaning)
+    and loses_nothing(@vocabulary, @setting, key, meaning)
+  claim is_grounded(@vocabulary, @setting, key, result)
+    and loses_nothing(@vocabulary, @setting, key, result)
+    and fidelity.is_complete(@vocabulary, @setting, result)
+  claim if is_all_settled(@vocabulary, @setting, key, meaning) {
+    is_unguessed(@vocabulary, @setting, key, result)
+  }
+
+  claim if is_kept_as(meaning, :warning) { is_kept_as(result, :warning) }
+  claim if is_kept_as(meaning, :rating) { is_kept_as(result, :rating) }
+  claim if spelling.is_friendship(key) { not stands_for(result, :romance) }
+
+  :approved(terms) = meaning else return meaning
+
+  // The vocabulary refuses such a name for a romance, but a part of the tag may still be one.
+  is_friendship = spelling.is_friendship(key)
+  given = terms.filter(term => term.kind is not :romance or not is_friendship)
+  spec before = given
+  all_terms = @vocabulary.with_attached(given, @setting)
+  prove every term in before { all_terms.has(term) }
+  prove every term in terms { term.kind is :romance or all_terms.has(term) }
+  prove every term in all_terms {
+    terms.has(term) or any other in all_terms { @vocabulary.attaches(other, @setting, term) }
+  }
+
+  :approved(all_terms)
 }
 
 fn Reader.as_tag(self, key: Str) -> Meaning {
-  claim is_faithful(@vocabulary, @setting, :tags, key, result)
+  claim is_grounded(@vocabulary, @setting, key, result)
+    and loses_nothing(@vocabulary, @setting, key, result)
+    and is_all_settled(@vocabulary, @setting, key, result)
 
   @as_name(key) else @as_fandom(key) else @as_invented(key)
 }
 
 // Keeps just what has to do with a warning or a rating, which count wherever they're written.
 fn only_protective(meaning: Meaning) -> Meaning {
+  claim if is_kept_as(meaning, :warning) { is_kept_as(result, :warning) }
+  claim if result is :approved(kept) {
+    meaning is :approved(terms)
+      and every term in kept { terms.has(term) and term.kind is :warning | :rating }
+  }
+
   match meaning {
     :approved(terms) if terms.any(term => term.kind.protects_readers()) =>
       :approved(terms.filter(term => term.kind.protects_readers()))
@@ -367,14 +397,33 @@ fn only_protective(meaning: Meaning) -> Meaning {
 
 // Reads a tag that the vocabulary doesn't have as it's written.
 fn Reader.as_invented(self, key: Str) -> Meaning {
-  if @hints_at_warning(key) { return @as_warning(key) }
+  meaning = @as_relationship(key) else :unknown
+
+  // A row for "A/B" makes that a warning's or a rating's name, which "platonic A/B" doesn't
+  // mention.
+  own_names = @approved_names_of_pair(meaning)
+  if @hints_at_warning(key, own_names) { return @as_warning(key) }
   if spelling.stated_rating(key) is not none { return @as_rating(key) }
-  if @vocabulary.hints_at_rating(key, @setting) { return :unclear_rating }
-  @as_relationship(key) else :unknown
+  if @vocabulary.hints_at_rating(key, @setting, own_names) { return :unclear_rating }
+  meaning
 }
 
-fn Reader.hints_at_warning(self, key: Str) -> Bool {
-  spelling.has_warning_word(key) or @vocabulary.mentions_warning(key)
+// Returns the letters of the romance and the friendship of those who are in a relationship.
+fn Reader.approved_names_of_pair(self, meaning: Meaning) -> List<Text> {
+  relationships = @vocabulary.relationships
+  members = match meaning {
+    :approved(terms) => terms.flat_map(term => relationships.members_of(term) else [])
+    :unapproved_relationship(_, members) => members
+    else => return []
+  }
+
+  [Kind.romance, Kind.friendship]
+    .filter_map(kind => relationships.find(kind, members))
+    .map(term => spelling.letters(spelling.key(term.name)))
+}
+
+fn Reader.hints_at_warning(self, key: Str, except: [Text] = []) -> Bool {
+  spelling.has_warning_word(key) or @vocabulary.mentions_warning(key, except)
 }
 
 fn Reader.as_relationship(self, key: Str) -> Meaning? {
@@ -412,7 +461,8 @@ fn Reader.as_joined_names(self, key: Str, is_friendship: Bool) -> Meaning? {
   claim if result is some(:approved(terms)) {
     every term in terms {
       @vocabulary.approves(term)
-        and (term.kind is :friendship
+        and ((term.kind is :friendship
+            and (is_friendship or fidelity.joins_friends(@vocabulary, @setting, key)))
           or (term.kind is :romance
             and not is_friendship
             and fidelity.joins_lovers(@vocabulary, @setting, key)))
@@ -453,6 +503,7 @@ fn Reader.relationship_of(self, kind: Kind, members: [Term]) -> Meaning {
 }
 
 fn Reader.as_warning(self, key: Str) -> Meaning {
+  claim is_kept_as(result, :warning)
   claim is_grounded(@vocabulary, @setting, key, result)
     and loses_nothing(@vocabulary, @setting, key, result)
 
@@ -492,6 +543,10 @@ fn Reader.as_listed(self, name: Str, kind: Kind) -> Meaning? {
   claim if result is some(meaning) { is_kept_as(meaning, kind) }
   claim loses_nothing(@vocabulary, @setting, name, result else :unknown)
 
+  if @as_approved_name(name) is some(terms) and terms.any(term => term.kind == kind) {
+    return :approved(terms)
+  }
+
   match @vocabulary.candidates(name, @setting, kind) {
     [] => none
     [terms] if terms.any(term => term.kind == kind) => :approved(terms)
@@ -504,15 +559,45 @@ fn Reader.as_fandom(self, key: Str) -> Meaning? { :approved([try @vocabulary.fan
 fn Reader.as_name(self, key: Str) -> Meaning? {
   claim loses_nothing(@vocabulary, @setting, key, result else :unknown)
   claim if result is some(meaning) {
-    is_unguessed(@vocabulary, @setting, key, meaning)
+    is_all_settled(@vocabulary, @setting, key, meaning)
   } else {
     every sense: List<Term> { not @vocabulary.gives(key, @setting, none, sense) }
   }
 
+  if @as_approved_name(key) is some(terms) { return :approved(terms) }
   candidates = @vocabulary.candidates(key, @setting, none)
   match candidates {
     [] => none
     [terms] => :approved(terms)
     else => :ambiguous(distinct(candidates.flat_map(terms => terms)))
   }
+}
+
+// Reads a relationship's approved name. A fandom's rows add to that, and don't hide it as they do a
+// nickname, unless they give the name to other people.
+fn Reader.as_approved_name(self, key: Str) -> List<Term>? {
+  claim if result is some(terms) {
+    (every term in terms {
+      @vocabulary.approves(term) and @vocabulary.lists(key, @setting, term)
+    }) and loses_nothing(@vocabulary, @setting, key, :approved(terms))
+  }
+
+  claim if result is some(terms) { is_all_settled(@vocabulary, @setting, key, :approved(terms)) }
+
+  own = try @vocabulary.relationship(key)
+  listed = @vocabulary.candidates(key, @setting, none).flat_map(sense => sense)
+  if listed.any(term => term.kind.names_people() and term != own) { return none }
+  settled = listed.filter(term => {
+    term.kind.protects_readers() or @vocabulary.agrees_on(key, @setting, term)
+  })
+
+  spec before = settled
+  terms = distinct(settled + [own]).sorted_by(term => term.name[..])
+  prove every term in terms { @vocabulary.relationship(key) == term or before.has(term) }
+  prove every term in before { terms.has(term) }
+  prove every term in listed {
+    @vocabulary.approves(term) and @vocabulary.lists(key, @setting, term)
+  }
+
+  terms
 }

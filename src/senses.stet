@@ -13,6 +13,7 @@ spec fn applies_to(hierarchy: Hierarchy, fandoms: [Term], scope: Term?) -> Bool 
 // Where to look a name up for one story. Each path has one of its fandoms, then the broader
 // fandoms, and then none. `scopes` has all of those once.
 pub type Setting { paths: List<List<Term?>>, scopes: List<Term?> }
+  claim @scopes.has(none)
   claim every path in @paths {
     every scope in path { @scopes.has(scope) }
   }
@@ -158,6 +159,15 @@ pub fn Setting.candidates(self, senses: Senses, wanted: Kind?) -> List<List<Term
   }
 
   candidates
+}
+
+// Whether none of a story's narrowest fandoms takes a name for something other than this term.
+pub fn Setting.agrees_on(self, senses: Senses, term: Term) -> Bool {
+  claim every sense: List<Term> {
+    if result and @gives(senses, none, sense) { sense.has(term) }
+  }
+
+  @paths.all(path => nearest_sense(path, senses, none)?.has(term) else true)
 }
 
 fn nearest_sense(path: [Term?], senses: Senses, wanted: Kind?) -> List<Term>? {

@@ -4,6 +4,8 @@ pub type Kind = rating | warning | fandom | romance | friendship | character | t
 
 pub fn Kind.protects_readers(self) -> Bool { self is :warning | :rating }
 
+pub fn Kind.is_relationship(self) -> Bool { self is :romance | :friendship }
+
 pub fn Kind.names_people(self) -> Bool { self is :character | :romance | :friendship }
 
 // `level` puts the ratings in order, with the mildest lowest. It's 0 for every other kind.

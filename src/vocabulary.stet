@@ -5,7 +5,7 @@ import ./fidelity
 import ./relationships { Relationships }
 import ./senses { Senses, Setting }
 import ./spelling
-import ./terms { Hierarchy, Kind, Term }
+import ./terms { Hierarchy, Kind, Term, distinct }
 
 // What a synonym has in place of a term, to say that its tag isn't used.
 const nothing_key = spelling.key("(nothing)")
@@ -79,6 +79,13 @@ pub spec fn Vocabulary.attaches(self, relationship: Term, setting: Setting, term
   relationship.kind is :romance | :friendship
     and term.kind is :warning | :rating
     and @lists(spelling.key(relationship.name), setting, term)
+}
+
+// Whether `all` has just the given terms, and the warnings and ratings that those come with.
+pub spec fn Vocabulary.completes(self, given: [Term], setting: Setting, all: [Term]) -> Bool {
+  every term: Term {
+    all.has(term) == (given.has(term) or any each in given { @attaches(each, setting, term) })
+  }
 }
 
 // Whether a tag has a `(nothing)` row in one of a story's fandoms, in a broader one, or everywhere.
@@ -293,6 +300,19 @@ pub fn Vocabulary.fandom(self, key: Str) -> Term? {
   @fandoms.get(key)
 }
 
+// Returns the relationship whose approved name this is.
+pub fn Vocabulary.relationship(self, key: Str) -> Term? {
+  claim if result is some(term) {
+    @approves(term)
+      and term.kind is :romance | :friendship
+      and every setting: Setting { @lists(key, setting, term) }
+  }
+
+  term = try @approved.get(key)
+  if not term.kind.is_relationship() { return none }
+  if (try @senses.get(key)?.get(none)).has(term) { term } else { none }
+}
+
 // Whether a `(nothing)` row applies to a whole tag in a story.
 pub fn Vocabulary.means_nothing(self, key: Str, setting: Setting) -> Bool {
   claim result == @lists_as_unused(key, setting)
@@ -319,8 +339,34 @@ pub fn Vocabulary.candidates(self, key: Str, setting: Setting, wanted: Kind?) ->
   setting.candidates(@senses.get(key) else return [], wanted)
 }
 
+pub fn Vocabulary.agrees_on(self, key: Str, setting: Setting, term: Term) -> Bool {
+  claim every sense: List<Term> {
+    if result and @gives(key, setting, none, sense) { sense.has(term) }
+  }
+
+  @senses.get(key) is some(by_fandom) and setting.agrees_on(by_fandom, term)
+}
+
+// Returns these terms, and then the warnings and ratings that are listed in a story for the
+// approved names of the relationships among them.
+pub fn Vocabulary.with_attached(self, take given: List<Term>, setting: Setting) -> List<Term> {
+  claim @completes(given, setting, result)
+  claim every term in result { given.has(term) or @approves(term) }
+
+  attached = given.flat_map(term => @attached_to(term, setting))
+  if attached.is_empty() { given } else { distinct(given + attached) }
+}
+
+fn Vocabulary.attached_to(self, term: Term, setting: Setting) -> List<Term> {
+  claim every other: Term { result.has(other) == @attaches(term, setting, other) }
+  claim every other in result { @approves(other) }
+
+  if term.kind.is_relationship() { @protective_terms(spelling.key(term.name), setting) } else { [] }
+}
+
 // Returns the warnings and ratings that a name could mean in a story.
 pub fn Vocabulary.protective_terms(self, key: Str, setting: Setting) -> List<Term> {
+  claim every term in result { @approves(term) }
   claim every term: Term {
     result.has(term) == (term.kind is :warning | :rating and @lists(key, setting, term))
   }
@@ -330,9 +376,10 @@ pub fn Vocabulary.protective_terms(self, key: Str, setting: Setting) -> List<Ter
 }
 
 // Whether a warning's name is in a tag, however it's spaced: "lots of torture, sorry", "#SelfHarm".
-pub fn Vocabulary.mentions_warning(self, key: Str) -> Bool {
+// `except` has the letters of any names that don't count.
+pub fn Vocabulary.mentions_warning(self, key: Str, except: [Text] = []) -> Bool {
   subjects = spelling.phrases(key, @longest_letters) + spelling.hashtag_subjects(key)
-  subjects.any(letters => @warning_letters.has(letters))
+  subjects.any(letters => @warning_letters.has(letters) and not except.has(letters))
 }
 
 // Returns the ratings that have a name with any of these letters in a story.
@@ -412,7 +459,8 @@ pub fn Vocabulary.rating_mentioned(self, tag: Str, setting: Setting) -> Term? {
 }
 
 // Whether a tag may give a story's rating. It isn't enough to mention one, as "M/M" does.
-pub fn Vocabulary.hints_at_rating(self, key: Str, setting: Setting) -> Bool {
-  not @ratings_spelled(spelling.rating_subjects(key), setting).is_empty()
+pub fn Vocabulary.hints_at_rating(self, key: Str, setting: Setting, except: [Text]) -> Bool {
+  subjects = spelling.rating_subjects(key).filter(letters => not except.has(letters))
+  not @ratings_spelled(subjects, setting).is_empty()
     or (spelling.has_rating_word(key) and not @ratings_in(key, setting).is_empty())
 }
