@@ -86,6 +86,25 @@ test "a tag that's removed for another reason isn't searched for a mention" {
   expect fate("G", ["mature one"], ["SPN", "Discworld"], more) == "General Audiences"
 }
 
+const emoji = "🩸,Gore,\n🔞,Explicit,\n"
+
+test "a name with no letter or digit is mentioned wherever it's in a tag" {
+  tag = each("lots of 🩸", "[🔞]", "🔞 later", "rated T for now, 🔞 later")
+  expect fate("T", [tag], more: emoji) == "held"
+  expect fate("E", [each("🔞 later", "[🔞]")], more: emoji) == "Explicit"
+  expect fate("T", [each("🩸", "lots of 🌸")], more: emoji) == "Teen And Up"
+}
+
+test "a sign or an apostrophe after a name doesn't hide it" {
+  expect fate("T", [each("Gore™", "rated T for now, NC-17's coming")]) == "held"
+  expect fate("T", ["rated T for safety, I'm paranoid"]) == "Teen And Up"
+}
+
+test "CN: is a warning's label" {
+  expect fate("T", ["CN: spiders"]) == "held"
+  expect fate("T", [each("CN: blood", "CN Tower")]) == "Teen And Up"
+}
+
 // The rest compares generated stories with the rule, worked out by hand.
 const more_names = """
   lemon,Explicit,Supernatural
