@@ -50,9 +50,9 @@ const terms_csv = """
   """
 
 // Converts a story in a vocabulary that has this name for a term.
-fn convert(name: Name, term: Str, tags: List<Text>, rating: Str = "Mild") -> Conversion {
+fn convert(name: Str, term: Str, tags: List<Text>, rating: Str = "Mild") -> Conversion {
   var vocabulary = Vocabulary.from_terms(terms_csv)
-  vocabulary.add_synonyms("tag,term,fandom\n{name.listed()},{term},\n")
+  vocabulary.add_synonyms("tag,term,fandom\n{name},{term},\n")
   story = Story { id: "1", title: "Title", author: "Ann", rating, tags }
   conversion.convert(vocabulary, story, 9)
 }
@@ -72,7 +72,7 @@ table WarningForm | before: Str       | after: Str {
 
 test "a warning is never lost to its spelling" (name: Name) {
   for form in WarningForm.all {
-    converted = convert(name, "Gore", ["{form.before}{name.written()}{form.after}"])
+    converted = convert(name.listed(), "Gore", ["{form.before}{name.written()}{form.after}"])
     expect converted.outcome is :held(_) or converted.tags.map(tag => tag.name) == ["Gore"]
   }
 }
@@ -94,7 +94,7 @@ table RatingForm | before: Str          | after: Str {
 
 test "a rating is never lowered by its spelling" (name: Name) {
   for form in RatingForm.all {
-    converted = convert(name, "Strong", ["{form.before}{name.written()}{form.after}"])
+    converted = convert(name.listed(), "Strong", ["{form.before}{name.written()}{form.after}"])
     if converted.outcome is :exported(rating) { expect rating.name == "Strong" }
   }
 }
@@ -111,8 +111,66 @@ test "a tag with two ratings never gives the milder one" (name: Name, is_mild_fi
   for form in TwoRatings.all {
     names = if is_mild_first { ["Mild", name.written()] } else { [name.written(), "Mild"] }
     written = "{form.before}{names[0]}{form.between}{names[1]}{form.after}"
-    for converted in [convert(name, "Strong", [written]), convert(name, "Strong", [], written)] {
+    for converted in [
+      convert(name.listed(), "Strong", [written]),
+      convert(name.listed(), "Strong", [], written),
+    ] {
       if converted.outcome is :exported(rating) { expect rating.name == "Strong" }
     }
   }
+}
+
+// Names with no letter or digit, as the vocabulary lists them and as an author may write them.
+table Sign | listed: Str    | written: Str {
+  drop     | "🩸"           | "🩸"
+  styled   | "☠"            | "☠\u{fe0f}"
+  joined   | "❤️\u{200d}🔥" | "❤🔥"
+  repeated | "🍋🍋"         | "🍋 🍋"
+  marks    | "!!"           | "！！"
+  face     | ":("           | ":("
+  squared  | "🈲"           | "🈲"  // A key spells these two out as letters.
+  circled  | "Ⓜ️"           | "Ⓜ"
+}
+
+// Where a name stands in a tag.
+table Frame | before: Str {
+  anywhere  | ""
+  reason    | "rated Mild for now, "
+}
+
+// Expects a tag to give the term that a name in it is listed for, or else to hold the story.
+fn check_not_lost(listed: Str, written: Str) {
+  for frame in Frame.all {
+    tags: List<Text> = ["{frame.before}{written}"]
+    warned = convert(listed, "Gore", tags)
+    expect warned.outcome is :held(_) or warned.tags.map(tag => tag.name) == ["Gore"]
+    if convert(listed, "Strong", tags).outcome is :exported(rating) {
+      expect rating.name == "Strong"
+    }
+  }
+}
+
+test "a name with no letter or digit is never lost, whatever is around it" (
+  sign: Sign,
+  before: Text,
+  after: Text,
+) {
+  check_not_lost(sign.listed, "{before}{sign.written}{after}")
+}
+
+// What may touch a word without being a part of it.
+table Neighbor | text: Str {
+  nothing      | ""
+  trademark    | "™"
+  footnote     | "²"
+  numbered     | "①"
+  emoji        | "🔥"
+  quote        | "'"
+  possessive   | "’s "
+  apostrophe   | "'d'"
+  dots         | "…"
+}
+
+test "a name is never lost to what touches it" (name: Name, before: Neighbor, after: Neighbor) {
+  check_not_lost(name.listed(), "{before.text}{name.written()}{after.text}")
 }
