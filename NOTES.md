@@ -12,7 +12,7 @@
 5. My story is never lost: it's exported or held, and it's held for its size only if no broadening that spares my kept terms could fit it.
 6. A nickname is read by my story's fandom, and is never guessed.
 7. My note tells me of every tag that was changed or removed, even by a `(nothing)` row, and of nobody else's stories.
-8. My story is never exported if a tag of mine that matches nothing mentions a higher rating, by a name of more than one letter or digit, unless I've said what that tag means or dropped it, or a `(nothing)` row applies to it.
+8. My story is never exported if a tag of mine that matches nothing mentions a higher rating, by a name that isn't just one letter or digit, unless I've said what that tag means or dropped it, or a `(nothing)` row applies to it.
 9. No answer takes away an approved warning, or lowers a rating, that my story is read as having, or makes a friendship tag mean a romance.
 10. A term that I keep is in my exported story unchanged.
 11. An answer changes no other story, and no other tag's reading.
@@ -32,14 +32,15 @@ These say how a tag is read if its author hasn't answered for it, and no `(nothi
 - If a crossover's fandoms disagree on a nickname, the tag is removed, and the note lists what it could mean.
 - If a tag could mean a warning or a rating as well as something else, as "death" could in Discworld, the story is held.
 - In `warnings`, or under a warning's label, a name is read as the warning that it stands for, and in `rating` as the rating. The story is held if the fandoms disagree on it, or if that would leave out another warning or rating that the name has in those fandoms, in broader ones or everywhere.
-- A tag that starts with a label and a colon, such as "tw:" or "content warning:", is treated as if it were in `warnings`.
+- A tag that starts with a label and a colon, such as "tw:", "CN:" or "content warning:", is treated as if it were in `warnings`. Later in an unknown tag, "CN:" holds the story, but without its colon it's an ordinary word, as in "CN Tower".
 - An unknown tag holds the story if it has a word such as "tw" or "trigger" and isn't a label on an approved warning, or if it mentions a warning by any of its names, however those are spaced or punctuated. That includes "noncon" for Non-Con, "#TWblood" and "no character death", until a synonym says what it means.
-- A story gets the highest of its ratings, counting tags such as "rated M for language". One with no rating is held, and so is one with an unknown "rated …" tag, or one whose reason names a higher rating, as in "rated T for now, E later" or "rated T for mature themes".
+- A story gets the highest of its ratings, counting tags such as "rated M for language". One with no rating is held, and so is one with an unknown "rated …" tag, or one whose reason names a higher rating, as in "rated T for now, E later", "rated T for now, E's coming" or "rated T for mature themes". "I'm" and "T'Challa" name no rating.
 - An unknown tag also holds the story if it's a rating's name with other spacing or punctuation, as "[NC17]" is, or if it names a rating and says "rated" or "rating", as "E-rated" does.
 - A tag in `tags` that matches nothing, or one in `fandoms` that isn't an approved fandom, holds the story if it mentions a rating higher than the one that the story would be exported with. The note lists it under "To settle:", with the highest rating that it mentions. If it mentions only that rating or a milder one, it's removed. A mention never raises a rating.
 - To mention a rating is to have its approved name, or any synonym that applies in the story's fandoms, as one or more whole words, whatever the case, spacing or punctuation. So "nc17 later!" and "NC-17's coming" mention Explicit, and "explicitly" doesn't. A name with just one letter or digit doesn't count, even with punctuation, so "M/M" and "plan E" are removed.
 - A story with no rating isn't asked about mentions. It's held for having none, and the tag is under "Would be removed:".
-- "rated T for now, NC-17's coming" is read as Teen, and "Gore™" is removed. The owner wants both to hold a story, in a later ticket.
+- A sign such as ™ or ² is no part of the word beside it, so "Gore™" mentions Gore.
+- A name with no letter or digit, such as "🩸", is mentioned wherever it's in a tag, whatever the spacing. So "[🔞]" holds a Teen story, and is removed from an Explicit one.
 - A mention is settled by an answer, raising the rating, changing the tag, or a synonym for the whole tag. In `fandoms`, that synonym has to be for a fandom, a warning or a rating.
 - "A/B" and "A x B" are romances. "A & B", "A + B" and "A and B" are friendships, though a synonym can say otherwise of the last two.
 - A tag with &, or a word such as "platonic", "friendship" or "BroTP", is never a romance, and a vocabulary that says it is gets refused.

@@ -129,6 +129,9 @@ name or a synonym of a rating that's higher than the story's. So "NC-17 in later
 Teen story, and so does "explicit language". The author can raise the rating, change the tag or
 answer for it, or the organizer can add a synonym for the whole tag, which may be `(nothing)`.
 
+A name with no letter or digit counts wherever it's in a tag. So if 🔞 is a synonym for Explicit,
+"🔞 later" holds a Teen story, and if 🩸 is one for Gore, "lots of 🩸" holds any story.
+
 The rule knows only the vocabulary's names, and not those of one letter or digit. So "R in later
 chapters", "nsfw" and the like are still removed, unless a synonym says what they mean. So is
 "#ExplicitSex", which is one word.
@@ -155,8 +158,9 @@ Proved, for any story, vocabulary and answers:
   warning, and at least each rating, that's listed in its fandoms for that relationship's approved
   name. That holds even if an answer or a `(nothing)` row then removes the relationship.
 - **Mentions.** A story is never exported if a tag that matches nothing mentions a higher rating, by a
-  name of more than one letter or digit that applies in its fandoms. That leaves out answered and
-  unused tags, and those that are removed as an unsettled nickname or an unapproved relationship.
+  name of more than one letter or digit that applies in its fandoms, or by one that was loaded as
+  having none. That leaves out answered and unused tags, and those that are removed as an unsettled
+  nickname or an unapproved relationship.
 - **Held stories.** A story is held only for such a mention, for an unclear tag that's neither answered
   nor unused, for having no rating, or for having too many tags.
 - **Unused tags.** A `(nothing)` row removes a tag only if it's for that whole tag, it applies in the
@@ -209,6 +213,8 @@ Only tested:
 - That a pairing gives no other warning or rating than its own, that it gives those from `fandoms`
   too, and that its approved name gives the relationship. These are compared with a model of the rule,
   on generated rows, spellings and answers.
+- That a name with no letter or digit is loaded as one, and that no name is lost to a sign or an
+  apostrophe beside it, on generated tags.
 - That a mention is found whatever its case, spacing or punctuation, and that the note gives the
   highest rating mentioned. These are compared with a model of the rule, on generated stories.
 - That a story fits whenever broader terms that spare its kept ones could make it, and that clusters

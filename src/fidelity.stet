@@ -189,11 +189,12 @@ pub spec fn is_grounded(
   }
 }
 
-// Whether a tag has, as whole words, a name of more than one letter or digit that a rating has in
-// the story's fandoms.
+// Whether a tag has a name that a rating has in the story's fandoms: one of more than one letter or
+// digit as whole words, or one with none anywhere.
 pub spec fn mentions(vocabulary: Vocabulary, setting: Setting, tag: Str, rating: Term) -> Bool {
   opaque
-  rating.kind is :rating and any letters: Text {
+  if rating.kind is not :rating { return false }
+  vocabulary.has_sign_in(tag, setting, rating) or any letters: Text {
     vocabulary.spells(letters, setting, rating)
       and letters.char_count() > 1
       and spelling.has_phrase(spelling.key_with_signs_apart(tag), letters)

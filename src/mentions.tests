@@ -93,10 +93,14 @@ test "a name with no letter or digit is mentioned wherever it's in a tag" {
   expect fate("T", [tag], more: emoji) == "held"
   expect fate("E", [each("🔞 later", "[🔞]")], more: emoji) == "Explicit"
   expect fate("T", [each("🩸", "lots of 🌸")], more: emoji) == "Teen And Up"
+  expect fate("T", [], ["SPN", each("🩸 fic", "🔞 fic")], emoji) == "held"
+  expect fate("T", ["🍋 later"], more: "🍋,Explicit,Discworld\n") == "Teen And Up"
 }
 
 test "a sign or an apostrophe after a name doesn't hide it" {
   expect fate("T", [each("Gore™", "rated T for now, NC-17's coming")]) == "held"
+  expect fate("T", [each("spiders TW™", "rated T for now, E's coming")]) == "held"
+  expect fate("G", ["rated G for T'Challa's jokes"]) == "General Audiences"
   expect fate("T", ["rated T for safety, I'm paranoid"]) == "Teen And Up"
 }
 

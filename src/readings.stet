@@ -294,7 +294,7 @@ fn Reader.read_tag(self, field: Field, written: Str) -> Reading {
   claim has_right_stakes(@vocabulary, @setting, result)
 
   key = spelling.key(written)
-  meaning = @meaning(field, key)
+  meaning = @meaning(field, key, written)
   prove if field is :warnings { is_kept_as(meaning, :warning) }
 
   mentioned_rating = if meaning is :unknown {
@@ -318,7 +318,7 @@ fn Reader.at_stake(self, key: Str, meaning: Meaning) -> List<Term> {
   spelling.names_in(key).flat_map(name => @vocabulary.protective_terms(name, @setting))
 }
 
-fn Reader.meaning(self, field: Field, key: Str) -> Meaning {
+fn Reader.meaning(self, field: Field, key: Str, written: Str) -> Meaning {
   claim is_faithful(@vocabulary, @setting, field, key, result)
   claim if field is :rating { is_kept_as(result, :rating) }
   claim if field is :warnings or (field is not :rating and spelling.is_labeled_warning(key)) {
@@ -328,10 +328,10 @@ fn Reader.meaning(self, field: Field, key: Str) -> Meaning {
   claim if field is :fandoms { suits_fandoms(result) }
   claim if spelling.is_friendship(key) { not stands_for(result, :romance) }
 
-  if field is :rating { return @completed(key, @as_rating(key)) }
+  if field is :rating { return @completed(key, @as_rating(key, written)) }
   is_warning = field is :warnings or spelling.is_labeled_warning(key)
   if field is :fandoms and not is_warning and @as_fandom(key) is some(fandom) { return fandom }
-  meaning = @completed(key, if is_warning { @as_warning(key) } else { @as_tag(key) })
+  meaning = @completed(key, if is_warning { @as_warning(key) } else { @as_tag(key, written) })
   if field is not :fandoms { return meaning }
   protective = only_protective(meaning)
   prove is_grounded(@vocabulary, @setting, key, protective)
@@ -370,12 +370,12 @@ fn Reader.completed(self, key: Str, meaning: Meaning) -> Meaning {
   :approved(all_terms)
 }
 
-fn Reader.as_tag(self, key: Str) -> Meaning {
+fn Reader.as_tag(self, key: Str, written: Str) -> Meaning {
   claim is_grounded(@vocabulary, @setting, key, result)
     and loses_nothing(@vocabulary, @setting, key, result)
     and is_all_settled(@vocabulary, @setting, key, result)
 
-  @as_name(key) else @as_fandom(key) else @as_invented(key)
+  @as_name(key) else @as_fandom(key) else @as_invented(key, written)
 }
 
 // Keeps just what has to do with a warning or a rating, which count wherever they're written.
@@ -396,14 +396,14 @@ fn only_protective(meaning: Meaning) -> Meaning {
 }
 
 // Reads a tag that the vocabulary doesn't have as it's written.
-fn Reader.as_invented(self, key: Str) -> Meaning {
+fn Reader.as_invented(self, key: Str, written: Str) -> Meaning {
   meaning = @as_relationship(key) else :unknown
 
   // A row for "A/B" makes that a warning's or a rating's name, which "platonic A/B" doesn't
   // mention.
   own_names = @approved_names_of_pair(meaning)
-  if @hints_at_warning(key, own_names) { return @as_warning(key) }
-  if spelling.stated_rating(key) is not none { return @as_rating(key) }
+  if @hints_at_warning(written, own_names) { return @as_warning(key) }
+  if spelling.stated_rating(key) is not none { return @as_rating(key, written) }
   if @vocabulary.hints_at_rating(key, @setting, own_names) { return :unclear_rating }
   meaning
 }
@@ -422,8 +422,11 @@ fn Reader.approved_names_of_pair(self, meaning: Meaning) -> List<Text> {
     .map(term => spelling.letters(spelling.key(term.name)))
 }
 
-fn Reader.hints_at_warning(self, key: Str, except: [Text] = []) -> Bool {
-  spelling.has_warning_word(key) or @vocabulary.mentions_warning(key, except)
+fn Reader.hints_at_warning(self, written: Str, except: [Text] = []) -> Bool {
+  key = spelling.key_with_signs_apart(written)
+  spelling.has_warning_word(key)
+    or @vocabulary.mentions_warning(key, except)
+    or @vocabulary.has_warning_sign(written)
 }
 
 fn Reader.as_relationship(self, key: Str) -> Meaning? {
@@ -515,24 +518,26 @@ fn Reader.as_warning(self, key: Str) -> Meaning {
   :unclear_warning
 }
 
-fn Reader.as_rating(self, key: Str) -> Meaning {
+fn Reader.as_rating(self, key: Str, written: Str) -> Meaning {
   claim is_grounded(@vocabulary, @setting, key, result)
     and loses_nothing(@vocabulary, @setting, key, result)
 
   if @as_listed(key, :rating) is some(meaning) { return meaning }
 
   // Reading "rated M for torture" as only a rating would lose its warning.
-  if @hints_at_warning(key) { return :unclear_warning }
+  if @hints_at_warning(written) { return :unclear_warning }
   name = spelling.stated_rating(key) else return :unclear_rating
   meaning = @as_listed(name, :rating) else return :unclear_rating
-  if meaning is :approved(terms) and @goes_above(key, terms) { return :unclear_rating }
+  if meaning is :approved(terms) and @goes_above(written, terms) { return :unclear_rating }
   meaning
 }
 
 // Whether a tag goes on to name a higher rating than these terms have: "rated T for now, E later".
-fn Reader.goes_above(self, key: Str, terms: [Term]) -> Bool {
-  reason = spelling.rating_reason(key) else return false
-  @vocabulary.ratings_in(reason, @setting).any(later => {
+fn Reader.goes_above(self, written: Str, terms: [Term]) -> Bool {
+  reason = spelling.rating_reason(spelling.key_with_signs_apart(written)) else return false
+  var named = @vocabulary.ratings_in(reason, @setting)
+  if @vocabulary.rating_mentioned(reason, @setting) is some(rating) { named.push(rating) }
+  named.any(later => {
     not terms.any(term => term.kind is :rating and term.level >= later.level)
   })
 }

@@ -20,11 +20,11 @@ pub fn key(tag: Str) -> Text {
 
 pub fn is_blank(text: Str) -> Bool { unicode.trim(text).is_empty() }
 
+fn is_word_part(each: Char) -> Bool { unicode.is_letter(each) or unicode.is_digit(each) }
+
 // Returns a key's runs of letters and digits.
 pub fn words(key: Str) -> List<Str> {
-  unicode
-    .split_where(key, each => not unicode.is_letter(each) and not unicode.is_digit(each))
-    .filter(word => not word.is_empty())
+  unicode.split_where(key, each => not is_word_part(each)).filter(word => not word.is_empty())
 }
 
 // Returns just a key's letters and digits, so that "non-con" and "noncon" come out the same.
@@ -70,6 +70,29 @@ pub fn key_with_signs_apart(tag: Str) -> Text {
   }
 
   key(spaced)
+}
+
+fn without_spaces(text: Str) -> Text {
+  unicode.split_where(text, each => each.is_space() or unicode.is_default_ignorable(each)).join("")
+}
+
+// Returns a text as it's written and as its key, without their spaces. A key spells some signs out
+// as letters, as it does "Ⓜ️".
+fn sign_forms(text: Str) -> List<Text> { [without_spaces(text), without_spaces(key(text))] }
+
+// Returns what to look for if a name has no letter or digit, as "🩸" hasn't.
+pub fn signs_of(name: Str) -> List<Text> {
+  sign_forms(name).filter(form => letters(form).is_empty())
+}
+
+// Returns the text in which to look for those.
+pub fn text_for_signs(tag: Str) -> Text { sign_forms(tag).join(" ") }
+
+// Returns each word of a key that has "'s" after it.
+pub fn possessors(key: Str) -> List<Text> {
+  unicode
+    .split_where(key, each => not is_word_part(each) and each != '\'')
+    .filter_map(word => copy word.trim_chars("'").strip_suffix("'s"))
 }
 
 // The letters of `count` words in a row.
@@ -152,11 +175,14 @@ const warning_labels: List<Text> = warning_words + [
   "trigger warning", "trigger warnings", "content warning", "content warnings", "content note", "⚠",
 ]
 
+// This is a label only with its colon, since "CN Tower" warns of nothing.
+const short_note_label = "cn"
+
 // Whether the author says outright that this is a warning, as in "tw: blood". Without the colon,
 // it could be "post-CW" or "Storm Warning".
 pub fn is_labeled_warning(key: Str) -> Bool {
   (label, some(_)) = key.cut_text(" :") else return false
-  warning_labels.has(label)
+  warning_labels.has(label) or label == short_note_label
 }
 
 // These are too long to turn up by chance in another word, so they count anywhere in a hashtag.
@@ -169,6 +195,15 @@ pub fn has_warning_word(key: Str) -> Bool {
   key.contains("⚠")
     or long_warning_labels.any(label => joined.contains(label))
     or phrases(key, longest_warning_word).any(phrase => warning_words.has(phrase))
+    or has_short_note_label(key)
+}
+
+// Whether "CN:" or "C/N:" is anywhere in a key.
+fn has_short_note_label(key: Str) -> Bool {
+  (before_last, some(_)) = key.cut_last(':') else return false
+  before_last.split(':').any(part => {
+    [1, 2].any(count => words(part).last_items(count).join("") == short_note_label)
+  })
 }
 
 // Returns the letters of what a hashtag such as "#TWblood" or "#BloodCW" may be warning of.
@@ -179,7 +214,11 @@ pub fn hashtag_subjects(key: Str) -> List<Text> {
 }
 
 // Returns what a tag such as "tw: blood" or "blood cw" may be warning of.
-pub fn warning_subjects(key: Str) -> List<Text> { without_label(key, warning_labels) }
+pub fn warning_subjects(key: Str) -> List<Text> {
+  var subjects = without_label(key, warning_labels)
+  if key.strip_prefix("{short_note_label} : ") is some(rest) { subjects.push(rest) }
+  subjects
+}
 
 // Returns the rating's name from a tag such as "rating: M" or "rated M for language".
 pub fn stated_rating(key: Str) -> Str? {

@@ -21,6 +21,13 @@ test "an ampersand marks a friendship, and a slash or an x doesn't" {
   expect not is_friendship(key(each("A/B", "A x B", "A×B")))
 }
 
+test "CN is a label with its colon, and only then" {
+  tag = key(each("CN: spiders", "#cn：spiders"))
+  expect is_labeled_warning(tag) and warning_subjects(tag).has("spiders")
+  expect has_warning_word(key(each("[CN: spiders]", "ch. 2: CN: spiders", "C/N: spiders")))
+  expect not has_warning_word(key(each("CN Tower", "setting: CN", "BCN: a city")))
+}
+
 test "each label for a warning marks one" {
   label = each(
     "TW",

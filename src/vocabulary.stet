@@ -10,6 +10,9 @@ import ./terms { Hierarchy, Kind, Term, distinct }
 // What a synonym has in place of a term, to say that its tag isn't used.
 const nothing_key = spelling.key("(nothing)")
 
+// What to look for in a tag, and the key of the name that it's a form of.
+data SignName { sign: Text, key: Text }
+
 pub type Vocabulary {
   pub readonly hierarchy: Hierarchy,
   pub readonly relationships: Relationships,
@@ -27,6 +30,10 @@ pub type Vocabulary {
   warning_letters: Set<Text> = Set(),
   rating_letters: Map<Text, List<Text>> = Map(),
   longest_letters: Int = 0,
+
+  // The same for the names that have no letter or digit.
+  warning_signs: Set<Text> = Set(),
+  rating_signs: List<SignName> = [],
 }
   // Whatever a name, a pair of characters or a narrower term leads to is approved.
   claim every _, by_fandom in @senses {
@@ -97,6 +104,13 @@ pub spec fn Vocabulary.lists_as_unused(self, key: Str, setting: Setting) -> Bool
 pub spec fn Vocabulary.spells(self, letters: Str, setting: Setting, term: Term) -> Bool {
   any name: Text {
     spelling.has_letters(name, letters) and @lists(name, setting, term)
+  }
+}
+
+// Whether the vocabulary lists a term here under a name with no letter or digit that's in a tag.
+pub spec fn Vocabulary.has_sign_in(self, tag: Str, setting: Setting, term: Term) -> Bool {
+  any name in @rating_signs {
+    spelling.text_for_signs(tag).contains(name.sign) and @lists(name.key, setting, term)
   }
 }
 
@@ -251,7 +265,18 @@ fn Vocabulary.add_name(edit self, line: Int, name: Str, term: Term, fandom: Term
     return
   }
 
-  if term.kind.protects_readers() { @add_letters(key, term.kind) }
+  if term.kind.protects_readers() {
+    for sign in spelling.signs_of(name) {
+      if term.kind is :warning {
+        @warning_signs.add(sign)
+      } else {
+        @rating_signs.push_unique(SignName { sign, key })
+      }
+    }
+
+    @add_letters(key, term.kind)
+  }
+
   edit sense = @senses.get_or_insert(key, Map()).get_or_insert(fandom, [])
   if sense.has(term) { return }
 
@@ -382,6 +407,13 @@ pub fn Vocabulary.mentions_warning(self, key: Str, except: [Text] = []) -> Bool 
   subjects.any(letters => @warning_letters.has(letters) and not except.has(letters))
 }
 
+// Whether a tag has, anywhere in it, a warning's name that has no letter or digit.
+pub fn Vocabulary.has_warning_sign(self, tag: Str) -> Bool {
+  if @warning_signs.is_empty() { return false }
+  text = spelling.text_for_signs(tag)
+  @warning_signs.any(sign => text.contains(sign))
+}
+
 // Returns the ratings that have a name with any of these letters in a story.
 fn Vocabulary.ratings_spelled(self, spellings: [Text], setting: Setting) -> List<Term> {
   claim every rating in result {
@@ -427,9 +459,24 @@ fn Vocabulary.ratings_called(self, key: Str, setting: Setting) -> List<Term> {
   @candidates(key, setting, :rating).flat_map(sense => sense.filter(term => term.kind is :rating))
 }
 
-// Returns the ratings whose names are in a tag. "I'm" and "won't" don't name M and T.
+// Returns the ratings that have a name with no letter or digit anywhere in a tag.
+fn Vocabulary.ratings_signed(self, tag: Str, setting: Setting) -> List<Term> {
+  claim every term: Term {
+    result.has(term) == (term.kind is :rating and @has_sign_in(tag, setting, term))
+  }
+
+  if @rating_signs.is_empty() { return [] }
+  text = spelling.text_for_signs(tag)
+  @rating_signs.flat_map(name => {
+    if text.contains(name.sign) { @ratings_called(name.key, setting) } else { [] }
+  })
+}
+
+// Returns the ratings whose names are in a tag, even those of one letter. "E's" names E, but "I'm"
+// and "won't" don't name M and T.
 pub fn Vocabulary.ratings_in(self, key: Str, setting: Setting) -> List<Term> {
-  @ratings_spelled(spelling.phrases(key.replace("'", ""), @longest_letters), setting)
+  phrases = spelling.phrases(key.replace("'", ""), @longest_letters) + spelling.possessors(key)
+  @ratings_spelled(phrases, setting)
 }
 
 // Returns the highest rating that a tag mentions. A name of one letter or digit doesn't count,
@@ -439,7 +486,7 @@ pub fn Vocabulary.rating_mentioned(self, tag: Str, setting: Setting) -> Term? {
 
   phrases = spelling.phrases(spelling.key_with_signs_apart(tag), @longest_letters)
   names = phrases.filter(phrase => phrase.char_count() > 1)
-  ratings = @ratings_spelled(names, setting)
+  ratings = @ratings_spelled(names, setting) + @ratings_signed(tag, setting)
   prove every rating in ratings { fidelity.mentions(self, setting, tag, rating) }
 
   // No rating's name is too long to be among the phrases.
