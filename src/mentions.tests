@@ -109,6 +109,22 @@ test "CN: is a warning's label" {
   expect fate("T", [each("CN: blood", "CN Tower")]) == "Teen And Up"
 }
 
+const names_with_for = "M for sex,Explicit,\nE for Everyone,General Audiences,\n"
+
+test "a label and a rating's name are read as that name is" {
+  tag = each("M for sex", "Rating: M for sex", "rated M for sex")
+  expect fate(tag, ["explicit language"], more: names_with_for) == "Explicit"
+  expect fate("T", [tag, "explicit language"], more: names_with_for) == "Explicit"
+  expect fate("G", ["rated E for Everyone"], more: names_with_for) == "General Audiences"
+  expect fate("G", ["rated E for Everyone", "mature themes"], more: names_with_for) == "held"
+}
+
+test "otherwise a higher rating's name anywhere after the label holds the story" {
+  expect fate("T", ["rated M for sex and language"], more: names_with_for) == "held"
+  expect fate("T", ["rated M for language"], more: names_with_for) == "Mature"
+  expect fate("T", ["rated M for language", "explicit language"], more: names_with_for) == "held"
+}
+
 // The rest compares generated stories with the rule, worked out by hand.
 const more_names = """
   lemon,Explicit,Supernatural
