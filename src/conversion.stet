@@ -203,6 +203,20 @@ pub fn convert(
     }
   }
 
+  // A label never makes a rating's name give a milder rating.
+  claim if succeeds and result.outcome is :exported(rating) {
+    every reading in result.readings {
+      key = spelling.key(reading.written)
+      fidelity.is_given_as_warning(reading.field, key)
+        or not is_clear(reading)
+        or every term: Term {
+          if fidelity.labels_rating(vocabulary, setting_of(vocabulary, story), key, term) {
+            term.level <= rating.level
+          }
+        }
+    }
+  }
+
   // However a relationship is spelled, and even if an answer or a row then removes it, an exported
   // story has each warning and rating that's listed for its approved name.
   claim if succeeds and result.outcome is :exported(rating) {

@@ -28,6 +28,19 @@ pub spec fn loses_nothing(
   }
 }
 
+// Whether a tag is a label and then a name of this rating, and isn't itself a name of anything.
+pub spec fn labels_rating(
+  vocabulary: Vocabulary,
+  setting: Setting,
+  key: Str,
+  rating: Term,
+) -> Bool {
+  rating.kind is :rating
+    and spelling.after_rating_label(key) is some(name)
+    and vocabulary.lists(name, setting, rating)
+    and not vocabulary.has_name(key)
+}
+
 // Whether none of a story's narrowest fandoms takes a name for something other than this term.
 spec fn is_agreed(
   vocabulary: Vocabulary,
@@ -219,6 +232,10 @@ pub spec fn is_highest_mentioned(
 // Whether a tag is one of a story's `fandoms`, and is an approved one.
 pub spec fn is_fandom(vocabulary: Vocabulary, field: Field, key: Str) -> Bool {
   field is :fandoms and vocabulary.fandom(key) is not none
+}
+
+pub spec fn is_given_as_warning(field: Field, key: Str) -> Bool {
+  field is :warnings or (field is not :rating and spelling.is_labeled_warning(key))
 }
 
 // What holds of every tag's meaning.

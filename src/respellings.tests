@@ -174,3 +174,39 @@ table Neighbor | text: Str {
 test "a name is never lost to what touches it" (name: Name, before: Neighbor, after: Neighbor) {
   check_not_lost(name.listed(), "{before.text}{name.written()}{after.text}")
 }
+
+// Words for a rating's name, which a label's own rules could take for something else.
+table Word | text: Str {
+  mild     | "Mild"
+  strong   | "Strong"
+  word_for | "for"
+  warning  | "gore"
+  label    | "rated"
+  ordinary | "sex"
+}
+
+type Words = List<Word> where it.size <= 3
+
+fn rating_of(converted: Conversion) -> Text {
+  if converted.outcome is :exported(rating) { rating.name } else { "held" }
+}
+
+test "a label changes nothing of a rating's name, and nor is it lowered by more words" (
+  first: Word,
+  middle: Words,
+  last: Word,
+  is_strong: Bool,
+  more: Words,
+) {
+  name = ([first] + middle + [last]).map(word => word.text).join(" ")
+  term = if is_strong { "Strong" } else { "Mild" }
+  for label in ["rated ", "Rated: ", "Rating: "] {
+    exact = "{label}{name}"
+    expect rating_of(convert(name, term, [exact])) == rating_of(convert(name, term, [name]))
+    expect rating_of(convert(name, term, [], exact)) == rating_of(convert(name, term, [], name))
+
+    longer = "{exact} {more.map(word => word.text).join(" ")}!"
+    expect rating_of(convert(name, "Strong", [longer])) != "Mild"
+    expect rating_of(convert(name, "Strong", [], longer)) != "Mild"
+  }
+}

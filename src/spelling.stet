@@ -220,11 +220,14 @@ pub fn warning_subjects(key: Str) -> List<Text> {
   subjects
 }
 
-// Returns the rating's name from a tag such as "rating: M" or "rated M for language".
-pub fn stated_rating(key: Str) -> Str? {
+// Returns all that follows the label in a tag such as "rating: M" or "rated M for language".
+pub fn after_rating_label(key: Str) -> Str? {
   rest = try (key.strip_prefix("rating : ") else key.strip_prefix("rated "))
-  rest.trim_prefix(": ").cut_text(" for ").0
+  rest.trim_prefix(": ")
 }
+
+// Returns that without any reason, so it's "m" for both.
+pub fn stated_rating(key: Str) -> Str? { (try after_rating_label(key)).cut_text(" for ").0 }
 
 // Returns a key, and what's left of it without a warning's or a rating's label.
 pub fn names_in(key: Str) -> List<Text> {

@@ -81,6 +81,9 @@ pub spec fn Vocabulary.lists(self, name: Str, setting: Setting, term: Term) -> B
   @senses.get(name) is some(by_fandom) and setting.lists(by_fandom, term)
 }
 
+// Whether this is a name of anything, in any fandom.
+pub spec fn Vocabulary.has_name(self, name: Str) -> Bool { @senses.has(name) or @fandoms.has(name) }
+
 // Whether a term is a warning or a rating that's listed here for a relationship's approved name.
 pub spec fn Vocabulary.attaches(self, relationship: Term, setting: Setting, term: Term) -> Bool {
   relationship.kind is :romance | :friendship
