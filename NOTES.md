@@ -19,6 +19,7 @@
 12. If no `(nothing)` row applies to a tag of my story, it comes out as it would without those rows, with the same note.
 13. Every file that I name is used, or the run is refused.
 14. My exported story has each warning, and at least each rating, that's listed in its fandoms for the approved name of a relationship that I tagged, meant or added, however I spelled it.
+15. A label never makes a rating's name give a milder rating.
 
 ## Other rules
 These say how a tag is read if its author hasn't answered for it, and no `(nothing)` row removes it.
@@ -34,7 +35,9 @@ These say how a tag is read if its author hasn't answered for it, and no `(nothi
 - In `warnings`, or under a warning's label, a name is read as the warning that it stands for, and in `rating` as the rating. The story is held if the fandoms disagree on it, or if that would leave out another warning or rating that the name has in those fandoms, in broader ones or everywhere.
 - A tag that starts with a label and a colon, such as "tw:", "CN:" or "content warning:", is treated as if it were in `warnings`. Later in an unknown tag, "CN:" holds the story, but without its colon it's an ordinary word, as in "CN Tower".
 - An unknown tag holds the story if it has a word such as "tw" or "trigger" and isn't a label on an approved warning, or if it mentions a warning by any of its names, however those are spaced or punctuated. That includes "noncon" for Non-Con, "#TWblood" and "no character death", until a synonym says what it means.
-- A story gets the highest of its ratings, counting tags such as "rated M for language". One with no rating is held, and so is one with an unknown "rated …" tag, or one whose reason names a higher rating, as in "rated T for now, E later", "rated T for now, E's coming" or "rated T for mature themes". "I'm" and "T'Challa" name no rating.
+- A story gets the highest of its ratings, counting tags such as "rated M for language". One with no rating is held, and so is one with an unknown "rated …" tag.
+- If all that follows "rated" or "rating:" is a rating's name, the tag is read as that name is, with any warning that it has. So with a synonym for "E for Everyone", "rated E for Everyone" isn't Explicit. But a tag that the vocabulary lists whole, label and all, is read as it's listed.
+- Otherwise the name before "for" is the rating, and the story is held if the tag also has a higher rating's name anywhere, as in "rated T for now, E later", "rated T for now, E's coming" or "rated T for mature themes". "I'm" and "T'Challa" name no rating.
 - An unknown tag also holds the story if it's a rating's name with other spacing or punctuation, as "[NC17]" is, or if it names a rating and says "rated" or "rating", as "E-rated" does.
 - A tag in `tags` that matches nothing, or one in `fandoms` that isn't an approved fandom, holds the story if it mentions a rating higher than the one that the story would be exported with. The note lists it under "To settle:", with the highest rating that it mentions. If it mentions only that rating or a milder one, it's removed. A mention never raises a rating.
 - To mention a rating is to have its approved name, or any synonym that applies in the story's fandoms, as one or more whole words, whatever the case, spacing or punctuation. So "nc17 later!" and "NC-17's coming" mention Explicit, and "explicitly" doesn't. A name with just one letter or digit doesn't count, even with punctuation, so "M/M" and "plan E" are removed.

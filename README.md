@@ -136,6 +136,10 @@ The rule knows only the vocabulary's names, and not those of one letter or digit
 chapters", "nsfw" and the like are still removed, unless a synonym says what they mean. So is
 "#ExplicitSex", which is one word.
 
+A tag such as "rated M for language" gives the rating that it states. If all that follows the label is
+a rating's name, as "M for sex" might be, it's read as that name. Otherwise a higher rating's name
+anywhere in it holds the story.
+
 NOTES.md has the finer rules, and the questions that the spec leaves open.
 
 ## What's proved, and what's tested
@@ -154,6 +158,9 @@ Proved, for any story, vocabulary and answers:
   a row that applies to the story, then the story has that warning and at least that rating, or is
   held. The exceptions are an approved fandom in `fandoms`, and an unclear tag that's answered. An
   author can drop an unclear tag, even if it names a warning or a rating.
+- **Labels.** If a tag is "rated" or "rating:" and then a rating's name, an exported story has at least
+  that rating. That leaves out a tag that's in `warnings`, that the vocabulary lists whole in any
+  fandom, or that's unclear and is answered or unused.
 - **Pairings.** If a tag is read as a relationship, or an answer gives one, an exported story has each
   warning, and at least each rating, that's listed in its fandoms for that relationship's approved
   name. That holds even if an answer or a `(nothing)` row then removes the relationship.
@@ -207,9 +214,10 @@ Only tested:
   label, and which relationship a pair of characters leads to. These are compared with a model of the
   rules, on generated vocabularies.
 - That a warning or a rating isn't lost to its spacing, punctuation or label, and that a tag with two
-  ratings never gives the milder one, on generated names. Other spellings, and the words for a
-  friendship, are tested by examples. A warning among the ordinary tags, with no label and no warning's
-  name in it, is removed like any other unknown tag, and the author's note says so.
+  ratings never gives the milder one, on generated names. So is the rule that a label doesn't raise a
+  rating's name either. Other spellings, and the words for a friendship, are tested by examples. A
+  warning among the ordinary tags, with no label and no warning's name in it, is removed like any other
+  unknown tag, and the author's note says so.
 - That a pairing gives no other warning or rating than its own, that it gives those from `fandoms`
   too, and that its approved name gives the relationship. These are compared with a model of the rule,
   on generated rows, spellings and answers.

@@ -41,6 +41,17 @@ pub spec fn labels_rating(
     and not vocabulary.has_name(key)
 }
 
+pub spec fn keeps_labeled_rating(
+  vocabulary: Vocabulary,
+  setting: Setting,
+  key: Str,
+  meaning: Meaning,
+) -> Bool {
+  every rating: Term {
+    if labels_rating(vocabulary, setting, key, rating) { protects(meaning, rating) }
+  }
+}
+
 // Whether none of a story's narrowest fandoms takes a name for something other than this term.
 spec fn is_agreed(
   vocabulary: Vocabulary,
@@ -91,6 +102,7 @@ pub spec fn is_named(vocabulary: Vocabulary, setting: Setting, key: Str, term: T
   vocabulary.lists(key, setting, term)
     or (any name in spelling.warning_subjects(key) { vocabulary.lists(name, setting, term) })
     or (any name in spelling.friendship_subjects(key) { vocabulary.lists(name, setting, term) })
+    or (spelling.after_rating_label(key) is some(name) and vocabulary.lists(name, setting, term))
     or (spelling.stated_rating(key) is some(name) and vocabulary.lists(name, setting, term))
 }
 
@@ -250,6 +262,7 @@ pub spec fn is_faithful(
   is_grounded(vocabulary, setting, key, meaning)
     and is_complete(vocabulary, setting, meaning)
     and (is_fandom(vocabulary, field, key) or loses_nothing(vocabulary, setting, key, meaning))
+    and (is_given_as_warning(field, key) or keeps_labeled_rating(vocabulary, setting, key, meaning))
     and (field is not :tags
       or spelling.is_labeled_warning(key)
       or is_unguessed(vocabulary, setting, key, meaning))

@@ -125,6 +125,23 @@ test "otherwise a higher rating's name anywhere after the label holds the story"
   expect fate("T", ["rated M for language", "explicit language"], more: names_with_for) == "held"
 }
 
+test "a stated rating isn't taken for a higher one with the same letters" {
+  more = "M+,Explicit,\n16,Mature,\n16+,Explicit,\n16 for sex,Explicit,\n"
+  expect fate("T", [each("rated M for language", "rated 16 for language")], more: more) == "Mature"
+  expect fate("T", [each("rated M for now, M+ later", "rated 16 for sex!")], more: more) == "held"
+}
+
+test "a labeled name isn't settled by its first word if the fandoms disagree on it" {
+  more = "{names_with_for}E for Everyone,Teen And Up,Supernatural\n"
+  expect fate("G", ["rated E for Everyone"], more: more) == "held"
+}
+
+test "a (nothing) row for a labeled name doesn't lower the rating either" {
+  more = "{names_with_for}rated M for sex,(nothing),\n"
+  expect fate("M", ["rated M for sex"], more: more) == "Explicit"
+  expect fate("M", ["rated M for sex"], more: "{more}M for sex,Mature,Supernatural\n") == "held"
+}
+
 // The rest compares generated stories with the rule, worked out by hand.
 const more_names = """
   lemon,Explicit,Supernatural

@@ -1,5 +1,7 @@
 // Works out which approved terms a story's tags stand for.
-import ./fidelity { is_all_settled, is_faithful, is_grounded, is_unguessed, loses_nothing }
+import ./fidelity {
+  is_all_settled, is_faithful, is_grounded, is_unguessed, keeps_labeled_rating, loses_nothing,
+}
 import ./senses { Setting }
 import ./spelling { Separator }
 import ./stories { Story }
@@ -336,6 +338,7 @@ fn Reader.meaning(self, field: Field, key: Str, written: Str) -> Meaning {
   protective = only_protective(meaning)
   prove is_grounded(@vocabulary, @setting, key, protective)
   prove loses_nothing(@vocabulary, @setting, key, protective)
+  prove is_warning or keeps_labeled_rating(@vocabulary, @setting, key, protective)
   protective
 }
 
@@ -346,6 +349,10 @@ fn Reader.completed(self, key: Str, meaning: Meaning) -> Meaning {
   claim is_grounded(@vocabulary, @setting, key, result)
     and loses_nothing(@vocabulary, @setting, key, result)
     and fidelity.is_complete(@vocabulary, @setting, result)
+  claim if keeps_labeled_rating(@vocabulary, @setting, key, meaning) {
+    keeps_labeled_rating(@vocabulary, @setting, key, result)
+  }
+
   claim if is_all_settled(@vocabulary, @setting, key, meaning) {
     is_unguessed(@vocabulary, @setting, key, result)
   }
@@ -374,6 +381,7 @@ fn Reader.as_tag(self, key: Str, written: Str) -> Meaning {
   claim is_grounded(@vocabulary, @setting, key, result)
     and loses_nothing(@vocabulary, @setting, key, result)
     and is_all_settled(@vocabulary, @setting, key, result)
+  claim keeps_labeled_rating(@vocabulary, @setting, key, result)
 
   @as_name(key) else @as_fandom(key) else @as_invented(key, written)
 }
@@ -397,6 +405,7 @@ fn only_protective(meaning: Meaning) -> Meaning {
 
 // Reads a tag that the vocabulary doesn't have as it's written.
 fn Reader.as_invented(self, key: Str, written: Str) -> Meaning {
+  if @as_labeled_rating(key) is some(rating) { return rating }
   meaning = @as_relationship(key) else :unknown
 
   // A row for "A/B" makes that a warning's or a rating's name, which "platonic A/B" doesn't
@@ -519,24 +528,38 @@ fn Reader.as_warning(self, key: Str) -> Meaning {
 }
 
 fn Reader.as_rating(self, key: Str, written: Str) -> Meaning {
+  claim is_kept_as(result, :rating) and keeps_labeled_rating(@vocabulary, @setting, key, result)
   claim is_grounded(@vocabulary, @setting, key, result)
     and loses_nothing(@vocabulary, @setting, key, result)
 
-  if @as_listed(key, :rating) is some(meaning) { return meaning }
+  if (@as_listed(key, :rating) else @as_labeled_rating(key)) is some(meaning) { return meaning }
 
   // Reading "rated M for torture" as only a rating would lose its warning.
   if @hints_at_warning(written) { return :unclear_warning }
   name = spelling.stated_rating(key) else return :unclear_rating
   meaning = @as_listed(name, :rating) else return :unclear_rating
-  if meaning is :approved(terms) and @goes_above(written, terms) { return :unclear_rating }
+  if meaning is :approved(terms) and @goes_above(written, name, terms) { return :unclear_rating }
   meaning
 }
 
-// Whether a tag goes on to name a higher rating than these terms have: "rated T for now, E later".
-fn Reader.goes_above(self, written: Str, terms: [Term]) -> Bool {
-  reason = spelling.rating_reason(spelling.key_with_signs_apart(written)) else return false
-  var named = @vocabulary.ratings_in(reason, @setting)
-  if @vocabulary.rating_mentioned(reason, @setting) is some(rating) { named.push(rating) }
+// Reads all that follows a label, as in "rated M for sex", if that's a rating's name.
+fn Reader.as_labeled_rating(self, key: Str) -> Meaning? {
+  claim keeps_labeled_rating(@vocabulary, @setting, key, result else :unknown)
+  claim if result is some(meaning) {
+    is_grounded(@vocabulary, @setting, key, meaning) and is_kept_as(meaning, :rating)
+  }
+
+  name = try spelling.after_rating_label(key)
+  if @vocabulary.ratings_called(name, @setting).is_empty() { return none }
+  @as_listed(name, :rating)
+}
+
+// Whether a tag names a higher rating than the one that it states: "rated T for now, E later".
+fn Reader.goes_above(self, written: Str, stated: Str, terms: [Term]) -> Bool {
+  // Where "M" is stated it isn't also "M+", though in the reason it could be either.
+  key = spelling.key_with_signs_apart(written)
+  named = @vocabulary.ratings_named(written, @setting, [spelling.letters(stated)])
+    + @vocabulary.ratings_named(spelling.rating_reason(key) else "", @setting)
   named.any(later => {
     not terms.any(term => term.kind is :rating and term.level >= later.level)
   })
@@ -545,7 +568,7 @@ fn Reader.goes_above(self, written: Str, terms: [Term]) -> Bool {
 // Reads a name as a warning or as a rating. It returns none only if the name is neither, since one
 // that the fandoms disagree on mustn't be settled by trying a part of it.
 fn Reader.as_listed(self, name: Str, kind: Kind) -> Meaning? {
-  claim if result is some(meaning) { is_kept_as(meaning, kind) }
+  claim if result is some(meaning) { is_kept_as(meaning, kind) and @vocabulary.has_name(name) }
   claim loses_nothing(@vocabulary, @setting, name, result else :unknown)
 
   if @as_approved_name(name) is some(terms) and terms.any(term => term.kind == kind) {
@@ -564,7 +587,7 @@ fn Reader.as_fandom(self, key: Str) -> Meaning? { :approved([try @vocabulary.fan
 fn Reader.as_name(self, key: Str) -> Meaning? {
   claim loses_nothing(@vocabulary, @setting, key, result else :unknown)
   claim if result is some(meaning) {
-    is_all_settled(@vocabulary, @setting, key, meaning)
+    is_all_settled(@vocabulary, @setting, key, meaning) and @vocabulary.has_name(key)
   } else {
     every sense: List<Term> { not @vocabulary.gives(key, @setting, none, sense) }
   }

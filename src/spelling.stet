@@ -233,10 +233,14 @@ pub fn stated_rating(key: Str) -> Str? { (try after_rating_label(key)).cut_text(
 pub fn names_in(key: Str) -> List<Text> {
   claim result.has(key)
   claim every name in result {
-    name == key or stated_rating(key) == name or warning_subjects(key).has(name)
+    name == key
+      or after_rating_label(key) == name
+      or stated_rating(key) == name
+      or warning_subjects(key).has(name)
   }
 
   var names: List<Text> = [key]
+  if after_rating_label(key) is some(name) { names.push(name) }
   if stated_rating(key) is some(name) { names.push(name) }
   names + warning_subjects(key)
 }

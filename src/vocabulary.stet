@@ -323,7 +323,9 @@ pub fn Vocabulary.listed_term(self, line: Int, name: Str) -> Term {
 }
 
 pub fn Vocabulary.fandom(self, key: Str) -> Term? {
-  claim if result is some(fandom) { @approves(fandom) and fandom.kind is :fandom }
+  claim if result is some(fandom) {
+    @approves(fandom) and fandom.kind is :fandom and @has_name(key)
+  }
 
   @fandoms.get(key)
 }
@@ -350,6 +352,7 @@ pub fn Vocabulary.means_nothing(self, key: Str, setting: Setting) -> Bool {
 
 // Returns each different thing that a name could mean in a story, apart from a fandom.
 pub fn Vocabulary.candidates(self, key: Str, setting: Setting, wanted: Kind?) -> List<List<Term>> {
+  claim result.is_empty() or @has_name(key)
   claim every sense in result {
     every term in sense { @approves(term) and @lists(key, setting, term) }
   }
@@ -454,7 +457,7 @@ fn Vocabulary.ratings_spelled(self, spellings: [Text], setting: Setting) -> List
   keys.flat_map(key => @ratings_called(key, setting))
 }
 
-fn Vocabulary.ratings_called(self, key: Str, setting: Setting) -> List<Term> {
+pub fn Vocabulary.ratings_called(self, key: Str, setting: Setting) -> List<Term> {
   claim every term: Term {
     result.has(term) == (term.kind is :rating and @lists(key, setting, term))
   }
@@ -477,19 +480,35 @@ fn Vocabulary.ratings_signed(self, tag: Str, setting: Setting) -> List<Term> {
 
 // Returns the ratings whose names are in a tag, even those of one letter. "E's" names E, but "I'm"
 // and "won't" don't name M and T.
-pub fn Vocabulary.ratings_in(self, key: Str, setting: Setting) -> List<Term> {
+fn Vocabulary.ratings_in(self, key: Str, setting: Setting, except: [Text] = []) -> List<Term> {
   phrases = spelling.phrases(key.replace("'", ""), @longest_letters) + spelling.possessors(key)
-  @ratings_spelled(phrases, setting)
+  @ratings_spelled(phrases.filter(letters => not except.has(letters)), setting)
 }
 
-// Returns the highest rating that a tag mentions. A name of one letter or digit doesn't count,
-// since "M/M" and "plan E" have those.
+// Returns those, and any others that a tag mentions.
+pub fn Vocabulary.ratings_named(
+  self,
+  tag: Str,
+  setting: Setting,
+  except: [Text] = [],
+) -> List<Term> {
+  @ratings_in(spelling.key_with_signs_apart(tag), setting, except)
+    + @ratings_spelled(@long_phrases(tag).filter(letters => not except.has(letters)), setting)
+    + @ratings_signed(tag, setting)
+}
+
+// Returns what may be a mention in a tag. A name of one letter or digit doesn't count, since "M/M"
+// and "plan E" have those.
+fn Vocabulary.long_phrases(self, tag: Str) -> List<Text> {
+  spelling.phrases(spelling.key_with_signs_apart(tag), @longest_letters)
+    .filter(phrase => phrase.char_count() > 1)
+}
+
+// Returns the highest rating that a tag mentions.
 pub fn Vocabulary.rating_mentioned(self, tag: Str, setting: Setting) -> Term? {
   claim fidelity.is_highest_mentioned(self, setting, tag, result)
 
-  phrases = spelling.phrases(spelling.key_with_signs_apart(tag), @longest_letters)
-  names = phrases.filter(phrase => phrase.char_count() > 1)
-  ratings = @ratings_spelled(names, setting) + @ratings_signed(tag, setting)
+  ratings = @ratings_spelled(@long_phrases(tag), setting) + @ratings_signed(tag, setting)
   prove every rating in ratings { fidelity.mentions(self, setting, tag, rating) }
 
   // No rating's name is too long to be among the phrases.
