@@ -38,3 +38,42 @@ test "accents don't hide a higher rating, and a tag that has no such sign is sti
   expect fate(each("explicito luego", "explicito"), "Explicit") == "Explicit: "
   expect fate("cafe") == "Teen: "
 }
+
+// The rest writes each letter of a name in any of its forms.
+table Letter | plain: Str | capital: Str | accented: Str | other: Str {
+  latin      | "o"        | "Ó"          | "ö"           | "o\u{301}"
+  stacked    | "e"        | "E"          | "ệ"           | "ẹ\u{301}"
+  cedilla    | "s"        | "Ş"          | "ş"           | "š"
+  turkish    | "i"        | "İ"          | "ı"           | "I"
+  greek      | "ι"        | "Ι"          | "ί"           | "ΐ"
+  polytonic  | "α"        | "Ά"          | "ἄ"           | "α\u{301}"
+}
+
+type Form = plain | capital | accented | other
+
+fn Letter.text(self, form: Form) -> Str {
+  match form {
+    :plain => @plain
+    :capital => @capital
+    :accented => @accented
+    :other => @other
+  }
+}
+
+data Spelled { letter: Letter, listed: Form, written: Form }
+
+type Letters = List<Spelled> where 2 <= it.size <= 5
+
+test "a name is noticed in any case and with any accents, as a whole word" (letters: Letters) {
+  listed = letters.map(each => each.letter.text(each.listed)).join("")
+  written = letters.map(each => each.letter.text(each.written)).join("")
+  for (term, alone) in [("Gore", "Teen: Gore"), ("Explicit", "Explicit: ")] {
+    row = "{listed},{term},\n"
+    expect ["held", alone].has(fate(written, synonyms: row))
+    for tag in ["much {written} later", "[{written}]", "rated Teen for {written}"] {
+      expect fate(tag, synonyms: row) == "held"
+    }
+
+    expect fate("x{written} later", synonyms: row) == "Teen: "
+  }
+}
