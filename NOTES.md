@@ -42,6 +42,7 @@ These say how a tag is read if its author hasn't answered for it, and no `(nothi
 - A tag in `tags` that matches nothing, or one in `fandoms` that isn't an approved fandom, holds the story if it mentions a rating higher than the one that the story would be exported with. The note lists it under "To settle:", with the highest rating that it mentions. If it mentions only that rating or a milder one, it's removed. A mention never raises a rating.
 - To mention a rating is to have its approved name, or any synonym that applies in the story's fandoms, as one or more whole words, whatever the case, spacing or punctuation. So "nc17 later!" and "NC-17's coming" mention Explicit, and "explicitly" doesn't. A name with just one letter or digit doesn't count, even with punctuation, so "M/M" and "plan E" are removed.
 - A story with no rating isn't asked about mentions. It's held for having none, and the tag is under "Would be removed:".
+- Accents are ignored in a rating's reason too, so "rated T for violacion" holds a story if Violación is a warning. They still count in a pair of characters, and in a rating's name of one letter, so "é" doesn't name E.
 - A sign such as ™ or ² is no part of the word beside it, so "Gore™" mentions Gore.
 - A name with no letter or digit, such as "🩸", is mentioned wherever it's in a tag, whatever the spacing. So "[🔞]" holds a Teen story, and is removed from an Explicit one.
 - A mention is settled by an answer, raising the rating, changing the tag, or a synonym for the whole tag. In `fandoms`, that synonym has to be for a fandom, a warning or a rating.

@@ -140,6 +140,17 @@ A tag such as "rated M for language" gives the rating that it states. If all tha
 a rating's name, as "M for sex" might be, it's read as that name. Otherwise a higher rating's name
 anywhere in it holds the story.
 
+## Capitals and accents
+Tags are compared without regard to case, but accents count, since they can tell words apart. So
+"violacion" isn't read as the warning Violación. It holds the story instead, as does any tag that
+matches nothing but would mention a warning, or a higher rating, if accents were ignored and ı and İ
+were i. That covers capitals such as "CİNSEL SALDIRI" and "ΒΙΑ".
+
+Only the accents on Latin and Greek letters are ignored. Marks in other scripts still count, as in the
+Russian ё and й. So do letters such as ø, ł and đ, which Unicode doesn't write as a letter and an
+accent, and respellings such as "oe" for ö. A tag that differs from a warning in those ways is
+removed, unless it has a synonym.
+
 NOTES.md has the finer rules, and the questions that the spec leaves open.
 
 ## What's proved, and what's tested
@@ -223,6 +234,7 @@ Only tested:
   on generated rows, spellings and answers.
 - That a name with no letter or digit is loaded as one, and that no name is lost to a sign or an
   apostrophe beside it, on generated tags.
+- That a warning or a rating isn't lost to capitals or accents, on generated names.
 - That a mention is found whatever its case, spacing or punctuation, and that the note gives the
   highest rating mentioned. These are compared with a model of the rule, on generated stories.
 - That a story fits whenever broader terms that spare its kept ones could make it, and that clusters

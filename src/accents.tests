@@ -39,6 +39,16 @@ test "accents don't hide a higher rating, and a tag that has no such sign is sti
   expect fate("cafe") == "Teen: "
 }
 
+test "accents still tell apart a tag that matches something, and a rating of one letter" {
+  expect fate("Goré") == "Teen: Goré" and fate("Goré x Ann") == "Teen: Ann/Goré"
+  expect fate("rated Teen for sustos, é isso", synonyms: "E,Explicit,\n") == "Teen: "
+}
+
+test "marks on other scripts' letters aren't ignored, and nor are strokes" {
+  (listed, written) = each(("бой", "бои"), ("グロ", "クロ"), ("død", "dod"))
+  expect fate("{written} later", synonyms: "{listed},{each("Gore", "Explicit")},\n") == "Teen: "
+}
+
 // The rest writes each letter of a name in any of its forms.
 table Letter | plain: Str | capital: Str | accented: Str | other: Str {
   latin      | "o"        | "Ó"          | "ö"           | "o\u{301}"

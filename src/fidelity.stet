@@ -222,7 +222,7 @@ pub spec fn mentions(vocabulary: Vocabulary, setting: Setting, tag: Str, rating:
   vocabulary.has_sign_in(tag, setting, rating) or any letters: Text {
     vocabulary.spells(letters, setting, rating)
       and letters.char_count() > 1
-      and spelling.has_phrase(spelling.key_with_signs_apart(tag), letters)
+      and spelling.has_phrase(spelling.plain_key(tag), letters)
   }
 }
 

@@ -414,7 +414,13 @@ fn Reader.as_invented(self, key: Str, written: Str) -> Meaning {
   if @hints_at_warning(written, own_names) { return @as_warning(key) }
   if spelling.stated_rating(key) is not none { return @as_rating(key, written) }
   if @vocabulary.hints_at_rating(key, @setting, own_names) { return :unclear_rating }
-  meaning
+
+  // Accents can tell words apart, so a pair of characters isn't held for resembling a warning.
+  if meaning is :unknown and @vocabulary.resembles_warning(written) {
+    :unclear_warning
+  } else {
+    meaning
+  }
 }
 
 // Returns the letters of the romance and the friendship of those who are in a relationship.
@@ -535,7 +541,10 @@ fn Reader.as_rating(self, key: Str, written: Str) -> Meaning {
   if (@as_listed(key, :rating) else @as_labeled_rating(key)) is some(meaning) { return meaning }
 
   // Reading "rated M for torture" as only a rating would lose its warning.
-  if @hints_at_warning(written) { return :unclear_warning }
+  if @hints_at_warning(written) or @vocabulary.resembles_warning(written) {
+    return :unclear_warning
+  }
+
   name = spelling.stated_rating(key) else return :unclear_rating
   meaning = @as_listed(name, :rating) else return :unclear_rating
   if meaning is :approved(terms) and @goes_above(written, name, terms) { return :unclear_rating }
@@ -558,8 +567,10 @@ fn Reader.as_labeled_rating(self, key: Str) -> Meaning? {
 fn Reader.goes_above(self, written: Str, stated: Str, terms: [Term]) -> Bool {
   // Where "M" is stated it isn't also "M+", though in the reason it could be either.
   key = spelling.key_with_signs_apart(written)
-  named = @vocabulary.ratings_named(written, @setting, [spelling.letters(stated)])
-    + @vocabulary.ratings_named(spelling.rating_reason(key) else "", @setting)
+  named = @vocabulary.ratings_named(written, @setting, [
+    spelling.letters(stated),
+    spelling.plain_letters(stated),
+  ]) + @vocabulary.ratings_named(spelling.rating_reason(key) else "", @setting)
   named.any(later => {
     not terms.any(term => term.kind is :rating and term.level >= later.level)
   })

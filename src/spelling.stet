@@ -30,10 +30,28 @@ pub fn words(key: Str) -> List<Str> {
 // Returns just a key's letters and digits, so that "non-con" and "noncon" come out the same.
 pub fn letters(key: Str) -> Text { words(key).join("") }
 
-// This is false if `letters` doesn't return, so that a type's claim can use it.
+// Returns a key with no accents on its Latin and Greek letters, and with ı as i. A key has İ as i
+// with an accent. In other scripts, a mark often makes another letter.
+pub fn without_accents(key: Str) -> Text {
+  if key.is_ascii() { return key }
+  var plain = "", drops_marks = false
+  for character in unicode.nfd(key).chars {
+    is_mark = unicode.category(character) is :nonspacing_mark
+    if not is_mark { drops_marks = unicode.script(character) is :latin | :greek }
+    if not (is_mark and drops_marks) {
+      plain.push_char(if character == 'ı' { 'i' } else { character })
+    }
+  }
+
+  unicode.nfc(plain)
+}
+
+pub fn plain_letters(key: Str) -> Text { letters(without_accents(key)) }
+
+// This is false if `plain_letters` doesn't return, so that a type's claim can use it.
 pub spec fn has_letters(key: Str, expected: Str) -> Bool {
   opaque
-  letters(key) returns _ and letters(key) == expected
+  plain_letters(key) returns _ and plain_letters(key) == expected
 }
 
 // These don't set every word off with spaces, so one could begin at any character.
@@ -71,6 +89,9 @@ pub fn key_with_signs_apart(tag: Str) -> Text {
 
   key(spaced)
 }
+
+// Returns the key in which to look for a mention, for which accents don't matter.
+pub fn plain_key(tag: Str) -> Text { without_accents(key_with_signs_apart(tag)) }
 
 fn without_spaces(text: Str) -> Text {
   unicode.split_where(text, each => each.is_space() or unicode.is_default_ignorable(each)).join("")

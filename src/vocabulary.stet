@@ -26,8 +26,10 @@ pub type Vocabulary {
   fandoms: Map<Text, Term> = Map(),
 
   // The letters of each name that a warning or a rating has in any fandom, and the size of the
-  // longest. For a rating, the names' keys are kept too, to look up in a story's fandoms.
+  // longest. A warning's are kept with and without their accents. A rating's are kept without, and
+  // lead to the names' keys, to look up in a story's fandoms.
   warning_letters: Set<Text> = Set(),
+  plain_warning_letters: Set<Text> = Set(),
   rating_letters: Map<Text, List<Text>> = Map(),
   longest_letters: Int = 0,
 
@@ -103,7 +105,7 @@ pub spec fn Vocabulary.lists_as_unused(self, key: Str, setting: Setting) -> Bool
   @unused_in.get(key) is some(scopes) and any scope in scopes { setting.is_in(scope) }
 }
 
-// Whether the vocabulary lists a term here under some name with these letters.
+// Whether the vocabulary lists a term here under some name with these letters, accents aside.
 pub spec fn Vocabulary.spells(self, letters: Str, setting: Setting, term: Term) -> Bool {
   any name: Text {
     spelling.has_letters(name, letters) and @lists(name, setting, term)
@@ -300,13 +302,14 @@ fn Vocabulary.add_letters(edit self, key: Str, kind: Kind) {
     }
   }
 
-  letters = spelling.letters(key)
-  if letters.is_empty() { return }
-  @longest_letters = max(@longest_letters, letters.size)
+  (letters, plain) = (spelling.letters(key), spelling.plain_letters(key))
+  if plain.is_empty() { return }
+  @longest_letters = max(@longest_letters, max(letters.size, plain.size))
   if kind is :warning {
     _ = @warning_letters.add(letters)
+    _ = @plain_warning_letters.add(plain)
   } else {
-    @rating_letters.get_or_insert(letters, []).push_unique(key)
+    @rating_letters.get_or_insert(plain, []).push_unique(key)
   }
 }
 
@@ -409,8 +412,16 @@ pub fn Vocabulary.protective_terms(self, key: Str, setting: Setting) -> List<Ter
 // Whether a warning's name is in a tag, however it's spaced: "lots of torture, sorry", "#SelfHarm".
 // `except` has the letters of any names that don't count.
 pub fn Vocabulary.mentions_warning(self, key: Str, except: [Text] = []) -> Bool {
-  subjects = spelling.phrases(key, @longest_letters) + spelling.hashtag_subjects(key)
-  subjects.any(letters => @warning_letters.has(letters) and not except.has(letters))
+  @possible_names(key).any(letters => @warning_letters.has(letters) and not except.has(letters))
+}
+
+// Whether a tag would mention a warning if accents were ignored.
+pub fn Vocabulary.resembles_warning(self, tag: Str) -> Bool {
+  @possible_names(spelling.plain_key(tag)).any(letters => @plain_warning_letters.has(letters))
+}
+
+fn Vocabulary.possible_names(self, key: Str) -> List<Text> {
+  spelling.phrases(key, @longest_letters) + spelling.hashtag_subjects(key)
 }
 
 // Whether a tag has, anywhere in it, a warning's name that has no letter or digit.
@@ -420,7 +431,17 @@ pub fn Vocabulary.has_warning_sign(self, tag: Str) -> Bool {
   @warning_signs.any(sign => text.contains(sign))
 }
 
-// Returns the ratings that have a name with any of these letters in a story.
+// Returns the ratings that have a name with any of these letters in a story, accents and all.
+fn Vocabulary.ratings_spelled_exactly(self, spellings: [Text], setting: Setting) -> List<Term> {
+  spellings.flat_map(letters => {
+    keys = @rating_letters.get(spelling.without_accents(letters)) else return []
+    keys
+      .filter(key => spelling.letters(key) == letters)
+      .flat_map(key => @ratings_called(key, setting))
+  })
+}
+
+// Returns the ratings that have a name with any of these letters in a story, accents aside.
 fn Vocabulary.ratings_spelled(self, spellings: [Text], setting: Setting) -> List<Term> {
   claim every rating in result {
     rating.kind is :rating and any letters in spellings { @spells(letters, setting, rating) }
@@ -482,7 +503,7 @@ fn Vocabulary.ratings_signed(self, tag: Str, setting: Setting) -> List<Term> {
 // and "won't" don't name M and T.
 fn Vocabulary.ratings_in(self, key: Str, setting: Setting, except: [Text] = []) -> List<Term> {
   phrases = spelling.phrases(key.replace("'", ""), @longest_letters) + spelling.possessors(key)
-  @ratings_spelled(phrases.filter(letters => not except.has(letters)), setting)
+  @ratings_spelled_exactly(phrases.filter(letters => not except.has(letters)), setting)
 }
 
 // Returns those, and any others that a tag mentions.
@@ -500,7 +521,7 @@ pub fn Vocabulary.ratings_named(
 // Returns what may be a mention in a tag. A name of one letter or digit doesn't count, since "M/M"
 // and "plan E" have those.
 fn Vocabulary.long_phrases(self, tag: Str) -> List<Text> {
-  spelling.phrases(spelling.key_with_signs_apart(tag), @longest_letters)
+  spelling.phrases(spelling.plain_key(tag), @longest_letters)
     .filter(phrase => phrase.char_count() > 1)
 }
 
@@ -530,6 +551,6 @@ pub fn Vocabulary.rating_mentioned(self, tag: Str, setting: Setting) -> Term? {
 // Whether a tag may give a story's rating. It isn't enough to mention one, as "M/M" does.
 pub fn Vocabulary.hints_at_rating(self, key: Str, setting: Setting, except: [Text]) -> Bool {
   subjects = spelling.rating_subjects(key).filter(letters => not except.has(letters))
-  not @ratings_spelled(subjects, setting).is_empty()
+  not @ratings_spelled_exactly(subjects, setting).is_empty()
     or (spelling.has_rating_word(key) and not @ratings_in(key, setting).is_empty())
 }
