@@ -60,3 +60,29 @@ awk 'BEGIN {
 [ "$(cat printed)" = '20001 exported, 0 held' ]
 [ "$(grep -c '"name": "Gore"' fewer/import.json)" = 20001 ]
 [ "$(cat fewer/notes/* | grep -c "isn't used on the new archive")" = 290000 ]
+
+# Then with 5,000 pairings that each have a warning, 50 names that are signs, and accented tags.
+awk 'BEGIN {
+  print "Mature,rating,,2\nViolación,warning,,"
+  for (i = 0; i < 5000; i++) print "A" i ",character,,\nB" i ",character,,\nA" i "/B" i ",romance,,"
+}' >> terms.csv
+awk 'BEGIN {
+  for (i = 0; i < 5000; i++) print "A" i "/B" i ",Gore,\nA" i "/B" i ",Mature,"
+  for (i = 0; i < 25; i++) { more = more "!"; print "🩸" more ",Gore,\n🔞" more ",Mature," }
+}' >> synonyms.csv
+awk 'BEGIN {
+  printf "["
+  for (i = 0; i < 20000; i++) {
+    printf "{\"id\":\"%d\",\"title\":\"T\",\"author\":\"A%d\",\"rating\":\"teen\",", i, i % 1000
+    printf "\"tags\":[\"%s\"", i % 4 == 0 ? "violacion" : i % 4 == 1 ? "so 🩸!!" : "café 🔞!"
+    for (t = 0; t < 9; t++) printf ",\"B%d x A%d\"", (i + t) % 5000, (i + t) % 5000
+    printf "]}%s\n", i < 19999 ? "," : "]"
+  }
+}' > pairs.json
+
+code=0
+"$PROGRAM" pairs.json --terms terms.csv --synonyms synonyms.csv --limit 10 --out paired > printed || code=$?
+[ "$code" = 1 ]
+[ "$(tail -n 1 printed)" = '10000 exported, 10000 held' ]
+[ "$(grep -c '"name": "Gore"' paired/import.json)" = 10000 ]
+[ "$(grep -c '"rating": "Mature"' paired/import.json)" = 10000 ]
