@@ -81,6 +81,7 @@ fn fully_spaced(key: Str) -> Text {
 // Returns a key in which to look for whole words. A plain one spells "™" and "²" out, which makes
 // them part of the word before.
 pub fn key_with_signs_apart(tag: Str) -> Text {
+  if tag.is_ascii() { return key(tag) }
   var spaced = ""
   for character in tag.chars {
     is_sign = unicode.category(character) is :other_symbol | :other_number

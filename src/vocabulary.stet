@@ -30,6 +30,7 @@ pub type Vocabulary {
   // lead to the names' keys, to look up in a story's fandoms.
   warning_letters: Set<Text> = Set(),
   plain_warning_letters: Set<Text> = Set(),
+  has_accented_warning: Bool = false,
   rating_letters: Map<Text, List<Text>> = Map(),
   longest_letters: Int = 0,
 
@@ -306,6 +307,7 @@ fn Vocabulary.add_letters(edit self, key: Str, kind: Kind) {
   if plain.is_empty() { return }
   @longest_letters = max(@longest_letters, max(letters.size, plain.size))
   if kind is :warning {
+    if letters != plain { @has_accented_warning = true }
     _ = @warning_letters.add(letters)
     _ = @plain_warning_letters.add(plain)
   } else {
@@ -415,8 +417,9 @@ pub fn Vocabulary.mentions_warning(self, key: Str, except: [Text] = []) -> Bool 
   @possible_names(key).any(letters => @warning_letters.has(letters) and not except.has(letters))
 }
 
-// Whether a tag would mention a warning if accents were ignored.
+// Whether a tag that mentions no warning would if accents were ignored.
 pub fn Vocabulary.resembles_warning(self, tag: Str) -> Bool {
+  if tag.is_ascii() and not @has_accented_warning { return false }
   @possible_names(spelling.plain_key(tag)).any(letters => @plain_warning_letters.has(letters))
 }
 
