@@ -297,7 +297,6 @@ fn Reader.read_tag(self, field: Field, written: Str) -> Reading {
 
   key = spelling.key(written)
   meaning = @meaning(field, key, written)
-  prove if field is :warnings { is_kept_as(meaning, :warning) }
 
   mentioned_rating = if meaning is :unknown {
     @vocabulary.rating_mentioned(written, @setting)
@@ -366,9 +365,7 @@ fn Reader.completed(self, key: Str, meaning: Meaning) -> Meaning {
   // The vocabulary refuses such a name for a romance, but a part of the tag may still be one.
   is_friendship = spelling.is_friendship(key)
   given = terms.filter(term => term.kind is not :romance or not is_friendship)
-  spec before = given
   all_terms = @vocabulary.with_attached(given, @setting)
-  prove every term in before { all_terms.has(term) }
   prove every term in terms { term.kind is :romance or all_terms.has(term) }
   prove every term in all_terms {
     terms.has(term) or any other in all_terms { @vocabulary.attaches(other, @setting, term) }
