@@ -19,7 +19,7 @@
 12. If no `(nothing)` row applies to a tag of my story, it comes out as it would without those rows, with the same note.
 13. Every file that I name is used, or the run is refused.
 14. My exported story has each warning, and at least each rating, that's listed in its fandoms for the approved name of a relationship that I tagged, meant or added, however I spelled it.
-15. A label never makes a rating's name give a milder rating.
+15. A label such as "rated" never makes a rating's name give a milder rating.
 
 ## Other rules
 These say how a tag is read if its author hasn't answered for it, and no `(nothing)` row removes it.

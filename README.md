@@ -183,8 +183,9 @@ Proved, for any story, vocabulary and answers:
   nor unused, for having no rating, or for having too many tags.
 - **Unused tags.** A `(nothing)` row removes a tag only if it's for that whole tag, it applies in the
   story's fandoms, and the tag isn't answered. It always removes such a tag, unless the vocabulary also
-  lists that for a warning or a rating, with or without a label such as "tw:", or the tag is written as
-  a relationship and one of that kind is listed so. An unused tag gives the story no term.
+  lists that for a warning or a rating, with or without a label such as "tw:". Tags that name a
+  relationship or are written as one are also left out, if any of that kind has a warning or a rating.
+  An unused tag gives the story no term.
 - **Romances.** Each exported romance, or a narrower one that it replaced, comes from an answer, from a
   name that the vocabulary lists for it, or from characters' names joined by /, x or ×. So without an
   answer, "A + B" and "A and B" aren't romances unless the vocabulary says so. A tag with & or a
@@ -211,9 +212,9 @@ What these proofs leave out:
 - **That a tag is read rightly.** The rules above would still hold if every tag were called unclear, or
   if "Dean/Cas" gave some other pair's romance. It's only tested which tags are unclear, which match
   nothing, and that "A + B" is read as a friendship. The same goes for noticing a warning or a rating
-  in a tag that the vocabulary doesn't list, such as "graphic torture" or "rated E".
+  in a tag that the vocabulary doesn't list, such as "graphic torture" or "E-rated".
 - **Spelling.** They take as given which spellings are the same, where a tag's words begin and end,
-  what a label is, and which words mark a friendship.
+  what an accent or a label is, and which words mark a friendship.
 - **The files.** They start from the stories, answers and vocabulary that the command hands over once
   it has read them, and stop at the text that's handed over to be saved.
 

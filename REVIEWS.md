@@ -154,3 +154,12 @@ README.md or NOTES.md allows each of these, but they could hurt a reader or an a
   full names the other way around.
 - **May a romance have a character whose name has &?** The term `Castiel/Tav (Dungeons & Dragons)` is
   refused as "written as a friendship", so an archive's list that has it can't be loaded.
+
+## Mended since
+- From the first review: bugs 1 and 3, a pairing's warning in its other spellings (for rows on its
+  approved name), "Gore™", "CN: spiders" and "rated T for now, NC-17's coming". The owner settled that
+  a `(nothing)` row never takes an approved warning or lowers a rating.
+- From the second: bugs 1, 2 and 3, a warning without its accents, and a fandom's row that hid a
+  relationship's own name.
+
+The other findings still stand.

@@ -341,7 +341,8 @@ fn Reader.meaning(self, field: Field, key: Str, written: Str) -> Meaning {
   protective
 }
 
-// Gives a meaning the warnings and ratings that its relationships come with.
+// Takes any romance from a friendship's meaning, and adds the warnings and ratings that the
+// relationships that are left come with.
 fn Reader.completed(self, key: Str, meaning: Meaning) -> Meaning {
   proved require is_grounded(@vocabulary, @setting, key, meaning)
     and loses_nothing(@vocabulary, @setting, key, meaning)
@@ -405,8 +406,7 @@ fn Reader.as_invented(self, key: Str, written: Str) -> Meaning {
   if @as_labeled_rating(key) is some(rating) { return rating }
   meaning = @as_relationship(key) else :unknown
 
-  // A row for "A/B" makes that a warning's or a rating's name, which "platonic A/B" doesn't
-  // mention.
+  // A row can make "A/B" a warning's or a rating's name, but "platonic A/B" doesn't mention it.
   own_names = @approved_names_of_pair(meaning)
   if @hints_at_warning(written, own_names) { return @as_warning(key) }
   if spelling.stated_rating(key) is not none { return @as_rating(key, written) }
@@ -420,7 +420,7 @@ fn Reader.as_invented(self, key: Str, written: Str) -> Meaning {
   }
 }
 
-// Returns the letters of the romance and the friendship of those who are in a relationship.
+// Returns the letters of the approved names that a relationship's members have together.
 fn Reader.approved_names_of_pair(self, meaning: Meaning) -> List<Text> {
   relationships = @vocabulary.relationships
   members = match meaning {
@@ -563,11 +563,10 @@ fn Reader.as_labeled_rating(self, key: Str) -> Meaning? {
 // Whether a tag names a higher rating than the one that it states: "rated T for now, E later".
 fn Reader.goes_above(self, written: Str, stated: Str, terms: [Term]) -> Bool {
   // Where "M" is stated it isn't also "M+", though in the reason it could be either.
+  own_letters = [spelling.letters(stated), spelling.plain_letters(stated)]
   key = spelling.key_with_signs_apart(written)
-  named = @vocabulary.ratings_named(written, @setting, [
-    spelling.letters(stated),
-    spelling.plain_letters(stated),
-  ]) + @vocabulary.ratings_named(spelling.rating_reason(key) else "", @setting)
+  named = @vocabulary.ratings_named(written, @setting, except: own_letters)
+    + @vocabulary.ratings_named(spelling.rating_reason(key) else "", @setting)
   named.any(later => {
     not terms.any(term => term.kind is :rating and term.level >= later.level)
   })

@@ -343,9 +343,8 @@ pub fn Vocabulary.relationship(self, key: Str) -> Term? {
       and every setting: Setting { @lists(key, setting, term) }
   }
 
-  term = try @approved.get(key)
-  if not term.kind.is_relationship() { return none }
-  if (try @senses.get(key)?.get(none)).has(term) { term } else { none }
+  everywhere = try @senses.get(key)?.get(none)
+  everywhere.first_where(term => term.kind.is_relationship() and @approved.get(key) == term)
 }
 
 // Whether a `(nothing)` row applies to a whole tag in a story.
@@ -375,6 +374,7 @@ pub fn Vocabulary.candidates(self, key: Str, setting: Setting, wanted: Kind?) ->
   setting.candidates(@senses.get(key) else return [], wanted)
 }
 
+// Whether the story's fandoms agree that a name stands for a term.
 pub fn Vocabulary.agrees_on(self, key: Str, setting: Setting, term: Term) -> Bool {
   claim every sense: List<Term> {
     if result and @gives(key, setting, none, sense) { sense.has(term) }
@@ -502,14 +502,14 @@ fn Vocabulary.ratings_signed(self, tag: Str, setting: Setting) -> List<Term> {
   })
 }
 
-// Returns the ratings whose names are in a tag, even those of one letter. "E's" names E, but "I'm"
+// Returns the ratings whose names are in a key, even those of one letter. "E's" names E, but "I'm"
 // and "won't" don't name M and T.
 fn Vocabulary.ratings_in(self, key: Str, setting: Setting, except: [Text] = []) -> List<Term> {
   phrases = spelling.phrases(key.replace("'", ""), @longest_letters) + spelling.possessors(key)
   @ratings_spelled_exactly(phrases.filter(letters => not except.has(letters)), setting)
 }
 
-// Returns those, and any others that a tag mentions.
+// Returns the ratings that a tag mentions or names by one letter, apart from the names in `except`.
 pub fn Vocabulary.ratings_named(
   self,
   tag: Str,
