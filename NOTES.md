@@ -1,9 +1,5 @@
 # Notes
 
-## Open questions about the spec
-- **Should a pairing's warning hold a story if the pairing can't be settled?** In a crossover with two Sams, "Sam/Dean" isn't read as a relationship. So it's removed, the note says what it could mean, and the story goes out without the warning that one of those pairs has.
-- **Should a broader relationship's rows reach the narrower ones?** With `Romance,Mature,`, a story that's tagged "Romance" is Mature. One that's tagged "Dean/Cas" isn't, even if that's replaced by Romance to make room. Rule 14 is taken to be about the author's own tags and answers.
-
 ## Rules that must always hold
 1. My content warnings are never dropped or made vaguer. If one can't be carried over, my story is held until I say what it means or drop it. A `(nothing)` row can say that a tag isn't a warning, but not if the vocabulary has it as one.
 2. My story's rating is never lowered.
@@ -18,7 +14,7 @@
 11. An answer changes no other story, and no other tag's reading.
 12. If no `(nothing)` row applies to a tag of my story, it comes out as it would without those rows, with the same note.
 13. Every file that I name is used, or the run is refused.
-14. My exported story has each warning, and at least each rating, that's listed in its fandoms for the approved name of a relationship that I tagged, meant or added, however I spelled it.
+14. If a tag of mine is read as a relationship, however I spelled it, or I meant or added one, my exported story has each warning, and at least each rating, that's listed in its fandoms for that relationship's approved name. Those rows give nothing to a tag that isn't read as that relationship, such as "implied Sam/Dean", "Sam/Dean/Cas", or "Sam/Dean" in a crossover with two Sams. Nor do a broader relationship's rows reach a narrower one, even if that's replaced by it to make room.
 15. A label such as "rated" never makes a rating's name give a milder rating.
 
 ## Other rules

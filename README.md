@@ -151,7 +151,7 @@ Russian ё and й. So do letters such as ø, ł and đ, which Unicode doesn't wr
 accent, and respellings such as "oe" for ö. A tag that differs from a warning in those ways is
 removed, unless it has a synonym.
 
-NOTES.md has the finer rules, and the questions that the spec leaves open.
+NOTES.md has the finer rules.
 
 ## What's proved, and what's tested
 A tag is *answered* if it has a `means` or a `drop`, and *unused* if a `(nothing)` row removes it. It's
