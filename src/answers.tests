@@ -1,41 +1,14 @@
-import ./conversion { Limit }
-import ./notes
-import ./samples
+import ./conversion
+import ./samples { example, tagged }
 
-const plain = Story { id: "1", title: "Title", author: "Ann", rating: "Mature", fandoms: ["SPN"] }
-
-fn tagged(tags: List<Text>, rating: Str = "Mature", fandoms: List<Text> = ["SPN"]) -> Story {
-  Story { ..plain, rating, fandoms, tags }
-}
-
-// Each row is written without its id, and the first is on line 2.
-fn converted(story: Story, rows: [Str], limit: Limit, more_synonyms: Str) -> conversion.Conversion {
-  vocabulary = samples.example_vocabulary(more_synonyms)
-  text = "id,answer,tag,term\n" + rows.map(row => "1,{row}\n").join("")
-  conversion.convert_all(vocabulary, [story], limit, parse(text, vocabulary, [story]))[0]
-}
-
-// Describes what becomes of a story with these answers, or the mistake in them.
-fn fate(story: Story, rows: [Str], limit: Limit = 9, more: Str = "") -> Text {
-  done = converted(story, rows, limit, more) catch mistake { return "{mistake}" }
-  match done.outcome {
-    :exported(rating) => "{rating.name}: {done.tags.map(tag => tag.name).join(", ")}"
-    :held(obstacles) => "held: {obstacles.map(obstacle => obstacle.name).join(", ")}"
-  }
-}
-
-// Returns the part of the note that's about the story.
-fn note_on(story: Story, rows: [Str], limit: Limit = 9) -> Text {
-  note = notes.write_all([converted(story, rows, limit, "")], limit)[0].text
-  note.split_text("\n\n")[2].trim()
-}
+const untagged = tagged([], "Mature")
 
 test "means settles an unclear tag, in just the story that it's about" {
   mort = tagged(["Death"], "G", ["Discworld"])
-  expect fate(mort, ["means,death,Death (Discworld)"], 3)
+  expect example.with_limit(3).fate(mort, ["means,death,Death (Discworld)"])
     == "General Audiences: Discworld, Death (Discworld)"
 
-  vocabulary = samples.example_vocabulary()
+  vocabulary = example.vocabulary()
   both = [mort, Story { ..mort, id: "1 " }]
   by_id = parse("id,answer,tag,term\n1 ,means,death,Death (Discworld)", vocabulary, both)
   expect conversion.convert_all(vocabulary, both, 3, by_id).map(each => each.outcome.name)
@@ -44,49 +17,56 @@ test "means settles an unclear tag, in just the story that it's about" {
 
 test "a tag can mean several terms, which count toward the limit, and repeated rows count once" {
   rows = ["means,blood,Torture", "means,blood,gore", "means,blood,Torture"]
-  expect fate(tagged(["blood"]), rows, 3) == "Mature: Supernatural, Torture, Gore"
-  expect fate(tagged(["blood", "Angst"]), rows, 3) == "held: too_many_tags"
+  expect example.with_limit(3).fate(tagged(["blood"], "Mature"), rows)
+    == "Mature: Supernatural, Torture, Gore"
+  expect example.with_limit(3).fate(tagged(["blood", "Angst"], "Mature"), rows)
+    == "held: too_many_tags"
 }
 
 test "a tag can mean a term of any kind, wherever it's written" {
-  expect fate(tagged([], "R"), ["means,R,Mature"]) == "Mature: Supernatural"
-  expect fate(tagged([], "R"), ["means,R,Angst"]) == "held: no_rating"
-  expect fate(tagged([], "M", ["The Avengers"]), ["means,the avengers,The Avengers"])
+  expect example.fate(tagged([], "R"), ["means,R,Mature"]) == "Mature: Supernatural"
+  expect example.fate(tagged([], "R"), ["means,R,Angst"]) == "held: no_rating"
+  expect example.fate(tagged([], "M", ["The Avengers"]), ["means,the avengers,The Avengers"])
     == "Mature: The Avengers"
-  expect fate(Story { ..tagged(["#Sad"]), warnings: ["sad"] }, ["means,SAD,Angst"])
-    == "Mature: Supernatural, Angst"
+  story = tagged(["#Sad"], "Mature", warnings: ["sad"])
+  expect example.fate(story, ["means,SAD,Angst"]) == "Mature: Supernatural, Angst"
 }
 
 test "a dropped tag no longer holds the story, but another still does" {
   harmless = Story { ..tagged(["Fluff"], "G"), warnings: ["No Archive Warnings Apply"] }
-  expect fate(harmless, ["drop,no archive warnings apply,"], 3)
+  expect example.with_limit(3).fate(harmless, ["drop,no archive warnings apply,"])
     == "General Audiences: Supernatural, Fluff"
-  expect fate(tagged(["explicit language"], "T"), ["Drop,#Explicit-Language,"], 3)
+  expect example.with_limit(3).fate(tagged(["explicit language"]), ["Drop,#Explicit-Language,"])
     == "Teen And Up: Supernatural"
-  expect fate(tagged(["tw: spiders", "no character death"], "T"), ["drop,tw: spiders,"], 3)
+  expect example.with_limit(3)
+      .fate(tagged(["tw: spiders", "no character death"]), ["drop,tw: spiders,"])
     == "held: unclear_tag"
-  expect fate(Story { ..plain, warnings: ["-"] }, ["drop,-,", "drop, - , "])
+  expect example.fate(Story { ..untagged, warnings: ["-"] }, ["drop,-,", "drop, - , "])
     == "Mature: Supernatural"
 }
 
 test "nicknames are settled by the fandoms as they're written" {
-  expect fate(tagged(["Sam"]), ["drop,SPN,"]) == "Mature: Sam Winchester"
-  expect fate(tagged(["Sam"]), ["means,SPN,Discworld"]) == "Mature: Discworld, Sam Winchester"
-  expect fate(tagged(["Sam", "Sam & Dean"], "M", ["SPN", "MCU"]), ["means,Sam,Sam Winchester"])
+  expect example.fate(tagged(["Sam"], "Mature"), ["drop,SPN,"]) == "Mature: Sam Winchester"
+  expect example.fate(tagged(["Sam"], "Mature"), ["means,SPN,Discworld"])
+    == "Mature: Discworld, Sam Winchester"
+  crossover = tagged(["Sam", "Sam & Dean"], "M", ["SPN", "MCU"])
+  expect example.fate(crossover, ["means,Sam,Sam Winchester"])
     == "Mature: Supernatural, Marvel Cinematic Universe, Sam Winchester"
 }
 
 test "an answer can't take a warning or a rating from a tag" {
-  expect fate(tagged(["no beta", "blood"]), ["drop,no beta,", "means,blood,Torture"])
+  rows = ["drop,no beta,", "means,blood,Torture"]
+  expect example.fate(tagged(["no beta", "blood"], "Mature"), rows)
     == `line 3: "blood" is read as the warning "Gore", which an answer can't take away`
-  expect fate(tagged(["smut", "Angst"], "T"), ["means,smut,Sexual Content"])
+  expect example.fate(tagged(["smut", "Angst"]), ["means,smut,Sexual Content"])
     == `line 2: "smut" is read as the rating "Explicit", which an answer can't take away`
   row = each("drop,T,", "means,T,General Audiences", "means,T,Explicit")
-  expect fate(tagged([], "T"), [row]).starts_with(`line 2: "T" is read as the rating`)
+  expect example.fate(tagged([]), [row]).starts_with(`line 2: "T" is read as the rating`)
 
   // It's unclear among the tags, but not among the warnings.
   story = Story { ..tagged(["death"], "G", ["Discworld"]), warnings: ["Death"] }
-  expect fate(story, ["means,death,Death (Discworld)"]).starts_with(`line 2: "death" is read as`)
+  expect example.fate(story, ["means,death,Death (Discworld)"])
+    .starts_with(`line 2: "death" is read as`)
 }
 
 test "a friendship can't mean a romance, whether or not it's approved or clear" {
@@ -103,7 +83,7 @@ test "a friendship can't mean a romance, whether or not it's approved or clear" 
   )
 
   rows = ["means,{tag},Angst", "means,{tag},Castiel/Dean Winchester"]
-  expect fate(tagged([tag], "M", ["SPN", "Iron Man"]), rows, more: more)
+  expect example.with_synonyms(more).fate(tagged([tag], "M", ["SPN", "Iron Man"]), rows)
     == "line 3: \"{tag}\" is a friendship, so it can't mean the romance "
       + `"Castiel/Dean Winchester". Drop the tag and add the romance instead`
 }
@@ -112,33 +92,36 @@ test "any other tag can mean a romance, and a romance can mean a friendship" {
   more = "Duo,Friendship,Supernatural\nDuo,Steve Rogers/Tony Stark,Iron Man\n"
   tag = each("Sam/Steve", "Sam", "Duo", "love and war", "Stucky")
   (term, story) = (each("Romance", "Friendship"), tagged([tag], "M", ["SPN", "Iron Man"]))
-  expect fate(story, ["means,{tag},{term}"], more: more) == "Mature: Supernatural, Iron Man, {term}"
+  expect example.with_synonyms(more).fate(story, ["means,{tag},{term}"])
+    == "Mature: Supernatural, Iron Man, {term}"
 }
 
 test "a row has to name an answer, one of the story's tags and an approved term's own name" {
   story = tagged(["yay", " "], "")
-  expect fate(story, ["erase,yay,"]).starts_with(`line 2: "erase" isn't one of the answers: means,`)
-  expect fate(story, ["drop,nay,"]) == `line 2: the story has no tag "nay"`
-  expect fate(story, ["drop,-,"]) == `line 2: the story has no tag "-"`
-  expect fate(story, ["drop,Supernatural,"]) == `line 2: the story has no tag "Supernatural"`
-  expect fate(story, ["means,yay,snuggles"]) == `line 2: "snuggles" isn't an approved term`
-  expect fate(story, [each("means,yay, ", "means,,Fluff")])
+  expect example.fate(story, ["erase,yay,"])
+    .starts_with(`line 2: "erase" isn't one of the answers: means,`)
+  expect example.fate(story, ["drop,nay,"]) == `line 2: the story has no tag "nay"`
+  expect example.fate(story, ["drop,-,"]) == `line 2: the story has no tag "-"`
+  expect example.fate(story, ["drop,Supernatural,"])
+    == `line 2: the story has no tag "Supernatural"`
+  expect example.fate(story, ["means,yay,snuggles"]) == `line 2: "snuggles" isn't an approved term`
+  expect example.fate(story, [each("means,yay, ", "means,,Fluff")])
     == `line 2: "means" needs a tag and a term`
-  expect fate(story, [each("drop,yay,Fluff", "drop,,")])
+  expect example.fate(story, [each("drop,yay,Fluff", "drop,,")])
     == `line 2: "drop" needs a tag, and no term`
 }
 
 test "a file may have no answers, but an answer needs a header" {
-  vocabulary = samples.example_vocabulary()
-  expect parse(each("", "id,answer,tag,term\n,,,\n"), vocabulary, [plain]).is_empty()
+  vocabulary = example.vocabulary()
+  expect parse(each("", "id,answer,tag,term\n,,,\n"), vocabulary, [untagged]).is_empty()
   expect parse(each("1,keep,,Supernatural\n", "id,answer,tag\n1,drop,SPN\n"), vocabulary, [
-    plain,
+    untagged,
   ]) fails Mistake { line: 1, .. }
 }
 
 test "a tag can't be both dropped and given a meaning" {
   rows = each(["drop,Yay,", "means,yay,Fluff"], ["means,Yay,Fluff", "drop,yay,"])
-  expect fate(tagged(["yay"]), rows)
+  expect example.fate(tagged(["yay"], "Mature"), rows)
     == `line 3: "yay" can't have both "means" and "drop" (see line 2)`
 }
 
@@ -153,7 +136,7 @@ test "a note tells of each meaning and each dropped tag" {
     "drop,angst,",
   ]
 
-  expect note_on(story, rows, 4) == """
+  expect example.with_limit(4).note_on(story, rows) == """
     "Title" (id 1) was exported.
       Rating: Mature
       Tags: Supernatural; Fluff; Gore; Torture
@@ -172,38 +155,46 @@ test "a note tells of each meaning and each dropped tag" {
 }
 
 test "an added rating counts if it's the highest, and a mention is compared with it" {
-  expect fate(tagged(["Fluff"], ""), ["add,,Teen And Up"], 2) == "Teen And Up: Supernatural, Fluff"
+  expect example.with_limit(2).fate(tagged(["Fluff"], ""), ["add,,Teen And Up"])
+    == "Teen And Up: Supernatural, Fluff"
   later: List<Text> = ["NC-17 in later chapters"]
-  expect fate(tagged(later, "T"), ["add,,Explicit"], 2) == "Explicit: Supernatural"
-  expect fate(tagged(later, each("T", "")), ["add,,Mature"], 2) == "held: unclear_tag"
-  expect fate(tagged(later, "E"), ["add,,General Audiences"], 2) == "Explicit: Supernatural"
+  expect example.with_limit(2).fate(tagged(later), ["add,,Explicit"]) == "Explicit: Supernatural"
+  expect example.with_limit(2).fate(tagged(later, each("T", "")), ["add,,Mature"])
+    == "held: unclear_tag"
+  expect example.with_limit(2).fate(tagged(later, "E"), ["add,,General Audiences"])
+    == "Explicit: Supernatural"
 }
 
 test "an added rating doesn't settle an unclear one" {
-  expect fate(tagged([], "R"), ["add,,Mature"], 2) == "held: unclear_tag"
-  expect fate(tagged([], "R"), ["add,,Mature", "drop,R,"], 2) == "Mature: Supernatural"
+  expect example.with_limit(2).fate(tagged([], "R"), ["add,,Mature"]) == "held: unclear_tag"
+  expect example.with_limit(2).fate(tagged([], "R"), ["add,,Mature", "drop,R,"])
+    == "Mature: Supernatural"
 }
 
 test "an added term comes after the story's own, and counts once toward the limit" {
-  expect fate(tagged(["Angst"]), ["add,,Road Trip", "add,,gore"])
+  expect example.fate(tagged(["Angst"], "Mature"), ["add,,Road Trip", "add,,gore"])
     == "Mature: Supernatural, Angst, Road Trip, Gore"
-  expect fate(tagged(["Angst"]), ["add,,Road Trip"], 2) == "held: too_many_tags"
-  expect fate(tagged(["Angst"]), ["add,,Angst", "ADD,,angst"], 2) == "Mature: Supernatural, Angst"
-  expect fate(plain, [each("add,SPN,Angst", "add,,")]) == `line 2: "add" needs a term, and no tag`
+  expect example.with_limit(2).fate(tagged(["Angst"], "Mature"), ["add,,Road Trip"])
+    == "held: too_many_tags"
+  expect example.with_limit(2).fate(tagged(["Angst"], "Mature"), ["add,,Angst", "ADD,,angst"])
+    == "Mature: Supernatural, Angst"
+  expect example.fate(untagged, [each("add,SPN,Angst", "add,,")])
+    == `line 2: "add" needs a term, and no tag`
 }
 
 test "an added fandom settles no nickname" {
-  expect fate(tagged(["Sam"], "M", []), ["add,,Supernatural"]) == "Mature: Supernatural"
+  expect example.fate(tagged(["Sam"], "M", []), ["add,,Supernatural"]) == "Mature: Supernatural"
 }
 
 test "an author can drop a friendship and add the romance" {
-  expect fate(tagged(["Cas & Dean"]), ["add,,Castiel/Dean Winchester", "drop,cas&dean,"])
+  rows = ["add,,Castiel/Dean Winchester", "drop,cas&dean,"]
+  expect example.fate(tagged(["Cas & Dean"], "Mature"), rows)
     == "Mature: Supernatural, Castiel/Dean Winchester"
 }
 
 test "a note tells of each added term that the story didn't have" {
   rows = ["add,,Angst", "add,,Baking", "add,,Gore", "add,,Explicit", "add,,General Audiences"]
-  expect note_on(tagged(["Angst", "Cuddling"], "Mature", []), rows, 3) == """
+  expect example.with_limit(3).note_on(tagged(["Angst", "Cuddling"], "Mature", []), rows) == """
     "Title" (id 1) was exported.
       Rating: Explicit
       Tags: Angst; Fluff; Gore
@@ -218,38 +209,42 @@ test "a note tells of each added term that the story didn't have" {
 }
 
 test "giving up a term removes all that's at or below it, and nothing else" {
-  story = tagged(["Baking", "snuggles", "Angst"])
-  expect fate(story, ["give up,,Fluff"], 2) == "Mature: Supernatural, Angst"
-  expect fate(story, ["give up,,Baking"], 2) == "held: too_many_tags"
-  expect fate(tagged(["fluff and angst"]), ["Give_Up,,Fluff"]) == "Mature: Supernatural, Angst"
+  story = tagged(["Baking", "snuggles", "Angst"], "Mature")
+  expect example.with_limit(2).fate(story, ["give up,,Fluff"]) == "Mature: Supernatural, Angst"
+  expect example.with_limit(2).fate(story, ["give up,,Baking"]) == "held: too_many_tags"
+  expect example.fate(tagged(["fluff and angst"], "Mature"), ["Give_Up,,Fluff"])
+    == "Mature: Supernatural, Angst"
 }
 
 test "terms are given up after the meanings and additions, whatever the rows' order" {
   rows = ["give up,,Fluff", "give up,,Baking", "give up,,Fluff", "means,cookies,Baking"]
-  expect fate(tagged(["cookies", "Angst"]), rows, 2) == "Mature: Supernatural, Angst"
-  expect fate(plain, ["give up,,Fluff", "add,,Baking"]) == "Mature: Supernatural"
+  expect example.with_limit(2).fate(tagged(["cookies", "Angst"], "Mature"), rows)
+    == "Mature: Supernatural, Angst"
+  expect example.fate(untagged, ["give up,,Fluff", "add,,Baking"]) == "Mature: Supernatural"
 }
 
 test "a fandom that's given up still settles nicknames" {
   rows = ["give up,,Supernatural"]
-  expect fate(tagged(["Sam", "Angst"]), rows, 2) == "Mature: Sam Winchester, Angst"
-  expect fate(tagged(["Sam", "Angst", "Road Trip"]), rows, 2) == "held: too_many_tags"
+  expect example.with_limit(2).fate(tagged(["Sam", "Angst"], "Mature"), rows)
+    == "Mature: Sam Winchester, Angst"
+  expect example.with_limit(2).fate(tagged(["Sam", "Angst", "Road Trip"], "Mature"), rows)
+    == "held: too_many_tags"
 }
 
 test "giving up has to remove something, and not a warning or a rating" {
-  story = Story { ..tagged(["Fluff", "Angst"]), warnings: ["Torture"] }
-  expect fate(story, ["give up,,Baking"])
+  story = Story { ..tagged(["Fluff", "Angst"], "Mature"), warnings: ["Torture"] }
+  expect example.fate(story, ["give up,,Baking"])
     == `line 2: giving up "Baking" removes nothing from the story`
-  expect fate(story, ["give up,,Angst", "drop,Angst,"])
+  expect example.fate(story, ["give up,,Angst", "drop,Angst,"])
     == `line 2: giving up "Angst" removes nothing from the story`
   (term, kind) = each(("Violence", "warning"), ("Torture", "warning"), ("Mature", "rating"))
-  expect fate(story, ["give up,,{term}"], 2)
+  expect example.with_limit(2).fate(story, ["give up,,{term}"])
     == "line 2: \"{term}\" is a {kind}, so it can't be given up"
 }
 
 test "a note lists what's given up as removed, and not as changed" {
   story = tagged(["Baking", "fluff and angst", "cookies"], "", [])
-  expect note_on(story, ["give up,,Fluff", "add,,Holidays", "means,cookies,Baking"]) == """
+  expect example.note_on(story, ["give up,,Fluff", "add,,Holidays", "means,cookies,Baking"]) == """
     "Title" (id 1) is HELD, and needs your help.
       To settle:
         - It needs an approved rating. Please choose one.
@@ -265,33 +260,41 @@ test "a note lists what's given up as removed, and not as changed" {
 
 test "a kept term isn't replaced, so room is made elsewhere or the story is held" {
   keep = ["keep,,Bucky Barnes/Steve Rogers"]
-  expect fate(tagged(["Stucky", "Baking", "Cuddling"], "M", ["MCU"]), keep, 3)
+  expect example.with_limit(3).fate(tagged(["Stucky", "Baking", "Cuddling"], "M", ["MCU"]), keep)
     == "Mature: Marvel Cinematic Universe, Bucky Barnes/Steve Rogers, Fluff"
   crowded = tagged(["Stucky", "Steve/Tony", "Angst"], "M", ["MCU"])
-  expect fate(crowded, keep, 3) == "held: too_many_tags"
-  expect fate(crowded, [], 3) == "Mature: Marvel Cinematic Universe, Romance, Angst"
+  expect example.with_limit(3).fate(crowded, keep) == "held: too_many_tags"
+  expect example.with_limit(3).fate(crowded) == "Mature: Marvel Cinematic Universe, Romance, Angst"
 }
 
 test "a kept term can stand beside its broader term" {
-  story = tagged(["Baking", "Cuddling", "Christmas"])
-  expect fate(story, ["keep,,Baking"], 3) == "Mature: Supernatural, Baking, Fluff"
-  expect fate(story, ["keep,,Baking", "keep,,Cuddling"], 3) == "held: too_many_tags"
+  story = tagged(["Baking", "Cuddling", "Christmas"], "Mature")
+  expect example.with_limit(3).fate(story, ["keep,,Baking"])
+    == "Mature: Supernatural, Baking, Fluff"
+  expect example.with_limit(3).fate(story, ["keep,,Baking", "keep,,Cuddling"])
+    == "held: too_many_tags"
 }
 
 test "narrower tags can merge into a kept term, and then free no more room above it" {
   keep = ["keep,,Modern Setting"]
-  expect fate(tagged(["Modern Setting", "coffeeshop", "College AU", "Angst"]), keep, 3)
+  expect example.with_limit(3)
+      .fate(tagged(["Modern Setting", "coffeeshop", "College AU", "Angst"], "Mature"), keep)
     == "Mature: Supernatural, Modern Setting, Angst"
-  story = tagged(["Baking", "Cuddling", "Holidays", "Modern Setting", "coffeeshop", "Royalty AU"])
-  expect fate(story, keep, 5)
+  story = tagged(
+    ["Baking", "Cuddling", "Holidays", "Modern Setting", "coffeeshop", "Royalty AU"],
+    "Mature",
+  )
+  expect example.with_limit(5).fate(story, keep)
     == "Mature: Supernatural, Fluff, Modern Setting, Coffee Shop AU, Royalty AU"
-  expect fate(story, keep, 4) == "Mature: Supernatural, Fluff, Modern Setting, Royalty AU"
+  expect example.with_limit(4).fate(story, keep)
+    == "Mature: Supernatural, Fluff, Modern Setting, Royalty AU"
 }
 
 test "a term can be kept only if the story has it after the other answers" {
-  story = tagged(["Baking", "Cuddling", "Gore", "cookies"], "T")
+  story = tagged(["Baking", "Cuddling", "Gore", "cookies"])
   rows = ["keep,,Angst", "keep,,Holidays", "keep,,Gore", "keep,,Mature", "keep,,Gore"]
-  expect fate(story, rows + ["add,,Angst", "means,cookies,Holidays", "add,,Mature"], 5)
+  expect example.with_limit(5)
+      .fate(story, rows + ["add,,Angst", "means,cookies,Holidays", "add,,Mature"])
     == "Mature: Supernatural, Fluff, Gore, Holidays, Angst"
 
   (term, other) = each(
@@ -302,12 +305,13 @@ test "a term can be kept only if the story has it after the other answers" {
     ("Teen And Up", "add,,Mature"),
   )
 
-  expect fate(story, ["keep,,{term}", other], 3) == "line 2: the story has no \"{term}\" to keep"
+  expect example.with_limit(3).fate(story, ["keep,,{term}", other])
+    == "line 2: the story has no \"{term}\" to keep"
 }
 
 test "a note names the kept terms of a story that doesn't fit" {
   story = tagged(["Baking", "Cuddling", "Holidays"], "Mature", [])
-  expect note_on(story, ["keep,,Baking", "keep,,Cuddling"], 2) == """
+  expect example.with_limit(2).note_on(story, ["keep,,Baking", "keep,,Cuddling"]) == """
     "Title" (id 1) is HELD, and needs your help.
       To settle:
         - Even with broader tags it has 3. Please give up 1 of these: Baking; Cuddling; Holidays

@@ -1,6 +1,6 @@
 // Stories to generate for the example's vocabulary, and what should become of them. That's worked
 // out here by hand, with none of the program's own code.
-import ./samples
+import ./samples { example }
 import ./stories { Story }
 
 // What a tag means in a Captain America story, and in a crossover with Supernatural if that
@@ -102,7 +102,7 @@ pub fn Draft.mentions(self) -> List<Mention> {
 pub data Listed { kind: Text, broader: Text, level: Int }
 
 pub fn listed(name: Str) -> Listed {
-  rows = samples.terms_csv.utf8_lossy()
+  rows = example.terms_csv
   cells = rows.lines().first_where(row => row.starts_with("{name},"))?.split_text(",")
     else panic("the term is approved")
   Listed { kind: cells[1], broader: cells[2], level: cells[3].to_int() else 0 }

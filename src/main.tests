@@ -7,7 +7,7 @@ import server/scenarios {
 import ./drafts { Draft }
 import ./imports { Imported }
 import ./note_parts
-import ./samples
+import ./samples { example }
 import ./stories { Story }
 
 const command = "stories.json --terms terms.csv --synonyms synonyms.csv --limit 2 --out out"
@@ -21,8 +21,8 @@ const two_stories = """
 
 fn with_tool(scene: fn()) {
   scenarios.run(main, autostart: false, () => {
-    write_file("terms.csv", samples.terms_csv)
-    write_file("synonyms.csv", samples.synonyms_csv)
+    write_file("terms.csv", example.terms_csv)
+    write_file("synonyms.csv", example.synonyms_csv)
     write_file("stories.json", two_stories)
     scene()
   })

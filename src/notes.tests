@@ -1,10 +1,10 @@
-import ./samples
+import ./samples { example }
 import ./stories { Story }
 
 const plain = Story { id: "1", title: "Title", author: "Ann", rating: "Mature" }
 
 fn notes_for(stories: [Story], limit: Limit = 3) -> List<Note> {
-  vocabulary = samples.example_vocabulary()
+  vocabulary = example.vocabulary()
   write_all(stories.map(story => conversion.convert(vocabulary, story, limit)), limit)
 }
 

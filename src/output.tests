@@ -1,5 +1,5 @@
 // These tests check the rules against the files themselves, for stories with generated tags.
-import ./samples
+import ./samples { example }
 
 // What each tag means in a Captain America story, worked out by hand. `root` is the broadest tag
 // that it may become, and `level` is the rating that it asks for.
@@ -26,7 +26,7 @@ const ratings: List<Text> = ["General Audiences", "Teen And Up", "Mature", "Expl
 type SmallLimit = Int where 1 <= it <= 10
 
 fn files_for(story: Story, limit: Limit) -> List<File> {
-  files([conversion.convert(samples.example_vocabulary(), story, limit)], limit)
+  files([conversion.convert(example.vocabulary(), story, limit)], limit)
 }
 
 fn has_kind(entry: Entry, kind: Kind) -> Bool { entry.tags.any(term => term.kind == kind) }
@@ -62,7 +62,7 @@ test "the written files keep every rule" (tags: List<Sample>, limit: SmallLimit)
   }
 
   for term in entry.tags {
-    expect samples.terms_csv.contains("\n{term.name},{term.kind.name},")
+    expect example.terms_csv.contains("\n{term.name},{term.kind.name},")
   }
 }
 

@@ -1,9 +1,6 @@
 // A relationship comes with the warnings and ratings that are listed for its approved name.
-import ./answers
-import ./conversion { Conversion, Limit }
-import ./notes
+import ./samples { Archive, tagged }
 import ./stories { Story }
-import ./vocabulary { Vocabulary }
 
 const terms_csv = """
   term,kind,broader,level
@@ -36,99 +33,92 @@ const synonyms_csv = """
   the brothers,Dean Winchester & Sam Winchester,
   """
 
+const archive = Archive { terms_csv, synonyms_csv }
+
 const lovers = "Dean Winchester/Sam Winchester"
 const friends = "Dean Winchester & Sam Winchester"
-
-fn tagged(tags: List<Text>, fandoms: List<Text> = ["SPN"]) -> Story {
-  Story { id: "1", title: "Title", author: "Ann", rating: "T", fandoms, tags }
-}
-
-// Each reply is a row of the answers, without its id.
-fn converted(story: Story, rows: Str, replies: [Str], limit: Limit) -> Conversion {
-  var vocabulary = Vocabulary.from_terms(terms_csv)
-  vocabulary.add_synonyms("{synonyms_csv}\n{rows}")
-  text = "id,answer,tag,term\n" + replies.map(reply => "1,{reply}\n").join("")
-  conversion.convert_all(vocabulary, [story], limit, answers.parse(text, vocabulary, [story]))[0]
-}
-
-// Describes what becomes of a story with these further synonyms, or the mistake in its answers.
-fn fate(story: Story, rows: Str, replies: [Str] = [], limit: Limit = 9) -> Text {
-  done = converted(story, rows, replies, limit) catch mistake { return "{mistake}" }
-  match done.outcome {
-    :exported(rating) => "{rating.name}: {done.tags.map(tag => tag.name).join(", ")}"
-    :held(obstacles) => "held: {obstacles.map(obstacle => obstacle.name).join(", ")}"
-  }
-}
 
 const incest = "{lovers},Incest,\n"
 
 test "a pairing gives its warning however it's spelled, and that takes a place" {
   story = tagged([each("Sam/Dean", "Dean x Sam", "Wincest", lovers)])
   rows = each(incest, "{lovers},Incest,Supernatural\n")
-  expect fate(story, rows) == "Teen And Up: Supernatural, {lovers}, Incest"
-  expect fate(story, rows, limit: 2) == "held: too_many_tags"
+  expect archive.with_synonyms(rows).fate(story) == "Teen And Up: Supernatural, {lovers}, Incest"
+  expect archive.with_synonyms(rows).with_limit(2).fate(story) == "held: too_many_tags"
 }
 
 test "a friendship gets nothing from the romance's rows, and nor does another fandom's story" {
   rows = "{lovers},Incest,Supernatural\n"
-  expect fate(tagged([each("platonic Sam/Dean", "platonic {lovers}")]), rows)
+  expect archive.with_synonyms(rows).fate(tagged([each("platonic Sam/Dean", "platonic {lovers}")]))
     == "Teen And Up: Supernatural, {friends}"
-  expect fate(tagged(["Wincest"], ["Discworld"]), rows) == "Teen And Up: Discworld, {lovers}"
+  expect archive.with_synonyms(rows).fate(tagged(["Wincest"], fandoms: ["Discworld"]))
+    == "Teen And Up: Discworld, {lovers}"
 }
 
 test "a pairing's approved name gives it wherever it's written, unless it's given to others" {
   rows = "{lovers},Incest,Supernatural\n"
   story = each(Story { ..tagged([]), warnings: [lovers] }, tagged(["tw: {lovers}"]))
-  expect fate(story, rows) == "Teen And Up: Supernatural, {lovers}, Incest"
-  expect fate(tagged([lovers]), "{incest}{lovers},Fluff,Supernatural\n")
+  expect archive.with_synonyms(rows).fate(story) == "Teen And Up: Supernatural, {lovers}, Incest"
+  expect archive.with_synonyms("{incest}{lovers},Fluff,Supernatural\n").fate(tagged([lovers]))
     == "Teen And Up: Supernatural, {lovers}, Fluff, Incest"
-  expect fate(tagged([lovers], ["SPN", "Narnia"]), "{lovers},Fluff,Supernatural\n")
+  expect archive.with_synonyms("{lovers},Fluff,Supernatural\n")
+      .fate(tagged([lovers], fandoms: ["SPN", "Narnia"]))
     == "Teen And Up: Supernatural, Narnia, {lovers}"
-  expect fate(tagged([lovers]), "{lovers},{friends},Supernatural\n")
+  expect archive.with_synonyms("{lovers},{friends},Supernatural\n").fate(tagged([lovers]))
     == "Teen And Up: Supernatural, {friends}"
 }
 
 test "a tag that says more than a pairing's approved name still mentions its warning" {
-  expect fate(tagged([each("{lovers} if you squint", "{lovers}/Castiel")]), incest)
+  expect archive.with_synonyms(incest)
+      .fate(tagged([each("{lovers} if you squint", "{lovers}/Castiel")]))
     == "held: unclear_tag"
 }
 
 test "a pairing gives its approved name's rating, but not another name's" {
   rows = "Castiel/Dean Winchester,Mature,\n"
     + "Destiel smut,Castiel/Dean Winchester,\nDestiel smut,Explicit,\n"
-  expect fate(tagged(["Dean/Cas", "mature themes"]), rows)
+  expect archive.with_synonyms(rows).fate(tagged(["Dean/Cas", "mature themes"]))
     == "Mature: Supernatural, Castiel/Dean Winchester"
-  expect fate(tagged(["Dean/Cas", "explicit language"]), rows) == "held: unclear_tag"
-  expect fate(tagged(["Destiel smut", "explicit language"]), rows)
+  expect archive.with_synonyms(rows).fate(tagged(["Dean/Cas", "explicit language"]))
+    == "held: unclear_tag"
+  expect archive.with_synonyms(rows).fate(tagged(["Destiel smut", "explicit language"]))
     == "Explicit: Supernatural, Castiel/Dean Winchester"
 }
 
 test "a pairing that's meant or added gives its warning, which stays if it's given up" {
   both = "Teen And Up: Supernatural, {lovers}, Incest"
-  expect fate(tagged(["the boys"]), incest, ["means,the boys,{lovers}"]) == both
-  expect fate(tagged([]), incest, ["add,,{lovers}"]) == both
-  expect fate(tagged(["Sam/Dean", "Fluff"]), incest, ["give up,,{lovers}"], 2)
+  expect archive.with_synonyms(incest).fate(tagged(["the boys"]), ["means,the boys,{lovers}"])
+    == both
+  expect archive.with_synonyms(incest).fate(tagged([]), ["add,,{lovers}"]) == both
+  expect archive.with_synonyms(incest)
+      .with_limit(2)
+      .fate(tagged(["Sam/Dean", "Fluff"]), ["give up,,{lovers}"])
     == "held: too_many_tags"
-  expect fate(tagged(["Sam/Dean"]), incest, ["give up,,{lovers}"], 2)
+  expect archive.with_synonyms(incest)
+      .with_limit(2)
+      .fate(tagged(["Sam/Dean"]), ["give up,,{lovers}"])
     == "Teen And Up: Supernatural, Incest"
-  expect fate(tagged(["the boys"]), incest, ["means,the boys,{friends}"], 2)
+  expect archive.with_synonyms(incest)
+      .with_limit(2)
+      .fate(tagged(["the boys"]), ["means,the boys,{friends}"])
     == "Teen And Up: Supernatural, {friends}"
 }
 
 test "no answer or (nothing) row takes a pairing's warning away" {
   story = tagged(["Sam/Dean"])
-  expect fate(story, incest, [each("drop,Sam/Dean,", "means,Sam/Dean,{friends}")])
+  expect archive.with_synonyms(incest)
+      .fate(story, [each("drop,Sam/Dean,", "means,Sam/Dean,{friends}")])
     == `line 2: "Sam/Dean" is read as the warning "Incest", which an answer can't take away`
 
   both = "Teen And Up: Supernatural, {lovers}, Incest"
-  expect fate(story, incest, ["means,Sam/Dean,{lovers}"]) == both
-  expect fate(story, "{incest}Sam/Dean,(nothing),\n") == both
+  expect archive.with_synonyms(incest).fate(story, ["means,Sam/Dean,{lovers}"]) == both
+  expect archive.with_synonyms("{incest}Sam/Dean,(nothing),\n").fate(story) == both
 }
 
 test "a note tells of a pairing's warning and rating" {
   rows = "{incest}Castiel/Dean Winchester,Mature,\n"
-  done = converted(tagged(["Sam/Dean"]), rows, ["add,,Castiel/Dean Winchester"], 9)
-  expect notes.write_all([done], 9)[0].text.split_text("\n\n")[2].trim() == """
+  replies = ["add,,Castiel/Dean Winchester"]
+  expect archive.with_synonyms(rows).note_on(tagged(["Sam/Dean"]), replies) == """
     "Title" (id 1) was exported.
       Rating: Mature
       Tags: Supernatural; Dean Winchester/Sam Winchester; Incest; Castiel/Dean Winchester
@@ -196,7 +186,7 @@ test "a relationship gives just what's listed for its approved name in the story
   is_crossover: Bool,
 ) {
   name = approved_name(spelling.is_romance)
-  var story = tagged([], if is_crossover { ["SPN", "Discworld"] } else { ["SPN"] })
+  var story = tagged([], fandoms: if is_crossover { ["SPN", "Discworld"] } else { ["SPN"] })
   var replies = List<Text>()
   match way {
     :tagged | :given_up => story.tags.push(spelling.text)
@@ -215,7 +205,8 @@ test "a relationship gives just what's listed for its approved name in the story
   if way is not :in_fandoms | :given_up { expected.add(name) }
   highest = (listed + [Listed.teen]).max_by(each => each.level) else panic("it isn't empty")
 
-  done = converted(story, rows.map(row => row.text()).join(""), replies.map(reply => reply[..]), 9)
+  synonyms = rows.map(row => row.text()).join("")
+  done = archive.with_synonyms(synonyms).convert(story, replies.map(reply => reply[..]))
 
   // A pair that gives nothing is just an unapproved fandom there, which can mention a rating.
   is_mention = way is :in_fandoms

@@ -1,4 +1,4 @@
-import ./samples
+import ./samples { example }
 
 fn names(terms: [Term]) -> Text { terms.map(term => term.name).join(" + ") }
 
@@ -12,7 +12,7 @@ fn reading_of(tag: Str, fandoms: List<Text> = [], field: Field = :tags, more: St
     :tags => story.tags.push(tag)
   }
 
-  readings = read_story(samples.example_vocabulary(more), story)
+  readings = read_story(example.with_synonyms(more).vocabulary(), story)
   reading = readings.last_where(each => each.field == field) else panic("the tag was read")
   match reading.meaning {
     :approved(terms) => names(terms)

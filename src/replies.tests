@@ -4,7 +4,7 @@ import ./conversion { Conversion }
 import ./csv_rows
 import ./drafts { Draft, Written, forms_of, listed }
 import ./notes
-import ./samples
+import ./samples { example }
 import ./vocabulary { Vocabulary }
 
 table Verb | word: Str {
@@ -155,7 +155,7 @@ fn Model.run(self, vocabulary: Vocabulary, limit: conversion.Limit) -> List<Conv
 type Replies = List<Reply> where it.size <= 8
 
 test "answers are refused or applied as the model says" (draft: Draft, replies: Replies) {
-  vocabulary = samples.example_vocabulary()
+  vocabulary = example.vocabulary()
 
   // Each reply goes before the earlier ones. It's left out again if it was refused, since a long
   // list would otherwise seldom be free of mistakes.

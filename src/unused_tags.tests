@@ -1,39 +1,15 @@
 // Tests the synonyms whose term is `(nothing)`.
-import ./answers
 import ./conversion { Conversion, Limit }
 import ./drafts { Draft, Mention, listed }
 import ./note_parts
 import ./notes
-import ./samples
-import ./stories { Story }
+import ./samples { example, tagged }
 
-fn tagged(
-  tags: List<Text>,
-  rating: Str = "T",
-  fandoms: List<Text> = ["SPN"],
-  warnings: List<Text> = [],
-) -> Story {
-  Story { id: "1", title: "Title", author: "Ann", rating, fandoms, warnings, tags }
-}
+// The limit is tight, so that a tag which took a place would be noticed.
+const archive = example.with_limit(2)
 
 fn rows_for(tags: [Str], fandom: Str = "") -> Text {
   tags.map(tag => "{tag},(nothing),{fandom}\n").join("")
-}
-
-// Each reply is a row of the answers, without its id.
-fn converted(story: Story, synonyms: Str, replies: [Str], limit: Limit) -> Conversion {
-  vocabulary = samples.example_vocabulary(synonyms)
-  text = "id,answer,tag,term\n" + replies.map(reply => "1,{reply}\n").join("")
-  conversion.convert_all(vocabulary, [story], limit, answers.parse(text, vocabulary, [story]))[0]
-}
-
-// Describes what becomes of a story with these further synonyms, or the mistake in its answers.
-fn fate(story: Story, synonyms: Str, replies: [Str] = [], limit: Limit = 2) -> Text {
-  done = converted(story, synonyms, replies, limit) catch mistake { return "{mistake}" }
-  match done.outcome {
-    :exported(rating) => "{rating.name}: {done.tags.map(tag => tag.name).join(", ")}"
-    :held(obstacles) => "held: {obstacles.map(obstacle => obstacle.name).join(", ")}"
-  }
 }
 
 test "a tag that means nothing takes no place and doesn't hold the story, though another does" {
@@ -43,68 +19,85 @@ test "a tag that means nothing takes no place and doesn't hold the story, though
     tagged(["#no-archive-warnings-apply", "Angst"], "G", warnings: ["NONE"]),
   )
 
-  expect fate(story, rows) == "General Audiences: Supernatural, Angst"
-  expect fate(tagged([], "G", warnings: ["none", "spiders"]), rows) == "held: unclear_tag"
+  expect archive.with_synonyms(rows).fate(story) == "General Audiences: Supernatural, Angst"
+  expect archive.with_synonyms(rows).fate(tagged([], "G", warnings: ["none", "spiders"]))
+    == "held: unclear_tag"
 }
 
 test "a row settles a mention of a warning or a rating, in just that whole tag and that fandom" {
   rows = rows_for(["Death Eaters"], "Marvel Cinematic Universe") + rows_for(["explicit language"])
-  expect fate(tagged(["death eaters", "Explicit Language"], "T", ["Iron Man"]), rows)
+  expect archive.with_synonyms(rows)
+      .fate(tagged(["death eaters", "Explicit Language"], "T", ["Iron Man"]))
     == "Teen And Up: Iron Man"
-  expect fate(tagged(["Death Eaters"], "T", ["Discworld", "MCU"]), rows)
+  expect archive.with_synonyms(rows).fate(tagged(["Death Eaters"], "T", ["Discworld", "MCU"]))
     == "Teen And Up: Discworld, Marvel Cinematic Universe"
-  expect fate(tagged(["Death Eaters"], "T", ["Discworld"]), rows) == "held: unclear_tag"
-  expect fate(tagged(["explicit language and more"]), rows) == "held: unclear_tag"
+  expect archive.with_synonyms(rows).fate(tagged(["Death Eaters"], "T", ["Discworld"]))
+    == "held: unclear_tag"
+  expect archive.with_synonyms(rows).fate(tagged(["explicit language and more"]))
+    == "held: unclear_tag"
 }
 
 test "a row removes an approved term, even in a crossover or where a narrower fandom has it" {
   rows = rows_for(["road trip"], "Supernatural") + rows_for(["Sam"])
-  expect fate(tagged(["Road Trip", "Sam", "Angst"]), rows) == "Teen And Up: Supernatural, Angst"
-  expect fate(tagged(["Road Trip", "Angst"], "T", ["Discworld"]), rows) == "held: too_many_tags"
-  expect fate(tagged(["road_trip"], "T", ["Discworld", "SPN"]), rows)
+  expect archive.with_synonyms(rows).fate(tagged(["Road Trip", "Sam", "Angst"]))
+    == "Teen And Up: Supernatural, Angst"
+  expect archive.with_synonyms(rows).fate(tagged(["Road Trip", "Angst"], "T", ["Discworld"]))
+    == "held: too_many_tags"
+  expect archive.with_synonyms(rows).fate(tagged(["road_trip"], "T", ["Discworld", "SPN"]))
     == "Teen And Up: Discworld, Supernatural"
 }
 
 test "a row changes no other tag's reading" {
-  expect fate(tagged(["Cas", "Dean/Cas"]), rows_for(["Cas"]), ["keep,,Castiel/Dean Winchester"])
+  expect archive.with_synonyms(rows_for(["Cas"]))
+      .fate(tagged(["Cas", "Dean/Cas"]), ["keep,,Castiel/Dean Winchester"])
     == "Teen And Up: Supernatural, Castiel/Dean Winchester"
-  expect fate(tagged(["Sam", "Angst"]), rows_for(["SPN", "Angst"], "Supernatural"))
+  expect archive.with_synonyms(rows_for(["SPN", "Angst"], "Supernatural"))
+      .fate(tagged(["Sam", "Angst"]))
     == "Teen And Up: Sam Winchester"
 
   rows = rows_for(["blood", "NC-17", "none"])
-  expect fate(tagged(["tw: blood", "rated NC-17"]), rows) == "Explicit: Supernatural, Gore"
-  expect fate(tagged([each("lots of blood", "NC-17 later", "tw: none")]), rows)
+  expect archive.with_synonyms(rows).fate(tagged(["tw: blood", "rated NC-17"]))
+    == "Explicit: Supernatural, Gore"
+  expect archive.with_synonyms(rows)
+      .fate(tagged([each("lots of blood", "NC-17 later", "tw: none")]))
     == "held: unclear_tag"
 }
 
 test "a story that's left with no rating is held" {
   rows = rows_for(["n/a", "PG-13"])
-  expect fate(tagged([], each("n/a", "PG-13")), rows) == "held: no_rating"
-  expect fate(tagged(["rated T"], "N/A", warnings: ["n/a"]), rows) == "Teen And Up: Supernatural"
-  expect fate(tagged([], "n/a"), rows, ["add,,Teen And Up"]) == "Teen And Up: Supernatural"
+  expect archive.with_synonyms(rows).fate(tagged([], each("n/a", "PG-13"))) == "held: no_rating"
+  expect archive.with_synonyms(rows).fate(tagged(["rated T"], "N/A", warnings: ["n/a"]))
+    == "Teen And Up: Supernatural"
+  expect archive.with_synonyms(rows).fate(tagged([], "n/a"), ["add,,Teen And Up"])
+    == "Teen And Up: Supernatural"
 }
 
 test "an author's answer comes before a row" {
   rows = rows_for(["road trip"], "Supernatural") + rows_for(["none"])
   means = "means,road trip,Road Trip"
-  expect fate(tagged(["road trip"]), rows, [means, "keep,,Road Trip"])
+  expect archive.with_synonyms(rows).fate(tagged(["road trip"]), [means, "keep,,Road Trip"])
     == "Teen And Up: Supernatural, Road Trip"
-  expect fate(tagged(["road trip", "Angst"]), rows, [means]) == "held: too_many_tags"
-  expect fate(tagged(["Angst"], warnings: ["none"]), rows, ["drop,none,"])
+  expect archive.with_synonyms(rows).fate(tagged(["road trip", "Angst"]), [means])
+    == "held: too_many_tags"
+  expect archive.with_synonyms(rows).fate(tagged(["Angst"], warnings: ["none"]), ["drop,none,"])
     == "Teen And Up: Supernatural, Angst"
 }
 
 test "a term that a row removed can't be kept or given up" {
   (story, rows) = (tagged(["road trip"]), rows_for(["road trip"]))
-  expect fate(story, rows, ["keep,,Road Trip"]) == `line 2: the story has no "Road Trip" to keep`
-  expect fate(story, rows, ["give up,,Road Trip"])
+  expect archive.with_synonyms(rows).fate(story, ["keep,,Road Trip"])
+    == `line 2: the story has no "Road Trip" to keep`
+  expect archive.with_synonyms(rows).fate(story, ["give up,,Road Trip"])
     == `line 2: giving up "Road Trip" removes nothing from the story`
 }
 
 test "a row doesn't let an answer drop a warning, or make a friendship a romance" {
   (story, rows) = (tagged(["blood", "Cas + Dean"]), rows_for(["blood", "Cas + Dean"]))
-  expect fate(story, rows, ["drop,blood,"]).starts_with(`line 2: "blood" is read as the warning`)
-  expect fate(story, rows, ["means,Cas + Dean,Castiel/Dean Winchester"])
+  expect archive.with_synonyms(rows)
+    .fate(story, ["drop,blood,"])
+    .starts_with(`line 2: "blood" is read as the warning`)
+  expect archive.with_synonyms(rows)
+    .fate(story, ["means,Cas + Dean,Castiel/Dean Winchester"])
     .starts_with(`line 2: "Cas + Dean" is a friendship`)
 }
 
@@ -116,28 +109,33 @@ test "a row never costs a story a warning" {
     tagged(["Angst"], "T", ["SPN", tag]),
   )
 
-  expect fate(story, rows_for([tag, "Angst"])) == "Teen And Up: Supernatural, Gore"
+  expect archive.with_synonyms(rows_for([tag, "Angst"])).fate(story)
+    == "Teen And Up: Supernatural, Gore"
 }
 
 test "a row never lowers a rating" {
   rows = rows_for(["E", "rated E", "lime"]) + "lime,Mature,\nlime,Sexual Content,\n"
-  expect fate(each(tagged(["rated E"]), tagged(["rated T"], "E")), rows) == "Explicit: Supernatural"
-  expect fate(tagged([], "E"), rows, ["add,,Mature"]) == "Explicit: Supernatural"
+  expect archive.with_synonyms(rows).fate(each(tagged(["rated E"]), tagged(["rated T"], "E")))
+    == "Explicit: Supernatural"
+  expect archive.with_synonyms(rows).fate(tagged([], "E"), ["add,,Mature"])
+    == "Explicit: Supernatural"
 
   // "lime" is taken back for its warning, and its rating mustn't then be the only one.
-  expect fate(tagged(["lime"], "E"), rows) == "Explicit: Supernatural, Sexual Content"
+  expect archive.with_synonyms(rows).fate(tagged(["lime"], "E"))
+    == "Explicit: Supernatural, Sexual Content"
 }
 
 test "a tag that may be an approved warning or a higher rating still holds the story" {
   disputed = "the fall,Gore,Supernatural\nthe fall,Torture,Discworld\n"
   tag = each("death", "the fall", "tw: the fall", "rated M for torture")
-  expect fate(tagged([tag], "T", ["SPN", "Discworld"]), disputed + rows_for([tag], "Discworld"))
+  expect archive.with_synonyms(disputed + rows_for([tag], "Discworld"))
+      .fate(tagged([tag], "T", ["SPN", "Discworld"]))
     == "held: unclear_tag"
 }
 
 test "a row gives way for just the tags that are needed" {
   tags = ["blood", "rated T for mature themes"]
-  expect fate(tagged(tags.map(tag => copy tag)), rows_for(tags))
+  expect archive.with_synonyms(rows_for(tags)).fate(tagged(tags.map(tag => copy tag)))
     == "Teen And Up: Supernatural, Gore"
 }
 
@@ -145,8 +143,7 @@ test "a note tells of each tag that a row removed, even a warning or a rating th
   tags: List<Text> = ["PG-13", "rated T for mature themes", "blood", "Gore", "none"]
   story = tagged(tags, "G", warnings: ["none", "n/a"])
   rows = rows_for(["G", "SPN", "none", "n/a", "rated T for mature themes", "blood"])
-  note = note_on(converted(story, rows, ["drop,n/a,"], 2), 2)
-  expect note.split_text("\n\n")[2].trim() == """
+  expect archive.with_synonyms(rows).note_on(story, ["drop,n/a,"]) == """
     "Title" (id 1) was exported.
       Rating: Teen And Up
       Tags: Gore
@@ -187,7 +184,7 @@ fn as_synonyms(rows: [Row], draft: Draft) -> Text {
   rows.map(row => "{row.tag_in(draft).upper_ascii()},(nothing),{row.scope.fandom}\n").join("")
 }
 
-fn note_on(done: Conversion, limit: Limit) -> Text { notes.write_all([done], limit)[0].text }
+fn whole_note(done: Conversion, limit: Limit) -> Text { notes.write_all([done], limit)[0].text }
 
 // Returns the level of the highest rating that these tags stand for, or 0 if there's none.
 fn level_of(tags: [Mention]) -> Int {
@@ -213,7 +210,7 @@ fn removed_by(rows: [Row], draft: Draft) -> List<Mention> {
 }
 
 test "rows remove what the model says, and the note tells of each" (draft: Draft, rows: List<Row>) {
-  done = converted(draft.story(1), as_synonyms(rows, draft), [], 99)
+  done = archive.with_synonyms(as_synonyms(rows, draft)).with_limit(99).convert(draft.story(1))
   removed = removed_by(rows, draft)
   left = draft.mentions().filter(tag => not removed.has(tag))
   names = done.tags.map(tag => copy tag.name)
@@ -227,7 +224,7 @@ test "rows remove what the model says, and the note tells of each" (draft: Draft
   expect draft.terms().all(term => listed(term).kind != "warning" or names.has(term))
   if done.outcome is :exported(rating) { expect rating.name == draft.highest_rating() }
 
-  sections = note_parts.parse(note_on(done, 99))[0].sections
+  sections = note_parts.parse(whole_note(done, 99))[0].sections
   items = sections.get(if is_held { "Would be removed:" } else { "Removed:" }) else []
   lines = removed.map(tag => "{note_parts.subject(tag)} isn't used on the new archive.")
   expect items.filter(item => item.contains("isn't used")) == Set.of(lines).keys()
@@ -245,7 +242,7 @@ test "rows for other tags or other fandoms change neither a story nor its note" 
   synonyms = as_synonyms(rows.filter(row => not row.applies_to(draft)), draft)
     + as_synonyms(rows.filter(row => not written.has(row.tag_in(other))), other)
     + rows_for(["blood", "spiders", "M", "NC-17", "Steve", "Supernatural", "Fluff"])
-  before = converted(draft.story(1), "", [], limit)
-  after = converted(draft.story(1), synonyms, [], limit)
-  expect after == before and note_on(after, limit) == note_on(before, limit)
+  before = archive.with_limit(limit).convert(draft.story(1))
+  after = archive.with_synonyms(synonyms).with_limit(limit).convert(draft.story(1))
+  expect after == before and whole_note(after, limit) == whole_note(before, limit)
 }
