@@ -1,8 +1,6 @@
 // A tag that matches nothing holds its story if only accents keep it from mentioning a warning or a
 // higher rating.
-import ./conversion
-import ./stories { Story }
-import ./vocabulary { Vocabulary }
+import ./samples { Archive, tagged }
 
 const terms_csv = """
   term,kind,broader,level
@@ -18,35 +16,32 @@ const terms_csv = """
   Ann/Goré,romance,,
   """
 
-// Describes what becomes of a story with one tag.
-fn fate(tag: Str, rating: Str = "Teen", synonyms: Str = "Explícito,Explicit,\n") -> Text {
-  var vocabulary = Vocabulary.from_terms(terms_csv)
-  vocabulary.add_synonyms("tag,term,fandom\n{synonyms}")
-  story = Story { id: "1", title: "Title", author: "Ann", rating, tags: [tag] }
-  done = conversion.convert(vocabulary, story, 2)
-  :exported(given) = done.outcome else return "held"
-  "{given.name}: {done.tags.map(term => term.name).join(", ")}"
-}
+const archive = Archive { terms_csv, limit: 2 }.with_synonyms("T,Teen,\nExplícito,Explicit,\n")
 
 test "capitals or accents don't hide a warning" {
-  expect fate(each("CİNSEL SALDIRI", "ΒΙΑ", "violacion", "mencion de violacion")) == "held"
-  expect fate("violación") == "Teen: Violación" and fate("βία") == "Teen: Βία"
+  expect archive.fate(tagged([each("CİNSEL SALDIRI", "ΒΙΑ", "violacion", "mencion de violacion")]))
+    == "held: unclear_tag"
+  expect archive.fate(tagged(["violación"])) == "Teen: Violación"
+  expect archive.fate(tagged(["βία"])) == "Teen: Βία"
 }
 
 test "accents don't hide a higher rating, and a tag that has no such sign is still removed" {
-  expect fate(each("explicito luego", "explicito")) == "held"
-  expect fate(each("explicito luego", "explicito"), "Explicit") == "Explicit: "
-  expect fate("cafe") == "Teen: "
+  expect archive.fate(tagged([each("explicito luego", "explicito")])) == "held: unclear_tag"
+  expect archive.fate(tagged([each("explicito luego", "explicito")], "Explicit")) == "Explicit: "
+  expect archive.fate(tagged(["cafe"])) == "Teen: "
 }
 
 test "accents still tell apart a tag that matches something, and a rating of one letter" {
-  expect fate("Goré") == "Teen: Goré" and fate("Goré x Ann") == "Teen: Ann/Goré"
-  expect fate("rated Teen for sustos, é isso", synonyms: "E,Explicit,\n") == "Teen: "
+  expect archive.fate(tagged(["Goré"])) == "Teen: Goré"
+  expect archive.fate(tagged(["Goré x Ann"])) == "Teen: Ann/Goré"
+  extended = archive.with_synonyms("E,Explicit,\n")
+  expect extended.fate(tagged(["rated Teen for sustos, é isso"])) == "Teen: "
 }
 
 test "marks on other scripts' letters aren't ignored, and nor are strokes" {
   (listed, written) = each(("бой", "бои"), ("グロ", "クロ"), ("død", "dod"))
-  expect fate("{written} later", synonyms: "{listed},{each("Gore", "Explicit")},\n") == "Teen: "
+  extended = archive.with_synonyms("{listed},{each("Gore", "Explicit")},\n")
+  expect extended.fate(tagged(["{written} later"])) == "Teen: "
 }
 
 // The rest writes each letter of a name in any of its forms.
@@ -78,12 +73,12 @@ test "a name is noticed in any case and with any accents, as a whole word" (lett
   listed = letters.map(each => each.letter.text(each.listed)).join("")
   written = letters.map(each => each.letter.text(each.written)).join("")
   for (term, alone) in [("Gore", "Teen: Gore"), ("Explicit", "Explicit: ")] {
-    row = "{listed},{term},\n"
-    expect ["held", alone].has(fate(written, synonyms: row))
+    extended = archive.with_synonyms("{listed},{term},\n")
+    expect ["held: unclear_tag", alone].has(extended.fate(tagged([written])))
     for tag in ["much {written} later", "[{written}]", "rated Teen for {written}"] {
-      expect fate(tag, synonyms: row) == "held"
+      expect extended.fate(tagged([tag])) == "held: unclear_tag"
     }
 
-    expect fate("x{written} later", synonyms: row) == "Teen: "
+    expect extended.fate(tagged(["x{written} later"])) == "Teen: "
   }
 }

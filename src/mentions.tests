@@ -1,8 +1,5 @@
 // A tag that matches nothing holds its story if it mentions a rating higher than the story's.
-import ./conversion
-import ./notes
-import ./stories { Story }
-import ./vocabulary { Vocabulary }
+import ./samples { Archive, tagged }
 
 const terms_csv = """
   term,kind,broader,level
@@ -30,116 +27,124 @@ const synonyms_csv = """
   SPN,Supernatural,
   """
 
-fn vocabulary_with(more_synonyms: Str) -> Vocabulary {
-  var vocabulary = Vocabulary.from_terms(terms_csv)
-  vocabulary.add_synonyms("{synonyms_csv}\n{more_synonyms}")
-  vocabulary
-}
-
-// Returns the rating that a story is exported with, or "held".
-fn fate(rating: Str, tags: List<Text>, fandoms: List<Text> = ["SPN"], more: Str = "") -> Text {
-  story = Story { id: "1", title: "Title", author: "Ann", rating, fandoms, tags }
-  match conversion.convert(vocabulary_with(more), story, 5).outcome {
-    :exported(given) => given.name
-    :held(_) => "held"
-  }
-}
+const archive = Archive { terms_csv, synonyms_csv, limit: 5 }
 
 test "a tag that mentions a higher rating holds the story" {
-  expect fate("T", ["Fluff", "NC-17 in later chapters"]) == "held"
-  expect fate("G", [each("explicit sex", "teen and up from chapter 3")]) == "held"
-  expect fate("T", ["#Mature-Themes"]) == "held"
-  expect fate("M", [each("nc17 later!", "PG-13 now and NC-17 later")]) == "held"
-  expect fate("T", ["no beta"]) == "Teen And Up"
+  expect archive.fate(tagged(["Fluff", "NC-17 in later chapters"])) == "held: unclear_tag"
+  expect archive.fate(tagged([each("explicit sex", "teen and up from chapter 3")], "G"))
+    == "held: unclear_tag"
+  expect archive.fate(tagged(["#Mature-Themes"])) == "held: unclear_tag"
+  expect archive.fate(tagged([each("nc17 later!", "PG-13 now and NC-17 later")], "M"))
+    == "held: unclear_tag"
+  expect archive.fate(tagged(["no beta"])) == "Teen And Up: Supernatural"
 }
 
 test "a tag that mentions the story's rating, or a milder one, doesn't hold it" {
-  expect fate("E", ["NC-17 in later chapters"]) == "Explicit"
-  expect fate("M", ["PG-13 at first", "mature themes"]) == "Mature"
+  expect archive.fate(tagged(["NC-17 in later chapters"], "E")) == "Explicit: Supernatural"
+  expect archive.fate(tagged(["PG-13 at first", "mature themes"], "M")) == "Mature: Supernatural"
 }
 
 test "a single letter or a part of a word isn't a mention" {
-  expect fate("G", ["M/M", "plan E"]) == "General Audiences"
-  expect fate("G", ["premature goodbye", "explicitly requested"]) == "General Audiences"
+  expect archive.fate(tagged(["M/M", "plan E"], "G")) == "General Audiences: Supernatural"
+  expect archive.fate(tagged(["premature goodbye", "explicitly requested"], "G"))
+    == "General Audiences: Supernatural"
 }
 
 test "a mention is compared with the highest rating that any tag gives" {
-  expect fate("T", ["NC-17 in later chapters", "rated E"]) == "Explicit"
-  expect fate("T", ["rated M", "NC-17 in later chapters"]) == "held"
+  expect archive.fate(tagged(["NC-17 in later chapters", "rated E"])) == "Explicit: Supernatural"
+  expect archive.fate(tagged(["rated M", "NC-17 in later chapters"])) == "held: unclear_tag"
 }
 
 test "a synonym or an approved name for the whole tag settles a mention" {
-  more = "explicit language,Teen And Up,\n"
-  expect fate("G", ["explicit language"], more: more) == "Teen And Up"
-  expect fate("G", ["mature students"], more: more) == "General Audiences"
-  expect fate("G", ["explicit language later"], more: more) == "held"
+  extended = archive.with_synonyms("explicit language,Teen And Up,\n")
+  expect extended.fate(tagged(["explicit language"], "G")) == "Teen And Up: Supernatural"
+  expect extended.fate(tagged(["mature students"], "G"))
+    == "General Audiences: Supernatural, Mature Students"
+  expect extended.fate(tagged(["explicit language later"], "G")) == "held: unclear_tag"
 }
 
 test "a fandom that isn't approved can mention a rating too" {
-  expect fate("T", [], ["SPN", "NC-17 fic"]) == "held"
-  expect fate("T", [], ["SPN", "Narnia"]) == "Teen And Up"
-  expect fate("T", [], ["SPN", "Mature Students"]) == "held"
+  expect archive.fate(tagged([], fandoms: ["SPN", "NC-17 fic"])) == "held: unclear_tag"
+  expect archive.fate(tagged([], fandoms: ["SPN", "Narnia"])) == "Teen And Up: Supernatural"
+  expect archive.fate(tagged([], fandoms: ["SPN", "Mature Students"])) == "held: unclear_tag"
 }
 
 test "a tag that's removed for another reason isn't searched for a mention" {
-  more = "mature one,Fluff,Supernatural\nmature one,Mature Students,Discworld\n"
-  expect fate("G", ["mature one"], ["SPN", "Discworld"], more) == "General Audiences"
+  extended =
+    archive.with_synonyms("mature one,Fluff,Supernatural\nmature one,Mature Students,Discworld\n")
+  expect extended.fate(tagged(["mature one"], "G", ["SPN", "Discworld"]))
+    == "General Audiences: Supernatural, Discworld"
 }
 
-const emoji = "🩸,Gore,\n🔞,Explicit,\n"
+const with_emoji = archive.with_synonyms("🩸,Gore,\n🔞,Explicit,\n")
 
 test "a name with no letter or digit is mentioned wherever it's in a tag" {
   tag = each("lots of 🩸", "[🔞]", "🔞 later", "rated T for now, 🔞 later")
-  expect fate("T", [tag], more: emoji) == "held"
-  expect fate("E", [each("🔞 later", "[🔞]")], more: emoji) == "Explicit"
-  expect fate("T", [each("🩸", "lots of 🌸")], more: emoji) == "Teen And Up"
-  expect fate("T", [], ["SPN", each("🩸 fic", "🔞 fic")], emoji) == "held"
-  expect fate("T", ["🍋 later"], more: "🍋,Explicit,Discworld\n") == "Teen And Up"
+  expect with_emoji.fate(tagged([tag])) == "held: unclear_tag"
+  expect with_emoji.fate(tagged([each("🔞 later", "[🔞]")], "E")) == "Explicit: Supernatural"
+  expect with_emoji.fate(tagged(["🩸"])) == "Teen And Up: Supernatural, Gore"
+  expect with_emoji.fate(tagged(["lots of 🌸"])) == "Teen And Up: Supernatural"
+  expect with_emoji.fate(tagged([], fandoms: ["SPN", each("🩸 fic", "🔞 fic")]))
+    == "held: unclear_tag"
+  expect archive.with_synonyms("🍋,Explicit,Discworld\n").fate(tagged(["🍋 later"]))
+    == "Teen And Up: Supernatural"
 }
 
 test "a sign or an apostrophe after a name doesn't hide it" {
-  expect fate("T", [each("Gore™", "rated T for now, NC-17's coming")]) == "held"
-  expect fate("T", [each("spiders TW™", "rated T for now, E's coming")]) == "held"
-  expect fate("G", ["rated G for T'Challa's jokes"]) == "General Audiences"
-  expect fate("T", ["rated T for safety, I'm paranoid"]) == "Teen And Up"
+  expect archive.fate(tagged([each("Gore™", "rated T for now, NC-17's coming")]))
+    == "held: unclear_tag"
+  expect archive.fate(tagged([each("spiders TW™", "rated T for now, E's coming")]))
+    == "held: unclear_tag"
+  expect archive.fate(tagged(["rated G for T'Challa's jokes"], "G"))
+    == "General Audiences: Supernatural"
+  expect archive.fate(tagged(["rated T for safety, I'm paranoid"])) == "Teen And Up: Supernatural"
 }
 
 test "CN: is a warning's label" {
-  expect fate("T", ["CN: spiders"]) == "held"
-  expect fate("T", [each("CN: blood", "CN Tower")]) == "Teen And Up"
+  expect archive.fate(tagged(["CN: spiders"])) == "held: unclear_tag"
+  expect archive.fate(tagged(["CN: blood"])) == "Teen And Up: Supernatural, Gore"
+  expect archive.fate(tagged(["CN Tower"])) == "Teen And Up: Supernatural"
 }
 
-const names_with_for = "M for sex,Explicit,\nE for Everyone,General Audiences,\n"
+const with_long_names =
+  archive.with_synonyms("M for sex,Explicit,\nE for Everyone,General Audiences,\n")
 
 test "a label and a rating's name are read as that name is" {
   tag = each("M for sex", "Rating: M for sex", "rated M for sex")
-  expect fate(tag, ["explicit language"], more: names_with_for) == "Explicit"
-  expect fate("T", [tag, "explicit language"], more: names_with_for) == "Explicit"
-  expect fate("G", ["rated E for Everyone"], more: names_with_for) == "General Audiences"
-  expect fate("G", ["rated E for Everyone", "mature themes"], more: names_with_for) == "held"
+  expect with_long_names.fate(tagged(["explicit language"], tag)) == "Explicit: Supernatural"
+  expect with_long_names.fate(tagged([tag, "explicit language"])) == "Explicit: Supernatural"
+  expect with_long_names.fate(tagged(["rated E for Everyone"], "G"))
+    == "General Audiences: Supernatural"
+  expect with_long_names.fate(tagged(["rated E for Everyone", "mature themes"], "G"))
+    == "held: unclear_tag"
 }
 
 test "otherwise a higher rating's name anywhere after the label holds the story" {
-  expect fate("T", ["rated M for sex and language"], more: names_with_for) == "held"
-  expect fate("T", ["rated M for language"], more: names_with_for) == "Mature"
-  expect fate("T", ["rated M for language", "explicit language"], more: names_with_for) == "held"
+  expect with_long_names.fate(tagged(["rated M for sex and language"])) == "held: unclear_tag"
+  expect with_long_names.fate(tagged(["rated M for language"])) == "Mature: Supernatural"
+  expect with_long_names.fate(tagged(["rated M for language", "explicit language"]))
+    == "held: unclear_tag"
 }
 
 test "a stated rating isn't taken for a higher one with the same letters" {
-  more = "M+,Explicit,\n16,Mature,\n16+,Explicit,\n16 for sex,Explicit,\n"
-  expect fate("T", [each("rated M for language", "rated 16 for language")], more: more) == "Mature"
-  expect fate("T", [each("rated M for now, M+ later", "rated 16 for sex!")], more: more) == "held"
+  extended =
+    archive.with_synonyms("M+,Explicit,\n16,Mature,\n16+,Explicit,\n16 for sex,Explicit,\n")
+  expect extended.fate(tagged([each("rated M for language", "rated 16 for language")]))
+    == "Mature: Supernatural"
+  expect extended.fate(tagged([each("rated M for now, M+ later", "rated 16 for sex!")]))
+    == "held: unclear_tag"
 }
 
 test "a labeled name isn't settled by its first word if the fandoms disagree on it" {
-  more = "{names_with_for}E for Everyone,Teen And Up,Supernatural\n"
-  expect fate("G", ["rated E for Everyone"], more: more) == "held"
+  extended = with_long_names.with_synonyms("E for Everyone,Teen And Up,Supernatural\n")
+  expect extended.fate(tagged(["rated E for Everyone"], "G")) == "held: unclear_tag"
 }
 
 test "a (nothing) row for a labeled name doesn't lower the rating either" {
-  more = "{names_with_for}rated M for sex,(nothing),\n"
-  expect fate("M", ["rated M for sex"], more: more) == "Explicit"
-  expect fate("M", ["rated M for sex"], more: "{more}M for sex,Mature,Supernatural\n") == "held"
+  extended = with_long_names.with_synonyms("rated M for sex,(nothing),\n")
+  expect extended.fate(tagged(["rated M for sex"], "M")) == "Explicit: Supernatural"
+  disputed = extended.with_synonyms("M for sex,Mature,Supernatural\n")
+  expect disputed.fate(tagged(["rated M for sex"], "M")) == "held: unclear_tag"
 }
 
 // The rest compares generated stories with the rule, worked out by hand.
@@ -193,11 +198,11 @@ table Given | name_written: Str   | level: Int {
   explicit  | "Explicit"          | 4
 }
 
-table Fandom | text: Str            | is_supernatural: Bool {
-  broad      | "SPN"                | true
-  narrow     | "Supernatural Anime" | true
-  other      | "Discworld"          | false
-  unapproved | "Narnia"             | false
+table Fandom | text: Str            | term: Str            | is_supernatural: Bool {
+  broad      | "SPN"                | "Supernatural"       | true
+  narrow     | "Supernatural Anime" | "Supernatural Anime" | true
+  other      | "Discworld"          | "Discworld"          | false
+  unapproved | "Narnia"             | ""                   | false
 }
 
 type Parts = List<(Words, Gap)> where it.size <= 3
@@ -221,29 +226,29 @@ type Remarks = List<Remark> where it.size <= 3
 
 test "a story is held for just the tags that mention a higher rating" (
   given: Given,
-  tagged: Given?,
+  in_tags: Given?,
   is_tagged_first: Bool,
   fandom: Fandom,
   remarks: Remarks,
 ) {
-  var story = Story { id: "1", title: "Title", author: "Ann", rating: given.name_written }
-  story.fandoms.push(fandom.text)
+  var story = tagged([], given.name_written, [fandom.text])
   for remark in remarks {
     edit field = if remark.is_in_fandoms { story.fandoms } else { story.tags }
     field.push(remark.text())
   }
 
   var rating = given
-  if tagged is some(other) {
+  if in_tags is some(other) {
     story.tags.insert(if is_tagged_first { 0 } else { story.tags.size }, other.name_written)
     if other.level > given.level { rating = other }
   }
 
   is_held = remarks.any(remark => remark.level(fandom) > rating.level)
-  expect fate(story.rating, story.tags, story.fandoms, more_names)
-    == if is_held { "held" } else { rating.name_written }
+  extended = archive.with_synonyms(more_names)
+  expect extended.fate(story)
+    == if is_held { "held: unclear_tag" } else { "{rating.name_written}: {fandom.term}" }
 
-  note = notes.write_all([conversion.convert(vocabulary_with(more_names), story, 5)], 5)[0].text
+  note = extended.note_on(story)
   for remark in remarks {
     item = "- \"{remark.text()}\" "
     level = remark.level(fandom)

@@ -1,8 +1,7 @@
 // These tests write a name one way in the vocabulary and another way in a story. However it's
 // written, a reader must get the warning or the rating, or else the story must be held.
 import ./conversion { Conversion }
-import ./stories { Story }
-import ./vocabulary { Vocabulary }
+import ./samples { Archive, tagged }
 
 table Piece | text: Str {
   non       | "Non"
@@ -51,10 +50,7 @@ const terms_csv = """
 
 // Converts a story in a vocabulary that has this name for a term.
 fn convert(name: Str, term: Str, tags: List<Text>, rating: Str = "Mild") -> Conversion {
-  var vocabulary = Vocabulary.from_terms(terms_csv)
-  vocabulary.add_synonyms("tag,term,fandom\n{name},{term},\n")
-  story = Story { id: "1", title: "Title", author: "Ann", rating, tags }
-  conversion.convert(vocabulary, story, 9)
+  Archive { terms_csv }.with_synonyms("{name},{term},\n").convert(tagged(tags, rating, []))
 }
 
 table WarningForm | before: Str       | after: Str {
