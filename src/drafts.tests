@@ -58,10 +58,10 @@ pub data Draft {
 }
 
 // Something that an author wrote, with the names of the terms that it stands for.
-pub data Mention { text: Text, terms: List<Text>, is_rating_field: Bool = false }
+pub data DraftTag { text: Text, terms: List<Text>, is_rating_field: Bool = false }
 
-fn mention(text: Str, meaning: Str) -> Mention {
-  Mention {
+fn draft_tag(text: Str, meaning: Str) -> DraftTag {
+  DraftTag {
     text,
     terms: meaning.split_text("; ").filter(name => name != "").map(name => copy name),
   }
@@ -82,17 +82,17 @@ pub fn Draft.story(self, id: Int) -> Story {
 }
 
 // Returns all that isn't blank, in the order of the story's fields.
-pub fn Draft.mentions(self) -> List<Mention> {
-  var found: List<Mention> = [
-    Mention { ..mention(@rating.text, @rating.meaning), is_rating_field: true },
-    mention("Captain America", "Captain America"),
+pub fn Draft.all_tags(self) -> List<DraftTag> {
+  var found: List<DraftTag> = [
+    DraftTag { ..draft_tag(@rating.text, @rating.meaning), is_rating_field: true },
+    draft_tag("Captain America", "Captain America"),
   ]
 
-  if @is_crossover { found.push(mention("SPN", "Supernatural")) }
-  if @warns_of_death { found.push(mention("deathfic", "Major Character Death")) }
+  if @is_crossover { found.push(draft_tag("SPN", "Supernatural")) }
+  if @warns_of_death { found.push(draft_tag("deathfic", "Major Character Death")) }
   for tag in @tags {
     special = if @is_crossover { tag.in_crossover } else { none }
-    found.push(mention(tag.text, special else tag.meaning))
+    found.push(draft_tag(tag.text, special else tag.meaning))
   }
 
   found.filter(each => not each.text.is_blank())
@@ -118,12 +118,12 @@ pub fn forms_of(name: Str) -> List<Text> {
 
 // Returns the names of the terms that the story's tags stand for, apart from ratings.
 pub fn Draft.terms(self) -> List<Text> {
-  named = @mentions().flat_map(each => each.terms)
+  named = @all_tags().flat_map(each => each.terms)
   Set.of(named.filter(name => listed(name).kind != "rating")).keys()
 }
 
 pub fn Draft.highest_rating(self) -> Text? {
-  named = @mentions().flat_map(each => each.terms)
+  named = @all_tags().flat_map(each => each.terms)
   named.filter(name => listed(name).kind == "rating").max_by(name => listed(name).level)
 }
 

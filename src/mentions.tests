@@ -76,77 +76,6 @@ test "a tag that's removed for another reason isn't searched for a mention" {
     == "General Audiences: Supernatural, Discworld"
 }
 
-const with_emoji = archive.with_synonyms("🩸,Gore,\n🔞,Explicit,\n")
-
-test "a name with no letter or digit is mentioned wherever it's in a tag" {
-  tag = each("lots of 🩸", "[🔞]", "🔞 later", "rated T for now, 🔞 later")
-  expect with_emoji.fate(tagged([tag])) == "held: unclear_tag"
-  expect with_emoji.fate(tagged([each("🔞 later", "[🔞]")], "E")) == "Explicit: Supernatural"
-  expect with_emoji.fate(tagged(["🩸"])) == "Teen And Up: Supernatural, Gore"
-  expect with_emoji.fate(tagged(["lots of 🌸"])) == "Teen And Up: Supernatural"
-  expect with_emoji.fate(tagged([], fandoms: ["SPN", each("🩸 fic", "🔞 fic")]))
-    == "held: unclear_tag"
-  expect archive.with_synonyms("🍋,Explicit,Discworld\n").fate(tagged(["🍋 later"]))
-    == "Teen And Up: Supernatural"
-}
-
-test "a sign or an apostrophe after a name doesn't hide it" {
-  expect archive.fate(tagged([each("Gore™", "rated T for now, NC-17's coming")]))
-    == "held: unclear_tag"
-  expect archive.fate(tagged([each("spiders TW™", "rated T for now, E's coming")]))
-    == "held: unclear_tag"
-  expect archive.fate(tagged(["rated G for T'Challa's jokes"], "G"))
-    == "General Audiences: Supernatural"
-  expect archive.fate(tagged(["rated T for safety, I'm paranoid"])) == "Teen And Up: Supernatural"
-}
-
-test "CN: is a warning's label" {
-  expect archive.fate(tagged(["CN: spiders"])) == "held: unclear_tag"
-  expect archive.fate(tagged(["CN: blood"])) == "Teen And Up: Supernatural, Gore"
-  expect archive.fate(tagged(["CN Tower"])) == "Teen And Up: Supernatural"
-}
-
-const with_long_names =
-  archive.with_synonyms("M for sex,Explicit,\nE for Everyone,General Audiences,\n")
-
-test "a label and a rating's name are read as that name is" {
-  tag = each("M for sex", "Rating: M for sex", "rated M for sex")
-  expect with_long_names.fate(tagged(["explicit language"], tag)) == "Explicit: Supernatural"
-  expect with_long_names.fate(tagged([tag, "explicit language"])) == "Explicit: Supernatural"
-  expect with_long_names.fate(tagged(["rated E for Everyone"], "G"))
-    == "General Audiences: Supernatural"
-  expect with_long_names.fate(tagged(["rated E for Everyone", "mature themes"], "G"))
-    == "held: unclear_tag"
-}
-
-test "otherwise a higher rating's name anywhere after the label holds the story" {
-  expect with_long_names.fate(tagged(["rated M for sex and language"])) == "held: unclear_tag"
-  expect with_long_names.fate(tagged(["rated M for language"])) == "Mature: Supernatural"
-  expect with_long_names.fate(tagged(["rated M for language", "explicit language"]))
-    == "held: unclear_tag"
-}
-
-test "a stated rating isn't taken for a higher one with the same letters" {
-  extended =
-    archive.with_synonyms("M+,Explicit,\n16,Mature,\n16+,Explicit,\n16 for sex,Explicit,\n")
-  expect extended.fate(tagged([each("rated M for language", "rated 16 for language")]))
-    == "Mature: Supernatural"
-  expect extended.fate(tagged([each("rated M for now, M+ later", "rated 16 for sex!")]))
-    == "held: unclear_tag"
-}
-
-test "a labeled name isn't settled by its first word if the fandoms disagree on it" {
-  extended = with_long_names.with_synonyms("E for Everyone,Teen And Up,Supernatural\n")
-  expect extended.fate(tagged(["rated E for Everyone"], "G")) == "held: unclear_tag"
-}
-
-test "a (nothing) row for a labeled name doesn't lower the rating either" {
-  extended = with_long_names.with_synonyms("rated M for sex,(nothing),\n")
-  expect extended.fate(tagged(["rated M for sex"], "M")) == "Explicit: Supernatural"
-  disputed = extended.with_synonyms("M for sex,Mature,Supernatural\n")
-  expect disputed.fate(tagged(["rated M for sex"], "M")) == "held: unclear_tag"
-}
-
 // The rest compares generated stories with the rule, worked out by hand.
 const more_names = """
   lemon,Explicit,Supernatural

@@ -1,6 +1,6 @@
 // Reads a note as its author would, and checks what it says of each story.
 import printf
-import ./drafts { Draft, Mention, forms_of, listed }
+import ./drafts { Draft, DraftTag, forms_of, listed }
 import ./imports { Imported }
 
 // What a note says of one story. `sections` has the items under each title, such as "Changed:".
@@ -30,17 +30,17 @@ pub fn parse(note: Str) -> List<Part> {
 
 fn Part.items(self, title: Str) -> List<Text> { @sections.get(title) else [] }
 
-pub fn subject(mention: Mention) -> Text {
-  if mention.is_rating_field { "The rating \"{mention.text}\"" } else { "\"{mention.text}\"" }
+pub fn subject(tag: DraftTag) -> Text {
+  if tag.is_rating_field { "The rating \"{tag.text}\"" } else { "\"{tag.text}\"" }
 }
 
 // Returns what a note has to say if one of a tag's terms ends up as `final`.
-fn change(mention: Mention, term: Str, final: Str) -> Text? {
+fn change(tag: DraftTag, term: Str, final: Str) -> Text? {
   is_rating = listed(term).kind == "rating"
-  is_moved = is_rating and not mention.is_rating_field
-  if final == mention.text and not is_moved { return none }
+  is_moved = is_rating and not tag.is_rating_field
+  if final == tag.text and not is_moved { return none }
 
-  line = "{subject(mention)} → {if is_moved { "the rating " } else { "" }}{final}"
+  line = "{subject(tag)} → {if is_moved { "the rating " } else { "" }}{final}"
   if final == term { return line }
   if is_rating {
     return "{line} (raised from {term}, since the highest rating counts)"
@@ -52,7 +52,7 @@ fn change(mention: Mention, term: Str, final: Str) -> Text? {
 // Expects an item for each tag that stands for no term and doesn't hold the story, and no others.
 fn check_removals(items: [Text], draft: Draft) {
   removed =
-    draft.mentions().filter(each => each.terms.is_empty() and draft.question(each.text) is none)
+    draft.all_tags().filter(each => each.terms.is_empty() and draft.question(each.text) is none)
   subjects = Set.of(removed.map(each => subject(each))).keys()
   expect items.size == subjects.size
   for at, item in items { expect item.starts_with(subjects[at] + " ") }
@@ -64,7 +64,7 @@ fn heading(draft: Draft, id: Int) -> Text {
 
 pub fn Part.check_exported(self, draft: Draft, id: Int, entry: Imported) {
   expect @heading == "{heading(draft, id)} was exported."
-  changes = draft.mentions().flat_map(each => {
+  changes = draft.all_tags().flat_map(each => {
     each.terms.filter_map(term => change(each, term, entry.form_of(term)))
   })
 
@@ -103,11 +103,11 @@ pub fn Part.check_held(self, draft: Draft, id: Int, limit: Int) {
   // There's no entry to compare with, so a term may end up as any of its forms.
   items = @items("Would be changed:")
   var allowed = Set<Text>()
-  for mention in draft.mentions() {
-    for term in mention.terms {
+  for tag in draft.all_tags() {
+    for term in tag.terms {
       is_rating = listed(term).kind == "rating"
       finals = if is_rating { [draft.highest_rating() else term] } else { forms_of(term) }
-      lines = finals.map(final => change(mention, term, final))
+      lines = finals.map(final => change(tag, term, final))
       expect lines.any(line => if line is some(text) { items.has(text) } else { true })
       allowed.extend(lines.filter_map(line => line))
     }

@@ -1,6 +1,6 @@
 // Tests the synonyms whose term is `(nothing)`.
 import ./conversion { Conversion, Limit }
-import ./drafts { Draft, Mention, listed }
+import ./drafts { Draft, DraftTag, listed }
 import ./note_parts
 import ./notes
 import ./samples { example, tagged }
@@ -172,7 +172,7 @@ table Scope  | fandom: Str                 | alone: Bool | in_crossover: Bool {
 data Row { tag: u8, scope: Scope }
 
 fn Row.tag_in(self, draft: Draft) -> Text {
-  tags = draft.mentions()
+  tags = draft.all_tags()
   tags[@tag % tags.size].text
 }
 
@@ -187,21 +187,21 @@ fn as_synonyms(rows: [Row], draft: Draft) -> Text {
 fn whole_note(done: Conversion, limit: Limit) -> Text { notes.write_all([done], limit)[0].text }
 
 // Returns the level of the highest rating that these tags stand for, or 0 if there's none.
-fn level_of(tags: [Mention]) -> Int {
+fn level_of(tags: [DraftTag]) -> Int {
   tags.flat_map(tag => tag.terms).map(term => listed(term).level).max() else 0
 }
 
-fn adds_warning(tag: Mention, others: [Mention]) -> Bool {
+fn adds_warning(tag: DraftTag, others: [DraftTag]) -> Bool {
   tag.terms.any(term => {
     listed(term).kind == "warning" and not others.any(other => other.terms.has(term))
   })
 }
 
 // A model of which tags the rows remove, which uses none of the program's code.
-fn removed_by(rows: [Row], draft: Draft) -> List<Mention> {
+fn removed_by(rows: [Row], draft: Draft) -> List<DraftTag> {
   named = rows.filter(row => row.applies_to(draft)).map(row => row.tag_in(draft))
-  with_row = draft.mentions().filter(tag => named.has(tag.text))
-  others = draft.mentions().filter(tag => not named.has(tag.text))
+  with_row = draft.all_tags().filter(tag => named.has(tag.text))
+  others = draft.all_tags().filter(tag => not named.has(tag.text))
   if level_of(others) == 0 and not with_row.any(tag => adds_warning(tag, others)) {
     return with_row
   }
@@ -212,7 +212,7 @@ fn removed_by(rows: [Row], draft: Draft) -> List<Mention> {
 test "rows remove what the model says, and the note tells of each" (draft: Draft, rows: List<Row>) {
   done = archive.with_synonyms(as_synonyms(rows, draft)).with_limit(99).convert(draft.story(1))
   removed = removed_by(rows, draft)
-  left = draft.mentions().filter(tag => not removed.has(tag))
+  left = draft.all_tags().filter(tag => not removed.has(tag))
   names = done.tags.map(tag => copy tag.name)
   terms = Set.of(left.flat_map(tag => tag.terms)).keys()
   expect names == terms.filter(term => listed(term).kind != "rating")
@@ -238,7 +238,7 @@ test "rows for other tags or other fandoms change neither a story nor its note" 
   rows: List<Row>,
   limit: SmallLimit,
 ) {
-  written = draft.mentions().map(tag => copy tag.text)
+  written = draft.all_tags().map(tag => copy tag.text)
   synonyms = as_synonyms(rows.filter(row => not row.applies_to(draft)), draft)
     + as_synonyms(rows.filter(row => not written.has(row.tag_in(other))), other)
     + rows_for(["blood", "spiders", "M", "NC-17", "Steve", "Supernatural", "Fluff"])

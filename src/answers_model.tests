@@ -39,7 +39,7 @@ data Reply { verb: Verb, tag: u8, term: u8, is_own_term: Bool }
 data Row { verb: Verb, tag: Text, term: Text }
 
 fn Reply.row(self, draft: Draft) -> Row {
-  tags = draft.mentions()
+  tags = draft.all_tags()
   terms = if @is_own_term { tags.flat_map(tag => tag.terms) } else { other_terms }
   Row {
     verb: @verb,
@@ -62,7 +62,7 @@ fn Model.is_answered(self, tag: Str) -> Bool { @rows.any(row => row.tag == tag) 
 
 // Returns the story's terms after `means`, `drop` and `add`.
 fn Model.all_terms(self) -> List<Text> {
-  @draft.mentions().flat_map(tag => {
+  @draft.all_tags().flat_map(tag => {
     if @is_answered(tag.text) { @named(:means, tag.text) } else { tag.terms }
   }) + @named(:add)
 }
@@ -81,7 +81,7 @@ fn Model.is_mistake(self, row: Row) -> Bool {
   match row.verb {
     :means | :drop => {
       meanings = @named(:means, row.tag)
-      had = @draft.mentions().filter(tag => tag.text == row.tag).flat_map(tag => tag.terms)
+      had = @draft.all_tags().filter(tag => tag.text == row.tag).flat_map(tag => tag.terms)
       (not meanings.is_empty() and not @named(:drop, row.tag).is_empty())
         or had.any(term => protects(term) and not meanings.has(term))
         or (row.verb is :means and listed(row.term).kind == "romance" and friendships.has(row.tag))
@@ -134,7 +134,7 @@ fn Model.check_note(self, note: Str, limit: Int) {
       :means => told.any(line => line.contains("\"{row.tag}\"") and line.contains(row.term))
       :drop => told.any(line => line.contains("\"{row.tag}\" was dropped"))
       :add => told.any(line => line.contains(row.term))
-        or @draft.mentions().any(tag => tag.terms.has(row.term))
+        or @draft.all_tags().any(tag => tag.terms.has(row.term))
       :give_up => @all_terms().filter(term => forms_of(term).has(row.term)).all(term => {
         told.any(line => line.contains(term) and line.contains("given up"))
       })
