@@ -1,4 +1,4 @@
-import ./samples { example, tagged }
+import ./samples { Archive, example, tagged }
 
 test "approved tags are kept once each, in the author's order, and others are removed" {
   story = tagged(["slow-burn", "i wrote this at 3am", "ANGST", " ", "Slow Burn"], fandoms: [])
@@ -64,6 +64,16 @@ test "friendships are never merged with romances" {
   expect example.with_limit(3).fate(tagged(tags, fandoms: ["MCU"]))
     == "Teen And Up: Marvel Cinematic Universe, Friendship, Romance"
   expect example.with_limit(2).fate(tagged(tags, fandoms: ["MCU"])) == "held: too_many_tags"
+}
+
+test "two themes or two friendships can share a place, but not two warnings or one of each kind" {
+  terms_csv = "{example.terms_csv}Castiel & Dean Winchester,friendship,Friendship,\n"
+  archive = Archive { ..example, terms_csv, limit: 2 }
+  expect archive.fate(tagged(["Baking", "Cuddling"])) == "Teen And Up: Supernatural, Fluff"
+  expect archive.fate(tagged(["Gore", "Torture"])) == "held: too_many_tags"
+  expect archive.fate(tagged(["Sam & Dean", "Cas + Dean"]))
+    == "Teen And Up: Supernatural, Friendship"
+  expect archive.fate(tagged(["Sam & Dean", "Cas/Dean"])) == "held: too_many_tags"
 }
 
 test "a tag is the same with any kind of hyphen" {

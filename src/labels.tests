@@ -2,9 +2,16 @@
 import ./samples { example, tagged }
 
 test "CN: is a warning's label" {
-  expect example.fate(tagged(["CN: spiders"])) == "held: unclear_tag"
+  expect example.fate(tagged([each("CN: spiders", "ch. 2 CN: spiders")])) == "held: unclear_tag"
   expect example.fate(tagged(["CN: blood"])) == "Teen And Up: Supernatural, Gore"
   expect example.fate(tagged(["CN Tower"])) == "Teen And Up: Supernatural"
+}
+
+test "a labeled rating's name gives its warning too, and that takes a place" {
+  tight = example.with_limit(1)
+  expect tight.fate(tagged(["rated smut", "explicit language"], fandoms: []))
+    == "Explicit: Sexual Content"
+  expect tight.fate(tagged(["rated smut", "Fluff"], fandoms: [])) == "held: too_many_tags"
 }
 
 const with_long_names =

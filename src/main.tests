@@ -7,7 +7,7 @@ import server/scenarios {
 import ./drafts { Draft }
 import ./imports { Imported }
 import ./note_parts
-import ./samples { example }
+import ./samples { example, tagged }
 import ./stories { Story }
 
 const command = "stories.json --terms terms.csv --synonyms synonyms.csv --limit 2 --out out"
@@ -65,6 +65,29 @@ test "a mistake in the input is named, and nothing is written" with scenarios {
     write_file("terms.csv", "term,kind,broader,level\nA,theme,B,\n")
     expect run_command(command) == refused(2, `terms.csv: line 2: "B" isn't an approved term`)
     expect read_file("out/import.json") is none
+  })
+}
+
+test "a misspelled field or a circle of broader terms is refused" with scenarios {
+  (file, contents) = each(
+    ("stories.json", `[{"id": "1", "title": "T", "author": "Ann", "warning": ["Gore"]}]`),
+    ("terms.csv", "term,kind,broader,level\nAngst,theme,Grief,\nGrief,theme,Angst,\n"),
+  )
+
+  with_tool(() => {
+    write_file(file, contents)
+    ended = run_command(command)
+    expect ended.exit_code == 2 and ended.stderr.starts_with("story-tags: {file}: ")
+    expect ended.stdout == "" and read_file("out/import.json") is none
+  })
+}
+
+test "an empty synonyms file needs no header" with scenarios {
+  with_tool(() => {
+    write_file("synonyms.csv", "")
+    write_file("stories.json", json.encode([tagged(["fluff"], "Mature", [])]))
+    expect run_command(command.replace("2", "1"))
+      == CommandResult { stdout: "1 exported, 0 held\n" }
   })
 }
 

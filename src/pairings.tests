@@ -16,8 +16,10 @@ const terms_csv = """
   Sam Winchester,character,,
   Dean Winchester,character,,
   Castiel,character,,
-  Dean Winchester/Sam Winchester,romance,,
-  Castiel/Dean Winchester,romance,,
+  Sam Vimes,character,,
+  Romance,romance,,
+  Dean Winchester/Sam Winchester,romance,Romance,
+  Castiel/Dean Winchester,romance,Romance,
   Dean Winchester & Sam Winchester,friendship,,
   Fluff,theme,,
   """
@@ -83,6 +85,31 @@ test "a pairing gives its approved name's rating, but not another name's" {
     == "held: unclear_tag"
   expect archive.with_synonyms(rows).fate(tagged(["Destiel smut", "explicit language"]))
     == "Explicit: Supernatural, Castiel/Dean Winchester"
+}
+
+test "a pairing's rows reach only a tag that's read as that relationship" {
+  extended = archive.with_synonyms("{incest}Sam,Sam Vimes,Discworld\n").with_limit(3)
+  expect extended.fate(tagged([each("implied Sam/Dean", "Sam/Dean/Cas"), "Castiel", "Fluff"]))
+    == "Teen And Up: Supernatural, Castiel, Fluff"
+
+  crossover: List<Text> = ["SPN", "Discworld"]
+  expect extended.fate(tagged(["Sam/Dean", "Fluff"], fandoms: crossover))
+    == "Teen And Up: Supernatural, Discworld, Fluff"
+
+  // These are read as the romance, so its warning takes a fourth place.
+  expect extended.fate(tagged(["Sam Winchester/Dean Winchester"], fandoms: crossover))
+    == "held: too_many_tags"
+  story = tagged(["Sam/Dean"], fandoms: crossover)
+  expect extended.fate(story, ["means,Sam/Dean,{lovers}"]) == "held: too_many_tags"
+  expect extended.with_synonyms("Sam/Dean,{lovers},\n").fate(story) == "held: too_many_tags"
+}
+
+test "a broader relationship's rows don't reach a narrower one, even if that's replaced by it" {
+  extended = archive.with_synonyms("Romance,Mature,\n").with_limit(2)
+  expect extended.fate(tagged(["Romance", "mature themes"])) == "Mature: Supernatural, Romance"
+  expect extended.fate(tagged(["Dean/Cas", "mature themes"])) == "held: unclear_tag"
+  expect extended.fate(tagged(["Dean/Cas", "Sam/Dean", "mature themes"])) == "held: unclear_tag"
+  expect extended.fate(tagged(["Dean/Cas", "Sam/Dean"])) == "Teen And Up: Supernatural, Romance"
 }
 
 test "a pairing that's meant or added gives its warning, which stays if it's given up" {
