@@ -20,13 +20,13 @@ const archive = Archive { terms_csv, limit: 2 }.with_synonyms("T,Teen,\nExplíci
 
 test "capitals or accents don't hide a warning" {
   expect archive.fate(tagged([each("CİNSEL SALDIRI", "ΒΙΑ", "violacion", "mencion de violacion")]))
-    == "held: unclear_tag"
+    == "held: tag_in_question"
   expect archive.fate(tagged(["violación"])) == "Teen: Violación"
   expect archive.fate(tagged(["βία"])) == "Teen: Βία"
 }
 
 test "accents don't hide a higher rating, and a tag that has no such sign is still removed" {
-  expect archive.fate(tagged([each("explicito luego", "explicito")])) == "held: unclear_tag"
+  expect archive.fate(tagged([each("explicito luego", "explicito")])) == "held: tag_in_question"
   expect archive.fate(tagged([each("explicito luego", "explicito")], "Explicit")) == "Explicit: "
   expect archive.fate(tagged(["cafe"])) == "Teen: "
 }
@@ -74,9 +74,9 @@ test "a name is noticed in any case and with any accents, as a whole word" (lett
   written = letters.map(each => each.letter.text(each.written)).join("")
   for (term, alone) in [("Gore", "Teen: Gore"), ("Explicit", "Explicit: ")] {
     extended = archive.with_synonyms("{listed},{term},\n")
-    expect ["held: unclear_tag", alone].has(extended.fate(tagged([written])))
+    expect ["held: tag_in_question", alone].has(extended.fate(tagged([written])))
     for tag in ["much {written} later", "[{written}]", "rated Teen for {written}"] {
-      expect extended.fate(tagged([tag])) == "held: unclear_tag"
+      expect extended.fate(tagged([tag])) == "held: tag_in_question"
     }
 
     expect extended.fate(tagged(["x{written} later"])) == "Teen: "

@@ -42,10 +42,10 @@ pub spec fn Answers.agree_with(
   reading: Reading,
 ) -> Bool {
   answer = @about_tags.get(spelling.key(reading.written)) else return reading.answer is none
-  reading.answer is some(terms) and vocabulary.completes(answer.meanings.keys(), setting, terms)
+  reading.answer is some(terms) and vocabulary.adds_attached(answer.meanings.keys(), setting, terms)
 }
 
-pub spec fn Answers.give_up(self, hierarchy: Hierarchy, term: Term) -> Bool {
+pub spec fn Answers.is_given_up(self, hierarchy: Hierarchy, term: Term) -> Bool {
   any broad, _ in @given_up { hierarchy.is_within(term, broad) }
 }
 
@@ -179,7 +179,7 @@ fn Answers.applied_to(self, vocabulary: Vocabulary, setting: Setting, reading: R
 pub fn Answers.given_up_among(self, hierarchy: Hierarchy, all_terms: [Term]) -> Set<Term> {
   claim if @given_up.is_empty() { succeeds }
   claim if succeeds {
-    every term in all_terms { result.has(term) == @give_up(hierarchy, term) }
+    every term in all_terms { result.has(term) == @is_given_up(hierarchy, term) }
   }
 
   claim if succeeds {

@@ -40,7 +40,7 @@ test "a dropped tag no longer holds the story, but another still does" {
     == "Teen And Up: Supernatural"
   expect example.with_limit(3)
       .fate(tagged(["tw: spiders", "no character death"]), ["drop,tw: spiders,"])
-    == "held: unclear_tag"
+    == "held: tag_in_question"
   expect example.fate(Story { ..untagged, warnings: ["-"] }, ["drop,-,", "drop, - , "])
     == "Mature: Supernatural"
 }
@@ -160,13 +160,13 @@ test "an added rating counts if it's the highest, and a mention is compared with
   later: List<Text> = ["NC-17 in later chapters"]
   expect example.with_limit(2).fate(tagged(later), ["add,,Explicit"]) == "Explicit: Supernatural"
   expect example.with_limit(2).fate(tagged(later, each("T", "")), ["add,,Mature"])
-    == "held: unclear_tag"
+    == "held: tag_in_question"
   expect example.with_limit(2).fate(tagged(later, "E"), ["add,,General Audiences"])
     == "Explicit: Supernatural"
 }
 
 test "an added rating doesn't settle an unclear one" {
-  expect example.with_limit(2).fate(tagged([], "R"), ["add,,Mature"]) == "held: unclear_tag"
+  expect example.with_limit(2).fate(tagged([], "R"), ["add,,Mature"]) == "held: tag_in_question"
   expect example.with_limit(2).fate(tagged([], "R"), ["add,,Mature", "drop,R,"])
     == "Mature: Supernatural"
 }

@@ -50,7 +50,7 @@ fn Reply.row(self, draft: Draft) -> Row {
 
 data Model { draft: Draft, rows: List<Row> }
 
-fn protects(term: Str) -> Bool {
+fn is_warning_or_rating(term: Str) -> Bool {
   listed(term).kind == "warning" or listed(term).kind == "rating"
 }
 
@@ -83,11 +83,12 @@ fn Model.is_mistake(self, row: Row) -> Bool {
       meanings = @named(:means, row.tag)
       had = @draft.all_tags().filter(tag => tag.text == row.tag).flat_map(tag => tag.terms)
       (not meanings.is_empty() and not @named(:drop, row.tag).is_empty())
-        or had.any(term => protects(term) and not meanings.has(term))
+        or had.any(term => is_warning_or_rating(term) and not meanings.has(term))
         or (row.verb is :means and listed(row.term).kind == "romance" and friendships.has(row.tag))
     }
     :add => false
-    :give_up => protects(row.term) or not @all_terms().any(term => forms_of(term).has(row.term))
+    :give_up =>
+      is_warning_or_rating(row.term) or not @all_terms().any(term => forms_of(term).has(row.term))
     :keep => not @tags().has(row.term) and @rating() != row.term
   }
 }
@@ -122,7 +123,7 @@ fn Model.check_export(self, done: Conversion, limit: Int) {
   expect @named(:keep).all(term => names.has(term) or term == rating.name)
 
   // Whatever the answers, the story has the warnings and the rating that it had without them.
-  expect @draft.terms().all(term => not protects(term) or names.has(term))
+  expect @draft.terms().all(term => not is_warning_or_rating(term) or names.has(term))
   if @draft.highest_rating() is some(had) { expect listed(had).level <= rating.level }
 }
 

@@ -25,7 +25,8 @@ pub data Conversion {
 
 pub type Outcome = exported(rating: Term) | held(List<Obstacle>)
 
-pub type Obstacle = unclear_tag | no_rating | too_many_tags
+// A tag is in question if it's unclear, or if it mentions a higher rating than the story's.
+pub type Obstacle = tag_in_question | no_rating | too_many_tags
 
 // Whether one of the story's tags stands for a term, after any answer or row about it, or it was
 // added.
@@ -39,7 +40,7 @@ spec fn Conversion.is_tagged_with(self, term: Term) -> Bool {
 }
 
 // Whether these tags and this rating give readers what a term does, if it's a warning or a rating.
-spec fn protects(tags: [Term], rating: Term, term: Term) -> Bool {
+spec fn is_shown_to_readers(tags: [Term], rating: Term, term: Term) -> Bool {
   (term.kind is not :warning or tags.has(term))
     and (term.kind is not :rating or term.level <= rating.level)
 }
@@ -50,7 +51,7 @@ spec fn Conversion.is_rated_at_least(self, rating: Term) -> Bool {
   }
 }
 
-// Whether a tag, as it's written, leaves no doubt about a warning or a rating.
+// Whether a tag, as it's written, raises no question about a warning or a rating.
 spec fn is_clear(reading: Reading) -> Bool {
   match reading.meaning {
     :unclear_warning | :unclear_rating => false
@@ -59,7 +60,8 @@ spec fn is_clear(reading: Reading) -> Bool {
   }
 }
 
-spec fn is_settled(reading: Reading) -> Bool {
+// Whether a tag is clear, or else an answer or a `(nothing)` row has said what to do with it.
+spec fn leaves_no_doubt(reading: Reading) -> Bool {
   is_clear(reading) or reading.answer is not none or reading.is_unused
 }
 
@@ -158,7 +160,12 @@ pub fn convert(
   claim if succeeds {
     (every reading in result.readings {
       answers.agree_with(vocabulary, setting_of(vocabulary, story), reading)
-    }) and vocabulary.completes(answers.added.keys(), setting_of(vocabulary, story), result.added)
+    })
+      and vocabulary.adds_attached(
+        answers.added.keys(),
+        setting_of(vocabulary, story),
+        result.added,
+      )
   }
 
   // Tags are removed as unused just as the `(nothing)` rows say.
@@ -176,15 +183,15 @@ pub fn convert(
   claim if succeeds and result.outcome is :exported(rating) {
     result.tags.size <= limit
       and (every term: Term {
-        if result.asks_for(term) { protects(result.tags, rating, term) }
+        if result.asks_for(term) { is_shown_to_readers(result.tags, rating, term) }
       })
-      and every reading in result.readings { is_settled(reading) }
+      and every reading in result.readings { leaves_no_doubt(reading) }
   }
 
   // No answer or row takes away a warning or lowers a rating that the story has without them.
   claim if succeeds and result.outcome is :exported(rating) {
     every reading in result.readings {
-      every term in reading.own_terms() { protects(result.tags, rating, term) }
+      every term in reading.own_terms() { is_shown_to_readers(result.tags, rating, term) }
     }
   }
 
@@ -197,7 +204,7 @@ pub fn convert(
         or (reading.answer is not none and not is_clear(reading))
         or every term: Term {
           if vocabulary.lists(spelling.key(reading.written), setting_of(vocabulary, story), term) {
-            protects(result.tags, rating, term)
+            is_shown_to_readers(result.tags, rating, term)
           }
         }
     }
@@ -224,7 +231,7 @@ pub fn convert(
       every term: Term {
         if result.is_tagged_with(relationship)
             and vocabulary.attaches(relationship, setting_of(vocabulary, story), term) {
-          protects(result.tags, rating, term)
+          is_shown_to_readers(result.tags, rating, term)
         }
       }
     }
@@ -247,7 +254,7 @@ pub fn convert(
     every tag in result.tags {
       vocabulary.approves(tag) and tag.kind is not :rating and any term: Term {
         result.asks_for(term)
-          and not answers.give_up(vocabulary.hierarchy, term)
+          and not answers.is_given_up(vocabulary.hierarchy, term)
           and can_become(vocabulary, term, tag)
       }
     }
@@ -275,7 +282,7 @@ pub fn convert(
   // Every term that isn't given up is still there, or one of its broader terms is in its place.
   claim if succeeds {
     every term: Term {
-      if result.asks_for(term) and not answers.give_up(vocabulary.hierarchy, term) {
+      if result.asks_for(term) and not answers.is_given_up(vocabulary.hierarchy, term) {
         term.kind is :rating
           or (result.tags.has(result.final_form(term))
             and can_become(vocabulary, term, result.final_form(term)))
@@ -291,7 +298,7 @@ pub fn convert(
   // A story isn't held without a reason.
   claim if succeeds and result.outcome is :held(_) {
     result.tags.size > limit
-      or (any reading in result.readings { not is_settled(reading) })
+      or (any reading in result.readings { not leaves_no_doubt(reading) })
       or (result.highest_rating is some(rating)
         and result.is_rated_at_least(rating)
         and any reading in result.readings { hides_rating(vocabulary, story, reading, rating) })
@@ -309,7 +316,10 @@ pub fn convert(
   tags = broadening.apply_to_all(narrow_tags)
 
   var obstacles = List<Obstacle>()
-  if readings.any(reading => reading.holds_story(highest_rating)) { obstacles.push(:unclear_tag) }
+  if readings.any(reading => reading.holds_story(highest_rating)) {
+    obstacles.push(:tag_in_question)
+  }
+
   if highest_rating is none { obstacles.push(:no_rating) }
   if tags.size > limit { obstacles.push(:too_many_tags) }
 
@@ -320,15 +330,16 @@ pub fn convert(
   }
 
   if outcome is :exported(rating) {
-    prove every term in all_terms { protects(tags, rating, term) }
+    prove every term in all_terms { is_shown_to_readers(tags, rating, term) }
     prove every term: Term { is_left(readings, added, term) == all_terms.has(term) }
     prove is_left(readings, added, rating)
     prove every reading in readings {
-      not reading.is_unused or every term in reading.at_stake { protects(tags, rating, term) }
+      not reading.is_unused
+        or every term in reading.at_stake { is_shown_to_readers(tags, rating, term) }
     }
 
     prove every reading in readings {
-      every term in reading.own_terms() { protects(tags, rating, term) }
+      every term in reading.own_terms() { is_shown_to_readers(tags, rating, term) }
     }
 
     prove fidelity.has_attached(vocabulary, setting_of(vocabulary, story), all_terms)
@@ -360,7 +371,7 @@ pub fn convert_all(
 // Returns the terms that a story's answers add, and the warnings and ratings that those come with.
 fn added_terms(vocabulary: Vocabulary, story: Story, answers: Answers) -> List<Term> {
   proved require answers.are_approved(vocabulary)
-  claim vocabulary.completes(answers.added.keys(), setting_of(vocabulary, story), result)
+  claim vocabulary.adds_attached(answers.added.keys(), setting_of(vocabulary, story), result)
   claim every term in result { vocabulary.approves(term) }
   claim fidelity.has_attached(vocabulary, setting_of(vocabulary, story), result)
 
@@ -428,7 +439,7 @@ fn final_readings(
     fidelity.has_attached(vocabulary, setting_of(vocabulary, story), reading.terms())
       and fidelity.has_attached(vocabulary, setting_of(vocabulary, story), reading.own_terms())
   } by {
-    terms_are_complete(vocabulary, story, answers, reading)
+    terms_have_attached(vocabulary, story, answers, reading)
   }
 
   prove every at, reading in final {
@@ -504,7 +515,7 @@ proof fn terms_are_exportable(
   }
 }
 
-proof fn terms_are_complete(
+proof fn terms_have_attached(
   vocabulary: Vocabulary,
   story: Story,
   answers: Answers,

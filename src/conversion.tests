@@ -21,12 +21,12 @@ test "a tag can raise the rating, but not lower it" {
 test "a story is held if its rating is missing or isn't an approved one" {
   expect example.fate(tagged([], "", [])) == "held: no_rating"
   expect example.fate(tagged(["General Audiences"], each("XXX", "Angst"), []))
-    == "held: unclear_tag"
+    == "held: tag_in_question"
 }
 
 test "a story is held if one of its warnings isn't an approved warning" {
   expect example.fate(tagged([], fandoms: [], warnings: ["Gore", each("spiders", "Angst", "-")]))
-    == "held: unclear_tag"
+    == "held: tag_in_question"
 }
 
 test "the narrowest cluster is replaced first, and only as far as the limit needs" {
@@ -84,18 +84,18 @@ test "a tag is the same with any kind of hyphen" {
 
 test "a warning that's written without its spaces isn't removed" {
   tag = each("#SexualContent", "#TWblood", "#TriggerWarningSpiders", "T/W: spiders")
-  expect example.fate(tagged([tag], fandoms: [])) == "held: unclear_tag"
+  expect example.fate(tagged([tag], fandoms: [])) == "held: tag_in_question"
 }
 
 test "a rating that's written another way isn't removed" {
   tag = each("Rating - Explicit", "E-rated", "(rated E)", "#RatedE", "[Explicit]", "NC17")
-  expect example.fate(tagged([tag], fandoms: [])) == "held: unclear_tag"
+  expect example.fate(tagged([tag], fandoms: [])) == "held: tag_in_question"
 }
 
 test "a rating that goes up in later chapters isn't taken for the milder one" {
   written = "Rated T for now, E for chapter 5"
-  expect example.fate(tagged([written], fandoms: [])) == "held: unclear_tag"
-  expect example.fate(tagged([], written, [])) == "held: unclear_tag, no_rating"
+  expect example.fate(tagged([written], fandoms: [])) == "held: tag_in_question"
+  expect example.fate(tagged([], written, [])) == "held: tag_in_question, no_rating"
 }
 
 test "a fandom that isn't approved doesn't become some other tag" {

@@ -6,7 +6,7 @@ import ./terms { Kind, Term }
 import ./vocabulary { Vocabulary }
 
 // Whether a meaning has a warning or a rating, or else holds the story.
-spec fn protects(meaning: Meaning, term: Term) -> Bool {
+spec fn keeps_or_holds(meaning: Meaning, term: Term) -> Bool {
   match meaning {
     :approved(terms) | :ambiguous(terms) => terms.has(term)
     :unclear_warning | :unclear_rating => true
@@ -23,7 +23,7 @@ pub spec fn loses_nothing(
 ) -> Bool {
   every term: Term {
     if term.kind is :warning | :rating and vocabulary.lists(name, setting, term) {
-      protects(meaning, term)
+      keeps_or_holds(meaning, term)
     }
   }
 }
@@ -48,7 +48,7 @@ pub spec fn keeps_labeled_rating(
   meaning: Meaning,
 ) -> Bool {
   every rating: Term {
-    if labels_rating(vocabulary, setting, key, rating) { protects(meaning, rating) }
+    if labels_rating(vocabulary, setting, key, rating) { keeps_or_holds(meaning, rating) }
   }
 }
 
@@ -133,7 +133,11 @@ pub spec fn has_attached(vocabulary: Vocabulary, setting: Setting, terms: [Term]
   }
 }
 
-pub spec fn is_complete(vocabulary: Vocabulary, setting: Setting, meaning: Meaning) -> Bool {
+pub spec fn meaning_has_attached(
+  vocabulary: Vocabulary,
+  setting: Setting,
+  meaning: Meaning,
+) -> Bool {
   :approved(terms) = meaning else return true
   has_attached(vocabulary, setting, terms)
 }
@@ -222,7 +226,7 @@ pub spec fn mentions(vocabulary: Vocabulary, setting: Setting, tag: Str, rating:
   vocabulary.has_sign_in(tag, setting, rating) or any letters: Text {
     vocabulary.spells(letters, setting, rating)
       and letters.char_count() > 1
-      and spelling.has_phrase(spelling.plain_key(tag), letters)
+      and spelling.has_phrase(spelling.unaccented_key(tag), letters)
   }
 }
 
@@ -260,7 +264,7 @@ pub spec fn is_faithful(
 ) -> Bool {
   opaque
   is_grounded(vocabulary, setting, key, meaning)
-    and is_complete(vocabulary, setting, meaning)
+    and meaning_has_attached(vocabulary, setting, meaning)
     and (is_fandom(vocabulary, field, key) or loses_nothing(vocabulary, setting, key, meaning))
     and (is_given_as_warning(field, key) or keeps_labeled_rating(vocabulary, setting, key, meaning))
     and (field is not :tags

@@ -2,7 +2,7 @@
 import ./samples { example, tagged }
 
 test "CN: is a warning's label" {
-  expect example.fate(tagged([each("CN: spiders", "ch. 2 CN: spiders")])) == "held: unclear_tag"
+  expect example.fate(tagged([each("CN: spiders", "ch. 2 CN: spiders")])) == "held: tag_in_question"
   expect example.fate(tagged(["CN: blood"])) == "Teen And Up: Supernatural, Gore"
   expect example.fate(tagged(["CN Tower"])) == "Teen And Up: Supernatural"
 }
@@ -24,14 +24,14 @@ test "a label and a rating's name are read as that name is" {
   expect with_long_names.fate(tagged(["rated E for Everyone"], "G"))
     == "General Audiences: Supernatural"
   expect with_long_names.fate(tagged(["rated E for Everyone", "mature themes"], "G"))
-    == "held: unclear_tag"
+    == "held: tag_in_question"
 }
 
 test "otherwise a higher rating's name anywhere after the label holds the story" {
-  expect with_long_names.fate(tagged(["rated M for sex and language"])) == "held: unclear_tag"
+  expect with_long_names.fate(tagged(["rated M for sex and language"])) == "held: tag_in_question"
   expect with_long_names.fate(tagged(["rated M for language"])) == "Mature: Supernatural"
   expect with_long_names.fate(tagged(["rated M for language", "explicit language"]))
-    == "held: unclear_tag"
+    == "held: tag_in_question"
 }
 
 test "a stated rating isn't taken for a higher one with the same letters" {
@@ -40,17 +40,17 @@ test "a stated rating isn't taken for a higher one with the same letters" {
   expect extended.fate(tagged([each("rated M for language", "rated 16 for language")]))
     == "Mature: Supernatural"
   expect extended.fate(tagged([each("rated M for now, M+ later", "rated 16 for sex!")]))
-    == "held: unclear_tag"
+    == "held: tag_in_question"
 }
 
 test "a labeled name isn't settled by its first word if the fandoms disagree on it" {
   extended = with_long_names.with_synonyms("E for Everyone,Teen And Up,Supernatural\n")
-  expect extended.fate(tagged(["rated E for Everyone"], "G")) == "held: unclear_tag"
+  expect extended.fate(tagged(["rated E for Everyone"], "G")) == "held: tag_in_question"
 }
 
 test "a (nothing) row for a labeled name doesn't lower the rating either" {
   extended = with_long_names.with_synonyms("rated M for sex,(nothing),\n")
   expect extended.fate(tagged(["rated M for sex"], "M")) == "Explicit: Supernatural"
   disputed = extended.with_synonyms("M for sex,Mature,Supernatural\n")
-  expect disputed.fate(tagged(["rated M for sex"], "M")) == "held: unclear_tag"
+  expect disputed.fate(tagged(["rated M for sex"], "M")) == "held: tag_in_question"
 }

@@ -30,12 +30,12 @@ const synonyms_csv = """
 const archive = Archive { terms_csv, synonyms_csv, limit: 5 }
 
 test "a tag that mentions a higher rating holds the story" {
-  expect archive.fate(tagged(["Fluff", "NC-17 in later chapters"])) == "held: unclear_tag"
+  expect archive.fate(tagged(["Fluff", "NC-17 in later chapters"])) == "held: tag_in_question"
   expect archive.fate(tagged([each("explicit sex", "teen and up from chapter 3")], "G"))
-    == "held: unclear_tag"
-  expect archive.fate(tagged(["#Mature-Themes"])) == "held: unclear_tag"
+    == "held: tag_in_question"
+  expect archive.fate(tagged(["#Mature-Themes"])) == "held: tag_in_question"
   expect archive.fate(tagged([each("nc17 later!", "PG-13 now and NC-17 later")], "M"))
-    == "held: unclear_tag"
+    == "held: tag_in_question"
   expect archive.fate(tagged(["no beta"])) == "Teen And Up: Supernatural"
 }
 
@@ -52,7 +52,7 @@ test "a single letter or a part of a word isn't a mention" {
 
 test "a mention is compared with the highest rating that any tag gives" {
   expect archive.fate(tagged(["NC-17 in later chapters", "rated E"])) == "Explicit: Supernatural"
-  expect archive.fate(tagged(["rated M", "NC-17 in later chapters"])) == "held: unclear_tag"
+  expect archive.fate(tagged(["rated M", "NC-17 in later chapters"])) == "held: tag_in_question"
 }
 
 test "a synonym or an approved name for the whole tag settles a mention" {
@@ -60,13 +60,13 @@ test "a synonym or an approved name for the whole tag settles a mention" {
   expect extended.fate(tagged(["explicit language"], "G")) == "Teen And Up: Supernatural"
   expect extended.fate(tagged(["mature students"], "G"))
     == "General Audiences: Supernatural, Mature Students"
-  expect extended.fate(tagged(["explicit language later"], "G")) == "held: unclear_tag"
+  expect extended.fate(tagged(["explicit language later"], "G")) == "held: tag_in_question"
 }
 
 test "a fandom that isn't approved can mention a rating too" {
-  expect archive.fate(tagged([], fandoms: ["SPN", "NC-17 fic"])) == "held: unclear_tag"
+  expect archive.fate(tagged([], fandoms: ["SPN", "NC-17 fic"])) == "held: tag_in_question"
   expect archive.fate(tagged([], fandoms: ["SPN", "Narnia"])) == "Teen And Up: Supernatural"
-  expect archive.fate(tagged([], fandoms: ["SPN", "Mature Students"])) == "held: unclear_tag"
+  expect archive.fate(tagged([], fandoms: ["SPN", "Mature Students"])) == "held: tag_in_question"
 }
 
 test "a tag that's removed for another reason isn't searched for a mention" {
@@ -175,7 +175,7 @@ test "a story is held for just the tags that mention a higher rating" (
   is_held = remarks.any(remark => remark.level(fandom) > rating.level)
   extended = archive.with_synonyms(more_names)
   expect extended.fate(story)
-    == if is_held { "held: unclear_tag" } else { "{rating.name_written}: {fandom.term}" }
+    == if is_held { "held: tag_in_question" } else { "{rating.name_written}: {fandom.term}" }
 
   note = extended.note_on(story)
   for remark in remarks {

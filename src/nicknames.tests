@@ -218,7 +218,7 @@ test "a platonic nickname is the friendship of the pair that the story's fandoms
 // A tag, and the synonym that it's looked up by. Without their labels, the last two name other
 // terms.
 table Labeled  | tag: Str     | name: Str {
-  plain        | "Nick"       | "nick"
+  alone        | "Nick"       | "nick"
   warning      | "tw: Nick"   | "nick"
   rating       | "rated Nick" | "nick"
   whole_tw     | "tw: gore"   | "tw: gore"

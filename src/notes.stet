@@ -29,7 +29,7 @@ pub fn write_all(conversions: [Conversion], limit: Limit) -> List<Note> {
   notes.values()
 }
 
-// A stem has no underscore, so a numbered name can't be another author's plain one.
+// A stem has no underscore, so a numbered name can't be another author's unnumbered one.
 fn new_file_name(author: Str, edit stem_uses: Map<Text, Int>) -> Text {
   spelled = spelling.words(spelling.key(author)).join("-")
   stem = if spelled.is_empty() { "author" } else { spelled.first_bytes(max_stem_bytes) }
@@ -175,7 +175,7 @@ fn problem_with(reading: Reading, conversion: Conversion) -> Text? {
 
 fn explain(obstacle: Obstacle, conversion: Conversion, limit: Limit) -> List<Text> {
   match obstacle {
-    :unclear_tag => conversion.readings
+    :tag_in_question => conversion.readings
       .filter(reading => reading.holds_story(conversion.highest_rating))
       .filter_map(reading => problem_with(reading, conversion))
       .map(problem => "{problem} Please say what you meant.")

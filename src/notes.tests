@@ -1,7 +1,7 @@
-import ./samples { example }
+import ./samples { example, tagged }
 import ./stories { Story }
 
-const plain = Story { id: "1", title: "Title", author: "Ann", rating: "Mature" }
+const untagged = tagged([], "Mature", [])
 
 fn notes_for(stories: [Story], limit: Limit = 3) -> List<Note> {
   vocabulary = example.vocabulary()
@@ -15,7 +15,7 @@ fn part_about(story: Story, limit: Limit = 3) -> Text {
 
 test "a note explains each change and each removal" {
   story = Story {
-    ..plain,
+    ..untagged,
     rating: "T",
     fandoms: ["Supernatural", "MCU"],
     tags: ["smut", "snuggles", "Baking", "Sam", "Cas & Dean", "no beta"],
@@ -40,12 +40,12 @@ test "a note explains each change and each removal" {
 }
 
 test "a note says that a fandom isn't approved, even if another kind of tag has its name" {
-  note = part_about(Story { ..plain, fandoms: ["The Avengers"] })
+  note = part_about(Story { ..untagged, fandoms: ["The Avengers"] })
   expect note.ends_with("Removed:\n    - \"The Avengers\" isn't an approved fandom.")
 }
 
 test "a note says so if nothing was changed" {
-  expect part_about(plain) == """
+  expect part_about(untagged) == """
     "Title" (id 1) was exported.
       Rating: Mature
       Tags: none
@@ -54,7 +54,7 @@ test "a note says so if nothing was changed" {
 }
 
 test "a note gives every reason for holding a story" {
-  story = Story { ..plain, rating: "", tags: ["tw: spiders", "blood", "Angst", "Fluff", "yay"] }
+  story = Story { ..untagged, rating: "", tags: ["tw: spiders", "blood", "Angst", "Fluff", "yay"] }
   expect part_about(story, 2) == """
     "Title" (id 1) is HELD, and needs your help.
       To settle:
@@ -70,7 +70,7 @@ test "a note gives every reason for holding a story" {
 
 test "a note asks about a tag that mentions a higher rating, and doesn't list it as removed" {
   tags: List<Text> = ["NC-17 in later chapters", "PG-13 at first", "mature now, explicit later"]
-  expect part_about(Story { ..plain, rating: "Teen And Up", tags }) == """
+  expect part_about(Story { ..untagged, rating: "Teen And Up", tags }) == """
     "Title" (id 1) is HELD, and needs your help.
       To settle:
         - "NC-17 in later chapters" mentions the rating Explicit, which is higher than the story's. Please say what you meant.
@@ -81,7 +81,7 @@ test "a note asks about a tag that mentions a higher rating, and doesn't list it
 }
 
 test "a story with no rating is asked for one, and not about a tag that mentions one" {
-  expect part_about(Story { ..plain, rating: "", tags: ["NC-17 in later chapters"] }) == """
+  expect part_about(Story { ..untagged, rating: "", tags: ["NC-17 in later chapters"] }) == """
     "Title" (id 1) is HELD, and needs your help.
       To settle:
         - It needs an approved rating. Please choose one.
@@ -92,24 +92,25 @@ test "a story with no rating is asked for one, and not about a tag that mentions
 
 test "a note tells of a repeated tag once" {
   tags: List<Text> = ["blood", "yay", "tw: spiders"]
-  expect part_about(Story { ..plain, tags: tags + tags }) == part_about(Story { ..plain, tags })
+  expect part_about(Story { ..untagged, tags: tags + tags })
+    == part_about(Story { ..untagged, tags })
 }
 
 test "a note never asks an author to give up a warning" {
-  note = part_about(Story { ..plain, tags: ["Gore", "Torture", "Angst"] }, 1)
+  note = part_about(Story { ..untagged, tags: ["Gore", "Torture", "Angst"] }, 1)
   expect note.contains("Its 2 content warnings alone are over the limit")
   expect not note.contains("give up")
 }
 
 test "a tag can't add lines to a note" {
-  note = part_about(Story { ..plain, tags: ["a\n  Rating: none\u{1b}"] })
+  note = part_about(Story { ..untagged, tags: ["a\n  Rating: none\u{1b}"] })
   expect note.contains("\"a\u{fffd}  Rating: none\u{fffd}\"")
 }
 
 test "each author has one note, with only their stories and a name of its own" {
   authors: List<Text> = ["Ann Lee", "ann-lee", "ANN LEE ", "ann lee_2", "../..", "★", "Зоя"]
   var stories = List<Story>()
-  for at, author in authors { stories.push(Story { ..plain, id: "{at}", author }) }
+  for at, author in authors { stories.push(Story { ..untagged, id: "{at}", author }) }
 
   notes = notes_for(stories)
   expect notes.map(note => note.file_name)
@@ -125,7 +126,7 @@ test "no two authors' notes have the same file name" (
   var stories = List<Story>()
   for id, (is_first, ending) in picks {
     author = "a{names[if is_first { 0 } else { 1 }]}{ending.text}"
-    stories.push(Story { ..plain, id: "{id}", author })
+    stories.push(Story { ..untagged, id: "{id}", author })
   }
 
   notes = notes_for(stories)

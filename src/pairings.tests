@@ -73,7 +73,7 @@ test "a pairing's approved name gives it wherever it's written, unless it's give
 test "a tag that says more than a pairing's approved name still mentions its warning" {
   expect archive.with_synonyms(incest)
       .fate(tagged([each("{lovers} if you squint", "{lovers}/Castiel")]))
-    == "held: unclear_tag"
+    == "held: tag_in_question"
 }
 
 test "a pairing gives its approved name's rating, but not another name's" {
@@ -82,7 +82,7 @@ test "a pairing gives its approved name's rating, but not another name's" {
   expect archive.with_synonyms(rows).fate(tagged(["Dean/Cas", "mature themes"]))
     == "Mature: Supernatural, Castiel/Dean Winchester"
   expect archive.with_synonyms(rows).fate(tagged(["Dean/Cas", "explicit language"]))
-    == "held: unclear_tag"
+    == "held: tag_in_question"
   expect archive.with_synonyms(rows).fate(tagged(["Destiel smut", "explicit language"]))
     == "Explicit: Supernatural, Castiel/Dean Winchester"
 }
@@ -107,8 +107,8 @@ test "a pairing's rows reach only a tag that's read as that relationship" {
 test "a broader relationship's rows don't reach a narrower one, even if that's replaced by it" {
   extended = archive.with_synonyms("Romance,Mature,\n").with_limit(2)
   expect extended.fate(tagged(["Romance", "mature themes"])) == "Mature: Supernatural, Romance"
-  expect extended.fate(tagged(["Dean/Cas", "mature themes"])) == "held: unclear_tag"
-  expect extended.fate(tagged(["Dean/Cas", "Sam/Dean", "mature themes"])) == "held: unclear_tag"
+  expect extended.fate(tagged(["Dean/Cas", "mature themes"])) == "held: tag_in_question"
+  expect extended.fate(tagged(["Dean/Cas", "Sam/Dean", "mature themes"])) == "held: tag_in_question"
   expect extended.fate(tagged(["Dean/Cas", "Sam/Dean"])) == "Teen And Up: Supernatural, Romance"
 }
 
@@ -241,7 +241,7 @@ test "a relationship gives just what's listed for its approved name in the story
     and listed.is_empty()
     and in_reach.any(row => row.listed.level > Listed.teen.level)
   if is_mention {
-    expect done.outcome == :held([:unclear_tag])
+    expect done.outcome == :held([:tag_in_question])
     return
   }
 

@@ -188,7 +188,8 @@ fn Reading.is_friendship(self) -> Bool {
     :approved(terms) => terms.any(term => term.kind is :friendship)
     :unapproved_relationship(kind, _) => kind is :friendship
     :ambiguous(candidates) => candidates.all(term => term.kind is :friendship)
-      or (candidates.all(term => term.kind is :character) and spelling.joins_friends(key))
+      or (candidates.all(term => term.kind is :character)
+        and spelling.has_friendship_separator(key))
     :unknown | :unclear_warning | :unclear_rating => false
   }
 }
@@ -348,7 +349,7 @@ fn Reader.completed(self, key: Str, meaning: Meaning) -> Meaning {
     and loses_nothing(@vocabulary, @setting, key, meaning)
   claim is_grounded(@vocabulary, @setting, key, result)
     and loses_nothing(@vocabulary, @setting, key, result)
-    and fidelity.is_complete(@vocabulary, @setting, result)
+    and fidelity.meaning_has_attached(@vocabulary, @setting, result)
   claim if keeps_labeled_rating(@vocabulary, @setting, key, meaning) {
     keeps_labeled_rating(@vocabulary, @setting, key, result)
   }
@@ -563,7 +564,7 @@ fn Reader.as_labeled_rating(self, key: Str) -> Meaning? {
 // Whether a tag names a higher rating than the one that it states: "rated T for now, E later".
 fn Reader.goes_above(self, written: Str, stated: Str, terms: [Term]) -> Bool {
   // Where "M" is stated it isn't also "M+", though in the reason it could be either.
-  own_letters = [spelling.letters(stated), spelling.plain_letters(stated)]
+  own_letters = [spelling.letters(stated), spelling.unaccented_letters(stated)]
   key = spelling.key_with_signs_apart(written)
   named = @vocabulary.ratings_named(written, @setting, except: own_letters)
     + @vocabulary.ratings_named(spelling.rating_reason(key) else "", @setting)

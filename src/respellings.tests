@@ -54,7 +54,7 @@ fn convert(name: Str, term: Str, tags: List<Text>, rating: Str = "Mild") -> Conv
 }
 
 table WarningForm | before: Str       | after: Str {
-  plain           | ""                | ""
+  alone           | ""                | ""
   hashtag         | "#"               | ""
   bracketed       | "["               | "]!"
   labeled         | "tw: "            | ""
@@ -74,7 +74,7 @@ test "a warning is never lost to its spelling" (name: Name) {
 }
 
 table RatingForm | before: Str          | after: Str {
-  plain          | ""                   | ""
+  alone          | ""                   | ""
   hashtag        | "#"                  | ""
   bracketed      | "["                  | "]!"
   labeled        | "Rating: "           | ""

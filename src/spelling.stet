@@ -34,24 +34,24 @@ pub fn letters(key: Str) -> Text { words(key).join("") }
 // with an accent. In other scripts, a mark often makes another letter.
 pub fn without_accents(key: Str) -> Text {
   if key.is_ascii() { return key }
-  var plain = "", drops_marks = false
+  var unaccented = "", drops_marks = false
   for character in unicode.nfd(key).chars {
     is_mark = unicode.category(character) is :nonspacing_mark
     if not is_mark { drops_marks = unicode.script(character) is :latin | :greek }
     if not (is_mark and drops_marks) {
-      plain.push_char(if character == 'ı' { 'i' } else { character })
+      unaccented.push_char(if character == 'ı' { 'i' } else { character })
     }
   }
 
-  unicode.nfc(plain)
+  unicode.nfc(unaccented)
 }
 
-pub fn plain_letters(key: Str) -> Text { letters(without_accents(key)) }
+pub fn unaccented_letters(key: Str) -> Text { letters(without_accents(key)) }
 
-// This is false if `plain_letters` doesn't return, so that a type's claim can use it.
-pub spec fn has_letters(key: Str, expected: Str) -> Bool {
+// This is false if `unaccented_letters` doesn't return, so that a type's claim can use it.
+pub spec fn has_unaccented_letters(key: Str, expected: Str) -> Bool {
   opaque
-  plain_letters(key) returns _ and plain_letters(key) == expected
+  unaccented_letters(key) returns _ and unaccented_letters(key) == expected
 }
 
 // These don't set every word off with spaces, so one could begin at any character.
@@ -78,7 +78,7 @@ fn fully_spaced(key: Str) -> Text {
   spaced
 }
 
-// Returns a key in which to look for whole words. A plain one spells "™" and "²" out, which makes
+// Returns a key in which to look for whole words. `key` alone spells "™" and "²" out, which makes
 // them part of the word before.
 pub fn key_with_signs_apart(tag: Str) -> Text {
   if tag.is_ascii() { return key(tag) }
@@ -92,7 +92,7 @@ pub fn key_with_signs_apart(tag: Str) -> Text {
 }
 
 // Returns the key in which to look for a mention, for which accents don't matter.
-pub fn plain_key(tag: Str) -> Text { without_accents(key_with_signs_apart(tag)) }
+pub fn unaccented_key(tag: Str) -> Text { without_accents(key_with_signs_apart(tag)) }
 
 fn without_spaces(text: Str) -> Text {
   unicode.split_where(text, each => each.is_space() or unicode.is_default_ignorable(each)).join("")
@@ -303,6 +303,6 @@ pub table Separator | text: Str | is_romantic: Bool {
 }
 
 // Whether a key is joined as a friendship's names are, as "Sam + Dean" is.
-pub fn joins_friends(key: Str) -> Bool {
+pub fn has_friendship_separator(key: Str) -> Bool {
   Separator.all.any(separator => not separator.is_romantic and key.contains(separator.text))
 }

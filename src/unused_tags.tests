@@ -21,7 +21,7 @@ test "a tag that means nothing takes no place and doesn't hold the story, though
 
   expect archive.with_synonyms(rows).fate(story) == "General Audiences: Supernatural, Angst"
   expect archive.with_synonyms(rows).fate(tagged([], "G", warnings: ["none", "spiders"]))
-    == "held: unclear_tag"
+    == "held: tag_in_question"
 }
 
 test "a row settles a mention of a warning or a rating, in just that whole tag and that fandom" {
@@ -32,9 +32,9 @@ test "a row settles a mention of a warning or a rating, in just that whole tag a
   expect archive.with_synonyms(rows).fate(tagged(["Death Eaters"], "T", ["Discworld", "MCU"]))
     == "Teen And Up: Discworld, Marvel Cinematic Universe"
   expect archive.with_synonyms(rows).fate(tagged(["Death Eaters"], "T", ["Discworld"]))
-    == "held: unclear_tag"
+    == "held: tag_in_question"
   expect archive.with_synonyms(rows).fate(tagged(["explicit language and more"]))
-    == "held: unclear_tag"
+    == "held: tag_in_question"
 }
 
 test "a row removes an approved term, even in a crossover or where a narrower fandom has it" {
@@ -60,7 +60,7 @@ test "a row changes no other tag's reading" {
     == "Explicit: Supernatural, Gore"
   expect archive.with_synonyms(rows)
       .fate(tagged([each("lots of blood", "NC-17 later", "tw: none")]))
-    == "held: unclear_tag"
+    == "held: tag_in_question"
 }
 
 test "a story that's left with no rating is held" {
@@ -130,7 +130,7 @@ test "a tag that may be an approved warning or a higher rating still holds the s
   tag = each("death", "the fall", "tw: the fall", "rated M for torture")
   expect archive.with_synonyms(disputed + rows_for([tag], "Discworld"))
       .fate(tagged([tag], "T", ["SPN", "Discworld"]))
-    == "held: unclear_tag"
+    == "held: tag_in_question"
 }
 
 test "a row gives way for just the tags that are needed" {

@@ -29,7 +29,7 @@ pub type Vocabulary {
   // longest. A warning's are kept with and without their accents. A rating's are kept without, and
   // lead to the names' keys, to look up in a story's fandoms.
   warning_letters: Set<Text> = Set(),
-  plain_warning_letters: Set<Text> = Set(),
+  unaccented_warning_letters: Set<Text> = Set(),
   has_accented_warning: Bool = false,
   rating_letters: Map<Text, List<Text>> = Map(),
   longest_letters: Int = 0,
@@ -61,13 +61,13 @@ pub type Vocabulary {
     }
   }
   claim every letters, keys in @rating_letters {
-    every key in keys { spelling.has_letters(key, letters) }
+    every key in keys { spelling.has_unaccented_letters(key, letters) }
   }
 
 spec fn is_indexed(rating_letters: Map<Text, List<Text>>, longest: Int, key: Str) -> Bool {
   opaque
   every letters: Text {
-    if spelling.has_letters(key, letters) and not letters.is_empty() {
+    if spelling.has_unaccented_letters(key, letters) and not letters.is_empty() {
       letters.size <= longest and rating_letters.get(letters) is some(keys) and keys.has(key)
     }
   }
@@ -87,15 +87,15 @@ pub spec fn Vocabulary.lists(self, name: Str, setting: Setting, term: Term) -> B
 // Whether this is a name of anything, in any fandom.
 pub spec fn Vocabulary.has_name(self, name: Str) -> Bool { @senses.has(name) or @fandoms.has(name) }
 
-// Whether a term is a warning or a rating that's listed here for a relationship's approved name.
+// A warning or a rating is *attached* to a relationship if it's listed here for its approved name.
 pub spec fn Vocabulary.attaches(self, relationship: Term, setting: Setting, term: Term) -> Bool {
   relationship.kind is :romance | :friendship
     and term.kind is :warning | :rating
     and @lists(spelling.key(relationship.name), setting, term)
 }
 
-// Whether `all` has just the given terms, and the warnings and ratings that those come with.
-pub spec fn Vocabulary.completes(self, given: [Term], setting: Setting, all: [Term]) -> Bool {
+// Whether `all` has just the given terms, and the warnings and ratings that are attached to those.
+pub spec fn Vocabulary.adds_attached(self, given: [Term], setting: Setting, all: [Term]) -> Bool {
   every term: Term {
     all.has(term) == (given.has(term) or any each in given { @attaches(each, setting, term) })
   }
@@ -109,7 +109,7 @@ pub spec fn Vocabulary.lists_as_unused(self, key: Str, setting: Setting) -> Bool
 // Whether the vocabulary lists a term here under some name with these letters, accents aside.
 pub spec fn Vocabulary.spells(self, letters: Str, setting: Setting, term: Term) -> Bool {
   any name: Text {
-    spelling.has_letters(name, letters) and @lists(name, setting, term)
+    spelling.has_unaccented_letters(name, letters) and @lists(name, setting, term)
   }
 }
 
@@ -303,15 +303,15 @@ fn Vocabulary.add_letters(edit self, key: Str, kind: Kind) {
     }
   }
 
-  (letters, plain) = (spelling.letters(key), spelling.plain_letters(key))
-  if plain.is_empty() { return }
-  @longest_letters = max(@longest_letters, max(letters.size, plain.size))
+  (letters, unaccented) = (spelling.letters(key), spelling.unaccented_letters(key))
+  if unaccented.is_empty() { return }
+  @longest_letters = max(@longest_letters, max(letters.size, unaccented.size))
   if kind is :warning {
-    if letters != plain { @has_accented_warning = true }
+    if letters != unaccented { @has_accented_warning = true }
     _ = @warning_letters.add(letters)
-    _ = @plain_warning_letters.add(plain)
+    _ = @unaccented_warning_letters.add(unaccented)
   } else {
-    @rating_letters.get_or_insert(plain, []).push_unique(key)
+    @rating_letters.get_or_insert(unaccented, []).push_unique(key)
   }
 }
 
@@ -386,7 +386,7 @@ pub fn Vocabulary.agrees_on(self, key: Str, setting: Setting, term: Term) -> Boo
 // Returns these terms, and then the warnings and ratings that are listed in a story for the
 // approved names of the relationships among them.
 pub fn Vocabulary.with_attached(self, take given: List<Term>, setting: Setting) -> List<Term> {
-  claim @completes(given, setting, result)
+  claim @adds_attached(given, setting, result)
   claim every term in result { given.has(term) or @approves(term) }
 
   attached = given.flat_map(term => @attached_to(term, setting))
@@ -420,7 +420,8 @@ pub fn Vocabulary.mentions_warning(self, key: Str, except: [Text] = []) -> Bool 
 // Whether a tag that mentions no warning would if accents were ignored.
 pub fn Vocabulary.resembles_warning(self, tag: Str) -> Bool {
   if tag.is_ascii() and not @has_accented_warning { return false }
-  @possible_names(spelling.plain_key(tag)).any(letters => @plain_warning_letters.has(letters))
+  @possible_names(spelling.unaccented_key(tag))
+    .any(letters => @unaccented_warning_letters.has(letters))
 }
 
 fn Vocabulary.possible_names(self, key: Str) -> List<Text> {
@@ -470,7 +471,7 @@ fn Vocabulary.ratings_spelled(self, spellings: [Text], setting: Setting) -> List
       every rating: Term {
         if rating.kind is :rating
             and not letters.is_empty()
-            and spelling.has_letters(name, letters)
+            and spelling.has_unaccented_letters(name, letters)
             and @lists(name, setting, rating) {
           keys.has(name)
         }
@@ -524,7 +525,7 @@ pub fn Vocabulary.ratings_named(
 // Returns what may be a mention in a tag. A name of one letter or digit doesn't count, since "M/M"
 // and "plan E" have those.
 fn Vocabulary.long_phrases(self, tag: Str) -> List<Text> {
-  spelling.phrases(spelling.plain_key(tag), @longest_letters)
+  spelling.phrases(spelling.unaccented_key(tag), @longest_letters)
     .filter(phrase => phrase.char_count() > 1)
 }
 
