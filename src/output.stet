@@ -85,15 +85,6 @@ fn entry_of(conversion: Conversion) -> Entry? {
 // Returns the entries to import, and the held stories as they came, so that they can be mended and
 // run again.
 fn sort_out(conversions: [Conversion]) -> (List<Entry>, List<Story>) {
-  claim result.0.size + result.1.size == conversions.size
-  claim every conversion in conversions {
-    result.1.has(conversion.story) or any entry in result.0 { is_entry_for(entry, conversion) }
-  }
-
-  claim every entry in result.0 {
-    any conversion in conversions { is_entry_for(entry, conversion) }
-  }
-
   claim are_entries_for(result.0, conversions) and result.1 == held_in(conversions)
 
   var entries = List<Entry>(), held = List<Story>()
