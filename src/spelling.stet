@@ -173,15 +173,24 @@ fn runs_from(all_words: [Str], start: Size, max_bytes: Int) -> List<Text> {
   found
 }
 
+// Words that say what kind of tag this is, as "tw" does in "tw: blood" or "blood (tw)".
+data Label { text: Text, needs_colon: Bool = false }
+
+fn as_labels(texts: [Text]) -> List<Label> {
+  texts.map(text => { Label { text } })
+}
+
 // Returns what's left of a key for each way of taking one of these labels off either end.
-fn without_label(key: Str, labels: [Text]) -> List<Text> {
+fn without_label(key: Str, labels: [Label]) -> List<Text> {
   var rests = List<Text>()
   for label in labels {
-    for prefix in ["{label} : ", "{label} for ", "( {label} ) ", "{label} "] {
+    if key.strip_prefix("{label.text} : ") is some(rest) { rests.push(rest) }
+    if label.needs_colon { continue }
+    for prefix in ["{label.text} for ", "( {label.text} ) ", "{label.text} "] {
       if key.strip_prefix(prefix) is some(rest) { rests.push(rest) }
     }
 
-    for suffix in [" ( {label} )", " {label}"] {
+    for suffix in [" ( {label.text} )", " {label.text}"] {
       if key.strip_suffix(suffix) is some(rest) { rests.push(rest) }
     }
   }
@@ -193,18 +202,25 @@ const warning_words: List<Text> = [
   "tw", "tws", "cw", "cws", "warning", "warnings", "trigger", "triggers", "triggering",
 ]
 
-const warning_labels: List<Text> = warning_words + [
-  "trigger warning", "trigger warnings", "content warning", "content warnings", "content note", "⚠",
+const other_warning_labels: List<Label> = [
+  Label { text: "trigger warning" },
+  Label { text: "trigger warnings" },
+  Label { text: "content warning" },
+  Label { text: "content warnings" },
+  Label { text: "content note" },
+  Label { text: "⚠" },
+  Label { text: "cn", needs_colon: true },  // "CN Tower" warns of nothing.
 ]
 
-// This is a label only with its colon, since "CN Tower" warns of nothing.
-const short_note_label = "cn"
+const warning_labels = as_labels(warning_words) + other_warning_labels
+
+fn is_warning_label(text: Str) -> Bool { warning_labels.any(label => label.text == text) }
 
 // Whether the author says outright that this is a warning, as in "tw: blood". Without the colon,
 // it could be "post-CW" or "Storm Warning".
 pub fn is_labeled_warning(key: Str) -> Bool {
-  (label, some(_)) = key.cut_text(" :") else return false
-  warning_labels.has(label) or label == short_note_label
+  (start, some(_)) = key.cut_text(" :") else return false
+  is_warning_label(start)
 }
 
 // These are too long to turn up by chance in another word, so they count anywhere in a hashtag.
@@ -217,15 +233,14 @@ pub fn has_warning_word(key: Str) -> Bool {
   key.contains("⚠")
     or long_warning_labels.any(label => joined.contains(label))
     or phrases(key, longest_warning_word).any(phrase => warning_words.has(phrase))
-    or has_short_note_label(key)
+    or phrases_before_colons(key).any(phrase => is_warning_label(phrase))
 }
 
-// Whether "CN:" or "C/N:" is anywhere in a key.
-fn has_short_note_label(key: Str) -> Bool {
-  (before_last, some(_)) = key.cut_last(':') else return false
-  before_last.split(':').any(part => {
-    [1, 2].any(count => words(part).last_items(count).join("") == short_note_label)
-  })
+// Returns the letters of the last word before each colon, and of the last two, as in "C/N:".
+fn phrases_before_colons(key: Str) -> List<Text> {
+  (before_last, some(_)) = key.cut_last(':') else return []
+  before_last.split_text(":")
+    .flat_map(part => { [1, 2].map(count => words(part).last_items(count).join("")) })
 }
 
 // Returns the letters of what a hashtag such as "#TWblood" or "#BloodCW" may be warning of.
@@ -236,11 +251,7 @@ pub fn hashtag_subjects(key: Str) -> List<Text> {
 }
 
 // Returns what a tag such as "tw: blood" or "blood cw" may be warning of.
-pub fn warning_subjects(key: Str) -> List<Text> {
-  var subjects = without_label(key, warning_labels)
-  if key.strip_prefix("{short_note_label} : ") is some(rest) { subjects.push(rest) }
-  subjects
-}
+pub fn warning_subjects(key: Str) -> List<Text> { without_label(key, warning_labels) }
 
 // Returns all that follows the label in a tag such as "rating: M" or "rated M for language".
 pub fn after_rating_label(key: Str) -> Str? {
@@ -284,13 +295,15 @@ const friendship_words: List<Text> = [
   "platonic", "platonically", "queerplatonic", "friendship", "bromance", "brotp",
 ]
 
+const friendship_labels = as_labels(friendship_words)
+
 // Whether a tag can't be a romance, whatever else is in it: "Sam & Dean", or "platonic Sam/Dean".
 pub fn is_friendship(key: Str) -> Bool {
   key.has('&') or words(key).any(word => friendship_words.has(word))
 }
 
 // Returns who a tag such as "platonic Stucky" may be about.
-pub fn friendship_subjects(key: Str) -> List<Text> { without_label(key, friendship_words) }
+pub fn friendship_subjects(key: Str) -> List<Text> { without_label(key, friendship_labels) }
 
 // What stands between the names in a relationship's key.
 pub table Separator | text: Str | is_romantic: Bool {
