@@ -2,7 +2,8 @@
 import ./answers { Answers }
 import ./broadening { Broadening }
 import ./fidelity
-import ./readings { Reading, setting_of }
+import ./reader { read_story, setting_of }
+import ./readings { Reading }
 import ./senses { Setting }
 import ./spelling
 import ./stories { Story }
@@ -487,11 +488,8 @@ fn read_with_answers(vocabulary: Vocabulary, story: Story, answers: Answers) -> 
     }
   }
 
-  answered = answers.apply_to(
-    vocabulary,
-    setting_of(vocabulary, story),
-    readings.read_story(vocabulary, story),
-  )
+  answered =
+    answers.apply_to(vocabulary, setting_of(vocabulary, story), read_story(vocabulary, story))
   prove every reading in answered { is_sound(vocabulary, story, answers, reading) }
   proof terms_are_exportable(vocabulary, story, answers, answered)
   answered

@@ -1,6 +1,7 @@
 // These tests read a nickname with generated vocabularies, and compare that with a model of the
 // rules in NOTES.md.
-import ./readings { Field, Meaning, Reading }
+import ./reader
+import ./readings { Field, Reading }
 import ./stories { Story }
 import ./terms { Kind, Term }
 import ./vocabulary { Vocabulary }
@@ -135,7 +136,7 @@ fn read(vocabulary: Vocabulary, fandoms: [Fandom], tag: Str, field: Field = :tag
     :tags => story.tags.push(tag)
   }
 
-  readings.read_story(vocabulary, story).last_where(reading => reading.field == field)
+  reader.read_story(vocabulary, story).last_where(reading => reading.field == field)
     else panic("the tag was read")
 }
 

@@ -1,11 +1,9 @@
-// Works out which approved terms a story's tags stand for.
-import ./fidelity {
-  is_all_settled, is_faithful, is_grounded, is_unguessed, keeps_labeled_rating, loses_nothing,
-}
+// What one of a story's tags is read as, and what an answer or a `(nothing)` row may make of that.
+import ./fidelity
 import ./senses { Setting }
-import ./spelling { Separator }
+import ./spelling
 import ./stories { Story }
-import ./terms { Kind, Term, distinct }
+import ./terms { Kind, Term }
 import ./vocabulary { Vocabulary }
 
 // The part of a story in which a tag was written.
@@ -91,13 +89,21 @@ pub spec fn stands_for(meaning: Meaning, kind: Kind) -> Bool {
   meaning is :approved(terms) and any term in terms { term.kind == kind }
 }
 
-spec fn is_kept_as(meaning: Meaning, kind: Kind) -> Bool {
+pub spec fn is_kept_as(meaning: Meaning, kind: Kind) -> Bool {
   stands_for(meaning, kind) or meaning is :unclear_warning | :unclear_rating
 }
 
-spec fn suits_fandoms(meaning: Meaning) -> Bool {
+pub spec fn suits_fandoms(meaning: Meaning) -> Bool {
   :approved(terms) = meaning else return true
   every term in terms { term.kind is :fandom | :warning | :rating }
+}
+
+// Whether a meaning keeps a Reading's rules on where and how its tag was written.
+pub spec fn suits_tag(field: Field, key: Str, meaning: Meaning) -> Bool {
+  (field is not :rating or is_kept_as(meaning, :rating))
+    and (not fidelity.is_given_as_warning(field, key) or is_kept_as(meaning, :warning))
+    and (field is not :fandoms or suits_fandoms(meaning))
+    and not (spelling.is_friendship(key) and stands_for(meaning, :romance))
 }
 
 pub spec fn written_in(story: Story, field: Field) -> [Text] {
@@ -139,6 +145,23 @@ pub spec fn covers_story(readings: [Reading], story: Story) -> Bool {
     and covers(readings, :fandoms, story.fandoms)
     and covers(readings, :warnings, story.warnings)
     and covers(readings, :tags, story.tags)
+}
+
+pub fn Reading.new(
+  field: Field,
+  written: Str,
+  take meaning: Meaning,
+  take mentioned_rating: Term?,
+  is_unused: Bool,
+  take at_stake: List<Term>,
+) -> Reading {
+  proved require suits_tag(field, spelling.key(written), meaning)
+  proved require every term in at_stake { term.kind is :warning | :rating }
+  proved require if is_unused and meaning is :approved(terms) {
+    every term in terms { term.kind is not :warning | :rating or at_stake.has(term) }
+  }
+
+  Reading { field, written, meaning, mentioned_rating, is_unused, at_stake }
 }
 
 pub fn Reading.terms(self) -> List<Term> {
@@ -212,428 +235,4 @@ pub fn Reading.higher_rating(self, story_rating: Term?) -> Term? {
 
 pub fn Reading.holds_story(self, story_rating: Term?) -> Bool {
   @answer is none and not @is_unused and (@is_unclear() or @higher_rating(story_rating) is not none)
-}
-
-// What a story's tags are read with.
-type Reader { vocabulary: read Vocabulary, setting: Setting }
-
-// Returns the approved fandoms among a story's `fandoms`.
-pub fn fandoms_of(vocabulary: Vocabulary, story: Story) -> List<Term> {
-  claim every fandom in result {
-    any written in story.fandoms { vocabulary.fandom(spelling.key(written)) == fandom }
-  }
-
-  claim every written in story.fandoms {
-    if vocabulary.fandom(spelling.key(written)) is some(fandom) { result.has(fandom) }
-  }
-
-  story.fandoms.filter_map(written => vocabulary.fandom(spelling.key(written)))
-}
-
-pub fn setting_of(vocabulary: Vocabulary, story: Story) -> Setting {
-  claim result.is_for(vocabulary.hierarchy, fandoms_of(vocabulary, story))
-
-  Setting.new(vocabulary.hierarchy, fandoms_of(vocabulary, story))
-}
-
-// Returns a reading of the rating and of each tag, apart from blank ones.
-pub fn read_story(vocabulary: Vocabulary, story: Story) -> List<Reading> {
-  claim covers_story(result, story)
-  claim every reading in result {
-    written_in(story, reading.field).has(reading.written)
-      and is_faithful(
-        vocabulary,
-        setting_of(vocabulary, story),
-        reading.field,
-        spelling.key(reading.written),
-        reading.meaning,
-      )
-  }
-
-  claim every reading in result {
-    has_right_mention(vocabulary, setting_of(vocabulary, story), reading) and reading.answer is none
-  }
-
-  claim every reading in result {
-    reading.is_unused == has_row(vocabulary, setting_of(vocabulary, story), reading)
-      and has_right_stakes(vocabulary, setting_of(vocabulary, story), reading)
-  }
-
-  reader = Reader { vocabulary, setting: setting_of(vocabulary, story) }
-  reader.read_field(:rating, [story.rating])
-    + reader.read_field(:fandoms, story.fandoms)
-    + reader.read_field(:warnings, story.warnings)
-    + reader.read_field(:tags, story.tags)
-}
-
-fn Reader.read_field(self, field: Field, tags: [Text]) -> List<Reading> {
-  claim covers(result, field, tags)
-  claim every reading in result {
-    reading.field == field
-      and tags.has(reading.written)
-      and is_faithful(@vocabulary, @setting, field, spelling.key(reading.written), reading.meaning)
-  }
-
-  claim every reading in result {
-    has_right_mention(@vocabulary, @setting, reading) and reading.answer is none
-  }
-
-  claim every reading in result { reading.is_unused == has_row(@vocabulary, @setting, reading) }
-  claim every reading in result { has_right_stakes(@vocabulary, @setting, reading) }
-
-  var found = List<Reading>()
-  for written in tags {
-    if not spelling.is_blank(written) { found.push(@read_tag(field, written)) }
-  }
-
-  found
-}
-
-fn Reader.read_tag(self, field: Field, written: Str) -> Reading {
-  claim result.field == field and result.written == written
-  claim is_faithful(@vocabulary, @setting, field, spelling.key(written), result.meaning)
-  claim has_right_mention(@vocabulary, @setting, result) and result.answer is none
-  claim result.is_unused == has_row(@vocabulary, @setting, result)
-  claim has_right_stakes(@vocabulary, @setting, result)
-
-  key = spelling.key(written)
-  meaning = @meaning(field, key, written)
-
-  mentioned_rating = if meaning is :unknown {
-    @vocabulary.rating_mentioned(written, @setting)
-  } else {
-    none
-  }
-
-  is_unused = @vocabulary.means_nothing(key, @setting)
-  at_stake = if is_unused { @at_stake(key, meaning) } else { [] }
-  Reading { field, written, meaning, mentioned_rating, is_unused, at_stake }
-}
-
-// Returns the warnings and ratings that a tag is read as or, if it's unclear, is a name of.
-fn Reader.at_stake(self, key: Str, meaning: Meaning) -> List<Term> {
-  proved require is_grounded(@vocabulary, @setting, key, meaning)
-  claim fidelity.are_stakes(@vocabulary, @setting, key, meaning, result)
-  claim every term in result { term.kind is :warning | :rating }
-
-  if meaning is :approved(terms) { return terms.filter(term => term.kind.protects_readers()) }
-  spelling.names_in(key).flat_map(name => @vocabulary.protective_terms(name, @setting))
-}
-
-fn Reader.meaning(self, field: Field, key: Str, written: Str) -> Meaning {
-  claim is_faithful(@vocabulary, @setting, field, key, result)
-  claim if field is :rating { is_kept_as(result, :rating) }
-  claim if field is :warnings or (field is not :rating and spelling.is_labeled_warning(key)) {
-    is_kept_as(result, :warning)
-  }
-
-  claim if field is :fandoms { suits_fandoms(result) }
-  claim if spelling.is_friendship(key) { not stands_for(result, :romance) }
-
-  if field is :rating { return @completed(key, @as_rating(key, written)) }
-  is_warning = field is :warnings or spelling.is_labeled_warning(key)
-  if field is :fandoms and not is_warning and @as_fandom(key) is some(fandom) { return fandom }
-  meaning = @completed(key, if is_warning { @as_warning(key) } else { @as_tag(key, written) })
-  if field is not :fandoms { return meaning }
-  protective = only_protective(meaning)
-  prove is_grounded(@vocabulary, @setting, key, protective)
-  prove loses_nothing(@vocabulary, @setting, key, protective)
-  prove is_warning or keeps_labeled_rating(@vocabulary, @setting, key, protective)
-  protective
-}
-
-// Takes any romance from a friendship's meaning, and adds the warnings and ratings that the
-// relationships that are left come with.
-fn Reader.completed(self, key: Str, meaning: Meaning) -> Meaning {
-  proved require is_grounded(@vocabulary, @setting, key, meaning)
-    and loses_nothing(@vocabulary, @setting, key, meaning)
-  claim is_grounded(@vocabulary, @setting, key, result)
-    and loses_nothing(@vocabulary, @setting, key, result)
-    and fidelity.meaning_has_attached(@vocabulary, @setting, result)
-  claim if keeps_labeled_rating(@vocabulary, @setting, key, meaning) {
-    keeps_labeled_rating(@vocabulary, @setting, key, result)
-  }
-
-  claim if is_all_settled(@vocabulary, @setting, key, meaning) {
-    is_unguessed(@vocabulary, @setting, key, result)
-  }
-
-  claim if is_kept_as(meaning, :warning) { is_kept_as(result, :warning) }
-  claim if is_kept_as(meaning, :rating) { is_kept_as(result, :rating) }
-  claim if spelling.is_friendship(key) { not stands_for(result, :romance) }
-
-  :approved(terms) = meaning else return meaning
-
-  // The vocabulary refuses such a name for a romance, but a part of the tag may still be one.
-  is_friendship = spelling.is_friendship(key)
-  given = terms.filter(term => term.kind is not :romance or not is_friendship)
-  all_terms = @vocabulary.with_attached(given, @setting)
-  prove every term in terms { term.kind is :romance or all_terms.has(term) }
-  prove every term in all_terms {
-    terms.has(term) or any other in all_terms { @vocabulary.attaches(other, @setting, term) }
-  }
-
-  :approved(all_terms)
-}
-
-fn Reader.as_tag(self, key: Str, written: Str) -> Meaning {
-  claim is_grounded(@vocabulary, @setting, key, result)
-    and loses_nothing(@vocabulary, @setting, key, result)
-    and is_all_settled(@vocabulary, @setting, key, result)
-  claim keeps_labeled_rating(@vocabulary, @setting, key, result)
-
-  @as_name(key) else @as_fandom(key) else @as_invented(key, written)
-}
-
-// Keeps just what has to do with a warning or a rating, which count wherever they're written.
-fn only_protective(meaning: Meaning) -> Meaning {
-  claim if is_kept_as(meaning, :warning) { is_kept_as(result, :warning) }
-  claim if result is :approved(kept) {
-    meaning is :approved(terms)
-      and every term in kept { terms.has(term) and term.kind is :warning | :rating }
-  }
-
-  match meaning {
-    :approved(terms) if terms.any(term => term.kind.protects_readers()) =>
-      :approved(terms.filter(term => term.kind.protects_readers()))
-    :ambiguous(terms) if terms.any(term => term.kind.protects_readers()) => meaning
-    :unclear_warning | :unclear_rating => meaning
-    else => :unknown
-  }
-}
-
-// Reads a tag that the vocabulary doesn't have as it's written.
-fn Reader.as_invented(self, key: Str, written: Str) -> Meaning {
-  if @as_labeled_rating(key) is some(rating) { return rating }
-  meaning = @as_relationship(key) else :unknown
-
-  // A row can make "A/B" a warning's or a rating's name, but "platonic A/B" doesn't mention it.
-  own_names = @approved_names_of_pair(meaning)
-  if @hints_at_warning(written, own_names) { return @as_warning(key) }
-  if spelling.stated_rating(key) is not none { return @as_rating(key, written) }
-  if @vocabulary.hints_at_rating(key, @setting, own_names) { return :unclear_rating }
-
-  // Accents can tell words apart, so a pair of characters isn't held for resembling a warning.
-  if meaning is :unknown and @vocabulary.resembles_warning(written) {
-    :unclear_warning
-  } else {
-    meaning
-  }
-}
-
-// Returns the letters of the approved names that a relationship's members have together.
-fn Reader.approved_names_of_pair(self, meaning: Meaning) -> List<Text> {
-  relationships = @vocabulary.relationships
-  members = match meaning {
-    :approved(terms) => terms.flat_map(term => relationships.members_of(term) else [])
-    :unapproved_relationship(_, members) => members
-    else => return []
-  }
-
-  [Kind.romance, Kind.friendship]
-    .filter_map(kind => relationships.find(kind, members))
-    .map(term => spelling.letters(spelling.key(term.name)))
-}
-
-fn Reader.hints_at_warning(self, written: Str, except: [Text] = []) -> Bool {
-  key = spelling.key_with_signs_apart(written)
-  spelling.has_warning_word(key)
-    or @vocabulary.mentions_warning(key, except)
-    or @vocabulary.has_warning_sign(written)
-}
-
-fn Reader.as_relationship(self, key: Str) -> Meaning? {
-  claim if result is some(meaning) { is_grounded(@vocabulary, @setting, key, meaning) }
-
-  is_friendship = spelling.is_friendship(key)
-  if @as_joined_names(key, is_friendship) is some(meaning) { return meaning }
-  for subject in spelling.friendship_subjects(key) {
-    if (@as_platonic(subject) else @as_joined_names(subject, true)) is some(meaning) {
-      return meaning
-    }
-  }
-
-  none
-}
-
-// Reads the name in a tag such as "platonic Stucky" as the friendship of that pair.
-fn Reader.as_platonic(self, name: Str) -> Meaning? {
-  claim if result is some(:approved(terms)) {
-    every term in terms {
-      @vocabulary.approves(term)
-        and (term.kind is :friendship or @vocabulary.lists(name, @setting, term))
-    }
-  }
-
-  meaning = try @as_name(name)
-  (:approved(terms) | :ambiguous(terms)) = meaning else return none
-  pair = try terms.first_where(term => term.kind is :romance | :friendship)
-  if meaning is :ambiguous(_) or pair.kind is :friendship { return meaning }
-  @relationship_of(:friendship, try @vocabulary.relationships.members_of(pair))
-}
-
-// Reads a tag such as "Steve/Bucky", if each of its parts is a character's name.
-fn Reader.as_joined_names(self, key: Str, is_friendship: Bool) -> Meaning? {
-  claim if result is some(:approved(terms)) {
-    every term in terms {
-      @vocabulary.approves(term)
-        and ((term.kind is :friendship
-            and (is_friendship or fidelity.joins_friends(@vocabulary, @setting, key)))
-          or (term.kind is :romance
-            and not is_friendship
-            and fidelity.joins_lovers(@vocabulary, @setting, key)))
-    }
-  }
-
-  for separator in Separator.all {
-    parts = key.split_text(separator.text).map(name => @characters_called(name))
-    if parts.size < 2 or parts.any(part => part.is_empty()) { continue }
-    if parts.first_where(part => part.size > 1) is some(namesakes) { return :ambiguous(namesakes) }
-    prove fidelity.joins(@vocabulary, @setting, key, separator.text)
-    kind: Kind = if separator.is_romantic and not is_friendship { :romance } else { :friendship }
-    return @relationship_of(kind, parts.flat_map(part => part))
-  }
-
-  none
-}
-
-fn Reader.characters_called(self, name: Str) -> List<Term> {
-  claim every term in result {
-    term.kind is :character and @vocabulary.lists(name, @setting, term)
-  }
-
-  claim every sense: List<Term> {
-    if @vocabulary.gives(name, @setting, :character, sense) {
-      any term in sense { result.has(term) }
-    }
-  }
-
-  terms = @vocabulary.candidates(name, @setting, :character).flat_map(sense => sense)
-  distinct(terms.filter(term => term.kind is :character))
-}
-
-fn Reader.relationship_of(self, kind: Kind, members: [Term]) -> Meaning {
-  term = @vocabulary.relationships.find(kind, members)
-    else return :unapproved_relationship(kind, members)
-  :approved([term])
-}
-
-fn Reader.as_warning(self, key: Str) -> Meaning {
-  claim is_kept_as(result, :warning)
-  claim is_grounded(@vocabulary, @setting, key, result)
-    and loses_nothing(@vocabulary, @setting, key, result)
-
-  if @as_listed(key, :warning) is some(meaning) { return meaning }
-  for subject in spelling.warning_subjects(key) {
-    if @as_listed(subject, :warning) is some(meaning) { return meaning }
-  }
-
-  :unclear_warning
-}
-
-fn Reader.as_rating(self, key: Str, written: Str) -> Meaning {
-  claim is_kept_as(result, :rating) and keeps_labeled_rating(@vocabulary, @setting, key, result)
-  claim is_grounded(@vocabulary, @setting, key, result)
-    and loses_nothing(@vocabulary, @setting, key, result)
-
-  if (@as_listed(key, :rating) else @as_labeled_rating(key)) is some(meaning) { return meaning }
-
-  // Reading "rated M for torture" as only a rating would lose its warning.
-  if @hints_at_warning(written) or @vocabulary.resembles_warning(written) {
-    return :unclear_warning
-  }
-
-  name = spelling.stated_rating(key) else return :unclear_rating
-  meaning = @as_listed(name, :rating) else return :unclear_rating
-  if meaning is :approved(terms) and @goes_above(written, name, terms) { return :unclear_rating }
-  meaning
-}
-
-// Reads all that follows a label, as in "rated M for sex", if that's a rating's name.
-fn Reader.as_labeled_rating(self, key: Str) -> Meaning? {
-  claim keeps_labeled_rating(@vocabulary, @setting, key, result else :unknown)
-  claim if result is some(meaning) {
-    is_grounded(@vocabulary, @setting, key, meaning) and is_kept_as(meaning, :rating)
-  }
-
-  name = try spelling.after_rating_label(key)
-  if @vocabulary.ratings_called(name, @setting).is_empty() { return none }
-  @as_listed(name, :rating)
-}
-
-// Whether a tag names a higher rating than the one that it states: "rated T for now, E later".
-fn Reader.goes_above(self, written: Str, stated: Str, terms: [Term]) -> Bool {
-  // Where "M" is stated it isn't also "M+", though in the reason it could be either.
-  own_letters = [spelling.letters(stated), spelling.unaccented_letters(stated)]
-  key = spelling.key_with_signs_apart(written)
-  named = @vocabulary.ratings_named(written, @setting, except: own_letters)
-    + @vocabulary.ratings_named(spelling.rating_reason(key) else "", @setting)
-  named.any(later => {
-    not terms.any(term => term.kind is :rating and term.level >= later.level)
-  })
-}
-
-// Reads a name as a warning or as a rating. It returns none only if the name is neither, since one
-// that the fandoms disagree on mustn't be settled by trying a part of it.
-fn Reader.as_listed(self, name: Str, kind: Kind) -> Meaning? {
-  claim if result is some(meaning) { is_kept_as(meaning, kind) and @vocabulary.has_name(name) }
-  claim loses_nothing(@vocabulary, @setting, name, result else :unknown)
-
-  if @as_approved_name(name) is some(terms) and terms.any(term => term.kind == kind) {
-    return :approved(terms)
-  }
-
-  match @vocabulary.candidates(name, @setting, kind) {
-    [] => none
-    [terms] if terms.any(term => term.kind == kind) => :approved(terms)
-    else => if kind is :warning { :unclear_warning } else { :unclear_rating }
-  }
-}
-
-fn Reader.as_fandom(self, key: Str) -> Meaning? { :approved([try @vocabulary.fandom(key)]) }
-
-fn Reader.as_name(self, key: Str) -> Meaning? {
-  claim loses_nothing(@vocabulary, @setting, key, result else :unknown)
-  claim if result is some(meaning) {
-    is_all_settled(@vocabulary, @setting, key, meaning) and @vocabulary.has_name(key)
-  } else {
-    every sense: List<Term> { not @vocabulary.gives(key, @setting, none, sense) }
-  }
-
-  if @as_approved_name(key) is some(terms) { return :approved(terms) }
-  candidates = @vocabulary.candidates(key, @setting, none)
-  match candidates {
-    [] => none
-    [terms] => :approved(terms)
-    else => :ambiguous(distinct(candidates.flat_map(terms => terms)))
-  }
-}
-
-// Reads a relationship's approved name. A fandom's rows add to that, and don't hide it as they do a
-// nickname, unless they give the name to other people.
-fn Reader.as_approved_name(self, key: Str) -> List<Term>? {
-  claim if result is some(terms) {
-    (every term in terms {
-      @vocabulary.approves(term) and @vocabulary.lists(key, @setting, term)
-    }) and loses_nothing(@vocabulary, @setting, key, :approved(terms))
-  }
-
-  claim if result is some(terms) { is_all_settled(@vocabulary, @setting, key, :approved(terms)) }
-
-  own = try @vocabulary.relationship(key)
-  listed = @vocabulary.candidates(key, @setting, none).flat_map(sense => sense)
-  if listed.any(term => term.kind.names_people() and term != own) { return none }
-  settled = listed.filter(term => {
-    term.kind.protects_readers() or @vocabulary.agrees_on(key, @setting, term)
-  })
-
-  spec before = settled
-  terms = distinct(settled + [own]).sorted_by(term => term.name[..])
-  prove every term in terms { @vocabulary.relationship(key) == term or before.has(term) }
-  prove every term in before { terms.has(term) }
-  prove every term in listed {
-    @vocabulary.approves(term) and @vocabulary.lists(key, @setting, term)
-  }
-
-  terms
 }
