@@ -1,13 +1,14 @@
 // Works out which approved terms a story's tags stand for.
 import ./fidelity {
-  is_all_settled, is_faithful, is_grounded, is_unguessed, keeps_labeled_rating, loses_nothing,
+  is_all_settled, is_faithful, is_given_as_warning, is_grounded, keeps_labeled_rating,
+  loses_nothing,
 }
 import ./readings {
   Field, Meaning, Reading, covers, covers_story, has_right_mention, has_right_stakes, has_row,
-  is_kept_as, stands_for, suits_tag, written_in,
+  is_kept_as, suits_tag, written_in,
 }
 import ./senses { Setting }
-import ./spelling { Separator }
+import ./spelling { Separator, Wording }
 import ./stories { Story }
 import ./terms { Kind, Term, distinct }
 import ./vocabulary { Vocabulary }
@@ -94,8 +95,8 @@ fn Reader.read_tag(self, field: Field, written: Str) -> Reading {
   claim result.is_unused == has_row(@vocabulary, @setting, result)
   claim has_right_stakes(@vocabulary, @setting, result)
 
-  key = spelling.key(written)
-  meaning = @meaning(field, key, written)
+  tag = Wording.new(written)
+  meaning = @meaning(field, tag)
 
   mentioned_rating = if meaning is :unknown {
     @vocabulary.rating_mentioned(written, @setting)
@@ -103,8 +104,8 @@ fn Reader.read_tag(self, field: Field, written: Str) -> Reading {
     none
   }
 
-  is_unused = @vocabulary.means_nothing(key, @setting)
-  at_stake = if is_unused { @at_stake(key, meaning) } else { [] }
+  is_unused = @vocabulary.means_nothing(tag.key, @setting)
+  at_stake = if is_unused { @at_stake(tag.key, meaning) } else { [] }
   Reading.new(field, written, meaning, mentioned_rating, is_unused, at_stake)
 }
 
@@ -118,63 +119,84 @@ fn Reader.at_stake(self, key: Str, meaning: Meaning) -> List<Term> {
   spelling.names_in(key).flat_map(name => @vocabulary.protective_terms(name, @setting))
 }
 
-fn Reader.meaning(self, field: Field, key: Str, written: Str) -> Meaning {
-  claim is_faithful(@vocabulary, @setting, field, key, result)
-  claim suits_tag(field, key, result)
+fn Reader.meaning(self, field: Field, tag: Wording) -> Meaning {
+  claim is_faithful(@vocabulary, @setting, field, tag.key, result)
+  claim suits_tag(field, tag.key, result)
 
-  if field is :rating { return @completed(key, @as_rating(key, written)) }
-  is_warning = field is :warnings or spelling.is_labeled_warning(key)
-  if field is :fandoms and not is_warning and @as_fandom(key) is some(fandom) { return fandom }
-  meaning = @completed(key, if is_warning { @as_warning(key) } else { @as_tag(key, written) })
+  key = tag.key
+  if field is :fandoms and not spelling.is_labeled_warning(key) {
+    if @as_fandom(key) is some(fandom) { return fandom }
+  }
+
+  meaning = @with_attached(without_romance_if_friends(key, @first_that_fits(field, tag)))
+  prove is_grounded(@vocabulary, @setting, key, meaning)
+  prove loses_nothing(@vocabulary, @setting, key, meaning)
+  prove is_given_as_warning(field, key) or keeps_labeled_rating(@vocabulary, @setting, key, meaning)
   if field is not :fandoms { return meaning }
   protective = only_protective(meaning)
   prove is_grounded(@vocabulary, @setting, key, protective)
   prove loses_nothing(@vocabulary, @setting, key, protective)
-  prove is_warning or keeps_labeled_rating(@vocabulary, @setting, key, protective)
+  prove is_given_as_warning(field, key)
+    or keeps_labeled_rating(@vocabulary, @setting, key, protective)
   protective
 }
 
-// Takes any romance from a friendship's meaning, and adds the warnings and ratings that the
-// relationships that are left come with.
-fn Reader.completed(self, key: Str, meaning: Meaning) -> Meaning {
-  proved require is_grounded(@vocabulary, @setting, key, meaning)
-    and loses_nothing(@vocabulary, @setting, key, meaning)
-  claim is_grounded(@vocabulary, @setting, key, result)
-    and loses_nothing(@vocabulary, @setting, key, result)
-    and fidelity.meaning_has_attached(@vocabulary, @setting, result)
-  claim if keeps_labeled_rating(@vocabulary, @setting, key, meaning) {
-    keeps_labeled_rating(@vocabulary, @setting, key, result)
+// Tries each way of reading a tag, in order. What the vocabulary lists for the whole tag comes
+// before anything that's read from its parts.
+fn Reader.first_that_fits(self, field: Field, tag: Wording) -> Meaning {
+  claim is_grounded(@vocabulary, @setting, tag.key, result)
+    and loses_nothing(@vocabulary, @setting, tag.key, result)
+  claim if field is :rating { is_kept_as(result, :rating) }
+  claim if is_given_as_warning(field, tag.key) {
+    is_kept_as(result, :warning)
+  } else {
+    keeps_labeled_rating(@vocabulary, @setting, tag.key, result)
+      and (field is :rating or is_all_settled(@vocabulary, @setting, tag.key, result))
   }
 
-  claim if is_all_settled(@vocabulary, @setting, key, meaning) {
-    is_unguessed(@vocabulary, @setting, key, result)
+  key = tag.key
+  whole = match field {
+    :rating => @as_listed(key, :rating)
+    :warnings => return @as_warning(key)
+    :fandoms | :tags if spelling.is_labeled_warning(key) => return @as_warning(key)
+    :fandoms | :tags => @as_name(key) else @as_fandom(key)
   }
 
-  claim if is_kept_as(meaning, :warning) { is_kept_as(result, :warning) }
-  claim if is_kept_as(meaning, :rating) { is_kept_as(result, :rating) }
-  claim if spelling.is_friendship(key) { not stands_for(result, :romance) }
-
-  :approved(terms) = meaning else return meaning
-
-  // The vocabulary refuses such a name for a romance, but a part of the tag may still be one.
-  is_friendship = spelling.is_friendship(key)
-  given = terms.filter(term => term.kind is not :romance or not is_friendship)
-  all_terms = @vocabulary.with_attached(given, @setting)
-  prove every term in terms { term.kind is :romance or all_terms.has(term) }
-  prove every term in all_terms {
-    terms.has(term) or any other in all_terms { @vocabulary.attaches(other, @setting, term) }
-  }
-
-  :approved(all_terms)
+  if (whole else @as_labeled_rating(key)) is some(meaning) { return meaning }
+  if field is :rating { @as_stated_rating(tag) } else { @as_invented(tag) }
 }
 
-fn Reader.as_tag(self, key: Str, written: Str) -> Meaning {
-  claim is_grounded(@vocabulary, @setting, key, result)
-    and loses_nothing(@vocabulary, @setting, key, result)
-    and is_all_settled(@vocabulary, @setting, key, result)
-  claim keeps_labeled_rating(@vocabulary, @setting, key, result)
+// The vocabulary refuses a friendship's name for a romance, but a part of the tag may still be one.
+fn without_romance_if_friends(key: Str, take meaning: Meaning) -> Meaning {
+  claim if meaning is :approved(terms) and spelling.is_friendship(key) {
+    result is :approved(kept) and every term: Term {
+      kept.has(term) == (terms.has(term) and term.kind is not :romance)
+    }
+  } else {
+    result == meaning
+  }
 
-  @as_name(key) else @as_fandom(key) else @as_invented(key, written)
+  if meaning is :approved(terms) and spelling.is_friendship(key) {
+    return :approved(terms.filter(term => term.kind is not :romance))
+  }
+
+  meaning
+}
+
+// Adds the warnings and ratings that are attached to a meaning's relationships.
+fn Reader.with_attached(self, take meaning: Meaning) -> Meaning {
+  claim if meaning is :approved(terms) {
+    result is :approved(all_terms)
+      and @vocabulary.adds_attached(terms, @setting, all_terms)
+      and every term in all_terms { terms.has(term) or @vocabulary.approves(term) }
+  } else {
+    result == meaning
+  }
+
+  claim fidelity.meaning_has_attached(@vocabulary, @setting, result)
+
+  :approved(terms) = meaning else return meaning
+  :approved(@vocabulary.with_attached(terms, @setting))
 }
 
 // Keeps just what has to do with a warning or a rating, which count wherever they're written.
@@ -194,19 +216,139 @@ fn only_protective(meaning: Meaning) -> Meaning {
   }
 }
 
+// Reads a name as a warning or as a rating. It returns none only if the name is neither, since one
+// that the fandoms disagree on mustn't be settled by trying a part of it.
+fn Reader.as_listed(self, name: Str, kind: Kind) -> Meaning? {
+  claim if result is some(meaning) { is_kept_as(meaning, kind) and @vocabulary.has_name(name) }
+  claim loses_nothing(@vocabulary, @setting, name, result else :unknown)
+
+  if @as_approved_name(name) is some(terms) and terms.any(term => term.kind == kind) {
+    return :approved(terms)
+  }
+
+  match @vocabulary.candidates(name, @setting, kind) {
+    [] => none
+    [terms] if terms.any(term => term.kind == kind) => :approved(terms)
+    else => if kind is :warning { :unclear_warning } else { :unclear_rating }
+  }
+}
+
+fn Reader.as_fandom(self, key: Str) -> Meaning? { :approved([try @vocabulary.fandom(key)]) }
+
+fn Reader.as_name(self, key: Str) -> Meaning? {
+  claim loses_nothing(@vocabulary, @setting, key, result else :unknown)
+  claim if result is some(meaning) {
+    is_all_settled(@vocabulary, @setting, key, meaning) and @vocabulary.has_name(key)
+  } else {
+    every sense: List<Term> { not @vocabulary.gives(key, @setting, none, sense) }
+  }
+
+  if @as_approved_name(key) is some(terms) { return :approved(terms) }
+  candidates = @vocabulary.candidates(key, @setting, none)
+  match candidates {
+    [] => none
+    [terms] => :approved(terms)
+    else => :ambiguous(distinct(candidates.flat_map(terms => terms)))
+  }
+}
+
+// Reads a relationship's approved name. A fandom's rows add to that, and don't hide it as they do a
+// nickname, unless they give the name to other people.
+fn Reader.as_approved_name(self, key: Str) -> List<Term>? {
+  claim if result is some(terms) {
+    (every term in terms {
+      @vocabulary.approves(term) and @vocabulary.lists(key, @setting, term)
+    }) and loses_nothing(@vocabulary, @setting, key, :approved(terms))
+  }
+
+  claim if result is some(terms) { is_all_settled(@vocabulary, @setting, key, :approved(terms)) }
+
+  own = try @vocabulary.relationship(key)
+  listed = @vocabulary.candidates(key, @setting, none).flat_map(sense => sense)
+  if listed.any(term => term.kind.names_people() and term != own) { return none }
+  settled = listed.filter(term => {
+    term.kind.protects_readers() or @vocabulary.agrees_on(key, @setting, term)
+  })
+
+  spec before = settled
+  terms = distinct(settled + [own]).sorted_by(term => term.name[..])
+  prove every term in terms { @vocabulary.relationship(key) == term or before.has(term) }
+  prove every term in before { terms.has(term) }
+  prove every term in listed {
+    @vocabulary.approves(term) and @vocabulary.lists(key, @setting, term)
+  }
+
+  terms
+}
+
+fn Reader.as_warning(self, key: Str) -> Meaning {
+  claim is_kept_as(result, :warning)
+  claim is_grounded(@vocabulary, @setting, key, result)
+    and loses_nothing(@vocabulary, @setting, key, result)
+
+  if @as_listed(key, :warning) is some(meaning) { return meaning }
+  for subject in spelling.warning_subjects(key) {
+    if @as_listed(subject, :warning) is some(meaning) { return meaning }
+  }
+
+  :unclear_warning
+}
+
+// Reads all that follows a label, as in "rated M for sex", if that's a rating's name.
+fn Reader.as_labeled_rating(self, key: Str) -> Meaning? {
+  claim keeps_labeled_rating(@vocabulary, @setting, key, result else :unknown)
+  claim if result is some(meaning) {
+    is_grounded(@vocabulary, @setting, key, meaning) and is_kept_as(meaning, :rating)
+  }
+
+  name = try spelling.after_rating_label(key)
+  if @vocabulary.ratings_called(name, @setting).is_empty() { return none }
+  @as_listed(name, :rating)
+}
+
+// Reads a tag such as "rated M for language" by the name that's before its reason.
+fn Reader.as_stated_rating(self, tag: Wording) -> Meaning {
+  claim is_kept_as(result, :rating) and is_grounded(@vocabulary, @setting, tag.key, result)
+
+  // Reading "rated M for torture" as only a rating would lose its warning.
+  if @hints_at_warning(tag.written) or @vocabulary.resembles_warning(tag.written) {
+    return :unclear_warning
+  }
+
+  name = spelling.stated_rating(tag.key) else return :unclear_rating
+  meaning = @as_listed(name, :rating) else return :unclear_rating
+  if meaning is :approved(terms) and @goes_above(tag.written, name, terms) {
+    return :unclear_rating
+  }
+
+  meaning
+}
+
+// Whether a tag names a higher rating than the one that it states: "rated T for now, E later".
+fn Reader.goes_above(self, written: Str, stated: Str, terms: [Term]) -> Bool {
+  // Where "M" is stated it isn't also "M+", though in the reason it could be either.
+  own_letters = [spelling.letters(stated), spelling.unaccented_letters(stated)]
+  key = spelling.key_with_signs_apart(written)
+  named = @vocabulary.ratings_named(written, @setting, except: own_letters)
+    + @vocabulary.ratings_named(spelling.rating_reason(key) else "", @setting)
+  named.any(later => {
+    not terms.any(term => term.kind is :rating and term.level >= later.level)
+  })
+}
+
 // Reads a tag that the vocabulary doesn't have as it's written.
-fn Reader.as_invented(self, key: Str, written: Str) -> Meaning {
-  if @as_labeled_rating(key) is some(rating) { return rating }
+fn Reader.as_invented(self, tag: Wording) -> Meaning {
+  key = tag.key
   meaning = @as_relationship(key) else :unknown
 
   // A row can make "A/B" a warning's or a rating's name, but "platonic A/B" doesn't mention it.
   own_names = @approved_names_of_pair(meaning)
-  if @hints_at_warning(written, own_names) { return @as_warning(key) }
-  if spelling.stated_rating(key) is not none { return @as_rating(key, written) }
+  if @hints_at_warning(tag.written, own_names) { return @as_warning(key) }
+  if spelling.stated_rating(key) is not none { return @as_stated_rating(tag) }
   if @vocabulary.hints_at_rating(key, @setting, own_names) { return :unclear_rating }
 
   // Accents can tell words apart, so a pair of characters isn't held for resembling a warning.
-  if meaning is :unknown and @vocabulary.resembles_warning(written) {
+  if meaning is :unknown and @vocabulary.resembles_warning(tag.written) {
     :unclear_warning
   } else {
     meaning
@@ -308,124 +450,4 @@ fn Reader.relationship_of(self, kind: Kind, members: [Term]) -> Meaning {
   term = @vocabulary.relationships.find(kind, members)
     else return :unapproved_relationship(kind, members)
   :approved([term])
-}
-
-fn Reader.as_warning(self, key: Str) -> Meaning {
-  claim is_kept_as(result, :warning)
-  claim is_grounded(@vocabulary, @setting, key, result)
-    and loses_nothing(@vocabulary, @setting, key, result)
-
-  if @as_listed(key, :warning) is some(meaning) { return meaning }
-  for subject in spelling.warning_subjects(key) {
-    if @as_listed(subject, :warning) is some(meaning) { return meaning }
-  }
-
-  :unclear_warning
-}
-
-fn Reader.as_rating(self, key: Str, written: Str) -> Meaning {
-  claim is_kept_as(result, :rating) and keeps_labeled_rating(@vocabulary, @setting, key, result)
-  claim is_grounded(@vocabulary, @setting, key, result)
-    and loses_nothing(@vocabulary, @setting, key, result)
-
-  if (@as_listed(key, :rating) else @as_labeled_rating(key)) is some(meaning) { return meaning }
-
-  // Reading "rated M for torture" as only a rating would lose its warning.
-  if @hints_at_warning(written) or @vocabulary.resembles_warning(written) {
-    return :unclear_warning
-  }
-
-  name = spelling.stated_rating(key) else return :unclear_rating
-  meaning = @as_listed(name, :rating) else return :unclear_rating
-  if meaning is :approved(terms) and @goes_above(written, name, terms) { return :unclear_rating }
-  meaning
-}
-
-// Reads all that follows a label, as in "rated M for sex", if that's a rating's name.
-fn Reader.as_labeled_rating(self, key: Str) -> Meaning? {
-  claim keeps_labeled_rating(@vocabulary, @setting, key, result else :unknown)
-  claim if result is some(meaning) {
-    is_grounded(@vocabulary, @setting, key, meaning) and is_kept_as(meaning, :rating)
-  }
-
-  name = try spelling.after_rating_label(key)
-  if @vocabulary.ratings_called(name, @setting).is_empty() { return none }
-  @as_listed(name, :rating)
-}
-
-// Whether a tag names a higher rating than the one that it states: "rated T for now, E later".
-fn Reader.goes_above(self, written: Str, stated: Str, terms: [Term]) -> Bool {
-  // Where "M" is stated it isn't also "M+", though in the reason it could be either.
-  own_letters = [spelling.letters(stated), spelling.unaccented_letters(stated)]
-  key = spelling.key_with_signs_apart(written)
-  named = @vocabulary.ratings_named(written, @setting, except: own_letters)
-    + @vocabulary.ratings_named(spelling.rating_reason(key) else "", @setting)
-  named.any(later => {
-    not terms.any(term => term.kind is :rating and term.level >= later.level)
-  })
-}
-
-// Reads a name as a warning or as a rating. It returns none only if the name is neither, since one
-// that the fandoms disagree on mustn't be settled by trying a part of it.
-fn Reader.as_listed(self, name: Str, kind: Kind) -> Meaning? {
-  claim if result is some(meaning) { is_kept_as(meaning, kind) and @vocabulary.has_name(name) }
-  claim loses_nothing(@vocabulary, @setting, name, result else :unknown)
-
-  if @as_approved_name(name) is some(terms) and terms.any(term => term.kind == kind) {
-    return :approved(terms)
-  }
-
-  match @vocabulary.candidates(name, @setting, kind) {
-    [] => none
-    [terms] if terms.any(term => term.kind == kind) => :approved(terms)
-    else => if kind is :warning { :unclear_warning } else { :unclear_rating }
-  }
-}
-
-fn Reader.as_fandom(self, key: Str) -> Meaning? { :approved([try @vocabulary.fandom(key)]) }
-
-fn Reader.as_name(self, key: Str) -> Meaning? {
-  claim loses_nothing(@vocabulary, @setting, key, result else :unknown)
-  claim if result is some(meaning) {
-    is_all_settled(@vocabulary, @setting, key, meaning) and @vocabulary.has_name(key)
-  } else {
-    every sense: List<Term> { not @vocabulary.gives(key, @setting, none, sense) }
-  }
-
-  if @as_approved_name(key) is some(terms) { return :approved(terms) }
-  candidates = @vocabulary.candidates(key, @setting, none)
-  match candidates {
-    [] => none
-    [terms] => :approved(terms)
-    else => :ambiguous(distinct(candidates.flat_map(terms => terms)))
-  }
-}
-
-// Reads a relationship's approved name. A fandom's rows add to that, and don't hide it as they do a
-// nickname, unless they give the name to other people.
-fn Reader.as_approved_name(self, key: Str) -> List<Term>? {
-  claim if result is some(terms) {
-    (every term in terms {
-      @vocabulary.approves(term) and @vocabulary.lists(key, @setting, term)
-    }) and loses_nothing(@vocabulary, @setting, key, :approved(terms))
-  }
-
-  claim if result is some(terms) { is_all_settled(@vocabulary, @setting, key, :approved(terms)) }
-
-  own = try @vocabulary.relationship(key)
-  listed = @vocabulary.candidates(key, @setting, none).flat_map(sense => sense)
-  if listed.any(term => term.kind.names_people() and term != own) { return none }
-  settled = listed.filter(term => {
-    term.kind.protects_readers() or @vocabulary.agrees_on(key, @setting, term)
-  })
-
-  spec before = settled
-  terms = distinct(settled + [own]).sorted_by(term => term.name[..])
-  prove every term in terms { @vocabulary.relationship(key) == term or before.has(term) }
-  prove every term in before { terms.has(term) }
-  prove every term in listed {
-    @vocabulary.approves(term) and @vocabulary.lists(key, @setting, term)
-  }
-
-  terms
 }

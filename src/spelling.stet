@@ -18,6 +18,12 @@ pub fn key(tag: Str) -> Text {
   unicode.words(spaced).join(" ")
 }
 
+// A tag or a name in both its forms. It's looked up by its key, but a search for signs needs it as
+// it was written.
+pub type Wording { pub readonly written: Str, pub readonly key: Text }
+
+pub fn Wording.new(written: Str) -> Wording { Wording { written, key: key(written) } }
+
 pub fn is_blank(text: Str) -> Bool { unicode.trim(text).is_empty() }
 
 fn is_word_part(each: Char) -> Bool { unicode.is_letter(each) or unicode.is_digit(each) }
