@@ -13,6 +13,8 @@ import ./stories { Story }
 import ./terms { Kind, Term, distinct }
 import ./vocabulary { Vocabulary }
 
+part reader_hints
+
 // What a story's tags are read with.
 type Reader { vocabulary: read Vocabulary, setting: Setting }
 
@@ -311,7 +313,8 @@ fn Reader.as_stated_rating(self, tag: Wording) -> Meaning {
   claim is_kept_as(result, :rating) and is_grounded(@vocabulary, @setting, tag.key, result)
 
   // Reading "rated M for torture" as only a rating would lose its warning.
-  if @hints_at_warning(tag.written) or @vocabulary.resembles_warning(tag.written) {
+  search = @vocabulary.warning_search
+  if not search.clues_in(tag).is_empty() or search.is_hidden_by_accents(tag) {
     return :unclear_warning
   }
 
@@ -324,56 +327,17 @@ fn Reader.as_stated_rating(self, tag: Wording) -> Meaning {
   meaning
 }
 
-// Whether a tag names a higher rating than the one that it states: "rated T for now, E later".
-fn Reader.goes_above(self, written: Str, stated: Str, terms: [Term]) -> Bool {
-  // Where "M" is stated it isn't also "M+", though in the reason it could be either.
-  own_letters = [spelling.letters(stated), spelling.unaccented_letters(stated)]
-  key = spelling.key_with_signs_apart(written)
-  named = @vocabulary.ratings_named(written, @setting, except: own_letters)
-    + @vocabulary.ratings_named(spelling.rating_reason(key) else "", @setting)
-  named.any(later => {
-    not terms.any(term => term.kind is :rating and term.level >= later.level)
-  })
-}
-
-// Reads a tag that the vocabulary doesn't have as it's written.
+// Reads a tag that the vocabulary doesn't list. A hint of a warning or a rating comes before the
+// relationship that the tag is written as.
 fn Reader.as_invented(self, tag: Wording) -> Meaning {
-  key = tag.key
-  meaning = @as_relationship(key) else :unknown
+  pair = @as_relationship(tag.key) else :unknown
+  if @hints_at_warning(tag, pair) { return @as_warning(tag.key) }
+  if spelling.stated_rating(tag.key) is not none { return @as_stated_rating(tag) }
+  if @hints_at_rating(tag, pair) { return :unclear_rating }
+  if pair is not :unknown { return pair }
 
-  // A row can make "A/B" a warning's or a rating's name, but "platonic A/B" doesn't mention it.
-  own_names = @approved_names_of_pair(meaning)
-  if @hints_at_warning(tag.written, own_names) { return @as_warning(key) }
-  if spelling.stated_rating(key) is not none { return @as_stated_rating(tag) }
-  if @vocabulary.hints_at_rating(key, @setting, own_names) { return :unclear_rating }
-
-  // Accents can tell words apart, so a pair of characters isn't held for resembling a warning.
-  if meaning is :unknown and @vocabulary.resembles_warning(tag.written) {
-    :unclear_warning
-  } else {
-    meaning
-  }
-}
-
-// Returns the letters of the approved names that a relationship's members have together.
-fn Reader.approved_names_of_pair(self, meaning: Meaning) -> List<Text> {
-  relationships = @vocabulary.relationships
-  members = match meaning {
-    :approved(terms) => terms.flat_map(term => relationships.members_of(term) else [])
-    :unapproved_relationship(_, members) => members
-    else => return []
-  }
-
-  [Kind.romance, Kind.friendship]
-    .filter_map(kind => relationships.find(kind, members))
-    .map(term => spelling.letters(spelling.key(term.name)))
-}
-
-fn Reader.hints_at_warning(self, written: Str, except: [Text] = []) -> Bool {
-  key = spelling.key_with_signs_apart(written)
-  spelling.has_warning_word(key)
-    or @vocabulary.mentions_warning(key, except)
-    or @vocabulary.has_warning_sign(written)
+  // Accents can tell words apart, so this doesn't come before a pair of characters.
+  if @vocabulary.warning_search.is_hidden_by_accents(tag) { :unclear_warning } else { :unknown }
 }
 
 fn Reader.as_relationship(self, key: Str) -> Meaning? {

@@ -97,6 +97,11 @@ pub fn key_with_signs_apart(tag: Str) -> Text {
   key(spaced)
 }
 
+// The same, without working out again a key that has no signs.
+pub fn Wording.key_with_signs_apart(self) -> Text {
+  if @written.is_ascii() { @key } else { key_with_signs_apart(@written) }
+}
+
 // Returns the key in which to look for a mention, for which accents don't matter.
 pub fn unaccented_key(tag: Str) -> Text { without_accents(key_with_signs_apart(tag)) }
 

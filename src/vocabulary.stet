@@ -4,8 +4,9 @@ import ./csv_rows { Mistake, read_rows }
 import ./fidelity
 import ./relationships { Relationships }
 import ./senses { Senses, Setting }
-import ./spelling
+import ./spelling { Wording }
 import ./terms { Hierarchy, Kind, Term, distinct }
+import ./warning_search { WarningSearch }
 
 part vocabulary_rows
 
@@ -15,6 +16,7 @@ data SignName { sign: Text, key: Text }
 pub type Vocabulary {
   pub readonly hierarchy: Hierarchy,
   pub readonly relationships: Relationships,
+  pub readonly warning_search: WarningSearch,
 
   // These are all looked up by a name's key.
   approved: Map<Text, Term> = Map(),
@@ -24,17 +26,12 @@ pub type Vocabulary {
   // Fandoms' names are kept apart, since a fandom is often called after one of its characters.
   fandoms: Map<Text, Term> = Map(),
 
-  // The letters of each name that a warning or a rating has in any fandom, and the size of the
-  // longest. A warning's are kept with and without their accents. A rating's are kept without, and
-  // lead to the names' keys, to look up in a story's fandoms.
-  warning_letters: Set<Text> = Set(),
-  unaccented_warning_letters: Set<Text> = Set(),
-  has_accented_warning: Bool = false,
+  // The unaccented letters of each name that a rating has in any fandom, and the size of the
+  // longest. They lead to the names' keys, to look up in a story's fandoms.
   rating_letters: Map<Text, List<Text>> = Map(),
   longest_letters: Int = 0,
 
   // The same for the names that have no letter or digit.
-  warning_signs: Set<Text> = Set(),
   rating_signs: List<SignName> = [],
 }
   // Whatever a name, a pair of characters or a narrower term leads to is approved.
@@ -212,30 +209,6 @@ pub fn Vocabulary.protective_terms(self, key: Str, setting: Setting) -> List<Ter
 
   @candidates(key, setting, none)
     .flat_map(sense => { sense.filter(term => term.kind.protects_readers()) })
-}
-
-// Whether a warning's name is in a tag, however it's spaced: "lots of torture, sorry", "#SelfHarm".
-// `except` has the letters of any names that don't count.
-pub fn Vocabulary.mentions_warning(self, key: Str, except: [Text] = []) -> Bool {
-  @possible_names(key).any(letters => @warning_letters.has(letters) and not except.has(letters))
-}
-
-// Whether a tag that mentions no warning would if accents were ignored.
-pub fn Vocabulary.resembles_warning(self, tag: Str) -> Bool {
-  if tag.is_ascii() and not @has_accented_warning { return false }
-  @possible_names(spelling.unaccented_key(tag))
-    .any(letters => @unaccented_warning_letters.has(letters))
-}
-
-fn Vocabulary.possible_names(self, key: Str) -> List<Text> {
-  spelling.phrases(key, @longest_letters) + spelling.hashtag_subjects(key)
-}
-
-// Whether a tag has, anywhere in it, a warning's name that has no letter or digit.
-pub fn Vocabulary.has_warning_sign(self, tag: Str) -> Bool {
-  if @warning_signs.is_empty() { return false }
-  text = spelling.text_for_signs(tag)
-  @warning_signs.any(sign => text.contains(sign))
 }
 
 // Returns the ratings that have a name with any of these letters in a story, accents and all.

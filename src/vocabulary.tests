@@ -57,7 +57,7 @@ test "a nickname has one meaning in each fandom" {
 test "a header may have spaces, other columns and any order, but has to have each column" {
   var vocabulary = from_rows("Gore,warning,,\n")
   vocabulary.add_synonyms("\nfandom, term ,\ttag,why\n,Gore,blood,\n")
-  expect vocabulary.mentions_warning("blood")
+  expect vocabulary.warning_search.clues_in(Wording.new("blood")) == [:name("blood")]
   expect vocabulary.add_synonyms("\ntag,term\n") fails Mistake { line: 2, .. }
 }
 

@@ -31,6 +31,7 @@ fn Vocabulary.from_rows(rows: [(Int, TermRow)]) -> Vocabulary {
   var vocabulary = Vocabulary {
     hierarchy: Hierarchy.new(),
     relationships: Relationships.new(Map()),
+    warning_search: WarningSearch.new(),
   }
 
   for (line, row) in rows { vocabulary.add_term(line, row) }
@@ -110,15 +111,15 @@ pub fn Vocabulary.add_synonyms(edit self, text: Str) {
     if term is some(meant) {
       @add_name(line, row.tag, meant, fandom)
     } else {
-      @unused_in.get_or_insert(key_of_name(line, row.tag), Set()).add(fandom)
+      @unused_in.get_or_insert(wording_of(line, row.tag).key, Set()).add(fandom)
     }
   }
 }
 
-fn key_of_name(line: Int, name: Str) -> Text {
-  key = spelling.key(name)
-  if key.is_empty() { fail Mistake { line, message: "the name is blank" } }
-  key
+fn wording_of(line: Int, name: Str) -> Wording {
+  wording = Wording.new(name)
+  if wording.key.is_empty() { fail Mistake { line, message: "the name is blank" } }
+  wording
 }
 
 // Makes a name stand for a term, along with any that it already stands for in that fandom.
@@ -126,7 +127,8 @@ fn Vocabulary.add_name(edit self, line: Int, name: Str, term: Term, fandom: Term
   proved require @approves(term)
   claim identical(@approved, old @approved)
 
-  key = key_of_name(line, name)
+  wording = wording_of(line, name)
+  key = wording.key
   if term.kind is :romance and spelling.is_friendship(key) {
     fail Mistake {
       line,
@@ -144,16 +146,10 @@ fn Vocabulary.add_name(edit self, line: Int, name: Str, term: Term, fandom: Term
     return
   }
 
-  if term.kind.protects_readers() {
-    for sign in spelling.signs_of(name) {
-      if term.kind is :warning {
-        @warning_signs.add(sign)
-      } else {
-        @rating_signs.push_unique(SignName { sign, key })
-      }
-    }
-
-    @add_letters(key, term.kind)
+  if term.kind is :warning { @warning_search.add(wording) }
+  if term.kind is :rating {
+    for sign in spelling.signs_of(name) { @rating_signs.push_unique(SignName { sign, key }) }
+    @add_rating_letters(key)
   }
 
   edit sense = @senses.get_or_insert(key, Map()).get_or_insert(fandom, [])
@@ -168,8 +164,8 @@ fn Vocabulary.add_name(edit self, line: Int, name: Str, term: Term, fandom: Term
   sense.sort_by(each => each.name[..])  // So that senses with the same terms are equal.
 }
 
-fn Vocabulary.add_letters(edit self, key: Str, kind: Kind) {
-  claim kind is :warning or is_indexed(@rating_letters, @longest_letters, key)
+fn Vocabulary.add_rating_letters(edit self, key: Str) {
+  claim is_indexed(@rating_letters, @longest_letters, key)
   claim every other: Text {
     if is_indexed(old @rating_letters, old @longest_letters, other) {
       is_indexed(@rating_letters, @longest_letters, other)
@@ -179,13 +175,7 @@ fn Vocabulary.add_letters(edit self, key: Str, kind: Kind) {
   (letters, unaccented) = (spelling.letters(key), spelling.unaccented_letters(key))
   if unaccented.is_empty() { return }
   @longest_letters = max(@longest_letters, max(letters.size, unaccented.size))
-  if kind is :warning {
-    if letters != unaccented { @has_accented_warning = true }
-    _ = @warning_letters.add(letters)
-    _ = @unaccented_warning_letters.add(unaccented)
-  } else {
-    @rating_letters.get_or_insert(unaccented, []).push_unique(key)
-  }
+  @rating_letters.get_or_insert(unaccented, []).push_unique(key)
 }
 
 fn conflict(line: Int, name: Str, earlier: Term) -> Mistake {
