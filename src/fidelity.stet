@@ -1,4 +1,5 @@
 // Says, for the claims, when a tag's meaning is faithful to the vocabulary.
+import ./rating_search
 import ./readings { Field, Meaning }
 import ./senses { Setting }
 import ./spelling
@@ -222,11 +223,9 @@ pub spec fn is_grounded(
 // digit as whole words, or one with none anywhere.
 pub spec fn mentions(vocabulary: Vocabulary, setting: Setting, tag: Str, rating: Term) -> Bool {
   opaque
-  if rating.kind is not :rating { return false }
-  vocabulary.has_sign_in(tag, setting, rating) or any letters: Text {
-    vocabulary.spells(letters, setting, rating)
-      and letters.char_count() > 1
-      and spelling.has_phrase(spelling.unaccented_key(tag), letters)
+  rating.kind is :rating and any name: Text {
+    vocabulary.lists(name, setting, rating)
+      and (rating_search.has_as_words(tag, name) or vocabulary.rating_search.has_as_sign(tag, name))
   }
 }
 

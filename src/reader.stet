@@ -3,6 +3,7 @@ import ./fidelity {
   is_all_settled, is_faithful, is_given_as_warning, is_grounded, keeps_labeled_rating,
   loses_nothing,
 }
+import ./rating_search { RatingName }
 import ./readings {
   Field, Meaning, Reading, covers, covers_story, has_right_mention, has_right_stakes, has_row,
   is_kept_as, suits_tag, written_in,
@@ -99,13 +100,7 @@ fn Reader.read_tag(self, field: Field, written: Str) -> Reading {
 
   tag = Wording.new(written)
   meaning = @meaning(field, tag)
-
-  mentioned_rating = if meaning is :unknown {
-    @vocabulary.rating_mentioned(written, @setting)
-  } else {
-    none
-  }
-
+  mentioned_rating = if meaning is :unknown { @highest_mentioned(tag) } else { none }
   is_unused = @vocabulary.means_nothing(tag.key, @setting)
   at_stake = if is_unused { @at_stake(tag.key, meaning) } else { [] }
   Reading.new(field, written, meaning, mentioned_rating, is_unused, at_stake)
@@ -304,7 +299,7 @@ fn Reader.as_labeled_rating(self, key: Str) -> Meaning? {
   }
 
   name = try spelling.after_rating_label(key)
-  if @vocabulary.ratings_called(name, @setting).is_empty() { return none }
+  if @vocabulary.ratings_listed_for(name, @setting).is_empty() { return none }
   @as_listed(name, :rating)
 }
 
@@ -320,9 +315,7 @@ fn Reader.as_stated_rating(self, tag: Wording) -> Meaning {
 
   name = spelling.stated_rating(tag.key) else return :unclear_rating
   meaning = @as_listed(name, :rating) else return :unclear_rating
-  if meaning is :approved(terms) and @goes_above(tag.written, name, terms) {
-    return :unclear_rating
-  }
+  if meaning is :approved(terms) and @goes_above(tag, name, terms) { return :unclear_rating }
 
   meaning
 }

@@ -86,7 +86,7 @@ fn fully_spaced(key: Str) -> Text {
 
 // Returns a key in which to look for whole words. `key` alone spells "™" and "²" out, which makes
 // them part of the word before.
-pub fn key_with_signs_apart(tag: Str) -> Text {
+fn key_with_signs_apart(tag: Str) -> Text {
   if tag.is_ascii() { return key(tag) }
   var spaced = ""
   for character in tag.chars {

@@ -1,7 +1,7 @@
 // The controlled vocabulary, and what a name stands for in it.
 import csv
 import ./csv_rows { Mistake, read_rows }
-import ./fidelity
+import ./rating_search { RatingSearch }
 import ./relationships { Relationships }
 import ./senses { Senses, Setting }
 import ./spelling { Wording }
@@ -10,13 +10,11 @@ import ./warning_search { WarningSearch }
 
 part vocabulary_rows
 
-// What to look for in a tag, and the key of the name that it's a form of.
-data SignName { sign: Text, key: Text }
-
 pub type Vocabulary {
   pub readonly hierarchy: Hierarchy,
   pub readonly relationships: Relationships,
   pub readonly warning_search: WarningSearch,
+  pub readonly rating_search: RatingSearch,
 
   // These are all looked up by a name's key.
   approved: Map<Text, Term> = Map(),
@@ -25,14 +23,6 @@ pub type Vocabulary {
 
   // Fandoms' names are kept apart, since a fandom is often called after one of its characters.
   fandoms: Map<Text, Term> = Map(),
-
-  // The unaccented letters of each name that a rating has in any fandom, and the size of the
-  // longest. They lead to the names' keys, to look up in a story's fandoms.
-  rating_letters: Map<Text, List<Text>> = Map(),
-  longest_letters: Int = 0,
-
-  // The same for the names that have no letter or digit.
-  rating_signs: List<SignName> = [],
 }
   // Whatever a name, a pair of characters or a narrower term leads to is approved.
   claim every _, by_fandom in @senses {
@@ -48,26 +38,14 @@ pub type Vocabulary {
     if @hierarchy.leads_to(term) { is_among(@approved, term) }
   }
 
-  // Each name of a rating can be found by its letters, and by no others.
+  // Each name of a rating can be found by its letters.
   claim every key, by_fandom in @senses {
     every _, sense in by_fandom {
       every term in sense {
-        if term.kind is :rating { is_indexed(@rating_letters, @longest_letters, key) }
+        if term.kind is :rating { @rating_search.is_indexed(key) }
       }
     }
   }
-  claim every letters, keys in @rating_letters {
-    every key in keys { spelling.has_unaccented_letters(key, letters) }
-  }
-
-spec fn is_indexed(rating_letters: Map<Text, List<Text>>, longest: Int, key: Str) -> Bool {
-  opaque
-  every letters: Text {
-    if spelling.has_unaccented_letters(key, letters) and not letters.is_empty() {
-      letters.size <= longest and rating_letters.get(letters) is some(keys) and keys.has(key)
-    }
-  }
-}
 
 spec fn is_among(approved: Map<Text, Term>, term: Term) -> Bool {
   any _, each in approved { each == term }
@@ -100,20 +78,6 @@ pub spec fn Vocabulary.adds_attached(self, given: [Term], setting: Setting, all:
 // Whether a tag has a `(nothing)` row in one of a story's fandoms, in a broader one, or everywhere.
 pub spec fn Vocabulary.lists_as_unused(self, key: Str, setting: Setting) -> Bool {
   @unused_in.get(key) is some(scopes) and any scope in scopes { setting.is_in(scope) }
-}
-
-// Whether the vocabulary lists a term here under some name with these letters, accents aside.
-pub spec fn Vocabulary.spells(self, letters: Str, setting: Setting, term: Term) -> Bool {
-  any name: Text {
-    spelling.has_unaccented_letters(name, letters) and @lists(name, setting, term)
-  }
-}
-
-// Whether the vocabulary lists a term here under a name with no letter or digit that's in a tag.
-pub spec fn Vocabulary.has_sign_in(self, tag: Str, setting: Setting, term: Term) -> Bool {
-  any name in @rating_signs {
-    spelling.text_for_signs(tag).contains(name.sign) and @lists(name.key, setting, term)
-  }
 }
 
 // Whether one of a story's narrowest fandoms takes a name to have this sense.
@@ -211,126 +175,11 @@ pub fn Vocabulary.protective_terms(self, key: Str, setting: Setting) -> List<Ter
     .flat_map(sense => { sense.filter(term => term.kind.protects_readers()) })
 }
 
-// Returns the ratings that have a name with any of these letters in a story, accents and all.
-fn Vocabulary.ratings_spelled_exactly(self, spellings: [Text], setting: Setting) -> List<Term> {
-  spellings.flat_map(letters => {
-    keys = @rating_letters.get(spelling.without_accents(letters)) else return []
-    keys
-      .filter(key => spelling.letters(key) == letters)
-      .flat_map(key => @ratings_called(key, setting))
-  })
-}
-
-// Returns the ratings that have a name with any of these letters in a story, accents aside.
-fn Vocabulary.ratings_spelled(self, spellings: [Text], setting: Setting) -> List<Term> {
-  claim every rating in result {
-    rating.kind is :rating and any letters in spellings { @spells(letters, setting, rating) }
-  }
-
-  claim every letters in spellings {
-    every rating: Term {
-      if rating.kind is :rating and not letters.is_empty() and @spells(letters, setting, rating) {
-        result.has(rating)
-      }
-    }
-  }
-
-  keys = spellings.flat_map(letters => @rating_letters.get(letters) else [])
-  prove every letters in spellings {
-    if @rating_letters.get(letters) is some(listed) {
-      every key in listed { keys.has(key) }
-    }
-  }
-
-  prove every letters in spellings {
-    every name: Text {
-      every rating: Term {
-        if rating.kind is :rating
-            and not letters.is_empty()
-            and spelling.has_unaccented_letters(name, letters)
-            and @lists(name, setting, rating) {
-          keys.has(name)
-        }
-      }
-    }
-  }
-
-  keys.flat_map(key => @ratings_called(key, setting))
-}
-
-pub fn Vocabulary.ratings_called(self, key: Str, setting: Setting) -> List<Term> {
+// Returns the ratings that a name could mean in a story.
+pub fn Vocabulary.ratings_listed_for(self, key: Str, setting: Setting) -> List<Term> {
   claim every term: Term {
     result.has(term) == (term.kind is :rating and @lists(key, setting, term))
   }
 
   @candidates(key, setting, :rating).flat_map(sense => sense.filter(term => term.kind is :rating))
-}
-
-// Returns the ratings that have a name with no letter or digit anywhere in a tag.
-fn Vocabulary.ratings_signed(self, tag: Str, setting: Setting) -> List<Term> {
-  claim every term: Term {
-    result.has(term) == (term.kind is :rating and @has_sign_in(tag, setting, term))
-  }
-
-  if @rating_signs.is_empty() { return [] }
-  text = spelling.text_for_signs(tag)
-  @rating_signs.flat_map(name => {
-    if text.contains(name.sign) { @ratings_called(name.key, setting) } else { [] }
-  })
-}
-
-// Returns the ratings whose names are in a key, even those of one letter. "E's" names E, but "I'm"
-// and "won't" don't name M and T.
-fn Vocabulary.ratings_in(self, key: Str, setting: Setting, except: [Text] = []) -> List<Term> {
-  phrases = spelling.phrases(key.replace("'", ""), @longest_letters) + spelling.possessors(key)
-  @ratings_spelled_exactly(phrases.filter(letters => not except.has(letters)), setting)
-}
-
-// Returns the ratings that a tag mentions or names by one letter, apart from the names in `except`.
-pub fn Vocabulary.ratings_named(
-  self,
-  tag: Str,
-  setting: Setting,
-  except: [Text] = [],
-) -> List<Term> {
-  @ratings_in(spelling.key_with_signs_apart(tag), setting, except)
-    + @ratings_spelled(@long_phrases(tag).filter(letters => not except.has(letters)), setting)
-    + @ratings_signed(tag, setting)
-}
-
-// Returns what may be a mention in a tag. A name of one letter or digit doesn't count, since "M/M"
-// and "plan E" have those.
-fn Vocabulary.long_phrases(self, tag: Str) -> List<Text> {
-  spelling.phrases(spelling.unaccented_key(tag), @longest_letters)
-    .filter(phrase => phrase.char_count() > 1)
-}
-
-// Returns the highest rating that a tag mentions.
-pub fn Vocabulary.rating_mentioned(self, tag: Str, setting: Setting) -> Term? {
-  claim fidelity.is_highest_mentioned(self, setting, tag, result)
-
-  ratings = @ratings_spelled(@long_phrases(tag), setting) + @ratings_signed(tag, setting)
-  prove every rating in ratings { fidelity.mentions(self, setting, tag, rating) }
-
-  // No rating's name is too long to be among the phrases.
-  prove every letters: Text {
-    every rating: Term {
-      if rating.kind is :rating and not letters.is_empty() and @spells(letters, setting, rating) {
-        letters.size <= @longest_letters
-      }
-    }
-  }
-
-  prove every rating: Term {
-    if fidelity.mentions(self, setting, tag, rating) { ratings.has(rating) }
-  }
-
-  ratings.max_by(rating => rating.level)
-}
-
-// Whether a tag may give a story's rating. It isn't enough to mention one, as "M/M" does.
-pub fn Vocabulary.hints_at_rating(self, key: Str, setting: Setting, except: [Text]) -> Bool {
-  subjects = spelling.rating_subjects(key).filter(letters => not except.has(letters))
-  not @ratings_spelled_exactly(subjects, setting).is_empty()
-    or (spelling.has_rating_word(key) and not @ratings_in(key, setting).is_empty())
 }

@@ -32,6 +32,7 @@ fn Vocabulary.from_rows(rows: [(Int, TermRow)]) -> Vocabulary {
     hierarchy: Hierarchy.new(),
     relationships: Relationships.new(Map()),
     warning_search: WarningSearch.new(),
+    rating_search: RatingSearch.new(),
   }
 
   for (line, row) in rows { vocabulary.add_term(line, row) }
@@ -147,10 +148,7 @@ fn Vocabulary.add_name(edit self, line: Int, name: Str, term: Term, fandom: Term
   }
 
   if term.kind is :warning { @warning_search.add(wording) }
-  if term.kind is :rating {
-    for sign in spelling.signs_of(name) { @rating_signs.push_unique(SignName { sign, key }) }
-    @add_rating_letters(key)
-  }
+  if term.kind is :rating { @rating_search.add(wording) }
 
   edit sense = @senses.get_or_insert(key, Map()).get_or_insert(fandom, [])
   if sense.has(term) { return }
@@ -162,20 +160,6 @@ fn Vocabulary.add_name(edit self, line: Int, name: Str, term: Term, fandom: Term
 
   sense.push(term)
   sense.sort_by(each => each.name[..])  // So that senses with the same terms are equal.
-}
-
-fn Vocabulary.add_rating_letters(edit self, key: Str) {
-  claim is_indexed(@rating_letters, @longest_letters, key)
-  claim every other: Text {
-    if is_indexed(old @rating_letters, old @longest_letters, other) {
-      is_indexed(@rating_letters, @longest_letters, other)
-    }
-  }
-
-  (letters, unaccented) = (spelling.letters(key), spelling.unaccented_letters(key))
-  if unaccented.is_empty() { return }
-  @longest_letters = max(@longest_letters, max(letters.size, unaccented.size))
-  @rating_letters.get_or_insert(unaccented, []).push_unique(key)
 }
 
 fn conflict(line: Int, name: Str, earlier: Term) -> Mistake {
