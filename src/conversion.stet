@@ -3,11 +3,11 @@ import ./answers { Answers }
 import ./broadening { Broadening }
 import ./fidelity
 import ./reader { read_story, setting_of }
-import ./readings { Reading }
-import ./senses { Setting }
+import ./readings { Reading, terms_in }
 import ./spelling
 import ./stories { Story }
-import ./terms { Term }
+import ./terms { Term, highest_rating_in }
+import ./unused_tags { follows_rows, is_left, spares_readers }
 import ./vocabulary { Vocabulary }
 
 pub type Limit = Int where it >= 1
@@ -74,45 +74,6 @@ spec fn hides_rating(vocabulary: Vocabulary, story: Story, reading: Reading, rat
     and any higher: Term {
       fidelity.mentions(vocabulary, setting_of(vocabulary, story), reading.written, higher)
         and higher.level > rating.level
-    }
-}
-
-// Whether a tag is unused only if it has a row, and always then, unless it's a name of a warning or
-// a rating, or of a relationship that comes with one.
-spec fn follows_rows(vocabulary: Vocabulary, setting: Setting, key: Str, reading: Reading) -> Bool {
-  opaque
-  if reading.answer is not none or not vocabulary.lists_as_unused(key, setting) {
-    return not reading.is_unused
-  }
-
-  reading.is_unused
-    or (reading.at_stake.first() is some(term)
-      and fidelity.is_listed_for(vocabulary, setting, key, term))
-}
-
-// Whether a term is the same warning as one that's removed, or is a rating that's at least as high.
-spec fn makes_up_for(term: Term, removed: Term) -> Bool {
-  term == removed
-    or (term.kind is :rating and removed.kind is :rating and term.level >= removed.level)
-}
-
-spec fn is_left(tag_readings: [Reading], added: [Term], term: Term) -> Bool {
-  added.has(term)
-    or any reading in tag_readings { not reading.is_unused and reading.may_give(term) }
-}
-
-// Whether the terms that a story is left with make up for each unused tag, unless it has no rating.
-spec fn spares_readers(tag_readings: [Reading], added: [Term]) -> Bool {
-  opaque
-  (every term: Term {
-    term.kind is not :rating or not is_left(tag_readings, added, term)
-  })
-    or every reading in tag_readings {
-      not reading.is_unused or every term in reading.at_stake {
-        any other: Term {
-          is_left(tag_readings, added, other) and makes_up_for(other, term)
-        }
-      }
     }
 }
 
@@ -434,7 +395,7 @@ fn final_readings(
 
   answered = read_with_answers(vocabulary, story, answers)
   spec before = answered
-  final = with_protection_restored(answered, added)
+  final = unused_tags.with_protection_restored(answered, added)
   prove every reading in final { is_sound(vocabulary, story, answers, reading) }
   prove every reading in final {
     fidelity.has_attached(vocabulary, setting_of(vocabulary, story), reading.terms())
@@ -524,73 +485,6 @@ proof fn terms_have_attached(
   claim fidelity.has_attached(vocabulary, setting_of(vocabulary, story), reading.own_terms())
 }
 
-// If `(nothing)` rows would cost a story a warning or lower its rating, this takes back the tags
-// that stand for those.
-fn with_protection_restored(take tag_readings: List<Reading>, added: [Term]) -> List<Reading> {
-  claim result.size == tag_readings.size and every at, reading in result {
-    before = tag_readings[at]
-    reading.is_read_like(before)
-      and reading.answer == before.answer
-      and (reading.is_unused == before.is_unused
-        or (before.is_unused and not before.at_stake.is_empty()))
-  }
-
-  claim spares_readers(result, added)
-
-  if tag_readings.all(reading => reading.at_stake.is_empty()) { return tag_readings }
-  removed = tag_readings.filter(reading => reading.is_unused).flat_map(reading => reading.at_stake)
-  prove every reading in tag_readings {
-    not reading.is_unused or every term in reading.at_stake { removed.has(term) }
-  }
-
-  left = terms_in(tag_readings) + added
-  prove every term: Term { is_left(tag_readings, added, term) == left.has(term) }
-  lost = lost_among(removed, left)
-  if lost.is_empty() { return tag_readings }
-
-  restored = tag_readings.map(reading => {
-    if reading.at_stake.any(term => lost.has(term)) { reading.restored() } else { reading }
-  })
-
-  prove every at, reading in tag_readings { reading.is_unused or restored[at] == reading }
-  prove every term in left { is_left(restored, added, term) }
-  prove every reading in restored {
-    not reading.is_unused or every term in reading.at_stake {
-      any other in left { makes_up_for(other, term) }
-    }
-  }
-
-  restored
-}
-
-// Returns the removed warnings and ratings that the terms that are `left` don't make up for.
-fn lost_among(removed: [Term], left: [Term]) -> Set<Term> {
-  proved require every term in removed { term.kind is :warning | :rating }
-  claim (result.is_empty() and every term in left { term.kind is not :rating })
-    or every term in removed {
-      result.has(term) or any other in left { makes_up_for(other, term) }
-    }
-
-  had = Set.of(left)
-  missing = removed.filter(term => not had.has(term))
-  if highest_rating_in(left) is some(rating) {
-    return Set.of(missing.filter(term => term.kind is :warning or term.level > rating.level))
-  }
-
-  // A story with no rating is held, and so isn't lowered. But a tag that's taken back for its
-  // warning may bring a rating too.
-  if missing.any(term => term.kind is :warning) { Set.of(missing) } else { Set() }
-}
-
-fn highest_rating_in(all_terms: [Term]) -> Term? {
-  claim if result is some(rating) { rating.kind is :rating and all_terms.has(rating) }
-  claim every term in all_terms {
-    term.kind is not :rating or (result is some(rating) and term.level <= rating.level)
-  }
-
-  all_terms.filter(term => term.kind is :rating).max_by(term => term.level)
-}
-
 // Returns each term that isn't a rating or given up, once and in the author's order.
 fn tags_in(all_terms: [Term], given_up: Set<Term>) -> List<Term> {
   claim every term in all_terms {
@@ -602,18 +496,6 @@ fn tags_in(all_terms: [Term], given_up: Set<Term>) -> List<Term> {
   }
 
   terms.distinct(all_terms.filter(term => term.kind is not :rating and not given_up.has(term)))
-}
-
-fn terms_in(tag_readings: [Reading]) -> List<Term> {
-  claim every reading in tag_readings {
-    every term in reading.terms() { result.has(term) }
-  }
-
-  claim every term in result {
-    any reading in tag_readings { reading.terms().has(term) }
-  }
-
-  tag_readings.flat_map(reading => reading.terms())
 }
 
 // Returns what the story has in place of a term that one of its tags stands for, or that was added.

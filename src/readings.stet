@@ -236,3 +236,15 @@ pub fn Reading.higher_rating(self, story_rating: Term?) -> Term? {
 pub fn Reading.holds_story(self, story_rating: Term?) -> Bool {
   @answer is none and not @is_unused and (@is_unclear() or @higher_rating(story_rating) is not none)
 }
+
+pub fn terms_in(tag_readings: [Reading]) -> List<Term> {
+  claim every reading in tag_readings {
+    every term in reading.terms() { result.has(term) }
+  }
+
+  claim every term in result {
+    any reading in tag_readings { reading.terms().has(term) }
+  }
+
+  tag_readings.flat_map(reading => reading.terms())
+}

@@ -19,6 +19,15 @@ pub fn distinct(terms: [Term]) -> List<Term> {
   Set.of(terms).into_list()
 }
 
+pub fn highest_rating_in(all_terms: [Term]) -> Term? {
+  claim if result is some(rating) { rating.kind is :rating and all_terms.has(rating) }
+  claim every term in all_terms {
+    term.kind is not :rating or (result is some(rating) and term.level <= rating.level)
+  }
+
+  all_terms.filter(term => term.kind is :rating).max_by(term => term.level)
+}
+
 // Each term has at most one broader term, and following them never leads in a circle.
 pub type Hierarchy { broader: Map<Term, Term> }
   claim every narrow, broad in @broader { narrow.kind == broad.kind }
