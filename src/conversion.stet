@@ -351,6 +351,19 @@ spec fn is_sound(vocabulary: Vocabulary, story: Story, answers: Answers, reading
     and answers.agree_with(vocabulary, setting, reading)
 }
 
+// Whether a term is approved, and is a romance only if its tag gives reason for that.
+spec fn is_exportable(vocabulary: Vocabulary, story: Story, reading: Reading, term: Term) -> Bool {
+  vocabulary.approves(term)
+    and (term.kind is not :romance or is_romantic(vocabulary, story, reading, term))
+}
+
+// Whether a tag has what's attached to its relationships, both after any answer or row and before.
+spec fn reading_has_attached(vocabulary: Vocabulary, story: Story, reading: Reading) -> Bool {
+  setting = setting_of(vocabulary, story)
+  fidelity.has_attached(vocabulary, setting, reading.terms())
+    and fidelity.has_attached(vocabulary, setting, reading.own_terms())
+}
+
 // Returns a story's readings after its answers and the `(nothing)` rows.
 fn final_readings(
   vocabulary: Vocabulary,
@@ -367,10 +380,7 @@ fn final_readings(
 
   claim if succeeds {
     every reading in result {
-      every term in reading.terms() {
-        vocabulary.approves(term)
-          and (term.kind is not :romance or is_romantic(vocabulary, story, reading, term))
-      }
+      every term in reading.terms() { is_exportable(vocabulary, story, reading, term) }
     }
   }
 
@@ -387,20 +397,14 @@ fn final_readings(
 
   claim if succeeds { spares_readers(result, added) }
   claim if succeeds {
-    every reading in result {
-      fidelity.has_attached(vocabulary, setting_of(vocabulary, story), reading.terms())
-        and fidelity.has_attached(vocabulary, setting_of(vocabulary, story), reading.own_terms())
-    }
+    every reading in result { reading_has_attached(vocabulary, story, reading) }
   }
 
   answered = read_with_answers(vocabulary, story, answers)
   spec before = answered
   final = unused_tags.with_protection_restored(answered, added)
   prove every reading in final { is_sound(vocabulary, story, answers, reading) }
-  prove every reading in final {
-    fidelity.has_attached(vocabulary, setting_of(vocabulary, story), reading.terms())
-      and fidelity.has_attached(vocabulary, setting_of(vocabulary, story), reading.own_terms())
-  } by {
+  prove every reading in final { reading_has_attached(vocabulary, story, reading) } by {
     terms_have_attached(vocabulary, story, answers, reading)
   }
 
@@ -409,10 +413,7 @@ fn final_readings(
   }
 
   prove every at, reading in final {
-    every term in reading.terms() {
-      vocabulary.approves(term)
-        and (term.kind is not :romance or is_romantic(vocabulary, story, before[at], term))
-    }
+    every term in reading.terms() { is_exportable(vocabulary, story, before[at], term) }
   }
 
   prove every reading in final {
@@ -441,10 +442,7 @@ fn read_with_answers(vocabulary: Vocabulary, story: Story, answers: Answers) -> 
   claim if succeeds {
     every reading in result {
       every term: Term {
-        if reading.may_give(term) {
-          vocabulary.approves(term)
-            and (term.kind is not :romance or is_romantic(vocabulary, story, reading, term))
-        }
+        if reading.may_give(term) { is_exportable(vocabulary, story, reading, term) }
       }
     }
   }
@@ -466,10 +464,7 @@ proof fn terms_are_exportable(
   require every reading in tag_readings { is_sound(vocabulary, story, answers, reading) }
   claim every reading in tag_readings {
     every term: Term {
-      if reading.may_give(term) {
-        vocabulary.approves(term)
-          and (term.kind is not :romance or is_romantic(vocabulary, story, reading, term))
-      }
+      if reading.may_give(term) { is_exportable(vocabulary, story, reading, term) }
     }
   }
 }
@@ -481,8 +476,7 @@ proof fn terms_have_attached(
   reading: Reading,
 ) {
   require is_sound(vocabulary, story, answers, reading)
-  claim fidelity.has_attached(vocabulary, setting_of(vocabulary, story), reading.terms())
-  claim fidelity.has_attached(vocabulary, setting_of(vocabulary, story), reading.own_terms())
+  claim reading_has_attached(vocabulary, story, reading)
 }
 
 // Returns each term that isn't a rating or given up, once and in the author's order.
