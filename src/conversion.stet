@@ -29,70 +29,8 @@ pub type Outcome = exported(rating: Term) | held(List<Obstacle>)
 // A tag is in question if it's unclear, or if it mentions a higher rating than the story's.
 pub type Obstacle = tag_in_question | no_rating | too_many_tags
 
-// Whether one of the story's tags stands for a term, after any answer or row about it, or it was
-// added.
-spec fn Conversion.asks_for(self, term: Term) -> Bool {
-  @added.has(term) or any reading in @readings { reading.terms().has(term) }
-}
-
-// Whether the story has a term before or after its answers and the `(nothing)` rows.
-spec fn Conversion.is_tagged_with(self, term: Term) -> Bool {
-  @asks_for(term) or any reading in @readings { reading.own_terms().has(term) }
-}
-
-// Whether these tags and this rating give readers what a term does, if it's a warning or a rating.
-spec fn is_shown_to_readers(tags: [Term], rating: Term, term: Term) -> Bool {
-  (term.kind is not :warning or tags.has(term))
-    and (term.kind is not :rating or term.level <= rating.level)
-}
-
-spec fn Conversion.is_rated_at_least(self, rating: Term) -> Bool {
-  rating.kind is :rating and every term: Term {
-    if @asks_for(term) and term.kind is :rating { term.level <= rating.level }
-  }
-}
-
-// Whether a tag, as it's written, raises no question about a warning or a rating.
-spec fn is_clear(reading: Reading) -> Bool {
-  match reading.meaning {
-    :unclear_warning | :unclear_rating => false
-    :ambiguous(candidates) => every term in candidates { term.kind is not :warning | :rating }
-    else => true
-  }
-}
-
-// Whether a tag is clear, or else an answer or a `(nothing)` row has said what to do with it.
-spec fn leaves_no_doubt(reading: Reading) -> Bool {
-  is_clear(reading) or reading.answer is not none or reading.is_unused
-}
-
-// Whether a tag matches nothing, has no answer or row, and mentions a higher rating than this one.
-spec fn hides_rating(vocabulary: Vocabulary, story: Story, reading: Reading, rating: Term) -> Bool {
-  reading.meaning is :unknown
-    and reading.answer is none
-    and not reading.is_unused
-    and any higher: Term {
-      fidelity.mentions(vocabulary, setting_of(vocabulary, story), reading.written, higher)
-        and higher.level > rating.level
-    }
-}
-
-spec fn can_become(vocabulary: Vocabulary, term: Term, tag: Term) -> Bool {
-  tag.kind == term.kind and vocabulary.hierarchy.is_within(term, tag)
-}
-
-// Whether a tag gives reason to export this romance, by its answer or else as it's written.
-spec fn is_romantic(vocabulary: Vocabulary, story: Story, reading: Reading, romance: Term) -> Bool {
-  opaque
-  if reading.answer is not none {
-    return not readings.is_friendship_tag(reading.written, reading.meaning)
-  }
-
-  key = spelling.key(reading.written)
-  fidelity.asks_for_romance(vocabulary, setting_of(vocabulary, story), key, romance)
-}
-
-// Fails if one of the answers is a mistake.
+// Reads a story's tags, applies its answers, and broadens what's left to fit. It fails if one of
+// the answers is a mistake.
 pub fn convert(
   vocabulary: Vocabulary,
   story: Story,
@@ -340,30 +278,6 @@ fn added_terms(vocabulary: Vocabulary, story: Story, answers: Answers) -> List<T
   vocabulary.with_attached(answers.added.keys(), setting_of(vocabulary, story))
 }
 
-// Whether a reading is of one of a story's tags, and agrees with the vocabulary and the answers.
-spec fn is_sound(vocabulary: Vocabulary, story: Story, answers: Answers, reading: Reading) -> Bool {
-  setting = setting_of(vocabulary, story)
-  key = spelling.key(reading.written)
-  readings.written_in(story, reading.field).has(reading.written)
-    and fidelity.is_faithful(vocabulary, setting, reading.field, key, reading.meaning)
-    and readings.has_right_mention(vocabulary, setting, reading)
-    and readings.has_right_stakes(vocabulary, setting, reading)
-    and answers.agree_with(vocabulary, setting, reading)
-}
-
-// Whether a term is approved, and is a romance only if its tag gives reason for that.
-spec fn is_exportable(vocabulary: Vocabulary, story: Story, reading: Reading, term: Term) -> Bool {
-  vocabulary.approves(term)
-    and (term.kind is not :romance or is_romantic(vocabulary, story, reading, term))
-}
-
-// Whether a tag has what's attached to its relationships, both after any answer or row and before.
-spec fn reading_has_attached(vocabulary: Vocabulary, story: Story, reading: Reading) -> Bool {
-  setting = setting_of(vocabulary, story)
-  fidelity.has_attached(vocabulary, setting, reading.terms())
-    and fidelity.has_attached(vocabulary, setting, reading.own_terms())
-}
-
 // Returns a story's readings after its answers and the `(nothing)` rows.
 fn final_readings(
   vocabulary: Vocabulary,
@@ -454,6 +368,114 @@ fn read_with_answers(vocabulary: Vocabulary, story: Story, answers: Answers) -> 
   answered
 }
 
+// Returns each term that isn't a rating or given up, once and in the author's order.
+fn tags_in(all_terms: [Term], given_up: Set<Term>) -> List<Term> {
+  claim every term in all_terms {
+    term.kind is :rating or given_up.has(term) or result.has(term)
+  }
+
+  claim every tag in result {
+    tag.kind is not :rating and not given_up.has(tag) and all_terms.has(tag)
+  }
+
+  terms.distinct(all_terms.filter(term => term.kind is not :rating and not given_up.has(term)))
+}
+
+// Returns what the story has in place of a term that one of its tags stands for, or that was added.
+pub fn Conversion.final_form(self, term: Term) -> Term {
+  if term.kind is :rating and @highest_rating is some(rating) { return rating }
+  @broadening.apply(term)
+}
+
+// The rest is only for the claims above.
+
+// Whether one of the story's tags stands for a term, after any answer or row about it, or it was
+// added.
+spec fn Conversion.asks_for(self, term: Term) -> Bool {
+  @added.has(term) or any reading in @readings { reading.terms().has(term) }
+}
+
+// Whether the story has a term before or after its answers and the `(nothing)` rows.
+spec fn Conversion.is_tagged_with(self, term: Term) -> Bool {
+  @asks_for(term) or any reading in @readings { reading.own_terms().has(term) }
+}
+
+// Whether these tags and this rating give readers what a term does, if it's a warning or a rating.
+spec fn is_shown_to_readers(tags: [Term], rating: Term, term: Term) -> Bool {
+  (term.kind is not :warning or tags.has(term))
+    and (term.kind is not :rating or term.level <= rating.level)
+}
+
+spec fn Conversion.is_rated_at_least(self, rating: Term) -> Bool {
+  rating.kind is :rating and every term: Term {
+    if @asks_for(term) and term.kind is :rating { term.level <= rating.level }
+  }
+}
+
+// Whether a tag, as it's written, raises no question about a warning or a rating.
+spec fn is_clear(reading: Reading) -> Bool {
+  match reading.meaning {
+    :unclear_warning | :unclear_rating => false
+    :ambiguous(candidates) => every term in candidates { term.kind is not :warning | :rating }
+    else => true
+  }
+}
+
+// Whether a tag is clear, or else an answer or a `(nothing)` row has said what to do with it.
+spec fn leaves_no_doubt(reading: Reading) -> Bool {
+  is_clear(reading) or reading.answer is not none or reading.is_unused
+}
+
+// Whether a tag matches nothing, has no answer or row, and mentions a higher rating than this one.
+spec fn hides_rating(vocabulary: Vocabulary, story: Story, reading: Reading, rating: Term) -> Bool {
+  reading.meaning is :unknown
+    and reading.answer is none
+    and not reading.is_unused
+    and any higher: Term {
+      fidelity.mentions(vocabulary, setting_of(vocabulary, story), reading.written, higher)
+        and higher.level > rating.level
+    }
+}
+
+spec fn can_become(vocabulary: Vocabulary, term: Term, tag: Term) -> Bool {
+  tag.kind == term.kind and vocabulary.hierarchy.is_within(term, tag)
+}
+
+// Whether a tag gives reason to export this romance, by its answer or else as it's written.
+spec fn is_romantic(vocabulary: Vocabulary, story: Story, reading: Reading, romance: Term) -> Bool {
+  opaque
+  if reading.answer is not none {
+    return not readings.is_friendship_tag(reading.written, reading.meaning)
+  }
+
+  key = spelling.key(reading.written)
+  fidelity.asks_for_romance(vocabulary, setting_of(vocabulary, story), key, romance)
+}
+
+// Whether a reading is of one of a story's tags, and agrees with the vocabulary and the answers.
+spec fn is_sound(vocabulary: Vocabulary, story: Story, answers: Answers, reading: Reading) -> Bool {
+  setting = setting_of(vocabulary, story)
+  key = spelling.key(reading.written)
+  readings.written_in(story, reading.field).has(reading.written)
+    and fidelity.is_faithful(vocabulary, setting, reading.field, key, reading.meaning)
+    and readings.has_right_mention(vocabulary, setting, reading)
+    and readings.has_right_stakes(vocabulary, setting, reading)
+    and answers.agree_with(vocabulary, setting, reading)
+}
+
+// Whether a term is approved, and is a romance only if its tag gives reason for that.
+spec fn is_exportable(vocabulary: Vocabulary, story: Story, reading: Reading, term: Term) -> Bool {
+  vocabulary.approves(term)
+    and (term.kind is not :romance or is_romantic(vocabulary, story, reading, term))
+}
+
+// Whether a tag has what's attached to its relationships, both after any answer or row and before.
+spec fn reading_has_attached(vocabulary: Vocabulary, story: Story, reading: Reading) -> Bool {
+  setting = setting_of(vocabulary, story)
+  fidelity.has_attached(vocabulary, setting, reading.terms())
+    and fidelity.has_attached(vocabulary, setting, reading.own_terms())
+}
+
 proof fn terms_are_exportable(
   vocabulary: Vocabulary,
   story: Story,
@@ -477,23 +499,4 @@ proof fn terms_have_attached(
 ) {
   require is_sound(vocabulary, story, answers, reading)
   claim reading_has_attached(vocabulary, story, reading)
-}
-
-// Returns each term that isn't a rating or given up, once and in the author's order.
-fn tags_in(all_terms: [Term], given_up: Set<Term>) -> List<Term> {
-  claim every term in all_terms {
-    term.kind is :rating or given_up.has(term) or result.has(term)
-  }
-
-  claim every tag in result {
-    tag.kind is not :rating and not given_up.has(tag) and all_terms.has(tag)
-  }
-
-  terms.distinct(all_terms.filter(term => term.kind is not :rating and not given_up.has(term)))
-}
-
-// Returns what the story has in place of a term that one of its tags stands for, or that was added.
-pub fn Conversion.final_form(self, term: Term) -> Term {
-  if term.kind is :rating and @highest_rating is some(rating) { return rating }
-  @broadening.apply(term)
 }
