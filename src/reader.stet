@@ -192,8 +192,10 @@ fn Reader.with_attached(self, take meaning: Meaning) -> Meaning {
 
   claim fidelity.meaning_has_attached(@vocabulary, @setting, result)
 
-  :approved(terms) = meaning else return meaning
-  :approved(@vocabulary.with_attached(terms, @setting))
+  match take meaning {
+    :approved(terms) => :approved(@vocabulary.with_attached(terms, @setting))
+    other => other
+  }
 }
 
 // Keeps just what has to do with a warning or a rating, which count wherever they're written.

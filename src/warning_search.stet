@@ -30,12 +30,13 @@ pub fn WarningSearch.add(edit self, name: Wording) {
   @unaccented_letters.add(unaccented)
 }
 
-// A name is found however it's spaced: "lots of torture, sorry", "#SelfHarm". Its accents count.
+// A label is clue enough. Otherwise this finds each name, however it's spaced, as in "lots of
+// torture, sorry" or "#SelfHarm". Its accents count.
 pub fn WarningSearch.clues_in(self, tag: Wording) -> List<Clue> {
   key = tag.key_with_signs_apart()
+  if spelling.has_warning_word(key) { return [:label] }
   var clues =
     @possible_names(key).filter(letters => @letters.has(letters)).map(letters => Clue.name(letters))
-  if spelling.has_warning_word(key) { clues.push(:label) }
   if @has_sign_in(tag) { clues.push(:sign) }
   clues
 }
