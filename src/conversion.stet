@@ -214,6 +214,16 @@ pub fn convert(
   kept = answers.kept_among(narrow_tags, highest_rating)
   broadening = Broadening.to_fit(vocabulary.hierarchy, narrow_tags, kept, limit)
   tags = broadening.apply_to_all(narrow_tags)
+  prove every term in added { all_terms.has(term) }
+  prove every reading in readings {
+    every term in reading.terms() { all_terms.has(term) }
+  }
+
+  prove every term in all_terms {
+    term.kind is :rating
+      or answers.is_given_up(vocabulary.hierarchy, term)
+      or tags.has(broadening.apply(term))
+  }
 
   var obstacles = List<Obstacle>()
   if readings.any(reading => reading.holds_story(highest_rating)) {

@@ -30,6 +30,7 @@ pub spec fn RatingSearch.is_indexed(self, key: Str) -> Bool {
 
 // Whether a tag has a name that was added as having no letter or digit.
 pub spec fn RatingSearch.has_as_sign(self, tag: Str, key: Str) -> Bool {
+  opaque
   any sign in @signs {
     sign.key == key and spelling.text_for_signs(tag).contains(sign.form)
   }
@@ -37,6 +38,7 @@ pub spec fn RatingSearch.has_as_sign(self, tag: Str, key: Str) -> Bool {
 
 // Whether a tag has a name of more than one letter or digit as whole words, accents aside.
 pub spec fn has_as_words(tag: Str, key: Str) -> Bool {
+  opaque
   any letters: Text {
     spelling.has_unaccented_letters(key, letters)
       and letters.char_count() > 1

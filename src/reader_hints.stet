@@ -49,7 +49,16 @@ fn Reader.goes_above(self, tag: Wording, stated: Str, terms: [Term]) -> Bool {
 fn Reader.highest_mentioned(self, tag: Wording) -> Term? {
   claim fidelity.is_highest_mentioned(@vocabulary, @setting, tag.written, result)
 
-  ratings = @look_up(@vocabulary.rating_search.mentions(tag))
+  names = @vocabulary.rating_search.mentions(tag)
+  prove every name in names {
+    every rating: Term {
+      if rating.kind is :rating and @vocabulary.lists(name.key, @setting, rating) {
+        fidelity.mentions(@vocabulary, @setting, tag.written, rating)
+      }
+    }
+  }
+
+  ratings = @look_up(names)
   prove every rating in ratings {
     fidelity.mentions(@vocabulary, @setting, tag.written, rating)
   }
