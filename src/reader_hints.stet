@@ -49,20 +49,7 @@ fn Reader.goes_above(self, tag: Wording, stated: Str, terms: [Term]) -> Bool {
 fn Reader.highest_mentioned(self, tag: Wording) -> Term? {
   claim fidelity.is_highest_mentioned(@vocabulary, @setting, tag.written, result)
 
-  names = @vocabulary.rating_search.mentions(tag)
-  prove every name in names {
-    every rating: Term {
-      if rating.kind is :rating and @vocabulary.lists(name.key, @setting, rating) {
-        fidelity.mentions(@vocabulary, @setting, tag.written, rating)
-      }
-    }
-  }
-
-  ratings = @look_up(names)
-  prove every rating in ratings {
-    fidelity.mentions(@vocabulary, @setting, tag.written, rating)
-  }
-
+  ratings = @look_up(@vocabulary.rating_search.mentions(tag))
   prove every rating: Term {
     if fidelity.mentions(@vocabulary, @setting, tag.written, rating) { ratings.has(rating) }
   }
