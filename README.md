@@ -1,25 +1,47 @@
 # story-tags
 
-Moves fan fiction to an archive that allows only approved tags, and only so many on a story. It maps
-the authors' own tags onto the approved ones, settles nicknames by fandom, and replaces clusters of
-narrow tags with broader ones until each story fits. A story that can't be moved safely is held for
-its author.
+story-tags is a command for a writers' circle that's moving its fan fiction to an archive which allows
+only approved tags, and only so many on a story. It maps the authors' own tags onto the approved ones,
+settles nicknames by fandom, and replaces clusters of narrow tags with broader ones until each story
+fits. It writes the file to import, and a note that tells each author what changed.
 
-Build it with `stet build`, and try the example:
+It never drops a content warning to make room. If a story can't fit, has no rating, or has a tag that
+leaves a warning or its rating in doubt, the story is *held* until its author answers.
 
+## Run the example
+From this folder, build the program and run it with a limit of five tags:
+
+    stet build
     tmp/main example/stories.json --terms example/terms.csv --synonyms example/synonyms.csv \
       --limit 5 --out tmp/moved
 
-That creates the folder tmp/moved, which must be new or empty. It appears whole or not at all.
+It prints:
+
+    held: "Eight Legs" (id 103) by moth_writes
+    held: "Everything at Once" (id 104) by moth_writes
+    2 exported, 2 held
+
+It also creates the folder tmp/moved, which appears whole or not at all. That folder must be new or
+empty, so remove it before you run the example again.
 
 | File | What's in it |
 |-|-|
-| import.json | The exported stories, each with its rating and its tags' names and kinds. |
-| held.json | The held stories, in the input's format. Mend them or add synonyms and run it on this file, or run the original stories again with answers. |
-| notes/AUTHOR.txt | What was changed or removed in that author's stories, and why any is held. |
+| import.json | It has the exported stories, each with its rating and its tags' names and kinds. |
+| held.json | It has the held stories, in the input's format. |
+| notes/AUTHOR.txt | It says what was changed or removed in that author's stories, and why any is held. |
 
-The exit code is 0 if every story was exported, 1 if some were held, 2 for a mistake in the input,
-and 3 if the folder couldn't be written.
+This is a piece of tmp/moved/notes/moth-writes.txt:
+
+    "Eight Legs" (id 103) is HELD, and needs your help.
+      To settle:
+        - "spiders" looks like a content warning, but doesn't match an approved one. Please say what you meant.
+      Would be changed:
+        - The rating "G" → General Audiences
+        - "Sam" → Sam Vimes
+        - "Christmas" → Holidays
+
+The exit code is 0 if every story was exported, and 1 if some were held, as they are here. It's 2 for a
+mistake in the input, and 3 if the folder couldn't be written. In those two cases, nothing is written.
 
 ## The input
 The files are UTF-8, and example/ has one of each. Every file that you name is used, or the run is
@@ -41,23 +63,62 @@ are. Any other field is refused, so that a misspelled one can't lose a warning.
 there and in its narrower fandoms, and one without applies everywhere. Repeat a tag to make it stand
 for several terms, as "smut" does for a rating and a warning.
 
-## A pairing's warnings and rating
-To give every story of a relationship a warning or a rating, list it for that relationship's approved
-name:
+Tags are compared without regard to case or a leading #, and any run of spaces, hyphens or underscores
+is one space. So "slow_burn" is Slow Burn, but "slowburn" needs a synonym. A tag that matches nothing is
+usually removed. A tag is *unclear*, and holds its story, if the program takes it for a possible warning
+or rating but can't settle it.
 
-    tag,term,fandom
-    Dean Winchester/Sam Winchester,Incest,
+## The round of notes and answers
+Send each author their note. When they reply, put the replies in a CSV like example/answers.csv:
 
-Any tag that's read as that romance, such as "Sam/Dean" or "Dean x Sam", then gives Incest too, and so
-does a `means` or an `add` of it. A row with a fandom counts if it applies in any of the story's
-fandoms, and the approved name still gives the relationship.
+    id,answer,tag,term
+    101,keep,,Coffee Shop AU
+    101,give up,,College AU
+    102,means,Sam,Sam Winchester
+    103,drop,spiders,
+    103,add,,Teen And Up
+    104,give up,,Road Trip
 
-- These count like any others. A warning takes a place, no answer takes one away, and the note tells
-  of it. It stays even if the author gives up the relationship.
-- "platonic Sam/Dean" is the friendship, and gets nothing from the romance's rows.
-- **A row for any other name is about that tag alone.** So listing "Destiel smut" for a romance and for
-  Explicit doesn't raise a story that's tagged "Dean/Cas", and a warning for "Wincest" doesn't reach
-  "Sam/Dean".
+Then run the original stories again with `--answers`, to get one complete import:
+
+    tmp/main example/stories.json --terms example/terms.csv --synonyms example/synonyms.csv \
+      --answers example/answers.csv --limit 5 --out tmp/answered
+
+This time it prints:
+
+    4 exported, 0 held
+
+You can also mend the stories in held.json, or add synonyms, and run the program on that file alone.
+
+### What an answer can say
+Each row is about the story with exactly that `id`. `tag` is one that the author wrote, wherever it
+is in `rating`, `fandoms`, `warnings` or `tags`. `term` is an approved term's own name, and not a
+synonym. Both, and `answer`, are compared as tags are, and repeated rows count once. The answers
+apply in this order, whatever the order of the rows:
+
+| Answer | Cells | What it does |
+|-|-|-|
+| `means` | tag and term | The tag is read as that term instead, of any kind. Several rows give it several terms. |
+| `drop` | tag | The tag is removed, and no longer holds the story. |
+| `add` | term | The story gets the term, after its own tags. Of its ratings, the highest wins. |
+| `give up` | term | Every term at or below it is removed. Giving up Fluff removes Baking and Cuddling. |
+| `keep` | term | The term is never replaced by a broader one, though narrower tags may merge into it. If the story then can't fit, it's held, and the note names the kept terms. |
+
+Then the usual rules hold the story, or broaden and export it. An answer changes no other tag's
+reading, so nicknames are still settled by `fandoms` as written. The note tells of what the answers
+did, on lines such as `"Sam" → Sam Winchester (your answer)`.
+
+A mistake in the answers stops the run, and the message names the file and line. These are mistakes:
+- A row has an unknown id or answer, a tag that the story lacks, an unapproved term, or the wrong cells
+  filled in.
+- One tag has both a `means` and a `drop`.
+- A `give up` removes nothing, or names a warning or a rating.
+- A `keep` names a term that the story doesn't have by then.
+- A `means` or a `drop` takes from a tag an approved warning or rating that it's read as without
+  answers. "blood" may mean both Gore and Torture, but not Torture alone. An unclear tag, such as
+  "death" in Discworld, may mean anything.
+- A `means` gives a romance to a tag that's read as a friendship, approved or not, or that has & or a
+  word such as "platonic". The author can `drop` it and `add` the romance.
 
 ## A tag that means nothing
 To settle a tag once for every story, give it a synonym whose `term` is `(nothing)`:
@@ -78,63 +139,34 @@ note says `"none" isn't used on the new archive.` A story that's left with no ra
   Eaters" or "explicit language", which only mention a warning or a rating, always works.
 - `(nothing)` is compared as tags are, and can't be an approved term. An empty `term` is a mistake.
 
-## The authors' answers
-When authors reply to their notes, put the replies in a CSV like example/answers.csv:
+## A pairing's warnings and rating
+To give every story of a relationship a warning or a rating, list it for that relationship's approved
+name:
 
-    id,answer,tag,term
-    101,keep,,Coffee Shop AU
-    101,give up,,College AU
-    102,means,Sam,Sam Winchester
-    103,drop,spiders,
-    103,add,,Teen And Up
-    104,give up,,Road Trip
+    tag,term,fandom
+    Dean Winchester/Sam Winchester,Incest,
 
-Then run the original stories again with `--answers`, to get one complete import:
+Any tag that's read as that romance, such as "Sam/Dean" or "Dean x Sam", then gives Incest too, and so
+does a `means` or an `add` of it. A row with a fandom counts if it applies in any of the story's
+fandoms, and the approved name still gives the relationship.
 
-    tmp/main example/stories.json --terms example/terms.csv --synonyms example/synonyms.csv \
-      --answers example/answers.csv --limit 5 --out tmp/answered
+- These count like any others. A warning takes a place, no answer takes one away, and the note tells
+  of it. It stays even if the author gives up the relationship.
+- "platonic Sam/Dean" is the friendship, and gets nothing from the romance's rows.
+- **A row for any other name is about that tag alone.** So listing "Destiel smut" for a romance and for
+  Explicit doesn't raise a story that's tagged "Dean/Cas", and a warning for "Wincest" doesn't reach
+  "Sam/Dean".
 
-Each row is about the story with exactly that `id`. `tag` is one that the author wrote, wherever it
-is in `rating`, `fandoms`, `warnings` or `tags`. `term` is an approved term's own name, and not a
-synonym. Both, and `answer`, are compared as tags are, and repeated rows count once. The answers
-apply in this order, whatever the order of the rows:
+## A tag that mentions a warning or a higher rating
+A tag that matches nothing holds the story if it has, as whole words, the name or a synonym of a
+warning, or of a rating that's higher than the story's. So "graphic torture" holds any story, and
+"NC-17 in later chapters" or "explicit language" holds a Teen one. The author can change the tag, answer
+for it, or raise the rating to the one that's mentioned. Or the organizer can add a synonym for the
+whole tag, which may be `(nothing)`.
 
-| Answer | Cells | What it does |
-|-|-|-|
-| `means` | tag and term | The tag is read as that term instead, of any kind. Several rows give it several terms. |
-| `drop` | tag | The tag is removed, and no longer holds the story. |
-| `add` | term | The story gets the term, after its own tags. Of its ratings, the highest wins. |
-| `give up` | term | Every term at or below it is removed. Giving up Fluff removes Baking and Cuddling. |
-| `keep` | term | The term is never replaced by a broader one, though narrower tags may merge into it. If the story then can't fit, it's held, and the note names the kept terms. |
-
-Then the usual rules hold the story, or broaden and export it. An answer changes no other tag's
-reading, so nicknames are still settled by `fandoms` as written. The note tells of what the answers
-did, on lines such as `"Sam" → Sam Winchester (your answer)`.
-
-For these mistakes the exit code is 2, nothing is written, and the message names the file and line:
-- An unknown id or answer, a tag that the story lacks, an unapproved term, the wrong cells filled in,
-  or a header that lacks a column.
-- Both `means` and `drop` for one tag.
-- `give up` that removes nothing, or `keep` of a term that the story doesn't have by then.
-- `give up` of a warning or a rating.
-- `means` or `drop` that takes from a tag an approved warning or rating that it's read as without
-  answers. "blood" may mean both Gore and Torture, but not Torture alone. An unclear tag, such as
-  "death" in Discworld, may mean anything.
-- `means` a romance, for a tag that's read as a friendship, approved or not, or has & or a word such
-  as "platonic". The author can `drop` it and `add` the romance.
-
-## A tag that mentions a higher rating
-A tag that matches nothing is usually removed. But it holds the story if it has, as whole words, the
-name or a synonym of a rating that's higher than the story's. So "NC-17 in later chapters" holds a
-Teen story, and so does "explicit language". The author can raise the rating, change the tag or
-answer for it, or the organizer can add a synonym for the whole tag, which may be `(nothing)`.
-
-A name with no letter or digit counts wherever it's in a tag. So if 🔞 is a synonym for Explicit,
-"🔞 later" holds a Teen story, and if 🩸 is one for Gore, "lots of 🩸" holds any story.
-
-The rule knows only the vocabulary's names, and not those of one letter or digit. So "R in later
-chapters", "nsfw" and the like are still removed, unless a synonym says what they mean. So is
-"#ExplicitSex", which is one word.
+A name with no letter or digit, such as an emoji, counts wherever it's in a tag. So if 🔞 is a synonym
+for Explicit, "🔞 later" holds a Teen story, and if 🩸 is one for Gore, "lots of 🩸" holds any story. A
+rating's name of one letter or digit doesn't count, so "M/M" and "plan E" are removed.
 
 A tag such as "rated M for language" gives the rating that it states. If all that follows the label is
 a rating's name, as "M for sex" might be, it's read as that name. Otherwise a higher rating's name
@@ -153,110 +185,66 @@ removed, unless it has a synonym.
 
 NOTES.md has the finer rules.
 
-## What's proved, and what's tested
-A tag is *answered* if it has a `means` or a `drop`, and *unused* if a `(nothing)` row removes it. It's
-*unclear* if the program takes it for a possible warning or rating, but can't settle it.
+## What's proved, and what's only tested
+A tag is *answered* if it has a `means` or a `drop`, and *unused* if a `(nothing)` row removes it. These
+rules are proved for any story, vocabulary and answers:
 
-Proved, for any story, vocabulary and answers:
-- **The limit.** An exported story has no more tags than the limit.
-- **Warnings.** An exported story has every warning that any of its tags is read as, and every one
-  that an answer gives it. No answer or `(nothing)` row takes one away. A tag in `warnings` that isn't
-  read as an approved warning holds the story, unless it's blank, answered or unused.
-- **Ratings.** An exported story has the highest rating that its `rating` or any tag is read as, or
-  that an answer gives it. No answer or `(nothing)` row lowers that. A `rating` that isn't read as an
-  approved one holds the story, unless it's blank, answered or unused.
-- **Neither is lost in the reading.** If the vocabulary lists a whole tag for a warning or a rating, in
-  a row that applies to the story, then the story has that warning and at least that rating, or is
-  held. The exceptions are an approved fandom in `fandoms`, and an unclear tag that's answered. An
-  author can drop an unclear tag, even if it names a warning or a rating.
-- **Labels.** If a tag is "rated" or "rating:" and then a rating's name, an exported story has at least
-  that rating. That leaves out a tag that's in `warnings`, that the vocabulary lists whole in any
-  fandom, or that's unclear and is answered or unused.
-- **Pairings.** If a tag is read as a relationship, or an answer gives one, an exported story has each
-  warning, and at least each rating, that's listed in its fandoms for that relationship's approved
-  name. That holds even if an answer or a `(nothing)` row then removes the relationship.
-- **Mentions.** A story is never exported if a tag that matches nothing mentions a higher rating, by a
-  name of more than one letter or digit that applies in its fandoms, or by one that was loaded as
-  having none. That leaves out answered and unused tags, and those that are removed as an unsettled
-  nickname or an unapproved relationship.
-- **Held stories.** A story is held only for such a mention, for an unclear tag that's neither answered
-  nor unused, for having no rating, or for having too many tags.
-- **Unused tags.** A `(nothing)` row removes a tag only if it's for that whole tag, it applies in the
-  story's fandoms, and the tag isn't answered. It always removes such a tag, unless the vocabulary also
-  lists that for a warning or a rating, with or without a label such as "tw:". Tags that name a
-  relationship or are written as one are also left out, if any of that kind has a warning or a rating.
-  An unused tag gives the story no term.
-- **Romances.** Each exported romance, or a narrower one that it replaced, comes from an answer, from a
-  name that the vocabulary lists for it, or from characters' names joined by /, x or ×. So without an
-  answer, "A + B" and "A and B" aren't romances unless the vocabulary says so. A tag with & or a
-  word such as "platonic" never gives a romance, even by an answer. Nor can an answer make a romance of
-  a tag that's read as one particular friendship, approved or not.
-- **Approved tags.** Each exported tag, and the rating, is in a row of the terms file. Each comes from
-  one of the story's terms: those that its tags are read as or that answers give it, apart from any
-  that are given up or come only from unused tags. Each of those terms, other than a rating, stays or
-  is replaced by one of its own broader terms, of the same kind.
-- **Kept terms.** An exported story has each term that its author keeps, unchanged.
-- **No answers.** A story that has no answers is never refused as a mistake in them.
-- **Fandoms.** Nothing in a story's `fandoms` is read as a character, a relationship or a theme, unless
-  it's answered.
-- **Nicknames.** A name among a story's `tags` is never read as a term that one of the story's narrowest
-  fandoms disagrees with, unless it's answered or labeled as a warning. If they disagree on who Sam or
-  Dean is, "Sam/Dean" isn't a romance, unless it's answered or the vocabulary lists that whole tag. A
-  character is never taken from the synonyms of an unrelated fandom. The fandoms needn't agree on a
-  relationship's approved name, or on the warnings and ratings that are listed for that.
-- **The lists.** import.json has each exported story, with its new rating and tags, and with its id,
-  title, author, summary and text unchanged. held.json has each other story as it came. Both keep the
-  input's order, and have no other story.
+- **Tags fit and are approved.** An exported story has no more tags than the limit. Each tag, and the
+  rating, is in the terms file, and comes from the story's own tags or its answers. Each term that those
+  give, unless it's a rating or is given up, stays or is replaced by one of its own broader terms of the
+  same kind. A kept term stays unchanged.
+- **Warnings and ratings are kept.** An exported story has every warning, and the highest rating, that
+  its tags are read as or that an answer gives it. That includes those listed in its fandoms for the
+  approved name of a relationship that it's read as having, or is given. No answer or `(nothing)` row
+  takes one away. A tag in `warnings` or `rating` that isn't read as a term of that kind holds the
+  story, unless it's blank, answered or unused.
+- **Listed names count.** If a row that applies to a story lists a whole tag for a warning or a rating,
+  the story has that warning and at least that rating, or is held. The exceptions are an approved fandom
+  in `fandoms`, and an unclear tag that's answered. The same goes for a rating's name after "rated" or
+  "rating:", unless the tag is in `warnings`, is itself listed in any fandom, or is unclear.
+- **Stories are held for a reason.** A story is held if a tag that matches nothing, and is neither
+  answered nor unused, mentions a higher rating. That leaves out unsettled nicknames and unapproved
+  relationships. Otherwise it's held only for an unclear tag that's neither answered nor unused, for
+  having no rating, or for having too many tags.
+- **Romances are asked for.** Each exported romance, or a narrower one that it replaced, comes from an
+  answer, from a name that's listed for it, or from characters' names joined by /, x or ×. A tag with &
+  or a word such as "platonic" never gives one. Nor can an answer make one of such a tag, or of a tag
+  that's read as one particular friendship.
+- **Nicknames aren't guessed.** A name among a story's `tags` is never read as a character that one of
+  its narrowest fandoms disagrees with, unless it's answered or labeled as a warning. No character is
+  taken from an unrelated fandom's synonyms. Without an answer, nothing in `fandoms` becomes a
+  character, a relationship or a theme.
+- **A `(nothing)` row keeps to its tag.** It removes only that whole tag, only in a story that it
+  applies to, and only if the tag isn't answered.
+- **No story is lost.** import.json has just the exported stories, with their id, title, author, summary
+  and text unchanged, and held.json has the others as they came. Both keep the input's order.
 
-What these proofs leave out:
-- **That a tag is read rightly.** The rules above would still hold if every tag were called unclear, or
-  if "Dean/Cas" gave some other pair's romance. It's only tested which tags are unclear, which match
-  nothing, and that "A + B" is read as a friendship. The same goes for noticing a warning or a rating
-  in a tag that the vocabulary doesn't list, such as "graphic torture" or "E-rated".
-- **Spelling.** They take as given which spellings are the same, where a tag's words begin and end,
-  what an accent or a label is, and which words mark a friendship.
-- **The files.** They start from the stories, answers and vocabulary that the command hands over once
-  it has read them, and stop at the text that's handed over to be saved.
+The proofs don't show that a tag is read rightly. They'd still hold if every tag were called unclear, or
+if "Dean/Cas" gave some other pair's romance. They take as given which spellings are the same, what a
+word, an accent or a label is, and which words mark a friendship. They start once the files are read,
+and stop at the text that's handed over to be saved.
 
-REVIEWS.md has cases in these gaps where a warning or a rating is lost, or a friendship becomes a
-romance.
+These jobs are only tested, by examples and mostly by generated inputs too:
+- Tests check which tags are unclear or match nothing, that a nickname is found, which relationship a
+  pair leads to, and that a pairing gives no warning or rating but its own.
+- They check that a warning or a rating is noticed whatever its spacing, punctuation, capitals, accents
+  or label, and when its name is an emoji.
+- They check that a story fits whenever broader terms could make it, and which clusters are replaced.
+- They check that answers are refused only for a mistake and change no other tag's reading, and that a
+  `(nothing)` row gives way only where it has to.
+- They check the notes, what's printed, the exit code, reading the input, and saving the folder, even
+  through a crash, a full disk or a second run.
 
-Only tested:
-- That a nickname is found when the fandoms agree on it, how it's settled in a friendship or under a
-  label, and which relationship a pair of characters leads to. These are compared with a model of the
-  rules, on generated vocabularies.
-- That a warning or a rating isn't lost to its spacing, punctuation or label, and that a tag with two
-  ratings never gives the milder one, on generated names. So is the rule that a label doesn't raise a
-  rating's name either. Other spellings, and the words for a friendship, are tested by examples. A
-  warning among the ordinary tags, with no label and no warning's name in it, is removed like any other
-  unknown tag, and the author's note says so.
-- That a pairing gives no other warning or rating than its own, that it gives those from `fandoms`
-  too, and that its approved name gives the relationship. These are compared with a model of the rule,
-  on generated rows, spellings and answers.
-- That a name with no letter or digit is loaded as one, and that no name is lost to a sign or an
-  apostrophe beside it, on generated tags.
-- That a warning or a rating isn't lost to capitals or accents, on generated names.
-- That a mention is found whatever its case, spacing or punctuation, and that the note gives the
-  highest rating mentioned. These are compared with a model of the rule, on generated stories.
-- That a story fits whenever broader terms that spare its kept ones could make it, and that clusters
-  are replaced whole and never without need. This is compared with a search of every choice, for terms
-  of every kind. Which cluster goes first is tested by examples.
-- That answers are refused only for a mistake, and by the right line, that an answer changes no other
-  tag's reading, and that the note tells of what they did. These are compared with a model of the
-  rules, on generated stories and answers. So is the rule that "Sam and Cap" can't mean a romance in a
-  crossover with two Sams. Mistakes in a row's own cells are tested by examples.
-- That a `(nothing)` row for a warning's or a rating's name gives way only where it has to, and that
-  the note tells of each unused tag. These are compared with a model of the rules, on generated stories
-  and rows. That rows which don't apply change neither a story nor its note is compared with a run
-  that has none.
-- The notes, what's printed and the exit code. Generated stories by several authors go through the
-  command, and each note has to tell of just its author's stories, and agree with import.json on each
-  tag.
-- Reading the input, including that each synonym and broader term is loaded as its row gives it, and
-  saving the folder, even through a crash, a full disk or a second run.
-
-Checked as the vocabulary is loaded: that broader terms never go in a circle, and that no name is
-given to two people in one fandom.
+As it loads the vocabulary, the program checks that broader terms never go in a circle, and that no
+name is given to two people in one fandom.
 
 20,000 stories of 30 tags, with a vocabulary of 20,000 terms, take about 5 seconds and 470 MB. With
 130,000 answers, they take about 40% longer and 440 MB.
+
+## Finding your way in the code
+Start at `convert` in src/conversion.stet, which decides one story's fate and has most of the claims.
+src/reader.stet reads each tag, and its `first_that_fits` has the order in which a tag is tried. It
+looks names up in src/vocabulary.stet, and searches other tags with src/warning_search.stet and
+src/rating_search.stet. The tests share the helpers in src/samples.tests.
+
+To check a change, run `stet prove --thorough` and then `stet test --thorough --scripts`.
