@@ -6,7 +6,8 @@ settles nicknames by fandom, and replaces clusters of narrow tags with broader o
 fits. It writes the file to import, and a note that tells each author what changed.
 
 It never drops a content warning to make room. If a story can't fit, has no rating, or has a tag that
-leaves a warning or its rating in doubt, the story is *held* until its author answers.
+leaves a warning or its rating in doubt, the story is *held* until its author answers. The program
+knows only the names that you give it, so read [Known limits](#known-limits) before you import.
 
 ## Run the example
 From this folder, build the program and run it with a limit of five tags:
@@ -184,6 +185,56 @@ accent, and respellings such as "oe" for ö. A tag that differs from a warning i
 removed, unless it has a synonym.
 
 NOTES.md has the finer rules.
+
+## Known limits
+### A warning or a rating can be lost
+- **A part of a warning's name needs its own synonym.** Among the `tags`, "rape" doesn't give
+  Rape/Non-Con, and is removed.
+- **Other hints are missed too.** "tortured", "spiders", "nsfw", "#GraphicViolence", "#ExplicitSex",
+  "#RatedEforSmut", "Ratings: E", "M for language", "T/M" and "R in later chapters" are all removed from
+  `tags`. So is "后期有肉" if 肉 is a rating's name, since that's one letter. Look through what the notes
+  list as removed, and add synonyms.
+- **A pairing's rows reach only a tag that's read as that relationship.** "Sam/Dean" in a crossover with
+  two Sams is removed, and the story goes out without that pair's warning. So it does with "implied
+  Sam/Dean" or "Sam/Dean/Cas". A `means` answer or a synonym for the whole tag settles it.
+- **A nickname's rating doesn't follow it into a pair.** If "Dark Dean" is listed for Dean Winchester
+  and for Mature, "Dark Dean/Cas" isn't Mature. Nor does the rating of a romance's nickname follow it
+  under "platonic". List the whole tag for the relationship and the rating.
+- **A fandom's rows apply only if `fandoms` names it.** With `lemon,Explicit,Supernatural`, "lemon" is
+  removed if the story gets Supernatural only from `tags` or an answer. Put the fandom in `fandoms`, or
+  add a synonym for what the author wrote there.
+- **An approved fandom in `fandoms` gives no warning,** even with a row such as `Saw,Gore,`. The author
+  can `add` it.
+- **An answer or a `(nothing)` row can remove an unclear tag.** An author can drop "rated E for
+  torture", or say that "Explicit!" means General Audiences. With `Gore,Violence,Supernatural`, even
+  "Gore" is unclear there. A row removes "[NC17]", "E-rated" or "graphic torture". Check such answers,
+  and give such tags a real synonym.
+
+### A friendship can become a romance
+- **A `means` answer can make a romance of some unsettled friendships.** One is "Sam and Death" in
+  Discworld, which is unclear. Another is a nickname that's a different friendship in each fandom, and a
+  theme in one too. Check the answers that name a romance.
+- **Each tag is read alone,** so a separate "platonic" doesn't change "Dean/Cas". The author can say
+  that the tag `means` the friendship.
+
+### Other limits
+- A tag that's listed for both a fandom and a theme gives only the theme in `tags`. Put the fandom in
+  `fandoms`.
+- A `means` applies in every field, so one for the character "Cap" also takes away the fandom "Cap".
+  The author can `add` the fandom again.
+- "Professor X x Magneto" isn't read as a pair. Nor is a relationship found by nicknames if a
+  character's name has its / or &, as "Archer (Fate/stay night)" does. Add a synonym for the whole tag.
+- A romance's name is refused if it has &, as in "Castiel/Tav (Dungeons & Dragons)". Write "and" in the
+  terms file, and put the name right in import.json.
+- A dash or a zero-width space in `warnings` holds the story, and can't have a `(nothing)` row. Each
+  such story needs its own `drop`.
+- Some harmless tags are taken for warnings, such as "Sam & Death" in Discworld, or the Hindi "खाना"
+  (food) if "खून" (blood) is a warning. Add a synonym for the whole tag.
+- The note may say that an unsettled "platonic otp" could mean a romance, though that answer is refused.
+  Answer with the friendship.
+- The note may offer a term to give up that's above a kept one, though that answer is refused too. Give
+  up the other narrow terms instead.
+- Nothing tells the organizer when a `(nothing)` row gives way to keep a warning or a rating.
 
 ## What's proved, and what's only tested
 A tag is *answered* if it has a `means` or a `drop`, and *unused* if a `(nothing)` row removes it. These
