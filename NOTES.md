@@ -18,41 +18,42 @@
 15. A label such as "rated" never makes a rating's name give a milder rating.
 
 ## Other rules
-These say how a tag is read if its author hasn't answered for it, and no `(nothing)` row removes it.
-- Tags are compared without regard to case or a leading #, and any run of spaces, hyphens or underscores is one space. So "slow_burn" is Slow Burn, but "slowburn" needs a synonym. Blank tags are ignored, and repeated ones count once.
-- A tag that matches nothing, and has no sign of a warning or a rating, is removed, as "tortured" or "spiders" is unless a synonym makes it a warning. So is a fandom that isn't approved, even if a character or a theme has its name. But what is or may be a warning or a rating counts in `fandoms` too, so an unapproved "True Blood" holds the story if "blood" is a warning.
-- A warning or a rating that has no approved term holds the story, even if it fits.
-- A warning that's listed for an approved fandom's name isn't applied to that name in `fandoms`. With a synonym from "Saw" to Gore, a story with Saw in `fandoms` gets no warning.
-- Only a story's `fandoms` settle its nicknames. The narrowest fandom that has the nickname decides.
-- An unapproved fandom doesn't make a crossover, so "Sam" in a story of Supernatural and an unapproved Middle-earth is Sam Winchester.
-- In a pair such as "Sam/Dean", only a nickname's meanings as a character count. "platonic X" is settled just as X is, and is then that pair's friendship.
-- If a crossover's fandoms disagree on a nickname, the tag is removed, and the note lists what it could mean.
-- If a tag could mean a warning or a rating as well as something else, as "death" could in Discworld, the story is held.
-- In `warnings`, or under a warning's label, a name is read as the warning that it stands for, and in `rating` as the rating. The story is held if the fandoms disagree on it, or if that would leave out another warning or rating that the name has in those fandoms, in broader ones or everywhere.
-- A tag that starts with a label and a colon, such as "tw:", "CN:" or "content warning:", is treated as if it were in `warnings`. Later in an unknown tag, "CN:" holds the story, but without its colon it's an ordinary word, as in "CN Tower".
-- An unknown tag holds the story if it has a word such as "tw" or "trigger" and isn't a label on an approved warning, or if it mentions a warning by any of its names, however those are spaced or punctuated. That includes "noncon" for Non-Con, "#TWblood" and "no character death", until a synonym says what it means.
-- A story gets the highest of its ratings, counting tags such as "rated M for language". One with no rating is held, and so is one with an unknown "rated …" tag.
-- If all that follows "rated" or "rating:" is a rating's name, the tag is read as that name is, with any warning that it has. So with a synonym for "E for Everyone", "rated E for Everyone" isn't Explicit. But a tag that the vocabulary lists whole, label and all, is read as it's listed.
-- Otherwise the name before "for" is the rating, and the story is held if the tag also has a higher rating's name anywhere, as in "rated T for now, E later", "rated T for now, E's coming" or "rated T for mature themes". "I'm" and "T'Challa" name no rating.
-- An unknown tag also holds the story if it's a rating's name with other spacing or punctuation, as "[NC17]" is, or if it names a rating and says "rated" or "rating", as "E-rated" does.
-- A tag in `tags` that matches nothing, or one in `fandoms` that isn't an approved fandom, holds the story if it mentions a rating higher than the one that the story would be exported with. The note lists it under "To settle:", with the highest rating that it mentions. If it mentions only that rating or a milder one, it's removed. A mention never raises a rating.
-- To mention a rating is to have its approved name, or any synonym that applies in the story's fandoms, as one or more whole words, whatever the case, spacing or punctuation. So "nc17 later!" and "NC-17's coming" mention Explicit, and "explicitly" doesn't. A name with just one letter or digit doesn't count, even with punctuation, so "M/M" and "plan E" are removed.
-- A story with no rating isn't asked about mentions. It's held for having none, and the tag is under "Would be removed:".
-- Accents are ignored in a rating's reason too, so "rated T for violacion" holds a story if Violación is a warning. They still count in a pair of characters, and in a rating's name of one letter, so "é" doesn't name E.
-- A sign such as ™ or ² is no part of the word beside it, so "Gore™" mentions Gore.
-- A name with no letter or digit, such as "🩸", is mentioned wherever it's in a tag, whatever the spacing. So "[🔞]" holds a Teen story, and is removed from an Explicit one.
-- A mention is settled by an answer, raising the rating, changing the tag, or a synonym for the whole tag. In `fandoms`, that synonym has to be for a fandom, a warning or a rating.
+The first four parts say how a tag is read if its author hasn't answered for it, and no `(nothing)` row removes it.
+
+### Names and fandoms
+- Blank tags are ignored, and repeated ones count once.
+- A fandom that isn't approved is removed, even if a character or a theme has its name. But what is or may be a warning or a rating counts in `fandoms` too, so an unapproved "True Blood" holds the story if "blood" is a warning. A synonym that settles a tag there has to be for a fandom, a warning or a rating.
+- Only the approved fandoms in `fandoms` settle a nickname, and the narrowest that has it decides. So "Sam" in a story of Supernatural and an unapproved Middle-earth is Sam Winchester.
+- If a crossover's fandoms disagree on a nickname, the tag is removed, and the note lists what it could mean. But a tag that could mean a warning or a rating as well as something else, as "death" could in Discworld, holds the story.
+
+### Relationships
 - "A/B" and "A x B" are romances. "A & B", "A + B" and "A and B" are friendships, though a synonym can say otherwise of the last two.
 - A tag with &, or a word such as "platonic", "friendship" or "BroTP", is never a romance, and a vocabulary that says it is gets refused.
-- Each tag is read alone, so a separate "platonic" tag doesn't change "A/B".
+- In a pair such as "Sam/Dean", only a nickname's meanings as a character count. "platonic X" is settled just as X is, and is then that pair's friendship.
 - A relationship's approved name gives it even in a crossover, with any theme that the fandoms agree on for that name. Only a row that gives the name to another relationship, or to a character, hides it.
 - In `fandoms`, a relationship gives just the warnings and ratings that are listed for its approved name.
-- A tag that's read as a pair doesn't hold the story for having that pair's approved names in it, as "platonic Dean Winchester/Sam Winchester" does. An unknown tag that has one of them mentions its warnings and ratings.
 - A relationship that has no approved term of its own kind is removed.
+
+### Warnings, ratings and their labels
+- A warning or a rating that has no approved term holds the story, even if it fits. So does an unknown "rated …" tag.
+- In `warnings`, or under a warning's label, a name is read as the warning that it stands for, and in `rating` as the rating. The story is held if the fandoms disagree on it, or if that would leave out another warning or rating that the name has in those fandoms, in broader ones or everywhere.
+- A tag that starts with a label and a colon, such as "tw:", "CN:" or "content warning:", is treated as if it were in `warnings`. Any other unknown tag holds the story if it has a word such as "tw" or "trigger", or has "CN:", and isn't a label on an approved warning. Without its colon, "CN" is an ordinary word, as in "CN Tower".
+- A rating's name after "rated" or "rating:" is read whole, with any warning that it has. So with a synonym for "E for Everyone", "rated E for Everyone" isn't Explicit. But a tag that the vocabulary lists whole, label and all, is read as it's listed.
+- Otherwise the name before "for" is the rating, and even a higher rating's name of one letter holds the story, as in "rated T for now, E later" or "rated T for now, E's coming". "I'm" and "T'Challa" name no rating.
+- An unknown tag holds the story if it's a rating's name with other spacing or punctuation, as "[NC17]" is, or if it names a rating and says "rated" or "rating", as "E-rated" does.
+
+### Mentions
+- A name is mentioned whatever its case, spacing or punctuation, and a sign such as ™ or ² is no part of the word beside it. So "noncon" mentions Non-Con, and "#TWblood", "Gore™", "no character death", "nc17 later!" and "NC-17's coming" are mentions too, but "explicitly" isn't. A warning's names count in every fandom. A rating's count only where they apply, and not if they have just one letter or digit, even with punctuation.
+- A mention of a rating is compared with the one that the story would be exported with, and never raises it. If it's higher, the note lists the tag under "To settle:", with the highest rating that it mentions. Otherwise the tag is removed. A story with no rating is held just for having none, and the tag is under "Would be removed:".
+- Accents are ignored in a rating's reason too, so "rated T for violacion" holds a story if Violación is a warning. They still count in a pair of characters, and in a rating's name of one letter, so "é" doesn't name E.
+- A tag that's read as a pair doesn't hold the story for having that pair's approved names in it, as "platonic Dean Winchester/Sam Winchester" does. An unknown tag that has one of them mentions its warnings and ratings.
+
+### Fitting the limit
 - Every tag counts toward the limit, including fandoms and warnings. The rating doesn't.
 - No approved tag is dropped to make room, so a story that broader terms can't fit is held.
-- A warning is never replaced by a broader one.
 - A cluster is all of a story's tags at or below one term, apart from kept terms below it, and is replaced whole. The one whose tags are the fewest steps from that term, in all, goes first. In a tie, the one that the author listed later does.
+
+### The files
 - A synonym can't stand for two characters or relationships in one fandom.
 - A CSV file that's empty has no rows, and needs no header.
 - Authors whose names differ only in case, or in spaces at the ends, are one author. If two authors' notes would have the same file name, the later one gets a number.
@@ -60,14 +61,14 @@ These say how a tag is read if its author hasn't answered for it, and no `(nothi
 ### Rows that say `(nothing)`
 - A row gives way if its tag stands for a warning, or a higher rating, that the story would lack after its rows and answers. The tag is then read as if it had no row, with all its terms. So "blood" is removed only from a story that has Gore anyway. To retire such a name, take out its other synonym too.
 - For that, an unclear tag stands for each warning and rating that the vocabulary lists for it in the story's fandoms, as it's written or without a label such as "tw:" or "rated". A mere mention, as in "Death Eaters", doesn't count.
-- A story whose only ratings are removed isn't lowered, but held for having none. It gets them back if its author adds a milder one, or if a row gives way for a warning.
+- A story whose only ratings are removed gets them back if its author adds a milder one, or if a row gives way for a warning.
 - A fandom that a row removes still settles nicknames, and still decides which rows apply.
 - For the `rating` field, the note says `The rating "n/a" isn't used on the new archive.`
 - `means` and `drop` are judged as if there were no row. But `keep` or `give up` of a term that the story no longer has is a mistake.
 
 ### Answers
 - An answer's `id` is compared exactly, even the spaces at its ends. A cell of only spaces is empty.
-- `means` and `drop` apply to every place where the tag is written, and are refused if they're a mistake in any of them.
+- `means` and `drop` are refused if they're a mistake in any place where the tag is written.
 - `means` can't put a higher rating in the place of a tag's own, so "T" means Mature is refused. The author can `add` Mature.
 - A tag is read as a friendship even if it's unclear whose. So "Sam + Steve" in a crossover with two Sams can't mean a romance, and nor can a nickname that's a different friendship in each fandom. One that's a romance in either fandom can.
 - A tag's several meanings, and a story's added terms, are in the order of their rows. The warnings of their relationships follow, and the note tells of those as it does of the answer.

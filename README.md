@@ -67,7 +67,7 @@ for several terms, as "smut" does for a rating and a warning.
 Tags are compared without regard to case or a leading #, and any run of spaces, hyphens or underscores
 is one space. So "slow_burn" is Slow Burn, but "slowburn" needs a synonym. A tag that matches nothing is
 usually removed. A tag is *unclear*, and holds its story, if the program takes it for a possible warning
-or rating but can't settle it.
+or rating but can't settle it. A story gets the highest rating that its `rating` or any tag gives.
 
 ## The round of notes and answers
 Send each author their note. When they reply, put the replies in a CSV like example/answers.csv:
