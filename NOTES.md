@@ -44,7 +44,7 @@ The first four parts say how a tag is read if its author hasn't answered for it,
 
 ### Mentions
 - A name is mentioned whatever its case, spacing or punctuation, and a sign such as ™ or ² is no part of the word beside it. So "noncon" mentions Non-Con, and "#TWblood", "Gore™", "no character death", "nc17 later!" and "NC-17's coming" are mentions too, but "explicitly" isn't. A warning's names count in every fandom. A rating's count only where they apply, and not if they have just one letter or digit, even with punctuation.
-- A mention of a rating is compared with the one that the story would be exported with, and never raises it. If it's higher, the note lists the tag under "To settle:", with the highest rating that it mentions. Otherwise the tag is removed. A story with no rating is held just for having none, and the tag is under "Would be removed:".
+- A mention of a rating is compared with the one that the story would be exported with, and never raises it. If it's higher, the note lists the tag under "To settle:", with the highest rating that it mentions. Otherwise the tag is removed. A story with no rating isn't asked about mentions. It's held for having none, and the tag is under "Would be removed:".
 - Accents are ignored in a rating's reason too, so "rated T for violacion" holds a story if Violación is a warning. They still count in a pair of characters, and in a rating's name of one letter, so "é" doesn't name E.
 - A tag that's read as a pair doesn't hold the story for having that pair's approved names in it, as "platonic Dean Winchester/Sam Winchester" does. An unknown tag that has one of them mentions its warnings and ratings.
 

@@ -253,10 +253,11 @@ rules are proved for any story, vocabulary and answers:
   the story has that warning and at least that rating, or is held. The exceptions are an approved fandom
   in `fandoms`, and an unclear tag that's answered. The same goes for a rating's name after "rated" or
   "rating:", unless the tag is in `warnings`, is itself listed in any fandom, or is unclear.
-- **Stories are held for a reason.** A story is held if a tag that matches nothing, and is neither
-  answered nor unused, mentions a higher rating. That leaves out unsettled nicknames and unapproved
-  relationships. Otherwise it's held only for an unclear tag that's neither answered nor unused, for
-  having no rating, or for having too many tags.
+- **Stories are held for a reason.** A story is held if a tag that matches nothing mentions a higher
+  rating, by a name of several letters or digits that applies in its fandoms. That leaves out answered
+  and unused tags, unsettled nicknames and unapproved relationships. A story is held only for mentioning
+  a higher rating, for an unclear tag that's neither answered nor unused, for having no rating, or for
+  having too many tags.
 - **Romances are asked for.** Each exported romance, or a narrower one that it replaced, comes from an
   answer, from a name that's listed for it, or from characters' names joined by /, x or ×. A tag with &
   or a word such as "platonic" never gives one. Nor can an answer make one of such a tag, or of a tag
@@ -266,7 +267,7 @@ rules are proved for any story, vocabulary and answers:
   taken from an unrelated fandom's synonyms. Without an answer, nothing in `fandoms` becomes a
   character, a relationship or a theme.
 - **A `(nothing)` row keeps to its tag.** It removes only that whole tag, only in a story that it
-  applies to, and only if the tag isn't answered.
+  applies to, and only if the tag isn't answered. An unused tag gives the story no term.
 - **No story is lost.** import.json has just the exported stories, with their id, title, author, summary
   and text unchanged, and held.json has the others as they came. Both keep the input's order.
 
